@@ -1,0 +1,39 @@
+// Compares two versions of a service, and says how to get from one to the other.
+import ./python { Invalid }
+import ./snapshot { File, Snapshot, changed_paths }
+import ./verdict { Reason, Verdict }
+
+// Neither a reload nor a restart would help with these.
+pub type Refusal = broken(path: Text, problem: Invalid) | no_main
+
+// `main` is the path of the file that the service was started from.
+pub fn advise(running: Snapshot, proposed: Snapshot, main: Str) -> Verdict {
+  if not running.files.has(main) or not main.ends_with(".py") { fail Refusal.no_main }
+
+  changed = changed_paths(running, proposed)
+  if changed.is_empty() { return :nothing }
+
+  for path in changed {
+    if proposed.files.get(path) is some(:invalid(_, problem)) { fail Refusal.broken(path, problem) }
+  }
+
+  :restart(changed.sorted().map(path => {
+    Reason {
+      path,
+      cause: :uncertain,
+      detail: file_trouble(running.files.get(path), proposed.files.get(path)),
+    }
+  }))
+}
+
+fn file_trouble(before: read File?, after: read File?) -> Text {
+  match (before, after) {
+    (some(:special), _) | (_, some(:special)) =>
+      "it's a link or a special file, so it can't be compared"
+    (some(:other(_)), _) | (_, some(:other(_))) =>
+      "it differs and isn't Python, so the service may hold its old contents"
+    (some(:invalid(_, problem)), _) => "it doesn't compile (line {problem.line}: {problem.message})"
+    (_, none) => "it's removed, but would stay loaded"
+    else => "its code differs"
+  }
+}

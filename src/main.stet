@@ -1,0 +1,44 @@
+// reload-or-restart RUNNING PROPOSED --main FILE [--ignore PATTERN]...
+import cli
+import io
+import system
+import ./advice
+import ./snapshot
+import ./verdict { Verdict }
+
+// Decides whether an edit can be loaded into a running Python service.
+data Options {
+  running: cli.File,
+  proposed: cli.File,
+  main: Text,          // the file that starts the service, as a path inside RUNNING
+  ignore: List<Text>,  // leave out files that aren't part of the service, as .gitignore would
+}
+
+Options is cli.Cli {
+  running as "RUNNING", proposed as "PROPOSED", main as "--main FILE", ignore as "--ignore PATTERN"
+}
+
+fn run(options: Options) -> Verdict {
+  running = snapshot.load(options.running.path(), options.ignore)
+  proposed = snapshot.load(options.proposed.path(), options.ignore)
+  verdict = advice.advise(running, proposed, options.main.trim_prefix("./"))
+  io.write_stdout(verdict.text())
+  verdict
+}
+
+fn main() -> u8 {
+  options = cli.read<Options>("reload-or-restart") catch e { return cli.report(e) }
+  verdict = run(options) catch e {
+    message = match e {
+      advice.Refusal(:broken(path, problem)) =>
+        "the proposed {path} doesn't compile (line {problem.line}: {problem.message})"
+      advice.Refusal(:no_main) =>
+        "--main: {options.running.text()} has no Python file {options.main}"
+      io.Error(failure) => "{failure}"
+    }
+
+    return io.report(2, "reload-or-restart: {system.unquoted_line(message)}")
+  }
+
+  if verdict is :restart(_) { 1 } else { 0 }
+}

@@ -1,0 +1,79 @@
+// These tests run the real main on a simulated machine, with the real Python.
+import server/scenarios { CommandResult, run_command, write_file }
+
+const usual = "old new --main app.py"
+
+fn with_service(scene: fn()) {
+  app = "import billing\nwhile True:\n  print(billing.fee())\n"
+  billing = "def fee():\n  return 500\n"
+  scenarios.run(
+    main,
+    autostart: false,
+    files: [
+      ("old/app.py", app),
+      ("old/billing.py", billing),
+      ("new/app.py", app),
+      ("new/billing.py", billing),
+    ],
+    scene,
+  )
+}
+
+fn restart(reason: Str) -> CommandResult {
+  CommandResult { exit_code: 1, stdout: "Restart, because:\n  {reason}\n" }
+}
+
+fn refusal(message: Str) -> CommandResult {
+  CommandResult { exit_code: 2, stderr: "reload-or-restart: {message}\n" }
+}
+
+test "comments and layout require nothing" with scenarios {
+  with_service(() => {
+    write_file("new/billing.py", "# शुल्क\r\n\r\ndef fee( ):  # in rupees\r\n\treturn (500)\r\n")
+    expect run_command(usual) == CommandResult { stdout: "Nothing to do.\n" }
+  })
+}
+
+test "a file that isn't Python requires a restart, unless it's ignored" with scenarios {
+  with_service(() => {
+    write_file("old/rates.ini", "1")
+    write_file("new/rates.ini", "2")
+    write_file("new/__pycache__/billing.pyc", "")
+    write_file("new/.git/HEAD", "")
+    expect run_command(usual) == restart(
+      "rates.ini: uncertain: it differs and isn't Python, so the service may hold its old contents"
+    )
+    expect run_command("{usual} --ignore '*.ini'") == CommandResult { stdout: "Nothing to do.\n" }
+  })
+}
+
+test "a removed module requires a restart" with scenarios {
+  with_service(() => {
+    write_file("old/sms.py", "")
+    expect run_command(usual) == restart("sms.py: uncertain: it's removed, but would stay loaded")
+  })
+}
+
+test "running source that doesn't compile requires a restart" with scenarios {
+  with_service(() => {
+    write_file("old/billing.py", "\nreturn 1\n")
+    expect run_command(usual)
+      == restart("billing.py: uncertain: it doesn't compile (line 2: 'return' outside function)")
+  })
+}
+
+test "proposed source that doesn't compile is refused" with scenarios {
+  with_service(() => {
+    write_file("new/billing.py", "def fee()\n")
+    expect run_command(usual)
+      == refusal("the proposed billing.py doesn't compile (line 1: expected ':')")
+  })
+}
+
+test "a wrong command line is refused" with scenarios {
+  with_service(() => {
+    expect run_command("old new --main x.py") == refusal("--main: old has no Python file x.py")
+    expect run_command("old x --main app.py") == refusal("\"x\": no such file or folder")
+    expect run_command("old new").exit_code == 2
+  })
+}
