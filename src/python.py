@@ -1,6 +1,50 @@
 """The Python side of python.stet."""
-from inspection import syntax
+from contextlib import contextmanager
+
+from stet import Facts, Module, Routine, TooComplex
+
+from inspection import modules, syntax
+from inspection.outline import Outline
 
 
 def digest(source):
     return syntax.digest(syntax.parse(source).body)
+
+
+def describe(sources, main):
+    names = modules.name_modules([source.path for source in sources])
+    service = {}
+    for source in sources:
+        with reading(source.path):
+            name = names[source.path]
+            service[name] = modules.Module(name, source.path, source.text, source.path == main)
+
+    facts = Facts([], [])
+    for module in service.values():
+        with reading(module.path):
+            modules.SplitImports(module, service).visit(module.tree)
+            add_module(facts, module)
+    return facts
+
+
+@contextmanager
+def reading(path):
+    try:
+        yield
+    except RecursionError:
+        raise TooComplex(path) from None
+
+
+def add_module(facts, module):
+    outline = Outline(module, len(facts.routines))
+    facts.modules.append(Module(module.name, module.path))
+    for routine in outline.routines:
+        facts.routines.append(Routine(
+            module=module.name,
+            line=routine.node.lineno,
+            kind=routine.kind,
+            name=getattr(routine.node, "name", ""),
+            class_name=routine.class_name,
+            parent=routine.parent and routine.parent.index,
+            never_returns=routine.never_returns,
+        ))

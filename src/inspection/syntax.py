@@ -33,3 +33,35 @@ def digest(nodes):
         else:
             parts.append(hex(item) if type(item) is int else ascii(item))  # Python won't print a huge decimal.
     return hashlib.sha256("\n".join(parts).encode()).hexdigest()
+
+
+FUNCTIONS = (ast.FunctionDef, ast.AsyncFunctionDef)
+COMPREHENSIONS = (ast.ListComp, ast.SetComp, ast.DictComp, ast.GeneratorExp)
+
+
+def split_dotted(node):
+    """Takes `a.b.c` apart into the node for `a` and ["b", "c"]."""
+    attributes = []
+    while isinstance(node, ast.Attribute):
+        attributes.append(node.attr)
+        node = node.value
+    return node, attributes[::-1]
+
+
+def last_word(node):
+    """The `c` of `a.b.c`, or of a plain `c`."""
+    return node.attr if isinstance(node, ast.Attribute) else node.id if isinstance(node, ast.Name) else ""
+
+
+def walk_outside(nodes, should_skip):
+    """Like ast.walk, but it doesn't look inside the nodes that `should_skip` picks."""
+    pending = list(nodes)
+    while pending:
+        node = pending.pop()
+        yield node
+        if not should_skip(node):
+            pending.extend(ast.iter_child_nodes(node))
+
+
+def is_function(node):
+    return isinstance(node, (*FUNCTIONS, ast.Lambda))

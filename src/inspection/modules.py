@@ -1,0 +1,89 @@
+"""Names a service's modules, and rewrites each into a plainer form with the same meaning."""
+import ast
+import symtable
+
+from . import syntax
+
+
+class Module:
+    def __init__(self, name, path, source, is_main):
+        self.name, self.path = name, path
+        self.package = name if path.endswith("/__init__.py") else name.rpartition(".")[0]
+        self.table = symtable.symtable(source, path, "exec")
+        self.tree = DropUnreached(is_main).visit(syntax.parse(source))
+
+
+def name_modules(paths):
+    """Maps each path to its module's name. A file that no import could reach is named by its path."""
+    names, known = {}, set(paths)
+    for path in paths:
+        stem = path.removesuffix(".py")
+        is_reachable = "." not in stem and f"{stem}/__init__.py" not in known
+        names[path] = stem.removesuffix("/__init__").replace("/", ".") if is_reachable else f"/{path}"
+    return names
+
+
+class DropUnreached(ast.NodeTransformer):
+    """Drops the code that's for type checkers, or for when another module is the program."""
+
+    def __init__(self, is_main):
+        self.is_main = is_main
+
+    def visit_If(self, node):
+        self.generic_visit(node)
+        if syntax.last_word(node.test) == "TYPE_CHECKING":
+            return node.orelse
+        if isinstance(node.test, ast.Compare) and ast.unparse(node.test) == "__name__ == '__main__'":
+            return node.body if self.is_main else node.orelse
+        return node
+
+
+class SplitImports(ast.NodeTransformer):
+    """Gives each imported name its own absolute import. A star is spelled out if its module is the service's."""
+
+    def __init__(self, module, modules):
+        self.module, self.modules = module, modules
+
+    def visit_Import(self, node):
+        return [ast.copy_location(ast.Import([alias]), node) for alias in node.names]
+
+    def visit_ImportFrom(self, node):
+        source, aliases = absolute_name(self.module, node), node.names
+        if aliases[0].name == "*" and source in self.modules:
+            aliases = [ast.alias(name) for name in sorted(star_names(self.modules[source], self.modules, set()))]
+        return [ast.copy_location(ast.ImportFrom(source, [alias], 0), node) for alias in aliases]
+
+
+def absolute_name(module, node):
+    """The module that a `from` imports. It's "" if its dots lead out of the service's folder."""
+    if node.level == 0:
+        return node.module
+    parts = module.package.split(".") if module.package else []
+    if node.level > len(parts):
+        return ""
+    return ".".join(parts[:len(parts) - node.level + 1] + ([node.module] if node.module else []))
+
+
+def star_names(module, modules, seen):
+    """The names that a star import of the module copies. If its `__all__` is computed, that's all of them."""
+    if module.name in seen:
+        return set()
+    seen.add(module.name)
+    nodes = list(syntax.walk_outside(module.tree.body, syntax.is_function))
+    mentions = [node for node in nodes if isinstance(node, ast.Name) and node.id == "__all__"]
+    for node in module.tree.body:
+        match node:
+            case ast.Assign([target], ast.List(items) | ast.Tuple(items)) if mentions == [target]:
+                if all(isinstance(item, ast.Constant) and isinstance(item.value, str) for item in items):
+                    return {item.value for item in items}
+
+    names = {
+        symbol.get_name() for symbol in module.table.get_symbols()
+        if symbol.is_assigned() or symbol.is_imported() or symbol.is_declared_global()
+    }
+    for node in nodes:
+        if isinstance(node, ast.ImportFrom):
+            names.update(alias.asname or alias.name for alias in node.names if alias.name != "*")
+            if node.names[0].name == "*" and (source := modules.get(absolute_name(module, node))):
+                names |= star_names(source, modules, seen)
+    return {name for name in names if mentions or not name.startswith("_")}

@@ -1,0 +1,132 @@
+"""Splits a module into routines, and notes on each node that runs where it stands.
+
+The later passes loop over `Outline.nodes`, and read each node's `context` and `parent`.
+"""
+import ast
+from dataclasses import dataclass, replace
+
+from stet import RoutineKind
+
+from . import loops, scopes, syntax
+from .scopes import Scope
+
+CONSTRUCTORS = {"__init__", "__new__", "__post_init__"}
+PROPERTY_DECORATORS = {"property", "cached_property", "setter", "getter", "deleter"}
+
+
+@dataclass(eq=False)
+class Routine:
+    index: int
+    node: ast.AST
+    kind: RoutineKind
+    parent: "Routine | None" = None
+    class_name: str | None = None
+    never_returns: bool = False
+
+
+@dataclass(frozen=True)
+class Context:
+    scope: Scope
+    routine: Routine
+    statement: ast.stmt  # the top-level statement
+    top_class: str | None = None
+    is_repeated: bool = False  # inside the routine's endless loop
+
+
+class Defined(ast.expr):
+    """Stands for the function or class that a statement has just made, before any decorator gets it."""
+    _fields = ()
+
+
+class Outline:
+    def __init__(self, module, first_routine):
+        self.module, self.first_routine = module, first_routine
+        self.nodes, self.routines = [], []
+        scope = Scope(None, module.table)
+        for statement in module.tree.body:
+            routine = self.add_routine(statement, RoutineKind.statement)
+            self.visit(statement, None, Context(scope, routine, statement))
+
+    def add_routine(self, node, kind, parent=None, class_name=None):
+        self.routines.append(Routine(self.first_routine + len(self.routines), node, kind, parent, class_name))
+        return self.routines[-1]
+
+    def visit(self, node, parent, context):
+        if isinstance(node, list):
+            for each in node:
+                self.visit(each, parent, context)
+        elif node is not None and not isinstance(node, ast.expr_context):
+            node.parent, node.context = parent, context
+            self.nodes.append(node)
+            context.routine.never_returns |= loops.keeps_running(node)
+            for children, inner in self.parts(node, context):
+                self.visit(children, node, inner)
+
+    def parts(self, node, context):
+        """Returns the children that Python evaluates, each with its context."""
+        if syntax.is_function(node):
+            return self.function_parts(node, context)
+        if isinstance(node, ast.ClassDef):
+            is_top_level = context.scope.owner_of(node.name) is None and context.routine.parent is None
+            inner = replace(context, scope=context.scope.enter(node))
+            if is_top_level:
+                inner = replace(inner, top_class=node.name)
+            return [(node.bases + node.keywords, context), (node.body, inner), (decorate(node), context)]
+        if isinstance(node, syntax.COMPREHENSIONS):
+            targets = [name for loop in node.generators for name in ast.walk(loop.target) if isinstance(name, ast.Name)]
+            inner = replace(context, scope=Scope(context.scope, names=[name.id for name in targets]))
+            return [(list(ast.iter_child_nodes(node)), inner)]
+        if isinstance(node, ast.comprehension) and node is node.parent.generators[0]:
+            return [(node.iter, node.parent.context), ([node.target, *node.ifs], context)]
+        if isinstance(node, ast.AnnAssign) and not context.scope.is_class:
+            return [([node.target, node.value] if node.value else [], context)]
+        if loops.is_endless(node):
+            scope = context.scope
+            if scope.parent is None:
+                scope = Scope(scope, names=scopes.private_variables(node, self.module))
+            context = replace(context, scope=scope, is_repeated=True)
+        return [(list(ast.iter_child_nodes(node)), context)]
+
+    def function_parts(self, node, context):
+        node.routine = self.add_routine(node, routine_kind(node, context), context.routine, context.top_class)
+        header = node.args.defaults + node.args.kw_defaults
+        if isinstance(node, ast.Lambda):
+            scope = Scope(context.scope, names=[each.arg for each in parameters(node)] + assigned_inline(node))
+        else:
+            scope = context.scope.enter(node)
+            header.append(decorate(node))
+            if node.decorator_list:  # A decorator may act on the annotations. Nothing else does.
+                header += [each.annotation for each in parameters(node)] + [node.returns]
+        node.inner = replace(context, scope=scope, routine=node.routine, is_repeated=False)
+        return [(header, context), (node.body, node.inner)]
+
+
+def routine_kind(node, context):
+    if isinstance(node, ast.Lambda) or context.routine.parent:
+        return RoutineKind.closure
+    if not context.scope.is_class:
+        return RoutineKind.function
+    if node.name in CONSTRUCTORS:
+        return RoutineKind.constructor
+    is_property = any(syntax.last_word(decorator) in PROPERTY_DECORATORS for decorator in node.decorator_list)
+    is_special = node.name.startswith("__") and node.name.endswith("__")
+    return RoutineKind.implicit if is_property or is_special else RoutineKind.method
+
+
+def decorate(node):
+    """Sets `node.value` to the calls that the decorators stand for, so that they're read like any others."""
+    node.value = ast.copy_location(Defined(), node)
+    node.value.definition = node
+    for decorator in reversed(node.decorator_list):
+        node.value = ast.copy_location(ast.Call(decorator, [node.value], []), decorator)
+        node.value.is_decorator = True
+    return node.value
+
+
+def parameters(function):
+    args = function.args
+    return [each for each in (*args.posonlyargs, *args.args, args.vararg, *args.kwonlyargs, args.kwarg) if each]
+
+
+def assigned_inline(function):
+    return [node.target.id for node in ast.walk(function.body) if isinstance(node, ast.NamedExpr)]
