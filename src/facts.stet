@@ -1,7 +1,7 @@
 // What Python's ast and symtable modules say about one version of a service. The lists cover all of
 // its modules, and their records refer to each other by position.
 
-pub data Facts { modules: List<Module>, routines: List<Routine> }
+pub data Facts { modules: List<Module>, routines: List<Routine>, definitions: List<Definition> }
 
 pub data Module { name: Text, path: Text }
 
@@ -24,3 +24,28 @@ pub type RoutineKind =
   | implicit  // a property or a special method, which runs with no call in the source
   | method
   | closure
+
+// A module, and the attributes that are looked up in turn, starting from it. A global `a.b` in the
+// module m is m with the attributes a and b.
+pub data Dotted { module: Text, attributes: List<Text> }
+
+// One binding of a global. A name that's bound in several places has a Definition for each.
+pub data Definition {
+  module: Text,
+  name: Text,
+  line: Int,
+  statement: Size,  // the routine that binds it
+  kind: Kind,
+  digest: Text,          // covers all of the name's bindings
+  contents: Contents,    // of a value, of a function's defaults or of a class's attributes
+  dotted: List<Dotted>,  // what an alias stands for, or a class's bases
+  fields: List<Text>,
+  layout: Text,  // a digest of a class's fields, and of the code that gives them their first values
+}
+
+// An alias is an import, or a line such as `charge = billing.charge`.
+pub type Kind = function | class | value | alias
+
+// A flat value is a list, set or dict whose items are immutable. Anything else that may be mutable
+// is nested.
+pub type Contents = immutable | flat | nested

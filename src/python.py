@@ -4,6 +4,8 @@ from contextlib import contextmanager
 from stet import Facts, Module, Routine, TooComplex
 
 from inspection import modules, syntax
+from inspection.definitions import find_definitions
+from inspection.names import Names
 from inspection.outline import Outline
 
 
@@ -19,11 +21,12 @@ def describe(sources, main):
             name = names[source.path]
             service[name] = modules.Module(name, source.path, source.text, source.path == main)
 
-    facts = Facts([], [])
+    facts = Facts([], [], [])
+    packages = modules.with_packages(service)
     for module in service.values():
         with reading(module.path):
             modules.SplitImports(module, service).visit(module.tree)
-            add_module(facts, module)
+            add_module(facts, module, packages)
     return facts
 
 
@@ -35,8 +38,10 @@ def reading(path):
         raise TooComplex(path) from None
 
 
-def add_module(facts, module):
+def add_module(facts, module, packages):
     outline = Outline(module, len(facts.routines))
+    names = Names(outline, packages)
+    facts.definitions.extend(find_definitions(outline, names))
     facts.modules.append(Module(module.name, module.path))
     for routine in outline.routines:
         facts.routines.append(Routine(

@@ -1,3 +1,5 @@
+import ./facts { Definition, Dotted }
+
 fn is_same_code(a: Str, b: Str) -> Bool { Python.digest(a) == Python.digest(b) }
 
 expect is_same_code("x = 'a'  # one\n", "x = (\n  \"a\"\n)")
@@ -72,3 +74,56 @@ test "any other loop may be part of start-up" {
 }
 
 expect facts_of("x = a{".b".repeat(900)}") fails TooComplex { path: "m.py" }
+
+fn x_in(source: Str) -> Definition {
+  facts_of(source).definitions.first_where(found => found.name == "x") else panic("no x")
+}
+
+expect x_in("from a.b import c as x").dotted == [Dotted { module: "a.b", attributes: ["c"] }]
+expect x_in("x = a.b").dotted == [Dotted { module: "m", attributes: ["a", "b"] }]
+
+expect x_in(
+  "from collections import *\nfrom collections import namedtuple as n\nx = n('x', 'a')"
+).kind == :class
+
+test "values are told apart by how much of them can change" {
+  expect x_in(each("x = 1, 'a'", "import re\nx = re.compile('a')", "x = frozenset([1])")).contents
+    == :immutable
+  expect x_in(each("x = \{'a': 1}", "x = [n for n in y]", "x = set()")).contents == :flat
+  expect x_in(each("x = [[]]", "x = f()", "x = object()", "def len(): pass\nx = len()")).contents
+    == :nested
+}
+
+test "a name's digest covers what makes its value, and no more" {
+  expect x_in("from a import x").digest == x_in("from a import w, x").digest
+  expect x_in("x = 1\ny = 1").digest == x_in("y = 2\nx = 1").digest
+  expect x_in("x = []\nx.append(1)").digest != x_in("x = []\nx.append(2)").digest
+  expect x_in("x = 1\ny = x\nx = 2").digest != x_in("x = 1\nx = 2\ny = x").digest
+}
+
+test "a class's layout covers its fields and how they start, but not its other methods" {
+  source = """
+    class x:
+      a: int = 1
+      def __init__(me): me.b = me.first()
+      def first(self): return 2
+      def later(self): self.c = 3
+    """
+  original = x_in(source)
+  expect original.fields == ["a", "b", "c"]
+  expect x_in(source.replace(each("1", "2"), "9")).layout != original.layout
+  expect x_in(source.replace("3", "9")).layout == original.layout
+}
+
+test "a star import is spelled out" {
+  facts = Python.describe(
+    [
+      Source { path: "p/a.py", text: "from .b import *\nfrom .c import *".bytes },
+      Source { path: "p/b.py", text: "from .a import *\nimport os\none = _two = 1".bytes },
+      Source { path: "p/c.py", text: "__all__ = ['_three']\n_three = four = 3".bytes },
+    ],
+    "",
+  )
+  expect facts.definitions.filter(found => found.module == "p.a").map(found => found.name)
+    == ["one", "os", "_three"]
+}

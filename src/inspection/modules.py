@@ -23,6 +23,11 @@ def name_modules(paths):
     return names
 
 
+def with_packages(names):
+    """Adds the packages above these modules, since a folder needs no __init__.py to be one."""
+    return {name.rsplit(".", depth)[0] for name in names for depth in range(name.count(".") + 1)}
+
+
 class DropUnreached(ast.NodeTransformer):
     """Drops the code that's for type checkers, or for when another module is the program."""
 

@@ -65,3 +65,10 @@ def walk_outside(nodes, should_skip):
 
 def is_function(node):
     return isinstance(node, (*FUNCTIONS, ast.Lambda))
+
+
+def root_of(node):
+    """The `a` of `a.b[c].d`."""
+    while isinstance(node, (ast.Attribute, ast.Subscript)):
+        node = node.value
+    return node

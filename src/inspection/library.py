@@ -1,0 +1,94 @@
+"""What's known about Python's builtins and standard library.
+
+Everything listed here can run a second time without harm, and keeps nothing that it's given. Any
+other library call is taken to have effects, and to keep any function or object that it's given.
+"""
+import builtins
+from enum import Enum, auto
+
+
+class Behavior(Enum):
+    SCALAR = auto()      # returns an immutable value that holds none of its arguments
+    COLLECTION = auto()  # returns a new container of its arguments' items
+    PICK = auto()        # returns one of its arguments, or one of their items
+    WRAPPER = auto()     # returns something that holds its arguments, and doesn't call them yet
+    DECORATOR = auto()   # like WRAPPER, and if it's given only options, what it returns is one too
+    MUTATOR = auto()     # changes its first argument or its receiver, and may return an item of it
+
+
+def table(**groups):
+    return {name: Behavior[group.upper()] for group, names in groups.items() for name in names.split()}
+
+
+FUNCTIONS = table(
+    scalar="""
+        abs all any ascii bin bool bytes callable chr complex divmod float format hasattr hash hex id int
+        isinstance issubclass len oct ord pow print range repr round slice str super type
+        base64.* binascii.* calendar.* html.* ipaddress.* math.* operator.attrgetter operator.itemgetter re.*
+        statistics.* str.* textwrap.* typing.NewType typing.ParamSpec typing.TypeVar unicodedata.*
+        datetime.date datetime.datetime datetime.time datetime.timedelta datetime.timezone zoneinfo.ZoneInfo
+        datetime.date.fromisoformat datetime.datetime.fromisoformat datetime.datetime.strptime
+        decimal.Decimal fractions.Fraction enum.auto json.dumps string.Template struct.Struct struct.calcsize
+        struct.pack struct.unpack urllib.parse.* collections.namedtuple pathlib.Path pathlib.PurePath
+        os.environ.get os.getenv os.path.abspath os.path.basename os.path.dirname os.path.join
+        logging.getLogger logging.debug logging.info logging.warning logging.error logging.exception
+    """,
+    collection="""
+        bytearray dict dict.fromkeys enumerate filter frozenset iter list map object reversed set sorted tuple zip
+        collections.Counter collections.OrderedDict collections.defaultdict collections.deque itertools.*
+        copy.copy copy.deepcopy dataclasses.asdict dataclasses.astuple json.loads
+    """,
+    pick="getattr max min sum vars functools.reduce typing.cast dataclasses.replace",
+    wrapper="functools.partial functools.partialmethod dataclasses.field",
+    decorator="""
+        classmethod property staticmethod abc.abstractmethod dataclasses.dataclass enum.unique
+        contextlib.asynccontextmanager contextlib.contextmanager typing.final typing.overload
+        functools.cache functools.cached_property functools.lru_cache functools.total_ordering functools.wraps
+    """,
+    mutator="""
+        delattr next setattr bisect.insort bisect.insort_left bisect.insort_right heapq.heapify heapq.heappop
+        heapq.heappush heapq.heappushpop heapq.heapreplace
+    """,
+)
+
+# A receiver's type isn't known, so these go by name. The service's own methods of the name count too.
+METHODS = table(
+    scalar="""
+        capitalize casefold center count decode encode endswith find format index isdigit join ljust lower lstrip
+        partition removeprefix removesuffix rjust rstrip startswith strip title upper zfill
+        findall fullmatch group match search sub isoformat quantize strftime total_seconds
+        debug info warning error exception critical getChild
+    """,
+    collection="copy difference intersection items keys rsplit split splitlines union values _asdict",
+    pick="get _replace",
+    decorator="setter getter deleter",
+    mutator="""
+        add append appendleft clear discard extend insert pop popitem popleft remove reverse setdefault sort update
+    """,
+)
+
+CACHES = {"functools.cache", "functools.lru_cache"}
+
+# These call their first argument. So does any function that's given a `key` or a `target`.
+CALLS_FIRST_ARGUMENT = {
+    "filter", "map", "functools.reduce", "itertools.dropwhile", "itertools.filterfalse", "itertools.starmap",
+    "itertools.takewhile", "collections.defaultdict", "asyncio.to_thread",
+}
+CALLED_KEYWORDS = {"key", "target", "default_factory", "object_hook"}
+
+# Subclassing one of these doesn't register the subclass anywhere, and making one has no effect.
+PLAIN_BASES = {name for name, value in vars(builtins).items() if isinstance(value, type)} | set("""
+    abc.ABC abc.ABCMeta enum.Enum enum.Flag enum.IntEnum enum.IntFlag enum.StrEnum threading.Thread
+    typing.Generic typing.NamedTuple typing.Protocol typing.TypedDict collections.UserDict collections.UserList
+    collections.abc.Mapping collections.abc.MutableMapping collections.abc.Sequence
+""".split())
+
+# With any of these, the source no longer shows what refers to what.
+DYNAMIC = set("""
+    __import__ eval exec globals importlib.import_module importlib.util.module_from_spec sys.modules sys._getframe
+    gc.get_objects pkgutil.resolve_name pydoc.locate runpy.run_module runpy.run_path
+""".split())
+
+
+def behavior_of(name):
+    return name and (FUNCTIONS.get(name) or FUNCTIONS.get(name.rpartition(".")[0] + ".*"))

@@ -1,0 +1,117 @@
+"""Where a module's names are bound, and what its dotted names spell."""
+import ast
+import builtins
+from collections import defaultdict
+
+from stet import Dotted
+
+from . import library, syntax
+from .library import Behavior
+
+
+def bound_name(node):
+    """The name that this node binds or deletes, if any."""
+    match node:
+        case ast.Name(name, ast.Store() | ast.Del()):
+            return name
+        case ast.FunctionDef(name) | ast.AsyncFunctionDef(name) | ast.ClassDef(name):
+            return name
+        case ast.ExceptHandler(name=name) | ast.MatchAs(name=name) | ast.MatchStar(name) | ast.MatchMapping(rest=name):
+            return name
+        case ast.Import([alias]) | ast.ImportFrom(names=[alias]):
+            return alias.asname or alias.name.partition(".")[0]
+
+
+def imported(node):
+    """What an import binds its name to, as a module and the attributes that follow it."""
+    match node:
+        case ast.Import([alias]):
+            return alias.name if alias.asname else alias.name.partition(".")[0], ()
+        case ast.ImportFrom(module, [alias]):
+            return module, (alias.name,)
+
+
+def variable(node, name):
+    """Identifies a variable by its scope and name. A global's scope is None."""
+    return node.context.scope.owner_of(name), name
+
+
+class Names:
+    def __init__(self, outline, packages):
+        self.module = outline.module.name
+        self.packages = packages  # the service's modules, and the packages above them
+        self.bindings = defaultdict(list)
+        for node in outline.nodes:
+            if name := bound_name(node):
+                self.bindings[variable(node, name)].append(node)
+
+    def bindings_of(self, name_node):
+        return self.bindings.get(variable(name_node, name_node.id), [])
+
+    def sole_import(self, key):
+        targets = {imported(node) for node in self.bindings.get(key, [])}
+        return targets.pop() if len(targets) == 1 else None
+
+    def dotted(self, node):
+        """Spells a global and its attributes, or a name that a function imported for itself. Otherwise None."""
+        root, attributes = syntax.split_dotted(node)
+        if not isinstance(root, ast.Name):
+            return None
+        key = variable(root, root.id)
+        if key[0] is None:
+            return Dotted(self.module, [root.id, *attributes])
+        if target := self.sole_import(key):
+            return Dotted(target[0], [*target[1], *attributes])
+
+    def full_name(self, node):
+        """The name from the top, as "os.path.join" or "len", if it begins with an import or a builtin."""
+        root, attributes = syntax.split_dotted(node)
+        if not isinstance(root, ast.Name):
+            return None
+        key = variable(root, root.id)
+        if target := self.sole_import(key):
+            return ".".join([target[0], *target[1], *attributes]).removeprefix("builtins.")
+        if key[0] is None and key not in self.bindings and hasattr(builtins, root.id) and root.id != "__name__":
+            return ".".join([root.id, *attributes])
+
+    def library_name(self, node):
+        name = self.full_name(node)
+        return name if name and name.partition(".")[0] not in self.packages else None
+
+    def is_method(self, callee):
+        """Whether this is an attribute of an object, as far as one module can tell."""
+        return (
+            isinstance(callee, ast.Attribute)
+            and not self.library_name(callee)
+            and self.full_name(callee.value) not in self.packages
+        )
+
+    def behavior(self, callee):
+        """What a call of this does, if it's a function or a method that the library table has."""
+        if isinstance(callee, ast.Call):
+            is_decorator = self.behavior(callee.func) is Behavior.DECORATOR
+            return Behavior.DECORATOR if is_decorator else None
+        if self.is_method(callee):
+            return library.METHODS.get(callee.attr)
+        return library.behavior_of(self.library_name(callee))
+
+    def is_building(self, node):
+        """Whether this names a container that its own module is still filling in, as it loads."""
+        if not isinstance(node, ast.Name) or node.context.routine.parent or node.context.is_repeated:
+            return False
+        parent = node.parent
+        while isinstance(parent, ast.Subscript) and isinstance(parent.ctx, ast.Load):
+            parent = parent.parent
+        is_changed = isinstance(parent, ast.Subscript) or (
+            isinstance(parent, ast.Attribute) and library.METHODS.get(parent.attr) is Behavior.MUTATOR
+        )
+        bindings = self.bindings_of(node)
+        return (
+            is_changed and syntax.root_of(parent) is node and variable(node, node.id)[0] is None
+            and bool(bindings) and all(self.is_container(getattr(each.parent, "value", None)) for each in bindings)
+        )
+
+    def is_container(self, node):
+        if isinstance(node, ast.Call):
+            return library.behavior_of(self.library_name(node.func)) is Behavior.COLLECTION
+        return isinstance(node, (ast.List, ast.Set, ast.Dict, *syntax.COMPREHENSIONS))
