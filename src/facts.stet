@@ -1,7 +1,12 @@
 // What Python's ast and symtable modules say about one version of a service. The lists cover all of
 // its modules, and their records refer to each other by position.
 
-pub data Facts { modules: List<Module>, routines: List<Routine>, definitions: List<Definition> }
+pub data Facts {
+  modules: List<Module>,
+  routines: List<Routine>,
+  definitions: List<Definition>,
+  uses: List<Use>,
+}
 
 pub data Module { name: Text, path: Text }
 
@@ -49,3 +54,35 @@ pub type Kind = function | class | value | alias
 // A flat value is a list, set or dict whose items are immutable. Anything else that may be mutable
 // is nested.
 pub type Contents = immutable | flat | nested
+
+// A place where a routine does something with a name, a method or a value.
+pub data Use {
+  routine: Size,
+  line: Int,
+  target: Target,
+  action: Action,
+  role: Role,
+  is_repeated: Bool,  // It's in the routine's endless loop, so it looks its target up again.
+}
+
+pub type Target =
+  | dotted(Dotted)
+  | method(Text)       // of an object whose class isn't known
+  | own_method(Text)   // of `self` or `super()`
+  | any_method         // as in `getattr(x, name)`
+  | closure(Size)      // the function or lambda with this routine
+  | returned_by(Size)  // the decorator that this use returned
+  | unknown
+
+pub type Action =
+  | load  // an import
+  | read
+  | write
+  | call
+  | plain_call    // of a library function that's known to be harmless
+  | plain_method  // of a method that's harmless unless it's one of the service's own
+  | offer         // an argument of a plain call, which may be called if it's a function
+  | subclass
+
+// Where a use stands in its statement. `own` is a function or a class in its own definition.
+pub type Role = import | alias | base | default | decorator | annotation | receiver | own | other

@@ -7,6 +7,7 @@ from inspection import modules, syntax
 from inspection.definitions import find_definitions
 from inspection.names import Names
 from inspection.outline import Outline
+from inspection.uses import Uses
 
 
 def digest(source):
@@ -21,12 +22,13 @@ def describe(sources, main):
             name = names[source.path]
             service[name] = modules.Module(name, source.path, source.text, source.path == main)
 
-    facts = Facts([], [], [])
+    facts = Facts([], [], [], [])
+    method_names = {name for module in service.values() for name in modules.method_names(module)}
     packages = modules.with_packages(service)
     for module in service.values():
         with reading(module.path):
             modules.SplitImports(module, service).visit(module.tree)
-            add_module(facts, module, packages)
+            add_module(facts, module, packages, method_names)
     return facts
 
 
@@ -38,10 +40,11 @@ def reading(path):
         raise TooComplex(path) from None
 
 
-def add_module(facts, module, packages):
+def add_module(facts, module, packages, method_names):
     outline = Outline(module, len(facts.routines))
     names = Names(outline, packages)
     facts.definitions.extend(find_definitions(outline, names))
+    facts.uses.extend(Uses(outline, names, method_names, len(facts.uses)).found)
     facts.modules.append(Module(module.name, module.path))
     for routine in outline.routines:
         facts.routines.append(Routine(

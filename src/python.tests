@@ -127,3 +127,52 @@ test "a star import is spelled out" {
   expect facts.definitions.filter(found => found.module == "p.a").map(found => found.name)
     == ["one", "os", "_three"]
 }
+
+// Lists the uses in the source's last routine.
+fn last_uses(source: Str) -> List<Text> {
+  facts = facts_of(source)
+  facts.uses
+    .filter(use => use.routine == facts.routines.size - 1)
+    .map(use => {
+      target = match use.target {
+        :dotted(dotted) => "{dotted.module}:{dotted.attributes.join(".")}"
+        :method(name) => "?.{name}"
+        :own_method(name) => "self.{name}"
+        else => "?"
+      }
+
+      "{use.action.name} {target}{if use.is_repeated { " again" } else { "" }}"
+    })
+    .sorted()
+}
+
+expect last_uses("def f(a):\n a.go(b.c)") == ["call ?.go", "read m:b.c"]
+expect last_uses("def f():\n global a\n a += 1") == ["read m:a", "write m:a"]
+expect last_uses("def f():\n from a import b\n b()") == ["call a:b", "load a:b"]
+expect last_uses("def f(g):\n while True: g()") == ["call ? again"]
+expect last_uses("def f(a):\n sorted(a, key=g)") == ["call m:g", "plain_call m:sorted", "read m:g"]
+
+expect last_uses("class C:\n @classmethod\n def f(cls): cls(cls.g())")
+  == ["call m:C", "call self.g"]
+
+test "a local isn't mistaken for a global of the same name" {
+  expect last_uses(
+    each(
+      "def f(a): return a",
+      "def f(x): return [a for a in x]",
+      "def top():\n a = 1\n return lambda: a",
+      "class C:\n def f(self):\n  __a = 1\n  return __a",
+      "while True:\n a = 1\n b = a",
+    )
+  ).is_empty()
+}
+
+expect last_uses("class C:\n a = 1\n def f(self): return a") == ["read m:a"]
+
+test "a use says where it stands" {
+  facts = facts_of("@a\nclass C(b):\n x: c\n def f(self, y: unused = d): pass\ne = g")
+  roles = facts.uses
+    .filter(use => use.role is not :own and use.action is not :subclass)
+    .map(use => use.role.name[..])
+  expect roles.sorted() == ["alias", "annotation", "base", "decorator", "default"]
+}

@@ -78,7 +78,7 @@ CALLED_KEYWORDS = {"key", "target", "default_factory", "object_hook"}
 
 # Subclassing one of these doesn't register the subclass anywhere, and making one has no effect.
 PLAIN_BASES = {name for name, value in vars(builtins).items() if isinstance(value, type)} | set("""
-    abc.ABC abc.ABCMeta enum.Enum enum.Flag enum.IntEnum enum.IntFlag enum.StrEnum threading.Thread
+    abc.ABC abc.ABCMeta enum.Enum enum.Flag enum.IntEnum enum.IntFlag enum.StrEnum
     typing.Generic typing.NamedTuple typing.Protocol typing.TypedDict collections.UserDict collections.UserList
     collections.abc.Mapping collections.abc.MutableMapping collections.abc.Sequence
 """.split())

@@ -28,6 +28,12 @@ def with_packages(names):
     return {name.rsplit(".", depth)[0] for name in names for depth in range(name.count(".") + 1)}
 
 
+def method_names(module):
+    classes = [node for node in ast.walk(module.tree) if isinstance(node, ast.ClassDef)]
+    inside = syntax.walk_outside(classes, syntax.is_function)
+    return {node.name for node in inside if isinstance(node, syntax.FUNCTIONS)}
+
+
 class DropUnreached(ast.NodeTransformer):
     """Drops the code that's for type checkers, or for when another module is the program."""
 

@@ -1,0 +1,183 @@
+"""Finds each place where a module's code reads, calls, assigns or imports something."""
+import ast
+
+from stet import Action, Dotted, Role, RoutineKind, Target, Use
+
+from . import library, syntax
+from .definitions import is_alias
+from .library import Behavior
+from .names import variable
+from .outline import CONSTRUCTORS, Defined, parameters
+
+
+class Uses:
+    def __init__(self, outline, names, method_names, first_use):
+        self.names, self.method_names, self.first_use = names, method_names, first_use
+        self.found = []
+        self.values = {}  # for a node, the use that gives its value
+        self.indirect_calls = {}  # for a call such as `map(f, xs)`, the uses that call f
+        self.receivers = {
+            (routine.node.inner.scope, first.arg): routine
+            for routine in outline.routines if has_receiver(routine) for first in parameters(routine.node)[:1]
+        }
+        for node in reversed(outline.nodes):  # A node's children come before it.
+            self.visit(node)
+
+    def add(self, node, target, action, role=Role.other, context=None):
+        context = context or node.context
+        self.found.append(Use(context.routine.index, node.lineno, target, action, role, context.is_repeated))
+        return self.first_use + len(self.found) - 1
+
+    def visit(self, node):
+        match node:
+            case ast.Import([alias]):
+                self.add(node, Target.dotted(Dotted(alias.name, [])), Action.load, Role.import_)
+            case ast.ImportFrom(module, [alias]):
+                self.add(node, Target.dotted(Dotted(module, [alias.name])), Action.load, Role.import_)
+            case ast.Lambda():
+                self.values[node] = self.add(node, Target.closure(node.routine.index), Action.read)
+            case Defined(definition=ast.ClassDef(name)):
+                if variable(node, name)[0] is None:
+                    self.values[node] = self.add(node, self.global_target(name), Action.read, Role.own)
+            case Defined(definition=function):
+                self.values[node] = self.add(node, Target.closure(function.routine.index), Action.read, Role.own)
+            case ast.ClassDef():
+                self.visit_class(node)
+            case ast.Call():
+                self.visit_call(node)
+            case ast.Name() | ast.Attribute():
+                self.visit_reference(node)
+            case ast.ExceptHandler(ast.Name("NameError")) if not node.context.routine.parent:
+                self.add(node, Target.unknown, Action.call)  # A reload would find the name, and take another path.
+
+    def global_target(self, name):
+        return Target.dotted(Dotted(self.names.module, [name]))
+
+    def visit_reference(self, node):
+        parent, dotted = node.parent, self.names.dotted(node)
+        is_receiver = isinstance(parent, ast.Attribute) and (is_callee(parent) or not isinstance(parent.ctx, ast.Load))
+        if dotted and not isinstance(node.ctx, ast.Load):
+            if isinstance(node, ast.Attribute) or node.context.routine.parent or node.context.is_repeated:
+                self.add(node, Target.dotted(dotted), Action.write)
+            if isinstance(parent, ast.AugAssign):
+                self.values[node] = self.add(node, Target.dotted(dotted), Action.read)
+        elif is_callee(node):
+            pass  # The call is the use.
+        elif dotted and is_receiver:
+            if self.names.is_method(parent):
+                self.values[node] = self.add(node, Target.dotted(dotted), Action.read, Role.receiver)
+        elif dotted and not isinstance(parent, ast.Attribute):
+            self.values[node] = self.add(node, Target.dotted(dotted), Action.read, self.role_of(node))
+        elif own_class := self.own_class(node):
+            self.values[node] = self.add(node, own_class, Action.read)
+        elif not dotted and isinstance(node, ast.Attribute) and isinstance(node.ctx, ast.Load):
+            if node.attr in self.method_names:
+                self.values[node] = self.add(node, self.method_target(node), Action.read)
+
+    def role_of(self, node):
+        if is_alias(node.parent, self.names):
+            return Role.alias
+        while node.parent and not isinstance(node.parent, (ast.stmt, ast.Lambda)):
+            node = node.parent
+        match node.parent:
+            case ast.ClassDef(bases=bases) if node in bases:
+                return Role.base
+            case ast.AnnAssign(annotation=annotation) if node is annotation:
+                return Role.annotation
+            case _ if getattr(node, "is_decorator", False):
+                return Role.decorator
+            case definition if syntax.is_function(definition) and node is not definition.body:
+                is_default = node in definition.args.defaults + definition.args.kw_defaults
+                return Role.default if is_default else Role.annotation
+        return Role.other
+
+    def receiver_of(self, node):
+        """The method whose `self` or `cls` this is, if it's one."""
+        return self.receivers.get(variable(node, node.id)) if isinstance(node, ast.Name) else None
+
+    def own_class(self, node):
+        """The class that `type(self)` or `self.__class__` stands for."""
+        match node:
+            case ast.Attribute(instance, "__class__") | ast.Call(ast.Name("type"), [instance]):
+                if method := self.receiver_of(instance):
+                    return self.global_target(method.class_name)
+
+    def method_target(self, node):
+        is_super = isinstance(node.value, ast.Call) and self.names.library_name(node.value.func) == "super"
+        if self.receiver_of(node.value) or (is_super and node.context.top_class):
+            return Target.own_method(node.attr)
+        return Target.method(node.attr)
+
+    def callee_target(self, callee):
+        if dotted := self.names.dotted(callee):
+            return Target.dotted(dotted)
+        if own_class := self.own_class(callee):
+            return own_class
+        if isinstance(callee, ast.Attribute):
+            return self.method_target(callee)
+        if isinstance(callee, ast.Lambda):
+            return Target.closure(callee.routine.index)
+        if (method := self.receiver_of(callee)) and is_decorated(method.node, "classmethod"):
+            return self.global_target(method.class_name)
+        if getattr(callee.parent, "is_decorator", False) and isinstance(callee, ast.Call) and callee in self.values:
+            return Target.returned_by(self.values[callee])
+        match self.names.bindings_of(callee) if isinstance(callee, ast.Name) else []:
+            case [ast.FunctionDef(decorator_list=[]) | ast.AsyncFunctionDef(decorator_list=[]) as function]:
+                return Target.closure(function.routine.index)
+        return Target.unknown
+
+    def visit_call(self, node):
+        callee, behavior = node.func, self.names.behavior(node.func)
+        name = self.names.library_name(callee)
+        role = Role.decorator if getattr(node, "is_decorator", False) else self.role_of(node)
+        if own_class := self.own_class(node):
+            self.values[node] = self.add(node, own_class, Action.read)
+        elif not (behavior and isinstance(callee, ast.Call)):
+            if name:
+                action = Action.plain_call if behavior or name in library.PLAIN_BASES else Action.call
+            else:
+                action = Action.plain_method if behavior or syntax.last_word(callee) in CONSTRUCTORS else Action.call
+            self.values[node] = self.add(node, self.callee_target(callee), action, role)
+
+        called = [each.value for each in node.keywords if each.arg in library.CALLED_KEYWORDS] if name or behavior else []
+        called += node.args[:1] if name in library.CALLS_FIRST_ARGUMENT else []
+        if behavior not in (None, Behavior.WRAPPER, Behavior.DECORATOR, Behavior.MUTATOR):
+            offered = [each for each in node.args + [each.value for each in node.keywords] if each not in called]
+            for each in offered:
+                if isinstance(each, ast.Lambda) or self.names.dotted(each):
+                    self.add(each, self.callee_target(each), Action.offer)
+        if behavior is not Behavior.WRAPPER:
+            self.indirect_calls[node] = [
+                self.add(each, self.callee_target(each), Action.call) for each in called if not self.is_harmless(each)
+            ]
+        if name == "getattr" and len(node.args) > 1:
+            is_literal = isinstance(node.args[1], ast.Constant)
+            target = Target.method(str(node.args[1].value)) if is_literal else Target.any_method
+            self.values[node] = self.add(node, target, Action.read)
+
+    def is_harmless(self, callee):
+        if isinstance(callee, ast.Call):
+            return self.names.behavior(callee.func) is Behavior.SCALAR
+        return isinstance(callee, ast.Constant) or library.behavior_of(self.names.library_name(callee))
+
+    def visit_class(self, node):
+        for base in node.bases:
+            base = base.value if isinstance(base, ast.Subscript) else base
+            if self.names.library_name(base) not in library.PLAIN_BASES and not self.is_harmless(base):
+                self.add(base, self.callee_target(base), Action.subclass, Role.base)
+        for keyword in node.keywords:
+            if keyword.arg == "metaclass" and self.names.library_name(keyword.value) not in library.PLAIN_BASES:
+                self.add(keyword.value, self.callee_target(keyword.value), Action.call, Role.base)
+
+
+def is_callee(node):
+    return isinstance(node.parent, ast.Call) and node.parent.func is node
+
+
+def is_decorated(function, name):
+    return any(syntax.last_word(decorator) == name for decorator in function.decorator_list)
+
+
+def has_receiver(routine):
+    is_method = routine.kind in (RoutineKind.constructor, RoutineKind.implicit, RoutineKind.method)
+    return is_method and routine.class_name and not is_decorated(routine.node, "staticmethod")
