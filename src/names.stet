@@ -1,0 +1,117 @@
+// Follows dotted names through imports and aliases, and classes through their bases.
+import ./facts { Definition, Dotted, Facts, Kind }
+import ./links { Links }
+
+// A global of one module. It needn't be defined there, since an edit may add or remove it.
+pub data Name { module: Text, name: Text }
+
+pub fn Name.text(self) -> Text { "{@module}.{@name}" }
+
+// `rest` is the attributes that are then looked up on the global's value.
+pub type End = global(name: Name, rest: List<Text>) | module(Text) | library
+
+// `passed` has every global on the way. There are several ends if a name has several bindings.
+pub data Resolution { passed: List<Name> = [], ends: List<End> = [] }
+
+pub type Names {
+  pub readonly definitions: Map<Name, List<Definition>>,
+  modules: Set<Text>,  // with the packages above them
+  bases: Links<Name>,
+  subclasses: Links<Name>,
+}
+
+// For a.b.c, these are a, a.b and a.b.c.
+pub fn with_packages(module: Str) -> List<Text> {
+  parts = module.split('.').list()
+  List.filled_by(parts.size, last => parts[..last + 1].join("."))
+}
+
+pub fn Names.new(facts: Facts) -> Names {
+  var names = Names {
+    definitions: Map(),
+    modules: Set.of(facts.modules.flat_map(module => with_packages(module.name))),
+    bases: Links(),
+    subclasses: Links(),
+  }
+
+  for definition in facts.definitions {
+    names.definitions.get_or_insert(name_of(definition), []).push(definition)
+  }
+
+  for definition in facts.definitions {
+    if definition.kind is not :class { continue }
+    for end in definition.dotted.flat_map(base => names.resolve(base).ends) {
+      :global(base, _) = end else continue
+      names.bases.add(name_of(definition), base)
+      names.subclasses.add(base, name_of(definition))
+    }
+  }
+
+  names
+}
+
+pub fn name_of(definition: Definition) -> Name {
+  Name { module: definition.module, name: definition.name }
+}
+
+pub fn Names.bindings(self, name: Name) -> [Definition] {
+  if @definitions.get(name) is some(found) { found } else { [] }
+}
+
+pub fn Names.is_a(self, name: Name, kind: Kind) -> Bool {
+  @bindings(name).any(definition => definition.kind == kind)
+}
+
+// The class itself comes first.
+pub fn Names.ancestors(self, class: Name) -> List<Name> { @bases.spread([class]).keys() }
+
+// The classes whose methods an instance of this one, or of any subclass, may have.
+pub fn Names.family(self, class: Name) -> List<Name> {
+  @bases.spread(@subclasses.spread([class]).keys()).keys()
+}
+
+pub fn Names.resolve(self, dotted: Dotted) -> Resolution {
+  var passed = List<Name>()
+  ends = @follow(dotted, [], edit passed)
+  Resolution { passed, ends }
+}
+
+// `aliases` are those that are being followed, which a cycle of imports may lead back to.
+fn Names.follow(self, dotted: Dotted, aliases: [Name], edit passed: List<Name>) -> List<End> {
+  if not @modules.has(dotted.module) { return [:library] }
+
+  var ends: List<End> = [:module(dotted.module)]
+  for attribute in dotted.attributes {
+    var next = List<End>()
+    for end in ends {
+      found = match end {
+        :module(module) => @look_up(Name { module, name: attribute }, aliases, edit passed)
+        :global(name, rest) => [End.global(name, rest + [attribute])]
+        :library => [End.library]
+      }
+
+      for each in found { next.push_unique(each) }
+    }
+
+    ends = next
+  }
+
+  ends
+}
+
+fn Names.look_up(self, name: Name, aliases: [Name], edit passed: List<Name>) -> List<End> {
+  passed.push_unique(name)
+  var ends = List<End>()
+  for definition in @bindings(name) {
+    if definition.kind is not :alias {
+      ends.push_unique(:global(name, []))
+    } else if not aliases.has(name) {
+      for target in definition.dotted {
+        ends.append(@follow(target, aliases + [name], edit passed))
+      }
+    }
+  }
+
+  if not ends.is_empty() { return ends }
+  if @modules.has(name.text()) { [:module(name.text())] } else { [:global(name, [])] }
+}
