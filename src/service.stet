@@ -1,0 +1,125 @@
+// One version of a service, with each use resolved.
+import ./callees { Callees, Directory, is_call }
+import ./facts { Facts, Routine, Use }
+import ./links { Links }
+import ./names { End, Name, Names, Resolution, name_of, with_packages }
+
+// A use, with where it is and what it refers to.
+pub data Reference { use: Use, module: Text, passed: List<Name>, ends: List<End>, callees: Callees }
+
+pub data Service {
+  main: Text,
+  paths: Map<Text, Text>,  // by module
+  names: Names,
+  routines: List<Routine>,
+  references: List<Reference>,  // in the order of the facts' uses
+  bound_by: List<List<Name>>,   // for each routine that's a statement, the globals that it binds
+}
+
+pub fn Service.new(facts: Facts, main_path: Str) -> Service {
+  names = Names(facts)
+  directory = Directory(facts, names)
+  references = facts.uses.map(use => {
+    found = if use.target is :dotted(dotted) { names.resolve(dotted) } else { Resolution {} }
+    callees = directory.callees(use, found.ends)
+    Reference {
+      use,
+      module: facts.routines[use.routine].module,
+      passed: found.passed,
+      ends: found.ends,
+      callees,
+    }
+  })
+
+  var bound_by = List.filled(facts.routines.size, List<Name>())
+  for definition in facts.definitions {
+    bound_by[definition.statement].push_unique(name_of(definition))
+  }
+
+  main =
+    facts.modules.first_where(module => module.path == main_path) else panic("main was checked")
+  paths = Map.of(facts.modules, module => (module.name, module.path))
+  Service { main: main.name, paths, names, routines: facts.routines, references, bound_by }
+}
+
+// Whether it runs once, as its module loads.
+pub fn Service.is_loading(self, reference: Reference) -> Bool {
+  @routines[reference.use.routine].kind is :statement and not reference.use.is_repeated
+}
+
+// The globals whose source a routine is part of.
+pub fn Service.owners(self, id: Int) -> List<Name> {
+  routine = @routines[id]
+  if routine.class_name is some(name) { return [Name { module: routine.module, name }] }
+  if routine.kind is :function { return [Name { module: routine.module, name: routine.name }] }
+  if routine.parent is some(parent) { @owners(parent) } else { @bound_by[id] }
+}
+
+// A routine's name, for a message.
+pub fn Service.title(self, id: Int) -> Text {
+  routine = @routines[id]
+  if routine.kind is :statement { return "line {routine.line} of {@paths[routine.module]}" }
+  if routine.name.is_empty() {
+    return "the lambda on line {routine.line} of {@paths[routine.module]}"
+  }
+
+  prefix = if routine.class_name is some(name) { "{routine.module}.{name}" } else { routine.module }
+  "{prefix}.{routine.name}"
+}
+
+// The modules that an import may load.
+pub fn Reference.loaded_modules(self) -> List<Text> {
+  if @use.action is not :load { return [] }
+
+  :dotted(dotted) = @use.target else panic("an import has a name")
+  with_packages(dotted.module)
+    + @ends.filter_map(end => if end is :module(name) { name } else { none })
+}
+
+// The modules that the main program imports, directly or not. With `at_start`, this leaves out
+// imports that are in functions.
+pub fn Service.imported(self, at_start: Bool = false) -> Set<Text> {
+  var imports = Links<Text>()
+  for reference in @references {
+    if at_start and not @is_loading(reference) { continue }
+    for module in reference.loaded_modules() { imports.add(reference.module, module) }
+  }
+
+  Set.of(imports.spread(with_packages(@main)).keys())
+}
+
+// Finds the code that runs when a module is reloaded.
+pub type Loader {
+  service: read Service,
+  statements: Map<Text, List<Int>>,
+  calls: Links<Int>,
+  references: Map<Int, List<Int>>,
+}
+
+// `loaded` is the modules that are sure to be loaded already, so that importing them runs nothing.
+pub fn Loader.new(service: Service, loaded: Set<Text>) -> Loader {
+  var loader = Loader { service, statements: Map(), calls: Links(), references: Map() }
+  for id, routine in service.routines {
+    if routine.kind is :statement { loader.statements.get_or_insert(routine.module, []).push(id) }
+  }
+
+  for id, reference in service.references {
+    from = reference.use.routine
+    loader.references.get_or_insert(from, []).push(id)
+    if is_call(reference.use.action) {
+      for callee in reference.callees.routines { loader.calls.add(from, callee) }
+    }
+
+    for module in reference.loaded_modules() {
+      if loaded.has(module) { continue }
+      for statement in loader.statements.get(module) else [] { loader.calls.add(from, statement) }
+    }
+  }
+
+  loader
+}
+
+// The positions of the references that loading the module may evaluate.
+pub fn Loader.evaluated(self, module: Str) -> List<Int> {
+  @calls.spread(@statements.get(module) else []).keys().flat_map(id => @references.get(id) else [])
+}
