@@ -1,7 +1,9 @@
 // Compares two versions of a service, and says how to get from one to the other.
-import ./python { Invalid }
+import ./comparison { Comparison }
+import ./python { Invalid, Python, Source }
+import ./service { Service }
 import ./snapshot { File, Snapshot, changed_paths }
-import ./verdict { Reason, Verdict }
+import ./verdict { Reason, Verdict, decide }
 
 // Neither a reload nor a restart would help with these.
 pub type Refusal = broken(path: Text, problem: Invalid) | no_main
@@ -17,23 +19,41 @@ pub fn advise(running: Snapshot, proposed: Snapshot, main: Str) -> Verdict {
     if proposed.files.get(path) is some(:invalid(_, problem)) { fail Refusal.broken(path, problem) }
   }
 
-  :restart(changed.sorted().map(path => {
-    Reason {
-      path,
-      cause: :uncertain,
-      detail: file_trouble(running.files.get(path), proposed.files.get(path)),
-    }
-  }))
+  var reasons = List<Reason>()
+  for path in Set.of(running.files.keys() + changed).keys().sorted() {
+    detail = file_trouble(running.files.get(path), proposed.files.get(path)) else continue
+    reasons.push(Reason { path, cause: :uncertain, detail })
+  }
+
+  if not reasons.is_empty() { return decide([], reasons) }
+
+  comparison = Comparison(describe(running, main), describe(proposed, main), changed) catch e {
+    detail = "it's nested too deeply to analyze"
+    return decide([], [Reason { path: e.path, cause: :uncertain, detail }])
+  }
+
+  decide(comparison.reloads(), comparison.obstacles())
 }
 
-fn file_trouble(before: read File?, after: read File?) -> Text {
+// Why a file rules out a reload, whatever the rest of the code says.
+fn file_trouble(before: read File?, after: read File?) -> Text? {
   match (before, after) {
     (some(:special), _) | (_, some(:special)) =>
       "it's a link or a special file, so it can't be compared"
+    (some(:other(a)), some(:other(b))) if a == b => none
     (some(:other(_)), _) | (_, some(:other(_))) =>
       "it differs and isn't Python, so the service may hold its old contents"
     (some(:invalid(_, problem)), _) => "it doesn't compile (line {problem.line}: {problem.message})"
     (_, none) => "it's removed, but would stay loaded"
-    else => "its code differs"
+    else => none
   }
+}
+
+fn describe(snapshot: Snapshot, main: Str) -> Service {
+  sources = snapshot.files.filter_map((path, file) => {
+    :code(text, _) = file else return none
+    Source { path, text }
+  })
+
+  Service(Python.describe(sources, main), main)
 }

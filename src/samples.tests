@@ -1,6 +1,9 @@
 // Helpers for writing a whole service in a test. A line such as `# billing.py` begins each file.
+import ./advice { advise }
 import ./facts { Facts }
 import ./python { Python, Source }
+import ./snapshot { File, Snapshot }
+import ./verdict { Verdict }
 
 pub fn sources_in(text: Str) -> List<Source> {
   var sources = List<Source>()
@@ -17,3 +20,41 @@ pub fn sources_in(text: Str) -> List<Source> {
 }
 
 pub fn facts_in(text: Str) -> Facts { Python.describe(sources_in(text), "app.py") }
+
+fn snapshot_of(text: Str) -> Snapshot {
+  Snapshot { files: Map.of(sources_in(text), source => (source.path, File.of_python(source.text))) }
+}
+
+// In `sample`, `«a|b»` is a in the running version and b in the proposed one.
+pub fn verdict_for(sample: Str) -> Verdict {
+  var running = "", proposed = ""
+  for piece in sample.split_text("»") {
+    (shared, edit_text) = piece.cut_text("«")
+    (before, after) = (edit_text else "|").cut('|')
+    running.add("{shared}{before}")
+    proposed.add("{shared}{after else panic("an edit has two sides")}")
+  }
+
+  advise(snapshot_of(running), snapshot_of(proposed), "app.py")
+}
+
+// The verdict in short, as "reload a b" or "restart: app.py:1 direct import, b.py uncertain".
+pub fn outcome(sample: Str) -> Text {
+  match verdict_for(sample) {
+    :nothing => "nothing"
+    :reload(order) => "reload {order.map(step => step.module).join(" ")}"
+    :restart(reasons) => {
+      places = reasons.map(reason => {
+        line = if reason.line is some(number) { ":{number}" } else { "" }
+        "{reason.path}{line} {reason.cause.label}"
+      })
+
+      "restart: {places.join(", ")}"
+    }
+  }
+}
+
+// The outcome for these modules, under a main program that calls `api.handle` again and again.
+pub fn served(sample: Str) -> Text {
+  outcome("# app.py\nimport api\nwhile True:\n  print(api.handle(input()))\n{sample}")
+}

@@ -123,3 +123,8 @@ pub fn Loader.new(service: Service, loaded: Set<Text>) -> Loader {
 pub fn Loader.evaluated(self, module: Str) -> List<Int> {
   @calls.spread(@statements.get(module) else []).keys().flat_map(id => @references.get(id) else [])
 }
+
+// Whether it takes a function or a class that may then be called from somewhere else.
+pub fn Reference.is_taken_as_value(self) -> Bool {
+  @use.action is :read and @use.role is :default | :decorator | :other
+}

@@ -2,9 +2,17 @@
 import graph
 import printf
 
-pub table Cause | label: Str {
-  cycle         | "import cycle"
-  uncertain     | "uncertain"
+pub table Cause    | label: Str {
+  direct_import    | "direct import"
+  subclass         | "subclass"
+  default_argument | "default argument"
+  decorator        | "decorator"
+  annotation       | "annotation"
+  copied_value     | "copied value"
+  start_up         | "start-up"
+  main_program     | "main program"
+  cycle            | "import cycle"
+  uncertain        | "uncertain"
 }
 
 // A reason to restart. The line is none if it's about the whole file.

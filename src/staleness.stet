@@ -1,0 +1,149 @@
+// Follows an edit through the running service, to all that it would leave out of date.
+//
+// A reload runs a module's code again in its old namespace. So a lookup such as `billing.fee()`
+// finds the new function, but anything that was copied or computed earlier stays as it was.
+import ./callees { is_call }
+import ./links { Links }
+import ./names { Name }
+import ./service { Reference, Service }
+
+type Fact =
+  | stale(Name)           // The old value is no substitute for the new one.
+  | replaced(Name)        // There will be a new value, though it may be just like the old.
+  | outdated(Int)         // Running this routine again may give something else.
+  | copies_replaced(Int)  // This statement keeps a value that will be replaced.
+  | any_callback_outdated
+  | reloaded(Text)
+
+// Each fact that holds, with the one that it follows from.
+pub type Staleness { causes: Map<Fact, Fact> }
+
+// The globals that were added or removed, or whose own code differs.
+pub fn edited_names(running: Service, proposed: Service) -> List<Name> {
+  var edited =
+    proposed.names.definitions.keys().filter(name => not running.names.definitions.has(name))
+  for name, definitions in running.names.definitions {
+    if proposed.names.bindings(name).first()?.digest != definitions[0].digest { edited.push(name) }
+  }
+
+  edited
+}
+
+// `modules` are the edited ones. Only those in `reloadable` are followed through a reload.
+pub fn Staleness.new(
+  service: Service,
+  names: [Name],
+  modules: [Text],
+  reloadable: Set<Text>,
+) -> Staleness {
+  var links = dependencies(service, reloadable)
+  for name in names {
+    links.add(:stale(name), :replaced(name))
+    links.add(:replaced(name), :reloaded(name.module))
+  }
+
+  for name, definitions in service.names.definitions {
+    links.add(:replaced(name), :reloaded(name.module))
+    if not reloadable.has(name.module) { continue }
+
+    // `isinstance`, `except` and `is` can tell a class or an object from its unchanged twin. An
+    // unchanged function is as good as its twin, since they share their globals.
+    if definitions.any(definition => definition.kind is :class or definition.contents is :nested) {
+      links.add(:reloaded(name.module), :stale(name))
+    } else if definitions.any(definition => definition.contents is :flat) {
+      links.add(:reloaded(name.module), :replaced(name))
+    }
+  }
+
+  starts = names.map(name => Fact.stale(name)) + modules.map(module => Fact.reloaded(module))
+  Staleness { causes: links.spread(starts) }
+}
+
+fn dependencies(service: Service, reloadable: Set<Text>) -> Links<Fact> {
+  var links = Links<Fact>()
+  for name, _ in service.names.definitions { links.add(:stale(name), :replaced(name)) }
+  for id, routine in service.routines {
+    if routine.kind is not :statement {
+      for owner in service.owners(id) { links.add(:stale(owner), :outdated(id)) }
+      continue
+    }
+
+    links.add(:outdated(id), :reloaded(routine.module))
+    links.add(:copies_replaced(id), :reloaded(routine.module))
+    if not reloadable.has(routine.module) { continue }
+    for name in service.bound_by[id] {
+      links.add(:outdated(id), :stale(name))
+      links.add(:copies_replaced(id), :replaced(name))
+    }
+  }
+
+  for reference in service.references {
+    if reference.is_taken_as_value() {
+      for id in reference.callees.routines { links.add(:outdated(id), :any_callback_outdated) }
+      for class in reference.callees.classes { links.add(:stale(class), :any_callback_outdated) }
+    }
+
+    if reference.use.is_repeated or reference.use.role is :own { continue }
+    for fact in inputs(reference) { links.add(fact, :outdated(reference.use.routine)) }
+    if service.is_loading(reference) {
+      for name in reference.passed {
+        links.add(:replaced(name), :copies_replaced(reference.use.routine))
+      }
+    }
+  }
+
+  links
+}
+
+// The facts that would each mean that evaluating this again may give something else.
+fn inputs(reference: Reference) -> List<Fact> {
+  var facts = reference.passed.reversed().map(name => Fact.stale(name))
+  if is_call(reference.use.action) {
+    for id in reference.callees.routines { facts.push(:outdated(id)) }
+    if reference.callees.is_indirect { facts.push(:any_callback_outdated) }
+  }
+
+  facts
+}
+
+pub fn Staleness.needs_reload(self, module: Str) -> Bool { @causes.has(:reloaded(module)) }
+
+pub fn Staleness.is_replaced(self, name: Name) -> Bool { @causes.has(:replaced(name)) }
+
+// The `about` methods return none if their subject is up to date. Otherwise they name it and say
+// why it isn't, as in "billing.fee, which depends on the changed rates.VAT".
+
+// The value that evaluating a reference gave.
+pub fn Staleness.about_result(self, service: Service, reference: Reference) -> Text? {
+  @describe(service, try inputs(reference).first_where(fact => @causes.has(fact)))
+}
+
+// What a module got from a reference as it loaded.
+pub fn Staleness.about_copy(self, service: Service, reference: Reference) -> Text? {
+  if not service.is_loading(reference) or reference.use.role is :own { return none }
+  if @about_result(service, reference) is some(text) { return text }
+  @describe(service, :replaced(try reference.passed.last_where(name => @is_replaced(name))))
+}
+
+fn Staleness.describe(self, service: Service, fact: Fact) -> Text {
+  var root = fact
+  while @causes[root] != root and @causes[root] is not :reloaded(_) { root = @causes[root] }
+
+  subject = title(service, fact)
+  origin = title(service, root)
+  match @causes[root] {
+    :reloaded(module) if origin == subject => "{subject}, which reloading {module} replaces"
+    :reloaded(module) => "{subject}, which depends on {origin}, which reloading {module} replaces"
+    _ if origin == subject => "{subject}, which has changed"
+    else => "{subject}, which depends on the changed {origin}"
+  }
+}
+
+fn title(service: Service, fact: Fact) -> Text {
+  match fact {
+    :stale(name) | :replaced(name) => name.text()
+    :outdated(id) | :copies_replaced(id) => service.title(id)
+    :any_callback_outdated => "a function that's chosen at run time"
+    :reloaded(module) => module
+  }
+}

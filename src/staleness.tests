@@ -1,0 +1,154 @@
+import ./samples { outcome, served, verdict_for }
+
+// The outcome when api.py has these lines, and rates.fee is edited.
+fn after_fee_edit(api: Str) -> Text {
+  served("# api.py\n{api}\n# rates.py\ndef fee(): return «1|2»\ndef other(): return 0")
+}
+
+test "a lookup at the time of the call needs only the edited module" {
+  expect after_fee_edit(
+    each(
+      "import rates\ndef handle(x): return rates.fee()",
+      "def handle(x):\n  from rates import fee\n  return fee()",
+      "from rates import other",
+      "import rates\ndef handle(x: rates.fee): pass",
+      "import rates\nif __name__ == '__main__': rates.fee()",
+      "import rates, typing\nif typing.TYPE_CHECKING:\n  from rates import fee",
+    )
+  ) == "reload rates"
+}
+
+test "a module that copied a changed name is reloaded after its supplier" {
+  expect after_fee_edit(
+    each(
+      "from rates import fee",
+      "from rates import fee as charge",
+      "from rates import *",
+      "import rates\ncharge = rates.fee",
+      "import rates\nFEES = \{'a': rates.fee}",
+      "import rates\ndef handle(x, fee=rates.fee): pass",
+      "import rates\nFEE = rates.fee()",
+      "import rates\ndef twice(): return 2 * rates.fee()\nFEE = twice()",
+      "import rates\nFEES = sorted([1], key=lambda x: rates.fee())",
+      "import rates\nclass Plan:\n  fee = rates.fee()",
+      "try:\n  from rates import fee\nexcept ImportError:\n  fee = None",
+    )
+  ) == "reload rates api"
+}
+
+test "copies of copies are reloaded in turn, and each says why" {
+  expect verdict_for("""
+    # app.py
+    import api
+    # api.py
+    from billing import total
+    # billing.py
+    import rates
+    def total(amount, vat=rates.VAT): return amount * vat
+    # rates.py
+    VAT = «13|15»
+    """)
+      .text()
+    == """
+      Reload, in this order:
+        rates  (edited)
+        billing  (billing.py:2: default argument: it keeps rates.VAT, which has changed)
+        api  (api.py:1: direct import: it keeps billing.total, which depends on the changed rates.VAT)
+
+      """
+}
+
+test "a reload replaces even unchanged classes and tables" {
+  api = each(
+    "from rates import Unpaid",
+    "import rates\nclass Late(rates.Unpaid): pass",
+    "from rates import TABLE",
+  )
+  expect served(
+    "# api.py\n{api}\n# rates.py\nclass Unpaid(Exception): pass\nTABLE = [1]\nVAT = «1|2»"
+  ) == "reload rates api"
+}
+
+test "a value follows a changed function that it was computed by, in a module that stays" {
+  expect served("""
+    # api.py
+    import billing
+    TOTAL = billing.total()
+    # billing.py
+    import rates
+    def total(): return rates.VAT
+    # rates.py
+    VAT = «1|2»
+    """)
+    == "reload rates api"
+}
+
+test "the order comes from the proposed imports, even through a new module" {
+  expect served("""
+    # api.py
+    import rates
+    «|import fresh»
+    «|# fresh.py»
+    «|from rates import NEW»
+    # rates.py
+    «|NEW = 1»
+    """)
+    == "reload rates api"
+}
+
+test "a name that starts or stops hiding a builtin has changed" {
+  expect served("# api.py\nimport a\nX = a.f()\n# a.py\n«|round = int»\ndef f(): return round(1.5)")
+    == "reload a api"
+}
+
+test "a package is reloaded after the module that it copies from" {
+  expect served("""
+    # api.py
+    from net import speed
+    # net/__init__.py
+    from .link import speed
+    # net/link.py
+    speed = «1|2»
+    """)
+    == "reload net.link net api"
+}
+
+test "modules that copy each other's changed names need a restart" {
+  expect served("# api.py\nA = «1|2»\nfrom b import B\n# b.py\nfrom api import A\nB = «1|2»")
+    == "restart: api.py import cycle, b.py import cycle"
+}
+
+test "the main program can't be reloaded" {
+  rates = "# rates.py\ndef fee(): return «1|2»\nclass Plan: pass"
+  expect outcome("# app.py\nx = «1|2»") == "restart: app.py main program"
+  expect outcome("# app.py\nfrom rates import fee\n{rates}") == "restart: app.py:1 direct import"
+  expect outcome("# app.py\nimport rates\nclass Gold(rates.Plan): pass\n{rates}")
+    == "restart: app.py:2 subclass"
+  expect outcome("# app.py\nimport rates\ndef f(g=rates.fee): pass\n{rates}")
+    == "restart: app.py:2 default argument"
+}
+
+test "start-up code doesn't run again, but what the main loop calls does" {
+  sample = """
+    # app.py
+    import rates
+    def main():
+      rates.setup()
+      while True:
+        rates.fee()
+    if __name__ == "__main__":
+      main()
+    # rates.py
+    def setup(): return 1
+    def fee(): return 2
+    """
+  expect outcome(sample.replace("1", "«1|3»")).starts_with("restart: app.py:7 start-up")
+  expect outcome(sample.replace("2", "«2|3»")) == "reload rates"
+}
+
+test "a module that no import leads to is uncertain" {
+  expect served("# api.py\n# plugin.py\nx = «1|2»") == "restart: plugin.py uncertain"
+  expect served("# api.py\n«|# plugin.py»") == "restart: plugin.py uncertain"
+  expect served("# api.py\nx = «1|2»\n# plugin.py\nfrom api import x")
+    == "restart: plugin.py uncertain"
+}
