@@ -1,7 +1,9 @@
 // Finds the modules that an edit would have to reload, and what stands in the way.
 import ./callees { is_call }
 import ./facts { Role }
-import ./service { Loader, Reference, Service }
+import ./hazards
+import ./names { Name }
+import ./service { Loader, Service }
 import ./staleness { Staleness, edited_names }
 import ./verdict { Cause, Reason, Reload }
 
@@ -9,6 +11,7 @@ pub type Comparison {
   running: Service,
   proposed: Service,
   changed_paths: Set<Text>,
+  edited: List<Name>,
   reloadable: Set<Text>,
   staleness: Staleness,
 }
@@ -22,8 +25,9 @@ pub fn Comparison.new(
   reloadable.swap_remove(running.main)
   changed = Set.of(changed_paths)
   edited_modules = running.paths.filter((_, path) => changed.has(path)).keys()
-  staleness = Staleness(running, edited_names(running, proposed), edited_modules, reloadable)
-  Comparison { running, proposed, changed_paths: changed, reloadable, staleness }
+  edited = edited_names(running, proposed)
+  staleness = Staleness(running, edited, edited_modules, reloadable)
+  Comparison { running, proposed, changed_paths: changed, edited, reloadable, staleness }
 }
 
 fn Comparison.modules_to_reload(self) -> List<Text> {
@@ -49,14 +53,10 @@ fn Comparison.stale_copies(self) -> Map<Text, List<Reason>> {
     has_run = is_call(reference.use.action) and reference.use.role is :other
     cause = if has_run { Cause.start_up } else { cause_of(reference.use.role) }
     detail = if has_run { "it has already run {subject}" } else { "it keeps {subject}" }
-    copies.get_or_insert(reference.module, []).push(reason_at(@running, reference, cause, detail))
+    copies.get_or_insert(reference.module, []).push(@running.reason(reference, cause, detail))
   }
 
   copies
-}
-
-fn reason_at(service: Service, reference: Reference, cause: Cause, take detail: Text) -> Reason {
-  Reason { path: service.paths[reference.module], line: reference.use.line, cause, detail }
 }
 
 pub fn Comparison.reloads(self) -> List<Reload> {
@@ -88,7 +88,11 @@ pub fn Comparison.reloads(self) -> List<Reload> {
 }
 
 pub fn Comparison.obstacles(self) -> List<Reason> {
-  reasons = @unreloadable_modules()
+  var reasons = @unreloadable_modules() + @effects() + hazards.lingering_names(@proposed, @edited)
+
+  // Most doubts are in both versions, on different lines.
+  doubts = hazards.doubts(@running)
+  reasons.append(if doubts.is_empty() { hazards.doubts(@proposed) } else { doubts })
   Set.of(reasons).keys().sorted_by(reason => (reason.path[..], reason.line else 0))
 }
 
@@ -100,30 +104,43 @@ fn Comparison.unreloadable_modules(self) -> List<Reason> {
   var reasons = List<Reason>()
   for module, path in @proposed.paths {
     is_new = not @running.paths.has(module)
-    if if is_new {
-      imported.has(module)
-    } else {
-      @reloadable.has(module) or not @staleness.needs_reload(module)
-    } {
-      continue
-    }
+    can_load = if is_new { imported.has(module) } else { @reloadable.has(module) }
+    if can_load or not (is_new or @staleness.needs_reload(module)) { continue }
 
     if module != @running.main {
-      detail = "the edit affects it, and no import leads to it from the main program (if it isn't part of the service, use --ignore)"
-      reasons.push(Reason { path, cause: :uncertain, detail })
+      detail = "the edit affects it, and no import leads to it from the main program"
+      hint = "if it isn't part of the service, use --ignore"
+      reasons.push(Reason { path, cause: :uncertain, detail: "{detail} ({hint})" })
     } else if not @changed_paths.has(path) and copies.get(module) is some(found) {
-      reasons.extend(found.map(reason => Reason {
-        ..reason,
-        detail: "{reason.detail}, and the main program can't be reloaded",
-      }))
+      for reason in found {
+        detail = "{reason.detail}, and the main program can't be reloaded"
+        reasons.push(Reason { ..reason, detail })
+      }
     } else {
-      reasons.push(Reason {
-        path,
-        cause: :main_program,
-        detail: "its code or the names it imports have changed, and it can't be reloaded",
-      })
+      detail = "its code or the names it imports have changed, and it can't be reloaded"
+      reasons.push(Reason { path, cause: :main_program, detail })
     }
   }
 
   reasons
+}
+
+fn Comparison.effects(self) -> List<Reason> {
+  loaded = @running.imported(at_start: true)
+  reloaded = @modules_to_reload()
+  dropped = @running.imported().difference(@proposed.imported()).keys()
+  old_effects = hazards.effects(
+    @running,
+    Loader(@running, loaded),
+    reloaded + dropped,
+    "which a reload can't undo or safely repeat",
+  )
+  if not old_effects.is_empty() { return old_effects }
+
+  hazards.effects(
+    @proposed,
+    Loader(@proposed, loaded),
+    reloaded,
+    "in the proposed code, which may only be safe at start-up",
+  )
 }

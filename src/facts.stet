@@ -6,6 +6,7 @@ pub data Facts {
   routines: List<Routine>,
   definitions: List<Definition>,
   uses: List<Use>,
+  doubts: List<Doubt>,
 }
 
 pub data Module { name: Text, path: Text }
@@ -86,3 +87,6 @@ pub type Action =
 
 // Where a use stands in its statement. `own` is a function or a class in its own definition.
 pub type Role = import | alias | base | default | decorator | annotation | receiver | own | other
+
+// Code whose references can't be followed, such as a call of `exec`.
+pub data Doubt { module: Text, line: Int, what: Text }

@@ -5,6 +5,7 @@ from stet import Facts, Module, Routine, TooComplex
 
 from inspection import modules, syntax
 from inspection.definitions import find_definitions
+from inspection.doubts import find_doubts
 from inspection.names import Names
 from inspection.outline import Outline
 from inspection.uses import Uses
@@ -22,7 +23,7 @@ def describe(sources, main):
             name = names[source.path]
             service[name] = modules.Module(name, source.path, source.text, source.path == main)
 
-    facts = Facts([], [], [], [])
+    facts = Facts(modules=[], routines=[], definitions=[], uses=[], doubts=[])
     method_names = {name for module in service.values() for name in modules.method_names(module)}
     packages = modules.with_packages(service)
     for module in service.values():
@@ -45,6 +46,7 @@ def add_module(facts, module, packages, method_names):
     names = Names(outline, packages)
     facts.definitions.extend(find_definitions(outline, names))
     facts.uses.extend(Uses(outline, names, method_names, len(facts.uses)).found)
+    facts.doubts.extend(find_doubts(outline, names))
     facts.modules.append(Module(module.name, module.path))
     for routine in outline.routines:
         facts.routines.append(Routine(

@@ -1,8 +1,9 @@
 // One version of a service, with each use resolved.
 import ./callees { Callees, Directory, is_call }
-import ./facts { Facts, Routine, Use }
+import ./facts { Doubt, Facts, Routine, Use }
 import ./links { Links }
 import ./names { End, Name, Names, Resolution, name_of, with_packages }
+import ./verdict { Cause, Reason }
 
 // A use, with where it is and what it refers to.
 pub data Reference { use: Use, module: Text, passed: List<Name>, ends: List<End>, callees: Callees }
@@ -14,6 +15,7 @@ pub data Service {
   routines: List<Routine>,
   references: List<Reference>,  // in the order of the facts' uses
   bound_by: List<List<Name>>,   // for each routine that's a statement, the globals that it binds
+  doubts: List<Doubt>,
 }
 
 pub fn Service.new(facts: Facts, main_path: Str) -> Service {
@@ -39,7 +41,15 @@ pub fn Service.new(facts: Facts, main_path: Str) -> Service {
   main =
     facts.modules.first_where(module => module.path == main_path) else panic("main was checked")
   paths = Map.of(facts.modules, module => (module.name, module.path))
-  Service { main: main.name, paths, names, routines: facts.routines, references, bound_by }
+  Service {
+    main: main.name,
+    paths,
+    names,
+    routines: facts.routines,
+    references,
+    bound_by,
+    doubts: facts.doubts,
+  }
 }
 
 // Whether it runs once, as its module loads.
@@ -127,4 +137,19 @@ pub fn Loader.evaluated(self, module: Str) -> List<Int> {
 // Whether it takes a function or a class that may then be called from somewhere else.
 pub fn Reference.is_taken_as_value(self) -> Bool {
   @use.action is :read and @use.role is :default | :decorator | :other
+}
+
+// How the source spells its target, for a message.
+pub fn Reference.spelling(self) -> Text {
+  match @use.target {
+    :dotted(dotted) if dotted.module == @module => dotted.attributes.join(".")
+    :dotted(dotted) => ([dotted.module] + dotted.attributes).join(".")
+    :method(name) | :own_method(name) => "the method {name}"
+    :returned_by(_) => "a decorator"
+    :any_method | :closure(_) | :unknown => "something that's only known at run time"
+  }
+}
+
+pub fn Service.reason(self, reference: Reference, cause: Cause, take detail: Text) -> Reason {
+  Reason { path: @paths[reference.module], line: reference.use.line, cause, detail }
 }

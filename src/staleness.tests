@@ -97,8 +97,9 @@ test "the order comes from the proposed imports, even through a new module" {
 }
 
 test "a name that starts or stops hiding a builtin has changed" {
-  expect served("# api.py\nimport a\nX = a.f()\n# a.py\n«|round = int»\ndef f(): return round(1.5)")
-    == "reload a api"
+  expect served(
+    "# api.py\nimport a\nX = a.f()\n# a.py\n«|def round(x): return 0»\ndef f(): return round(1.5)"
+  ) == "reload a api"
 }
 
 test "a package is reloaded after the module that it copies from" {

@@ -11,6 +11,8 @@ pub table Cause    | label: Str {
   copied_value     | "copied value"
   start_up         | "start-up"
   main_program     | "main program"
+  side_effect      | "side effect"
+  removed_name     | "removed name"
   cycle            | "import cycle"
   uncertain        | "uncertain"
 }

@@ -95,6 +95,9 @@ class Names:
             return library.METHODS.get(callee.attr)
         return library.behavior_of(self.library_name(callee))
 
+    def is_reloaded(self, node):
+        return isinstance(node.parent, ast.Call) and self.library_name(node.parent.func) == "importlib.reload"
+
     def is_building(self, node):
         """Whether this names a container that its own module is still filling in, as it loads."""
         if not isinstance(node, ast.Name) or node.context.routine.parent or node.context.is_repeated:

@@ -61,7 +61,7 @@ class Uses:
                 self.add(node, Target.dotted(dotted), Action.write)
             if isinstance(parent, ast.AugAssign):
                 self.values[node] = self.add(node, Target.dotted(dotted), Action.read)
-        elif is_callee(node):
+        elif is_callee(node) or self.names.is_reloaded(node):
             pass  # The call is the use.
         elif dotted and is_receiver:
             if self.names.is_method(parent):

@@ -1,0 +1,79 @@
+// Reasons to restart that come from reloading a module at all, or from code that can't be followed.
+import ./callees { is_call }
+import ./names { Name }
+import ./service { Loader, Reference, Service }
+import ./verdict { Reason }
+
+// What a reference does that lasts beyond the module that's loading, if anything.
+fn effect_of(reference: Reference) -> Text? {
+  if reference.use.action is :write { return "assigns {reference.spelling()}" }
+
+  is_unknown = reference.callees.is_library or reference.callees.is_indirect
+  if not is_call(reference.use.action) or not is_unknown { return none }
+  "{if reference.use.action is :subclass { "subclasses" } else { "calls" }} {reference.spelling()}"
+}
+
+// The effects of loading each module. `consequence` ends the message.
+pub fn effects(
+  service: Service,
+  loader: Loader,
+  modules: [Text],
+  consequence: Str,
+) -> List<Reason> {
+  var reasons = List<Reason>(), seen = Set<Int>()
+  for module in modules {
+    for id in loader.evaluated(module) {
+      reference = service.references[id]
+      effect = effect_of(reference) else continue
+      if seen.add(id) {
+        reasons.push(
+          service.reason(reference, :side_effect, "loading {module} {effect}, {consequence}")
+        )
+      }
+    }
+  }
+
+  reasons
+}
+
+pub fn doubts(service: Service) -> List<Reason> {
+  consequence = "so some references can't be followed"
+  var reasons = service.doubts.map(doubt => {
+    Reason {
+      path: service.paths[doubt.module],
+      line: doubt.line,
+      cause: :uncertain,
+      detail: "{doubt.what}, {consequence}",
+    }
+  })
+
+  for reference in service.references {
+    is_value = reference.use.action is :read and reference.use.role is not :alias | :receiver
+    is_module = is_value and reference.ends.any(end => end is :module(_))
+    if is_module or reference.passed.any(name => name.name == "__dict__") {
+      detail = "it uses a module as a value ({reference.spelling()}), {consequence}"
+      reasons.push(service.reason(reference, :uncertain, detail))
+    }
+  }
+
+  reasons
+}
+
+// A reload removes nothing from a module, so code that still uses a removed name finds the old one.
+pub fn lingering_names(proposed: Service, edited: [Name]) -> List<Reason> {
+  removed = Set.of(edited).filter(name => not proposed.names.definitions.has(name))
+  var reasons = List<Reason>()
+  for reference in proposed.references {
+    name = reference.passed.first_where(name => removed.has(name)) else continue
+    detail = "the proposed code uses {name.text()}, which is removed, and would find the old one"
+    reasons.push(proposed.reason(reference, :removed_name, detail))
+  }
+
+  for name in edited {
+    if name.name != "*" { continue }
+    detail = "its star import of a library has changed, and the names that it brings aren't known"
+    reasons.push(Reason { path: proposed.paths[name.module], cause: :uncertain, detail })
+  }
+
+  reasons
+}

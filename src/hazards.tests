@@ -1,0 +1,79 @@
+import ./samples { served, verdict_for }
+
+// The outcome when api.py has these lines, and an edit below them.
+fn after_edit(api: Str) -> Text {
+  served("# api.py\n{api}\ndef handle(x): return «1|2»\n# b.py")
+}
+
+test "a module whose loading has effects isn't reloaded" {
+  expect after_edit(
+    each(
+      "import sqlite3; db = sqlite3.connect('x')",
+      "import time; STARTED = time.time()",
+      "import b; b.LIMIT = 3",
+      "class Row(Model): pass",
+      "def load(): return open('rates').read()\nRATES = load()",
+      "def f(g): g()\nf(len)",
+    )
+  ).starts_with("restart: api.py:1 side effect")
+}
+
+test "harmless work at load is done again" {
+  expect after_edit(
+    each(
+      "import logging, re, os\nlog = logging.getLogger(__name__)\nlog.info('up')\nP = re.compile(os.getenv('P'))",
+      "from decimal import Decimal\nT = \{}\nfor n in range(3): T[n] = Decimal(n)",
+      "import dataclasses, enum\n@dataclasses.dataclass(frozen=True)\nclass A: x: int\nclass B(enum.Enum): x = enum.auto()",
+      "def save(): open('x')",
+      "class Oops(Exception):\n  def __init__(self): super().__init__('oops')\nclass Worse(Oops): pass",
+    )
+  ) == "reload api"
+}
+
+test "an effect that's added, removed or no longer imported needs a restart" {
+  expect served("# api.py\n{each("«|open('x')»", "«open('x')|»")}")
+    == "restart: api.py:1 side effect"
+  expect served("# api.py\n«import b|»\n# b.py\nopen('x')") == "restart: b.py:1 side effect"
+  expect served("# api.py\n«|import b»\n«|# b.py»\n«|open('x')»") == "restart: b.py:1 side effect"
+  expect served("# api.py\n«import b|»\n# b.py\nX = 1") == "reload api"
+}
+
+expect after_edit("try: X\nexcept NameError: X = 1") == "restart: api.py:2 side effect"
+
+test "code that can't be followed is uncertain" {
+  expect after_edit(
+    each(
+      "def f(x): return eval(x)",
+      "def f(x): return globals()[x]",
+      "import b; f = lambda x: getattr(b, x)",
+      "import b; f = lambda x: b.__dict__[x]",
+      "import sys; f = lambda x: sys.modules[x].fee",
+      "from importlib import import_module as load; f = lambda x: load(x)",
+      "def __getattr__(name): pass",
+      "from ... import x",
+      "class A: import b",
+    )
+  ) == "restart: api.py:1 uncertain"
+
+  expect served("# api.py\nfrom «math|cmath» import *") == "restart: api.py uncertain"
+}
+
+test "the service's own reloader isn't uncertain" {
+  body = each(
+    "importlib.reload(b)",
+    "importlib.reload(importlib.import_module(name))",
+    "if name in sys.modules: importlib.reload(sys.modules[name])",
+    "module = sys.modules.get(name)\n  if module is not None: importlib.reload(module)",
+  )
+
+  expect after_edit("import b, importlib, sys\ndef reload(name):\n  {body}") == "reload api"
+}
+
+expect served("# api.py\nexec('')  «# one|# two»") == "nothing"
+
+test "a removed name is harmless unless it's still used" {
+  expect served("# api.py\ndef handle(x): pass\n«def unused(): pass|»") == "reload api"
+  expect verdict_for("# app.py\nimport api\n# api.py\ndef f(x): return round(x)\n«round = int|»")
+    .text()
+    .contains("api.py:1: removed name: the proposed code uses api.round, which is removed")
+}

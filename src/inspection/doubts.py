@@ -1,0 +1,50 @@
+"""Finds the code whose references can't be followed by reading it."""
+import ast
+
+from stet import Doubt
+
+from . import library, syntax
+from .names import bound_name, imported, variable
+
+
+def find_doubts(outline, names):
+    for node in outline.nodes:
+        if what := doubt_about(node, names):
+            yield Doubt(names.module, node.lineno, what)
+
+
+def doubt_about(node, names):
+    match node:
+        case ast.Name(ctx=ast.Load()) | ast.Attribute() if (name := names.library_name(node)) in library.DYNAMIC:
+            return None if is_only_reloaded(node, names) else f"it uses {name}"
+        case ast.Call(ast.Name("vars" | "locals" as name), []) if not node.context.routine.parent:
+            return f"it uses {name}"
+        case ast.Attribute(attr="__subclasses__" | "__globals__" as name):
+            return f"it uses {name}"
+        case ast.FunctionDef("__getattr__") if variable(node, node.name)[0] is None:
+            return "the module has a __getattr__"
+        case ast.ImportFrom(""):
+            return "its relative import leads out of the service's folder"
+        case ast.Import() | ast.ImportFrom() if imported(node)[0] in names.packages:
+            scope, _ = key = variable(node, bound_name(node))
+            is_followed = not node.context.routine.parent if scope is None else not scope.is_class and names.sole_import(key)
+            return None if is_followed else "it imports into a variable"
+
+
+def is_only_reloaded(node, names):
+    """Whether the module that this looks up is only tested and reloaded, as in the service's own reloader."""
+    while getattr(node.parent, "func", None) is node or (
+        isinstance(node.parent, (ast.Subscript, ast.Attribute)) and syntax.last_word(node.parent) in ("", "get")
+        and names.library_name(node) == "sys.modules"
+    ):
+        node = node.parent
+    match node.parent:
+        case ast.Assign([ast.Name(name) as target]) if variable(target, name)[0]:
+            inside = (each for each in ast.walk(node.context.routine.node) if hasattr(each, "context"))
+            loads = [each for each in inside if isinstance(each, ast.Name) and each.id == name and each is not target]
+            return all(is_tested_or_reloaded(each, names) for each in loads)
+    return is_tested_or_reloaded(node, names)
+
+
+def is_tested_or_reloaded(node, names):
+    return isinstance(node.parent, (ast.Compare, ast.If, ast.UnaryOp)) or names.is_reloaded(node)
