@@ -6,6 +6,7 @@ pub data Facts {
   routines: List<Routine>,
   definitions: List<Definition>,
   uses: List<Use>,
+  flows: List<Flow>,
   doubts: List<Doubt>,
 }
 
@@ -73,6 +74,8 @@ pub type Target =
   | any_method         // as in `getattr(x, name)`
   | closure(Size)      // the function or lambda with this routine
   | returned_by(Size)  // the decorator that this use returned
+  | parameter          // what the routine is given
+  | receiver           // its `self` or `cls`
   | unknown
 
 pub type Action =
@@ -90,3 +93,19 @@ pub type Role = import | alias | base | default | decorator | annotation | recei
 
 // Code whose references can't be followed, such as a call of `exec`.
 pub data Doubt { module: Text, line: Int, what: Text }
+
+// Says that a use's value, or something that came from it, goes to a sink.
+pub data Flow { use: Size, sink: Sink, closeness: Closeness }
+
+pub type Sink =
+  | stored  // in something that outlasts the call, such as a global
+  | mutated
+  | called
+  | returned(routine: Size)
+  | bound(global: Text)  // as its module loads
+  | argument(call: Size)
+  | receiver(call: Size)
+  | into(holder: Size)  // It's put in the value of another use.
+
+// These go from near to far. A container that has the value in it counts as the whole.
+pub type Closeness = whole | item | attribute | computed

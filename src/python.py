@@ -6,6 +6,7 @@ from stet import Facts, Module, Routine, TooComplex
 from inspection import modules, syntax
 from inspection.definitions import find_definitions
 from inspection.doubts import find_doubts
+from inspection.flows import find_flows
 from inspection.names import Names
 from inspection.outline import Outline
 from inspection.uses import Uses
@@ -23,7 +24,7 @@ def describe(sources, main):
             name = names[source.path]
             service[name] = modules.Module(name, source.path, source.text, source.path == main)
 
-    facts = Facts(modules=[], routines=[], definitions=[], uses=[], doubts=[])
+    facts = Facts(modules=[], routines=[], definitions=[], uses=[], flows=[], doubts=[])
     method_names = {name for module in service.values() for name in modules.method_names(module)}
     packages = modules.with_packages(service)
     for module in service.values():
@@ -45,7 +46,9 @@ def add_module(facts, module, packages, method_names):
     outline = Outline(module, len(facts.routines))
     names = Names(outline, packages)
     facts.definitions.extend(find_definitions(outline, names))
-    facts.uses.extend(Uses(outline, names, method_names, len(facts.uses)).found)
+    uses = Uses(outline, names, method_names, len(facts.uses))
+    facts.flows.extend(find_flows(outline, names, uses))  # This adds the parameters to the uses.
+    facts.uses.extend(uses.found)
     facts.doubts.extend(find_doubts(outline, names))
     facts.modules.append(Module(module.name, module.path))
     for routine in outline.routines:

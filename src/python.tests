@@ -132,7 +132,9 @@ test "a star import is spelled out" {
 fn last_uses(source: Str) -> List<Text> {
   facts = facts_of(source)
   facts.uses
-    .filter(use => use.routine == facts.routines.size - 1)
+    .filter(
+      use => use.routine == facts.routines.size - 1 and use.target is not :parameter | :receiver
+    )
     .map(use => {
       target = match use.target {
         :dotted(dotted) => "{dotted.module}:{dotted.attributes.join(".")}"
@@ -172,7 +174,44 @@ expect last_uses("class C:\n a = 1\n def f(self): return a") == ["read m:a"]
 test "a use says where it stands" {
   facts = facts_of("@a\nclass C(b):\n x: c\n def f(self, y: unused = d): pass\ne = g")
   roles = facts.uses
-    .filter(use => use.role is not :own and use.action is not :subclass)
+    .filter(use => use.role is not :own | :other and use.action is not :subclass)
     .map(use => use.role.name[..])
   expect roles.sorted() == ["alias", "annotation", "base", "decorator", "default"]
 }
+
+// Where this function's body sends the global `x`.
+fn fate_of_x(body: Str) -> List<Text> {
+  facts = facts_of("def f(given):\n {body}")
+  facts.flows.filter_map(flow => {
+    :dotted(dotted) = facts.uses[flow.use].target else return none
+    if dotted.attributes != ["x"] { return none }
+    sink = match flow.sink {
+      :stored => "stored"
+      :mutated => "mutated"
+      :returned(_) => "returned"
+      :argument(_) => "argument"
+      :into(_) => "into"
+      else => return none
+    }
+
+    "{sink} {flow.closeness.name}"
+  })
+}
+
+expect fate_of_x("a = x\n b = [a]\n return b[0]") == ["returned whole"]
+expect fate_of_x("for a in sorted(x): given(a)") == ["argument item"]
+expect fate_of_x("return x[1].size") == ["returned attribute"]
+expect fate_of_x("return f'\{x}'") == ["returned computed"]
+expect fate_of_x("for a in (x, y): a.clear()") == ["mutated whole"]
+expect fate_of_x("a = dict(x)\n a[1] = 2").is_empty()
+expect fate_of_x("a = [[]]\n b = a[0]\n b += [x]\n return a") == ["returned whole"]
+
+// `setdefault` and `append` may be methods of the service's own, so they count as calls too.
+expect fate_of_x("a = \{}\n a.setdefault(1, []).append(x)\n return a")
+  == ["argument whole", "argument whole", "into whole", "returned whole"]
+
+expect fate_of_x("global a\n a = x") == ["stored whole"]
+expect fate_of_x("given.a = x") == ["into whole"]
+expect fate_of_x("a = x\n return lambda: a") == ["into whole", "returned whole"]
+expect fate_of_x("a = None\n while True: a = x") == ["stored whole"]
+expect fate_of_x("while True: a = x").is_empty()

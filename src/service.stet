@@ -146,7 +146,8 @@ pub fn Reference.spelling(self) -> Text {
     :dotted(dotted) => ([dotted.module] + dotted.attributes).join(".")
     :method(name) | :own_method(name) => "the method {name}"
     :returned_by(_) => "a decorator"
-    :any_method | :closure(_) | :unknown => "something that's only known at run time"
+    :any_method | :closure(_) | :parameter | :receiver | :unknown =>
+      "something that's only known at run time"
   }
 }
 

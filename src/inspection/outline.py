@@ -1,6 +1,7 @@
 """Splits a module into routines, and notes on each node that runs where it stands.
 
-The later passes loop over `Outline.nodes`, and read each node's `context` and `parent`.
+The later passes loop over `Outline.nodes`, where children come first, and read each node's
+`context` and `parent`.
 """
 import ast
 from dataclasses import dataclass, replace
@@ -57,10 +58,10 @@ class Outline:
                 self.visit(each, parent, context)
         elif node is not None and not isinstance(node, ast.expr_context):
             node.parent, node.context = parent, context
-            self.nodes.append(node)
             context.routine.never_returns |= loops.keeps_running(node)
             for children, inner in self.parts(node, context):
                 self.visit(children, node, inner)
+            self.nodes.append(node)
 
     def parts(self, node, context):
         """Returns the children that Python evaluates, each with its context."""

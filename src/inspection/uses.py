@@ -15,12 +15,13 @@ class Uses:
         self.names, self.method_names, self.first_use = names, method_names, first_use
         self.found = []
         self.values = {}  # for a node, the use that gives its value
+        self.closures = {}  # for a routine, the use that gives its function
         self.indirect_calls = {}  # for a call such as `map(f, xs)`, the uses that call f
         self.receivers = {
             (routine.node.inner.scope, first.arg): routine
             for routine in outline.routines if has_receiver(routine) for first in parameters(routine.node)[:1]
         }
-        for node in reversed(outline.nodes):  # A node's children come before it.
+        for node in outline.nodes:
             self.visit(node)
 
     def add(self, node, target, action, role=Role.other, context=None):
@@ -35,12 +36,12 @@ class Uses:
             case ast.ImportFrom(module, [alias]):
                 self.add(node, Target.dotted(Dotted(module, [alias.name])), Action.load, Role.import_)
             case ast.Lambda():
-                self.values[node] = self.add(node, Target.closure(node.routine.index), Action.read)
+                self.add_closure(node, node.routine, Role.other)
             case Defined(definition=ast.ClassDef(name)):
                 if variable(node, name)[0] is None:
                     self.values[node] = self.add(node, self.global_target(name), Action.read, Role.own)
             case Defined(definition=function):
-                self.values[node] = self.add(node, Target.closure(function.routine.index), Action.read, Role.own)
+                self.add_closure(node, function.routine, Role.other if function.routine.kind is RoutineKind.closure else Role.own)
             case ast.ClassDef():
                 self.visit_class(node)
             case ast.Call():
@@ -49,6 +50,9 @@ class Uses:
                 self.visit_reference(node)
             case ast.ExceptHandler(ast.Name("NameError")) if not node.context.routine.parent:
                 self.add(node, Target.unknown, Action.call)  # A reload would find the name, and take another path.
+
+    def add_closure(self, node, routine, role):
+        self.values[node] = self.closures[routine] = self.add(node, Target.closure(routine.index), Action.read, role)
 
     def global_target(self, name):
         return Target.dotted(Dotted(self.names.module, [name]))

@@ -1,0 +1,298 @@
+"""Follows each use's value through local variables and containers, to where it leaves its routine.
+
+The order of statements is ignored, so a variable holds all that it's ever given. An expression's
+value is a set of origins. An origin is a use's position, or the node that made a container, along
+with how close the value is to it.
+"""
+import ast
+from collections import defaultdict
+from itertools import groupby
+
+from stet import Action, Closeness, Flow, RoutineKind, Sink, Target
+
+from . import syntax
+from .definitions import is_alias
+from .library import Behavior
+from .names import bound_name, variable
+from .outline import Defined, parameters
+
+CLOSENESS = [Closeness.whole, Closeness.item, Closeness.attribute, Closeness.computed]
+WHOLE, ITEM, ATTRIBUTE, COMPUTED = range(4)
+STORED, MUTATED, CALLED = ("stored",), ("mutated",), ("called",)
+REMOVERS = {"delattr", "discard", "next", "pop", "remove", "sort"}  # mutators that add nothing
+
+
+def find_flows(outline, names, uses):
+    routines = {node.context.scope: node.context.routine for node in outline.nodes}
+    for _, nodes in groupby(outline.nodes, lambda node: node.context.statement):
+        yield from Statement(list(nodes), names, uses, routines).flows()
+
+
+class Statement:
+    """One top-level statement, with all the functions in it."""
+
+    def __init__(self, nodes, names, uses, routines):
+        self.nodes, self.names, self.uses, self.routines = nodes, names, uses, routines
+        self.values, self.variables, self.contents, self.sent = (defaultdict(set) for _ in range(4))
+
+    def flows(self):
+        for function in filter(syntax.is_function, self.nodes):
+            self.enter(function)
+        known = -1
+        while known < self.size():
+            known = self.size()
+            for node in self.nodes:
+                self.values[node] = self.evaluate(node) or set()
+        self.keep_carried_variables()
+
+        for (kind, *details), origins in sorted(self.sent.items(), key=lambda entry: entry[0]):
+            sink = getattr(Sink, kind)(*details) if details else getattr(Sink, kind)
+            for use, closeness in sorted(self.flatten(origins)):
+                yield Flow(use, sink, CLOSENESS[closeness])
+
+    def size(self):
+        return sum(map(len, [*self.variables.values(), *self.contents.values()]))
+
+    def enter(self, function):
+        for parameter in parameters(function):
+            key = function.inner.scope, parameter.arg
+            target = Target.receiver if key in self.uses.receivers else Target.parameter
+            self.variables[key].add((self.uses.add(parameter, target, Action.read, context=function.inner), WHOLE))
+
+    def keep_carried_variables(self):
+        """A variable that an endless loop shares with the code around it lasts as long as the loop."""
+        inside, outside = set(), set()
+        for node in self.nodes:
+            if isinstance(node, ast.Name):
+                (inside if node.context.is_repeated else outside).add(variable(node, node.id))
+            elif syntax.is_function(node):
+                outside.update((node.inner.scope, each.arg) for each in parameters(node))
+        for key in inside & outside:
+            self.sent[STORED] |= self.variables[key]
+
+    def flatten(self, origins):
+        """Replaces each container with all that's in it."""
+        found, pending = set(origins), list(origins)
+        while pending:
+            inner = self.contents.get(pending.pop()[0], set()) - found
+            found |= inner
+            pending += inner
+        return {origin for origin in found if isinstance(origin[0], int)}
+
+    def container(self, node, origins):
+        self.contents[node] |= origins
+        return {(node, WHOLE)}
+
+    def part(self, origins, closeness=ITEM):
+        if closeness == COMPUTED:
+            return {(use, COMPUTED) for use, _ in self.flatten(origins)}
+        return set().union(*(
+            {(source, max(was, closeness))} if isinstance(source, int) else self.contents[source]
+            for source, was in origins
+        ))
+
+    def of(self, *nodes):
+        return set().union(*(self.values[node] for node in nodes if node is not None))
+
+    def own_use(self, node, closeness=WHOLE):
+        return {(self.uses.values[node], closeness)} if node in self.uses.values else set()
+
+    def evaluate(self, node):
+        """Returns an expression's origins. For a statement, it records what goes where."""
+        match node:
+            case ast.Name() | ast.Attribute() if self.names.dotted(node):
+                return self.own_use(node)
+            case ast.Name(name):
+                return self.read_variable(node, variable(node, name))
+            case ast.Attribute(value):
+                is_method = node in self.uses.values  # A bound method holds its object.
+                return self.part(self.of(value), ATTRIBUTE) | self.own_use(node) | (self.of(value) if is_method else set())
+            case ast.Subscript(value, ast.Slice()):
+                return self.container(node, self.part(self.of(value)))
+            case ast.Subscript(value, index):
+                return self.part(self.of(value)) | self.part(self.of(index), COMPUTED)
+            case ast.Starred(value) | ast.keyword(None, value):
+                return self.part(self.of(value))
+            case ast.List(items) | ast.Tuple(items) | ast.Set(items):
+                return self.container(node, self.of(*items))
+            case ast.Dict(keys, values):
+                items = [self.of(key, value) if key else self.part(self.of(value)) for key, value in zip(keys, values)]
+                return self.container(node, set().union(*items))
+            case ast.ListComp(item) | ast.SetComp(item) | ast.GeneratorExp(item):
+                return self.container(node, self.of(item))
+            case ast.DictComp(key, value):
+                return self.container(node, self.of(key, value))
+            case ast.BinOp(left, _, right) if not isinstance(left, ast.JoinedStr) and not is_text(left):
+                return self.container(node, self.part(self.of(left, right)))
+            case ast.BoolOp(_, choices):
+                return self.of(*choices)
+            case ast.IfExp(test, first, second):
+                return self.of(first, second) | self.part(self.of(test), COMPUTED)
+            case ast.Await(value) | ast.keyword(_, value):
+                return self.of(value)
+            case ast.NamedExpr(target, value):
+                self.assign(target, self.of(value))
+                return self.of(value)
+            case ast.Return(value) | ast.Yield(value) | ast.YieldFrom(value):
+                self.sent["returned", node.context.routine.index] |= self.of(value)
+            case ast.Call():
+                return self.call(node)
+            case ast.Lambda(body=body):
+                self.sent["returned", node.routine.index] |= self.of(body)
+                return self.function_value(node, node)
+            case Defined(definition=ast.ClassDef(body=body)):
+                return self.own_use(node) or self.container(node, self.of(*body))
+            case Defined(definition=function):
+                return self.function_value(node, function)
+            case ast.expr():
+                return self.part(self.of(*ast.iter_child_nodes(node)), COMPUTED)
+            case _:
+                return self.execute(node)
+
+    def execute(self, node):
+        match node:
+            case ast.Assign(targets, value) if not is_alias(node, self.names):
+                for target in targets:
+                    self.assign(target, self.of(value))
+            case ast.AnnAssign(target, value=ast.expr() as value) if not is_alias(node, self.names):
+                self.assign(target, self.of(value))
+            case ast.AugAssign(target, _, value):
+                is_own = isinstance(target, ast.Name) and not node.context.routine.parent and not self.is_imported(target)
+                if self.names.is_container(value) and not is_own:
+                    self.mutate(node, self.of(target), self.part(self.of(value)))
+                self.assign(target, self.container(node, self.part(self.of(target, value))))
+            case ast.Delete(targets):
+                for target in targets:
+                    self.assign(target, set())
+            case ast.For(target, items) | ast.AsyncFor(target, items) | ast.comprehension(target, items):
+                self.assign(target, self.part(self.of(items)))
+            case ast.withitem(value, ast.expr() as target):
+                self.assign(target, self.of(value))
+            case ast.FunctionDef(name) | ast.AsyncFunctionDef(name) | ast.ClassDef(name):
+                self.bind(node, name, self.of(node.value))
+                return self.of(node.value)
+            case ast.ExceptHandler(kind, str(name)):
+                self.bind(node, name, self.part(self.of(kind), ATTRIBUTE))
+            case ast.pattern() if name := bound_name(node):
+                match = node
+                while not isinstance(match, ast.Match):
+                    match = match.parent
+                self.bind(node, name, self.of(match.subject) | self.part(self.of(match.subject)))
+
+    def is_imported(self, name):
+        return any(isinstance(each, ast.ImportFrom) for each in self.names.bindings_of(name))
+
+    def read_variable(self, node, key):
+        routine = node.context.routine
+        while routine is not self.routines[key[0]]:  # Each closure on the way holds the variable.
+            self.sent["into", self.uses.closures[routine]] |= self.variables[key]
+            routine = routine.parent
+        return set(self.variables[key])
+
+    def function_value(self, node, function):
+        arguments = function.args
+        positional = (arguments.posonlyargs + arguments.args)[::-1]
+        for parameter, default in [*zip(positional, arguments.defaults[::-1]), *zip(arguments.kwonlyargs, arguments.kw_defaults)]:
+            self.variables[function.inner.scope, parameter.arg] |= self.of(default)
+            self.sent["into", self.uses.closures[function.routine]] |= self.of(default)
+        return self.own_use(node)
+
+    def bind(self, node, name, origins):
+        scope, _ = key = variable(node, name)
+        context = node.context
+        if scope is None:
+            is_loading = not context.routine.parent and not context.is_repeated
+            self.sent[("bound", name) if is_loading else STORED] |= origins
+            return
+        self.variables[key] |= origins
+        if self.routines[scope] is not context.routine:
+            self.sent[STORED] |= origins
+        elif scope.is_class and not context.routine.parent and isinstance(node, ast.Name):
+            self.sent["bound", context.top_class or scope.class_name] |= origins
+
+    def assign(self, target, origins):
+        match target:
+            case ast.Name(name):
+                self.bind(target, name, origins)
+            case ast.Tuple(items) | ast.List(items):
+                # A container's items aren't told from those of the tuples that zip and items() make.
+                unpacked = self.part(origins) | {origin for origin in origins if not isinstance(origin[0], int)}
+                for item in items:
+                    self.assign(item, unpacked)
+            case ast.Starred(value):
+                self.assign(value, self.container(target, origins))
+            case ast.Attribute() if self.names.dotted(target):
+                self.sent[STORED] |= origins
+            case ast.Attribute(value):
+                method = self.uses.receiver_of(value)
+                is_first_value = method is target.context.routine and method.kind is RoutineKind.constructor
+                self.mutate(value, self.of(value), origins, is_change=not is_first_value)
+            case ast.Subscript(value, index):
+                self.mutate(value, self.of(value), origins | self.of(index))
+
+    def mutate(self, node, holders, added, is_change=True):
+        if self.names.is_building(root := syntax.root_of(node)):
+            self.sent["bound", root.id] |= added
+            return
+        for source, closeness in holders:
+            if not isinstance(source, int):
+                self.contents[source] |= added
+                if source.context.routine is not node.context.routine:
+                    self.sent[STORED] |= added
+            elif closeness < COMPUTED:
+                self.sent["into", source] |= added
+                if is_change:
+                    self.sent[MUTATED].add((source, closeness))
+
+    def call(self, node):
+        callee, use = node.func, self.uses.values.get(node)
+        behavior, is_method = self.names.behavior(callee), self.names.is_method(callee)
+        operands = [callee.value, *node.args] if is_method else node.args
+        arguments = self.of(*node.args, *node.keywords)
+        if self.uses.own_class(node):
+            return self.own_use(node)
+        if self.names.library_name(callee) == "super":
+            return set().union(*(
+                self.variables[key] for key, method in self.uses.receivers.items() if method is node.context.routine
+            ))
+
+        result = self.own_use(node, COMPUTED)
+        if behavior is None or (is_method and use is not None):
+            result = self.own_use(node)
+            self.sent["argument", use] |= arguments
+            self.sent[("receiver", use) if is_method else CALLED] |= self.of(callee.value if is_method else callee)
+        bindings = self.names.bindings_of(callee) if isinstance(callee, ast.Name) else []
+        if self.uses.receiver_of(callee) or any(isinstance(each, ast.ClassDef) for each in bindings):
+            result |= self.of(callee)  # An instance holds its class, which here is `cls` or a local one.
+        answers = set()
+        for call in self.uses.indirect_calls.get(node, []):
+            self.sent["argument", call] |= self.part(self.of(*operands, *node.keywords))
+            answers.add((call, WHOLE))
+        return result | self.library_result(node, behavior, operands, answers)
+
+    def library_result(self, node, behavior, operands, answers):
+        name = syntax.last_word(node.func)
+        first, rest = self.of(*operands[:1]), self.of(*operands[1:], *node.keywords)
+        match behavior:
+            case Behavior.SCALAR:
+                return self.part(first | rest | answers, COMPUTED)
+            case Behavior.COLLECTION:
+                return self.container(node, self.part(self.of(*operands)) | self.of(*node.keywords) | answers)
+            case Behavior.PICK if name == "getattr":
+                return self.part(first, ATTRIBUTE) | self.own_use(node) | self.of(*operands[2:])
+            case Behavior.PICK if name == "get":
+                return self.part(first) | self.of(*operands[2:])
+            case Behavior.PICK:
+                is_one_of_them = name.endswith("replace") or (name in ("max", "min") and len(operands) > 1)
+                return (first if is_one_of_them else self.part(first)) | rest | answers
+            case Behavior.WRAPPER | Behavior.DECORATOR:
+                return self.container(node, first | rest)
+            case Behavior.MUTATOR if operands:
+                added = self.part(rest) | self.of(*node.keywords) if name in ("extend", "update") else rest
+                self.mutate(operands[0], first, set() if name in REMOVERS else added)
+                return self.part(first) | self.of(*operands[2:])
+        return set()
+
+
+def is_text(node):
+    return isinstance(node, ast.Constant) and isinstance(node.value, (str, bytes))
