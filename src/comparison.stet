@@ -2,6 +2,8 @@
 import ./callees { is_call }
 import ./facts { Role }
 import ./hazards
+import ./leftovers
+import ./lifetimes { Lifetimes }
 import ./names { Name }
 import ./service { Loader, Service }
 import ./staleness { Staleness, edited_names }
@@ -89,6 +91,8 @@ pub fn Comparison.reloads(self) -> List<Reload> {
 
 pub fn Comparison.obstacles(self) -> List<Reason> {
   var reasons = @unreloadable_modules() + @effects() + hazards.lingering_names(@proposed, @edited)
+  reasons.append(leftovers.stale_holdings(@running, Lifetimes(@running), @staleness))
+  reasons.append(leftovers.stale_frames(@running, @staleness))
 
   // Most doubts are in both versions, on different lines.
   doubts = hazards.doubts(@running)

@@ -1,12 +1,19 @@
 // One version of a service, with each use resolved.
 import ./callees { Callees, Directory, is_call }
-import ./facts { Doubt, Facts, Routine, Use }
+import ./facts { Doubt, Facts, Flow, Routine, Use }
 import ./links { Links }
 import ./names { End, Name, Names, Resolution, name_of, with_packages }
 import ./verdict { Cause, Reason }
 
 // A use, with where it is and what it refers to.
-pub data Reference { use: Use, module: Text, passed: List<Name>, ends: List<End>, callees: Callees }
+pub data Reference {
+  use: Use,
+  module: Text,
+  passed: List<Name>,
+  ends: List<End>,
+  callees: Callees,
+  flows: List<Flow> = [],
+}
 
 pub data Service {
   main: Text,
@@ -21,7 +28,7 @@ pub data Service {
 pub fn Service.new(facts: Facts, main_path: Str) -> Service {
   names = Names(facts)
   directory = Directory(facts, names)
-  references = facts.uses.map(use => {
+  var references = facts.uses.map(use => {
     found = if use.target is :dotted(dotted) { names.resolve(dotted) } else { Resolution {} }
     callees = directory.callees(use, found.ends)
     Reference {
@@ -32,6 +39,8 @@ pub fn Service.new(facts: Facts, main_path: Str) -> Service {
       callees,
     }
   })
+
+  for flow in facts.flows { references[flow.use].flows.push(flow) }
 
   var bound_by = List.filled(facts.routines.size, List<Name>())
   for definition in facts.definitions {
@@ -136,7 +145,14 @@ pub fn Loader.evaluated(self, module: Str) -> List<Int> {
 
 // Whether it takes a function or a class that may then be called from somewhere else.
 pub fn Reference.is_taken_as_value(self) -> Bool {
-  @use.action is :read and @use.role is :default | :decorator | :other
+  is_code = not @callees.routines.is_empty() or not @callees.classes.is_empty()
+  is_code and @use.action is :read and @flows.any(flow => {
+    flow.closeness is :whole | :item and (@use.role is not :own or flow.sink is :argument(_))
+  })
+}
+
+pub fn Reference.makes_instance(self) -> Bool {
+  is_call(@use.action) and @use.action is not :offer and not @callees.classes.is_empty()
 }
 
 // How the source spells its target, for a message.

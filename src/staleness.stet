@@ -125,6 +125,18 @@ pub fn Staleness.about_copy(self, service: Service, reference: Reference) -> Tex
   @describe(service, :replaced(try reference.passed.last_where(name => @is_replaced(name))))
 }
 
+// The function or the bound method that a reference takes.
+pub fn Staleness.about_held_code(self, service: Service, reference: Reference) -> Text? {
+  if not reference.is_taken_as_value() or not reference.callees.classes.is_empty() { return none }
+
+  owners = reference.callees.routines.flat_map(id => service.owners(id))
+  @describe(service, :stale(try owners.first_where(name => @causes.has(:stale(name)))))
+}
+
+pub fn Staleness.about_routine(self, service: Service, id: Int) -> Text? {
+  if @causes.has(:outdated(id)) { @describe(service, :outdated(id)) } else { none }
+}
+
 fn Staleness.describe(self, service: Service, fact: Fact) -> Text {
   var root = fact
   while @causes[root] != root and @causes[root] is not :reloaded(_) { root = @causes[root] }

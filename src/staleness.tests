@@ -143,7 +143,8 @@ test "start-up code doesn't run again, but what the main loop calls does" {
     def setup(): return 1
     def fee(): return 2
     """
-  expect outcome(sample.replace("1", "«1|3»")).starts_with("restart: app.py:7 start-up")
+  expect outcome(sample.replace("1", "«1|3»"))
+    == "restart: app.py:2 running code, app.py:7 start-up"
   expect outcome(sample.replace("2", "«2|3»")) == "reload rates"
 }
 

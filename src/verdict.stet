@@ -2,19 +2,23 @@
 import graph
 import printf
 
-pub table Cause    | label: Str {
-  direct_import    | "direct import"
-  subclass         | "subclass"
-  default_argument | "default argument"
-  decorator        | "decorator"
-  annotation       | "annotation"
-  copied_value     | "copied value"
-  start_up         | "start-up"
-  main_program     | "main program"
-  side_effect      | "side effect"
-  removed_name     | "removed name"
-  cycle            | "import cycle"
-  uncertain        | "uncertain"
+pub table Cause     | label: Str {
+  direct_import     | "direct import"
+  subclass          | "subclass"
+  default_argument  | "default argument"
+  decorator         | "decorator"
+  annotation        | "annotation"
+  copied_value      | "copied value"
+  start_up          | "start-up"
+  callback          | "registered callback"
+  long_lived_object | "long-lived object"
+  stored_value      | "stored value"
+  running_code      | "running code"
+  main_program      | "main program"
+  side_effect       | "side effect"
+  removed_name      | "removed name"
+  cycle             | "import cycle"
+  uncertain         | "uncertain"
 }
 
 // A reason to restart. The line is none if it's about the whole file.

@@ -1,0 +1,65 @@
+// Reasons to restart that come from what the service has made or started since it loaded.
+import ./callees { is_call }
+import ./lifetimes { Keeping, Lifetimes }
+import ./links { Links }
+import ./service { Service }
+import ./staleness { Staleness }
+import ./verdict { Cause, Reason }
+
+table wording(keeping: Keeping) -> (Cause, Str) {
+  :object   => (:long_lived_object, "an object that outlasts this line comes from")
+  :callback => (:callback, "what's registered or stored here comes from")
+  :data     => (:stored_value, "a value that outlasts this line comes from")
+}
+
+// Callbacks, objects and values that no reload would refresh.
+pub fn stale_holdings(
+  service: Service,
+  lifetimes: Lifetimes,
+  staleness: Staleness,
+) -> List<Reason> {
+  var reasons = List<Reason>()
+  for id, reference in service.references {
+    keeping = lifetimes.keeping(id) else continue
+
+    // Data that a module got as it loaded is refreshed by its reload, or reported with it.
+    if keeping is :data and service.is_loading(reference) { continue }
+
+    owner = if keeping is :data { none } else { staleness.about_held_code(service, reference) }
+    subject = staleness.about_result(service, reference) else owner else continue
+    (cause, lead) = wording(keeping)
+    reasons.push(service.reason(reference, cause, "{lead} {subject}"))
+  }
+
+  reasons
+}
+
+// A function that's still running goes on with its old code, and so does the one that called it.
+pub fn stale_frames(service: Service, staleness: Staleness) -> List<Reason> {
+  var callers = Links<Int>(), endless = List<Int>()
+  for reference in service.references {
+    if not is_call(reference.use.action) { continue }
+    for callee in reference.callees.routines { callers.add(callee, reference.use.routine) }
+  }
+
+  for id, routine in service.routines {
+    if routine.never_returns { endless.push(id) }
+  }
+
+  var reasons = List<Reason>()
+  for id, _ in callers.spread(endless) {
+    routine = service.routines[id]
+    if routine.kind is :statement { continue }  // It's reported with its module.
+
+    subject = staleness.about_routine(service, id) else continue
+    detail = "the service may never return from {subject}"
+    reasons.push(Reason {
+      path: service.paths[routine.module],
+      line: routine.line,
+      cause: :running_code,
+      detail,
+    })
+  }
+
+  reasons
+}

@@ -1,0 +1,168 @@
+import ./samples { outcome, served, verdict_for }
+
+// The outcome when `handle` has this body, and jobs.poll is edited.
+fn after_poll_edit(body: Str) -> Text {
+  served("""
+    # api.py
+    import bus, jobs, functools
+    SAVED = []
+    def remember(item): SAVED.append(item)
+    def apply(f): return f()
+    def handle(x):
+      {body}
+    # jobs.py
+    def poll(): return «1|2»
+    def other(): pass
+    def make(): return lambda: «1|2»
+    TABLE = (poll,)
+    class Job:
+      def __init__(self, action=None): self.action = action
+      def go(self): pass
+    """)
+}
+
+test "a changed function that's registered needs a restart" {
+  expect after_poll_edit(
+    each(
+      "bus.subscribe(jobs.poll)",
+      "x.on(event=jobs.poll)",
+      "SAVED.append(jobs.poll)",
+      "remember([jobs.poll])",
+      "x.hook = jobs.poll",
+      "bus.subscribe(functools.partial(jobs.poll))",
+      "bus.subscribe(jobs.make())",
+      "bus.subscribe(jobs.TABLE[0])",
+      "bus.subscribe(jobs.Job)",
+      "f = jobs.poll; bus.subscribe(lambda: f())",
+    )
+  ).contains("api.py:6 registered callback")
+}
+
+test "a callback that's unchanged, or is only used during the call, doesn't" {
+  expect after_poll_edit(
+    each(
+      "bus.subscribe(jobs.other)",
+      "bus.subscribe(lambda: jobs.poll())",
+      "return apply(jobs.poll)",
+      "return sorted(x, key=jobs.poll)",
+      "return jobs.TABLE[0]()",
+    )
+  ) == "reload jobs"
+}
+
+test "an instance of a reloaded class that's kept needs a restart" {
+  expect after_poll_edit(
+    each(
+      "SAVED.append(jobs.Job())",
+      "global job; job = jobs.Job()",
+      "bus.subscribe(jobs.Job().go)",
+      "jobs.Job().start()",
+    )
+  ).contains("api.py:6 long-lived object")
+}
+
+test "one that only lasts for the call doesn't" {
+  expect after_poll_edit(
+    each(
+      "job = jobs.Job(jobs.poll); job.go(); bus.send(job.name)",
+      "job = jobs.Job(); job.size = jobs.poll(); bus.send(str(job))",
+    )
+  ) == "reload jobs"
+}
+
+test "a stored result of changed code needs a restart" {
+  expect after_poll_edit(
+    each(
+      "SAVED.append(jobs.poll() + 1)",
+      "remember(str(jobs.poll()))",
+      "bus.every(jobs.poll(), jobs.other)",
+    )
+  ) == "restart: api.py:6 stored value"
+
+  expect after_poll_edit("bus.send(jobs.poll())") == "reload jobs"
+}
+
+test "what a method puts in its object lasts as long as the object" {
+  sample = """
+    # api.py
+    import rates
+    class Cart:
+      def fill(self): self.fee = rates.fee()
+    def handle(x): Cart().fill()
+    # rates.py
+    def fee(): return «1|2»
+    """
+  expect served(sample) == "reload rates"
+  expect served(sample.replace("def handle(x): Cart().fill()", "CART = Cart()"))
+    == "restart: api.py:3 stored value"
+}
+
+test "a decorator that registers its function is a callback" {
+  expect verdict_for("""
+    # app.py
+    import pages
+    # routes.py
+    ROUTES = \{}
+    def route(path):
+      def register(f):
+        ROUTES[path] = f
+        return f
+      return register
+    # pages.py
+    from routes import route
+    @route('/')
+    def home(): return «1|2»
+    """)
+    .text()
+    .contains(
+      "pages.py:3: registered callback: what's registered or stored here comes from pages.home, which has changed"
+    )
+}
+
+test "a server keeps its handler class, which looks up what it calls for each request" {
+  sample = """
+    # app.py
+    from http.server import HTTPServer
+    import web
+    HTTPServer(('', 80), web.Handler).serve_forever()
+    # web.py
+    from http.server import BaseHTTPRequestHandler
+    import billing
+    class Handler(BaseHTTPRequestHandler):
+      def do_GET(self): self.wfile.write(billing.page(1))
+    # billing.py
+    def page(n): return b'2'
+    """
+  expect outcome(sample.replace("2", "«2|3»")) == "reload billing"
+  expect outcome(sample.replace("1", "«1|3»")).contains("app.py:3 registered callback")
+}
+
+test "a function that's still running isn't replaced, nor is what it did before its loop" {
+  sample = """
+    # api.py
+    import threading, worker
+    def handle(x): threading.Thread(target=lambda: worker.run()).start()
+    # worker.py
+    def prepare(): return 1
+    def step(): return 2
+    def run():
+      prepare()
+      while True: step(3)
+    """
+  expect served(sample.replace(each("1", "3"), "«4|5»")).contains("worker.py:3 running code")
+  expect served(sample.replace("2", "«4|5»")) == "reload worker"
+}
+
+test "a function that a running one calls through a variable is followed too" {
+  expect outcome("""
+    # app.py
+    import hooks
+    for hook in hooks.AT_START: hook()
+    # hooks.py
+    import rates
+    AT_START = (lambda: rates.load(),)
+    # rates.py
+    def load(): return «1|2»
+    """)
+    == "restart: app.py:2 start-up"
+}

@@ -1,0 +1,226 @@
+// Follows values from one routine to another, to find those that outlast the call that made them.
+// This doesn't depend on the edit.
+import ./callees { is_call }
+import ./facts { Closeness, Flow }
+import ./links { Links }
+import ./names { Name }
+import ./service { Reference, Service }
+
+type Place =
+  | reference(Int)
+  | parameters(Int)  // All of a routine's are taken together.
+  | receiver(Int)
+  | result(Int)
+  | any_parameters  // of a function that's been taken as a value
+  | any_result
+  | global(Name)
+  | first_fields(Name)  // what a class's constructor puts in an instance
+  | later_fields(Name)  // what its other methods put there
+  | stored
+  | library  // It may keep a function or an object, but is trusted not to keep plain data.
+  | mutated
+
+data Move { from: Place, to: Place, closeness: Closeness = :whole }
+
+// Each of these has all the places that something is true of.
+pub type Lifetimes {
+  instances: Set<Place>,       // It has an instance of one of the service's classes.
+  code: Set<Place>,            // It has a function or a class.
+  lasting: Set<Place>,         // Its value is held, or is bound to a global as a module loads.
+  held: Set<Place>,            // Its value is stored, or is given to a library.
+  kept: Set<Place>,            // Something that's computed from its value is stored.
+  shared: Set<Place>,          // Its whole value is held or mutated.
+  mutated: Set<Place>,         // Its whole value is mutated.
+  mutated_inside: Set<Place>,  // Its value, or a part of it, is mutated.
+}
+
+pub fn Lifetimes.new(service: Service) -> Lifetimes {
+  moves = moves_in(service)
+  var made = List<Place>(), taken = List<Place>()
+  for id, reference in service.references {
+    if reference.makes_instance() { made.push(:reference(id)) }
+    if reference.is_taken_as_value() and reference.use.target is not :any_method {
+      taken.push(:reference(id))
+    }
+  }
+
+  globals = service.names.definitions.keys().map(name => Place.global(name))
+  lasting = upstream(moves, :item, globals + [:stored, :library])
+  stores = lasting.keys().filter(place => place is :later_fields(_)) + [:stored]
+  held = upstream(moves, :item, stores + [:library])
+
+  // A callback or an object keeps what it was made with, and a library keeps the options that came
+  // with one, such as a timer's interval.
+  var keepers = (made + taken).filter(place => held.has(place))
+  for place in taken {
+    :reference(id) = place else panic("these are references")
+    for flow in service.references[id].flows {
+      if flow.sink is :argument(call) and service.references[call].callees.is_library {
+        keepers.push(:reference(call))
+      }
+    }
+  }
+
+  // A call or a global that's kept is out of date whenever what's behind it is, so stop there.
+  local_moves = moves.filter(move => move.from is not :result(_) | :any_result | :global(_))
+  Lifetimes {
+    instances: downstream(moves, made),
+    code: downstream(moves, taken),
+    lasting,
+    held,
+    kept: upstream(local_moves, :computed, stores + keepers),
+    shared: upstream(moves, :whole, stores + [:library, :mutated]),
+    mutated: upstream(moves, :whole, [:mutated]),
+    mutated_inside: upstream(moves, :attribute, [:mutated]),
+  }
+}
+
+// The places whose values reach these ones, without getting further than `limit` from themselves.
+fn upstream(moves: [Move], limit: Closeness, ends: [Place]) -> Set<Place> {
+  var links = Links<Place>()
+  for move in moves {
+    if Int(move.closeness) <= Int(limit) { links.add(move.to, move.from) }
+  }
+
+  Set.of(links.spread(ends).keys())
+}
+
+fn downstream(moves: [Move], starts: [Place]) -> Set<Place> {
+  var links = Links<Place>()
+  for move in moves {
+    if move.closeness is :whole | :item { links.add(move.from, move.to) }
+  }
+
+  Set.of(links.spread(starts).keys())
+}
+
+fn moves_in(service: Service) -> List<Move> {
+  var moves = List<Move>()
+  for id, reference in service.references {
+    here = Place.reference(id)
+    add_arrivals(edit moves, service, here, reference)
+    for flow in reference.flows {
+      for to in destinations(service, reference, flow) {
+        moves.push(Move { from: here, to, closeness: flow.closeness })
+      }
+
+      if flow.sink is :argument(call) | :receiver(call) {
+        moves.push(Move { from: here, to: :reference(call), closeness: :computed })
+      }
+    }
+  }
+
+  moves
+}
+
+// Adds the moves that give a reference its value, and those that come with making a call.
+fn add_arrivals(edit moves: List<Move>, service: Service, here: Place, reference: Reference) {
+  (use, callees) = (reference.use, reference.callees)
+  if use.target is :parameter {
+    moves.push(Move { from: :parameters(use.routine), to: here })
+  }
+
+  if use.target is :receiver { moves.push(Move { from: :receiver(use.routine), to: here }) }
+
+  for end in reference.ends {
+    if use.action is :read and end is :global(name, rest) {
+      moves.push(Move {
+        from: :global(name),
+        to: here,
+        closeness: if rest.is_empty() { :whole } else { :attribute },
+      })
+    }
+  }
+
+  is_taken = reference.is_taken_as_value()
+  if is_taken or reference.makes_instance() {
+    for class in callees.classes.flat_map(class => service.names.ancestors(class)) {
+      moves.push(Move { from: :first_fields(class), to: here })
+      moves.push(Move { from: :later_fields(class), to: here })
+    }
+  }
+
+  if is_call(use.action) and callees.is_indirect {
+    moves.push(Move { from: :any_result, to: here })
+  }
+
+  for routine in callees.routines {
+    if is_call(use.action) { moves.push(Move { from: :result(routine), to: here }) }
+    if reference.makes_instance() { moves.push(Move { from: here, to: :receiver(routine) }) }
+    if is_taken {
+      moves.push(Move { from: :any_parameters, to: :parameters(routine) })
+      moves.push(Move { from: :result(routine), to: :any_result })
+    }
+  }
+
+  // Whoever gets a class can make instances of it.
+  if is_taken and not callees.classes.is_empty() {
+    moves.push(Move { from: here, to: :any_result })
+  }
+}
+
+fn destinations(service: Service, reference: Reference, flow: Flow) -> List<Place> {
+  match flow.sink {
+    :stored => [:stored]
+    :mutated => [:mutated]
+    :called => []
+    :returned(routine) => [:result(routine)]
+    :bound(name) => [:global(Name { module: reference.module, name })]
+    :argument(call) => argument_destinations(service, call)
+    :receiver(call) => {
+      callees = service.references[call].callees
+      is_unknown = callees.is_library and callees.routines.is_empty()
+      if is_unknown { [:library, :mutated] } else { callees.routines.map(id => Place.receiver(id)) }
+    }
+    :into(holder) => contents_of(service, holder)
+  }
+}
+
+fn argument_destinations(service: Service, call: Size) -> List<Place> {
+  callees = service.references[call].callees
+  var places = callees.routines.map(id => Place.parameters(id))
+  if callees.is_indirect { places.push(:any_parameters) }
+  if callees.is_indirect or callees.is_library { places.push(:library) }
+
+  // A class with no __init__, such as a dataclass, keeps all that it's given.
+  has_init = callees.routines.any(id => service.routines[id].name == "__init__")
+  if not callees.classes.is_empty() and not has_init { places.push(:reference(call)) }
+  places
+}
+
+// Where a value is, once it's been put in another reference's value.
+fn contents_of(service: Service, id: Size) -> List<Place> {
+  holder = service.references[id]
+  routine = service.routines[holder.use.routine]
+  if holder.use.target is :receiver and routine.class_name is some(name) {
+    class = Name { module: routine.module, name }
+    return [if routine.kind is :constructor { :first_fields(class) } else { :later_fields(class) }]
+  }
+
+  // What a list's or a dict's method returns has been followed already.
+  if holder.use.action is :plain_method and holder.callees.routines.is_empty() { return [] }
+
+  is_new =
+    holder.makes_instance() or (holder.use.target is :closure(_) and holder.use.action is :read)
+  if is_new { [:reference(id)] } else { [:stored] }
+}
+
+// How a reference's value, or something that was computed from it, outlasts its call.
+pub type Keeping = object | callback | data
+
+pub fn Lifetimes.keeping(self, id: Int) -> Keeping? {
+  here = Place.reference(id)
+  if @held.has(here) and @instances.has(here) { return :object }
+  if @held.has(here) and @code.has(here) { return :callback }
+  if @kept.has(here) { :data } else { none }
+}
+
+pub fn Lifetimes.is_lasting(self, id: Int) -> Bool { @lasting.has(:reference(id)) }
+
+pub fn Lifetimes.has_instance(self, global: Name) -> Bool { @instances.has(:global(global)) }
+
+pub fn Lifetimes.is_shared(self, id: Int) -> Bool { @shared.has(:reference(id)) }
+
+pub fn Lifetimes.is_mutated(self, id: Int) -> Bool { @mutated.has(:reference(id)) }
+
+pub fn Lifetimes.is_mutated_inside(self, id: Int) -> Bool { @mutated_inside.has(:reference(id)) }
