@@ -7,6 +7,7 @@ import ./lifetimes { Lifetimes }
 import ./names { Name }
 import ./service { Loader, Service }
 import ./staleness { Staleness, edited_names }
+import ./state { State }
 import ./verdict { Cause, Reason, Reload }
 
 pub type Comparison {
@@ -90,9 +91,14 @@ pub fn Comparison.reloads(self) -> List<Reload> {
 }
 
 pub fn Comparison.obstacles(self) -> List<Reason> {
-  var reasons = @unreloadable_modules() + @effects() + hazards.lingering_names(@proposed, @edited)
-  reasons.append(leftovers.stale_holdings(@running, Lifetimes(@running), @staleness))
+  lifetimes = Lifetimes(@running)
+  state = State(@running, lifetimes)
+  var reasons = @unreloadable_modules()
+  reasons.append(leftovers.stale_holdings(@running, lifetimes, @staleness))
   reasons.append(leftovers.stale_frames(@running, @staleness))
+  reasons.append(state.losses(@running, Set.of(@modules_to_reload())))
+  reasons.append(@effects(state))
+  reasons.append(hazards.lingering_names(@proposed, @edited))
 
   // Most doubts are in both versions, on different lines.
   doubts = hazards.doubts(@running)
@@ -129,13 +135,14 @@ fn Comparison.unreloadable_modules(self) -> List<Reason> {
   reasons
 }
 
-fn Comparison.effects(self) -> List<Reason> {
+fn Comparison.effects(self, state: State) -> List<Reason> {
   loaded = @running.imported(at_start: true)
   reloaded = @modules_to_reload()
   dropped = @running.imported().difference(@proposed.imported()).keys()
   old_effects = hazards.effects(
     @running,
     Loader(@running, loaded),
+    state,
     reloaded + dropped,
     "which a reload can't undo or safely repeat",
   )
@@ -144,6 +151,7 @@ fn Comparison.effects(self) -> List<Reason> {
   hazards.effects(
     @proposed,
     Loader(@proposed, loaded),
+    State(@proposed, Lifetimes(@proposed)),
     reloaded,
     "in the proposed code, which may only be safe at start-up",
   )

@@ -2,11 +2,20 @@
 import ./callees { is_call }
 import ./names { Name }
 import ./service { Loader, Reference, Service }
+import ./state { State }
 import ./verdict { Reason }
 
 // What a reference does that lasts beyond the module that's loading, if anything.
-fn effect_of(reference: Reference) -> Text? {
-  if reference.use.action is :write { return "assigns {reference.spelling()}" }
+fn effect_of(reference: Reference, module: Str, state: State) -> Text? {
+  is_library_mutated =
+    reference.ends.has(:library) and reference.flows.any(flow => flow.sink is :mutated)
+  if reference.use.action is :write or is_library_mutated {
+    return "changes {reference.spelling()}"
+  }
+
+  if state.read_by(reference).first_where(name => name.module != module) is some(name) {
+    return "uses the changing {name.text()}"
+  }
 
   is_unknown = reference.callees.is_library or reference.callees.is_indirect
   if not is_call(reference.use.action) or not is_unknown { return none }
@@ -17,6 +26,7 @@ fn effect_of(reference: Reference) -> Text? {
 pub fn effects(
   service: Service,
   loader: Loader,
+  state: State,
   modules: [Text],
   consequence: Str,
 ) -> List<Reason> {
@@ -24,7 +34,7 @@ pub fn effects(
   for module in modules {
     for id in loader.evaluated(module) {
       reference = service.references[id]
-      effect = effect_of(reference) else continue
+      effect = effect_of(reference, module, state) else continue
       if seen.add(id) {
         reasons.push(
           service.reason(reference, :side_effect, "loading {module} {effect}, {consequence}")

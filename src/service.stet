@@ -1,6 +1,6 @@
 // One version of a service, with each use resolved.
 import ./callees { Callees, Directory, is_call }
-import ./facts { Doubt, Facts, Flow, Routine, Use }
+import ./facts { Contents, Doubt, Facts, Flow, Routine, Use }
 import ./links { Links }
 import ./names { End, Name, Names, Resolution, name_of, with_packages }
 import ./verdict { Cause, Reason }
@@ -20,8 +20,9 @@ pub data Service {
   paths: Map<Text, Text>,  // by module
   names: Names,
   routines: List<Routine>,
-  references: List<Reference>,  // in the order of the facts' uses
-  bound_by: List<List<Name>>,   // for each routine that's a statement, the globals that it binds
+  references: List<Reference>,    // in the order of the facts' uses
+  bound_by: List<List<Name>>,     // for each routine that's a statement, the globals that it binds
+  contents: Map<Name, Contents>,  // for the globals that may be mutable
   doubts: List<Doubt>,
 }
 
@@ -57,9 +58,44 @@ pub fn Service.new(facts: Facts, main_path: Str) -> Service {
     routines: facts.routines,
     references,
     bound_by,
+    contents: mutable_globals(facts, references),
     doubts: facts.doubts,
   }
 }
+
+// A global that's built from a mutable one may have a mutable part, however it's written.
+fn mutable_globals(facts: Facts, references: [Reference]) -> Map<Name, Contents> {
+  var contents = Map<Name, Contents>(), built_from = Links<Name>(), parts = List<(Name, Name)>()
+  for definition in facts.definitions {
+    name = name_of(definition)
+    if definition.contents is :nested or (definition.contents is :flat and not contents.has(name)) {
+      contents[name] = definition.contents
+    }
+  }
+
+  for reference in references {
+    for flow in reference.flows {
+      :bound(name) = flow.sink else continue
+      if flow.closeness is :computed or reference.use.action is not :read { continue }
+      whole = Name { module: reference.module, name }
+      for end in reference.ends {
+        if end is :global(part, _) and part != whole {
+          built_from.add(part, whole)
+          parts.push((part, whole))
+        }
+      }
+    }
+  }
+
+  mutable = built_from.spread(contents.keys())
+  for (part, whole) in parts {
+    if mutable.has(part) { contents[whole] = :nested }
+  }
+
+  contents
+}
+
+pub fn Service.contents_of(self, name: Name) -> Contents { @contents.get(name) else :immutable }
 
 // Whether it runs once, as its module loads.
 pub fn Service.is_loading(self, reference: Reference) -> Bool {

@@ -23,11 +23,12 @@ const sample = """
   # unused.py
   """
 
-// What the first call that Python would make in this line of app.py may run.
+// What the last call in this line of app.py may run.
 fn runs(line: Str) -> List<Text> {
   service = Service(facts_in(sample.replace("def later():", "{line}\ndef later():")), "app.py")
-  call = service.references.last_where(each => each.module == "app" and is_call(each.use.action))
-    else panic("no call")
+  call = service.references.last_where(
+    each => each.module == "app" and service.is_loading(each) and is_call(each.use.action)
+  ) else panic("no call")
   var titles = call.callees.routines.map(id => service.title(id))
   if call.callees.is_indirect { titles.push("anything") }
   if call.callees.is_library { titles.push("library") }

@@ -42,15 +42,15 @@ pub fn Staleness.new(
     links.add(:replaced(name), :reloaded(name.module))
   }
 
-  for name, definitions in service.names.definitions {
+  for name, _ in service.names.definitions {
     links.add(:replaced(name), :reloaded(name.module))
     if not reloadable.has(name.module) { continue }
 
     // `isinstance`, `except` and `is` can tell a class or an object from its unchanged twin. An
     // unchanged function is as good as its twin, since they share their globals.
-    if definitions.any(definition => definition.kind is :class or definition.contents is :nested) {
+    if service.names.is_a(name, :class) or service.contents_of(name) is :nested {
       links.add(:reloaded(name.module), :stale(name))
-    } else if definitions.any(definition => definition.contents is :flat) {
+    } else if service.contents_of(name) is :flat {
       links.add(:reloaded(name.module), :replaced(name))
     }
   }
@@ -85,7 +85,7 @@ fn dependencies(service: Service, reloadable: Set<Text>) -> Links<Fact> {
 
     if reference.use.is_repeated or reference.use.role is :own { continue }
     for fact in inputs(reference) { links.add(fact, :outdated(reference.use.routine)) }
-    if service.is_loading(reference) {
+    if service.is_loading(reference) and is_copy(reference) {
       for name in reference.passed {
         links.add(:replaced(name), :copies_replaced(reference.use.routine))
       }
@@ -93,6 +93,12 @@ fn dependencies(service: Service, reloadable: Set<Text>) -> Links<Fact> {
   }
 
   links
+}
+
+// Whether it keeps the very value that it names, and not just a number or a text made from it.
+fn is_copy(reference: Reference) -> Bool {
+  reference.use.role is :import | :alias
+    or reference.flows.any(flow => flow.closeness is not :computed)
 }
 
 // The facts that would each mean that evaluating this again may give something else.
@@ -122,6 +128,7 @@ pub fn Staleness.about_result(self, service: Service, reference: Reference) -> T
 pub fn Staleness.about_copy(self, service: Service, reference: Reference) -> Text? {
   if not service.is_loading(reference) or reference.use.role is :own { return none }
   if @about_result(service, reference) is some(text) { return text }
+  if not is_copy(reference) { return none }
   @describe(service, :replaced(try reference.passed.last_where(name => @is_replaced(name))))
 }
 

@@ -15,6 +15,7 @@ pub table Cause     | label: Str {
   stored_value      | "stored value"
   running_code      | "running code"
   main_program      | "main program"
+  lost_state        | "lost state"
   side_effect       | "side effect"
   removed_name      | "removed name"
   cycle             | "import cycle"

@@ -45,19 +45,19 @@ def find_definitions(outline, names):
 
 
 def describe(node, names):
-    """Yields what one binding makes. A function or class that's decorated may be a value as well."""
+    """Yields what one binding makes. A class that's decorated may be any value as well."""
     if node.context.routine.parent:
         yield dict(kind=Kind.value_, contents=Contents.nested)
     elif target := imported(node):
         yield dict(kind=Kind.alias, dotted=[Dotted(target[0], list(target[1]))])
-    elif isinstance(node, (*syntax.FUNCTIONS, ast.ClassDef)):
-        if isinstance(node, ast.ClassDef):
-            yield describe_class(node, names)
-        else:
-            defaults = node.args.defaults + node.args.kw_defaults
-            yield dict(kind=Kind.function, contents=RANKS[most_mutable(defaults, names)])
-        if not all(names.library_name(each.func if isinstance(each, ast.Call) else each) for each in node.decorator_list):
-            yield dict(kind=Kind.value_, contents=Contents.nested)
+    elif isinstance(node, ast.ClassDef):
+        yield describe_class(node, names)
+        if None in names.decorator_names(node):
+            yield dict(kind=Kind.value_)
+    elif isinstance(node, syntax.FUNCTIONS):
+        is_wrapped = None in names.decorator_names(node)
+        contents = NESTED if is_wrapped else most_mutable(node.args.defaults + node.args.kw_defaults, names)
+        yield dict(kind=Kind.function, contents=RANKS[contents])
     elif is_alias(node.parent, names):
         yield dict(kind=Kind.alias, dotted=[names.dotted(node.parent.value)])
     else:

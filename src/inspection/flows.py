@@ -54,6 +54,8 @@ class Statement:
         return sum(map(len, [*self.variables.values(), *self.contents.values()]))
 
     def enter(self, function):
+        if function in self.uses.cached_calls:
+            self.sent[STORED].add((self.uses.cached_calls[function], WHOLE))
         for parameter in parameters(function):
             key = function.inner.scope, parameter.arg
             target = Target.receiver if key in self.uses.receivers else Target.parameter

@@ -16,6 +16,7 @@ class Uses:
         self.found = []
         self.values = {}  # for a node, the use that gives its value
         self.closures = {}  # for a routine, the use that gives its function
+        self.cached_calls = {}  # for a function with a cache, a use that stands for the calls that fill it
         self.indirect_calls = {}  # for a call such as `map(f, xs)`, the uses that call f
         self.receivers = {
             (routine.node.inner.scope, first.arg): routine
@@ -42,6 +43,8 @@ class Uses:
                     self.values[node] = self.add(node, self.global_target(name), Action.read, Role.own)
             case Defined(definition=function):
                 self.add_closure(node, function.routine, Role.other if function.routine.kind is RoutineKind.closure else Role.own)
+            case ast.FunctionDef() | ast.AsyncFunctionDef():
+                self.visit_decorators(node)
             case ast.ClassDef():
                 self.visit_class(node)
             case ast.Call():
@@ -163,6 +166,18 @@ class Uses:
         if isinstance(callee, ast.Call):
             return self.names.behavior(callee.func) is Behavior.SCALAR
         return isinstance(callee, ast.Constant) or library.behavior_of(self.names.library_name(callee))
+
+    def visit_decorators(self, function):
+        """Adds what the decorators do on each call, as if it were in the function's body."""
+        decorators = self.names.decorator_names(function)
+        if None in decorators:  # It's one of the service's own, and may have put a wrapper in the function's place.
+            self.add(function, Target.unknown, Action.call, context=function.inner)
+        if library.CACHES.intersection(decorators):
+            target = Target.closure(function.routine.index)
+            self.cached_calls[function] = self.add(function, target, Action.call, context=function.inner)
+            if function.routine.kind is not RoutineKind.closure:
+                owner = self.global_target(function.routine.class_name or function.name)
+                self.add(function, owner, Action.write, context=function.inner)
 
     def visit_class(self, node):
         for base in node.bases:

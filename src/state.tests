@@ -1,0 +1,96 @@
+import ./samples { served, verdict_for }
+
+// The outcome when store.py has these lines and is edited below them, and `handle` has this body.
+fn after_edit(store: Str, body: Str) -> Text {
+  served("""
+    # api.py
+    import heapq, lib, store
+    def put(into, item): into[item] = 1
+    def handle(x):
+      {body}
+    # store.py
+    {store}
+    def version(): return «1|2»
+    """)
+}
+
+const lost = "store.py:1 lost state"
+
+test "a table that's changed or shared at run time would be lost" {
+  expect after_edit(
+    "T = \{}",
+    each(
+      "store.T[x] = 1",
+      "del store.T[x]",
+      "store.T.update(x)",
+      "store.T = \{}",
+      "t = store.T; t.clear()",
+      "put(store.T, x)",
+      "heapq.heappush(store.T, x)",
+      "lib.watch(store.T)",
+      "x.table = store.T",
+    ),
+  ).contains(lost)
+}
+
+test "one that's only read wouldn't" {
+  expect after_edit(
+    "T = \{'a': 1}",
+    each(
+      "return store.T[x]",
+      "lib.send(store.T.get(x))",
+      "x.price = store.T[x]",
+      "t = dict(store.T); t[x] = 1",
+    ),
+  ) == "reload store"
+}
+
+test "state can hide in many places" {
+  (store, body) = each(
+    ("n = 0\ndef count():\n  global n\n  n += 1", "pass"),
+    ("T = \{'a': []}", "store.T[x].append(1)"),
+    ("T = \{}\ndef table(): return T", "store.table()[x] = 1"),
+    ("T = []\nU = T", "store.U.append(1)"),
+    ("class C:\n  n = 0", "store.C.n += 1"),
+    ("class C:\n  n = 0\n  @classmethod\n  def count(cls): cls.n += 1", "store.C.count()"),
+    ("class C:\n  n = 0\n  def count(self): type(self).n += 1", "pass"),
+    ("class C:\n  seen = []\n  def see(self): self.seen.append(1)", "pass"),
+    ("ids = iter(range(9))", "next(store.ids)"),
+  )
+
+  expect after_edit(store, body).contains(lost)
+}
+
+expect after_edit("A = [1]\nB = A + A", "put(store.B, 1)").contains("store.py:2 lost state")
+
+test "an object is lost if its methods change it" {
+  store = "class C:\n  def read(self): return self.n\n  def count(self): self.n = 1\nc = C()"
+  expect after_edit(store, "store.c.count()") == "restart: store.py:4 lost state"
+  expect after_edit(store, "store.c.read()") == "reload store"
+}
+
+test "a cache keeps old results" {
+  sample = "# api.py\nimport functools, rates\n@functools.cache\ndef handle(x): return rates.VAT * 2\n# rates.py\nVAT = 1"
+  expect served(sample.replace("1", "«1|3»")) == "restart: api.py:3 stored value"
+  expect served(sample.replace("2", "«2|3»")).contains("api.py:3 lost state")
+}
+
+test "a module that reads or changes another's state as it loads isn't reloaded" {
+  sample = "# store.py\nT = []\nn = 0\ndef f():\n  global n\n  T.append(n := 1)\n# api.py\nimport store\nX = «1|2»\n"
+  expect served(
+    sample + each(
+      "N = len(store.T)",
+      "from store import n",
+      "store.T.append(1)",
+      "import os; os.environ['A'] = 'b'",
+    )
+  ) == "restart: api.py:3 side effect"
+
+  expect served(sample + "from store import T") == "reload api"
+  expect served("# store.py\nT = []\n# api.py\nimport store\n«|store.T.append(1)»")
+    == "restart: api.py:2 side effect"
+}
+
+expect verdict_for("# app.py\nimport s\ns.T[1] = 2\n# s.py\nT = \{}\nX = «1|2»")
+  .text()
+  .contains("s.py:1: lost state: reloading s would reset T, which app.py:2 changes or shares")
