@@ -32,7 +32,7 @@ pub fn advise(running: Snapshot, proposed: Snapshot, main: Str) -> Verdict {
     return decide([], [Reason { path: e.path, cause: :uncertain, detail }])
   }
 
-  decide(comparison.reloads(), comparison.obstacles())
+  comparison.verdict()
 }
 
 // Why a file rules out a reload, whatever the rest of the code says.

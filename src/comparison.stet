@@ -1,6 +1,7 @@
 // Finds the modules that an edit would have to reload, and what stands in the way.
 import ./callees { is_call }
 import ./facts { Role }
+import ./fields { Instance, layout }
 import ./hazards
 import ./leftovers
 import ./lifetimes { Lifetimes }
@@ -8,7 +9,7 @@ import ./names { Name }
 import ./service { Loader, Service }
 import ./staleness { Staleness, edited_names }
 import ./state { State }
-import ./verdict { Cause, Reason, Reload }
+import ./verdict { Cause, Reason, Reload, Verdict, decide }
 
 pub type Comparison {
   running: Service,
@@ -17,6 +18,8 @@ pub type Comparison {
   edited: List<Name>,
   reloadable: Set<Text>,
   staleness: Staleness,
+  lifetimes: Lifetimes,
+  long_lived: List<Instance>,
 }
 
 pub fn Comparison.new(
@@ -30,7 +33,34 @@ pub fn Comparison.new(
   edited_modules = running.paths.filter((_, path) => changed.has(path)).keys()
   edited = edited_names(running, proposed)
   staleness = Staleness(running, edited, edited_modules, reloadable)
-  Comparison { running, proposed, changed_paths: changed, edited, reloadable, staleness }
+  lifetimes = Lifetimes(running)
+  long_lived = fields.long_lived_instances(running, lifetimes)
+  Comparison {
+    running,
+    proposed,
+    changed_paths: changed,
+    edited,
+    reloadable,
+    staleness,
+    lifetimes,
+    long_lived,
+  }
+}
+
+pub fn Comparison.verdict(self) -> Verdict {
+  // A change to the fields of a long-lived object always requires a restart.
+  claim every each in @long_lived {
+    if layout(@running, each.class) != layout(@proposed, each.class) { result is :restart(_) }
+  }
+
+  var reasons = fields.changed_classes(@running, @proposed, @long_lived)
+  if reasons.is_empty() {
+    reasons = fields.changed_objects(@running, @proposed, @lifetimes, @edited)
+  }
+
+  reasons.append(@obstacles())
+  reasons.sort_by(reason => (reason.path[..], reason.line else 0))
+  decide(@reloads(), reasons)
 }
 
 fn Comparison.modules_to_reload(self) -> List<Text> {
@@ -62,7 +92,7 @@ fn Comparison.stale_copies(self) -> Map<Text, List<Reason>> {
   copies
 }
 
-pub fn Comparison.reloads(self) -> List<Reload> {
+fn Comparison.reloads(self) -> List<Reload> {
   copies = @stale_copies()
   loader = Loader(@proposed, @running.imported(at_start: true))
   modules = @modules_to_reload()
@@ -90,11 +120,10 @@ pub fn Comparison.reloads(self) -> List<Reload> {
   })
 }
 
-pub fn Comparison.obstacles(self) -> List<Reason> {
-  lifetimes = Lifetimes(@running)
-  state = State(@running, lifetimes)
+fn Comparison.obstacles(self) -> List<Reason> {
+  state = State(@running, @lifetimes)
   var reasons = @unreloadable_modules()
-  reasons.append(leftovers.stale_holdings(@running, lifetimes, @staleness))
+  reasons.append(leftovers.stale_holdings(@running, @lifetimes, @staleness))
   reasons.append(leftovers.stale_frames(@running, @staleness))
   reasons.append(state.losses(@running, Set.of(@modules_to_reload())))
   reasons.append(@effects(state))
@@ -103,7 +132,7 @@ pub fn Comparison.obstacles(self) -> List<Reason> {
   // Most doubts are in both versions, on different lines.
   doubts = hazards.doubts(@running)
   reasons.append(if doubts.is_empty() { hazards.doubts(@proposed) } else { doubts })
-  Set.of(reasons).keys().sorted_by(reason => (reason.path[..], reason.line else 0))
+  Set.of(reasons).keys()
 }
 
 // The main program can't be reloaded. Nor can a module that only something unseen could have

@@ -59,6 +59,12 @@ pub fn Staleness.new(
   Staleness { causes: links.spread(starts) }
 }
 
+// Follows only what's computed from the edited names, and not what a reload replaces with its twin.
+pub fn Staleness.without_reloads(service: Service, names: [Name]) -> Staleness {
+  links = dependencies(service, Set.of(service.paths.keys()))
+  Staleness { causes: links.spread(names.map(name => Fact.stale(name))) }
+}
+
 fn dependencies(service: Service, reloadable: Set<Text>) -> Links<Fact> {
   var links = Links<Fact>()
   for name, _ in service.names.definitions { links.add(:stale(name), :replaced(name)) }
@@ -138,6 +144,10 @@ pub fn Staleness.about_held_code(self, service: Service, reference: Reference) -
 
   owners = reference.callees.routines.flat_map(id => service.owners(id))
   @describe(service, :stale(try owners.first_where(name => @causes.has(:stale(name)))))
+}
+
+pub fn Staleness.about_name(self, service: Service, name: Name) -> Text? {
+  if @causes.has(:stale(name)) { @describe(service, :stale(name)) } else { none }
 }
 
 pub fn Staleness.about_routine(self, service: Service, id: Int) -> Text? {

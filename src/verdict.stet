@@ -12,6 +12,7 @@ pub table Cause     | label: Str {
   start_up          | "start-up"
   callback          | "registered callback"
   long_lived_object | "long-lived object"
+  changed_fields    | "changed fields"
   stored_value      | "stored value"
   running_code      | "running code"
   main_program      | "main program"
