@@ -2,7 +2,7 @@
 import ./comparison { Comparison }
 import ./python { Invalid, Python, Source }
 import ./service { Service }
-import ./snapshot { File, Snapshot, changed_paths }
+import ./snapshot { File, Snapshot, changed_paths, has_same_code }
 import ./verdict { Reason, Verdict, decide }
 
 // Neither a reload nor a restart would help with these.
@@ -10,7 +10,11 @@ pub type Refusal = broken(path: Text, problem: Invalid) | no_main
 
 // `main` is the path of the file that the service was started from.
 pub fn advise(running: Snapshot, proposed: Snapshot, main: Str) -> Verdict {
-  if not running.files.has(main) or not main.ends_with(".py") { fail Refusal.no_main }
+  // Edits to comments alone require nothing.
+  claim if succeeds and has_same_code(running, proposed) { result is :nothing }
+  claim if has_same_code(running, proposed) { fails == not is_python_file(running, main) }
+
+  if not is_python_file(running, main) { fail Refusal.no_main }
 
   changed = changed_paths(running, proposed)
   if changed.is_empty() { return :nothing }
@@ -33,6 +37,10 @@ pub fn advise(running: Snapshot, proposed: Snapshot, main: Str) -> Verdict {
   }
 
   comparison.verdict()
+}
+
+fn is_python_file(snapshot: Snapshot, path: Str) -> Bool {
+  snapshot.files.has(path) and path.ends_with(".py")
 }
 
 // Why a file rules out a reload, whatever the rest of the code says.

@@ -17,23 +17,52 @@ pub fn Links.spread(self, starts: [N]) -> Map<N, N> {
     }
   }
 
-  var reached = Map<N, N>(), pending = Deque<N>()
-  for start in starts {
+  var reached = Map<N, N>(), queue = List<N>()
+  for at, start in starts {
+    invariant every node, _ in reached { queue.has(node) }
+    invariant every earlier in starts[..at] { reached.has(earlier) }
+
     reached[start] = start
-    pending.push_back(start)
+    queue.push(start)
   }
 
-  while pending.pop_front() is some(node) {
-    targets = @targets.get(node) else continue
-    for target in targets {
-      if not reached.has(target) {
-        reached[target] = node
-        pending.push_back(target)
-      }
-    }
+  var next = 0
+  while next < queue.size {
+    invariant every start in starts { reached.has(start) }
+    invariant every node, _ in reached { queue.has(node) }
+    invariant every at in 0..next { @is_followed(queue[at], reached) }
+
+    node = queue[next]
+    if @targets.get(node) is some(targets) { reach_all(targets, node, edit reached, edit queue) }
+    next += 1
   }
 
   reached
+}
+
+spec fn Links.is_followed(self, node: N, reached: Map<N, N>) -> Bool {
+  if @targets.get(node) is some(targets) {
+    every target in targets { reached.has(target) }
+  }
+}
+
+fn reach_all<N: Key + Copy + Owned>(
+  targets: [N],
+  from: N,
+  edit reached: Map<N, N>,
+  edit queue: List<N>,
+) {
+  claim every target in targets { reached.has(target) }
+  claim every node, _ in old reached { reached.has(node) }
+  claim every node, _ in reached { (old reached).has(node) or queue.has(node) }
+  claim queue.size >= (old queue).size and every at, node in old queue { queue[at] == node }
+
+  for target in targets {
+    if not reached.has(target) {
+      reached[target] = from
+      queue.push(target)
+    }
+  }
 }
 
 test "it reaches what's linked, by the shortest way" {

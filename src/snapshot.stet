@@ -52,8 +52,22 @@ pub fn File.matches(self, other: File) -> Bool {
   }
 }
 
+// Both have the same files, with the same syntax trees, or the same bytes if they aren't Python.
+pub spec fn has_same_code(running: Snapshot, proposed: Snapshot) -> Bool {
+  (every path, _ in proposed.files { running.files.has(path) })
+    and every path, file in running.files {
+      match (file, proposed.files.get(path)) {
+        (:code(_, a), some(:code(_, b))) | (:other(a), some(:other(b))) => a == b
+        (:invalid(a, _), some(:invalid(b, _))) => a == b
+        else => false
+      }
+    }
+}
+
 // The paths of the files that were added, removed or edited in more than comments and layout.
 pub fn changed_paths(running: Snapshot, proposed: Snapshot) -> List<Text> {
+  claim result.is_empty() == has_same_code(running, proposed)
+
   var paths = proposed.files.keys().filter(path => not running.files.has(path))
   for path, file in running.files {
     if not (proposed.files.get(path) is some(other) and file.matches(other)) { paths.push(path) }
