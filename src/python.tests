@@ -210,6 +210,7 @@ expect fate_of_x("a = [[]]\n b = a[0]\n b += [x]\n return a") == ["returned whol
 expect fate_of_x("a = \{}\n a.setdefault(1, []).append(x)\n return a")
   == ["argument whole", "argument whole", "into whole", "returned whole"]
 
+expect fate_of_x("x.append(1 + 2)\ny = 3 + 4").has("mutated whole")
 expect fate_of_x("global a\n a = x") == ["stored whole"]
 expect fate_of_x("given.a = x") == ["into whole"]
 expect fate_of_x("a = x\n return lambda: a") == ["into whole", "returned whole"]

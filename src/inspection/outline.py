@@ -14,6 +14,9 @@ from .scopes import Scope
 CONSTRUCTORS = {"__init__", "__new__", "__post_init__"}
 PROPERTY_DECORATORS = {"property", "cached_property", "setter", "getter", "deleter"}
 
+# The parser makes just one of each of these, so they can't be given a context.
+SHARED_NODES = (ast.expr_context, ast.operator, ast.boolop, ast.unaryop, ast.cmpop)
+
 
 @dataclass(eq=False)
 class Routine:
@@ -56,7 +59,7 @@ class Outline:
         if isinstance(node, list):
             for each in node:
                 self.visit(each, parent, context)
-        elif node is not None and not isinstance(node, ast.expr_context):
+        elif node is not None and not isinstance(node, SHARED_NODES):
             node.parent, node.context = parent, context
             context.routine.never_returns |= loops.keeps_running(node)
             for children, inner in self.parts(node, context):
