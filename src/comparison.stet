@@ -122,11 +122,13 @@ fn Comparison.reloads(self) -> List<Reload> {
 
 fn Comparison.obstacles(self) -> List<Reason> {
   state = State(@running, @lifetimes)
+  new_lifetimes = Lifetimes(@proposed)
   var reasons = @unreloadable_modules()
+  reasons.append(leftovers.changed_stores(@running, @lifetimes, @proposed, new_lifetimes))
   reasons.append(leftovers.stale_holdings(@running, @lifetimes, @staleness))
   reasons.append(leftovers.stale_frames(@running, @staleness))
   reasons.append(state.losses(@running, Set.of(@modules_to_reload())))
-  reasons.append(@effects(state))
+  reasons.append(@effects(state, State(@proposed, new_lifetimes)))
   reasons.append(hazards.lingering_names(@proposed, @edited))
 
   // Most doubts are in both versions, on different lines.
@@ -164,7 +166,7 @@ fn Comparison.unreloadable_modules(self) -> List<Reason> {
   reasons
 }
 
-fn Comparison.effects(self, state: State) -> List<Reason> {
+fn Comparison.effects(self, state: State, new_state: State) -> List<Reason> {
   loaded = @running.imported(at_start: true)
   reloaded = @modules_to_reload()
   dropped = @running.imported().difference(@proposed.imported()).keys()
@@ -180,7 +182,7 @@ fn Comparison.effects(self, state: State) -> List<Reason> {
   hazards.effects(
     @proposed,
     Loader(@proposed, loaded),
-    State(@proposed, Lifetimes(@proposed)),
+    new_state,
     reloaded,
     "in the proposed code, which may only be safe at start-up",
   )

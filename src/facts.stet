@@ -69,13 +69,14 @@ pub data Use {
 
 pub type Target =
   | dotted(Dotted)
-  | method(Text)       // of an object whose class isn't known
-  | own_method(Text)   // of `self` or `super()`
-  | any_method         // as in `getattr(x, name)`
-  | closure(Size)      // the function or lambda with this routine
-  | returned_by(Size)  // the decorator that this use returned
-  | parameter          // what the routine is given
-  | receiver           // its `self` or `cls`
+  | method(Text)        // of an object whose class isn't known
+  | own_method(Text)    // of `self` or `super()`
+  | any_method          // as in `getattr(x, name)`
+  | closure(Size)       // the function or lambda with this routine
+  | returned_by(Size)   // the decorator that this use returned
+  | code(digest: Text)  // not a name, but a function's statement, with its literals and operators
+  | parameter           // what the routine is given
+  | receiver            // its `self` or `cls`
   | unknown
 
 pub type Action =

@@ -34,6 +34,41 @@ pub fn stale_holdings(
   reasons
 }
 
+// A function's module, class and name, which identify it in both versions.
+type FunctionKey = (Text, Text?, Text)
+
+// Each function's statements that go into making a stored value, as digests and references.
+fn storing_code(service: Service, lifetimes: Lifetimes) -> Map<FunctionKey, List<(Text, Int)>> {
+  var found = Map<FunctionKey, List<(Text, Int)>>()
+  for id, reference in service.references {
+    if reference.use.target is :code(digest) and lifetimes.keeping(id) is not none {
+      routine = service.routines[reference.use.routine]
+      found.get_or_insert((routine.module, routine.class_name, routine.name), []).push((digest, id))
+    }
+  }
+
+  found
+}
+
+// The functions that would now store something else, beside what they've stored already.
+pub fn changed_stores(
+  running: Service,
+  before: Lifetimes,
+  proposed: Service,
+  after: Lifetimes,
+) -> List<Reason> {
+  new_code = storing_code(proposed, after)
+  storing_code(running, before).filter_map((function, statements) => {
+    digests = (new_code.get(function) else []).map(statement => statement.0)
+    if digests == statements.map(statement => statement.0) { return none }
+
+    (_, id) = statements.first_where(statement => not digests.has(statement.0)) else statements[0]
+    reference = running.references[id]
+    detail = "the edit changes what {running.title(reference.use.routine)} stores, and its old values would stay"
+    running.reason(reference, :stored_value, detail)
+  })
+}
+
 // A function that's still running goes on with its old code, and so does the one that called it.
 pub fn stale_frames(service: Service, staleness: Staleness) -> List<Reason> {
   var callers = Links<Int>(), endless = List<Int>()

@@ -82,6 +82,21 @@ test "a stored result of changed code needs a restart" {
   expect after_poll_edit("bus.send(jobs.poll())") == "reload jobs"
 }
 
+test "an edit to what a function stores needs a restart, and one to its other lines doesn't" {
+  start =
+    "# store.py\nUSERS = \{}\ndef put(k, v): USERS[k] = v\n# api.py\nimport store\ndef handle(x):\n"
+  expect served(
+    start + each(
+      "  store.USERS[x] = \{'speed': «1|2»}",
+      "  store.put(x, «1|2»)",
+      "  speed = «1|2»\n  store.put(x, speed)",
+      "  store.put(x, x)«|\n  x = [x]»",
+    )
+  ) == "restart: api.py:3 stored value"
+
+  expect served("{start}  store.put(x, 1)\n  return '«ok|done»'") == "reload api"
+}
+
 test "what a method puts in its object lasts as long as the object" {
   sample = """
     # api.py

@@ -133,7 +133,8 @@ fn last_uses(source: Str) -> List<Text> {
   facts = facts_of(source)
   facts.uses
     .filter(
-      use => use.routine == facts.routines.size - 1 and use.target is not :parameter | :receiver
+      use => use.routine == facts.routines.size - 1
+        and use.target is not :code(_) | :parameter | :receiver
     )
     .map(use => {
       target = match use.target {

@@ -198,7 +198,7 @@ pub fn Reference.spelling(self) -> Text {
     :dotted(dotted) => ([dotted.module] + dotted.attributes).join(".")
     :method(name) | :own_method(name) => "the method {name}"
     :returned_by(_) => "a decorator"
-    :any_method | :closure(_) | :parameter | :receiver | :unknown =>
+    :any_method | :closure(_) | :code(_) | :parameter | :receiver | :unknown =>
       "something that's only known at run time"
   }
 }

@@ -19,6 +19,7 @@ from .outline import Defined, parameters
 CLOSENESS = [Closeness.whole, Closeness.item, Closeness.attribute, Closeness.computed]
 WHOLE, ITEM, ATTRIBUTE, COMPUTED = range(4)
 STORED, MUTATED, CALLED = ("stored",), ("mutated",), ("called",)
+BLOCKS = {"body", "orelse", "finalbody", "handlers", "cases"}
 REMOVERS = {"delattr", "discard", "next", "pop", "remove", "sort"}  # mutators that add nothing
 
 
@@ -33,6 +34,7 @@ class Statement:
 
     def __init__(self, nodes, names, uses, routines):
         self.nodes, self.names, self.uses, self.routines = nodes, names, uses, routines
+        self.code_uses = {}
         self.values, self.variables, self.contents, self.sent = (defaultdict(set) for _ in range(4))
 
     def flows(self):
@@ -98,6 +100,19 @@ class Statement:
 
     def own_use(self, node, closeness=WHOLE):
         return {(self.uses.values[node], closeness)} if node in self.uses.values else set()
+
+    def own_code(self, node):
+        """An origin for the code of a function's statement, which has a hand in all that it passes on."""
+        context = node.context
+        if not context.routine.parent:
+            return set()
+        while not isinstance(node, ast.stmt):
+            node = node.parent
+        if (node, context.routine) not in self.code_uses:
+            header = [value for field, value in ast.iter_fields(node) if field not in BLOCKS]
+            use = self.uses.add(node, Target.code(syntax.digest(header)), Action.read, context=context)
+            self.code_uses[node, context.routine] = use
+        return {(self.code_uses[node, context.routine], COMPUTED)}
 
     def evaluate(self, node):
         """Returns an expression's origins. For a statement, it records what goes where."""
@@ -213,6 +228,7 @@ class Statement:
             self.sent["bound", context.top_class or scope.class_name] |= origins
 
     def assign(self, target, origins):
+        origins = origins | self.own_code(target)
         match target:
             case ast.Name(name):
                 self.bind(target, name, origins)
@@ -261,7 +277,7 @@ class Statement:
         result = self.own_use(node, COMPUTED)
         if behavior is None or (is_method and use is not None):
             result = self.own_use(node)
-            self.sent["argument", use] |= arguments
+            self.sent["argument", use] |= arguments | (self.own_code(node) if node.args or node.keywords else set())
             self.sent[("receiver", use) if is_method else CALLED] |= self.of(callee.value if is_method else callee)
         bindings = self.names.bindings_of(callee) if isinstance(callee, ast.Name) else []
         if self.uses.receiver_of(callee) or any(isinstance(each, ast.ClassDef) for each in bindings):
@@ -291,7 +307,7 @@ class Statement:
                 return self.container(node, first | rest)
             case Behavior.MUTATOR if operands:
                 added = self.part(rest) | self.of(*node.keywords) if name in ("extend", "update") else rest
-                self.mutate(operands[0], first, set() if name in REMOVERS else added)
+                self.mutate(operands[0], first, set() if name in REMOVERS else added | self.own_code(node))
                 return self.part(first) | self.of(*operands[2:])
         return set()
 
