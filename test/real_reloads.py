@@ -1,0 +1,200 @@
+#!/usr/bin/env python3
+"""Checks the advice against Python itself, on generated services and edits.
+
+Whenever $PROGRAM says that no restart is needed, this runs the old service, swaps its files and
+makes the reloads. It must then answer exactly as the new service does when it's started afresh.
+
+Usage: real_reloads.py [FIRST_SEED COUNT]
+"""
+import os
+import random
+import shutil
+import subprocess
+import sys
+import tempfile
+from collections import Counter
+from pathlib import Path
+
+# Each kind of global has a weight, its code, and an expression that gets a number from it. In them,
+# @ is its name, # is a number that an edit may change, and $ is a number from an earlier global.
+# <kind> is an earlier global of that kind.
+KINDS = {
+    "constant": (6, "@ = # + $", "@"),
+    "function": (8, "def @():\n    return # + $", "@()"),
+    "default": (2, "def @(x=$):\n    return # + x", "@()"),
+    "default_function": (2, "def @(f=<function>):\n    return # + f()", "@()"),
+    "alias": (2, "@ = <function>", "@()"),
+    "table": (2, "@ = {'k': #, 'j': $}", "(@['k'] + @['j'])"),
+    "built": (1, "@ = []\nfor _n in range(2):\n    @.append(# + $)", "sum(@)"),
+    "dispatch": (2, "@ = {'k': <function>}", "@['k']()"),
+    "mapped": (1, "@ = tuple(map(lambda n: n + $, [#]))", "@[0]"),
+    "class": (4, "class @:\n    base = #\n    def __init__(self):\n        self.x = #\n"
+                 "    def get(self):\n        return self.base + self.x + # + $", "@().get()"),
+    "subclass": (2, "class @(<class>):\n    def get(self):\n        return super().get() + #", "@().get()"),
+    "property": (1, "class @:\n    @@property\n    def p(self):\n        return # + $", "@().p"),
+    "instance": (2, "@ = <class>()", "@.get()"),
+    "method": (1, "@ = <class>().get", "@()"),
+    "is_instance": (1, "def @():\n    return # + isinstance(<instance>, (<class>, <class>))", "@()"),
+    "error": (1, "class @(Exception):\n    code = #", "@.code"),
+    "catcher": (1, "def @():\n    try:\n        raise <error>()\n    except <error>:\n        return #\n"
+                   "    except Exception:\n        return 0", "@()"),
+    "decorator": (1, "def @(f):\n    def wrapper():\n        return f() + # + $\n    return wrapper", "@(int)()"),
+    "decorated": (2, "@@<decorator>\ndef @():\n    return #", "@()"),
+    "closure": (1, "def make_@(n):\n    return lambda: n + #\n@ = make_@($)", "@()"),
+    "shadowed": (1, "@_n = # + $\nclass @:\n    @_n = @_n + 1", "@.@_n"),
+    "list": (1, "@ = []", "sum(@)"),
+    "recorder": (1, "def @():\n    <list>.append(# + $)\n    return 0", "@()"),
+    "counter": (0.5, "@_n = #\ndef @():\n    global @_n\n    @_n += 1\n    return @_n", "@()"),
+    "lazy": (0.5, "@_v = None\ndef @():\n    global @_v\n    if @_v is None:\n        @_v = <class>()\n"
+                  "    return @_v.get()", "@()"),
+    "cached": (0.5, "@@functools.cache\ndef @():\n    return # + $", "@()"),
+    "box": (1, "class Box_@:\n    def __init__(self):\n        self.items = []\n    def keep(self, item):\n"
+               "        self.items.append(item)\n@ = Box_@()", "sum(f() for f in @.items[:1])"),
+    "keeper": (1, "def @():\n    <box>.keep(<leaf>)\n    return #", "@()"),
+    "leaf": (2, "def @():\n    return #", "@()"),
+    "subscriber": (1, "def @():\n    bus.subscribe(<leaf>)\n    return #", "@()"),
+    "object_subscriber": (0.5, "def @():\n    bus.subscribe(<class>().get)\n    return #", "@()"),
+    "lambda_subscriber": (0.5, "def @():\n    n = $\n    bus.subscribe(lambda: n + #)\n    return 0", "@()"),
+    "at_load": (0.3, "bus.subscribe(<leaf>)\n@ = #", "@"),
+}
+MODULES = ["a", "p.b", "p", "c", "d"]  # Each only imports those before it.
+
+# This stands for a library, so it's outside the service's folder.
+BUS = "handlers = []\nsubscribe = handlers.append\ndef fire():\n    return [f() for f in list(handlers)]\n"
+
+MAIN = """\
+import importlib, sys, bus
+import a, p.b, c, d
+{imports}
+def main():
+    held = {held}
+    print("ready", flush=True)
+    for line in sys.stdin:
+        if line.strip():
+            importlib.reload(sys.modules[line.strip()])
+        else:
+            print(held, a.probe(), p.b.probe(), p.probe(), c.probe(), d.probe(), bus.fire(), flush=True)
+main()
+"""
+
+
+class Global:
+    def __init__(self, rng, module, earlier):
+        available = {each.kind for each in earlier}
+        kinds = [kind for kind, (_, code, _) in KINDS.items() if all(need in available for need in needs(code))]
+        self.kind = rng.choices(kinds, [KINDS[kind][0] for kind in kinds])[0]
+        self.module, self.name, self.earlier = module, f"g{len(earlier)}", list(earlier)
+        self.seed, self.numbers = rng.random(), [rng.randrange(1000) for _ in range(3)]
+
+    def number(self, spelling):
+        return KINDS[self.kind][2].replace("@_n", f"{self.name}_n").replace("@", spelling)
+
+    def code(self, imports):
+        rng = random.Random(self.seed)
+        code = KINDS[self.kind][1].replace("@@", "\0").replace("@", self.name).replace("\0", "@")
+        for number in self.numbers:
+            code = code.replace("#", str(number), 1)
+        for kind in needs(code):
+            other = rng.choice([each for each in self.earlier if each.kind == kind])
+            code = code.replace(f"<{kind}>", spell(rng, other, self.module, imports), 1)
+        return code.replace("$", some_number(rng, self.earlier, self.module, imports))
+
+
+def needs(code):
+    return [part.partition(">")[0] for part in code.split("<")[1:]]
+
+
+def spell(rng, other, module, imports):
+    if other.module == module:
+        return other.name
+    style = rng.choices(["attribute", "from", "star"], [6, 3, 0.3])[0]
+    if style == "attribute":
+        imports.add(f"import {other.module} as module_{other.module[-1]}")
+        return f"module_{other.module[-1]}.{other.name}"
+    imports.add(f"from {other.module} import {other.name if style == 'from' else '*'}")
+    return other.name
+
+
+def some_number(rng, earlier, module, imports):
+    if not earlier or rng.random() < 0.3:
+        return "0"
+    other = rng.choice(earlier)
+    return other.number(spell(rng, other, module, imports))
+
+
+def write_service(folder, globals_, seed):
+    (folder / "p").mkdir(parents=True)
+    for module in MODULES:
+        own, imports = [each for each in globals_ if each.module == module], set()
+        code = [each.code(imports) for each in own]
+        probe = f"def probe():\n    return [{', '.join(each.number(each.name) for each in own)}]"
+        path = "p/__init__" if module == "p" else module.replace(".", "/")
+        (folder / f"{path}.py").write_text("\n".join(["import bus, functools", *sorted(imports), *code, probe, ""]))
+    imports = set()
+    held = some_number(random.Random(seed), globals_[:12] if seed % 3 == 0 else [], "app", imports)
+    (folder / "app.py").write_text(MAIN.format(imports="\n".join(imports), held=held))
+
+
+def last_answers(root, version, history, reloads=()):
+    """Asks `history` times, makes any reloads from new/, and returns two more answers."""
+    live = root / "live"
+    shutil.copytree(root / version, live, dirs_exist_ok=True)
+    command = [sys.executable, "-B", "-S", live / "app.py"]
+    pipes = dict(stdin=subprocess.PIPE, stdout=subprocess.PIPE, stderr=subprocess.PIPE, text=True)
+    with subprocess.Popen(command, env={"PYTHONPATH": str(root)}, **pipes) as service:
+        service.stdin.write("\n" * history)
+        service.stdin.flush()
+        for _ in range(1 + history):
+            service.stdout.readline()
+        shutil.copytree(root / "new", live, dirs_exist_ok=True)
+        answers, errors = service.communicate("".join(f"{name}\n" for name in reloads) + "\n\n", timeout=60)
+    assert not errors or version == "old", f"the generated service fails:\n{errors}"
+    return answers + errors
+
+
+def check(seed, root):
+    rng, globals_ = random.Random(seed), []
+    for module in MODULES:
+        for _ in range(rng.randint(1, 4)):
+            globals_.append(Global(rng, module, globals_))
+    write_service(root / "old", globals_, seed)
+    history = 2
+    for edited in rng.sample(globals_, rng.choice([1, 1, 2])):
+        if rng.random() < 0.25:
+            # It now uses other globals. A reload doesn't undo the calls that earlier requests made, so
+            # it can only be compared with a fresh start if there were none.
+            edited.seed, history = rng.random(), 0
+        else:
+            edited.numbers[rng.randrange(max(KINDS[edited.kind][1].count("#"), 1))] += 1
+    write_service(root / "new", globals_, seed)
+    (root / "bus.py").write_text(BUS)
+
+    advice = subprocess.run([os.environ["PROGRAM"], root / "old", root / "new", "--main", "app.py"], capture_output=True, text=True)
+    assert advice.returncode in (0, 1) and not advice.stderr, advice.stderr
+    heading, *lines = advice.stdout.splitlines()
+    if advice.returncode == 1:
+        assert lines, "a restart has no reason"
+        return "restart"
+    reloaded = last_answers(root, "old", history, [line.split()[0] for line in lines])
+    fresh = last_answers(root, "new", history)
+    assert reloaded == fresh, f"{advice.stdout}After that:\n{reloaded}Afresh:\n{fresh}"
+    return ["nothing", "one reload", "several reloads"][min(len(lines), 2)]
+
+
+def main():
+    first, count = map(int, sys.argv[1:] or [0, 120])
+    outcomes = Counter()
+    for seed in range(first, first + count):
+        root = Path(tempfile.mkdtemp(dir=".")).resolve()
+        try:
+            outcomes[check(seed, root)] += 1
+        except AssertionError as error:
+            sys.exit(f"seed {seed}, in {root.name}: {error}")
+        shutil.rmtree(root)
+    print(dict(outcomes))
+
+    # Advising a restart every time would pass the checks above.
+    assert outcomes["one reload"] >= count / 5 and outcomes["several reloads"] >= count / 10, outcomes
+
+
+main()
