@@ -69,13 +69,13 @@ fn Comparison.modules_to_reload(self) -> List<Text> {
 }
 
 table cause_of(role: Role) -> Cause {
-  :import                     => :direct_import
-  :base                       => :subclass
-  :default                    => :default_argument
-  :decorator                  => :decorator
-  :annotation                 => :annotation
-  :alias                      => :copied_value
-  :receiver or :own or :other => :copied_value
+  :import                              => :direct_import
+  :base                                => :subclass
+  :default                             => :default_argument
+  :decorator                           => :decorator
+  :annotation                          => :annotation
+  :alias                               => :copied_value
+  :receiver or :own or :task or :other => :copied_value
 }
 
 // For each module, the places where it keeps something from when it loaded that's now out of date.
@@ -83,7 +83,7 @@ fn Comparison.stale_copies(self) -> Map<Text, List<Reason>> {
   var copies = Map<Text, List<Reason>>()
   for reference in @running.references {
     subject = @staleness.about_copy(@running, reference) else continue
-    has_run = is_call(reference.use.action) and reference.use.role is :other
+    has_run = is_call(reference.use.action) and reference.use.role is :task | :other
     cause = if has_run { Cause.start_up } else { cause_of(reference.use.role) }
     detail = if has_run { "it has already run {subject}" } else { "it keeps {subject}" }
     copies.get_or_insert(reference.module, []).push(@running.reason(reference, cause, detail))

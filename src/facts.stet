@@ -22,6 +22,7 @@ pub data Routine {
   class_name: Text?,  // the top-level class that it's written in
   parent: Size?,      // the routine that defines it
   never_returns: Bool,
+  has_while: Bool,
 }
 
 pub type RoutineKind =
@@ -89,8 +90,19 @@ pub type Action =
   | offer         // an argument of a plain call, which may be called if it's a function
   | subclass
 
-// Where a use stands in its statement. `own` is a function or a class in its own definition.
-pub type Role = import | alias | base | default | decorator | annotation | receiver | own | other
+// Where a use stands in its statement. `own` is a function or a class in its own definition,
+// and `task` is a call that runs in a thread or a task of its own.
+pub type Role =
+  | import
+  | alias
+  | base
+  | default
+  | decorator
+  | annotation
+  | receiver
+  | own
+  | task
+  | other
 
 // Code whose references can't be followed, such as a call of `exec`.
 pub data Doubt { module: Text, line: Int, what: Text }
@@ -102,6 +114,7 @@ pub type Sink =
   | stored  // in something that outlasts the call, such as a global
   | mutated
   | called
+  | compared  // as by `in`, or by a call such as `unsubscribe`
   | returned(routine: Size)
   | bound(global: Text)  // as its module loads
   | argument(call: Size)

@@ -71,10 +71,15 @@ pub fn changed_stores(
 
 // A function that's still running goes on with its old code, and so does the one that called it.
 pub fn stale_frames(service: Service, staleness: Staleness) -> List<Reason> {
-  var callers = Links<Int>(), endless = List<Int>()
+  var callers = Links<Int>(), endless = List<Int>(), tasks = List<Int>()
   for reference in service.references {
     if not is_call(reference.use.action) { continue }
-    for callee in reference.callees.routines { callers.add(callee, reference.use.routine) }
+    for callee in reference.callees.routines {
+      callers.add(callee, reference.use.routine)
+
+      // A task that loops may go on for days, even if its loop can end.
+      if reference.use.role is :task and service.routines[callee].has_while { tasks.push(callee) }
+    }
   }
 
   for id, routine in service.routines {
@@ -82,7 +87,7 @@ pub fn stale_frames(service: Service, staleness: Staleness) -> List<Reason> {
   }
 
   var reasons = List<Reason>()
-  for id, _ in callers.spread(endless) {
+  for id in Set.of(callers.spread(endless).keys() + tasks) {
     routine = service.routines[id]
     if routine.kind is :statement { continue }  // It's reported with its module.
 

@@ -33,6 +33,8 @@ test "a changed function that's registered needs a restart" {
       "bus.subscribe(jobs.make())",
       "bus.subscribe(jobs.TABLE[0])",
       "bus.subscribe(jobs.Job)",
+      "bus.unsubscribe(jobs.other)",
+      "if jobs.other not in SAVED: SAVED.append(jobs.other)",
       "f = jobs.poll; bus.subscribe(lambda: f())",
     )
   ).contains("api.py:6 registered callback")
@@ -180,4 +182,19 @@ test "a function that a running one calls through a variable is followed too" {
     def load(): return «1|2»
     """)
     == "restart: app.py:2 start-up"
+}
+
+test "a task that loops may still be running, even if its loop can end" {
+  start = each("threading.Thread(target=watch)", "asyncio.create_task(watch())", "x.submit(watch)")
+  expect served("""
+    # api.py
+    import asyncio, threading, rates
+    def handle(x): {start}
+    def watch():
+      limit = rates.LIMIT
+      while usage() < limit: pass
+    # rates.py
+    LIMIT = «1|2»
+    """)
+    .contains("api.py:3 running code")
 }

@@ -163,7 +163,7 @@ fn destinations(service: Service, reference: Reference, flow: Flow) -> List<Plac
   match flow.sink {
     :stored => [:stored]
     :mutated => [:mutated]
-    :called => []
+    :called | :compared => []
     :returned(routine) => [:result(routine)]
     :bound(name) => [:global(Name { module: reference.module, name })]
     :argument(call) => argument_destinations(service, call)

@@ -60,4 +60,5 @@ def add_module(facts, module, packages, method_names):
             class_name=routine.class_name,
             parent=routine.parent and routine.parent.index,
             never_returns=routine.never_returns,
+            has_while=routine.has_while,
         ))

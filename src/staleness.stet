@@ -55,6 +55,21 @@ pub fn Staleness.new(
     }
   }
 
+  // The exception is a function that's compared, as when it's looked for among some callbacks.
+  for reference in service.references {
+    if not reference.flows.any(flow => flow.sink is :compared and flow.closeness is :whole) {
+      continue
+    }
+
+    for end in reference.ends {
+      if reference.use.action is :read
+          and end is :global(name, _)
+          and service.names.is_a(name, :function) {
+        links.add(:reloaded(name.module), :stale(name))
+      }
+    }
+  }
+
   starts = names.map(name => Fact.stale(name)) + modules.map(module => Fact.reloaded(module))
   Staleness { causes: links.spread(starts) }
 }

@@ -31,6 +31,8 @@ test "a module that copied a changed name is reloaded after its supplier" {
       "import rates\ndef twice(): return 2 * rates.fee()\nFEE = twice()",
       "import rates\nFEES = sorted([1], key=lambda x: rates.fee())",
       "import rates\nclass Plan:\n  fee = rates.fee()",
+      "import rates\nclass Plan:\n  rates = rates.fee()",
+      "import dataclasses, rates\n@dataclasses.dataclass\nclass P:\n  x: int = dataclasses.field(default_factory=lambda: rates.fee())\nX = P().x",
       "try:\n  from rates import fee\nexcept ImportError:\n  fee = None",
     )
   ) == "reload rates api"

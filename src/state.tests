@@ -55,6 +55,7 @@ test "state can hide in many places" {
     ("class C:\n  n = 0\n  @classmethod\n  def count(cls): cls.n += 1", "store.C.count()"),
     ("class C:\n  n = 0\n  def count(self): type(self).n += 1", "pass"),
     ("class C:\n  seen = []\n  def see(self): self.seen.append(1)", "pass"),
+    ("def f(seen=[]): seen.append(1)", "pass"),
     ("ids = iter(range(9))", "next(store.ids)"),
   )
 

@@ -10,7 +10,7 @@ from itertools import groupby
 
 from stet import Action, Closeness, Flow, RoutineKind, Sink, Target
 
-from . import syntax
+from . import library, syntax
 from .definitions import is_alias
 from .library import Behavior
 from .names import bound_name, variable
@@ -18,7 +18,7 @@ from .outline import Defined, parameters
 
 CLOSENESS = [Closeness.whole, Closeness.item, Closeness.attribute, Closeness.computed]
 WHOLE, ITEM, ATTRIBUTE, COMPUTED = range(4)
-STORED, MUTATED, CALLED = ("stored",), ("mutated",), ("called",)
+STORED, MUTATED, CALLED, COMPARED = ("stored",), ("mutated",), ("called",), ("compared",)
 BLOCKS = {"body", "orelse", "finalbody", "handlers", "cases"}
 REMOVERS = {"delattr", "discard", "next", "pop", "remove", "sort"}  # mutators that add nothing
 
@@ -34,7 +34,7 @@ class Statement:
 
     def __init__(self, nodes, names, uses, routines):
         self.nodes, self.names, self.uses, self.routines = nodes, names, uses, routines
-        self.code_uses = {}
+        self.code_uses, self.changed_defaults = {}, set()
         self.values, self.variables, self.contents, self.sent = (defaultdict(set) for _ in range(4))
 
     def flows(self):
@@ -161,6 +161,9 @@ class Statement:
                 return self.own_use(node) or self.container(node, self.of(*body))
             case Defined(definition=function):
                 return self.function_value(node, function)
+            case ast.Compare(left, _, others):
+                self.sent[COMPARED] |= self.of(left, *others)
+                return self.part(self.of(left, *others), COMPUTED)
             case ast.expr():
                 return self.part(self.of(*ast.iter_child_nodes(node)), COMPUTED)
             case _:
@@ -257,10 +260,18 @@ class Statement:
                 self.contents[source] |= added
                 if source.context.routine is not node.context.routine:
                     self.sent[STORED] |= added
+                    self.note_changed_default(node, source)
             elif closeness < COMPUTED:
                 self.sent["into", source] |= added
                 if is_change:
                     self.sent[MUTATED].add((source, closeness))
+
+    def note_changed_default(self, node, container):
+        """A container that was made as the module loaded is a default argument, and part of its function."""
+        owner = node.context.top_class or bound_name(node.context.statement)
+        if owner and not container.context.routine.parent and container not in self.changed_defaults:
+            self.changed_defaults.add(container)
+            self.uses.add(node, self.uses.global_target(owner), Action.write)
 
     def call(self, node):
         callee, use = node.func, self.uses.values.get(node)
@@ -274,6 +285,8 @@ class Statement:
                 self.variables[key] for key, method in self.uses.receivers.items() if method is node.context.routine
             ))
 
+        if syntax.last_word(callee).startswith(library.SEARCH_PREFIXES):
+            self.sent[COMPARED] |= arguments
         result = self.own_use(node, COMPUTED)
         if behavior is None or (is_method and use is not None):
             result = self.own_use(node)

@@ -76,6 +76,12 @@ CALLS_FIRST_ARGUMENT = {
 }
 CALLED_KEYWORDS = {"key", "target", "default_factory", "object_hook"}
 
+# These run a coroutine alongside their caller.
+TASK_STARTERS = {"create_task", "ensure_future", "run_coroutine_threadsafe"}
+
+# These look for their argument among those that were registered earlier.
+SEARCH_PREFIXES = ("remove", "discard", "disconnect", "index", "unregister", "unsubscribe", "off")
+
 # Subclassing one of these doesn't register the subclass anywhere, and making one has no effect.
 PLAIN_BASES = {name for name, value in vars(builtins).items() if isinstance(value, type)} | set("""
     abc.ABC abc.ABCMeta enum.Enum enum.Flag enum.IntEnum enum.IntFlag enum.StrEnum

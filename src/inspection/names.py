@@ -33,7 +33,11 @@ def imported(node):
 
 def variable(node, name):
     """Identifies a variable by its scope and name. A global's scope is None."""
-    return node.context.scope.owner_of(name), name
+    scope = node.context.scope.owner_of(name)
+    is_read = isinstance(node, ast.Name) and isinstance(node.ctx, ast.Load)
+    if scope and is_read and (node.lineno, node.col_offset) < scope.bound_at.get(name, (0, 0)):
+        return None, name  # In a class, `rates = rates` reads the global.
+    return scope, name
 
 
 class Names:

@@ -26,6 +26,7 @@ class Routine:
     parent: "Routine | None" = None
     class_name: str | None = None
     never_returns: bool = False
+    has_while: bool = False
 
 
 @dataclass(frozen=True)
@@ -62,6 +63,7 @@ class Outline:
         elif node is not None and not isinstance(node, SHARED_NODES):
             node.parent, node.context = parent, context
             context.routine.never_returns |= loops.keeps_running(node)
+            context.routine.has_while |= isinstance(node, ast.While)
             for children, inner in self.parts(node, context):
                 self.visit(children, node, inner)
             self.nodes.append(node)
@@ -73,6 +75,7 @@ class Outline:
         if isinstance(node, ast.ClassDef):
             is_top_level = context.scope.owner_of(node.name) is None and context.routine.parent is None
             inner = replace(context, scope=context.scope.enter(node))
+            inner.scope.bound_at = first_assignments(node)
             if is_top_level:
                 inner = replace(inner, top_class=node.name)
             return [(node.bases + node.keywords, context), (node.body, inner), (decorate(node), context)]
@@ -103,6 +106,14 @@ class Outline:
                 header += [each.annotation for each in parameters(node)] + [node.returns]
         node.inner = replace(context, scope=scope, routine=node.routine, is_repeated=False)
         return [(header, context), (node.body, node.inner)]
+
+
+def first_assignments(class_):
+    return {
+        target.id: (statement.end_lineno, statement.end_col_offset)
+        for statement in reversed(class_.body) if isinstance(statement, (ast.Assign, ast.AnnAssign))
+        for target in getattr(statement, "targets", None) or [statement.target] if isinstance(target, ast.Name)
+    }
 
 
 def routine_kind(node, context):

@@ -12,6 +12,7 @@ class Scope:
         self.is_class = class_name is not None
         self.class_name = class_name or (parent and parent.class_name)
         self.children = None
+        self.bound_at = {}  # in a class, where each of its own names is first assigned
 
     def owner_of(self, name):
         """Returns the scope that has this variable, or None if it's a global."""

@@ -84,6 +84,8 @@ class Uses:
     def role_of(self, node):
         if is_alias(node.parent, self.names):
             return Role.alias
+        if isinstance(node, ast.Call) and syntax.last_word(getattr(node.parent, "func", None)) in library.TASK_STARTERS:
+            return Role.task
         while node.parent and not isinstance(node.parent, (ast.stmt, ast.Lambda)):
             node = node.parent
         match node.parent:
@@ -147,16 +149,17 @@ class Uses:
             self.values[node] = self.add(node, self.callee_target(callee), action, role)
 
         called = [each.value for each in node.keywords if each.arg in library.CALLED_KEYWORDS] if name or behavior else []
-        called += node.args[:1] if name in library.CALLS_FIRST_ARGUMENT else []
+        called += node.args[:1] if name in library.CALLS_FIRST_ARGUMENT or syntax.last_word(callee) == "submit" else []
         if behavior not in (None, Behavior.WRAPPER, Behavior.DECORATOR, Behavior.MUTATOR):
             offered = [each for each in node.args + [each.value for each in node.keywords] if each not in called]
             for each in offered:
                 if isinstance(each, ast.Lambda) or self.names.dotted(each):
                     self.add(each, self.callee_target(each), Action.offer)
-        if behavior is not Behavior.WRAPPER:
-            self.indirect_calls[node] = [
-                self.add(each, self.callee_target(each), Action.call) for each in called if not self.is_harmless(each)
-            ]
+        action = Action.offer if behavior is Behavior.WRAPPER else Action.call
+        role = Role.other if behavior else Role.task
+        self.indirect_calls[node] = [
+            self.add(each, self.callee_target(each), action, role) for each in called if not self.is_harmless(each)
+        ]
         if name == "getattr" and len(node.args) > 1:
             is_literal = isinstance(node.args[1], ast.Constant)
             target = Target.method(str(node.args[1].value)) if is_literal else Target.any_method
