@@ -69,24 +69,30 @@ fn Comparison.modules_to_reload(self) -> List<Text> {
 }
 
 table cause_of(role: Role) -> Cause {
-  :import                              => :direct_import
-  :base                                => :subclass
-  :default                             => :default_argument
-  :decorator                           => :decorator
-  :annotation                          => :annotation
-  :alias                               => :copied_value
-  :receiver or :own or :task or :other => :copied_value
+  :import     => :direct_import
+  :base       => :subclass
+  :default    => :default_argument
+  :decorator  => :decorator
+  :annotation => :annotation
+  :alias or :receiver or :own or :task or :other => :copied_value
 }
 
 // For each module, the places where it keeps something from when it loaded that's now out of date.
+// Those that would differ come before those that would only be replaced by a twin.
 fn Comparison.stale_copies(self) -> Map<Text, List<Reason>> {
-  var copies = Map<Text, List<Reason>>()
+  var found = List<(Bool, Text, Reason)>()
   for reference in @running.references {
     subject = @staleness.about_copy(@running, reference) else continue
     has_run = is_call(reference.use.action) and reference.use.role is :task | :other
     cause = if has_run { Cause.start_up } else { cause_of(reference.use.role) }
     detail = if has_run { "it has already run {subject}" } else { "it keeps {subject}" }
-    copies.get_or_insert(reference.module, []).push(@running.reason(reference, cause, detail))
+    is_twin = @staleness.about_result(@running, reference) is none
+    found.push((is_twin, reference.module, @running.reason(reference, cause, detail)))
+  }
+
+  var copies = Map<Text, List<Reason>>()
+  for (_, module, reason) in found.sorted_by(each => each.0) {
+    copies.get_or_insert(module, []).push(reason)
   }
 
   copies
@@ -110,7 +116,7 @@ fn Comparison.reloads(self) -> List<Reload> {
     path = @running.paths[module]
     why = if @changed_paths.has(path) {
       "edited"
-    } else if (copies.get(module) else []).min_by(reason => reason.line else 0) is some(first) {
+    } else if (copies.get(module) else []).first() is some(first) {
       first.text()
     } else {
       "a star import gives it other names"

@@ -87,6 +87,8 @@ test "a module that reads or changes another's state as it loads isn't reloaded"
     )
   ) == "restart: api.py:3 side effect"
 
+  expect served(sample + "T = store.T; T += [1]")
+    == "restart: api.py:3 lost state, api.py:3 side effect"
   expect served(sample + "from store import T") == "reload api"
   expect served("# store.py\nT = []\n# api.py\nimport store\n«|store.T.append(1)»")
     == "restart: api.py:2 side effect"

@@ -169,7 +169,8 @@ def check(seed, root):
     write_service(root / "new", globals_, seed)
     (root / "bus.py").write_text(BUS)
 
-    advice = subprocess.run([os.environ["PROGRAM"], root / "old", root / "new", "--main", "app.py"], capture_output=True, text=True)
+    command = [os.environ["PROGRAM"], root / "old", root / "new", "--main", "app.py"]
+    advice = subprocess.run(command, capture_output=True, text=True)
     assert advice.returncode in (0, 1) and not advice.stderr, advice.stderr
     heading, *lines = advice.stdout.splitlines()
     if advice.returncode == 1:

@@ -83,9 +83,9 @@ def assigned_value(node):
     while node.parent and not isinstance(node, (ast.stmt, ast.NamedExpr, ast.withitem)):
         node = node.parent
     match node:
-        case ast.Assign(value=value) | ast.AnnAssign(value=value) | ast.AugAssign(value=value) | ast.NamedExpr(value=value):
+        case ast.Assign(value=value) | ast.AnnAssign(value=value) | ast.AugAssign(value=value):
             return value
-        case ast.For(iter=value) | ast.withitem(value) | ast.Match(value):
+        case ast.NamedExpr(value=value) | ast.For(iter=value) | ast.withitem(value) | ast.Match(value):
             return value
         case ast.Expr(ast.Call(args=arguments)):
             return ast.List(arguments)

@@ -27,7 +27,10 @@ def doubt_about(node, names):
             return "its relative import leads out of the service's folder"
         case ast.Import() | ast.ImportFrom() if imported(node)[0] in names.packages:
             scope, _ = key = variable(node, bound_name(node))
-            is_followed = not node.context.routine.parent if scope is None else not scope.is_class and names.sole_import(key)
+            if scope is None:
+                is_followed = not node.context.routine.parent
+            else:
+                is_followed = not scope.is_class and names.sole_import(key)
             return None if is_followed else "it imports into a variable"
 
 

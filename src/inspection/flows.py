@@ -122,8 +122,8 @@ class Statement:
             case ast.Name(name):
                 return self.read_variable(node, variable(node, name))
             case ast.Attribute(value):
-                is_method = node in self.uses.values  # A bound method holds its object.
-                return self.part(self.of(value), ATTRIBUTE) | self.own_use(node) | (self.of(value) if is_method else set())
+                method = self.own_use(node)  # A bound method holds its object.
+                return self.part(self.of(value), ATTRIBUTE) | (method | self.of(value) if method else set())
             case ast.Subscript(value, ast.Slice()):
                 return self.container(node, self.part(self.of(value)))
             case ast.Subscript(value, index):
@@ -177,8 +177,7 @@ class Statement:
             case ast.AnnAssign(target, value=ast.expr() as value) if not is_alias(node, self.names):
                 self.assign(target, self.of(value))
             case ast.AugAssign(target, _, value):
-                is_own = isinstance(target, ast.Name) and not node.context.routine.parent and not self.is_imported(target)
-                if self.names.is_container(value) and not is_own:
+                if self.names.is_container(value) and not self.is_being_defined(target):
                     self.mutate(node, self.of(target), self.part(self.of(value)))
                 self.assign(target, self.container(node, self.part(self.of(target, value))))
             case ast.Delete(targets):
@@ -199,8 +198,12 @@ class Statement:
                     match = match.parent
                 self.bind(node, name, self.of(match.subject) | self.part(self.of(match.subject)))
 
-    def is_imported(self, name):
-        return any(isinstance(each, ast.ImportFrom) for each in self.names.bindings_of(name))
+    def is_being_defined(self, target):
+        """Whether this is a name that its module is giving a value as it loads, and hasn't imported."""
+        if not isinstance(target, ast.Name) or target.context.routine.parent:
+            return False
+        bindings = self.names.bindings_of(target)
+        return not any(isinstance(each, ast.ImportFrom) or is_alias(each.parent, self.names) for each in bindings)
 
     def read_variable(self, node, key):
         routine = node.context.routine
@@ -211,8 +214,8 @@ class Statement:
 
     def function_value(self, node, function):
         arguments = function.args
-        positional = (arguments.posonlyargs + arguments.args)[::-1]
-        for parameter, default in [*zip(positional, arguments.defaults[::-1]), *zip(arguments.kwonlyargs, arguments.kw_defaults)]:
+        positional = zip(reversed(arguments.posonlyargs + arguments.args), reversed(arguments.defaults))
+        for parameter, default in [*positional, *zip(arguments.kwonlyargs, arguments.kw_defaults)]:
             self.variables[function.inner.scope, parameter.arg] |= self.of(default)
             self.sent["into", self.uses.closures[function.routine]] |= self.of(default)
         return self.own_use(node)

@@ -102,7 +102,8 @@ class Names:
     def decorator_names(self, definition):
         """Each decorator's name in its library, or None for one that's the service's own."""
         callees = [each.func if isinstance(each, ast.Call) else each for each in definition.decorator_list]
-        return [self.library_name(each) for each in callees if not (self.is_method(each) and self.behavior(each) is Behavior.DECORATOR)]
+        accessors = [each for each in callees if self.is_method(each) and self.behavior(each) is Behavior.DECORATOR]
+        return [self.library_name(each) for each in callees if each not in accessors]
 
     def is_reloaded(self, node):
         return isinstance(node.parent, ast.Call) and self.library_name(node.parent.func) == "importlib.reload"

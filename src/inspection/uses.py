@@ -42,7 +42,8 @@ class Uses:
                 if variable(node, name)[0] is None:
                     self.values[node] = self.add(node, self.global_target(name), Action.read, Role.own)
             case Defined(definition=function):
-                self.add_closure(node, function.routine, Role.other if function.routine.kind is RoutineKind.closure else Role.own)
+                is_nested = function.routine.kind is RoutineKind.closure
+                self.add_closure(node, function.routine, Role.other if is_nested else Role.own)
             case ast.FunctionDef() | ast.AsyncFunctionDef():
                 self.visit_decorators(node)
             case ast.ClassDef():
@@ -147,9 +148,18 @@ class Uses:
             else:
                 action = Action.plain_method if behavior or syntax.last_word(callee) in CONSTRUCTORS else Action.call
             self.values[node] = self.add(node, self.callee_target(callee), action, role)
+        if name == "getattr" and len(node.args) > 1:
+            is_literal = isinstance(node.args[1], ast.Constant)
+            target = Target.method(str(node.args[1].value)) if is_literal else Target.any_method
+            self.values[node] = self.add(node, target, Action.read)
+        self.visit_called_arguments(node, name, behavior)
 
-        called = [each.value for each in node.keywords if each.arg in library.CALLED_KEYWORDS] if name or behavior else []
-        called += node.args[:1] if name in library.CALLS_FIRST_ARGUMENT or syntax.last_word(callee) == "submit" else []
+    def visit_called_arguments(self, node, name, behavior):
+        """Adds the calls that a library makes for its caller, as in `sorted(xs, key=f)`."""
+        keywords = node.keywords if name or behavior else []
+        called = [each.value for each in keywords if each.arg in library.CALLED_KEYWORDS]
+        if name in library.CALLS_FIRST_ARGUMENT or syntax.last_word(node.func) == "submit":
+            called += node.args[:1]
         if behavior not in (None, Behavior.WRAPPER, Behavior.DECORATOR, Behavior.MUTATOR):
             offered = [each for each in node.args + [each.value for each in node.keywords] if each not in called]
             for each in offered:
@@ -160,10 +170,6 @@ class Uses:
         self.indirect_calls[node] = [
             self.add(each, self.callee_target(each), action, role) for each in called if not self.is_harmless(each)
         ]
-        if name == "getattr" and len(node.args) > 1:
-            is_literal = isinstance(node.args[1], ast.Constant)
-            target = Target.method(str(node.args[1].value)) if is_literal else Target.any_method
-            self.values[node] = self.add(node, target, Action.read)
 
     def is_harmless(self, callee):
         if isinstance(callee, ast.Call):
