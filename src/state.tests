@@ -76,6 +76,15 @@ test "a cache keeps old results" {
   expect served(sample.replace("2", "«2|3»")).contains("api.py:3 lost state")
 }
 
+test "so does a library's" {
+  api = each(
+    "@lib.cached(60)\ndef handle(x): return rates.VAT",
+    "def handle(x): x.cache.set('vat', rates.VAT)",
+  )
+  expect served("# api.py\nimport lib, rates\n{api}\n# rates.py\nVAT = «1|2»")
+    .ends_with("stored value")
+}
+
 test "a module that reads or changes another's state as it loads isn't reloaded" {
   sample = "# store.py\nT = []\nn = 0\ndef f():\n  global n\n  T.append(n := 1)\n# api.py\nimport store\nX = «1|2»\n"
   expect served(

@@ -63,11 +63,13 @@ METHODS = table(
     pick="get _replace",
     decorator="setter getter deleter",
     mutator="""
-        add append appendleft clear discard extend insert pop popitem popleft remove reverse setdefault sort update
+        add append appendleft clear discard extend insert pop popitem popleft put put_nowait remove reverse set
+        setdefault sort update
     """,
 )
 
-CACHES = {"functools.cache", "functools.lru_cache"}
+# A library's decorator is taken to keep results if it has one of these in its name.
+CACHE_WORDS = ("cache", "memo")
 
 # These call their first argument. So does any function that's given a `key` or a `target`.
 CALLS_FIRST_ARGUMENT = {
@@ -98,3 +100,8 @@ DYNAMIC = set("""
 
 def behavior_of(name):
     return name and (FUNCTIONS.get(name) or FUNCTIONS.get(name.rpartition(".")[0] + ".*"))
+
+
+def is_cache(decorator):
+    is_per_object = decorator == "functools.cached_property"
+    return decorator and not is_per_object and any(word in decorator.lower() for word in CACHE_WORDS)

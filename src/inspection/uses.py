@@ -181,7 +181,7 @@ class Uses:
         decorators = self.names.decorator_names(function)
         if None in decorators:  # It's one of the service's own, and may have put a wrapper in the function's place.
             self.add(function, Target.unknown, Action.call, context=function.inner)
-        if library.CACHES.intersection(decorators):
+        if any(library.is_cache(name) for name in decorators):
             target = Target.closure(function.routine.index)
             self.cached_calls[function] = self.add(function, target, Action.call, context=function.inner)
             if function.routine.kind is not RoutineKind.closure:
