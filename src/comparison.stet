@@ -9,7 +9,7 @@ import ./names { Name }
 import ./service { Loader, Service }
 import ./staleness { Staleness, edited_names }
 import ./state { State }
-import ./verdict { Cause, Reason, Reload, Verdict, decide }
+import ./verdict { Cause, Reason, Reload, Verdict, decide, follows_suppliers }
 
 pub type Comparison {
   running: Service,
@@ -21,6 +21,7 @@ pub type Comparison {
   lifetimes: Lifetimes,
   long_lived: List<Instance>,
 }
+  claim not @reloadable.has(@running.main)
 
 pub fn Comparison.new(
   take running: Service,
@@ -51,6 +52,16 @@ pub fn Comparison.verdict(self) -> Verdict {
   // A change to the fields of a long-lived object always requires a restart.
   claim every each in @long_lived {
     if layout(@running, each.class) != layout(@proposed, each.class) { result is :restart(_) }
+  }
+
+  // A list is only given if nothing stands in its way. It's complete, and in order.
+  claim if result is :reload(order) {
+    @obstacles().is_empty() and is_permutation(order, @reloads()) and follows_suppliers(order)
+  }
+
+  // Following the list never starts the service a second time.
+  claim if result is :reload(order) {
+    every step in order { step.module != @running.main }
   }
 
   var reasons = fields.changed_classes(@running, @proposed, @long_lived)
@@ -99,6 +110,8 @@ fn Comparison.stale_copies(self) -> Map<Text, List<Reason>> {
 }
 
 fn Comparison.reloads(self) -> List<Reload> {
+  claim every step in result { @reloadable.has(step.module) }
+
   copies = @stale_copies()
   loader = Loader(@proposed, @running.imported(at_start: true))
   modules = @modules_to_reload()
