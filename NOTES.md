@@ -1,9 +1,10 @@
 # Notes
 
 ## Open questions about the spec
-- **What is a change to an object's fields?** It's read broadly: a field is added or removed, or would start with another value.
+- **What is a change to an object's fields?** It's read broadly: a field is added or removed, or would start with another value. So `PLAN = Plan(500)` becoming `Plan(600)` needs a restart, though a reload could make the object again.
 - **Is a docstring a comment?** It's taken to be code, since a program can read it.
-- **What if the proposed source doesn't compile?** A restart would take the service down, so the command recommends nothing, and fails.
+- **What if the proposed source doesn't compile?** A restart would take the service down, so the command recommends nothing, and exits with 2.
+- **Is a stored result stale, or is it history?** The source can't tell a cache from a ledger. So if the service keeps a result in memory, an edit to the code behind it needs a restart.
 
 ## Rules that must always hold
 1. If I'm told to reload, no old function, class, object or value that the edit affects stays in use afterwards.
@@ -12,3 +13,17 @@
 4. If I only edit comments, I'm told that there's nothing to do.
 5. When the command isn't sure, it tells me to restart, and every restart comes with a specific reason.
 6. Asking never runs or changes my service's code.
+
+## Other rules
+- An object is long-lived if a global, a default argument or another long-lived object holds it, if it's stored or given to a library, or if an endless loop carries it from one round to the next.
+- A reload replaces all of a module's classes and mutable values, even unchanged ones, so their copies count as stale too. An unchanged function's copies don't, unless the code compares it or has wrapped it.
+- The main program is never reloaded, and code that it ran before its main loop counts as start-up, which a reload doesn't run again.
+- A main loop is `while True`, `for line in sys.stdin`, or a `while` on a flag named like running, stop, shutdown or alive, with no way out except on an interrupt. Any other loop that start-up reaches counts as start-up.
+- A module isn't reloaded if it has globals that change at run time, or a cache.
+- Nor is it if loading it calls anything outside the service that src/inspection/library.py doesn't list as harmless, or changes or reads another module's changing globals.
+- A method whose object's class isn't known may be any method of that name, or a library's.
+- Any change to code needs a restart while the service uses `exec`, `eval`, `globals`, imports by a computed name, a module as a value or the like, or has a file that doesn't compile. Looking a module up only to reload it is allowed.
+- A removed module, a changed file that isn't Python, and an affected module that no import leads to all need a restart. A new module isn't listed, since its importer loads it.
+- A symbolic link isn't followed, so it needs a restart until it's ignored, even if only comments seem to differ.
+- `__pycache__`, `.git`, `.hg` and `.svn` are always ignored.
+- Line numbers are the running source's, unless the reason speaks of the proposed code, or is about code that only the proposed source has.

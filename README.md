@@ -1,5 +1,72 @@
 # Reload or Restart
 
-Decides whether an edit can be loaded into a running Python service.
+Decides whether an edit can be loaded into a running Python service, by finding the old functions,
+objects and values that would linger. It prints the modules to reload, in order, or the reasons that
+a restart is needed. It reads the source with Python's `ast` and `symtable`, in a sandbox, and never
+runs it.
 
-    reload-or-restart RUNNING PROPOSED --main app.py
+## Running it
+Building needs Python 3.11 or later, and `cc`. Use the version of Python that the service does, since
+its parser is the one that's built in. Ship all of out/.
+
+    stet release -o out/reload-or-restart
+
+Give it a folder with the source that's running, a folder with the proposed source, and the file that
+starts the service. Each folder is the one that the service's imports start from.
+
+    $ cp -R example /tmp/proposed
+    $ sed -i 's/VAT_PERCENT = 13/VAT_PERCENT = 15/' /tmp/proposed/tariffs.py
+    $ out/reload-or-restart example /tmp/proposed --main app.py
+    Reload, in this order:
+      tariffs  (edited)
+      billing  (billing.py:1: direct import: it keeps tariffs.VAT_PERCENT, which has changed)
+      commands  (commands.py:2: direct import: it keeps billing.monthly_bill, which depends on the changed tariffs.VAT_PERCENT)
+
+    $ sed -i 's/self.plan = plan/self.plan, self.quota = plan, 50/' /tmp/proposed/sessions.py
+    $ out/reload-or-restart example /tmp/proposed --main app.py
+    Restart, because:
+      sessions.py:1: lost state: reloading sessions would reset ACTIVE, which sessions.py:10 changes or shares
+      sessions.py:6: stored value: the edit changes what sessions.Session.__init__ stores, and its old values would stay
+      sessions.py:10: changed fields: a long-lived object is made here, and sessions.Session gains quota
+      sessions.py:10: long-lived object: an object that outlasts this line comes from sessions.Session, which has changed
+
+To follow a list, put all the new files in place. Then, between requests, call `importlib.reload` on
+each module in turn, skipping any that isn't in `sys.modules`. example/app.py does that.
+
+Everything in the folders counts as part of the service. Leave out tests, logs and the like with
+`--ignore PATTERN`, written as in a .gitignore file. You can give it more than once.
+
+| Exit code | Meaning |
+|-|-|
+| 0 | There's nothing to do, or reloading is enough |
+| 1 | Restart |
+| 2 | No advice: a wrong option, a file that can't be read, or proposed source that doesn't compile |
+
+## What it takes on trust
+Python can hide a reference from anything that only reads it, so the advice rests on these:
+- The proposed source works when it's started afresh.
+- A library may keep any function, class or object that it's given, and calls a function again for
+  each event. But plain data that a request gives it, such as a reply or a database row, isn't read
+  back as if it were current. Calls named `set`, `put` or `add`, and decorators named like a cache,
+  are the exceptions: those count as storing it.
+- Requests that are under way may finish on the old code, and what the service has already decided or
+  sent stays done.
+
+## What's proved, and what's only tested
+Proved:
+- If the two folders have the same files with the same digests, and `--main` names one of them, the answer
+  is "Nothing to do". That a Python file's digest leaves out comments, and nothing of meaning, is only
+  tested.
+- A list has each module that was found to need reloading, after every module that it was found to copy
+  a changed name from. It never has the main program.
+- If a class was found to have a long-lived instance, and the digest of its fields or a base's differs,
+  the answer is a restart.
+- No list is given if a stale callback, lost state or any other obstacle was found.
+- The search that follows an edit along the links between names misses none that it's given.
+
+Only tested: the printing, and all of the finding. That's the Python in src/inspection, and working out the links, the
+copies, the long-lived objects and the other reasons. Besides the examples in src/*.tests,
+test/real_reloads.py generates services and edits, makes the advised reloads in a real Python process,
+and checks that it then answers as a fresh start would.
+
+It reads about 3,000 lines of a service a second.
