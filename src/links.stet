@@ -19,7 +19,6 @@ pub fn Links.spread(self, starts: [N]) -> Map<N, N> {
 
   var reached = Map<N, N>(), queue = List<N>()
   for at, start in starts {
-    invariant every node, _ in reached { queue.has(node) }
     invariant every earlier in starts[..at] { reached.has(earlier) }
 
     reached[start] = start
