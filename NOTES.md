@@ -1,20 +1,22 @@
 # Notes
 
 ## Open questions about the spec
-- **What is a change to an object's fields?** It's read broadly: a field is added or removed, or would start with another value. So `PLAN = Plan(500)` becoming `Plan(600)` needs a restart, though a reload could make the object again.
-- **Is a docstring a comment?** It's taken to be code, since a program can read it.
-- **What if the proposed source doesn't compile?** A restart would take the service down, so the command recommends nothing, and exits with 2.
-- **Is a stored result stale, or is it history?** The source can't tell a cache from a ledger. So if the service keeps a result in memory, an edit to the code behind it needs a restart.
+None.
 
 ## Rules that must always hold
 1. If I'm told to reload, no old function, class, object or value that the edit affects stays in use afterwards.
-2. A module that copied a changed name is always reloaded, and after the module that supplies the name.
-3. A change to the fields of a long-lived object always requires a restart.
+2. A module that copied a changed name, or would start or stop copying a name, is always reloaded, and after any supplier of that name that's reloaded.
+3. A change to the fields of a long-lived object always requires a restart, whichever code makes the object or sets the field.
 4. If I only edit comments, I'm told that there's nothing to do.
 5. When the command isn't sure, it tells me to restart, and every restart comes with a specific reason.
 6. Asking never runs or changes my service's code.
+7. A reload that I'm told to make never throws away what the service has built up in memory.
 
 ## Other rules
+- A change to fields includes their first values. So `PLAN = Plan(500)` becoming `Plan(600)` needs a restart, though a reload could make the object again.
+- A docstring is code.
+- A result that's kept in memory is stale once the code behind it changes, so that edit needs a restart.
+- Proposed source that doesn't compile gets no advice, and exit code 2.
 - An object is long-lived if a global, a default argument or another long-lived object holds it, if it's stored or given to a library, or if an endless loop carries it from one round to the next.
 - A reload replaces all of a module's classes and mutable values, even unchanged ones, so their copies count as stale too. An unchanged function's copies don't, unless the code compares it or has wrapped it.
 - The main program is never reloaded, and code that it ran before its main loop counts as start-up, which a reload doesn't run again.
