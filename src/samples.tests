@@ -54,7 +54,10 @@ pub fn outcome(sample: Str) -> Text {
   }
 }
 
+const main_program = "# app.py\nimport api\nwhile True:\n  print(api.handle(input()))\n"
+
 // The outcome for these modules, under a main program that calls `api.handle` again and again.
-pub fn served(sample: Str) -> Text {
-  outcome("# app.py\nimport api\nwhile True:\n  print(api.handle(input()))\n{sample}")
-}
+pub fn served(sample: Str) -> Text { outcome("{main_program}{sample}") }
+
+// The same verdict, as it's printed.
+pub fn served_text(sample: Str) -> Text { verdict_for("{main_program}{sample}").text() }

@@ -1,4 +1,4 @@
-import ./samples { outcome, served, verdict_for }
+import ./samples { outcome, served, served_text, verdict_for }
 
 // The outcome when api.py has these lines, and rates.fee is edited.
 fn after_fee_edit(api: Str) -> Text {
@@ -155,4 +155,52 @@ test "a module that no import leads to is uncertain" {
   expect served("# api.py\n«|# plugin.py»") == "restart: plugin.py uncertain"
   expect served("# api.py\nx = «1|2»\n# plugin.py\nfrom api import x")
     == "restart: plugin.py uncertain"
+}
+
+test "a supplier whose export list grows is reloaded before its star importer" {
+  expect served_text("""
+    # api.py
+    from tariffs import *
+    def handle(x): return 500 + VAT«| + LATE_FEE»
+    # tariffs.py
+    __all__ = ["VAT"«|, "LATE_FEE"»]
+    VAT = 13
+    LATE_FEE = 50
+    """)
+    == "Reload, in this order:\n  tariffs  (edited)\n  api  (edited)\n"
+}
+
+test "an export list is followed through a package" {
+  expect served_text("""
+    # api.py
+    from rates import VAT«|, LATE_FEE»
+    def handle(x): return 500 + VAT«| + LATE_FEE»
+    # rates/__init__.py
+    from .tariffs import *
+    # rates/tariffs.py
+    __all__ = ["VAT"«|, "LATE_FEE"»]
+    VAT = 13
+    LATE_FEE = 50
+    """)
+    == """
+      Reload, in this order:
+        rates.tariffs  (edited)
+        rates  (a star import gives it other names)
+        api  (edited)
+
+      """
+}
+
+test "a supplier whose export list shrinks is reloaded first too" {
+  expect served_text("""
+    # api.py
+    LATE_FEE = 0
+    from tariffs import *
+    def handle(x): return 500 + VAT + LATE_FEE
+    # tariffs.py
+    __all__ = ["VAT"«, "LATE_FEE"|»]
+    VAT = 13
+    LATE_FEE = 50
+    """)
+    == "Reload, in this order:\n  tariffs  (edited)\n  api  (a star import gives it other names)\n"
 }
