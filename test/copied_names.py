@@ -1,0 +1,66 @@
+#!/usr/bin/env python3
+"""Draws chains of imports, and edits that change which names get along them.
+
+After the advised reloads, a real Python must see the same names and values as after a fresh start.
+
+Usage: copied_names.py [FIRST_SEED COUNT]
+"""
+import random
+import sys
+
+from live import check_all
+
+NAMES = ["A", "B", "_C"]
+
+
+def some_names(rng):
+    return [name for name in NAMES if rng.random() < 0.6]
+
+
+def maybe_edited(rng, chance, draw):
+    return f"«{draw()}|{draw()}»" if rng.random() < chance else draw()
+
+
+def export_list(rng, names):
+    listed = [name for name in some_names(rng) if name in names]
+    computed = f"__all__ = []\n__all__ += {listed}"
+    return rng.choice(["", f"__all__ = {listed}", f"__all__ = {listed}", f"__all__ = {tuple(listed)}", computed])
+
+
+def import_from(rng, supplier):
+    if rng.random() < 0.7:
+        return f"from {supplier} import *"
+    return f"try:\n    from {supplier} import {rng.choice(NAMES)}\nexcept ImportError:\n    pass"
+
+
+def values(module, names):
+    return "\n".join(f"{name} = '{module}'" for name in names)
+
+
+def draw(seed):
+    rng = random.Random(seed)
+    chain = rng.sample(["aa", "b", "p", "p.q"], rng.randint(1, 3)) + ["api"]
+    sample = {}
+    for supplier, module in zip([None, *chain], chain):
+        names = NAMES if module == "api" else some_names(rng)
+        lines = [values(module, names), maybe_edited(rng, 0.15, lambda: values(module, some_names(rng)))]
+        if supplier:
+            lines.append(maybe_edited(rng, 0.2, lambda: import_from(rng, supplier)))
+        if module == "api":
+            lines.append(f"def probe(): return {', '.join(NAMES)}")
+        elif not supplier or rng.random() < 0.4:
+            lines.append(maybe_edited(rng, 0.8, lambda: export_list(rng, names)))
+        sample["p/__init__.py" if module == "p" else module.replace(".", "/") + ".py"] = "\n".join(lines)
+    return sample
+
+
+def check(trial):
+    if trial.is_restart:
+        return "restart"
+    assert trial.is_like_fresh(trial.reloads), "the service then differs from a fresh start"
+    return "reload" if trial.reloads else "nothing"
+
+
+first, count = map(int, sys.argv[1:] or [0, 200])
+outcomes = check_all(map(draw, range(first, first + count)), check)
+assert outcomes["reload"] >= count / 2, "always advising a restart would pass the check above"

@@ -1,0 +1,82 @@
+"""Helps a script to compare $PROGRAM's advice with what a reload really does.
+
+A sample is a dict of paths and sources, in which `«a|b»` is a in the running version and b in the
+proposed one. A file whose source is ABSENT isn't in that version. Requests call `api.probe`.
+"""
+import os
+import re
+import shutil
+import subprocess
+import sys
+import tempfile
+from collections import Counter
+from concurrent.futures import ThreadPoolExecutor
+from pathlib import Path
+
+ABSENT = "absent"
+MAIN = "import sys\nimport api\nfor line in sys.stdin:\n    print(api.probe())\n"
+
+# Makes two requests, puts the proposed files in place, makes the reloads, and prints two more answers.
+DRIVER = """
+import importlib, shutil, sys
+live, proposed, *reloads = sys.argv[1:]
+sys.path.insert(0, live)
+import api
+api.probe(), api.probe()
+shutil.copytree(proposed, live, dirs_exist_ok=True)
+importlib.invalidate_caches()
+for name in reloads:
+    if name in sys.modules:
+        importlib.reload(sys.modules[name])
+print(api.probe())
+print(api.probe())
+"""
+
+
+class Trial:
+    def __init__(self, root, sample):
+        self.root = root
+        for path, text in {"app.py": MAIN, **sample}.items():
+            for version, side in ("old", r"\1"), ("new", r"\2"):
+                source = re.sub(r"«(.*?)\|(.*?)»", side, text, flags=re.DOTALL)
+                if source != ABSENT:
+                    (root / version / path).parent.mkdir(parents=True, exist_ok=True)
+                    (root / version / path).write_text(source + "\n")
+        command = [os.environ["PROGRAM"], root / "old", root / "new", "--main", "app.py"]
+        advice = subprocess.run(command, capture_output=True, text=True)
+        assert advice.returncode in (0, 1) and not advice.stderr, advice.stderr
+        self.advice, self.is_restart = advice.stdout, advice.returncode == 1
+        self.reloads = [] if self.is_restart else [line.split()[0] for line in advice.stdout.splitlines()[1:]]
+
+    def answers(self, version, reloads=()):
+        """What a service that started from this version answers in the end, or None if it fails."""
+        live = tempfile.mkdtemp(dir=self.root)
+        shutil.copytree(self.root / version, live, dirs_exist_ok=True)
+        command = [sys.executable, "-B", "-S", "-c", DRIVER, live, self.root / "new", *reloads]
+        run = subprocess.run(command, capture_output=True, text=True, timeout=60)
+        return None if run.returncode else run.stdout
+
+    def is_like_fresh(self, reloads):
+        fresh = self.answers("new")
+        assert fresh, "the proposed service fails"
+        return self.answers("old", reloads) == fresh
+
+
+def check_all(samples, check):
+    """Calls `check` with each sample's Trial, and counts what it returns. Exits if any assertion fails."""
+    def attempt(sample):
+        with tempfile.TemporaryDirectory(dir=".") as root:
+            trial = Trial(Path(root).resolve(), sample)
+            try:
+                return check(trial)
+            except AssertionError as error:
+                sources = "".join(f"# {path}\n{text}\n" for path, text in sample.items())
+                print(f"{sources}{trial.advice}WRONG: {error}\n", file=sys.stderr)
+                return "wrong"
+
+    with ThreadPoolExecutor(4) as pool:
+        outcomes = Counter(pool.map(attempt, samples))
+    print(dict(outcomes))
+    if outcomes["wrong"]:
+        sys.exit(1)
+    return outcomes
