@@ -19,6 +19,9 @@ None.
 - Proposed source that doesn't compile gets no advice, and exit code 2.
 - An object is long-lived if a global, a default argument or another long-lived object holds it, if it's stored or given to a library, or if an endless loop carries it from one round to the next.
 - A reload replaces all of a module's classes and mutable values, even unchanged ones, so their copies count as stale too. An unchanged function's copies don't, unless the code compares it or has wrapped it.
+- A supplier comes first even if the name that's copied is unchanged, unless the modules import from each other in a cycle. Then only changed names decide the order.
+- A reload removes nothing from a module. So a restart is needed if an import would still find a removed name in place of its fallback, or a star import would still go by a removed `__all__`.
+- An `__all__` that isn't one literal list or tuple may export any of its module's names.
 - The main program is never reloaded, and code that it ran before its main loop counts as start-up, which a reload doesn't run again.
 - A main loop is `while True`, `for line in sys.stdin`, or a `while` on a flag named like running, stop, shutdown or alive, with no way out except on an interrupt. Any other loop that start-up reaches counts as start-up.
 - A module isn't reloaded if it has globals that change at run time, or a cache.

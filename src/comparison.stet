@@ -1,5 +1,6 @@
 // Finds the modules that an edit would have to reload, and what stands in the way.
 import ./callees { is_call }
+import ./exports { Exports }
 import ./facts { Role }
 import ./fields { Instance, layout }
 import ./hazards
@@ -9,6 +10,7 @@ import ./names { Name }
 import ./service { Loader, Service }
 import ./staleness { Staleness, edited_names }
 import ./state { State }
+import ./suppliers
 import ./verdict { Cause, Reason, Reload, Verdict, decide, follows_suppliers }
 
 pub type Comparison {
@@ -16,6 +18,7 @@ pub type Comparison {
   proposed: Service,
   changed_paths: Set<Text>,
   edited: List<Name>,
+  exports: Exports,
   reloadable: Set<Text>,
   staleness: Staleness,
   lifetimes: Lifetimes,
@@ -32,7 +35,9 @@ pub fn Comparison.new(
   reloadable.swap_remove(running.main)
   changed = Set.of(changed_paths)
   edited_modules = running.paths.filter((_, path) => changed.has(path)).keys()
-  edited = edited_names(running, proposed)
+  var edited = edited_names(running, proposed)
+  exports = Exports(running, proposed, edited)
+  edited.append(exports.with_fallbacks(running))
   staleness = Staleness(running, edited, edited_modules, reloadable)
   lifetimes = Lifetimes(running)
   long_lived = fields.long_lived_instances(running, lifetimes)
@@ -41,6 +46,7 @@ pub fn Comparison.new(
     proposed,
     changed_paths: changed,
     edited,
+    exports,
     reloadable,
     staleness,
     lifetimes,
@@ -113,19 +119,9 @@ fn Comparison.reloads(self) -> List<Reload> {
   claim every step in result { @reloadable.has(step.module) }
 
   copies = @stale_copies()
-  loader = Loader(@proposed, @running.imported(at_start: true))
   modules = @modules_to_reload()
-  reloaded = Set.of(modules)
+  found = suppliers.find(@running, @proposed, @staleness, @exports, modules)
   modules.map(module => {
-    var suppliers = List<Text>()
-    for id in loader.evaluated(module) {
-      for name in @proposed.references[id].passed {
-        if name.module != module and reloaded.has(name.module) and @staleness.is_replaced(name) {
-          suppliers.push_unique(name.module)
-        }
-      }
-    }
-
     path = @running.paths[module]
     why = if @changed_paths.has(path) {
       "edited"
@@ -135,7 +131,7 @@ fn Comparison.reloads(self) -> List<Reload> {
       "a star import gives it other names"
     }
 
-    Reload { module, path, why, suppliers }
+    Reload { module, path, why, suppliers: found.get(module) else [] }
   })
 }
 
@@ -148,7 +144,7 @@ fn Comparison.obstacles(self) -> List<Reason> {
   reasons.append(leftovers.stale_frames(@running, @staleness))
   reasons.append(state.losses(@running, Set.of(@modules_to_reload())))
   reasons.append(@effects(state, State(@proposed, new_lifetimes)))
-  reasons.append(hazards.lingering_names(@proposed, @edited))
+  reasons.append(hazards.lingering_names(@running, @proposed, @edited, @exports))
 
   // Most doubts are in both versions, on different lines.
   doubts = hazards.doubts(@running)

@@ -10,7 +10,12 @@ pub data Facts {
   doubts: List<Doubt>,
 }
 
-pub data Module { name: Text, path: Text }
+// `exports` are the names that a star import of it copies. If its list is computed, they're all
+// that it might have.
+pub data Module { name: Text, path: Text, exports: List<Text>, export_list: ExportList }
+
+// How a module's `__all__` is written.
+pub type ExportList = absent | literal | computed
 
 // A piece of code that runs as a whole. Each statement at the top of a module is one, and so is
 // the body of each function, apart from the functions that are nested in it.
@@ -66,10 +71,12 @@ pub data Use {
   action: Action,
   role: Role,
   is_repeated: Bool,  // It's in the routine's endless loop, so it looks its target up again.
+  is_optional: Bool,  // It's an import whose failure is caught.
 }
 
 pub type Target =
   | dotted(Dotted)
+  | star(source: Text)  // a star import of one of the service's modules. Each name has its own use.
   | method(Text)        // of an object whose class isn't known
   | own_method(Text)    // of `self` or `super()`
   | any_method          // as in `getattr(x, name)`

@@ -1,5 +1,6 @@
 // Reasons to restart that come from reloading a module at all, or from code that can't be followed.
 import ./callees { is_call }
+import ./exports { Exports }
 import ./names { Name }
 import ./service { Loader, Reference, Service }
 import ./state { State }
@@ -70,13 +71,30 @@ pub fn doubts(service: Service) -> List<Reason> {
 }
 
 // A reload removes nothing from a module, so code that still uses a removed name finds the old one.
-pub fn lingering_names(proposed: Service, edited: [Name]) -> List<Reason> {
+pub fn lingering_names(
+  running: Service,
+  proposed: Service,
+  edited: [Name],
+  exports: Exports,
+) -> List<Reason> {
   removed = Set.of(edited).filter(name => not proposed.names.definitions.has(name))
+  miscopied = exports.miscopied(running, proposed, removed)
   var reasons = List<Reason>()
   for reference in proposed.references {
-    name = reference.passed.first_where(name => removed.has(name)) else continue
-    detail = "the proposed code uses {name.text()}, which is removed, and would find the old one"
-    reasons.push(proposed.reason(reference, :removed_name, detail))
+    for name in reference.passed {
+      trouble = if removed.has(name) {
+        "is removed, and would find the old one"
+      } else if reference.use.is_optional and exports.maybe_gone.has(name) {
+        "may be removed, and would find the old one"
+      } else {
+        leftover = miscopied.get(name) else continue
+        "a star import would get wrong, since a reload leaves the old {leftover.text()}"
+      }
+
+      detail = "the proposed code uses {name.text()}, which {trouble}"
+      reasons.push(proposed.reason(reference, :removed_name, detail))
+      break
+    }
   }
 
   for name in edited {

@@ -24,6 +24,10 @@ def describe(sources, main):
             name = names[source.path]
             service[name] = modules.Module(name, source.path, source.text, source.path == main)
 
+    for module in service.values():
+        with reading(module.path):
+            module.exports, module.export_list = modules.find_exports(module, service, set())
+
     facts = Facts(modules=[], routines=[], definitions=[], uses=[], flows=[], doubts=[])
     method_names = {name for module in service.values() for name in modules.method_names(module)}
     packages = modules.with_packages(service)
@@ -50,7 +54,7 @@ def add_module(facts, module, packages, method_names):
     facts.flows.extend(find_flows(outline, names, uses))  # This adds the parameters to the uses.
     facts.uses.extend(uses.found)
     facts.doubts.extend(find_doubts(outline, names))
-    facts.modules.append(Module(module.name, module.path))
+    facts.modules.append(Module(module.name, module.path, module.exports, module.export_list))
     for routine in outline.routines:
         facts.routines.append(Routine(
             module=module.name,

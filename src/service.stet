@@ -1,6 +1,6 @@
 // One version of a service, with each use resolved.
 import ./callees { Callees, Directory, is_call }
-import ./facts { Contents, Doubt, Facts, Flow, Routine, Use }
+import ./facts { Contents, Doubt, Facts, Flow, Module, Routine, Use }
 import ./links { Links }
 import ./names { End, Name, Names, Resolution, name_of, with_packages }
 import ./verdict { Cause, Reason }
@@ -17,6 +17,7 @@ pub data Reference {
 
 pub data Service {
   main: Text,
+  modules: Map<Text, Module>,
   paths: Map<Text, Text>,  // by module
   names: Names,
   routines: List<Routine>,
@@ -53,6 +54,7 @@ pub fn Service.new(facts: Facts, main_path: Str) -> Service {
   paths = Map.of(facts.modules, module => (module.name, module.path))
   Service {
     main: main.name,
+    modules: Map.of(facts.modules, module => (module.name, module)),
     paths,
     names,
     routines: facts.routines,
@@ -125,10 +127,19 @@ pub fn Service.title(self, id: Int) -> Text {
 // The modules that an import may load.
 pub fn Reference.loaded_modules(self) -> List<Text> {
   if @use.action is not :load { return [] }
+  if @use.target is :star(source) { return with_packages(source) }
 
   :dotted(dotted) = @use.target else panic("an import has a name")
   with_packages(dotted.module)
     + @ends.filter_map(end => if end is :module(name) { name } else { none })
+}
+
+// Each star import of one of the service's modules, with that module.
+pub fn Service.stars(self) -> List<(Reference, Text)> {
+  @references.filter_map(reference => {
+    :star(source) = reference.use.target else return none
+    (reference, source)
+  })
 }
 
 // The modules that the main program imports, directly or not. With `at_start`, this leaves out
@@ -197,6 +208,7 @@ pub fn Reference.spelling(self) -> Text {
     :dotted(dotted) if dotted.module == @module => dotted.attributes.join(".")
     :dotted(dotted) => ([dotted.module] + dotted.attributes).join(".")
     :method(name) | :own_method(name) => "the method {name}"
+    :star(source) => "{source}.*"
     :returned_by(_) => "a decorator"
     :any_method | :closure(_) | :code(_) | :parameter | :receiver | :unknown =>
       "something that's only known at run time"

@@ -117,7 +117,7 @@ fn dependencies(service: Service, reloadable: Set<Text>) -> Links<Fact> {
 }
 
 // Whether it keeps the very value that it names, and not just a number or a text made from it.
-fn is_copy(reference: Reference) -> Bool {
+pub fn is_copy(reference: Reference) -> Bool {
   reference.use.role is :import | :alias
     or reference.flows.any(flow => flow.closeness is not :computed)
 }
@@ -134,6 +134,8 @@ fn inputs(reference: Reference) -> List<Fact> {
 }
 
 pub fn Staleness.needs_reload(self, module: Str) -> Bool { @causes.has(:reloaded(module)) }
+
+pub fn Staleness.is_stale(self, name: Name) -> Bool { @causes.has(:stale(name)) }
 
 pub fn Staleness.is_replaced(self, name: Name) -> Bool { @causes.has(:replaced(name)) }
 

@@ -91,6 +91,9 @@ PLAIN_BASES = {name for name, value in vars(builtins).items() if isinstance(valu
     collections.abc.Mapping collections.abc.MutableMapping collections.abc.Sequence
 """.split())
 
+# Catching one of these catches a failed import.
+IMPORT_ERRORS = {"BaseException", "Exception", "ImportError", "ModuleNotFoundError"}
+
 # With any of these, the source no longer shows what refers to what.
 DYNAMIC = set("""
     __import__ eval exec globals importlib.import_module importlib.util.module_from_spec sys.modules sys._getframe

@@ -2,6 +2,8 @@
 import ast
 import symtable
 
+from stet import ExportList
+
 from . import syntax
 
 
@@ -49,6 +51,11 @@ class DropUnreached(ast.NodeTransformer):
         return node
 
 
+class Star(ast.stmt):
+    """Stands for a star import that has been spelled out, though it may have no names."""
+    _fields = ("source",)
+
+
 class SplitImports(ast.NodeTransformer):
     """Gives each imported name its own absolute import. A star is spelled out if its module is the service's."""
 
@@ -60,9 +67,11 @@ class SplitImports(ast.NodeTransformer):
 
     def visit_ImportFrom(self, node):
         source, aliases = absolute_name(self.module, node), node.names
+        star = []
         if aliases[0].name == "*" and source in self.modules:
-            aliases = [ast.alias(name) for name in sorted(star_names(self.modules[source], self.modules, set()))]
-        return [ast.copy_location(ast.ImportFrom(source, [alias], 0), node) for alias in aliases]
+            star = [ast.copy_location(Star(source), node)]
+            aliases = [ast.alias(name) for name in self.modules[source].exports]
+        return star + [ast.copy_location(ast.ImportFrom(source, [alias], 0), node) for alias in aliases]
 
 
 def absolute_name(module, node):
@@ -75,10 +84,10 @@ def absolute_name(module, node):
     return ".".join(parts[:len(parts) - node.level + 1] + ([node.module] if node.module else []))
 
 
-def star_names(module, modules, seen):
-    """The names that a star import of the module copies. If its `__all__` is computed, that's all of them."""
+def find_exports(module, modules, seen):
+    """The names that a star import of the module may copy, in order, and how its `__all__` is written."""
     if module.name in seen:
-        return set()
+        return [], ExportList.absent
     seen.add(module.name)
     nodes = list(syntax.walk_outside(module.tree.body, syntax.is_function))
     mentions = [node for node in nodes if isinstance(node, ast.Name) and node.id == "__all__"]
@@ -86,15 +95,18 @@ def star_names(module, modules, seen):
         match node:
             case ast.Assign([target], ast.List(items) | ast.Tuple(items)) if mentions == [target]:
                 if all(isinstance(item, ast.Constant) and isinstance(item.value, str) for item in items):
-                    return {item.value for item in items}
+                    return sorted({item.value for item in items}), ExportList.literal
 
     names = {
         symbol.get_name() for symbol in module.table.get_symbols()
         if symbol.is_assigned() or symbol.is_imported() or symbol.is_declared_global()
     }
+    is_computed = "__all__" in names
     for node in nodes:
         if isinstance(node, ast.ImportFrom):
             names.update(alias.asname or alias.name for alias in node.names if alias.name != "*")
             if node.names[0].name == "*" and (source := modules.get(absolute_name(module, node))):
-                names |= star_names(source, modules, seen)
-    return {name for name in names if mentions or not name.startswith("_")}
+                names.update(find_exports(source, modules, seen)[0])
+    if is_computed:
+        return sorted(names), ExportList.computed
+    return sorted(name for name in names if not name.startswith("_")), ExportList.absent

@@ -6,6 +6,7 @@ from stet import Action, Dotted, Role, RoutineKind, Target, Use
 from . import library, syntax
 from .definitions import is_alias
 from .library import Behavior
+from .modules import Star
 from .names import variable
 from .outline import CONSTRUCTORS, Defined, parameters
 
@@ -27,7 +28,9 @@ class Uses:
 
     def add(self, node, target, action, role=Role.other, context=None):
         context = context or node.context
-        self.found.append(Use(context.routine.index, node.lineno, target, action, role, context.is_repeated))
+        is_optional = action is Action.load and is_optional_import(node)
+        use = Use(context.routine.index, node.lineno, target, action, role, context.is_repeated, is_optional)
+        self.found.append(use)
         return self.first_use + len(self.found) - 1
 
     def visit(self, node):
@@ -36,6 +39,8 @@ class Uses:
                 self.add(node, Target.dotted(Dotted(alias.name, [])), Action.load, Role.import_)
             case ast.ImportFrom(module, [alias]):
                 self.add(node, Target.dotted(Dotted(module, [alias.name])), Action.load, Role.import_)
+            case Star(source=source):
+                self.add(node, Target.star(source), Action.load, Role.import_)
             case ast.Lambda():
                 self.add_closure(node, node.routine, Role.other)
             case Defined(definition=ast.ClassDef(name)):
@@ -200,6 +205,19 @@ class Uses:
 
 def is_callee(node):
     return isinstance(node.parent, ast.Call) and node.parent.func is node
+
+
+def is_optional_import(node):
+    """Whether the code around an import carries on if it raises ImportError."""
+    caught = []
+    while node.parent and not syntax.is_function(node.parent):
+        match node.parent:
+            case ast.Try(body, handlers) | ast.TryStar(body, handlers) if node in body:
+                caught += [handler.type or ast.Name("BaseException") for handler in handlers]
+            case ast.With(items):  # as in `with suppress(ImportError)`
+                caught += items
+        node = node.parent
+    return any(syntax.last_word(part) in library.IMPORT_ERRORS for each in caught for part in ast.walk(each))
 
 
 def is_decorated(function, name):
