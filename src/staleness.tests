@@ -204,3 +204,21 @@ test "a supplier whose export list shrinks is reloaded first too" {
     """)
     == "Reload, in this order:\n  tariffs  (edited)\n  api  (a star import gives it other names)\n"
 }
+
+test "a module that fell back on a default is reloaded when its settings are added" {
+  expect served_text("""
+    # api.py
+    try:
+      from local_settings import DISCOUNT
+    except ImportError:
+      DISCOUNT = 0
+    def handle(x): return DISCOUNT
+    «|# local_settings.py»
+    «|DISCOUNT = 5»
+    """)
+    == """
+      Reload, in this order:
+        api  (api.py:2: direct import: it keeps local_settings.DISCOUNT, which has changed)
+
+      """
+}
