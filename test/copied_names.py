@@ -1,5 +1,6 @@
 #!/usr/bin/env python3
-"""Draws chains of imports, and edits that change which names get along them.
+"""Draws chains of imports, and edits that change which names get along them. It also adds a
+missing module under each way of importing one.
 
 After the advised reloads, a real Python must see the same names and values as after a fresh start.
 
@@ -7,8 +8,9 @@ Usage: copied_names.py [FIRST_SEED COUNT]
 """
 import random
 import sys
+from itertools import product
 
-from live import check_all
+from live import ABSENT, check_all
 
 NAMES = ["A", "B", "_C"]
 
@@ -54,6 +56,25 @@ def draw(seed):
     return sample
 
 
+def added_modules():
+    imports = [
+        "from {module} import A", "from {module} import *", "import {module}; A = {module}.A",
+        "import {module} as m; A = m.A", "import {module}; A = 'found'", "from p import local; A = local.A",
+        "from p import local; A = 'found'", "from {module} import OTHER as A",
+    ]
+    places = [("local", {}), ("p.local", {}), ("p.local", {"p/__init__.py": ""})]
+    contents = ["A = 'local'", "from z import B as A"]
+    users = ["from b import A\ndef probe(): return A", "import b\ndef probe(): return b.A"]
+    for line, (module, package), content, user in product(imports, places, contents, users):
+        if module != "local" or "{module}" in line:
+            yield package | {
+                module.replace(".", "/") + ".py": f"«{ABSENT}|{content}»",
+                "b.py": f"A = 'default'\ntry:\n    {line.format(module=module)}\nexcept ImportError:\n    pass",
+                "z.py": "B = «1|2»",
+                "api.py": f"import z\n{user}",
+            }
+
+
 def check(trial):
     if trial.is_restart:
         return "restart"
@@ -64,3 +85,4 @@ def check(trial):
 first, count = map(int, sys.argv[1:] or [0, 200])
 outcomes = check_all(map(draw, range(first, first + count)), check)
 assert outcomes["reload"] >= count / 2, "always advising a restart would pass the check above"
+assert set(check_all(added_modules(), check)) == {"reload"}
