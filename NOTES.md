@@ -28,7 +28,8 @@ None.
 - Nor is it if loading it calls anything outside the service that src/inspection/library.py doesn't list as harmless, or changes or reads another module's changing globals.
 - A method whose object's class isn't known may be any method of that name, or a library's.
 - Any change to code needs a restart while the service uses `exec`, `eval`, `globals`, imports by a computed name, a module as a value or the like, or has a file that doesn't compile. Looking a module up only to reload it is allowed.
-- A removed module, a changed file that isn't Python, and an affected module that no import leads to all need a restart. A new module isn't listed, since its importer loads it.
+- A removed module, a changed file that isn't Python, and an affected module that no import leads to all need a restart. A new module isn't listed, since its importer loads it, but a folder that gains an `__init__.py` with code in it is reloaded.
+- An import whose ImportError is caught is taken to have failed, if the running source lacks its module. But a new top-level module needs a restart if the running source imports its name without that, or if the standard library has the name.
 - A symbolic link isn't followed, so it needs a restart until it's ignored, even if only comments seem to differ.
 - `__pycache__`, `.git`, `.hg` and `.svn` are always ignored.
 - Line numbers are the running source's, unless the reason speaks of the proposed code, or is about code that only the proposed source has.

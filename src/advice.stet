@@ -31,7 +31,12 @@ pub fn advise(running: Snapshot, proposed: Snapshot, main: Str) -> Verdict {
 
   if not reasons.is_empty() { return decide([], reasons) }
 
-  comparison = Comparison(describe(running, main), describe(proposed, main), changed) catch e {
+  added = changed.filter(path => is_added_module(running, proposed, path))
+  comparison = Comparison(
+    describe(running, main, added),
+    describe(proposed, main),
+    changed,
+  ) catch e {
     detail = "it's nested too deeply to analyze"
     return decide([], [Reason { path: e.path, cause: :uncertain, detail }])
   }
@@ -57,11 +62,25 @@ fn file_trouble(before: read File?, after: read File?) -> Text? {
   }
 }
 
-fn describe(snapshot: Snapshot, main: Str) -> Service {
+// Whether a changed file is new, and adds to what an import can find.
+fn is_added_module(running: Snapshot, proposed: Snapshot, path: Str) -> Bool {
+  if running.files.has(path) { return false }
+
+  folder = path.strip_suffix("/__init__.py") else return true
+  is_blank = proposed.files[path] is :code(text, _) and text.trim().is_empty()
+  is_package =
+    running.files.any((other, _) => other.starts_with("{folder}/") and other.ends_with(".py"))
+  hides_module = running.files.has("{folder}.py")
+  not (is_blank and is_package) and not hides_module
+}
+
+// Each of `added` is described as an empty file, so that its imports aren't taken for a library's.
+fn describe(snapshot: Snapshot, main: Str, added: [Text] = []) -> Service {
   sources = snapshot.files.filter_map((path, file) => {
     :code(text, _) = file else return none
     Source { path, text }
   })
 
-  Service(Python.describe(sources, main), main)
+  stand_ins = added.map(path => Source { path, text: [] })
+  Service(Python.describe(sources + stand_ins, main), main, added)
 }

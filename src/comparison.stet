@@ -102,7 +102,9 @@ fn Comparison.stale_copies(self) -> Map<Text, List<Reason>> {
     subject = @staleness.about_copy(@running, reference) else continue
     has_run = is_call(reference.use.action) and reference.use.role is :task | :other
     cause = if has_run { Cause.start_up } else { cause_of(reference.use.role) }
-    detail = if has_run { "it has already run {subject}" } else { "it keeps {subject}" }
+    is_missing = reference.ends.any(end => end is :module(name) and @running.missing.has(name))
+    verb = if has_run { "has already run" } else if is_missing { "didn't find" } else { "keeps" }
+    detail = "it {verb} {subject}"
     is_twin = @staleness.about_result(@running, reference) is none
     found.push((is_twin, reference.module, @running.reason(reference, cause, detail)))
   }
@@ -145,6 +147,7 @@ fn Comparison.obstacles(self) -> List<Reason> {
   reasons.append(state.losses(@running, Set.of(@modules_to_reload())))
   reasons.append(@effects(state, State(@proposed, new_lifetimes)))
   reasons.append(hazards.lingering_names(@running, @proposed, @edited, @exports))
+  reasons.append(hazards.hidden_libraries(@running, @proposed))
 
   // Most doubts are in both versions, on different lines.
   doubts = hazards.doubts(@running)
@@ -194,11 +197,12 @@ fn Comparison.effects(self, state: State, new_state: State) -> List<Reason> {
   )
   if not old_effects.is_empty() { return old_effects }
 
+  added = @proposed.imported(at_start: true).intersection(@running.missing).keys()
   hazards.effects(
     @proposed,
     Loader(@proposed, loaded),
     new_state,
-    reloaded,
+    reloaded + added,
     "in the proposed code, which may only be safe at start-up",
   )
 }

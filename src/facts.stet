@@ -10,9 +10,13 @@ pub data Facts {
   doubts: List<Doubt>,
 }
 
-// `exports` are the names that a star import of it copies. If its list is computed, they're all
-// that it might have.
-pub data Module { name: Text, path: Text, exports: List<Text>, export_list: ExportList }
+pub data Module {
+  name: Text,
+  path: Text,
+  exports: List<Text>,  // what a star import copies, or all that it might if the list is computed
+  export_list: ExportList,
+  has_standard_name: Bool,  // Python's standard library has a module of this name too.
+}
 
 // How a module's `__all__` is written.
 pub type ExportList = absent | literal | computed

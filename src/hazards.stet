@@ -70,6 +70,18 @@ pub fn doubts(service: Service) -> List<Reason> {
   reasons
 }
 
+// If an import of a missing module may have found a library, Python would go on using that one.
+pub fn hidden_libraries(running: Service, proposed: Service) -> List<Reason> {
+  detail = "it's new, but a library of the same name may be loaded already"
+  imports = running.references.filter(each => each.use.action is :load and not each.use.is_optional)
+  required = Set.of(imports.flat_map(reference => reference.loaded_modules()))
+  running.missing.filter_map(name => {
+    module = try proposed.modules.get(name)
+    if name.contains(".") or not (module.has_standard_name or required.has(name)) { return none }
+    Reason { path: module.path, cause: :uncertain, detail }
+  })
+}
+
 // A reload removes nothing from a module, so code that still uses a removed name finds the old one.
 pub fn lingering_names(
   running: Service,

@@ -1,5 +1,5 @@
 // Follows dotted names through imports and aliases, and classes through their bases.
-import ./facts { Definition, Dotted, Facts, Kind }
+import ./facts { Definition, Dotted, Facts, Kind, Module }
 import ./links { Links }
 
 // A global of one module. It needn't be defined there, since an edit may add or remove it.
@@ -26,10 +26,15 @@ pub fn with_packages(module: Str) -> List<Text> {
   List.filled_by(parts.size, last => parts[..last + 1].join("."))
 }
 
+// The names of these modules, and of the packages above them.
+pub fn importable(modules: [Module]) -> Set<Text> {
+  Set.of(modules.flat_map(module => with_packages(module.name)))
+}
+
 pub fn Names.new(facts: Facts) -> Names {
   var names = Names {
     definitions: Map(),
-    modules: Set.of(facts.modules.flat_map(module => with_packages(module.name))),
+    modules: importable(facts.modules),
     bases: Links(),
     subclasses: Links(),
   }

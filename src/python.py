@@ -1,4 +1,5 @@
 """The Python side of python.stet."""
+import sys
 from contextlib import contextmanager
 
 from stet import Facts, Module, Routine, TooComplex
@@ -54,7 +55,8 @@ def add_module(facts, module, packages, method_names):
     facts.flows.extend(find_flows(outline, names, uses))  # This adds the parameters to the uses.
     facts.uses.extend(uses.found)
     facts.doubts.extend(find_doubts(outline, names))
-    facts.modules.append(Module(module.name, module.path, module.exports, module.export_list))
+    has_standard_name = module.name in sys.stdlib_module_names
+    facts.modules.append(Module(module.name, module.path, module.exports, module.export_list, has_standard_name))
     for routine in outline.routines:
         facts.routines.append(Routine(
             module=module.name,

@@ -2,7 +2,7 @@
 import ./callees { Callees, Directory, is_call }
 import ./facts { Contents, Doubt, Facts, Flow, Module, Routine, Use }
 import ./links { Links }
-import ./names { End, Name, Names, Resolution, name_of, with_packages }
+import ./names { End, Name, Names, Resolution, importable, name_of, with_packages }
 import ./verdict { Cause, Reason }
 
 // A use, with where it is and what it refers to.
@@ -18,7 +18,8 @@ pub data Reference {
 pub data Service {
   main: Text,
   modules: Map<Text, Module>,
-  paths: Map<Text, Text>,  // by module
+  missing: Set<Text>,      // the modules and packages that only the other version has
+  paths: Map<Text, Text>,  // by module, for those that aren't missing
   names: Names,
   routines: List<Routine>,
   references: List<Reference>,    // in the order of the facts' uses
@@ -27,7 +28,8 @@ pub data Service {
   doubts: List<Doubt>,
 }
 
-pub fn Service.new(facts: Facts, main_path: Str) -> Service {
+// `added` are the paths of the empty files that stand in for those that the other version adds.
+pub fn Service.new(facts: Facts, main_path: Str, added: [Text] = []) -> Service {
   names = Names(facts)
   directory = Directory(facts, names)
   var references = facts.uses.map(use => {
@@ -51,11 +53,14 @@ pub fn Service.new(facts: Facts, main_path: Str) -> Service {
 
   main =
     facts.modules.first_where(module => module.path == main_path) else panic("main was checked")
+  present = facts.modules.filter(module => not added.has(module.path))
+  missing = importable(facts.modules).difference(importable(present))
   paths = Map.of(facts.modules, module => (module.name, module.path))
   Service {
     main: main.name,
     modules: Map.of(facts.modules, module => (module.name, module)),
-    paths,
+    missing,
+    paths: paths.filter((module, _) => not missing.has(module)),
     names,
     routines: facts.routines,
     references,
@@ -151,7 +156,7 @@ pub fn Service.imported(self, at_start: Bool = false) -> Set<Text> {
     for module in reference.loaded_modules() { imports.add(reference.module, module) }
   }
 
-  Set.of(imports.spread(with_packages(@main)).keys())
+  Set.of(imports.spread(with_packages(@main)).keys()).difference(@missing)
 }
 
 // Finds the code that runs when a module is reloaded.

@@ -14,6 +14,7 @@ type Fact =
   | copies_replaced(Int)  // This statement keeps a value that will be replaced.
   | any_callback_outdated
   | reloaded(Text)
+  | added(Text)  // An import of this module will now succeed.
 
 // Each fact that holds, with the one that it follows from.
 pub type Staleness { causes: Map<Fact, Fact> }
@@ -70,14 +71,18 @@ pub fn Staleness.new(
     }
   }
 
-  starts = names.map(name => Fact.stale(name)) + modules.map(module => Fact.reloaded(module))
+  starts = edits(service, names) + modules.map(module => Fact.reloaded(module))
   Staleness { causes: links.spread(starts) }
 }
 
 // Follows only what's computed from the edited names, and not what a reload replaces with its twin.
 pub fn Staleness.without_reloads(service: Service, names: [Name]) -> Staleness {
   links = dependencies(service, Set.of(service.paths.keys()))
-  Staleness { causes: links.spread(names.map(name => Fact.stale(name))) }
+  Staleness { causes: links.spread(edits(service, names)) }
+}
+
+fn edits(service: Service, names: [Name]) -> List<Fact> {
+  names.map(name => Fact.stale(name)) + service.missing.map(module => Fact.added(module))
 }
 
 fn dependencies(service: Service, reloadable: Set<Text>) -> Links<Fact> {
@@ -125,6 +130,10 @@ pub fn is_copy(reference: Reference) -> Bool {
 // The facts that would each mean that evaluating this again may give something else.
 fn inputs(reference: Reference) -> List<Fact> {
   var facts = reference.passed.reversed().map(name => Fact.stale(name))
+  for end in reference.ends {
+    if reference.use.action is :load and end is :module(module) { facts.push(:added(module)) }
+  }
+
   if is_call(reference.use.action) {
     for id in reference.callees.routines { facts.push(:outdated(id)) }
     if reference.callees.is_indirect { facts.push(:any_callback_outdated) }
@@ -180,6 +189,8 @@ fn Staleness.describe(self, service: Service, fact: Fact) -> Text {
   match @causes[root] {
     :reloaded(module) if origin == subject => "{subject}, which reloading {module} replaces"
     :reloaded(module) => "{subject}, which depends on {origin}, which reloading {module} replaces"
+    :added(_) if origin == subject => "{subject}, which is new"
+    :added(_) => "{subject}, which depends on the new {origin}"
     _ if origin == subject => "{subject}, which has changed"
     else => "{subject}, which depends on the changed {origin}"
   }
@@ -190,6 +201,6 @@ fn title(service: Service, fact: Fact) -> Text {
     :stale(name) | :replaced(name) => name.text()
     :outdated(id) | :copies_replaced(id) => service.title(id)
     :any_callback_outdated => "a function that's chosen at run time"
-    :reloaded(module) => module
+    :reloaded(module) | :added(module) => module
   }
 }

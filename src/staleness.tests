@@ -222,3 +222,35 @@ test "a module that fell back on a default is reloaded when its settings are add
 
       """
 }
+
+const optional = "try: from local import A\nexcept ImportError: A = 0"
+
+test "an optional module only affects those who would get something from it as they load" {
+  local = "«|# local.py»\n«|A = 5»"
+  expect outcome("# app.py\n{optional}\n{local}") == "restart: app.py:1 direct import"
+  expect served("# api.py\n{optional.replace("A", "B")}\n{local}") == "nothing"
+  late = "def handle(x):\n  try: from local import A\n  except ImportError: return 0\n  return A"
+  expect served("# api.py\n{late}\n{local}") == "nothing"
+}
+
+test "an optional module's effects need a restart" {
+  expect served("# api.py\n{optional}\n«|# local.py»\n«|{each("A", "B")} = open('x')»")
+    == "restart: local.py:1 side effect"
+}
+
+test "a new module can't take the place of one that's loaded" {
+  expect served("# api.py\nimport yaml\n«|# yaml.py»") == "restart: yaml.py uncertain"
+  expect served("# api.py\n{optional.replace("local", "secrets")}\n«|# secrets.py»")
+    == "restart: secrets.py uncertain"
+  expect served("# api.py\n{optional}\n# local.py\n«|# local/__init__.py»")
+    == "restart: local.py uncertain"
+}
+
+test "a folder that's loaded already is reloaded for its first __init__.py" {
+  sample = "# api.py\nimport p.a\ndef handle(x): return p.A\n# p/a.py\n«|# p/__init__.py»"
+  expect served("{sample}\n«|A = 1»") == "reload p"
+  expect served(sample) == "nothing"
+}
+
+expect served_text("# api.py\ntry: import sms\nexcept ImportError: pass\n«|# sms.py»")
+  == "Reload, in this order:\n  api  (api.py:1: direct import: it didn't find sms, which is new)\n"
