@@ -1,4 +1,4 @@
-import ./samples { served, verdict_for }
+import ./samples { served, served_text, verdict_for }
 
 const sample = """
   # api.py
@@ -75,4 +75,29 @@ test "the reason names the fields" {
       plans.py:7: changed fields: a long-lived object is made here, and plans.Plan gains rate, loses speed
 
     """
+}
+
+const welcomed = """
+  # plans.py
+  def welcome(session):
+    «|session.quota = 50»
+    return "Namaste " + session.member
+  # api.py
+  import plans
+  ACTIVE = []
+  class Session:
+    def __init__(self, member): self.member = member
+  def handle(x):
+    session = Session("sita")
+    plans.welcome(session)
+  """
+
+test "a helper that gives a stored object a new field needs a restart" {
+  expect served("{welcomed}\n  ACTIVE.append(session)\n  return vars(ACTIVE[0])")
+    == "restart: api.py:6 changed fields"
+}
+
+test "the same helper is reloaded if the object never outlasts its request" {
+  expect served_text("{welcomed}\n  return vars(session)")
+    == "Reload, in this order:\n  plans  (edited)\n"
 }
