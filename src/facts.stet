@@ -7,6 +7,7 @@ pub data Facts {
   definitions: List<Definition>,
   uses: List<Use>,
   flows: List<Flow>,
+  steps: List<Step>,
   doubts: List<Doubt>,
 }
 
@@ -30,6 +31,7 @@ pub data Routine {
   name: Text,
   class_name: Text?,  // the top-level class that it's written in
   parent: Size?,      // the routine that defines it
+  takes_class: Bool,  // Its receiver is a class, as for `__new__` or a class method.
   never_returns: Bool,
   has_while: Bool,
 }
@@ -81,15 +83,20 @@ pub data Use {
 pub type Target =
   | dotted(Dotted)
   | star(source: Text)  // a star import of one of the service's modules. Each name has its own use.
-  | method(Text)        // of an object whose class isn't known
-  | own_method(Text)    // of `self` or `super()`
-  | any_method          // as in `getattr(x, name)`
-  | closure(Size)       // the function or lambda with this routine
-  | returned_by(Size)   // the decorator that this use returned
+  | method(Text)  // of an object whose class isn't known
+  | own_method(Text)  // of `self` or `super()`
+  | any_method  // as in `getattr(x, name)`
+  | closure(Size)  // the function or lambda with this routine
+  | returned_by(Size)  // the decorator that this use returned
   | code(digest: Text)  // not a name, but a function's statement, with its literals and operators
-  | parameter           // what the routine is given
-  | receiver            // its `self` or `cls`
+  | parameter  // what the routine is given
+  | receiver  // its `self` or `cls`
+  | object(has_new_items: Bool)  // a list, a dict or the like that's made here
+  | change(slot: Slot, digest: Text)  // sets, adds or removes a part of its operand
   | unknown
+
+// An attribute's name is empty if it's computed. A key is a text that the source spells out.
+pub type Slot = attribute(Text) | key(Text) | item
 
 pub type Action =
   | load  // an import
@@ -134,3 +141,27 @@ pub type Sink =
 
 // These go from near to far. A container that has the value in it counts as the whole.
 pub type Closeness = whole | item | attribute | computed
+
+// Says that the very object at one spot, or a part of it, may get to another. If it's wrapped, it's
+// then in a container there.
+pub data Step { start: Spot, end: Spot, closeness: Closeness, is_wrapped: Bool }
+
+pub type Spot =
+  | use(Size)           // its value, or what it assigns
+  | operand(use: Size)  // what it changes or calls, or the object whose method it calls
+  | made(use: Size)     // a new instance of its class, before the constructor has run
+  | argument(use: Size, label: Label)
+  | captured(use: Size)  // the variables that this closure shares with the code around it
+  | parameter(routine: Size, label: Label)
+  | receiver(routine: Size)
+  | returned(routine: Size)
+  | field(name: Text)  // of any object
+  | global(module: Text, name: Text)
+  | part_of(module: Text, name: Text)  // a function's defaults, or a class's attributes
+  | stored
+  | any_argument(Label)  // of a function that's been taken as a value
+  | every_argument       // those, under any label
+  | any_result
+
+// How an argument is passed. `rest` is for those that go to `*args` or `**kwargs`.
+pub type Label = position(Int) | keyword(Text) | rest | any

@@ -44,8 +44,8 @@ pub fn changed_classes(running: Service, proposed: Service, instances: [Instance
 }
 
 fn class_reason(running: Service, proposed: Service, instance: Instance) -> Reason {
-  before = running.names.bindings(instance.class).flat_map(definition => definition.fields)
-  after = proposed.names.bindings(instance.class).flat_map(definition => definition.fields)
+  before = running.names.fields(instance.class)
+  after = proposed.names.fields(instance.class)
   var changes = after.filter(field => not before.has(field)).map(field => "gains {field}")
   changes.append(before.filter(field => not after.has(field)).map(field => "loses {field}"))
   change = if changes.is_empty() { "sets up its fields differently" } else { changes.join(", ") }

@@ -181,10 +181,7 @@ fn argument_destinations(service: Service, call: Size) -> List<Place> {
   var places = callees.routines.map(id => Place.parameters(id))
   if callees.is_indirect { places.push(:any_parameters) }
   if callees.is_indirect or callees.is_library { places.push(:library) }
-
-  // A class with no __init__, such as a dataclass, keeps all that it's given.
-  has_init = callees.routines.any(id => service.routines[id].name == "__init__")
-  if not callees.classes.is_empty() and not has_init { places.push(:reference(call)) }
+  if service.keeps_arguments(service.references[call]) { places.push(:reference(call)) }
   places
 }
 

@@ -67,6 +67,10 @@ pub fn Names.is_a(self, name: Name, kind: Kind) -> Bool {
   @bindings(name).any(definition => definition.kind == kind)
 }
 
+pub fn Names.fields(self, class: Name) -> List<Text> {
+  @bindings(class).flat_map(definition => definition.fields)
+}
+
 // The class itself comes first.
 pub fn Names.ancestors(self, class: Name) -> List<Name> { @bases.spread([class]).keys() }
 

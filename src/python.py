@@ -7,10 +7,11 @@ from stet import Facts, Module, Routine, TooComplex
 from inspection import modules, syntax
 from inspection.definitions import find_definitions
 from inspection.doubts import find_doubts
-from inspection.flows import find_flows
+from inspection.flows import find_statements
 from inspection.names import Names
 from inspection.outline import Outline
-from inspection.uses import Uses
+from inspection.steps import Steps
+from inspection.uses import Uses, takes_class
 
 
 def digest(source):
@@ -29,7 +30,7 @@ def describe(sources, main):
         with reading(module.path):
             module.exports, module.export_list = modules.find_exports(module, service, set())
 
-    facts = Facts(modules=[], routines=[], definitions=[], uses=[], flows=[], doubts=[])
+    facts = Facts(modules=[], routines=[], definitions=[], uses=[], flows=[], steps=[], doubts=[])
     method_names = {name for module in service.values() for name in modules.method_names(module)}
     packages = modules.with_packages(service)
     for module in service.values():
@@ -52,7 +53,9 @@ def add_module(facts, module, packages, method_names):
     names = Names(outline, packages)
     facts.definitions.extend(find_definitions(outline, names))
     uses = Uses(outline, names, method_names, len(facts.uses))
-    facts.flows.extend(find_flows(outline, names, uses))  # This adds the parameters to the uses.
+    for statement in find_statements(outline, names, uses):  # These add to the uses.
+        facts.flows.extend(statement.flows())
+        facts.steps.extend(Steps(statement))
     facts.uses.extend(uses.found)
     facts.doubts.extend(find_doubts(outline, names))
     has_standard_name = module.name in sys.stdlib_module_names
@@ -65,6 +68,7 @@ def add_module(facts, module, packages, method_names):
             name=getattr(routine.node, "name", ""),
             class_name=routine.class_name,
             parent=routine.parent and routine.parent.index,
+            takes_class=takes_class(routine),
             never_returns=routine.never_returns,
             has_while=routine.has_while,
         ))

@@ -134,7 +134,7 @@ fn last_uses(source: Str) -> List<Text> {
   facts.uses
     .filter(
       use => use.routine == facts.routines.size - 1
-        and use.target is not :code(_) | :parameter | :receiver
+        and use.target is not :code(_) | :object(_) | :change(_, _) | :parameter | :receiver
     )
     .map(use => {
       target = match use.target {

@@ -1,6 +1,6 @@
 // One version of a service, with each use resolved.
 import ./callees { Callees, Directory, is_call }
-import ./facts { Contents, Doubt, Facts, Flow, Module, Routine, Use }
+import ./facts { Contents, Doubt, Facts, Flow, Module, Routine, Step, Use }
 import ./links { Links }
 import ./names { End, Name, Names, Resolution, importable, name_of, with_packages }
 import ./verdict { Cause, Reason }
@@ -25,6 +25,7 @@ pub data Service {
   references: List<Reference>,    // in the order of the facts' uses
   bound_by: List<List<Name>>,     // for each routine that's a statement, the globals that it binds
   contents: Map<Name, Contents>,  // for the globals that may be mutable
+  steps: List<Step>,
   doubts: List<Doubt>,
 }
 
@@ -66,6 +67,7 @@ pub fn Service.new(facts: Facts, main_path: Str, added: [Text] = []) -> Service 
     references,
     bound_by,
     contents: mutable_globals(facts, references),
+    steps: facts.steps,
     doubts: facts.doubts,
   }
 }
@@ -207,6 +209,17 @@ pub fn Reference.makes_instance(self) -> Bool {
   is_call(@use.action) and @use.action is not :offer and not @callees.classes.is_empty()
 }
 
+// A class with no __init__, such as a dataclass, keeps all that it's given.
+pub fn Service.keeps_arguments(self, call: Reference) -> Bool {
+  has_init = call.callees.routines.any(id => @routines[id].name == "__init__")
+  not call.callees.classes.is_empty() and not has_init
+}
+
+// Whether it's written as `Class.member`.
+pub fn Service.names_class_member(self, reference: Reference) -> Bool {
+  reference.ends.any(end => end is :global(name, [_]) and @names.is_a(name, :class))
+}
+
 // How the source spells its target, for a message.
 pub fn Reference.spelling(self) -> Text {
   match @use.target {
@@ -215,8 +228,14 @@ pub fn Reference.spelling(self) -> Text {
     :method(name) | :own_method(name) => "the method {name}"
     :star(source) => "{source}.*"
     :returned_by(_) => "a decorator"
-    :any_method | :closure(_) | :code(_) | :parameter | :receiver | :unknown =>
-      "something that's only known at run time"
+    :any_method
+      | :closure(_)
+      | :code(_)
+      | :object(_)
+      | :change(_, _)
+      | :parameter
+      | :receiver
+      | :unknown => "something that's only known at run time"
   }
 }
 

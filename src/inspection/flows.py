@@ -1,8 +1,8 @@
 """Follows each use's value through local variables and containers, to where it leaves its routine.
 
 The order of statements is ignored, so a variable holds all that it's ever given. An expression's
-value is a set of origins. An origin is a use's position, or the node that made a container, along
-with how close the value is to it.
+value is a set of origins. An origin is a use's position, the node that made a container, or a spot
+that only steps.py follows, along with how close the value is to it.
 """
 import ast
 from collections import defaultdict
@@ -23,10 +23,10 @@ BLOCKS = {"body", "orelse", "finalbody", "handlers", "cases"}
 REMOVERS = {"delattr", "discard", "next", "pop", "remove", "sort"}  # mutators that add nothing
 
 
-def find_flows(outline, names, uses):
+def find_statements(outline, names, uses):
     routines = {node.context.scope: node.context.routine for node in outline.nodes}
     for _, nodes in groupby(outline.nodes, lambda node: node.context.statement):
-        yield from Statement(list(nodes), names, uses, routines).flows()
+        yield Statement(list(nodes), names, uses, routines)
 
 
 class Statement:
@@ -36,8 +36,9 @@ class Statement:
         self.nodes, self.names, self.uses, self.routines = nodes, names, uses, routines
         self.code_uses, self.changed_defaults = {}, set()
         self.values, self.variables, self.contents, self.sent = (defaultdict(set) for _ in range(4))
-
-    def flows(self):
+        self.objects, self.parameters = {}, {}  # for a node, its use
+        self.assigned = {}  # for a target, its origins
+        self.enclosed = defaultdict(set)  # for a routine, the origins that its function holds
         for function in filter(syntax.is_function, self.nodes):
             self.enter(function)
         known = -1
@@ -47,9 +48,10 @@ class Statement:
                 self.values[node] = self.evaluate(node) or set()
         self.keep_carried_variables()
 
+    def flows(self):
         for (kind, *details), origins in sorted(self.sent.items(), key=lambda entry: entry[0]):
             sink = getattr(Sink, kind)(*details) if details else getattr(Sink, kind)
-            for use, closeness in sorted(self.flatten(origins)):
+            for use, closeness in sorted(self.uses_in(origins)):
                 yield Flow(use, sink, CLOSENESS[closeness])
 
     def size(self):
@@ -61,7 +63,8 @@ class Statement:
         for parameter in parameters(function):
             key = function.inner.scope, parameter.arg
             target = Target.receiver if key in self.uses.receivers else Target.parameter
-            self.variables[key].add((self.uses.add(parameter, target, Action.read, context=function.inner), WHOLE))
+            self.parameters[parameter] = self.uses.add(parameter, target, Action.read, context=function.inner)
+            self.variables[key].add((self.parameters[parameter], WHOLE))
 
     def keep_carried_variables(self):
         """A variable that an endless loop shares with the code around it lasts as long as the loop."""
@@ -81,17 +84,27 @@ class Statement:
             inner = self.contents.get(pending.pop()[0], set()) - found
             found |= inner
             pending += inner
-        return {origin for origin in found if isinstance(origin[0], int)}
+        return {origin for origin in found if not isinstance(origin[0], ast.AST)}
+
+    def uses_in(self, origins):
+        return [origin for origin in self.flatten(origins) if isinstance(origin[0], int)]
 
     def container(self, node, origins):
         self.contents[node] |= origins
-        return {(node, WHOLE)}
+        is_merged_dict = isinstance(node, ast.BinOp) and isinstance(node.op, ast.BitOr)
+        return {(node, WHOLE)} | (self.new_object(node) if is_merged_dict or self.names.is_container(node) else set())
+
+    def new_object(self, node):
+        if node not in self.objects:
+            has_new_items = isinstance(node, ast.Call) and self.names.library_name(node.func) in library.DEEP_MAKERS
+            self.objects[node] = self.uses.add(node, Target.object(has_new_items), Action.read)
+        return {(("use", self.objects[node]), WHOLE)}
 
     def part(self, origins, closeness=ITEM):
         if closeness == COMPUTED:
-            return {(use, COMPUTED) for use, _ in self.flatten(origins)}
+            return {(use, COMPUTED) for use, _ in self.uses_in(origins)}
         return set().union(*(
-            {(source, max(was, closeness))} if isinstance(source, int) else self.contents[source]
+            self.contents[source] if isinstance(source, ast.AST) else {(source, max(was, closeness))}
             for source, was in origins
         ))
 
@@ -106,11 +119,9 @@ class Statement:
         context = node.context
         if not context.routine.parent:
             return set()
-        while not isinstance(node, ast.stmt):
-            node = node.parent
+        node = statement_of(node)
         if (node, context.routine) not in self.code_uses:
-            header = [value for field, value in ast.iter_fields(node) if field not in BLOCKS]
-            use = self.uses.add(node, Target.code(syntax.digest(header)), Action.read, context=context)
+            use = self.uses.add(node, Target.code(statement_digest(node)), Action.read, context=context)
             self.code_uses[node, context.routine] = use
         return {(self.code_uses[node, context.routine], COMPUTED)}
 
@@ -121,9 +132,10 @@ class Statement:
                 return self.own_use(node)
             case ast.Name(name):
                 return self.read_variable(node, variable(node, name))
-            case ast.Attribute(value):
+            case ast.Attribute(value, name):
                 method = self.own_use(node)  # A bound method holds its object.
-                return self.part(self.of(value), ATTRIBUTE) | (method | self.of(value) if method else set())
+                field = self.new_object(node) if is_view(node) else {(("field", name), WHOLE)}
+                return field | self.part(self.of(value), ATTRIBUTE) | (method | self.of(value) if method else set())
             case ast.Subscript(value, ast.Slice()):
                 return self.container(node, self.part(self.of(value)))
             case ast.Subscript(value, index):
@@ -206,18 +218,30 @@ class Statement:
         return not any(isinstance(each, ast.ImportFrom) or is_alias(each.parent, self.names) for each in bindings)
 
     def read_variable(self, node, key):
+        for routine in self.closures_sharing(node, key):
+            self.enclose(routine, self.variables[key])
+        return self.variables[key] | self.captures(node, key)
+
+    def closures_sharing(self, node, key):
+        """Each closure between a variable and its mention holds it."""
         routine = node.context.routine
-        while routine is not self.routines[key[0]]:  # Each closure on the way holds the variable.
-            self.sent["into", self.uses.closures[routine]] |= self.variables[key]
+        while routine is not self.routines[key[0]]:
+            yield routine
             routine = routine.parent
-        return set(self.variables[key])
+
+    def captures(self, node, key):
+        return {(("captured", self.uses.closures[routine]), WHOLE) for routine in self.closures_sharing(node, key)}
+
+    def enclose(self, routine, origins):
+        self.sent["into", self.uses.closures[routine]] |= origins
+        self.enclosed[routine] |= origins
 
     def function_value(self, node, function):
         arguments = function.args
         positional = zip(reversed(arguments.posonlyargs + arguments.args), reversed(arguments.defaults))
         for parameter, default in [*positional, *zip(arguments.kwonlyargs, arguments.kw_defaults)]:
             self.variables[function.inner.scope, parameter.arg] |= self.of(default)
-            self.sent["into", self.uses.closures[function.routine]] |= self.of(default)
+            self.enclose(function.routine, self.of(default))
         return self.own_use(node)
 
     def bind(self, node, name, origins):
@@ -234,13 +258,13 @@ class Statement:
             self.sent["bound", context.top_class or scope.class_name] |= origins
 
     def assign(self, target, origins):
-        origins = origins | self.own_code(target)
+        self.assigned[target] = origins = origins | self.own_code(target)
         match target:
             case ast.Name(name):
                 self.bind(target, name, origins)
             case ast.Tuple(items) | ast.List(items):
                 # A container's items aren't told from those of the tuples that zip and items() make.
-                unpacked = self.part(origins) | {origin for origin in origins if not isinstance(origin[0], int)}
+                unpacked = self.part(origins) | {origin for origin in origins if isinstance(origin[0], ast.AST)}
                 for item in items:
                     self.assign(item, unpacked)
             case ast.Starred(value):
@@ -259,12 +283,12 @@ class Statement:
             self.sent["bound", root.id] |= added
             return
         for source, closeness in holders:
-            if not isinstance(source, int):
+            if isinstance(source, ast.AST):
                 self.contents[source] |= added
                 if source.context.routine is not node.context.routine:
                     self.sent[STORED] |= added
                     self.note_changed_default(node, source)
-            elif closeness < COMPUTED:
+            elif isinstance(source, int) and closeness < COMPUTED:
                 self.sent["into", source] |= added
                 if is_change:
                     self.sent[MUTATED].add((source, closeness))
@@ -298,6 +322,9 @@ class Statement:
         bindings = self.names.bindings_of(callee) if isinstance(callee, ast.Name) else []
         if self.uses.receiver_of(callee) or any(isinstance(each, ast.ClassDef) for each in bindings):
             result |= self.of(callee)  # An instance holds its class, which here is `cls` or a local one.
+        is_local_class = any(isinstance(each, ast.ClassDef) and each.context.routine.parent for each in bindings)
+        if is_local_class or is_view(node) or self.names.library_name(callee) in library.RECORDS:
+            result |= self.new_object(node)
         answers = set()
         for call in self.uses.indirect_calls.get(node, []):
             self.sent["argument", call] |= self.part(self.of(*operands, *node.keywords))
@@ -313,7 +340,8 @@ class Statement:
             case Behavior.COLLECTION:
                 return self.container(node, self.part(self.of(*operands)) | self.of(*node.keywords) | answers)
             case Behavior.PICK if name == "getattr":
-                return self.part(first, ATTRIBUTE) | self.own_use(node) | self.of(*operands[2:])
+                fields = {(("field", field), WHOLE) for field in map(syntax.text_of, operands[1:2]) if field}
+                return fields | self.part(first, ATTRIBUTE) | self.own_use(node) | self.of(*operands[2:])
             case Behavior.PICK if name == "get":
                 return self.part(first) | self.of(*operands[2:])
             case Behavior.PICK:
@@ -326,6 +354,28 @@ class Statement:
                 self.mutate(operands[0], first, set() if name in REMOVERS else added | self.own_code(node))
                 return self.part(first) | self.of(*operands[2:])
         return set()
+
+
+def statement_of(node):
+    while not isinstance(node, ast.stmt):
+        node = node.parent
+    return node
+
+
+def statement_digest(node):
+    """A digest of the statement that has this node, without the blocks below it."""
+    statement = statement_of(node)
+    if not hasattr(statement, "digest"):
+        statement.digest = syntax.digest(value for field, value in ast.iter_fields(statement) if field not in BLOCKS)
+    return statement.digest
+
+
+def is_view(node):
+    """Whether this is the dict of an object's attributes."""
+    match node:
+        case ast.Attribute(_, "__dict__") | ast.Call(ast.Name("vars"), [_]):
+            return True
+    return False
 
 
 def is_text(node):

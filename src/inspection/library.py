@@ -68,6 +68,16 @@ METHODS = table(
     """,
 )
 
+# These make an object whose fields are their keyword arguments, as keys or as attributes.
+RECORDS = {
+    "dict": "key", "collections.OrderedDict": "key", "argparse.Namespace": "attribute", "types.SimpleNamespace": "attribute",
+}
+
+# These make new items too, and not just a new container.
+DEEP_MAKERS = {"copy.deepcopy", "dataclasses.asdict", "json.loads"}
+
+ATTRIBUTE_SETTERS = {"delattr", "setattr", "__delattr__", "__setattr__"}
+
 # A library's decorator is taken to keep results if it has one of these in its name.
 CACHE_WORDS = ("cache", "memo")
 

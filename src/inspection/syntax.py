@@ -72,3 +72,9 @@ def root_of(node):
     while isinstance(node, (ast.Attribute, ast.Subscript)):
         node = node.value
     return node
+
+
+def text_of(node):
+    """A string literal's text, with any lone surrogate escaped. For another node, it's None."""
+    if isinstance(node, ast.Constant) and isinstance(node.value, str):
+        return node.value.encode(errors="backslashreplace").decode()

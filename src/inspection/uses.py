@@ -16,6 +16,7 @@ class Uses:
         self.names, self.method_names, self.first_use = names, method_names, first_use
         self.found = []
         self.values = {}  # for a node, the use that gives its value
+        self.writes = {}  # for a target that begins with a global, the use that assigns it
         self.closures = {}  # for a routine, the use that gives its function
         self.cached_calls = {}  # for a function with a cache, a use that stands for the calls that fill it
         self.indirect_calls = {}  # for a call such as `map(f, xs)`, the uses that call f
@@ -71,7 +72,7 @@ class Uses:
         is_receiver = isinstance(parent, ast.Attribute) and (is_callee(parent) or not isinstance(parent.ctx, ast.Load))
         if dotted and not isinstance(node.ctx, ast.Load):
             if isinstance(node, ast.Attribute) or node.context.routine.parent or node.context.is_repeated:
-                self.add(node, Target.dotted(dotted), Action.write)
+                self.writes[node] = self.add(node, Target.dotted(dotted), Action.write)
             if isinstance(parent, ast.AugAssign):
                 self.values[node] = self.add(node, Target.dotted(dotted), Action.read)
         elif is_callee(node) or self.names.is_reloaded(node):
@@ -227,3 +228,7 @@ def is_decorated(function, name):
 def has_receiver(routine):
     is_method = routine.kind in (RoutineKind.constructor, RoutineKind.implicit, RoutineKind.method)
     return is_method and routine.class_name and not is_decorated(routine.node, "staticmethod")
+
+
+def takes_class(routine):
+    return bool(has_receiver(routine)) and (routine.node.name == "__new__" or is_decorated(routine.node, "classmethod"))

@@ -1,0 +1,199 @@
+// Follows an object itself to all the code that may get hold of it. Unlike lifetimes.stet, which
+// follows whatever is made from a value, this tells apart a function's parameters, fields of
+// different names, and a container and its items.
+import ./callees { is_call }
+import ./facts { Label, Spot, Step }
+import ./links { Links }
+import ./service { Reference, Service }
+
+// An object is a spot's value, or is in a container there. One that's just been added to a
+// container is traced back to where that came from, since it's then inside that too.
+pub type Depth = itself | inside | added
+
+pub data Node { spot: Spot, depth: Depth = :itself }
+
+pub type Edge = (Node, Node)
+
+pub type Aliases {
+  pub readonly edges: List<Edge> = [],  // An object at the first node may get to the second.
+  pub readonly parts: List<Edge> = [],  // One of its fields or items may.
+  pub readonly given_away: List<Spot> = [],  // what a library is given
+  own: Set<Node> = Set(),  // where an object or a function that the service made may be
+  inlets: Set<Spot> = Set(),  // the parameters and receivers that routines have
+}
+
+pub fn at_any_depth(spot: Spot) -> List<Node> { [Node { spot }, Node { spot, depth: :inside }] }
+
+pub fn forward(edges: [Edge]) -> Links<Node> {
+  var links = Links<Node>()
+  for (from, to) in edges { links.add(from, to) }
+  links
+}
+
+pub fn backward(edges: [Edge]) -> Links<Node> {
+  var links = Links<Node>()
+  for (from, to) in edges { links.add(to, from) }
+  links
+}
+
+pub fn Aliases.new(service: Service) -> Aliases {
+  var aliases = Aliases {}, arguments = Set<(Size, Label)>(), labels = Set<Label>()
+  for step in service.steps {
+    aliases.add(step)
+    if step.start is :parameter(_, _) | :receiver(_) { aliases.inlets.add(step.start) }
+    if step.end is :argument(call, label) { arguments.add((call, label)) }
+    if step.end is :any_argument(label) { labels.add(label) }
+  }
+
+  for (call, label) in arguments {
+    aliases.pass_argument(service, call, label)
+    if service.references[call].callees.is_indirect { labels.add(label) }
+  }
+
+  var taken = Set<Int>(), made = List<Node>()
+  for id, reference in service.references {
+    aliases.add_name(id, reference)
+    aliases.add_call(service, id, reference)
+    aliases.add_change(id, reference)
+    if reference.is_taken_as_value() { taken.extend(reference.callees.routines) }
+    if reference.is_taken_as_value()
+        or reference.makes_instance()
+        or reference.use.target is :object(_) {
+      made.push(Node { spot: :use(id) })
+    }
+
+    if not reference.callees.classes.is_empty() { made.push(Node { spot: :made(id) }) }
+  }
+
+  for label in labels {
+    aliases.move(:any_argument(label), :every_argument)
+    for routine in taken { aliases.pass(:any_argument(label), routine, label) }
+  }
+
+  for id, routine in service.routines {
+    if routine.kind is :implicit { aliases.move(:returned(id), :field(routine.name)) }
+  }
+
+  aliases.own = Set.of(forward(aliases.edges).spread(made).keys())
+  for (call, label) in arguments { aliases.offer(service, call, :argument(call, label)) }
+  for call, _ in service.references { aliases.offer(service, call, :operand(call)) }
+  aliases
+}
+
+// Whether something that the service made may be this spot's value.
+pub fn Aliases.is_own(self, spot: Spot) -> Bool { @own.has(Node { spot }) }
+
+fn Aliases.add(edit self, step: Step) {
+  (whole, inner) = (Node { spot: step.start }, Node { spot: step.start, depth: :inside })
+  end = Node { spot: step.end, depth: if step.is_wrapped { :inside } else { :itself } }
+  match step.closeness {
+    :whole => @edges.push((whole, end))
+    :item => {
+      @parts.push((whole, end))
+      @edges.push((inner, end))
+    }
+    :attribute | :computed => {
+      @parts.extend([(whole, end), (inner, end)])
+      return  // The field's own value has a step from its name.
+    }
+  }
+
+  @edges.push((inner, Node { spot: step.end, depth: :inside }))
+  if not step.is_wrapped {
+    added = Node { spot: step.end, depth: :added }
+    @edges.extend([(added, Node { spot: step.start, depth: :added }), (added, inner)])
+  }
+}
+
+fn Aliases.move(edit self, start: Spot, end: Spot, is_wrapped: Bool = false) {
+  @add(Step { start, end, closeness: :whole, is_wrapped })
+}
+
+fn Aliases.pass(edit self, argument: Spot, routine: Size, label: Label) {
+  choices = [Spot.parameter(routine, label), Spot.parameter(routine, :rest)]
+  if choices.first_where(spot => @inlets.has(spot)) is some(spot) { @move(argument, spot) }
+}
+
+fn Aliases.pass_argument(edit self, service: Service, call: Size, label: Label) {
+  (reference, argument) = (service.references[call], Spot.argument(call, label))
+  if reference.callees.is_indirect { @move(argument, :any_argument(label)) }
+
+  for routine in reference.callees.routines {
+    // In `Plan.price(plan)`, the first argument is the receiver.
+    is_unbound = service.names_class_member(reference)
+      and @inlets.has(:receiver(routine))
+      and not service.routines[routine].takes_class
+    match label {
+      :position(0) if is_unbound => @move(argument, :receiver(routine))
+      :position(at) if is_unbound => @pass(argument, routine, :position(at - 1))
+      else => @pass(argument, routine, label)
+    }
+  }
+
+  if not service.keeps_arguments(reference) { return }
+
+  classes = reference.callees.classes.flat_map(class => service.names.ancestors(class))
+  for field in classes.flat_map(class => service.names.fields(class)) {
+    if label is not :keyword(_) or label == :keyword(field) { @move(argument, :field(field)) }
+  }
+}
+
+// If a call may be a library's, that gets the spot's value, and may return one of its items.
+fn Aliases.offer(edit self, service: Service, call: Size, spot: Spot) {
+  callees = service.references[call].callees
+  may_be_own = callees.is_indirect or not callees.routines.is_empty()
+  is_unknown = callees.is_indirect or callees.is_library
+  if is_unknown and not (may_be_own and @is_own(:operand(call))) {
+    @given_away.push(spot)
+    @edges.extend(at_any_depth(:use(call)).map(node => (Node { spot, depth: :inside }, node)))
+  }
+}
+
+fn Aliases.add_name(edit self, id: Size, reference: Reference) {
+  for end in reference.ends {
+    :global(name, rest) = end else continue
+    global = Spot.global(name.module, name.name)
+    match (reference.use.action, rest.last()) {
+      (:write, none) => @move(:use(id), global)
+      (:call, none) if reference.callees.is_indirect => @move(global, :operand(id))
+      (:read, none) if reference.use.role is not :own => @move(global, :use(id))
+      (:read, some(field)) => {
+        @move(:field(field), :use(id))
+        @parts.push((Node { spot: global }, Node { spot: :use(id) }))
+      }
+      else => {}
+    }
+  }
+}
+
+fn Aliases.add_call(edit self, service: Service, id: Size, reference: Reference) {
+  (callees, is_taken) = (reference.callees, reference.is_taken_as_value())
+  is_called = is_call(reference.use.action)
+  if not is_called and not is_taken { return }
+
+  result = if is_called { Spot.use(id) } else { Spot.any_result }
+  if callees.is_indirect { @move(:any_result, result) }
+  if not callees.classes.is_empty() { @move(:made(id), result) }
+
+  for routine in callees.routines {
+    if callees.classes.is_empty() {
+      @move(:operand(id), :receiver(routine))
+    } else if not service.routines[routine].takes_class {
+      @move(:made(id), :receiver(routine))
+    }
+
+    // What a special method such as `__getitem__` returns counts as one of an instance's items.
+    is_item = not callees.classes.is_empty() and service.routines[routine].kind is :implicit
+    @move(:returned(routine), result, is_item)
+  }
+}
+
+fn Aliases.add_change(edit self, id: Size, reference: Reference) {
+  :change(slot, _) = reference.use.target else return
+  if slot is :attribute(field) {
+    @move(:use(id), :field(field))
+  } else {
+    added = Node { spot: :operand(id), depth: :added }
+    @edges.extend(at_any_depth(:use(id)).map(node => (node, added)))
+  }
+}

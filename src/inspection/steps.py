@@ -1,0 +1,195 @@
+"""Lists the steps that a statement's objects take, and each place where it changes one.
+
+It reads the origins that flows.py has worked out for each expression.
+"""
+import ast
+from collections import defaultdict
+
+from stet import Action, Label, Slot, Spot, Step, Target
+
+from . import library, syntax
+from .flows import CLOSENESS, COMPUTED, REMOVERS, WHOLE, is_view, statement_digest
+from .library import Behavior
+from .names import bound_name, variable
+from .outline import parameters
+from .syntax import text_of
+from .uses import is_decorated
+
+ANY, REST, ITEM = ("any",), ("rest",), ("item",)
+
+
+class Steps:
+    """A spot, a label or a slot is written here as a tuple of its case and its values."""
+
+    def __init__(self, statement):
+        self.statement, self.names, self.uses, self.of = statement, statement.names, statement.uses, statement.of
+        self.sent = defaultdict(set)  # by the spot, and whether the origins go inside its value
+        self.views = set()  # the origins that are the dict of an object's attributes
+        for node in statement.nodes:
+            self.visit(node)
+        for sink, origins in statement.sent.items():
+            if sink[0] in ("stored", "returned"):
+                self.send(origins, sink)
+        for routine, origins in statement.enclosed.items():
+            self.send(origins, ("use", self.uses.closures[routine]), is_wrapped=True)
+
+    def __iter__(self):
+        for (spot, is_wrapped), origins in self.sent.items():
+            near = [origin for origin in self.statement.flatten(origins) if origin[1] < COMPUTED]
+            for source, closeness in sorted(near, key=repr):
+                start = case(Spot, ("use", source) if isinstance(source, int) else source)
+                is_inside = is_wrapped or (source, closeness) not in origins
+                yield Step(start, case(Spot, spot), CLOSENESS[closeness], is_inside)
+
+    def send(self, origins, spot, is_wrapped=False):
+        self.sent[spot, is_wrapped] |= origins
+
+    def change(self, node, slot, holders, added):
+        is_target = isinstance(getattr(node, "ctx", None), (ast.Store, ast.Del))
+        digest = statement_digest(node) if is_target else syntax.digest([node])
+        use = self.uses.add(node, Target.change(case(Slot, slot), digest), Action.read)
+        self.send(holders, ("operand", use))
+        self.send(added, ("use", use))
+
+    def assigned_to(self, target):
+        """A target's origins. In `a, b = c, d`, each has just its own."""
+        match target.parent.parent:
+            case ast.Assign([ast.Tuple(targets)], ast.Tuple(values)) if len(targets) == len(values):
+                if not any(isinstance(each, ast.Starred) for each in targets + values):
+                    return self.of(values[targets.index(target)])
+        return self.statement.assigned[target]
+
+    def visit(self, node):
+        assigned = self.assigned_to(node) if node in self.statement.assigned else set()
+        match node:
+            case ast.Name(name, ast.Store() | ast.Del()):
+                self.bind(node, name, assigned)
+            case ast.Attribute(value, name, ast.Store() | ast.Del()):
+                self.change(node, ("attribute", name), self.of(value), assigned)
+                if node in self.uses.writes:
+                    self.send(assigned, ("use", self.uses.writes[node]))
+            case ast.Subscript(value, index, ast.Store() | ast.Del()):
+                self.change(node, self.entry(value, text_of(index)), self.of(value), assigned)
+            case ast.AugAssign(target, _, value) if self.names.is_container(value):
+                self.fill(target, target, [value], self.statement.part(self.of(value)))
+            case ast.Attribute(owner) | ast.Call(_, [owner]) if is_view(node) and node in self.statement.objects:
+                self.views |= at("use", self.statement.objects[node])
+                self.send(self.of(owner), ("use", self.statement.objects[node]))
+            case ast.Call():
+                self.call(node)
+            case ast.Dict(keys, values):
+                self.first_fields(node, "key", zip(map(text_of, keys), values))
+            case ast.FunctionDef(name) | ast.AsyncFunctionDef(name) | ast.ClassDef(name):
+                self.bind(node, name, self.of(node.value))
+        if syntax.is_function(node):
+            self.enter(node)
+
+    def bind(self, node, name, origins):
+        scope, _ = key = variable(node, name)
+        if scope is None:
+            self.send(origins, ("global_", self.names.module, name))
+        elif scope.is_class:
+            self.build_in(node, origins)
+            if isinstance(node, ast.Name):
+                self.change(node, ("attribute", name), set(), origins)
+        elif captured := self.statement.captures(node, key):
+            self.change(node, ITEM, captured, origins)
+
+    def build_in(self, node, origins):
+        """Notes the values that become part of a global function or class as it's defined."""
+        owner = node.context.top_class or bound_name(node)
+        if owner and not node.context.routine.parent:
+            self.send(origins, ("part_of", self.names.module, owner))
+
+    def enter(self, function):
+        arguments, routine = function.args, function.routine.index
+        self.build_in(function, self.of(*arguments.defaults, *arguments.kw_defaults))
+        is_def = not isinstance(function, ast.Lambda)
+        is_wrapped = is_def and None in self.names.decorator_names(function)
+        first = int(is_def and function.context.scope.is_class and not is_decorated(function, "staticmethod"))
+        for position, parameter in enumerate(parameters(function), -first):
+            spot = "use", self.statement.parameters[parameter]
+            is_rest = parameter in (arguments.vararg, arguments.kwarg)
+            if position < 0:
+                self.send(at("receiver", routine), spot, is_rest)
+                continue
+            labels = [REST] if is_rest else [("keyword", parameter.arg)]
+            if not is_rest and parameter not in arguments.kwonlyargs:
+                labels.append(("position", position))
+            for label in [ANY, *labels]:
+                self.send(at("parameter", routine, label), spot, is_rest)
+                if is_wrapped:  # A decorator's wrapper may get the arguments, and give the result.
+                    self.send(at("parameter", routine, label), ("any_argument", label))
+        if is_wrapped:
+            self.send(at("any_result"), ("returned", routine))
+
+    def call(self, node):
+        name, behavior = self.names.library_name(node.func), self.names.behavior(node.func)
+        is_method = self.names.is_method(node.func)
+        operands = [node.func.value, *node.args] if is_method else node.args
+        if node in self.uses.values and (behavior is None or is_method):
+            use = self.uses.values[node]
+            self.send(self.of(node.func.value if is_method else node.func), ("operand", use))
+            for label, argument in labeled_arguments(node):
+                self.send(self.of(argument), ("argument", use, label))
+        for use in self.uses.indirect_calls.get(node, []):
+            given = self.of(*operands, *node.keywords)
+            self.send(self.statement.part(given) | (set() if behavior else given), ("argument", use, ANY))
+        if behavior is Behavior.WRAPPER and node.args and node.args[0] in self.uses.values:
+            given = self.of(*node.args[1:], *node.keywords) | at("every_argument")
+            self.send(given, ("argument", self.uses.values[node.args[0]], ANY))
+
+        if name in library.RECORDS:
+            self.first_fields(node, library.RECORDS[name], ((each.arg, each.value) for each in node.keywords))
+        elif syntax.last_word(node.func) in library.ATTRIBUTE_SETTERS and len(operands) > 1:
+            self.change(node, ("attribute", text_of(operands[1]) or ""), self.of(operands[0]), self.of(*operands[2:]))
+        elif behavior is Behavior.MUTATOR and operands:
+            self.mutate(node, operands[0], operands[1:] + node.keywords)
+
+    def mutate(self, node, holder, arguments):
+        match syntax.last_word(node.func):
+            case "extend" | "update":
+                self.fill(node, holder, arguments, self.statement.part(self.of(*arguments)) | self.of(*node.keywords))
+            case word:
+                key = text_of(arguments[0]) if arguments and word in ("pop", "setdefault") else None
+                added = [] if word in REMOVERS else arguments[1:] if word == "setdefault" else arguments
+                self.change(node, self.entry(holder, key), self.of(holder), self.of(*added))
+
+    def fill(self, node, holder, sources, added):
+        for key in [key for source in sources for key in keys_in(source)] or [None]:
+            self.change(node, self.entry(holder, key), self.of(holder), added)
+
+    def entry(self, holder, key):
+        """The slot for a container's key, which is None if it's not spelled out."""
+        if self.of(holder) & self.views:
+            return "attribute", key or ""
+        return ITEM if key is None else ("key", key)
+
+    def first_fields(self, node, kind, fields):
+        for name, value in fields if node.context.routine.parent else []:
+            if name is not None:
+                self.change(value, (kind, name), at("use", self.statement.objects[node]), self.of(value))
+
+
+def at(*spot):
+    return {(spot, WHOLE)}
+
+
+def case(variant, written):
+    name, *values = written
+    values = [case(Label, value) if isinstance(value, tuple) else value for value in values]
+    return getattr(variant, name)(*values) if values else getattr(variant, name)
+
+
+def keys_in(node):
+    """The keys that an argument of `update` adds, with None for those that aren't spelled out."""
+    return map(text_of, node.keys) if isinstance(node, ast.Dict) else [getattr(node, "arg", None)]
+
+
+def labeled_arguments(call):
+    is_counted = True
+    for position, argument in enumerate(call.args):
+        is_counted = is_counted and not isinstance(argument, ast.Starred)
+        yield ("position", position) if is_counted else ANY, argument
+    for keyword in call.keywords:
+        yield ("keyword", keyword.arg) if keyword.arg else ANY, keyword
