@@ -14,6 +14,8 @@ None.
 
 ## Other rules
 - A change to fields includes their first values. So `PLAN = Plan(500)` becoming `Plan(600)` needs a restart, though a reload could make the object again.
+- Any code that gets hold of a long-lived object may give it a field. A dict that a function makes and the service keeps is such an object too, and its fields are the keys that the source spells out. A table that's only built at load has no fields.
+- A field's first value is whatever it's given by the function that makes the object, by those that it's returned to, or by anything that they call. Starting to set an existing field anywhere else is a reload.
 - A docstring is code.
 - A result that's kept in memory is stale once the code behind it changes, so that edit needs a restart.
 - Proposed source that doesn't compile gets no advice, and exit code 2.
@@ -26,6 +28,7 @@ None.
 - A main loop is `while True`, `for line in sys.stdin`, or a `while` on a flag named like running, stop, shutdown or alive, with no way out except on an interrupt. Any other loop that start-up reaches counts as start-up.
 - A module isn't reloaded if it has globals that change at run time, or a cache.
 - Nor is it if loading it calls anything outside the service that src/inspection/library.py doesn't list as harmless, or changes or reads another module's changing globals.
+- A field of one object may be any field of that name.
 - A method whose object's class isn't known may be any method of that name, or a library's.
 - Any change to code needs a restart while the service uses `exec`, `eval`, `globals`, imports by a computed name, a module as a value or the like, or has a file that doesn't compile. Looking a module up only to reload it is allowed.
 - A removed module, a changed file that isn't Python, and an affected module that no import leads to all need a restart. A new module isn't listed, since its importer loads it, but a folder that gains an `__init__.py` with code in it is reloaded.

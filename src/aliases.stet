@@ -17,6 +17,7 @@ pub type Edge = (Node, Node)
 pub type Aliases {
   pub readonly edges: List<Edge> = [],  // An object at the first node may get to the second.
   pub readonly parts: List<Edge> = [],  // One of its fields or items may.
+  pub readonly sources: Links<Node> = Links(),  // the edges, backward
   pub readonly given_away: List<Spot> = [],  // what a library is given
   own: Set<Node> = Set(),  // where an object or a function that the service made may be
   inlets: Set<Spot> = Set(),  // the parameters and receivers that routines have
@@ -77,6 +78,7 @@ pub fn Aliases.new(service: Service) -> Aliases {
   aliases.own = Set.of(forward(aliases.edges).spread(made).keys())
   for (call, label) in arguments { aliases.offer(service, call, :argument(call, label)) }
   for call, _ in service.references { aliases.offer(service, call, :operand(call)) }
+  aliases.sources = backward(aliases.edges)
   aliases
 }
 
@@ -109,6 +111,10 @@ fn Aliases.move(edit self, start: Spot, end: Spot, is_wrapped: Bool = false) {
   @add(Step { start, end, closeness: :whole, is_wrapped })
 }
 
+fn Aliases.put(edit self, item: Spot, container: Spot) {
+  @edges.extend(at_any_depth(item).map(node => (node, Node { spot: container, depth: :added })))
+}
+
 fn Aliases.pass(edit self, argument: Spot, routine: Size, label: Label) {
   choices = [Spot.parameter(routine, label), Spot.parameter(routine, :rest)]
   if choices.first_where(spot => @inlets.has(spot)) is some(spot) { @move(argument, spot) }
@@ -117,6 +123,9 @@ fn Aliases.pass(edit self, argument: Spot, routine: Size, label: Label) {
 fn Aliases.pass_argument(edit self, service: Service, call: Size, label: Label) {
   (reference, argument) = (service.references[call], Spot.argument(call, label))
   if reference.callees.is_indirect { @move(argument, :any_argument(label)) }
+  if reference.is_bound_method() and reference.callees.routines.is_empty() {
+    @put(argument, :operand(call))
+  }
 
   for routine in reference.callees.routines {
     // In `Plan.price(plan)`, the first argument is the receiver.
@@ -153,6 +162,10 @@ fn Aliases.add_name(edit self, id: Size, reference: Reference) {
   for end in reference.ends {
     :global(name, rest) = end else continue
     global = Spot.global(name.module, name.name)
+    if rest.size == 1 and (reference.is_bound_method() or reference.is_taken_as_value()) {
+      @move(global, :operand(id))
+    }
+
     match (reference.use.action, rest.last()) {
       (:write, none) => @move(:use(id), global)
       (:call, none) if reference.callees.is_indirect => @move(global, :operand(id))
@@ -193,7 +206,6 @@ fn Aliases.add_change(edit self, id: Size, reference: Reference) {
   if slot is :attribute(field) {
     @move(:use(id), :field(field))
   } else {
-    added = Node { spot: :operand(id), depth: :added }
-    @edges.extend(at_any_depth(:use(id)).map(node => (node, added)))
+    @put(:use(id), :operand(id))
   }
 }

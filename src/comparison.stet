@@ -1,4 +1,5 @@
 // Finds the modules that an edit would have to reload, and what stands in the way.
+import ./aliases { Aliases }
 import ./callees { is_call }
 import ./exports { Exports }
 import ./facts { Role }
@@ -8,6 +9,7 @@ import ./leftovers
 import ./lifetimes { Lifetimes }
 import ./names { Name }
 import ./service { Loader, Service }
+import ./settings
 import ./staleness { Staleness, edited_names }
 import ./state { State }
 import ./suppliers
@@ -65,6 +67,9 @@ pub fn Comparison.verdict(self) -> Verdict {
     @obstacles().is_empty() and is_permutation(order, @reloads()) and follows_suppliers(order)
   }
 
+  // Nor is one given if some code would set other fields on a long-lived object.
+  claim if result is not :restart(_) { @changed_settings().is_empty() }
+
   // Following the list never starts the service a second time.
   claim if result is :reload(order) {
     every step in order { step.module != @running.main }
@@ -76,8 +81,16 @@ pub fn Comparison.verdict(self) -> Verdict {
   }
 
   reasons.append(@obstacles())
+
+  // This follows each object separately, which isn't worth the time if a restart is certain.
+  if reasons.is_empty() { reasons = @changed_settings() }
+
   reasons.sort_by(reason => (reason.path[..], reason.line else 0))
   decide(@reloads(), reasons)
+}
+
+fn Comparison.changed_settings(self) -> List<Reason> {
+  settings.changed_objects(@running, Aliases(@running), @proposed, Aliases(@proposed))
 }
 
 fn Comparison.modules_to_reload(self) -> List<Text> {

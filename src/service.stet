@@ -215,6 +215,15 @@ pub fn Service.keeps_arguments(self, call: Reference) -> Bool {
   not call.callees.classes.is_empty() and not has_init
 }
 
+// Whether it calls a method by a name of its own, as after `keep = ACTIVE.append`.
+pub fn Reference.is_bound_method(self) -> Bool {
+  :dotted(dotted) = @use.target else return false
+  @use.action is :call and @ends.any(end => {
+    :global(_, rest) = end else return false
+    rest.size > 0 and (dotted.attributes.size == 1 or dotted.attributes.last() != rest.last())
+  })
+}
+
 // Whether it's written as `Class.member`.
 pub fn Service.names_class_member(self, reference: Reference) -> Bool {
   reference.ends.any(end => end is :global(name, [_]) and @names.is_a(name, :class))

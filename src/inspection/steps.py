@@ -69,7 +69,7 @@ class Steps:
                 if node in self.uses.writes:
                     self.send(assigned, ("use", self.uses.writes[node]))
             case ast.Subscript(value, index, ast.Store() | ast.Del()):
-                self.change(node, self.entry(value, text_of(index)), self.of(value), assigned)
+                self.change(node, self.entry(value, text_of(index)), self.of(value), assigned | self.of(index))
             case ast.AugAssign(target, _, value) if self.names.is_container(value):
                 self.fill(target, target, [value], self.statement.part(self.of(value)))
             case ast.Attribute(owner) | ast.Call(_, [owner]) if is_view(node) and node in self.statement.objects:
@@ -77,6 +77,8 @@ class Steps:
                 self.send(self.of(owner), ("use", self.statement.objects[node]))
             case ast.Call():
                 self.call(node)
+            case ast.Yield(value):
+                self.send(self.of(value), ("returned", node.context.routine.index), is_wrapped=True)
             case ast.Dict(keys, values):
                 self.first_fields(node, "key", zip(map(text_of, keys), values))
             case ast.FunctionDef(name) | ast.AsyncFunctionDef(name) | ast.ClassDef(name):
@@ -152,7 +154,7 @@ class Steps:
                 self.fill(node, holder, arguments, self.statement.part(self.of(*arguments)) | self.of(*node.keywords))
             case word:
                 key = text_of(arguments[0]) if arguments and word in ("pop", "setdefault") else None
-                added = [] if word in REMOVERS else arguments[1:] if word == "setdefault" else arguments
+                added = [] if word in REMOVERS else arguments
                 self.change(node, self.entry(holder, key), self.of(holder), self.of(*added))
 
     def fill(self, node, holder, sources, added):

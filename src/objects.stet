@@ -1,0 +1,270 @@
+// Finds the objects that outlast a request, whoever makes them, and the code that sets their
+// fields.
+import ./aliases { Aliases, Node, at_any_depth, forward }
+import ./callees { is_call }
+import ./facts { Slot, Spot, Step }
+import ./links { Links }
+import ./names { Name }
+import ./service { Service }
+
+// A place where objects are made, or come in from a library. `class` is none unless it's one of the
+// service's own.
+pub data Site { reference: Size, start: Node, class: Name? = none }
+
+fn sites_in(service: Service, aliases: Aliases) -> List<Site> {
+  var sites = List<Site>(), called = Set<Int>()
+  for reference in service.references {
+    if is_call(reference.use.action) { called.extend(reference.callees.routines) }
+  }
+
+  for id, reference in service.references {
+    (use, callees) = (reference.use, reference.callees)
+    if reference.makes_instance() or reference.is_taken_as_value() {
+      start = Node { spot: :made(id) }
+      sites.append(callees.classes.map(class => Site { reference: id, start, class }))
+      continue
+    }
+
+    is_outside = if use.target is :parameter {
+      not called.has(use.routine) and not aliases.is_own(:use(id))
+    } else {
+      use.action is :call and callees.is_library and callees.routines.is_empty()
+    }
+
+    if is_outside or use.target is :object(true) {
+      sites.append(at_any_depth(:use(id)).map(start => Site { reference: id, start }))
+    } else if use.target is :object(_) {
+      sites.push(Site { reference: id, start: Node { spot: :use(id) } })
+    }
+  }
+
+  sites
+}
+
+type Fact =
+  | kept(Node)     // What's here goes on to be put in something long-lived.
+  | lasting(Node)  // What's here may be long-lived, or may be a library's.
+
+// Each value that's put in an object, after the spot where that object is.
+fn holdings(service: Service, aliases: Aliases) -> List<(Spot, Node)> {
+  own_changes = changes_of_self(service)
+  var found = List<(Spot, Node)>(), parameters = List<Node>()
+  for (from, to) in aliases.edges {
+    :use(id) = to.spot else continue
+    use = service.references[id].use
+    if use.target is not :change(_, _) { continue }
+
+    is_first = own_changes.has(id) and service.routines[use.routine].kind is :constructor
+    if is_first
+        and from.spot is :use(value)
+        and service.references[value].use.target is :parameter {
+      parameters.push(from)
+    } else {
+      found.push((:operand(id), from))
+    }
+  }
+
+  // What a constructor keeps of its arguments is only in the instance that they were given for.
+  retained = aliases.sources.spread(parameters)
+  for step in service.steps {
+    :argument(id, _) = step.end else continue
+    call = service.references[id]
+    may_make = call.makes_instance() or call.callees.is_indirect
+    for node in at_any_depth(step.end) {
+      if call.is_bound_method() and call.callees.routines.is_empty() {
+        found.push((:operand(id), node))
+      } else if service.keeps_arguments(call) or (may_make and retained.has(node)) {
+        found.push((:use(id), node))
+      }
+    }
+  }
+
+  found
+}
+
+// Where an object goes on to be stored. `holders` are the nodes that are known to be lasting.
+fn kept_nodes(service: Service, aliases: Aliases, sites: [Site], holders: [Node]) -> Set<Node> {
+  var links = Links<Fact>()
+  for (from, to) in aliases.edges {
+    links.add(:kept(to), :kept(from))
+    links.add(:lasting(from), :lasting(to))
+  }
+
+  for (whole, part) in aliases.parts { links.add(:lasting(whole), :lasting(part)) }
+  for site in sites { links.add(:kept(site.start), :lasting(site.start)) }
+  for (holder, node) in holdings(service, aliases) {
+    links.add(:lasting(Node { spot: holder }), :kept(node))
+  }
+
+  starts =
+    at_any_depth(:stored).map(node => Fact.kept(node)) + holders.map(node => Fact.lasting(node))
+  Set.of(links.spread(starts)
+    .filter_map((fact, _) => if fact is :kept(node) { node } else { none }))
+}
+
+pub type Objects {
+  service: read Service,
+  pub readonly long_lived: List<Site>,
+  kept: Set<Node>,
+  class_fields: Map<Name, List<Slot>>,
+  changes_of_self: Map<Size, Name>,  // with the class that each is written in
+  paths: Links<Node>,                // just those that lead to a change
+  handovers: Links<Node>,            // those of them that go through no global or field
+  returns: Links<Node>,              // from a function to its callers
+  calls: Links<Int?>,                // None stands for a function that's chosen at run time.
+}
+
+pub fn Objects.new(service: Service, aliases: Aliases) -> Objects {
+  var globals = List<Node>(), libraries = List<Node>(), changed = List<Node>()
+  for name, _ in service.names.definitions {
+    globals.append(at_any_depth(:global(name.module, name.name)))
+    globals.append(at_any_depth(:part_of(name.module, name.name)))
+  }
+
+  for id, reference in service.references {
+    if reference.use.target is :change(_, _) { changed.push(Node { spot: :operand(id) }) }
+    if reference.use.action is :read and reference.ends.has(:library) {
+      libraries.push(Node { spot: :use(id) })
+    }
+  }
+
+  sources = aliases.sources
+  bound = sources.spread(globals)
+  given_away = sources.spread(aliases.given_away.flat_map(spot => at_any_depth(spot)))
+  leads_to_change = sources.spread(changed)
+  paths = aliases.edges.filter(edge => leads_to_change.has(edge.1))
+
+  // A library is trusted not to keep plain data, or a reply that it made itself.
+  sites = sites_in(service, aliases)
+  held = Set.of(sites.filter(site => {
+    site.class is not none and given_away.has(Node { spot: :use(site.reference) })
+  }))
+
+  holders = sites.filter(site => {
+    is_plain = service.references[site.reference].use.target is :object(_)
+    not is_plain and (site.class is none or held.has(site) or bound.has(site.start))
+  })
+
+  kept = kept_nodes(service, aliases, sites, globals + libraries + holders.map(site => site.start))
+  Objects {
+    service,
+    long_lived: sites.filter(
+      site => kept.has(site.start) or bound.has(site.start) or held.has(site)
+    ),
+    kept,
+    class_fields: class_fields(service),
+    changes_of_self: changes_of_self(service),
+    paths: forward(paths),
+    handovers: forward(paths.filter(edge => edge.1.spot is not :global(_, _) | :field(_))),
+    returns: forward(
+      aliases.edges.filter(edge => is_result(edge.0.spot) or is_result(edge.1.spot))
+    ),
+    calls: call_graph(service),
+  }
+}
+
+fn is_result(spot: Spot) -> Bool { spot is :made(_) | :returned(_) | :any_result }
+
+fn class_fields(service: Service) -> Map<Name, List<Slot>> {
+  var fields = Map<Name, List<Slot>>()
+  for reference in service.references {
+    :change(slot, _) = reference.use.target else continue
+    for class in service.bound_by[reference.use.routine] {
+      fields.get_or_insert(class, []).push(slot)
+    }
+  }
+
+  fields
+}
+
+fn changes_of_self(service: Service) -> Map<Size, Name> {
+  var classes = Map<Size, Name>()
+  for step in service.steps {
+    Step { start: :use(holder), end: :operand(change), closeness: :whole, .. } = step else continue
+    use = service.references[holder].use
+    if use.target is :receiver { classes[change] = service.owners(use.routine)[0] }
+  }
+
+  classes
+}
+
+fn call_graph(service: Service) -> Links<Int?> {
+  var calls = Links<Int?>()
+  for reference in service.references {
+    (caller, callees) = (reference.use.routine, reference.callees)
+    if callees.is_indirect { calls.add(caller, none) }
+    for callee in callees.routines {
+      if is_call(reference.use.action) { calls.add(caller, callee) }
+      if reference.is_taken_as_value() { calls.add(none, callee) }
+    }
+  }
+
+  calls
+}
+
+// A reference that may change an object.
+pub data Setting { reference: Size, slot: Slot, digest: Text }
+
+pub fn Objects.settings(self, sites: [Site]) -> List<Setting> {
+  sites.flat_map(site => {
+    @paths.spread([site.start]).filter_map((node, _) => {
+      Node { spot: :operand(id), depth: :itself } = node else return none
+      :change(slot, digest) = @service.references[id].use.target else return none
+      if @can_have(site, slot) and not @is_for_another_class(site, id) {
+        Setting { reference: id, slot, digest }
+      } else {
+        none
+      }
+    })
+  })
+}
+
+// Methods are matched by their names, so an object seems to reach those of other classes too.
+fn Objects.is_for_another_class(self, site: Site, change: Size) -> Bool {
+  owner = @changes_of_self.get(change) else return false
+  site.class is some(class) and not @service.names.ancestors(class).has(owner)
+}
+
+// The fields that an object has from the body of its class.
+pub fn Objects.declared(self, site: Site) -> List<Slot> {
+  class = site.class else return []
+  @service.names.ancestors(class).flat_map(each => @class_fields.get(each) else [])
+}
+
+// A table that's only built as a module loads has entries, and not fields.
+fn Objects.can_have(self, site: Site, slot: Slot) -> Bool {
+  if site.class is not none { return slot is not :item }
+  is_record = @kept.has(site.start) and not @service.is_loading(@service.references[site.reference])
+  is_record or slot is :attribute(_)
+}
+
+// Those of the settings that may be made while the objects are new. Whatever comes from a library
+// may be a request, which is never old, so there it's those made before the object is put away.
+pub fn Objects.first_settings(self, sites: [Site], settings: [Setting]) -> List<Setting> {
+  made_here = sites.filter(site => {
+    site.class is not none or @service.references[site.reference].use.target is :object(_)
+  })
+
+  setup = @setup(made_here)
+  handed = @handovers.spread(sites.map(site => site.start))
+  settings.filter(setting => {
+    setup.has(@service.references[setting.reference].use.routine)
+      or handed.has(Node { spot: :operand(setting.reference) })
+  })
+}
+
+// The routines that may run while an object is new: the one that makes it, those that it's returned
+// to, and all that they call. One that a constructor makes is new for as long as its owner is.
+fn Objects.setup(self, sites: [Site]) -> Set<Int> {
+  makers = sites.map(site => Int(@service.references[site.reference].use.routine))
+  owners = @long_lived.filter(site => {
+    @service.references[site.reference].callees.routines.any(id => makers.has(id))
+  })
+
+  var starts = List<Int?>()
+  for node, _ in @returns.spread((owners + sites).map(site => site.start)) {
+    if node.spot is :use(id) | :made(id) { starts.push(@service.references[id].use.routine) }
+  }
+
+  Set.of(@calls.spread(starts).filter_map((routine, _) => routine))
+}

@@ -1,0 +1,103 @@
+// Compares what the two versions do to each long-lived object, in any code that gets hold of it.
+import ./aliases { Aliases }
+import ./facts { Slot }
+import ./names { Name }
+import ./objects { Objects, Setting, Site }
+import ./service { Service }
+import ./verdict { Reason }
+
+// Identifies objects in both versions, by the code that makes them and by their class.
+data Origin { module: Text, owners: List<Name>, routine: Text, class: Name? }
+
+fn by_origin(service: Service, sites: [Site]) -> Map<Origin, List<Site>> {
+  sites.group_by(site => {
+    id = service.references[site.reference].use.routine
+    routine = service.routines[id]
+    Origin {
+      module: routine.module,
+      owners: service.owners(id),
+      routine: routine.name,
+      class: site.class,
+    }
+  })
+}
+
+// What one version does to the objects of one origin, and the other doesn't.
+data Surplus { origin: Origin, settings: List<Setting>, other_fields: Set<Slot> }
+
+data Version { service: read Service, objects: Objects, sites: Map<Origin, List<Site>> }
+
+fn Version.new(service: Service, aliases: Aliases) -> Version {
+  objects = Objects(service, aliases)
+  sites = by_origin(service, objects.long_lived)
+  Version { service, objects, sites }
+}
+
+pub fn changed_objects(
+  running: Service,
+  old_aliases: Aliases,
+  proposed: Service,
+  new_aliases: Aliases,
+) -> List<Reason> {
+  (before, after) = (Version(running, old_aliases), Version(proposed, new_aliases))
+  var added = List<Surplus>(), removed = List<Surplus>()
+  for origin, sites in before.sites {
+    new_sites = after.sites.get(origin) else continue
+    (was, now) = (before.objects.settings(sites), after.objects.settings(new_sites))
+    if before.lacks(origin, was, now) is some(surplus) { added.push(surplus) }
+    if after.lacks(origin, now, was) is some(surplus) { removed.push(surplus) }
+  }
+
+  var changes = before.field_changes(removed, "loses", "in")
+  for origin, change in after.field_changes(added, "gains", "in the proposed") {
+    changes[origin] = change
+  }
+
+  changes.map((origin, change) => {
+    detail = "a long-lived object is made here, and {origin.class?.text() else "it"} {change}"
+    running.reason(running.references[before.sites[origin][0].reference], :changed_fields, detail)
+  })
+}
+
+fn Version.lacks(self, origin: Origin, own: [Setting], others: [Setting]) -> Surplus? {
+  known = Set.of(own.map(each => (each.slot, each.digest)))
+  settings = others.filter(each => not known.has((each.slot, each.digest)))
+  if settings.is_empty() { return none }
+
+  fields = own.map(each => each.slot) + @objects.declared(@sites[origin][0])
+  Surplus { origin, settings, other_fields: Set.of(fields) }
+}
+
+// Says how each object's fields or their first values differ, if they do. Changing a field later on
+// is just the service's work.
+fn Version.field_changes(self, surpluses: [Surplus], verb: Str, lead: Str) -> Map<Origin, Text> {
+  // A value of no known class may only be a neighbor of the object that a setting is meant for.
+  explained = Set.of(surpluses.flat_map(surplus => {
+    surplus.settings.filter(each => surplus.other_fields.has(each.slot))
+  }))
+
+  var changes = Map<Origin, Text>()
+  for Surplus { origin, settings, other_fields } in surpluses {
+    first = Set.of(@objects.first_settings(@sites[origin], settings))
+    for setting in settings {
+      reference = @service.references[setting.reference]
+      is_extra = setting.slot is not :item and not other_fields.has(setting.slot)
+      is_meant = origin.class is not none or not explained.has(setting)
+      if not first.has(setting) and not (is_extra and is_meant) { continue }
+
+      field = field_name(setting.slot)
+      change = if is_extra { "{verb} {field}" } else { "starts with other values for {field}" }
+      place = "{@service.paths[reference.module]}:{reference.use.line}"
+      changes[origin] = "{change}, {lead} {@service.title(reference.use.routine)} ({place})"
+      break
+    }
+  }
+
+  changes
+}
+
+table field_name(slot: Slot) -> Text {
+  :attribute("")                 => "a field whose name is computed"
+  :attribute(name) or :key(name) => name
+  :item                          => "items"
+}
