@@ -90,7 +90,8 @@ pub fn Comparison.verdict(self) -> Verdict {
 }
 
 fn Comparison.changed_settings(self) -> List<Reason> {
-  settings.changed_objects(@running, Aliases(@running), @proposed, Aliases(@proposed))
+  staleness = Staleness.without_reloads(@running, @edited)
+  settings.changed_objects(@running, Aliases(@running), @proposed, Aliases(@proposed), staleness)
 }
 
 fn Comparison.modules_to_reload(self) -> List<Text> {

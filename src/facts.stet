@@ -8,6 +8,7 @@ pub data Facts {
   uses: List<Use>,
   flows: List<Flow>,
   steps: List<Step>,
+  conditions: List<Condition>,
   doubts: List<Doubt>,
 }
 
@@ -121,6 +122,15 @@ pub type Role =
   | own
   | task
   | other
+
+// The test of an `if`, with the uses that go into it and the lines that it may skip.
+pub data Condition {
+  routine: Size,
+  first_line: Int,
+  last_line: Int,
+  digest: Text,
+  inputs: List<Size>,
+}
 
 // Code whose references can't be followed, such as a call of `exec`.
 pub data Doubt { module: Text, line: Int, what: Text }

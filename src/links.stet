@@ -39,6 +39,18 @@ pub fn Links.spread(self, starts: [N]) -> Map<N, N> {
   reached
 }
 
+// The way that a spread got to a node, from there back to its start. It's empty if it didn't.
+pub fn path_to<N: Key + Copy + Owned>(reached: Map<N, N>, end: N) -> List<N> {
+  var path = List<N>(), node = end
+  while reached.get(node) is some(previous) {
+    path.push(node)
+    if previous == node { break }
+    node = previous
+  }
+
+  path
+}
+
 spec fn Links.is_followed(self, node: N, reached: Map<N, N>) -> Bool {
   if @targets.get(node) is some(targets) {
     every target in targets { reached.has(target) }

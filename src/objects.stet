@@ -2,8 +2,8 @@
 // fields.
 import ./aliases { Aliases, Node, at_any_depth, forward }
 import ./callees { is_call }
-import ./facts { Slot, Spot, Step }
-import ./links { Links }
+import ./facts { Condition, Slot, Spot, Step }
+import ./links { Links, path_to }
 import ./names { Name }
 import ./service { Service }
 
@@ -108,10 +108,10 @@ pub type Objects {
   kept: Set<Node>,
   class_fields: Map<Name, List<Slot>>,
   changes_of_self: Map<Size, Name>,  // with the class that each is written in
-  paths: Links<Node>,                // just those that lead to a change
-  handovers: Links<Node>,            // those of them that go through no global or field
-  returns: Links<Node>,              // from a function to its callers
-  calls: Links<Int?>,                // None stands for a function that's chosen at run time.
+  paths: Links<Node>,  // just those that lead to a change
+  handovers: Links<Node>,  // those of them that don't put it in a global or add it to a container
+  returns: Links<Node>,  // from a function to its callers
+  calls: Links<Int?>,  // None stands for a function that's chosen at run time.
 }
 
 pub fn Objects.new(service: Service, aliases: Aliases) -> Objects {
@@ -155,7 +155,9 @@ pub fn Objects.new(service: Service, aliases: Aliases) -> Objects {
     class_fields: class_fields(service),
     changes_of_self: changes_of_self(service),
     paths: forward(paths),
-    handovers: forward(paths.filter(edge => edge.1.spot is not :global(_, _) | :field(_))),
+    handovers: forward(
+      paths.filter(edge => edge.1.spot is not :global(_, _) and edge.1.depth is not :added)
+    ),
     returns: forward(
       aliases.edges.filter(edge => is_result(edge.0.spot) or is_result(edge.1.spot))
     ),
@@ -246,10 +248,36 @@ pub fn Objects.first_settings(self, sites: [Site], settings: [Setting]) -> List<
   })
 
   setup = @setup(made_here)
-  handed = @handovers.spread(sites.map(site => site.start))
+  handed = @handovers.spread(sites.filter(site => not made_here.has(site)).map(site => site.start))
   settings.filter(setting => {
     setup.has(@service.references[setting.reference].use.routine)
       or handed.has(Node { spot: :operand(setting.reference) })
+  })
+}
+
+// The conditions that decide whether a new object gets a field at all, each with the setting of it.
+pub fn Objects.conditions(self, sites: [Site], settings: [Setting]) -> List<(Setting, Condition)> {
+  always = @declared(sites[0]) + settings.filter_map(setting => {
+    routine = @service.routines[@service.references[setting.reference].use.routine]
+    if routine.kind is :constructor { setting.slot } else { none }
+  })
+
+  optional = settings.filter(setting => setting.slot is not :item and not always.has(setting.slot))
+  if optional.is_empty() { return [] }
+
+  previous = @handovers.spread(sites.map(site => site.start))
+  optional.flat_map(setting => {
+    // A condition on the object's arrival isn't one on its field.
+    var on_field = Set<Condition>(), on_arrival = Set<Condition>()
+    for node in path_to(previous, Node { spot: :operand(setting.reference) }) {
+      if node.spot is :operand(id) | :argument(id, _) {
+        on_field.extend(@service.conditions_on(id))
+      }
+
+      if node.spot is :use(id) | :made(id) { on_arrival.extend(@service.conditions_on(id)) }
+    }
+
+    on_field.difference(on_arrival).map(condition => (setting, condition))
   })
 }
 

@@ -30,7 +30,7 @@ def describe(sources, main):
         with reading(module.path):
             module.exports, module.export_list = modules.find_exports(module, service, set())
 
-    facts = Facts(modules=[], routines=[], definitions=[], uses=[], flows=[], steps=[], doubts=[])
+    facts = Facts(modules=[], routines=[], definitions=[], uses=[], flows=[], steps=[], conditions=[], doubts=[])
     method_names = {name for module in service.values() for name in modules.method_names(module)}
     packages = modules.with_packages(service)
     for module in service.values():
@@ -56,6 +56,7 @@ def add_module(facts, module, packages, method_names):
     for statement in find_statements(outline, names, uses):  # These add to the uses.
         facts.flows.extend(statement.flows())
         facts.steps.extend(Steps(statement))
+        facts.conditions.extend(statement.conditions())
     facts.uses.extend(uses.found)
     facts.doubts.extend(find_doubts(outline, names))
     has_standard_name = module.name in sys.stdlib_module_names

@@ -1,6 +1,6 @@
 // One version of a service, with each use resolved.
 import ./callees { Callees, Directory, is_call }
-import ./facts { Contents, Doubt, Facts, Flow, Module, Routine, Step, Use }
+import ./facts { Condition, Contents, Doubt, Facts, Flow, Module, Routine, Step, Use }
 import ./links { Links }
 import ./names { End, Name, Names, Resolution, importable, name_of, with_packages }
 import ./verdict { Cause, Reason }
@@ -26,6 +26,7 @@ pub data Service {
   bound_by: List<List<Name>>,     // for each routine that's a statement, the globals that it binds
   contents: Map<Name, Contents>,  // for the globals that may be mutable
   steps: List<Step>,
+  conditions: Map<Size, List<Condition>>,  // by routine
   doubts: List<Doubt>,
 }
 
@@ -68,6 +69,7 @@ pub fn Service.new(facts: Facts, main_path: Str, added: [Text] = []) -> Service 
     bound_by,
     contents: mutable_globals(facts, references),
     steps: facts.steps,
+    conditions: facts.conditions.group_by(condition => condition.routine),
     doubts: facts.doubts,
   }
 }
@@ -109,6 +111,13 @@ pub fn Service.contents_of(self, name: Name) -> Contents { @contents.get(name) e
 // Whether it runs once, as its module loads.
 pub fn Service.is_loading(self, reference: Reference) -> Bool {
   @routines[reference.use.routine].kind is :statement and not reference.use.is_repeated
+}
+
+// The conditions in its own routine that decide whether a reference is evaluated.
+pub fn Service.conditions_on(self, id: Size) -> List<Condition> {
+  use = @references[id].use
+  all = @conditions.get(use.routine) else return []
+  all.filter(condition => condition.first_line <= use.line <= condition.last_line)
 }
 
 // The globals whose source a routine is part of.

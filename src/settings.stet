@@ -1,9 +1,10 @@
 // Compares what the two versions do to each long-lived object, in any code that gets hold of it.
 import ./aliases { Aliases }
-import ./facts { Slot }
+import ./facts { Condition, Slot }
 import ./names { Name }
 import ./objects { Objects, Setting, Site }
 import ./service { Service }
+import ./staleness { Staleness }
 import ./verdict { Reason }
 
 // Identifies objects in both versions, by the code that makes them and by their class.
@@ -38,17 +39,23 @@ pub fn changed_objects(
   old_aliases: Aliases,
   proposed: Service,
   new_aliases: Aliases,
+  staleness: Staleness,
 ) -> List<Reason> {
   (before, after) = (Version(running, old_aliases), Version(proposed, new_aliases))
-  var added = List<Surplus>(), removed = List<Surplus>()
+  var added = List<Surplus>(), removed = List<Surplus>(), changes = Map<Origin, Text>()
   for origin, sites in before.sites {
     new_sites = after.sites.get(origin) else continue
     (was, now) = (before.objects.settings(sites), after.objects.settings(new_sites))
     if before.lacks(origin, was, now) is some(surplus) { added.push(surplus) }
     if after.lacks(origin, now, was) is some(surplus) { removed.push(surplus) }
+
+    tests = (before.objects.conditions(sites, was), after.objects.conditions(new_sites, now))
+    if retested_field(running, staleness, tests.0, tests.1) is some(slot) {
+      changes[origin] = "gets {field_name(slot)} under other conditions"
+    }
   }
 
-  var changes = before.field_changes(removed, "loses", "in")
+  for origin, change in before.field_changes(removed, "loses", "in") { changes[origin] = change }
   for origin, change in after.field_changes(added, "gains", "in the proposed") {
     changes[origin] = change
   }
@@ -57,6 +64,25 @@ pub fn changed_objects(
     detail = "a long-lived object is made here, and {origin.class?.text() else "it"} {change}"
     running.reason(running.references[before.sites[origin][0].reference], :changed_fields, detail)
   })
+}
+
+// A field that's set under another test, or under one that may now go the other way.
+fn retested_field(
+  running: Service,
+  staleness: Staleness,
+  before: [(Setting, Condition)],
+  after: [(Setting, Condition)],
+) -> Slot? {
+  for (setting, condition) in before {
+    for id in condition.inputs {
+      if staleness.about_result(running, running.references[id]) is not none { return setting.slot }
+    }
+  }
+
+  was = Set.of(before.map(((setting, condition)) => (setting.slot, condition.digest)))
+  now = Set.of(after.map(((setting, condition)) => (setting.slot, condition.digest)))
+  (slot, _) = try was.difference(now).union(now.difference(was)).keys().first()
+  slot
 }
 
 fn Version.lacks(self, origin: Origin, own: [Setting], others: [Setting]) -> Surplus? {

@@ -66,3 +66,19 @@ test "a helper's other lines can change, and so can a table that's built at load
   expect served("# api.py\ndef build(): return \{'a': \{'x': 1«|, 'y': 2»}}\nTABLE = build()")
     == "reload api"
 }
+
+test "a field that's set under another condition needs a restart" {
+  helper = each(
+    "if ON: s.quota = 50",
+    "if not ON: return\n  s.quota = 50",
+    "if s.limit > «1|5»: s.quota = 50",
+  )
+  expect served("{sample(stored, helper)}\nON = «False|True»") == "restart: api.py:2 changed fields"
+}
+
+test "a condition on something else can change" {
+  helper = each("s.quota = 50\n  if ON: return 'Hello'", "if ON: print(1)\n  s.quota = 50")
+  expect served("{sample(stored, helper)}\nON = «False|True»") == "reload plans"
+  expect served("{sample("\n  if plans.ON: {stored}", helper)}\nON = «False|True»")
+    == "reload plans"
+}

@@ -29,7 +29,7 @@ def put(table, item): table.append(item)
 ATTRIBUTE_EDITS = [
     "«|@.quota = 50»", "«|setattr(@, 'quota', 50)»", "«|vars(@)['quota'] = 50»", "«|@.__dict__.update(quota=50)»",
     "«|object.__setattr__(@, 'quota', 50)»", "«|del @.member»", "«|@.member = 'gita'»", "«|grant(@)»", "«grant(@)|»",
-    "«|for each in [@]: each.quota = 50»",
+    "«|for each in [@]: each.quota = 50»", "if «not |»EXTRAS: grant(@)",
 ]
 METHOD_EDITS = ["«|@.grant()»", "«|models.Session.grant(@)»"]
 KEY_EDITS = [

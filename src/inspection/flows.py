@@ -8,7 +8,7 @@ import ast
 from collections import defaultdict
 from itertools import groupby
 
-from stet import Action, Closeness, Flow, RoutineKind, Sink, Target
+from stet import Action, Closeness, Condition, Flow, RoutineKind, Sink, Target
 
 from . import library, syntax
 from .definitions import is_alias
@@ -53,6 +53,16 @@ class Statement:
             sink = getattr(Sink, kind)(*details) if details else getattr(Sink, kind)
             for use, closeness in sorted(self.uses_in(origins)):
                 yield Flow(use, sink, CLOSENESS[closeness])
+
+    def conditions(self):
+        for node in self.nodes:
+            if isinstance(node, ast.If):
+                inside = syntax.walk_outside([node], lambda each: isinstance(each, (ast.expr, *syntax.FUNCTIONS)))
+                has_exit = any(isinstance(each, (ast.Return, ast.Break, ast.Continue)) for each in inside)
+                routine = node.context.routine
+                inputs = sorted({use for use, _ in self.uses_in(self.of(node.test))})
+                last = routine.node if has_exit else node
+                yield Condition(routine.index, node.lineno, last.end_lineno, syntax.digest([node.test]), inputs)
 
     def size(self):
         return sum(map(len, [*self.variables.values(), *self.contents.values()]))
