@@ -1,4 +1,4 @@
-import ./samples { served, verdict_for }
+import ./samples { served, served_text, verdict_for }
 
 // The outcome when store.py has these lines and is edited below them, and `handle` has this body.
 fn after_edit(store: Str, body: Str) -> Text {
@@ -106,3 +106,29 @@ test "a module that reads or changes another's state as it loads isn't reloaded"
 expect verdict_for("# app.py\nimport s\ns.T[1] = 2\n# s.py\nT = \{}\nX = «1|2»")
   .text()
   .contains("s.py:1: lost state: reloading s would reset T, which app.py:2 changes or shares")
+
+const one_of_a_kind = """
+  # api.py
+  import sessions
+  def handle(x):
+    sessions.Sessions().active.append("sita")
+    return len(sessions.Sessions().active)
+  # sessions.py
+  TIMEOUT = 30
+  class Sessions:
+    _instance = None
+    def __new__(cls):
+      if cls._instance is None:
+        cls._instance = super().__new__(cls)
+        cls._instance.active = []
+      return cls._instance
+  """
+
+test "a class's only instance would be lost" {
+  (before, after) = each(("30", "60"), ("[]", "[]\n      cls._instance.banned = []"))
+  expect served_text(one_of_a_kind.replace(before, "«{before}|{after}»")) == """
+    Restart, because:
+      sessions.py:2: lost state: reloading sessions would reset Sessions, which sessions.py:6 changes
+
+    """
+}
