@@ -1,0 +1,89 @@
+#!/usr/bin/env python3
+"""Combines places where a module can hide a list with ways to use one, and edits a constant there.
+
+A real Python then says which advice is right: a restart if reloading the module loses what's in the
+list, and otherwise that reload.
+"""
+from itertools import product
+
+from live import check_all
+
+# The patterns are in a module of their own, which isn't edited.
+PATTERNS = """\
+class Single:
+    one = None
+    def __new__(cls):
+        if cls.one is None:
+            cls.one = super().__new__(cls)
+            cls.one.items = []
+        return cls.one
+class Meta(type):
+    made = {}
+    def __call__(cls):
+        if cls not in cls.made: cls.made[cls] = super().__call__()
+        return cls.made[cls]
+class Keeper(type):
+    def __call__(cls):
+        if 'kept' not in vars(cls): cls.kept = type.__call__(cls)
+        return cls.kept
+class Kept(metaclass=Keeper): pass
+def remember(owner):
+    if not hasattr(owner, 'saved'): owner.saved = []
+    return owner.saved
+def with_list(f):
+    items = []
+    return lambda: items
+"""
+INIT = "\n    def __init__(self): self.items = []"
+
+# Each has the module's code, and an expression for the list. These make theirs on first use.
+LAZY = [
+    ("class S(patterns.Single): pass", "S().items"),
+    (f"class S(metaclass=patterns.Meta):{INIT}", "S().items"),
+    (f"class S(patterns.Kept):{INIT}", "S().items"),
+    ("class S:\n    def __new__(cls):\n        if not hasattr(cls, 'one'):\n"
+     "            setattr(cls, 'one', object.__new__(cls))\n            cls.one.items = []\n"
+     "        return cls.one", "S().items"),
+    ("class S:\n    def __new__(cls): return patterns.remember(cls)", "S()"),
+    ("class S:\n    @classmethod\n    def get(cls): return patterns.remember(cls)", "S().get()"),
+    ("class S:\n    @classmethod\n    def find(cls): return patterns.remember(cls)\nfind = S.find", "find()"),
+    ("def find(): return patterns.remember(find)", "find()"),
+]
+EAGER = [
+    ("class S:\n    items = []", "S().items"),
+    (f"class Box:{INIT}\nclass S:\n    box = Box()", "S().box.items"),
+    ("class S:\n    table = {'a': []}", "S().table['a']"),
+    ("ALL = []\nclass S:\n    def __init__(self): self.items = ALL", "S().items"),
+    ("class S:\n    def __init__(self, items=[]): self.items = items", "S().items"),
+    ("def find(items=[]): return items", "find()"),
+    (f"class S:{INIT}\ndef find(one=S()): return one", "find().items"),
+    ("@patterns.with_list\ndef find(): pass", "find()"),
+    ("FINDERS = (patterns.with_list(None),)", "FINDERS[0]()"),
+]
+CHANGES = ["@.append(1)", "items = @; items += [1]", "@[:0] = [1]", "put(1, @)", "heapq.heappush(@, 1)"]
+READS = ["pass", "list(@).append(1)"]
+
+
+def sample(home, use):
+    code, items = home
+    return {
+        "patterns.py": PATTERNS,
+        "store.py": f"import patterns\nTIMEOUT = «30|60»\n{code}",
+        "api.py": f"""\
+import heapq, store
+def put(item, table): table.insert(0, item)
+def probe():
+    {use.replace('@', f'store.{items}')}
+    return len(store.{items})""",
+    }
+
+
+def check(trial):
+    if trial.is_like_fresh(["store"]):
+        assert trial.reloads == ["store"], "reloading store is enough"
+        return "reload"
+    assert trial.is_restart, "the reload empties the list"
+    return "restart"
+
+
+check_all([sample(*each) for each in [*product(LAZY, CHANGES), *product(EAGER, CHANGES + READS)]], check)
