@@ -75,6 +75,13 @@ pub fn Aliases.new(service: Service) -> Aliases {
     if routine.kind is :implicit { aliases.move(:returned(id), :field(routine.name)) }
   }
 
+  for name, _ in service.names.definitions {
+    if not service.names.is_a(name, :class) { continue }
+    for base in service.names.ancestors(name) {
+      aliases.move(:global(name.module, name.name), :subclass(base.module, base.name))
+    }
+  }
+
   aliases.own = Set.of(forward(aliases.edges).spread(made).keys())
   for (call, label) in arguments { aliases.offer(service, call, :argument(call, label)) }
   for call, _ in service.references { aliases.offer(service, call, :operand(call)) }
@@ -84,6 +91,16 @@ pub fn Aliases.new(service: Service) -> Aliases {
 
 // Whether something that the service made may be this spot's value.
 pub fn Aliases.is_own(self, spot: Spot) -> Bool { @own.has(Node { spot }) }
+
+pub fn Aliases.has_parameters(self, routine: Size) -> Bool {
+  @inlets.has(:parameter(routine, :any))
+}
+
+// The ways that an object or any part of it may go. A part is often a number or a text, so it isn't
+// followed into the containers that it's added to.
+pub fn Aliases.with_parts(self) -> List<Edge> {
+  @edges.filter(edge => edge.1.depth is not :added) + @parts
+}
 
 fn Aliases.add(edit self, step: Step) {
   (whole, inner) = (Node { spot: step.start }, Node { spot: step.start, depth: :inside })
@@ -162,9 +179,8 @@ fn Aliases.add_name(edit self, id: Size, reference: Reference) {
   for end in reference.ends {
     :global(name, rest) = end else continue
     global = Spot.global(name.module, name.name)
-    if rest.size == 1 and (reference.is_bound_method() or reference.is_taken_as_value()) {
-      @move(global, :operand(id))
-    }
+    if rest.size == 1 { @move(global, :operand(id)) }
+    if rest.size > 1 { @move(:field(rest[rest.size - 2]), :operand(id)) }
 
     match (reference.use.action, rest.last()) {
       (:write, none) => @move(:use(id), global)
@@ -189,15 +205,38 @@ fn Aliases.add_call(edit self, service: Service, id: Size, reference: Reference)
   if not callees.classes.is_empty() { @move(:made(id), result) }
 
   for routine in callees.routines {
-    if callees.classes.is_empty() {
-      @move(:operand(id), :receiver(routine))
-    } else if not service.routines[routine].takes_class {
-      @move(:made(id), :receiver(routine))
-    }
+    for spot in receivers(service, id, routine) { @move(spot, :receiver(routine)) }
 
-    // What a special method such as `__getitem__` returns counts as one of an instance's items.
-    is_item = not callees.classes.is_empty() and service.routines[routine].kind is :implicit
-    @move(:returned(routine), result, is_item)
+    if callees.classes.is_empty() {
+      @move(:returned(routine), result)
+    } else if service.routines[routine].kind is :constructor {
+      @move(:returned(routine), :made(id))
+    } else {  // What a method such as `__getitem__` returns counts as one of the instance's items.
+      @move(:returned(routine), result, is_wrapped: true)
+    }
+  }
+}
+
+// Where a routine's `self` or `cls` comes from, when this reference leads to it.
+fn receivers(service: Service, id: Size, routine: Size) -> List<Spot> {
+  (reference, takes_class) = (service.references[id], service.routines[routine].takes_class)
+  classes = reference.callees.classes
+  if not classes.is_empty() {
+    return if takes_class {
+      classes.map(class => Spot.global(class.module, class.name))
+    } else {
+      [:made(id)]
+    }
+  }
+
+  is_on_class = service.names_class_member(reference)
+    or (reference.use.target is :own_method(_)
+      and service.routines[reference.use.routine].takes_class)
+  if takes_class == is_on_class { return [:operand(id)] }
+  if is_on_class {
+    []
+  } else {
+    service.owners(routine).map(class => Spot.subclass(class.module, class.name))
   }
 }
 

@@ -24,6 +24,8 @@ pub type Comparison {
   reloadable: Set<Text>,
   staleness: Staleness,
   lifetimes: Lifetimes,
+  aliases: Aliases,
+  new_aliases: Aliases,
   long_lived: List<Instance>,
 }
   claim not @reloadable.has(@running.main)
@@ -42,6 +44,7 @@ pub fn Comparison.new(
   edited.append(exports.with_fallbacks(running))
   staleness = Staleness(running, edited, edited_modules, reloadable)
   lifetimes = Lifetimes(running)
+  (aliases, new_aliases) = (Aliases(running), Aliases(proposed))
   long_lived = fields.long_lived_instances(running, lifetimes)
   Comparison {
     running,
@@ -52,6 +55,8 @@ pub fn Comparison.new(
     reloadable,
     staleness,
     lifetimes,
+    aliases,
+    new_aliases,
     long_lived,
   }
 }
@@ -91,7 +96,7 @@ pub fn Comparison.verdict(self) -> Verdict {
 
 fn Comparison.changed_settings(self) -> List<Reason> {
   staleness = Staleness.without_reloads(@running, @edited)
-  settings.changed_objects(@running, Aliases(@running), @proposed, Aliases(@proposed), staleness)
+  settings.changed_objects(@running, @aliases, @proposed, @new_aliases, staleness)
 }
 
 fn Comparison.modules_to_reload(self) -> List<Text> {
@@ -152,14 +157,14 @@ fn Comparison.reloads(self) -> List<Reload> {
 }
 
 fn Comparison.obstacles(self) -> List<Reason> {
-  state = State(@running, @lifetimes)
+  state = State(@running, @lifetimes, @aliases)
   new_lifetimes = Lifetimes(@proposed)
   var reasons = @unreloadable_modules()
   reasons.append(leftovers.changed_stores(@running, @lifetimes, @proposed, new_lifetimes))
   reasons.append(leftovers.stale_holdings(@running, @lifetimes, @staleness))
   reasons.append(leftovers.stale_frames(@running, @staleness))
   reasons.append(state.losses(@running, Set.of(@modules_to_reload())))
-  reasons.append(@effects(state, State(@proposed, new_lifetimes)))
+  reasons.append(@effects(state, State(@proposed, new_lifetimes, @new_aliases)))
   reasons.append(hazards.lingering_names(@running, @proposed, @edited, @exports))
   reasons.append(hazards.hidden_libraries(@running, @proposed))
 

@@ -167,7 +167,8 @@ pub type Spot =
   | returned(routine: Size)
   | field(name: Text)  // of any object
   | global(module: Text, name: Text)
-  | part_of(module: Text, name: Text)  // a function's defaults, or a class's attributes
+  | subclass(module: Text, name: Text)  // this class, or any that's below it
+  | part_of(module: Text, name: Text)   // a function's defaults, or a class's attributes
   | stored
   | any_argument(Label)  // of a function that's been taken as a value
   | every_argument       // those, under any label

@@ -7,14 +7,14 @@ import ./state { State }
 import ./verdict { Reason }
 
 // What a reference does that lasts beyond the module that's loading, if anything.
-fn effect_of(reference: Reference, module: Str, state: State) -> Text? {
+fn effect_of(service: Service, reference: Reference, module: Str, state: State) -> Text? {
   is_library_mutated =
     reference.ends.has(:library) and reference.flows.any(flow => flow.sink is :mutated)
   if reference.use.action is :write or is_library_mutated {
     return "changes {reference.spelling()}"
   }
 
-  if state.read_by(reference).first_where(name => name.module != module) is some(name) {
+  if state.read_by(service, reference).first_where(name => name.module != module) is some(name) {
     return "uses the changing {name.text()}"
   }
 
@@ -35,7 +35,7 @@ pub fn effects(
   for module in modules {
     for id in loader.evaluated(module) {
       reference = service.references[id]
-      effect = effect_of(reference, module, state) else continue
+      effect = effect_of(service, reference, module, state) else continue
       if seen.add(id) {
         reasons.push(
           service.reason(reference, :side_effect, "loading {module} {effect}, {consequence}")

@@ -74,10 +74,10 @@ pub fn Names.fields(self, class: Name) -> List<Text> {
 // The class itself comes first.
 pub fn Names.ancestors(self, class: Name) -> List<Name> { @bases.spread([class]).keys() }
 
+pub fn Names.descendants(self, class: Name) -> List<Name> { @subclasses.spread([class]).keys() }
+
 // The classes whose methods an instance of this one, or of any subclass, may have.
-pub fn Names.family(self, class: Name) -> List<Name> {
-  @bases.spread(@subclasses.spread([class]).keys()).keys()
-}
+pub fn Names.family(self, class: Name) -> List<Name> { @bases.spread(@descendants(class)).keys() }
 
 pub fn Names.resolve(self, dotted: Dotted) -> Resolution {
   var passed = List<Name>()

@@ -227,10 +227,9 @@ pub fn Service.keeps_arguments(self, call: Reference) -> Bool {
 // Whether it calls a method by a name of its own, as after `keep = ACTIVE.append`.
 pub fn Reference.is_bound_method(self) -> Bool {
   :dotted(dotted) = @use.target else return false
-  @use.action is :call and @ends.any(end => {
-    :global(_, rest) = end else return false
-    rest.size > 0 and (dotted.attributes.size == 1 or dotted.attributes.last() != rest.last())
-  })
+  @use.action is :call
+    and @ends.any(end => end is :global(_, rest) and not rest.is_empty())
+    and @passed.any(name => dotted.attributes.last() == name.name)
 }
 
 // Whether it's written as `Class.member`.

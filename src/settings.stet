@@ -10,6 +10,11 @@ import ./verdict { Reason }
 // Identifies objects in both versions, by the code that makes them and by their class.
 data Origin { module: Text, owners: List<Name>, routine: Text, class: Name? }
 
+fn Origin.subject(self) -> Text {
+  if @class is some(class) { return class.text() }
+  if @routine == "__new__" and @owners is [owner] { owner.text() } else { "it" }
+}
+
 fn by_origin(service: Service, sites: [Site]) -> Map<Origin, List<Site>> {
   sites.group_by(site => {
     id = service.references[site.reference].use.routine
@@ -61,7 +66,7 @@ pub fn changed_objects(
   }
 
   changes.map((origin, change) => {
-    detail = "a long-lived object is made here, and {origin.class?.text() else "it"} {change}"
+    detail = "a long-lived object is made here, and {origin.subject()} {change}"
     running.reason(running.references[before.sites[origin][0].reference], :changed_fields, detail)
   })
 }

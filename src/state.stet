@@ -1,30 +1,37 @@
 // Finds the globals that change while the service runs. A reload would set them back.
+import ./aliases { Aliases }
 import ./callees { is_call }
 import ./facts { Dotted }
+import ./keepers
 import ./lifetimes { Lifetimes }
 import ./names { Name }
 import ./service { Reference, Service }
 import ./verdict { Reason }
 
 // `reference` is one place that changes the global, or that lets something else change it.
-pub data Change { reference: Int, is_assignment: Bool }
+pub data Change { reference: Int, how: How }
+
+// A global is changed indirectly if that happens by way of an instance, a default or a closure.
+pub type How = assigned | mutated | indirectly
 
 pub type State { pub readonly changes: Map<Name, Change> }
 
-pub fn State.new(service: Service, lifetimes: Lifetimes) -> State {
+pub fn State.new(service: Service, lifetimes: Lifetimes, aliases: Aliases) -> State {
   var changes = Map<Name, Change>()
   for id, reference in service.references {
     if reference.use.action is :write {
       for name in assigned(service, reference) {
-        changes[name] = Change { reference: id, is_assignment: true }
+        changes[name] = Change { reference: id, how: :assigned }
       }
     } else {
       for name in mutated(service, lifetimes, id) {
-        if not changes.has(name) {
-          changes[name] = Change { reference: id, is_assignment: false }
-        }
+        if not changes.has(name) { changes[name] = Change { reference: id, how: :mutated } }
       }
     }
+  }
+
+  for name, reference in keepers.find(service, lifetimes, aliases) {
+    if not changes.has(name) { changes[name] = Change { reference, how: :indirectly } }
   }
 
   State { changes }
@@ -90,7 +97,7 @@ pub fn State.losses(self, service: Service, reloaded: Set<Text>) -> List<Reason>
     if not reloaded.has(name.module) { return none }
 
     site = service.references[change.reference]
-    how = if change.is_assignment { "changes" } else { "changes or shares" }
+    how = if change.how is :mutated { "changes or shares" } else { "changes" }
     Reason {
       path: service.paths[name.module],
       line: service.names.bindings(name).first()?.line,
@@ -101,9 +108,19 @@ pub fn State.losses(self, service: Service, reloaded: Set<Text>) -> List<Reason>
 }
 
 // The state whose present value a reference depends on. Importing a list or a dict only shares it.
-pub fn State.read_by(self, reference: Reference) -> List<Name> {
-  reference.passed.filter(name => {
-    @changes.get(name) is some(change)
-      and (change.is_assignment or reference.use.role is not :import | :alias)
+pub fn State.read_by(self, service: Service, reference: Reference) -> List<Name> {
+  reference.passed.filter(name => match @changes.get(name)?.how {
+    none => false
+    some(:assigned) => true
+    some(:mutated) => reference.use.role is not :import | :alias
+    some(:indirectly) =>
+      reference.use.action is :call | :plain_method and not is_only_fetched(service, reference)
   })
+}
+
+// As in `STORE = Sessions()`, which only shares a class's one instance, if there's no __init__ to
+// set it up again.
+fn is_only_fetched(service: Service, call: Reference) -> Bool {
+  service.keeps_arguments(call)
+    and call.flows.all(flow => flow.sink is :bound(_) and flow.closeness is :whole)
 }

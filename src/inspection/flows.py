@@ -15,6 +15,7 @@ from .definitions import is_alias
 from .library import Behavior
 from .names import bound_name, variable
 from .outline import Defined, parameters
+from .uses import takes_class
 
 CLOSENESS = [Closeness.whole, Closeness.item, Closeness.attribute, Closeness.computed]
 WHOLE, ITEM, ATTRIBUTE, COMPUTED = range(4)
@@ -75,6 +76,8 @@ class Statement:
             target = Target.receiver if key in self.uses.receivers else Target.parameter
             self.parameters[parameter] = self.uses.add(parameter, target, Action.read, context=function.inner)
             self.variables[key].add((self.parameters[parameter], WHOLE))
+            if key in self.uses.receivers and takes_class(function.routine):
+                self.variables[key].add((("receiver", function.routine.index), WHOLE))
 
     def keep_carried_variables(self):
         """A variable that an endless loop shares with the code around it lasts as long as the loop."""
@@ -331,9 +334,11 @@ class Statement:
             self.sent[("receiver", use) if is_method else CALLED] |= self.of(callee.value if is_method else callee)
         bindings = self.names.bindings_of(callee) if isinstance(callee, ast.Name) else []
         if self.uses.receiver_of(callee) or any(isinstance(each, ast.ClassDef) for each in bindings):
-            result |= self.of(callee)  # An instance holds its class, which here is `cls` or a local one.
+            # An instance holds its class, which here is `cls` or a local one. But it isn't the same object.
+            result |= {origin for origin in self.of(callee) if not isinstance(origin[0], tuple)}
         is_local_class = any(isinstance(each, ast.ClassDef) and each.context.routine.parent for each in bindings)
-        if is_local_class or is_view(node) or self.names.library_name(callee) in library.RECORDS:
+        is_instance = is_local_class or syntax.last_word(callee) == "__new__"
+        if is_instance or is_view(node) or self.names.library_name(callee) in library.RECORDS:
             result |= self.new_object(node)
         answers = set()
         for call in self.uses.indirect_calls.get(node, []):

@@ -76,6 +76,9 @@ RECORDS = {
 # These make new items too, and not just a new container.
 DEEP_MAKERS = {"copy.deepcopy", "dataclasses.asdict", "json.loads"}
 
+# The mutators that may be passed on as callbacks, and are unlikely to be the name of a field.
+ADDERS = {"add", "append", "appendleft", "extend", "put", "put_nowait", "setdefault", "update"}
+
 ATTRIBUTE_SETTERS = {"delattr", "setattr", "__delattr__", "__setattr__"}
 
 # A library's decorator is taken to keep results if it has one of these in its name.

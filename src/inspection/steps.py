@@ -11,9 +11,9 @@ from . import library, syntax
 from .flows import CLOSENESS, COMPUTED, REMOVERS, WHOLE, is_view, statement_digest
 from .library import Behavior
 from .names import bound_name, variable
-from .outline import parameters
+from .outline import CONSTRUCTORS, parameters
 from .syntax import text_of
-from .uses import is_decorated
+from .uses import is_callee, is_decorated, takes_class
 
 ANY, REST, ITEM = ("any",), ("rest",), ("item",)
 
@@ -64,6 +64,8 @@ class Steps:
         match node:
             case ast.Name(name, ast.Store() | ast.Del()):
                 self.bind(node, name, assigned)
+            case ast.Attribute(_, "__dict__", ast.Store()):  # The object's fields will be kept in this dict.
+                self.change(node, ITEM, assigned, set())
             case ast.Attribute(value, name, ast.Store() | ast.Del()):
                 self.change(node, ("attribute", name), self.of(value), assigned)
                 if node in self.uses.writes:
@@ -75,6 +77,12 @@ class Steps:
             case ast.Attribute(owner) | ast.Call(_, [owner]) if is_view(node) and node in self.statement.objects:
                 self.views |= at("use", self.statement.objects[node])
                 self.send(self.of(owner), ("use", self.statement.objects[node]))
+            case ast.Attribute() | ast.Call() if node in self.uses.values and self.uses.own_class(node):
+                self.send(at("subclass", self.names.module, node.context.top_class), ("use", self.uses.values[node]))
+            case ast.Attribute(value, name) if name in library.ADDERS and not is_callee(node):
+                if name not in self.uses.method_names:
+                    of_global = at("operand", self.uses.values[node]) if node in self.uses.values else set()
+                    self.change(node, ITEM, self.of(value) | of_global, set())
             case ast.Call():
                 self.call(node)
             case ast.Yield(value):
@@ -112,8 +120,12 @@ class Steps:
         for position, parameter in enumerate(parameters(function), -first):
             spot = "use", self.statement.parameters[parameter]
             is_rest = parameter in (arguments.vararg, arguments.kwarg)
+            if position < 0 and takes_class(function.routine):
+                continue  # Its origin is the receiver itself.
             if position < 0:
                 self.send(at("receiver", routine), spot, is_rest)
+                if self.is_enum(function.parent) and function.name not in CONSTRUCTORS:
+                    self.build_in(function, at("receiver", routine))
                 continue
             labels = [REST] if is_rest else [("keyword", parameter.arg)]
             if not is_rest and parameter not in arguments.kwonlyargs:
@@ -124,6 +136,10 @@ class Steps:
                     self.send(at("parameter", routine, label), ("any_argument", label))
         if is_wrapped:
             self.send(at("any_result"), ("returned", routine))
+
+    def is_enum(self, node):
+        """An enum's instances are attributes of its class."""
+        return any((self.names.library_name(base) or "").startswith("enum.") for base in getattr(node, "bases", []))
 
     def call(self, node):
         name, behavior = self.names.library_name(node.func), self.names.behavior(node.func)
@@ -190,7 +206,8 @@ def keys_in(node):
 
 def labeled_arguments(call):
     is_counted = True
-    for position, argument in enumerate(call.args):
+    has_class = syntax.last_word(call.func) == "__new__"
+    for position, argument in enumerate(call.args[1:] if has_class else call.args):
         is_counted = is_counted and not isinstance(argument, ast.Starred)
         yield ("position", position) if is_counted else ANY, argument
     for keyword in call.keywords:

@@ -1,0 +1,182 @@
+// Finds the globals that change by way of something other than their names, such as a class that
+// keeps its only instance, a default argument that's handed out, or a closure's variables.
+import ./aliases { Aliases, Node, backward, forward }
+import ./callees { is_call }
+import ./facts { Spot }
+import ./lifetimes { Lifetimes }
+import ./links { path_to }
+import ./names { Name }
+import ./service { Service }
+
+// Each map has the nodes that lead to a change, with the next node on the way.
+type Search {
+  service: read Service,
+  aliases: read Aliases,
+  assigned: Map<Node, Node>,  // One of its attributes is set.
+  changed: Map<Node, Node>,
+  changed_inside: Map<Node, Node>,
+  found: Map<Name, Size> = Map(),
+}
+
+// Returns each such global, with a reference that changes it.
+pub fn find(service: Service, lifetimes: Lifetimes, aliases: Aliases) -> Map<Name, Size> {
+  var assignments = List<Node>(), changes = List<Node>()
+  for id, reference in service.references {
+    :change(slot, _) = reference.use.target else continue
+    is_definition = not service.bound_by[reference.use.routine].is_empty()
+    if is_definition and service.is_loading(reference) { continue }
+
+    changes.push(Node { spot: :operand(id) })
+    if slot is :attribute(_) { assignments.push(Node { spot: :operand(id) }) }
+  }
+
+  unknown_methods =
+    aliases.given_away.filter(spot => spot is :operand(_)).map(spot => Node { spot })
+  uncontained = aliases.edges.filter(edge => edge.0.depth is :itself and edge.1.depth is :itself)
+  var search = Search {
+    service,
+    aliases,
+    assigned: backward(uncontained).spread(assignments),
+    changed: aliases.sources.spread(changes + unknown_methods),
+    changed_inside: backward(aliases.with_parts()).spread(changes),
+  }
+
+  search.add_definitions(touched_names(service, lifetimes))
+  search.add_holders()
+  search.add_metaclass_users()
+  search.found
+}
+
+// The globals whose values, or whose instances, may be changed or put away.
+fn touched_names(service: Service, lifetimes: Lifetimes) -> Set<Name> {
+  var names = Set<Name>()
+  for id, reference in service.references {
+    is_touched = lifetimes.is_mutated_inside(id) or lifetimes.is_lasting(id)
+    if not is_touched or (reference.use.role is :own and not reference.is_taken_as_value()) {
+      continue
+    }
+
+    for end in reference.ends {
+      if end is :global(name, _) { names.extend(service.names.ancestors(name)) }
+    }
+  }
+
+  names
+}
+
+// `path` ends where the change is made, and is empty if there's none.
+fn Search.add(edit self, name: Name, path: [Node]) {
+  if path.last()?.spot is some(:operand(id) | :use(id)) and not @found.has(name) {
+    @found[name] = id
+  }
+}
+
+// The globals that are changed themselves, or in a default argument or a class attribute.
+fn Search.add_definitions(edit self, touched: Set<Name>) {
+  var paths = List<(Name, List<Node>)>()
+  for name, _ in @service.names.definitions {
+    global = Node { spot: :global(name.module, name.name) }
+    if @service.names.is_a(name, :class) or @service.names.is_a(name, :function) {
+      @add(name, path_to(@assigned, global))
+    } else if @service.contents_of(name) is not :immutable {
+      paths.push((name, path_to(@changed, global)))
+    }
+  }
+
+  for step in @service.steps {
+    :part_of(module, name) = step.end else continue
+    owner = Name { module, name }
+    if not @is_made_there(step.start) { continue }
+
+    start = Node { spot: step.start }
+    paths.push((owner, path_to(@changed, start)))
+    if @service.contents_of(owner) is not :flat {
+      paths.push((owner, path_to(@changed_inside, start)))
+    }
+  }
+
+  // If nothing touches the global or its instances, a field on the way is another of that name.
+  for (name, path) in paths {
+    has_field = path.any(node => node.spot is :field(_))
+    if not has_field or touched.has(name) or @service.names.is_a(name, :function) {
+      @add(name, path)
+    }
+  }
+}
+
+fn Search.is_made_there(self, spot: Spot) -> Bool {
+  :use(id) = spot else return spot is :receiver(_)
+  use = @service.references[id].use
+  use.target is :object(_) or is_call(use.action)
+}
+
+// The globals that hold a closure that changes its variables, or an object that changes itself
+// when it's only read or called.
+fn Search.add_holders(edit self) {
+  var restless = Map<Node, List<Node>>()
+  for id, reference in @service.references {
+    var paths = List<List<Node>>()
+    if reference.use.target is :closure(_) {
+      paths.push(path_to(@changed_inside, Node { spot: :captured(id) }))
+    } else if reference.makes_instance() {
+      paths = reference.callees.routines.filter_map(routine => @unasked_change(routine))
+    }
+
+    if paths.first_where(path => not path.is_empty()) is some(path) {
+      restless[Node { spot: :use(id) }] = path
+    }
+  }
+
+  if restless.is_empty() { return }
+
+  previous = forward(@aliases.edges).spread(restless.keys())
+  for node, _ in previous {
+    :global(module, name) | :part_of(module, name) = node.spot else continue
+    start = path_to(previous, node).last() else panic("it was reached")
+    @add(Name { module, name }, restless[start])
+  }
+}
+
+// These only run as a class is defined, or for an assignment, which counts as a change itself.
+const asked_for: List<Text> = [
+  "__delattr__", "__delitem__", "__iadd__", "__init_subclass__", "__set_name__", "__setattr__",
+  "__setitem__", "__setstate__",
+]
+
+// How a property's getter or a special method changes its object.
+fn Search.unasked_change(self, id: Size) -> List<Node>? {
+  routine = @service.routines[id]
+  is_setter = not routine.name.starts_with("__") and @aliases.has_parameters(id)
+  if routine.kind is not :implicit or is_setter or asked_for.has(routine.name) { return none }
+
+  path = path_to(@changed_inside, Node { spot: :receiver(id) })
+  if path.has(Node { spot: :returned(id) }) { none } else { path }
+}
+
+// The classes whose metaclass changes them, or files something under them.
+fn Search.add_metaclass_users(edit self) {
+  var users = Map<Name, List<Name>>()
+  for reference in @service.references {
+    if reference.use.role is not :base or reference.use.action is not :call { continue }
+    for metaclass in reference.callees.classes.flat_map(class => @service.names.ancestors(class)) {
+      users.get_or_insert(metaclass, []).append(@service.owners(reference.use.routine))
+    }
+  }
+
+  if users.is_empty() { return }
+
+  links = forward(@aliases.with_parts())
+  for id, routine in @service.routines {
+    if routine.kind is not :implicit | :method { continue }
+    classes = @service.owners(id).flat_map(owner => users.get(owner) else [])
+    if classes.is_empty() { continue }
+
+    change = links.spread([Node { spot: :receiver(id) }]).keys().first_where(node => {
+      node.spot is :operand(at) | :use(at) and @service.references[at].use.target is :change(_, _)
+    }) else continue
+
+    for class in classes.flat_map(each => @service.names.descendants(each)) {
+      @add(class, [change])
+    }
+  }
+}
