@@ -4,37 +4,17 @@
 import ./callees { is_call }
 import ./facts { Label, Spot, Step }
 import ./links { Links }
+import ./nodes { Edge, Node, Nodes, at_any_depth, backward, forward }
 import ./service { Reference, Service }
 
-// An object is a spot's value, or is in a container there. One that's just been added to a
-// container is traced back to where that came from, since it's then inside that too.
-pub type Depth = itself | inside | added
-
-pub data Node { spot: Spot, depth: Depth = :itself }
-
-pub type Edge = (Node, Node)
-
 pub type Aliases {
+  pub readonly nodes: Nodes = Nodes(),
   pub readonly edges: List<Edge> = [],  // An object at the first node may get to the second.
   pub readonly parts: List<Edge> = [],  // One of its fields or items may.
-  pub readonly sources: Links<Node> = Links(),  // the edges, backward
+  sources: Links<Int> = Links(),  // the edges, backward
   pub readonly given_away: List<Spot> = [],  // what a library is given
   own: Set<Node> = Set(),  // where an object or a function that the service made may be
   inlets: Set<Spot> = Set(),  // the parameters and receivers that routines have
-}
-
-pub fn at_any_depth(spot: Spot) -> List<Node> { [Node { spot }, Node { spot, depth: :inside }] }
-
-pub fn forward(edges: [Edge]) -> Links<Node> {
-  var links = Links<Node>()
-  for (from, to) in edges { links.add(from, to) }
-  links
-}
-
-pub fn backward(edges: [Edge]) -> Links<Node> {
-  var links = Links<Node>()
-  for (from, to) in edges { links.add(to, from) }
-  links
 }
 
 pub fn Aliases.new(service: Service) -> Aliases {
@@ -82,7 +62,7 @@ pub fn Aliases.new(service: Service) -> Aliases {
     }
   }
 
-  aliases.own = Set.of(forward(aliases.edges).spread(made).keys())
+  aliases.own = Set.of(aliases.nodes.spread(forward(aliases.edges), made).keys())
   for (call, label) in arguments { aliases.offer(service, call, :argument(call, label)) }
   for call, _ in service.references { aliases.offer(service, call, :operand(call)) }
   aliases.sources = backward(aliases.edges)
@@ -96,31 +76,46 @@ pub fn Aliases.has_parameters(self, routine: Size) -> Bool {
   @inlets.has(:parameter(routine, :any))
 }
 
+// The nodes from which an object may get to these, each with the next node on its way.
+pub fn Aliases.leading_to(self, ends: [Node]) -> Map<Node, Node> { @nodes.spread(@sources, ends) }
+
+pub fn Aliases.edges_where(self, is_wanted: fn(Node, Node) -> Bool) -> List<Edge> {
+  @edges.filter(((from, to)) => is_wanted(@nodes.at(from), @nodes.at(to)))
+}
+
 // The ways that an object or any part of it may go. A part is often a number or a text, so it isn't
 // followed into the containers that it's added to.
 pub fn Aliases.with_parts(self) -> List<Edge> {
-  @edges.filter(edge => edge.1.depth is not :added) + @parts
+  @edges_where((_, to) => to.depth is not :added) + @parts
+}
+
+fn Aliases.link(edit self, from: Node, to: Node) { @edges.push((@nodes.add(from), @nodes.add(to))) }
+
+fn Aliases.link_part(edit self, whole: Node, to: Node) {
+  @parts.push((@nodes.add(whole), @nodes.add(to)))
 }
 
 fn Aliases.add(edit self, step: Step) {
   (whole, inner) = (Node { spot: step.start }, Node { spot: step.start, depth: :inside })
   end = Node { spot: step.end, depth: if step.is_wrapped { :inside } else { :itself } }
   match step.closeness {
-    :whole => @edges.push((whole, end))
+    :whole => @link(whole, end)
     :item => {
-      @parts.push((whole, end))
-      @edges.push((inner, end))
+      @link_part(whole, end)
+      @link(inner, end)
     }
     :attribute | :computed => {
-      @parts.extend([(whole, end), (inner, end)])
+      @link_part(whole, end)
+      @link_part(inner, end)
       return  // The field's own value has a step from its name.
     }
   }
 
-  @edges.push((inner, Node { spot: step.end, depth: :inside }))
+  @link(inner, Node { spot: step.end, depth: :inside })
   if not step.is_wrapped {
     added = Node { spot: step.end, depth: :added }
-    @edges.extend([(added, Node { spot: step.start, depth: :added }), (added, inner)])
+    @link(added, Node { spot: step.start, depth: :added })
+    @link(added, inner)
   }
 }
 
@@ -129,7 +124,7 @@ fn Aliases.move(edit self, start: Spot, end: Spot, is_wrapped: Bool = false) {
 }
 
 fn Aliases.put(edit self, item: Spot, container: Spot) {
-  @edges.extend(at_any_depth(item).map(node => (node, Node { spot: container, depth: :added })))
+  for node in at_any_depth(item) { @link(node, Node { spot: container, depth: :added }) }
 }
 
 fn Aliases.pass(edit self, argument: Spot, routine: Size, label: Label) {
@@ -171,7 +166,7 @@ fn Aliases.offer(edit self, service: Service, call: Size, spot: Spot) {
   is_unknown = callees.is_indirect or callees.is_library
   if is_unknown and not (may_be_own and @is_own(:operand(call))) {
     @given_away.push(spot)
-    @edges.extend(at_any_depth(:use(call)).map(node => (Node { spot, depth: :inside }, node)))
+    for node in at_any_depth(:use(call)) { @link(Node { spot, depth: :inside }, node) }
   }
 }
 
@@ -188,7 +183,7 @@ fn Aliases.add_name(edit self, id: Size, reference: Reference) {
       (:read, none) if reference.use.role is not :own => @move(global, :use(id))
       (:read, some(field)) => {
         @move(:field(field), :use(id))
-        @parts.push((Node { spot: global }, Node { spot: :use(id) }))
+        @link_part(Node { spot: global }, Node { spot: :use(id) })
       }
       else => {}
     }

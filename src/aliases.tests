@@ -18,7 +18,8 @@ fn set_by(line: Str) -> List<Text> {
     """)
   service = Service(facts, "app.py")
   made = service.references.find_where(each => each.makes_instance()) else panic("it's made")
-  reached = forward(Aliases(service).edges).spread([Node { spot: :made(made) }])
+  aliases = Aliases(service)
+  reached = aliases.nodes.spread(forward(aliases.edges), [Node { spot: :made(made) }])
   reached.keys().filter_map(node => {
     Node { spot: :operand(id), depth: :itself } = node else return none
     :change(:attribute(name), _) = service.references[id].use.target else return none

@@ -1,11 +1,12 @@
 // Finds the globals that change by way of something other than their names, such as a class that
 // keeps its only instance, a default argument that's handed out, or a closure's variables.
-import ./aliases { Aliases, Node, backward, forward }
+import ./aliases { Aliases }
 import ./callees { is_call }
 import ./facts { Spot }
 import ./lifetimes { Lifetimes }
 import ./links { path_to }
 import ./names { Name }
+import ./nodes { Node, backward, forward }
 import ./service { Service }
 
 // Each map has the nodes that lead to a change, with the next node on the way.
@@ -32,13 +33,13 @@ pub fn find(service: Service, lifetimes: Lifetimes, aliases: Aliases) -> Map<Nam
 
   unknown_methods =
     aliases.given_away.filter(spot => spot is :operand(_)).map(spot => Node { spot })
-  uncontained = aliases.edges.filter(edge => edge.0.depth is :itself and edge.1.depth is :itself)
+  uncontained = aliases.edges_where((from, to) => from.depth is :itself and to.depth is :itself)
   var search = Search {
     service,
     aliases,
-    assigned: backward(uncontained).spread(assignments),
-    changed: aliases.sources.spread(changes + unknown_methods),
-    changed_inside: backward(aliases.with_parts()).spread(changes),
+    assigned: aliases.nodes.spread(backward(uncontained), assignments),
+    changed: aliases.leading_to(changes + unknown_methods),
+    changed_inside: aliases.nodes.spread(backward(aliases.with_parts()), changes),
   }
 
   search.add_definitions(touched_names(service, lifetimes))
@@ -129,7 +130,7 @@ fn Search.add_holders(edit self) {
 
   if restless.is_empty() { return }
 
-  previous = forward(@aliases.edges).spread(restless.keys())
+  previous = @aliases.nodes.spread(forward(@aliases.edges), restless.keys())
   for node, _ in previous {
     :global(module, name) | :part_of(module, name) = node.spot else continue
     start = path_to(previous, node).last() else panic("it was reached")
@@ -171,9 +172,13 @@ fn Search.add_metaclass_users(edit self) {
     classes = @service.owners(id).flat_map(owner => users.get(owner) else [])
     if classes.is_empty() { continue }
 
-    change = links.spread([Node { spot: :receiver(id) }]).keys().first_where(node => {
-      node.spot is :operand(at) | :use(at) and @service.references[at].use.target is :change(_, _)
-    }) else continue
+    change = @aliases.nodes.spread(links, [Node { spot: :receiver(id) }])
+        .keys()
+        .first_where(node => {
+          node.spot is :operand(at) | :use(at)
+            and @service.references[at].use.target is :change(_, _)
+        })
+      else continue
 
     for class in classes.flat_map(each => @service.names.descendants(each)) {
       @add(class, [change])

@@ -1,10 +1,11 @@
 // Finds the objects that outlast a request, whoever makes them, and the code that sets their
 // fields.
-import ./aliases { Aliases, Node, at_any_depth, forward }
+import ./aliases { Aliases }
 import ./callees { is_call }
 import ./facts { Condition, Slot, Spot, Step }
 import ./links { Links, path_to }
 import ./names { Name }
+import ./nodes { Node, Nodes, at_any_depth, forward }
 import ./service { Service }
 
 // A place where objects are made, or come in from a library. `class` is none unless it's one of the
@@ -41,15 +42,17 @@ fn sites_in(service: Service, aliases: Aliases) -> List<Site> {
   sites
 }
 
+// Each is about the node with this number.
 type Fact =
-  | kept(Node)     // What's here goes on to be put in something long-lived.
-  | lasting(Node)  // What's here may be long-lived, or may be a library's.
+  | kept(Int)     // What's here goes on to be put in something long-lived.
+  | lasting(Int)  // What's here may be long-lived, or may be a library's.
 
 // Each value that's put in an object, after the spot where that object is.
 fn holdings(service: Service, aliases: Aliases) -> List<(Spot, Node)> {
   own_changes = changes_of_self(service)
   var found = List<(Spot, Node)>(), parameters = List<Node>()
-  for (from, to) in aliases.edges {
+  for edge in aliases.edges {
+    (from, to) = (aliases.nodes.at(edge.0), aliases.nodes.at(edge.1))
     :use(id) = to.spot else continue
     use = service.references[id].use
     if use.target is not :change(_, _) { continue }
@@ -65,7 +68,7 @@ fn holdings(service: Service, aliases: Aliases) -> List<(Spot, Node)> {
   }
 
   // What a constructor keeps of its arguments is only in the instance that they were given for.
-  retained = aliases.sources.spread(parameters)
+  retained = aliases.leading_to(parameters)
   for step in service.steps {
     :argument(id, _) = step.end else continue
     call = service.references[id]
@@ -91,26 +94,32 @@ fn kept_nodes(service: Service, aliases: Aliases, sites: [Site], holders: [Node]
   }
 
   for (whole, part) in aliases.parts { links.add(:lasting(whole), :lasting(part)) }
-  for site in sites { links.add(:kept(site.start), :lasting(site.start)) }
-  for (holder, node) in holdings(service, aliases) {
-    links.add(:lasting(Node { spot: holder }), :kept(node))
+  nodes = aliases.nodes
+  for start in nodes.numbers(sites.map(site => site.start)) {
+    links.add(:kept(start), :lasting(start))
   }
 
-  starts =
-    at_any_depth(:stored).map(node => Fact.kept(node)) + holders.map(node => Fact.lasting(node))
-  Set.of(links.spread(starts)
-    .filter_map((fact, _) => if fact is :kept(node) { node } else { none }))
+  for (spot, node) in holdings(service, aliases) {
+    if nodes.numbers([Node { spot }, node]) is [holder, value] {
+      links.add(:lasting(holder), :kept(value))
+    }
+  }
+
+  stored = nodes.numbers(at_any_depth(:stored)).map(node => Fact.kept(node))
+  facts = links.spread(stored + nodes.numbers(holders).map(node => Fact.lasting(node)))
+  Set.of(facts.filter_map((fact, _) => if fact is :kept(node) { nodes.at(node) } else { none }))
 }
 
 pub type Objects {
   service: read Service,
+  nodes: read Nodes,
   pub readonly long_lived: List<Site>,
   kept: Set<Node>,
   class_fields: Map<Name, List<Slot>>,
   changes_of_self: Map<Size, Name>,  // with the class that each is written in
-  paths: Links<Node>,  // just those that lead to a change
-  handovers: Links<Node>,  // those of them that don't put it in a global or add it to a container
-  returns: Links<Node>,  // from a function to its callers
+  paths: Links<Int>,  // just those that lead to a change
+  handovers: Links<Int>,  // those of them that don't put it in a global or add it to a container
+  returns: Links<Int>,  // from a function to its callers
   calls: Links<Int?>,  // None stands for a function that's chosen at run time.
 }
 
@@ -128,11 +137,9 @@ pub fn Objects.new(service: Service, aliases: Aliases) -> Objects {
     }
   }
 
-  sources = aliases.sources
-  bound = sources.spread(globals)
-  given_away = sources.spread(aliases.given_away.flat_map(spot => at_any_depth(spot)))
-  leads_to_change = sources.spread(changed)
-  paths = aliases.edges.filter(edge => leads_to_change.has(edge.1))
+  bound = aliases.leading_to(globals)
+  given_away = aliases.leading_to(aliases.given_away.flat_map(spot => at_any_depth(spot)))
+  leads_to_change = aliases.leading_to(changed)
 
   // A library is trusted not to keep plain data, or a reply that it made itself.
   sites = sites_in(service, aliases)
@@ -148,19 +155,18 @@ pub fn Objects.new(service: Service, aliases: Aliases) -> Objects {
   kept = kept_nodes(service, aliases, sites, globals + libraries + holders.map(site => site.start))
   Objects {
     service,
+    nodes: aliases.nodes,
     long_lived: sites.filter(
       site => kept.has(site.start) or bound.has(site.start) or held.has(site)
     ),
     kept,
     class_fields: class_fields(service),
     changes_of_self: changes_of_self(service),
-    paths: forward(paths),
-    handovers: forward(
-      paths.filter(edge => edge.1.spot is not :global(_, _) and edge.1.depth is not :added)
-    ),
-    returns: forward(
-      aliases.edges.filter(edge => is_result(edge.0.spot) or is_result(edge.1.spot))
-    ),
+    paths: forward(aliases.edges_where((_, to) => leads_to_change.has(to))),
+    handovers: forward(aliases.edges_where((_, to) => {
+      leads_to_change.has(to) and to.spot is not :global(_, _) and to.depth is not :added
+    })),
+    returns: forward(aliases.edges_where((from, to) => is_result(from.spot) or is_result(to.spot))),
     calls: call_graph(service),
   }
 }
@@ -209,7 +215,7 @@ pub data Setting { reference: Size, slot: Slot, digest: Text }
 
 pub fn Objects.settings(self, sites: [Site]) -> List<Setting> {
   sites.flat_map(site => {
-    @paths.spread([site.start]).filter_map((node, _) => {
+    @nodes.spread(@paths, [site.start]).filter_map((node, _) => {
       Node { spot: :operand(id), depth: :itself } = node else return none
       :change(slot, digest) = @service.references[id].use.target else return none
       if @can_have(site, slot) and not @is_for_another_class(site, id) {
@@ -248,7 +254,8 @@ pub fn Objects.first_settings(self, sites: [Site], settings: [Setting]) -> List<
   })
 
   setup = @setup(made_here)
-  handed = @handovers.spread(sites.filter(site => not made_here.has(site)).map(site => site.start))
+  handed =
+    @nodes.spread(@handovers, sites.filter(site => not made_here.has(site)).map(site => site.start))
   settings.filter(setting => {
     setup.has(@service.references[setting.reference].use.routine)
       or handed.has(Node { spot: :operand(setting.reference) })
@@ -265,7 +272,7 @@ pub fn Objects.conditions(self, sites: [Site], settings: [Setting]) -> List<(Set
   optional = settings.filter(setting => setting.slot is not :item and not always.has(setting.slot))
   if optional.is_empty() { return [] }
 
-  previous = @handovers.spread(sites.map(site => site.start))
+  previous = @nodes.spread(@handovers, sites.map(site => site.start))
   optional.flat_map(setting => {
     // A condition on the object's arrival isn't one on its field.
     var on_field = Set<Condition>(), on_arrival = Set<Condition>()
@@ -290,7 +297,7 @@ fn Objects.setup(self, sites: [Site]) -> Set<Int> {
   })
 
   var starts = List<Int?>()
-  for node, _ in @returns.spread((owners + sites).map(site => site.start)) {
+  for node, _ in @nodes.spread(@returns, (owners + sites).map(site => site.start)) {
     if node.spot is :use(id) | :made(id) { starts.push(@service.references[id].use.routine) }
   }
 

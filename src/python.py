@@ -1,4 +1,5 @@
 """The Python side of python.stet."""
+import gc
 import sys
 from contextlib import contextmanager
 
@@ -12,6 +13,9 @@ from inspection.names import Names
 from inspection.outline import Outline
 from inspection.steps import Steps
 from inspection.uses import Uses, takes_class
+
+# The syntax trees stay in use to the end, so looking for garbage as often as usual only wastes time.
+gc.set_threshold(200_000)
 
 
 def digest(source):

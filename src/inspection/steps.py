@@ -26,7 +26,8 @@ class Steps:
         self.sent = defaultdict(set)  # by the spot, and whether the origins go inside its value
         self.views = set()  # the origins that are the dict of an object's attributes
         for node in statement.nodes:
-            self.visit(node)
+            if not is_leaf(node):
+                self.visit(node)
         for sink, origins in statement.sent.items():
             if sink[0] in ("stored", "returned"):
                 self.send(origins, sink)
@@ -187,6 +188,10 @@ class Steps:
         for name, value in fields if node.context.routine.parent else []:
             if name is not None:
                 self.change(value, (kind, name), at("use", self.statement.objects[node]), self.of(value))
+
+
+def is_leaf(node):
+    return isinstance(node, ast.Constant) or (isinstance(node, ast.Name) and isinstance(node.ctx, ast.Load))
 
 
 def at(*spot):
