@@ -95,8 +95,7 @@ pub fn Comparison.verdict(self) -> Verdict {
 }
 
 fn Comparison.changed_settings(self) -> List<Reason> {
-  staleness = Staleness.without_reloads(@running, @edited)
-  settings.changed_objects(@running, @aliases, @proposed, @new_aliases, staleness)
+  settings.changed_objects(@running, @aliases, @proposed, @new_aliases, @changed_paths, @edited)
 }
 
 fn Comparison.modules_to_reload(self) -> List<Text> {

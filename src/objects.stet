@@ -5,7 +5,7 @@ import ./callees { is_call }
 import ./facts { Condition, Slot, Spot, Step }
 import ./links { Links, path_to }
 import ./names { Name }
-import ./nodes { Node, Nodes, at_any_depth, forward }
+import ./nodes { Node, at_any_depth, forward }
 import ./service { Service }
 
 // A place where objects are made, or come in from a library. `class` is none unless it's one of the
@@ -112,9 +112,10 @@ fn kept_nodes(service: Service, aliases: Aliases, sites: [Site], holders: [Node]
 
 pub type Objects {
   service: read Service,
-  nodes: read Nodes,
+  aliases: read Aliases,
   pub readonly long_lived: List<Site>,
   kept: Set<Node>,
+  leads_to_change: Map<Node, Node>,
   class_fields: Map<Name, List<Slot>>,
   changes_of_self: Map<Size, Name>,  // with the class that each is written in
   paths: Links<Int>,  // just those that lead to a change
@@ -155,7 +156,7 @@ pub fn Objects.new(service: Service, aliases: Aliases) -> Objects {
   kept = kept_nodes(service, aliases, sites, globals + libraries + holders.map(site => site.start))
   Objects {
     service,
-    nodes: aliases.nodes,
+    aliases,
     long_lived: sites.filter(
       site => kept.has(site.start) or bound.has(site.start) or held.has(site)
     ),
@@ -167,6 +168,7 @@ pub fn Objects.new(service: Service, aliases: Aliases) -> Objects {
       leads_to_change.has(to) and to.spot is not :global(_, _) and to.depth is not :added
     })),
     returns: forward(aliases.edges_where((from, to) => is_result(from.spot) or is_result(to.spot))),
+    leads_to_change,
     calls: call_graph(service),
   }
 }
@@ -213,18 +215,34 @@ fn call_graph(service: Service) -> Links<Int?> {
 // A reference that may change an object.
 pub data Setting { reference: Size, slot: Slot, digest: Text }
 
+// The sites all have the same class.
 pub fn Objects.settings(self, sites: [Site]) -> List<Setting> {
-  sites.flat_map(site => {
-    @nodes.spread(@paths, [site.start]).filter_map((node, _) => {
-      Node { spot: :operand(id), depth: :itself } = node else return none
-      :change(slot, digest) = @service.references[id].use.target else return none
-      if @can_have(site, slot) and not @is_for_another_class(site, id) {
-        Setting { reference: id, slot, digest }
-      } else {
-        none
-      }
-    })
+  @paths.spread(@aliases.nodes.numbers(sites.map(site => site.start))).filter_map((number, _) => {
+    Node { spot: :operand(id), depth: :itself } = @aliases.nodes.at(number) else return none
+    :change(slot, digest) = @service.references[id].use.target else return none
+    is_possible =
+      sites.any(site => @can_have(site, slot)) and not @is_for_another_class(sites[0], id)
+    if is_possible { Setting { reference: id, slot, digest } } else { none }
   })
+}
+
+// The long-lived objects that pass through these references, or the routines that have them or that
+// they lead to, on the way to a change.
+pub fn Objects.passing(self, references: Set<Size>) -> List<Site> {
+  var routines = Set<Int>()
+  for id in references {
+    routines.add(@service.references[id].use.routine)
+    routines.extend(@service.references[id].callees.routines)
+  }
+
+  passed = @leads_to_change.keys().filter(node => match node.spot {
+    :use(id) | :operand(id) | :made(id) | :argument(id, _) => references.has(id)
+    :parameter(id, _) | :receiver(id) | :returned(id) => routines.has(id)
+    else => false
+  })
+
+  sources = @aliases.leading_to(passed)
+  @long_lived.filter(site => sources.has(site.start))
 }
 
 // Methods are matched by their names, so an object seems to reach those of other classes too.
@@ -254,8 +272,10 @@ pub fn Objects.first_settings(self, sites: [Site], settings: [Setting]) -> List<
   })
 
   setup = @setup(made_here)
-  handed =
-    @nodes.spread(@handovers, sites.filter(site => not made_here.has(site)).map(site => site.start))
+  handed = @aliases.nodes.spread(
+    @handovers,
+    sites.filter(site => not made_here.has(site)).map(site => site.start),
+  )
   settings.filter(setting => {
     setup.has(@service.references[setting.reference].use.routine)
       or handed.has(Node { spot: :operand(setting.reference) })
@@ -272,7 +292,7 @@ pub fn Objects.conditions(self, sites: [Site], settings: [Setting]) -> List<(Set
   optional = settings.filter(setting => setting.slot is not :item and not always.has(setting.slot))
   if optional.is_empty() { return [] }
 
-  previous = @nodes.spread(@handovers, sites.map(site => site.start))
+  previous = @aliases.nodes.spread(@handovers, sites.map(site => site.start))
   optional.flat_map(setting => {
     // A condition on the object's arrival isn't one on its field.
     var on_field = Set<Condition>(), on_arrival = Set<Condition>()
@@ -297,7 +317,7 @@ fn Objects.setup(self, sites: [Site]) -> Set<Int> {
   })
 
   var starts = List<Int?>()
-  for node, _ in @nodes.spread(@returns, (owners + sites).map(site => site.start)) {
+  for node, _ in @aliases.nodes.spread(@returns, (owners + sites).map(site => site.start)) {
     if node.spot is :use(id) | :made(id) { starts.push(@service.references[id].use.routine) }
   }
 

@@ -44,11 +44,18 @@ pub fn changed_objects(
   old_aliases: Aliases,
   proposed: Service,
   new_aliases: Aliases,
-  staleness: Staleness,
+  changed_paths: Set<Text>,
+  edited: [Name],
 ) -> List<Reason> {
+  staleness = Staleness.without_reloads(running, edited)
   (before, after) = (Version(running, old_aliases), Version(proposed, new_aliases))
   var added = List<Surplus>(), removed = List<Surplus>(), changes = Map<Origin, Text>()
+  affected = before.affected(changed_paths, staleness)
+    .union(after.affected(changed_paths, staleness))
+    .union(before.retested(staleness))
   for origin, sites in before.sites {
+    if not affected.has(origin) { continue }
+
     new_sites = after.sites.get(origin) else continue
     (was, now) = (before.objects.settings(sites), after.objects.settings(new_sites))
     if before.lacks(origin, was, now) is some(surplus) { added.push(surplus) }
@@ -71,6 +78,39 @@ pub fn changed_objects(
   })
 }
 
+// Following an object takes time, so it's only done for those that get to code that may differ.
+fn Version.affected(self, changed_paths: Set<Text>, staleness: Staleness) -> Set<Origin> {
+  var references = Set<Size>()
+  for id, reference in @service.references {
+    if changed_paths.has(@service.paths[reference.module])
+        or reference.passed.any(name => staleness.is_stale(name)) {
+      references.add(id)
+    }
+  }
+
+  @origins_passing(references)
+}
+
+// Likewise, those that get to code of the running version whose condition may now go the other way.
+fn Version.retested(self, staleness: Staleness) -> Set<Origin> {
+  var references = Set<Size>()
+  for id, _ in @service.references {
+    if @service.conditions_on(id).any(condition => is_stale(@service, staleness, condition)) {
+      references.add(id)
+    }
+  }
+
+  @origins_passing(references)
+}
+
+fn Version.origins_passing(self, references: Set<Size>) -> Set<Origin> {
+  Set.of(by_origin(@service, @objects.passing(references)).keys())
+}
+
+fn is_stale(running: Service, staleness: Staleness, condition: Condition) -> Bool {
+  condition.inputs.any(id => staleness.about_result(running, running.references[id]) is not none)
+}
+
 // A field that's set under another test, or under one that may now go the other way.
 fn retested_field(
   running: Service,
@@ -79,9 +119,7 @@ fn retested_field(
   after: [(Setting, Condition)],
 ) -> Slot? {
   for (setting, condition) in before {
-    for id in condition.inputs {
-      if staleness.about_result(running, running.references[id]) is not none { return setting.slot }
-    }
+    if is_stale(running, staleness, condition) { return setting.slot }
   }
 
   was = Set.of(before.map(((setting, condition)) => (setting.slot, condition.digest)))
