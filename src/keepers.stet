@@ -2,7 +2,7 @@
 // keeps its only instance, a default argument that's handed out, or a closure's variables.
 import ./aliases { Aliases }
 import ./callees { is_call }
-import ./facts { Spot }
+import ./facts { Spot, Step }
 import ./lifetimes { Lifetimes }
 import ./links { path_to }
 import ./names { Name }
@@ -43,6 +43,7 @@ pub fn find(service: Service, lifetimes: Lifetimes, aliases: Aliases) -> Map<Nam
   }
 
   search.add_definitions(touched_names(service, lifetimes))
+  search.add_unnamed_classes()
   search.add_holders()
   search.add_metaclass_users()
   search.found
@@ -109,6 +110,20 @@ fn Search.is_made_there(self, spot: Spot) -> Bool {
   :use(id) = spot else return spot is :receiver(_)
   use = @service.references[id].use
   use.target is :object(_) or is_call(use.action)
+}
+
+// `type(x).count += 1` may change any class that has a count, or any at all if none has.
+fn Search.add_unnamed_classes(edit self) {
+  classes = @service.names.definitions.keys().filter(name => @service.names.is_a(name, :class))
+  for step in @service.steps {
+    Step { start: :field("__class__"), end: :operand(id), closeness: :whole, .. } =
+      step else continue
+    :change(:attribute(field), _) = @service.references[id].use.target else continue
+    owners = classes.filter(class => @service.names.fields(class).has(field))
+    for class in if owners.is_empty() { classes } else { owners } {
+      for each in @service.names.descendants(class) { @add(each, [Node { spot: step.end }]) }
+    }
+  }
 }
 
 // The globals that hold a closure that changes its variables, or an object that changes itself

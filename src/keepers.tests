@@ -20,6 +20,8 @@ test "state that isn't changed by its name would be lost too" {
       "store.f()",
     ),
     ("T = []\nappend = T.append", "store.append(x)"),
+    ("class C:\n  n = 0", "type(x).n += 1"),
+    ("class C:\n  n = 0", "x.__class__.n += 1"),
     ("T = []", "lib.subscribe(store.T.append)"),
   )
 

@@ -145,6 +145,8 @@ class Statement:
                 return self.own_use(node)
             case ast.Name(name):
                 return self.read_variable(node, variable(node, name))
+            case ast.Attribute(value, "__class__") if self.uses.own_class(node):
+                return self.part(self.of(value), ATTRIBUTE) | self.own_use(node) | self.of(value)
             case ast.Attribute(value, name):
                 method = self.own_use(node)  # A bound method holds its object.
                 field = self.new_object(node) if is_view(node) else {(("field", name), WHOLE)}
@@ -350,6 +352,8 @@ class Statement:
         name = syntax.last_word(node.func)
         first, rest = self.of(*operands[:1]), self.of(*operands[1:], *node.keywords)
         match behavior:
+            case Behavior.SCALAR if name == "type":
+                return self.part(first | rest, COMPUTED) | {(("field", "__class__"), WHOLE)}
             case Behavior.SCALAR:
                 return self.part(first | rest | answers, COMPUTED)
             case Behavior.COLLECTION:
