@@ -51,22 +51,31 @@ Python can hide a reference from anything that only reads it, so the advice rest
   are the exceptions: those count as storing it.
 - Requests that are under way may finish on the old code, and what the service has already decided or
   sent stays done.
+- If the running source catches the failure of an import, and the edit adds that module, then no installed
+  library has its name.
 
 ## What's proved, and what's only tested
 Proved:
 - If the two folders have the same files with the same digests, and `--main` names one of them, the answer
   is "Nothing to do". That a Python file's digest leaves out comments, and nothing of meaning, is only
   tested.
-- A list has each module that was found to need reloading, after every module that it was found to copy
-  a changed name from. It never has the main program.
+- A list has each module that was found to need reloading, after every module that was found to be its
+  supplier. It never has the main program.
 - If a class was found to have a long-lived instance, and the digest of its fields or a base's differs,
-  the answer is a restart.
+  the answer is a restart. So it is if any other code was found to give a long-lived object other fields.
 - No list is given if a stale callback, lost state or any other obstacle was found.
 - The search that follows an edit along the links between names misses none that it's given.
 
-Only tested: the printing, and all of the finding. That's the Python in src/inspection, and working out the links, the
-copies, the long-lived objects and the other reasons. Besides the examples in src/*.tests,
-test/real_reloads.py generates services and edits, makes the advised reloads in a real Python process,
-and checks that it then answers as a fresh start would.
+Only tested: the printing, and all of the finding. That's the Python in src/inspection, and working out the
+links, the suppliers, the long-lived objects, their fields, the state and the other reasons. Besides the
+examples in src/*.tests, four scripts generate services and edits, make the reloads in a real Python
+process, and compare its answers with a fresh start's:
 
-It reads about 3,000 lines of a service a second.
+| Script in test/ | What it varies |
+|-|-|
+| real_reloads.py | functions, classes, values and callbacks that use each other |
+| copied_names.py | export lists, star imports, and optional names and modules |
+| stored_fields.py | who makes an object, what keeps it, and how a helper changes its fields |
+| kept_state.py | where a module hides its state, and whether that's changed or only read |
+
+A service of 100,000 lines takes about a minute and 1 GB.

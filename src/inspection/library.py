@@ -70,7 +70,8 @@ METHODS = table(
 
 # These make an object whose fields are their keyword arguments, as keys or as attributes.
 RECORDS = {
-    "dict": "key", "collections.OrderedDict": "key", "argparse.Namespace": "attribute", "types.SimpleNamespace": "attribute",
+    "dict": "key", "collections.OrderedDict": "key",
+    "argparse.Namespace": "attribute", "types.SimpleNamespace": "attribute",
 }
 
 # These make new items too, and not just a new container.

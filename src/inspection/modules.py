@@ -13,6 +13,7 @@ class Module:
         self.package = name if path.endswith("/__init__.py") else name.rpartition(".")[0]
         self.table = symtable.symtable(source, path, "exec")
         self.tree = DropUnreached(is_main).visit(syntax.parse(source))
+        self.exports = self.export_list = None  # These are found once all of the modules have been parsed.
 
 
 def name_modules(paths):
