@@ -13,7 +13,7 @@ import ./settings
 import ./staleness { Staleness, edited_names }
 import ./state { State }
 import ./suppliers
-import ./verdict { Cause, Reason, Reload, Verdict, decide, follows_suppliers }
+import ./verdict { Cause, Reason, Reload, Verdict, decide, follows_suppliers, has_no_order }
 
 pub type Comparison {
   running: Service,
@@ -67,24 +67,34 @@ pub fn Comparison.verdict(self) -> Verdict {
     if layout(@running, each.class) != layout(@proposed, each.class) { result is :restart(_) }
   }
 
+  // There's only nothing to do if nothing is in the way, and no module has to be reloaded.
+  claim if result is :nothing { @obstacles().is_empty() and @reloads().is_empty() }
+
+  // Every restart has a reason, and is for something that was found.
+  claim if result is :restart(reasons) { not reasons.is_empty() }
+  claim if result is :restart(_) {
+    not @changed_fields().is_empty()
+      or not @obstacles().is_empty()
+      or not @changed_settings().is_empty()
+      or has_no_order(@reloads())
+  }
+
   // A list is only given if nothing stands in its way. It's complete, and in order.
   claim if result is :reload(order) {
     @obstacles().is_empty() and is_permutation(order, @reloads()) and follows_suppliers(order)
   }
 
-  // Nor is one given if some code would set other fields on a long-lived object.
-  claim if result is not :restart(_) { @changed_settings().is_empty() }
+  // It's a restart if a long-lived object would be made from other values, or given other fields.
+  claim if result is not :restart(_) {
+    @changed_fields().is_empty() and @changed_settings().is_empty()
+  }
 
   // Following the list never starts the service a second time.
   claim if result is :reload(order) {
     every step in order { step.module != @running.main }
   }
 
-  var reasons = fields.changed_classes(@running, @proposed, @long_lived)
-  if reasons.is_empty() {
-    reasons = fields.changed_objects(@running, @proposed, @lifetimes, @edited)
-  }
-
+  var reasons = @changed_fields()
   reasons.append(@obstacles())
 
   // This follows each object separately, which isn't worth the time if a restart is certain.
@@ -92,6 +102,12 @@ pub fn Comparison.verdict(self) -> Verdict {
 
   reasons.sort_by(reason => (reason.path[..], reason.line else 0))
   decide(@reloads(), reasons)
+}
+
+fn Comparison.changed_fields(self) -> List<Reason> {
+  reasons = fields.changed_classes(@running, @proposed, @long_lived)
+  if not reasons.is_empty() { return reasons }
+  fields.changed_objects(@running, @proposed, @lifetimes, @edited)
 }
 
 fn Comparison.changed_settings(self) -> List<Reason> {

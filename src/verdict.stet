@@ -40,11 +40,33 @@ pub spec fn follows_suppliers(order: [Reload]) -> Bool {
   }
 }
 
+pub spec fn has_no_order(reloads: [Reload]) -> Bool {
+  every order: List<Reload> {
+    not (is_permutation(order, reloads) and follows_suppliers(order))
+  }
+}
+
 // Whether each of these is waiting for a module that isn't done.
 spec fn are_all_waiting(pending: [Reload], done: [Reload]) -> Bool {
   every step in pending {
     any supplier in step.suppliers {
       every earlier in done { earlier.module != supplier }
+    }
+  }
+}
+
+// In any order, the first of the waiting modules would lack a supplier.
+proof fn waiting_rules_out_any_order(reloads: [Reload], done: [Reload], waiting: [Reload]) {
+  require is_permutation(done + waiting, reloads)
+  require not waiting.is_empty(), are_all_waiting(waiting, done)
+  claim has_no_order(reloads)
+
+  prove every order: List<Reload> {
+    if is_permutation(order, reloads) { not follows_suppliers(order) }
+  } by {
+    prove order.has(waiting[0])
+    if order.find_where(step => waiting.has(step)) is some(first) {
+      prove every at in 0..first { done.has(order[at]) }
     }
   }
 }
@@ -84,9 +106,24 @@ fn cycle_reasons(waiting: [Reload]) -> List<Reason> {
   reasons
 }
 
+// Modules that aren't waiting in a cycle are waiting for one that won't be reloaded.
+fn waiting_reasons(waiting: [Reload]) -> List<Reason> {
+  reasons = cycle_reasons(waiting)
+  if not reasons.is_empty() { return reasons }
+
+  waiting.map(step => {
+    detail = "no order reloads it after {step.suppliers.join(" and ")}"
+    Reason { path: step.path, cause: :uncertain, detail }
+  })
+}
+
 pub fn decide(reloads: [Reload], reasons: [Reason]) -> Verdict {
   // No reason to restart is overruled or left unsaid.
   claim if not reasons.is_empty() { result is :restart(given) and given == reasons }
+
+  // Every restart has a reason. If none was given, it's because no order would do.
+  claim if result is :restart(given) { not given.is_empty() }
+  claim if reasons.is_empty() and result is :restart(_) { has_no_order(reloads) }
 
   // Each module that needs it is reloaded once, after all of its suppliers.
   claim if result is :reload(order) { is_permutation(order, reloads) and follows_suppliers(order) }
@@ -96,7 +133,10 @@ pub fn decide(reloads: [Reload], reasons: [Reason]) -> Verdict {
   if reloads.is_empty() { return :nothing }
 
   (order, waiting) = arrange(reloads)
-  if waiting.is_empty() { :reload(order) } else { :restart(cycle_reasons(waiting)) }
+  if waiting.is_empty() { return :reload(order) }
+
+  proof waiting_rules_out_any_order(reloads, order, waiting)
+  :restart(waiting_reasons(waiting))
 }
 
 pub fn Reason.text(self) -> Text {

@@ -14,6 +14,11 @@ test "a cycle is a reason to restart, and names only its members" {
     """
 }
 
+test "a supplier that isn't reloaded is a reason too" {
+  expect decide([step("a", ["b"])], []).text()
+    == "Restart, because:\n  a.py: uncertain: no order reloads it after b\n"
+}
+
 type Module = Int where 0 <= it < 4
 
 test "a restart is only for a cycle, and always has a reason" (copies: List<(Module, Module)>) {
