@@ -2,17 +2,62 @@
 import ./comparison { Comparison }
 import ./python { Invalid, Python, Source }
 import ./service { Service }
-import ./snapshot { File, Snapshot, changed_paths, has_same_code }
+import ./snapshot { File, Snapshot, changed_paths, has_same_code, has_same_file }
 import ./verdict { Reason, Verdict, decide }
 
 // Neither a reload nor a restart would help with these.
 pub type Refusal = broken(path: Text, problem: Invalid) | no_main
+
+// The edit leaves a file that doesn't compile, and that wasn't already just so.
+spec fn breaks_a_file(running: Snapshot, proposed: Snapshot) -> Bool {
+  any path, file in proposed.files {
+    file is :invalid(_, _) and not has_same_file(running, proposed, path)
+  }
+}
+
+// It's a link, it's removed, it differs and isn't Python, or its running source doesn't compile.
+spec fn is_beyond_reloading(running: Snapshot, proposed: Snapshot, path: Str) -> Bool {
+  match (running.files.get(path), proposed.files.get(path)) {
+    (none, none) | (none, some(:code(_, _))) | (some(:code(_, _)), some(:code(_, _))) => false
+    (none | some(:code(_, _)), some(:invalid(_, _))) => false  // This is refused instead.
+    (some(:other(a)), some(:other(b))) => a != b
+    else => true
+  }
+}
+
+spec fn names(reasons: [Reason], path: Str) -> Bool {
+  any reason in reasons { reason.path == path }
+}
 
 // `main` is the path of the file that the service was started from.
 pub fn advise(running: Snapshot, proposed: Snapshot, main: Str) -> Verdict {
   // Edits to comments alone require nothing.
   claim if succeeds and has_same_code(running, proposed) { result is :nothing }
   claim if has_same_code(running, proposed) { fails == not is_python_file(running, main) }
+
+  // Nobody is told to load, or to restart into, source that doesn't compile. All else gets advice.
+  claim fails == (not is_python_file(running, main) or breaks_a_file(running, proposed))
+
+  // Each file that's beyond reloading is named as a reason to restart.
+  claim if succeeds and not has_same_code(running, proposed) {
+    every path: Text {
+      if is_beyond_reloading(running, proposed, path) {
+        result is :restart(reasons) and names(reasons, path)
+      }
+    }
+  }
+
+  // Every restart has a reason.
+  claim if succeeds and result is :restart(reasons) { not reasons.is_empty() }
+
+  // Changed code only avoids a restart by the verdict of a comparison that knew of every change.
+  claim if succeeds and result is not :restart(_) and not has_same_code(running, proposed) {
+    last Comparison.verdict returned given and given == result
+  }
+
+  claim before Comparison.new(_, _, paths) {
+    every path, _ in proposed.files { paths.has(path) != has_same_file(running, proposed, path) }
+  }
 
   if not is_python_file(running, main) { fail Refusal.no_main }
 
@@ -23,12 +68,7 @@ pub fn advise(running: Snapshot, proposed: Snapshot, main: Str) -> Verdict {
     if proposed.files.get(path) is some(:invalid(_, problem)) { fail Refusal.broken(path, problem) }
   }
 
-  var reasons = List<Reason>()
-  for path in Set.of(running.files.keys() + changed).keys().sorted() {
-    detail = file_trouble(running.files.get(path), proposed.files.get(path)) else continue
-    reasons.push(Reason { path, cause: :uncertain, detail })
-  }
-
+  reasons = file_reasons(running, proposed)
   if not reasons.is_empty() { return decide([], reasons) }
 
   added = changed.filter(path => is_added_module(running, proposed, path))
@@ -46,6 +86,30 @@ pub fn advise(running: Snapshot, proposed: Snapshot, main: Str) -> Verdict {
 
 fn is_python_file(snapshot: Snapshot, path: Str) -> Bool {
   snapshot.files.has(path) and path.ends_with(".py")
+}
+
+fn file_reasons(running: Snapshot, proposed: Snapshot) -> List<Reason> {
+  claim every path: Text {
+    names(result, path) == is_beyond_reloading(running, proposed, path)
+  }
+
+  paths = Set.of(running.files.keys() + proposed.files.keys()).keys().sorted()
+  prove every path: Text {
+    paths.has(path) == (running.files.has(path) or proposed.files.has(path))
+  }
+
+  var reasons = List<Reason>()
+  for at, path in paths {
+    invariant every reason in reasons { is_beyond_reloading(running, proposed, reason.path) }
+    invariant every done in paths[..at] {
+      if is_beyond_reloading(running, proposed, done) { names(reasons, done) }
+    }
+
+    detail = file_trouble(running.files.get(path), proposed.files.get(path)) else continue
+    reasons.push(Reason { path, cause: :uncertain, detail })
+  }
+
+  reasons
 }
 
 // Why a file rules out a reload, whatever the rest of the code says.

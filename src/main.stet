@@ -19,6 +19,11 @@ Options is cli.Cli {
 }
 
 fn run(options: Options) -> Verdict {
+  claim if succeeds { last advice.advise returned given and given == result }
+  claim before io.write_stdout(text) {
+    last advice.advise returned given and text == given.text().bytes
+  }
+
   running = snapshot.load(options.running.path(), options.ignore)
   proposed = snapshot.load(options.proposed.path(), options.ignore)
   verdict = advice.advise(running, proposed, options.main.trim_prefix("./"))
@@ -27,6 +32,12 @@ fn run(options: Options) -> Verdict {
 }
 
 fn main() -> u8 {
+  // A script that goes by the exit code never takes a restart or a refusal for a reload.
+  claim if advice.advise returned :restart(_) { result != 0 }
+  claim if run failed _ { result == 2 }
+  claim if run returned :restart(_) { result == 1 }
+  claim if run returned :nothing or run returned :reload(_) { result == 0 }
+
   options = cli.read<Options>("reload-or-restart") catch e { return cli.report(e) }
   verdict = run(options) catch e {
     message = match e {

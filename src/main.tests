@@ -47,6 +47,33 @@ test "a file that isn't Python requires a restart, unless it's ignored" with sce
   })
 }
 
+test "so does one that's only in one version" with scenarios {
+  path = each("old/rates.ini", "new/rates.ini")
+  with_service(() => {
+    write_file(path, "1")
+    expect run_command(usual) == restart(
+      "rates.ini: uncertain: it differs and isn't Python, so the service may hold its old contents"
+    )
+  })
+}
+
+test "an edit is reloaded beside one that's unchanged" with scenarios {
+  with_service(() => {
+    write_file("old/rates.ini", "1")
+    write_file("new/rates.ini", "1")
+    write_file("new/billing.py", "def fee():\n  return 600\n")
+    expect run_command("old new --main ./app.py")
+      == CommandResult { stdout: "Reload, in this order:\n  billing  (edited)\n" }
+  })
+}
+
+test "a file's name can't add a line to the advice" with scenarios {
+  with_service(() => {
+    write_file("old/a\nb.py", "")
+    expect run_command(usual) == restart("a�b.py: uncertain: it's removed, but would stay loaded")
+  })
+}
+
 test "a removed module requires a restart" with scenarios {
   with_service(() => {
     write_file("old/sms.py", "")

@@ -52,21 +52,28 @@ pub fn File.matches(self, other: File) -> Bool {
   }
 }
 
-// Both have the same files, with the same syntax trees, or the same bytes if they aren't Python.
+// Both have this file, with the same syntax tree, or the same bytes if it isn't Python.
+pub spec fn has_same_file(running: Snapshot, proposed: Snapshot, path: Str) -> Bool {
+  match (running.files.get(path), proposed.files.get(path)) {
+    (some(:code(_, a)), some(:code(_, b))) | (some(:other(a)), some(:other(b))) => a == b
+    (some(:invalid(a, _)), some(:invalid(b, _))) => a == b
+    else => false
+  }
+}
+
 pub spec fn has_same_code(running: Snapshot, proposed: Snapshot) -> Bool {
   (every path, _ in proposed.files { running.files.has(path) })
-    and every path, file in running.files {
-      match (file, proposed.files.get(path)) {
-        (:code(_, a), some(:code(_, b))) | (:other(a), some(:other(b))) => a == b
-        (:invalid(a, _), some(:invalid(b, _))) => a == b
-        else => false
-      }
-    }
+    and every path, _ in running.files { has_same_file(running, proposed, path) }
 }
 
 // The paths of the files that were added, removed or edited in more than comments and layout.
 pub fn changed_paths(running: Snapshot, proposed: Snapshot) -> List<Text> {
   claim result.is_empty() == has_same_code(running, proposed)
+  claim every path: Text {
+    result.has(path)
+      == ((running.files.has(path) or proposed.files.has(path))
+        and not has_same_file(running, proposed, path))
+  }
 
   var paths = proposed.files.keys().filter(path => not running.files.has(path))
   for path, file in running.files {
