@@ -4,16 +4,32 @@ pub type Links<N: Key + Copy + Owned> { targets: Map<N, List<N>> }
 
 pub fn Links.new<N: Key + Copy + Owned>() -> Links<N> { Links { targets: Map() } }
 
-pub fn Links.add(edit self, from: N, take to: N) { @targets.get_or_insert(from, []).push(to) }
+pub spec fn Links.has(self, from: N, to: N) -> Bool {
+  @targets.get(from) is some(targets) and targets.has(to)
+}
+
+pub spec fn Links.includes(self, other: Links<N>) -> Bool {
+  every from: N {
+    every to: N {
+      if other.has(from, to) { @has(from, to) }
+    }
+  }
+}
+
+pub fn Links.add(edit self, from: N, take to: N) {
+  claim @has(from, to) and @includes(old self)
+
+  @targets.get_or_insert(from, []).push(to)
+}
 
 // Returns `starts` and all that they lead to. Each node has the one that it was first reached from,
 // and a start has itself.
 pub fn Links.spread(self, starts: [N]) -> Map<N, N> {
   // Nothing is missed.
   claim every start in starts { result.has(start) }
-  claim every node, targets in @targets {
-    if result.has(node) {
-      every target in targets { result.has(target) }
+  claim every from: N {
+    every to: N {
+      if result.has(from) and @has(from, to) { result.has(to) }
     }
   }
 

@@ -29,6 +29,9 @@ pub data Service {
   conditions: Map<Size, List<Condition>>,  // by routine
   doubts: List<Doubt>,
 }
+  where bound_by.size == routines.size and every each in references {
+    each.use.routine < routines.size and routines[each.use.routine].module == each.module
+  }
 
 // `added` are the paths of the empty files that stand in for those that the other version adds.
 pub fn Service.new(facts: Facts, main_path: Str, added: [Text] = []) -> Service {
@@ -107,6 +110,11 @@ fn mutable_globals(facts: Facts, references: [Reference]) -> Map<Name, Contents>
 }
 
 pub fn Service.contents_of(self, name: Name) -> Contents { @contents.get(name) else :immutable }
+
+// Whether it's in a statement at the top of its module, and not in the main loop.
+pub spec fn Service.runs_at_load(self, reference: Reference) -> Bool {
+  @routines.get(reference.use.routine)?.kind is some(:statement) and not reference.use.is_repeated
+}
 
 // Whether it runs once, as its module loads.
 pub fn Service.is_loading(self, reference: Reference) -> Bool {

@@ -30,6 +30,36 @@ pub fn edited_names(running: Service, proposed: Service) -> List<Name> {
   edited
 }
 
+// Whether it looks up a name whose value will differ, or calls code that's out of date.
+spec fn Staleness.affects(self, reference: Reference) -> Bool {
+  (any name in reference.passed { @causes.has(:stale(name)) })
+    or (reference.use.action is not :load | :read | :write
+      and any id in reference.callees.routines { @causes.has(:outdated(id)) })
+}
+
+spec fn keeps_value(reference: Reference) -> Bool {
+  reference.use.role is :import | :alias
+    or any flow in reference.flows { flow.closeness is not :computed }
+}
+
+// Whether a module got something here as it loaded, and a fresh start would give it something else.
+pub spec fn Staleness.is_stale_copy(self, service: Service, reference: Reference) -> Bool {
+  service.runs_at_load(reference)
+    and reference.use.role is not :own
+    and (@affects(reference)
+      or (keeps_value(reference) and any name in reference.passed { @causes.has(:replaced(name)) }))
+}
+
+// Each module with a stale copy is to be reloaded, and so is each that has a changed global.
+pub spec fn Staleness.covers(self, service: Service) -> Bool {
+  (every reference in service.references {
+    if @is_stale_copy(service, reference) { @needs_reload(reference.module) }
+  })
+    and every name, _ in service.names.definitions {
+      if @is_stale(name) or @is_replaced(name) { @is_replaced(name) and @needs_reload(name.module) }
+    }
+}
+
 // `modules` are the edited ones. Only those in `reloadable` are followed through a reload.
 pub fn Staleness.new(
   service: Service,
@@ -37,10 +67,55 @@ pub fn Staleness.new(
   modules: [Text],
   reloadable: Set<Text>,
 ) -> Staleness {
+  claim every module in modules { result.needs_reload(module) }
+  claim every name in names {
+    result.is_stale(name) and result.is_replaced(name) and result.needs_reload(name.module)
+  }
+
+  claim result.covers(service)
+
+  // Code that uses something changed is out of date, and a copy is itself changed for whoever
+  // copies it.
+  claim every reference in service.references {
+    if result.affects(reference)
+        and not reference.use.is_repeated
+        and reference.use.role is not :own {
+      result.causes.has(:outdated(reference.use.routine))
+    }
+  }
+
+  claim every reference in service.references {
+    if result.is_stale_copy(service, reference) and reloadable.has(reference.module) {
+      every name in service.bound_by[reference.use.routine] {
+        result.is_replaced(name) or result.is_stale(name)
+      }
+    }
+  }
+
   var links = dependencies(service, reloadable)
+  link_edits(edit links, names)
+  link_reloads(edit links, service, reloadable)
+  link_compared_functions(edit links, service)
+  starts = edits(service, names) + modules.map(module => Fact.reloaded(module))
+  Staleness { causes: links.spread(starts) }
+}
+
+fn link_edits(edit links: Links<Fact>, names: [Name]) {
+  claim links.includes(old links)
+  claim every name in names {
+    links.has(:stale(name), :replaced(name)) and links.has(:replaced(name), :reloaded(name.module))
+  }
+
   for name in names {
     links.add(:stale(name), :replaced(name))
     links.add(:replaced(name), :reloaded(name.module))
+  }
+}
+
+fn link_reloads(edit links: Links<Fact>, service: Service, reloadable: Set<Text>) {
+  claim links.includes(old links)
+  claim every name, _ in service.names.definitions {
+    links.has(:replaced(name), :reloaded(name.module))
   }
 
   for name, _ in service.names.definitions {
@@ -55,8 +130,12 @@ pub fn Staleness.new(
       links.add(:reloaded(name.module), :replaced(name))
     }
   }
+}
 
-  // The exception is a function that's compared, as when it's looked for among some callbacks.
+// A function's twin won't do where it's compared, as when it's looked for among some callbacks.
+fn link_compared_functions(edit links: Links<Fact>, service: Service) {
+  claim links.includes(old links)
+
   for reference in service.references {
     if not reference.flows.any(flow => flow.sink is :compared and flow.closeness is :whole) {
       continue
@@ -70,9 +149,6 @@ pub fn Staleness.new(
       }
     }
   }
-
-  starts = edits(service, names) + modules.map(module => Fact.reloaded(module))
-  Staleness { causes: links.spread(starts) }
 }
 
 // Follows only what's computed from the edited names, and not what a reload replaces with its twin.
@@ -86,39 +162,81 @@ fn edits(service: Service, names: [Name]) -> List<Fact> {
 }
 
 fn dependencies(service: Service, reloadable: Set<Text>) -> Links<Fact> {
+  claim every name, _ in service.names.definitions { result.has(:stale(name), :replaced(name)) }
+  claim every id in 0..service.routines.size { is_routine_linked(result, service, reloadable, id) }
+  claim every reference in service.references { is_reference_linked(result, service, reference) }
+
   var links = Links<Fact>()
   for name, _ in service.names.definitions { links.add(:stale(name), :replaced(name)) }
-  for id, routine in service.routines {
-    if routine.kind is not :statement {
-      for owner in service.owners(id) { links.add(:stale(owner), :outdated(id)) }
-      continue
-    }
-
-    links.add(:outdated(id), :reloaded(routine.module))
-    links.add(:copies_replaced(id), :reloaded(routine.module))
-    if not reloadable.has(routine.module) { continue }
-    for name in service.bound_by[id] {
-      links.add(:outdated(id), :stale(name))
-      links.add(:copies_replaced(id), :replaced(name))
-    }
-  }
-
-  for reference in service.references {
-    if reference.is_taken_as_value() {
-      for id in reference.callees.routines { links.add(:outdated(id), :any_callback_outdated) }
-      for class in reference.callees.classes { links.add(:stale(class), :any_callback_outdated) }
-    }
-
-    if reference.use.is_repeated or reference.use.role is :own { continue }
-    for fact in inputs(reference) { links.add(fact, :outdated(reference.use.routine)) }
-    if service.is_loading(reference) and is_copy(reference) {
-      for name in reference.passed {
-        links.add(:replaced(name), :copies_replaced(reference.use.routine))
-      }
-    }
-  }
-
+  for id, _ in service.routines { link_routine(edit links, service, reloadable, id) }
+  for reference in service.references { link_reference(edit links, service, reference) }
   links
+}
+
+spec fn is_routine_linked(
+  links: Links<Fact>,
+  service: Service,
+  reloadable: Set<Text>,
+  id: Int,
+) -> Bool {
+  if service.routines.get(id) is some(routine) and routine.kind is :statement {
+    links.has(:outdated(id), :reloaded(routine.module))
+      and links.has(:copies_replaced(id), :reloaded(routine.module))
+      and if reloadable.has(routine.module) {
+        every name in service.bound_by[id] {
+          links.has(:outdated(id), :stale(name))
+            and links.has(:copies_replaced(id), :replaced(name))
+        }
+      }
+  }
+}
+
+fn link_routine(edit links: Links<Fact>, service: Service, reloadable: Set<Text>, id: Int) {
+  claim links.includes(old links) and is_routine_linked(links, service, reloadable, id)
+
+  routine = service.routines[id]
+  if routine.kind is not :statement {
+    for owner in service.owners(id) { links.add(:stale(owner), :outdated(id)) }
+    return
+  }
+
+  links.add(:outdated(id), :reloaded(routine.module))
+  links.add(:copies_replaced(id), :reloaded(routine.module))
+  if not reloadable.has(routine.module) { return }
+  for name in service.bound_by[id] {
+    links.add(:outdated(id), :stale(name))
+    links.add(:copies_replaced(id), :replaced(name))
+  }
+}
+
+spec fn is_reference_linked(links: Links<Fact>, service: Service, reference: Reference) -> Bool {
+  use = reference.use
+  if not use.is_repeated and use.role is not :own {
+    (every name in reference.passed { links.has(:stale(name), :outdated(use.routine)) })
+      and (use.action is :load | :read | :write or every id in reference.callees.routines {
+        links.has(:outdated(id), :outdated(use.routine))
+      })
+      and if service.runs_at_load(reference) and keeps_value(reference) {
+        every name in reference.passed { links.has(:replaced(name), :copies_replaced(use.routine)) }
+      }
+  }
+}
+
+fn link_reference(edit links: Links<Fact>, service: Service, reference: Reference) {
+  claim links.includes(old links) and is_reference_linked(links, service, reference)
+
+  if reference.is_taken_as_value() {
+    for id in reference.callees.routines { links.add(:outdated(id), :any_callback_outdated) }
+    for class in reference.callees.classes { links.add(:stale(class), :any_callback_outdated) }
+  }
+
+  if reference.use.is_repeated or reference.use.role is :own { return }
+  for fact in inputs(reference) { links.add(fact, :outdated(reference.use.routine)) }
+  if service.is_loading(reference) and is_copy(reference) {
+    for name in reference.passed {
+      links.add(:replaced(name), :copies_replaced(reference.use.routine))
+    }
+  }
 }
 
 // Whether it keeps the very value that it names, and not just a number or a text made from it.
@@ -129,6 +247,11 @@ pub fn is_copy(reference: Reference) -> Bool {
 
 // The facts that would each mean that evaluating this again may give something else.
 fn inputs(reference: Reference) -> List<Fact> {
+  claim every name in reference.passed { result.has(:stale(name)) }
+  claim if is_call(reference.use.action) {
+    every id in reference.callees.routines { result.has(:outdated(id)) }
+  }
+
   var facts = reference.passed.reversed().map(name => Fact.stale(name))
   for end in reference.ends {
     if reference.use.action is :load and end is :module(module) { facts.push(:added(module)) }
