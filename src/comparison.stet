@@ -10,7 +10,7 @@ import ./lifetimes { Lifetimes }
 import ./names { Name }
 import ./service { Loader, Service }
 import ./settings
-import ./staleness { Staleness, edited_names }
+import ./staleness { Staleness, edited_names, is_edited }
 import ./state { State }
 import ./suppliers
 import ./verdict { Cause, Reason, Reload, Verdict, decide, follows_suppliers, has_no_order }
@@ -29,12 +29,26 @@ pub type Comparison {
   long_lived: List<Instance>,
 }
   claim not @reloadable.has(@running.main)
+  claim @staleness.covers(@running)
+  claim every module, path in @running.paths {
+    if @changed_paths.has(path) { @staleness.needs_reload(module) }
+  }
+  claim every name: Name {
+    if is_edited(@running, @proposed, name) {
+      @staleness.is_stale(name)
+        and @staleness.is_replaced(name)
+        and @staleness.needs_reload(name.module)
+    }
+  }
 
 pub fn Comparison.new(
   take running: Service,
   take proposed: Service,
   changed_paths: [Text],
 ) -> Comparison {
+  claim identical(result.running, old running) and identical(result.proposed, old proposed)
+  claim every path in changed_paths { result.changed_paths.has(path) }
+
   var reloadable = running.imported()
   reloadable.swap_remove(running.main)
   changed = Set.of(changed_paths)
@@ -61,7 +75,27 @@ pub fn Comparison.new(
   }
 }
 
+// A module that's only in one version is either new, or removed, which `advise` restarts for.
+spec fn Comparison.is_in_both(self, module: Str) -> Bool {
+  @running.paths.has(module) and @proposed.paths.has(module)
+}
+
 pub fn Comparison.verdict(self) -> Verdict {
+  // Unless it's a restart, each module that's edited or has a stale copy is listed.
+  claim if result is not :restart(_) {
+    every module, path in @running.paths {
+      if @changed_paths.has(path) and @is_in_both(module) { result.lists(module) }
+    }
+  }
+
+  claim if result is not :restart(_) {
+    every reference in @running.references {
+      if @staleness.is_stale_copy(@running, reference) and @is_in_both(reference.module) {
+        result.lists(reference.module)
+      }
+    }
+  }
+
   // A change to the fields of a long-lived object always requires a restart.
   claim every each in @long_lived {
     if layout(@running, each.class) != layout(@proposed, each.class) { result is :restart(_) }
@@ -115,6 +149,13 @@ fn Comparison.changed_settings(self) -> List<Reason> {
 }
 
 fn Comparison.modules_to_reload(self) -> List<Text> {
+  claim every module: Text {
+    result.has(module)
+      == (@running.paths.has(module)
+        and @reloadable.has(module)
+        and @staleness.needs_reload(module))
+  }
+
   @running.paths.keys()
     .filter(module => @reloadable.has(module) and @staleness.needs_reload(module))
 }
@@ -131,6 +172,8 @@ table cause_of(role: Role) -> Cause {
 // For each module, the places where it keeps something from when it loaded that's now out of date.
 // Those that would differ come before those that would only be replaced by a twin.
 fn Comparison.stale_copies(self) -> Map<Text, List<Reason>> {
+  claim every _, reasons in result { not reasons.is_empty() }
+
   var found = List<(Bool, Text, Reason)>()
   for reference in @running.references {
     subject = @staleness.about_copy(@running, reference) else continue
@@ -153,6 +196,11 @@ fn Comparison.stale_copies(self) -> Map<Text, List<Reason>> {
 
 fn Comparison.reloads(self) -> List<Reload> {
   claim every step in result { @reloadable.has(step.module) }
+  claim every module, _ in @running.paths {
+    if @reloadable.has(module) and @staleness.needs_reload(module) {
+      any step in result { step.module == module }
+    }
+  }
 
   copies = @stale_copies()
   modules = @modules_to_reload()
@@ -171,7 +219,15 @@ fn Comparison.reloads(self) -> List<Reload> {
   })
 }
 
+spec fn Comparison.can_reload_all(self) -> Bool {
+  every module, _ in @proposed.paths {
+    if @running.paths.has(module) and @staleness.needs_reload(module) { @reloadable.has(module) }
+  }
+}
+
 fn Comparison.obstacles(self) -> List<Reason> {
+  claim if result.is_empty() { @can_reload_all() }
+
   state = State(@running, @lifetimes, @aliases)
   new_lifetimes = Lifetimes(@proposed)
   var reasons = @unreloadable_modules()
@@ -192,6 +248,8 @@ fn Comparison.obstacles(self) -> List<Reason> {
 // The main program can't be reloaded. Nor can a module that only something unseen could have
 // loaded.
 fn Comparison.unreloadable_modules(self) -> List<Reason> {
+  claim if result.is_empty() { @can_reload_all() }
+
   copies = @stale_copies()
   imported = @proposed.imported()
   var reasons = List<Reason>()

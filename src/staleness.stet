@@ -19,8 +19,20 @@ type Fact =
 // Each fact that holds, with the one that it follows from.
 pub type Staleness { causes: Map<Fact, Fact> }
 
-// The globals that were added or removed, or whose own code differs.
+// Whether a global was added or removed, or its own code differs.
+pub spec fn is_edited(running: Service, proposed: Service, name: Name) -> Bool {
+  match (running.names.definitions.get(name), proposed.names.definitions.get(name)) {
+    (some(before), some(after)) => before.first()?.digest != after.first()?.digest
+    (none, none) => false
+    else => true
+  }
+}
+
 pub fn edited_names(running: Service, proposed: Service) -> List<Name> {
+  claim every name: Name {
+    if is_edited(running, proposed, name) { result.has(name) }
+  }
+
   var edited =
     proposed.names.definitions.keys().filter(name => not running.names.definitions.has(name))
   for name, definitions in running.names.definitions {

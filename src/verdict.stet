@@ -32,6 +32,10 @@ pub data Reload { module: Text, path: Text, why: Text, suppliers: List<Text> }
 
 pub type Verdict = nothing | reload(List<Reload>) | restart(List<Reason>)
 
+pub spec fn Verdict.lists(self, module: Str) -> Bool {
+  self is :reload(order) and any step in order { step.module == module }
+}
+
 pub spec fn follows_suppliers(order: [Reload]) -> Bool {
   every at, step in order {
     every supplier in step.suppliers {
