@@ -12,7 +12,7 @@ import ./service { Loader, Service }
 import ./settings
 import ./staleness { Staleness, edited_names, is_edited }
 import ./state { State }
-import ./suppliers
+import ./suppliers { takes_changed_name }
 import ./verdict { Cause, Reason, Reload, Verdict, decide, follows_suppliers, has_no_order }
 
 pub type Comparison {
@@ -80,6 +80,12 @@ spec fn Comparison.is_in_both(self, module: Str) -> Bool {
   @running.paths.has(module) and @proposed.paths.has(module)
 }
 
+spec fn Comparison.supplies(self, source: Str, module: Str) -> Bool {
+  source != module
+    and (takes_changed_name(@running, @staleness, module, source)
+      or takes_changed_name(@proposed, @staleness, module, source))
+}
+
 pub fn Comparison.verdict(self) -> Verdict {
   // Unless it's a restart, each module that's edited or has a stale copy is listed.
   claim if result is not :restart(_) {
@@ -92,6 +98,17 @@ pub fn Comparison.verdict(self) -> Verdict {
     every reference in @running.references {
       if @staleness.is_stale_copy(@running, reference) and @is_in_both(reference.module) {
         result.lists(reference.module)
+      }
+    }
+  }
+
+  // A module that copied a changed name, or will, is reloaded after the module supplying it.
+  claim if result is :reload(order) {
+    every at, step in order {
+      every source in order {
+        if @supplies(source.module, step.module) {
+          any earlier in 0..at { order[earlier].module == source.module }
+        }
       }
     }
   }
@@ -196,6 +213,12 @@ fn Comparison.stale_copies(self) -> Map<Text, List<Reason>> {
 
 fn Comparison.reloads(self) -> List<Reload> {
   claim every step in result { @reloadable.has(step.module) }
+  claim every step in result {
+    every source in result {
+      if @supplies(source.module, step.module) { step.suppliers.has(source.module) }
+    }
+  }
+
   claim every module, _ in @running.paths {
     if @reloadable.has(module) and @staleness.needs_reload(module) {
       any step in result { step.module == module }

@@ -186,14 +186,41 @@ pub type Loader {
   references: Map<Int, List<Int>>,
 }
 
+pub spec fn Loader.has_statement(self, module: Str, routine: Int) -> Bool {
+  @statements.get(module) is some(ids) and ids.has(routine)
+}
+
+pub spec fn Loader.has_reference(self, routine: Int, reference: Int) -> Bool {
+  @references.get(routine) is some(ids) and ids.has(reference)
+}
+
 // `loaded` is the modules that are sure to be loaded already, so that importing them runs nothing.
 pub fn Loader.new(service: Service, loaded: Set<Text>) -> Loader {
+  claim every id, reference in service.references {
+    if service.runs_at_load(reference) {
+      result.has_statement(reference.module, reference.use.routine)
+        and result.has_reference(reference.use.routine, id)
+    }
+  }
+
   var loader = Loader { service, statements: Map(), calls: Links(), references: Map() }
   for id, routine in service.routines {
+    invariant every done in 0..id {
+      if service.routines[done].kind is :statement {
+        loader.has_statement(service.routines[done].module, done)
+      }
+    }
+
     if routine.kind is :statement { loader.statements.get_or_insert(routine.module, []).push(id) }
   }
 
+  spec statements = loader.statements
   for id, reference in service.references {
+    invariant identical(loader.statements, statements)
+    invariant every done in 0..id {
+      loader.has_reference(service.references[done].use.routine, done)
+    }
+
     from = reference.use.routine
     loader.references.get_or_insert(from, []).push(id)
     if is_call(reference.use.action) {
@@ -211,6 +238,12 @@ pub fn Loader.new(service: Service, loaded: Set<Text>) -> Loader {
 
 // The positions of the references that loading the module may evaluate.
 pub fn Loader.evaluated(self, module: Str) -> List<Int> {
+  claim every routine: Int {
+    every id: Int {
+      if @has_statement(module, routine) and @has_reference(routine, id) { result.has(id) }
+    }
+  }
+
   @calls.spread(@statements.get(module) else []).keys().flat_map(id => @references.get(id) else [])
 }
 

@@ -4,6 +4,23 @@ import ./exports { Exports }
 import ./service { Loader, Reference, Service }
 import ./staleness { Staleness, is_copy }
 
+// Whether a module, as it loads, looks up a name of `source` that will have a new value.
+pub spec fn takes_changed_name(
+  service: Service,
+  staleness: Staleness,
+  module: Str,
+  source: Str,
+) -> Bool {
+  any reference in service.references {
+    reference.module == module
+      and service.runs_at_load(reference)
+      and any name in reference.passed { name.module == source and staleness.is_replaced(name) }
+  }
+}
+
+// Each pair is a module, and one that it gets a name from as it loads.
+data Sources { changed: Set<(Text, Text)> = Set(), copied: Set<(Text, Text)> = Set() }
+
 // Returns the suppliers of each of `modules` that has any among them.
 pub fn find(
   running: Service,
@@ -12,30 +29,33 @@ pub fn find(
   exports: Exports,
   modules: [Text],
 ) -> Map<Text, List<Text>> {
-  loader = Loader(proposed, running.imported(at_start: true))
-  var changed = Set<(Text, Text)>(), copied = Set<(Text, Text)>()
-  for module in modules {
-    for id in loader.evaluated(module) {
-      reference = proposed.references[id]
-      for source in copied_modules(proposed, reference) { copied.add((module, source)) }
-      if reference.use.target is :star(source) and exports.changed.has(source) {
-        changed.add((module, source))
-      }
-
-      for name in reference.passed {
-        if staleness.is_replaced(name) or exports.unsure.has(name) {
-          changed.add((module, name.module))
-        }
+  claim every module in modules {
+    every source in modules {
+      if module != source
+          and (takes_changed_name(running, staleness, module, source)
+            or takes_changed_name(proposed, staleness, module, source)) {
+        result.get(module) is some(found) and found.has(source)
       }
     }
   }
 
-  for reference in running.references {
-    for source in copied_modules(running, reference) { copied.add((reference.module, source)) }
+  loaded = running.imported(at_start: true)
+  now = proposed_sources(proposed, loaded, staleness, exports, modules)
+  was = running_sources(running, staleness)
+  Sources { changed: now.changed.union(was.changed), copied: now.copied.union(was.copied) }.among(
+    modules
+  )
+}
+
+fn Sources.among(self, modules: [Text]) -> Map<Text, List<Text>> {
+  claim every (module, source) in @changed {
+    if module != source and modules.has(module) and modules.has(source) {
+      result.get(module) is some(found) and found.has(source)
+    }
   }
 
   reloaded = Set.of(modules)
-  pairs = changed.union(copied).keys().filter(((module, source)) => {
+  pairs = @changed.union(@copied).keys().filter(((module, source)) => {
     module != source and reloaded.has(module) and reloaded.has(source)
   })
 
@@ -45,13 +65,114 @@ pub fn find(
   }
 
   // An unchanged name is the same in either order, so it gives way in a cycle of imports.
-  for (module, source) in pairs {
-    if changed.has((module, source)) or cycles[module] != cycles[source] {
+  for at, (module, source) in pairs {
+    invariant every pair in pairs[..at] {
+      if @changed.has(pair) { suppliers.get(pair.0) is some(found) and found.has(pair.1) }
+    }
+
+    if @changed.has((module, source)) or cycles[module] != cycles[source] {
       suppliers.get_or_insert(module, []).push(source)
     }
   }
 
   suppliers
+}
+
+fn running_sources(running: Service, staleness: Staleness) -> Sources {
+  claim every reference in running.references {
+    if running.runs_at_load(reference) {
+      has_changes(result, staleness, reference.module, reference)
+    }
+  }
+
+  var sources = Sources {}
+  for reference in running.references {
+    if running.is_loading(reference) {
+      sources.add(running, staleness, reference.module, reference)
+    }
+  }
+
+  sources
+}
+
+// This also follows the functions that each module calls as it loads, and the new ones it imports.
+fn proposed_sources(
+  proposed: Service,
+  loaded: Set<Text>,
+  staleness: Staleness,
+  exports: Exports,
+  modules: [Text],
+) -> Sources {
+  claim every reference in proposed.references {
+    if proposed.runs_at_load(reference) and modules.has(reference.module) {
+      has_changes(result, staleness, reference.module, reference)
+    }
+  }
+
+  loader = Loader(proposed, loaded)
+  var sources = Sources {}
+  for at, module in modules {
+    invariant every reference in proposed.references {
+      if proposed.runs_at_load(reference) and modules[..at].has(reference.module) {
+        has_changes(sources, staleness, reference.module, reference)
+      }
+    }
+
+    spec before = sources.changed
+    ids = loader.evaluated(module)
+    for done, id in ids {
+      invariant every pair in before { sources.changed.has(pair) }
+      invariant every each in ids[..done] {
+        0 <= each < proposed.references.size
+          and has_changes(sources, staleness, module, proposed.references[each])
+      }
+
+      sources.add_exports(exports, module, proposed.references[id])
+      sources.add(proposed, staleness, module, proposed.references[id])
+    }
+  }
+
+  sources
+}
+
+spec fn has_changes(
+  sources: Sources,
+  staleness: Staleness,
+  module: Text,
+  reference: Reference,
+) -> Bool {
+  every name in reference.passed {
+    if staleness.is_replaced(name) { sources.changed.has((module, name.module)) }
+  }
+}
+
+fn Sources.add(
+  edit self,
+  service: Service,
+  staleness: Staleness,
+  module: Text,
+  reference: Reference,
+) {
+  claim has_changes(self, staleness, module, reference)
+  claim every pair in old @changed { @changed.has(pair) }
+
+  for source in copied_modules(service, reference) { @copied.add((module, source)) }
+  for name in reference.passed {
+    if staleness.is_replaced(name) { @changed.add((module, name.module)) }
+  }
+}
+
+// Adds the modules whose edited export lists may give this reference other names.
+fn Sources.add_exports(edit self, exports: Exports, module: Text, reference: Reference) {
+  claim every pair in old @changed { @changed.has(pair) }
+
+  if reference.use.target is :star(source) and exports.changed.has(source) {
+    @changed.add((module, source))
+  }
+
+  for name in reference.passed {
+    if exports.unsure.has(name) { @changed.add((module, name.module)) }
+  }
 }
 
 // The modules whose globals a reference copies as its own module loads.

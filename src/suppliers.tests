@@ -1,4 +1,4 @@
-import ./samples { served }
+import ./samples { outcome, served }
 
 test "a supplier comes first even if the name that's copied is unchanged" {
   line = each("from rates import FEE", "«|from rates import FEE»", "«from rates import FEE|»")
@@ -10,4 +10,21 @@ test "an unchanged name gives way in a cycle" {
   expect served(
     "# api.py\nA = «1|2»\nfrom b import *\n# b.py\nfrom api import A\n__all__ = ['B']\nB = 1"
   ) == "reload api b"
+}
+
+// api stops copying the changed FEE from rates, and rates starts to copy from api.
+const turned_around = """
+  # app.py
+  import api, rates
+  # api.py
+  «from rates import FEE|FEE = 2»
+  VAT = 13
+  # rates.py
+  «FEE = 1|from api import VAT»
+  """
+
+test "a module comes after its supplier even if it stops copying the changed name" {
+  expect outcome(turned_around) == "reload rates api"
+  expect outcome(turned_around.replace("import VAT", "import FEE"))
+    == "restart: api.py import cycle, rates.py import cycle"
 }
