@@ -19,7 +19,7 @@
 - Any code that gets hold of a long-lived object may give it a field. A dict that a function makes and the service keeps is such an object too, and its fields are the keys that the source spells out. A table that's only built at load has no fields.
 - A field's first value is whatever it's given by the function that makes the object, by those that it's returned to, or by anything that they call. Starting to set an existing field anywhere else is a reload.
 - If a new object only gets a field under an `if`, an edit to that test, or to the code behind it, is a change to its fields.
-- A docstring is code.
+- A docstring is code, and so is a `coding` comment that makes the file read differently.
 - A result that's kept in memory is stale once the code behind it changes, so that edit needs a restart.
 - Proposed source that doesn't compile gets no advice, and exit code 2.
 - An object is long-lived if a global, a default argument or another long-lived object holds it, if it's stored or given to a library, or if an endless loop carries it from one round to the next.
