@@ -10,9 +10,12 @@ import random
 import sys
 from itertools import product
 
-from live import ABSENT, check_all
+from live import ABSENT, check_all, check_restarts
 
 NAMES = ["A", "B", "_C"]
+RESTARTING_SEEDS = {
+    0, 7, 16, 27, 34, 35, 36, 42, 43, 48, 61, 68, 71, 85, 94, 96, 102, 103, 120, 132, 153, 156, 180, 188, 194,
+}
 
 
 def some_names(rng):
@@ -84,5 +87,6 @@ def check(trial):
 
 first, count = map(int, sys.argv[1:] or [0, 200])
 outcomes = check_all(map(draw, range(first, first + count)), check)
-assert outcomes["reload"] >= count / 2, "always advising a restart would pass the check above"
+check_restarts(outcomes, "restart", RESTARTING_SEEDS)
+assert outcomes.count("reload") >= count / 2, "too few of the edits try a reload"
 assert set(check_all(added_modules(), check)) == {"reload"}

@@ -63,7 +63,7 @@ class Trial:
 
 
 def check_all(samples, check):
-    """Calls `check` with each sample's Trial, and counts what it returns. Exits if any assertion fails."""
+    """Calls `check` with each sample's Trial, and lists what it returns. Exits if any assertion fails."""
     def attempt(sample):
         with tempfile.TemporaryDirectory(dir=".") as root:
             trial = Trial(Path(root).resolve(), sample)
@@ -75,8 +75,17 @@ def check_all(samples, check):
                 return "wrong"
 
     with ThreadPoolExecutor(4) as pool:
-        outcomes = Counter(pool.map(attempt, samples))
-    print(dict(outcomes))
-    if outcomes["wrong"]:
+        outcomes = list(pool.map(attempt, samples))
+    print(dict(Counter(outcomes)))
+    if "wrong" in outcomes:
         sys.exit(1)
     return outcomes
+
+
+def check_restarts(outcomes, kind, known):
+    """A restart is always safe, so no real reload shows that one is wrong. This checks that just the known
+    seeds have that kind of outcome, unless the command line chose others."""
+    if not sys.argv[1:]:
+        seeds = {seed for seed, outcome in enumerate(outcomes) if outcome == kind}
+        assert not seeds - known, f"a reload was enough for these seeds, but now they restart: {sorted(seeds - known)}"
+        assert not known - seeds, f"these seeds no longer restart, so take them off the list: {sorted(known - seeds)}"

@@ -15,6 +15,8 @@ import tempfile
 from collections import Counter
 from pathlib import Path
 
+from live import check_restarts
+
 # Each kind of global has a weight, its code, and an expression that gets a number from it. In them,
 # @ is its name, # is a number that an edit may change, and $ is a number from an earlier global.
 # <kind> is an earlier global of that kind.
@@ -58,6 +60,11 @@ KINDS = {
     "at_load": (0.3, "bus.subscribe(<leaf>)\n@ = #", "@"),
 }
 MODULES = ["a", "p.b", "p", "c", "d"]  # Each only imports those before it.
+RESTARTING_SEEDS = {
+    2, 3, 4, 5, 6, 8, 9, 10, 12, 13, 14, 15, 16, 17, 19, 20, 23, 24, 25, 27, 30, 32, 36, 37, 40, 41, 47, 50, 53, 54,
+    55, 57, 59, 60, 62, 64, 65, 67, 68, 70, 72, 77, 78, 80, 82, 84, 85, 87, 89, 91, 92, 94, 95, 98, 99, 102, 104,
+    107, 109, 110, 111, 112, 114, 115, 116, 119,
+}
 
 # This stands for a library, so it's outside the service's folder.
 BUS = "handlers = []\nsubscribe = handlers.append\ndef fire():\n    return [f() for f in list(handlers)]\n"
@@ -184,19 +191,21 @@ def check(seed, root):
 
 def main():
     first, count = map(int, sys.argv[1:] or [0, 120])
-    outcomes = Counter()
+    outcomes = []
     for seed in range(first, first + count):
         root = Path(tempfile.mkdtemp(dir=".")).resolve()
         try:
-            outcomes[check(seed, root)] += 1
+            outcomes.append(check(seed, root))
         except AssertionError as error:
             sys.exit(f"seed {seed}, in {root.name}: {error}")
         shutil.rmtree(root)
-    print(dict(outcomes))
+    counts = Counter(outcomes)
+    print(dict(counts))
+    check_restarts(outcomes, "restart", RESTARTING_SEEDS)
 
-    # Advising a restart every time would pass the checks above. The shares vary with the seeds, so
-    # these floors are for the usual ones.
-    assert sys.argv[1:] or outcomes["one reload"] >= count / 5 and outcomes["several reloads"] >= count / 10, outcomes
+    # Enough of the edits have to try a reload. The shares vary with the seeds, so these floors are for
+    # the usual ones.
+    assert sys.argv[1:] or counts["one reload"] >= count / 5 and counts["several reloads"] >= count / 10, counts
 
 
 main()

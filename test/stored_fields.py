@@ -9,7 +9,7 @@ Usage: stored_fields.py [FIRST_SEED COUNT]
 import random
 import sys
 
-from live import check_all
+from live import check_all, check_restarts
 
 MODELS = """\
 import copy, dataclasses, json, types
@@ -119,4 +119,4 @@ first, count = map(int, sys.argv[1:] or [0, 250])
 outcomes = check_all(map(draw, range(first, first + count)), check)
 
 # The rule for stored values takes a function's parameters together, so it restarts for a few of these.
-assert sys.argv[1:] or outcomes["cautious"] <= 3, outcomes
+check_restarts(outcomes, "cautious", {67, 196, 203})
