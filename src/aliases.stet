@@ -72,10 +72,6 @@ pub fn Aliases.new(service: Service) -> Aliases {
 // Whether something that the service made may be this spot's value.
 pub fn Aliases.is_own(self, spot: Spot) -> Bool { @own.has(Node { spot }) }
 
-pub fn Aliases.has_parameters(self, routine: Size) -> Bool {
-  @inlets.has(:parameter(routine, :any))
-}
-
 // The nodes from which an object may get to these, each with the next node on its way.
 pub fn Aliases.leading_to(self, ends: [Node]) -> Map<Node, Node> { @nodes.spread(@sources, ends) }
 
@@ -223,6 +219,9 @@ fn receivers(service: Service, id: Size, routine: Size) -> List<Spot> {
       [:made(id)]
     }
   }
+
+  // Reading a property doesn't run its setter, though the two share a name.
+  if service.routines[routine].is_setter { return [] }
 
   is_on_class = service.names_class_member(reference)
     or (reference.use.target is :own_method(_)

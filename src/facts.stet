@@ -33,6 +33,7 @@ pub data Routine {
   class_name: Text?,  // the top-level class that it's written in
   parent: Size?,      // the routine that defines it
   takes_class: Bool,  // Its receiver is a class, as for `__new__` or a class method.
+  is_setter: Bool,    // It's a property's setter or deleter.
   never_returns: Bool,
   has_while: Bool,
 }

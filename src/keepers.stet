@@ -162,8 +162,9 @@ const asked_for: List<Text> = [
 // How a property's getter or a special method changes its object.
 fn Search.unasked_change(self, id: Size) -> List<Node>? {
   routine = @service.routines[id]
-  is_setter = not routine.name.starts_with("__") and @aliases.has_parameters(id)
-  if routine.kind is not :implicit or is_setter or asked_for.has(routine.name) { return none }
+  if routine.kind is not :implicit or routine.is_setter or asked_for.has(routine.name) {
+    return none
+  }
 
   path = path_to(@changed_inside, Node { spot: :receiver(id) })
   if path.has(Node { spot: :returned(id) }) { none } else { path }

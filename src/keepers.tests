@@ -52,6 +52,24 @@ test "a class isn't state just because its instances change" {
   expect after_edit(store, body) == "reload store"
 }
 
+test "a property's setter or deleter only changes its object when it's used" {
+  store = """
+    class C:
+      def __init__(self): self._n = 1
+      @property
+      def n(self): return self._n
+      @n.setter
+      def n(self, n): self._n = n
+      @n.deleter
+      def n(self): del self._n
+    c = C()
+    """
+  expect after_edit(store, "return store.c.n") == "reload store"
+  for body in ["del store.c.n", "c = store.c; del c.n", "delattr(store.c, 'n')", "store.c.n = x"] {
+    expect after_edit(store, body) == "restart: store.py:9 lost state"
+  }
+}
+
 // A class with only one instance, in a module that isn't edited, and then an edited api.py.
 const user = """
   # sessions.py

@@ -12,7 +12,7 @@ from inspection.flows import find_statements
 from inspection.names import Names
 from inspection.outline import Outline
 from inspection.steps import Steps
-from inspection.uses import Uses, takes_class
+from inspection.uses import Uses, is_setter, takes_class
 
 # The syntax trees stay in use to the end, so looking for garbage as often as usual only wastes time.
 gc.set_threshold(200_000)
@@ -74,6 +74,7 @@ def add_module(facts, module, packages, method_names):
             class_name=routine.class_name,
             parent=routine.parent and routine.parent.index,
             takes_class=takes_class(routine),
+            is_setter=is_setter(routine),
             never_returns=routine.never_returns,
             has_while=routine.has_while,
         ))

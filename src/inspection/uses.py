@@ -232,3 +232,7 @@ def has_receiver(routine):
 
 def takes_class(routine):
     return bool(has_receiver(routine)) and (routine.node.name == "__new__" or is_decorated(routine.node, "classmethod"))
+
+
+def is_setter(routine):
+    return bool(has_receiver(routine)) and any(is_decorated(routine.node, name) for name in ("setter", "deleter"))
