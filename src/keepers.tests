@@ -70,6 +70,13 @@ test "a property's setter or deleter only changes its object when it's used" {
   }
 }
 
+test "a default isn't state if it's always copied before it's changed" {
+  store = "def f(xs=[]):\n  xs = list(xs)\n  xs.append(1)\n  return xs"
+  expect after_edit(store, "store.f().append(2)") == "reload store"
+  expect after_edit(store.replace("xs = ", "if xs: xs = "), "store.f()")
+    == "restart: store.py:1 lost state"
+}
+
 // A class with only one instance, in a module that isn't edited, and then an edited api.py.
 const user = """
   # sessions.py

@@ -63,6 +63,24 @@ EAGER = [
 CHANGES = ["@.append(1)", "items = @; items += [1]", "@[:0] = [1]", "put(1, @)", "heapq.heappush(@, 1)"]
 READS = ["pass", "list(@).append(1)"]
 
+# A function may copy its default before it changes it. Each is the body of one with `items=[]`.
+COPYING = [
+    "items = list(items); items.append(1)",
+    "items = items[:]; items.append(1)",
+    "items: list = items.copy(); items.append(1)",
+    "items = items + [1]; items.append(1)",
+    "items = list(items); (lambda: items.append(1))()",
+    "items.append(1); items = list(items)",
+    "same = items; items = list(items); same.append(1)",
+    "items = items; items.append(1)",
+    "items = list(items) if len(items) > 9 else items; items.append(1)",
+    "items = items.append(1) or list(items)",
+    "items: list; items.append(1)",
+    "grow = lambda: items.append(1); grow(); items = list(items)",
+    "if len(items) > 9: items = list(items)\n        items.append(1)",
+    "for _ in []: items = list(items)\n        items.append(1)",
+]
+
 
 def sample(home, use):
     code, items = home
@@ -78,6 +96,13 @@ def probe():
     }
 
 
+def copied_defaults():
+    for body in COPYING:
+        body = f"\n        {body}\n        return tuple(items)"
+        yield sample((f"def grown(items=[]):{body}", "grown()"), "pass")
+        yield sample((f"class S:\n    def grown(self, items=[]):{body}", "S().grown()"), "pass")
+
+
 def check(trial):
     if trial.is_like_fresh(["store"]):
         assert trial.reloads == ["store"], "reloading store is enough"
@@ -87,3 +112,4 @@ def check(trial):
 
 
 check_all([sample(*each) for each in [*product(LAZY, CHANGES), *product(EAGER, CHANGES + READS)]], check)
+check_all(copied_defaults(), check)

@@ -1,8 +1,10 @@
 """Follows each use's value through local variables and containers, to where it leaves its routine.
 
-The order of statements is ignored, so a variable holds all that it's ever given. An expression's
-value is a set of origins. An origin is a use's position, the node that made a container, or a spot
-that only steps.py follows, along with how close the value is to it.
+The order of statements is ignored, so a variable holds all that it's ever given, apart from a
+default argument that's sure to have been replaced.
+
+An expression's value is a set of origins. An origin is a use's position, the node that made a
+container, or a spot that only steps.py follows, along with how close the value is to it.
 """
 import ast
 from collections import defaultdict
@@ -38,6 +40,8 @@ class Statement:
         self.code_uses, self.changed_defaults = {}, set()
         self.values, self.variables, self.contents, self.sent = (defaultdict(set) for _ in range(4))
         self.objects, self.parameters = {}, {}  # for a node, its use
+        self.defaults = defaultdict(set)  # for a parameter, the origins of its default
+        self.replaced_at = {}  # for a parameter, where it's first sure to have been assigned to
         self.assigned = {}  # for a target, its origins
         self.enclosed = defaultdict(set)  # for a routine, the origins that its function holds
         for function in filter(syntax.is_function, self.nodes):
@@ -66,13 +70,14 @@ class Statement:
                 yield Condition(routine.index, node.lineno, last.end_lineno, syntax.digest([node.test]), inputs)
 
     def size(self):
-        return sum(map(len, [*self.variables.values(), *self.contents.values()]))
+        return sum(map(len, [*self.variables.values(), *self.defaults.values(), *self.contents.values()]))
 
     def enter(self, function):
         if function in self.uses.cached_calls:
             self.sent[STORED].add((self.uses.cached_calls[function], WHOLE))
         for parameter in parameters(function):
             key = function.inner.scope, parameter.arg
+            self.replaced_at[key] = first_replacement(function, parameter.arg)
             target = Target.receiver if key in self.uses.receivers else Target.parameter
             self.parameters[parameter] = self.uses.add(parameter, target, Action.read, context=function.inner)
             self.variables[key].add((self.parameters[parameter], WHOLE))
@@ -88,7 +93,7 @@ class Statement:
             elif syntax.is_function(node):
                 outside.update((node.inner.scope, each.arg) for each in parameters(node))
         for key in inside & outside:
-            self.sent[STORED] |= self.variables[key]
+            self.sent[STORED] |= self.variables[key] | self.defaults[key]
 
     def flatten(self, origins):
         """Replaces each container with all that's in it."""
@@ -233,9 +238,12 @@ class Statement:
         return not any(isinstance(each, ast.ImportFrom) or is_alias(each.parent, self.names) for each in bindings)
 
     def read_variable(self, node, key):
+        origins = self.variables[key]
+        if self.defaults.get(key) and (node.lineno, node.col_offset) < self.replaced_at[key]:
+            origins = origins | self.defaults[key]
         for routine in self.closures_sharing(node, key):
-            self.enclose(routine, self.variables[key])
-        return self.variables[key] | self.captures(node, key)
+            self.enclose(routine, origins)
+        return origins | self.captures(node, key)
 
     def closures_sharing(self, node, key):
         """Each closure between a variable and its mention holds it."""
@@ -255,7 +263,7 @@ class Statement:
         arguments = function.args
         positional = zip(reversed(arguments.posonlyargs + arguments.args), reversed(arguments.defaults))
         for parameter, default in [*positional, *zip(arguments.kwonlyargs, arguments.kw_defaults)]:
-            self.variables[function.inner.scope, parameter.arg] |= self.of(default)
+            self.defaults[function.inner.scope, parameter.arg] |= self.of(default)
             self.enclose(function.routine, self.of(default))
         return self.own_use(node)
 
@@ -373,6 +381,15 @@ class Statement:
                 self.mutate(operands[0], first, set() if name in REMOVERS else added | self.own_code(node))
                 return self.part(first) | self.of(*operands[2:])
         return set()
+
+
+def first_replacement(function, name):
+    """The end of the first assignment to a variable that no path skips, or else of the function."""
+    for statement in [] if isinstance(function, ast.Lambda) else function.body:
+        match statement:
+            case ast.Assign([ast.Name(target)]) | ast.AnnAssign(ast.Name(target), value=ast.expr()) if target == name:
+                return statement.end_lineno, statement.end_col_offset
+    return function.end_lineno, function.end_col_offset
 
 
 def statement_of(node):
