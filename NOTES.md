@@ -31,7 +31,7 @@
 - A main loop is `while True`, `for line in sys.stdin`, or a `while` on a flag named like running, stop, shutdown or alive, with no way out except on an interrupt. Any other loop that start-up reaches counts as start-up.
 - A module isn't reloaded if it has globals that change at run time, or a cache. That includes a class or a function that keeps something in an attribute, a default argument or a closure, even if a base, a metaclass or a decorator puts it there.
 - Nor is it if loading it calls anything outside the service that src/inspection/library.py doesn't list as harmless, or changes or reads another module's changing globals.
-- A field of one object may be any field of that name.
+- A field of one object may be any field of that name. But a class's own list isn't taken for another class's field, if neither the class nor an instance can get to the change or to a library.
 - A method whose object's class isn't known may be any method of that name, or a library's.
 - Any change to code needs a restart while the service uses `exec`, `eval`, `globals`, imports by a computed name, a module as a value or the like, or has a file that doesn't compile. Looking a module up only to reload it is allowed.
 - A removed module, a changed file that isn't Python, and an affected module that no import leads to all need a restart. A new module isn't listed, since its importer loads it, but a folder that gains an `__init__.py` with code in it is reloaded.

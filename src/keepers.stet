@@ -6,6 +6,7 @@ import ./facts { Spot, Step }
 import ./lifetimes { Lifetimes }
 import ./links { path_to }
 import ./names { Name }
+import ./namesakes { Namesakes }
 import ./nodes { Node, backward, forward }
 import ./service { Service }
 
@@ -98,11 +99,21 @@ fn Search.add_definitions(edit self, touched: Set<Name>) {
   }
 
   // If nothing touches the global or its instances, a field on the way is another of that name.
+  var doubtful = List<(Name, List<Node>)>()
   for (name, path) in paths {
     has_field = path.any(node => node.spot is :field(_))
-    if not has_field or touched.has(name) or @service.names.is_a(name, :function) {
+    if not has_field or @service.names.is_a(name, :function) {
       @add(name, path)
+    } else if touched.has(name) {
+      if @service.names.is_a(name, :class) { doubtful.push((name, path)) } else { @add(name, path) }
     }
+  }
+
+  if doubtful.is_empty() { return }
+
+  namesakes = Namesakes(@service, @aliases)
+  for (class, path) in doubtful.filter(((class, path)) => not namesakes.explain(class, path)) {
+    @add(class, path)
   }
 }
 

@@ -77,6 +77,21 @@ test "a default isn't state if it's always copied before it's changed" {
     == "restart: store.py:1 lost state"
 }
 
+test "a class's list isn't state just because another class changes a field of its name" {
+  store = """
+    class Menu:
+      items = [1]
+    MENU = Menu()
+    class Cart:
+      def __init__(self): self.items = []
+      def fill(self): self.items.append(1)
+    """
+  expect after_edit(store, "store.Cart().fill(); return len(store.MENU.items)") == "reload store"
+  for body in ["store.Cart.fill(store.MENU)", "lib.keep(store.Menu()); x.items.append(1)"] {
+    expect after_edit(store, body).contains("store.py:1 lost state")
+  }
+}
+
 // A class with only one instance, in a module that isn't edited, and then an edited api.py.
 const user = """
   # sessions.py

@@ -81,6 +81,28 @@ COPYING = [
     "for _ in []: items = list(items)\n        items.append(1)",
 ]
 
+# Menu's list has the name of a field that each Cart changes.
+NAMESAKES = """\
+class Menu:
+    items, table = [], {'a': []}
+    def __init__(self): self.log = []
+class Lunch(Menu): pass
+class Cart:
+    def __init__(self): self.items, self.table = [], {'a': []}
+    def fill(self): self.items.append(1); self.table['a'].append(1)
+class Shop:
+    def __init__(self): self.menu, self.cart = Menu(), Cart()
+def shown():
+    menu = Menu()
+    menu.log.append(1)
+    Cart().fill()
+    return menu.items + menu.table['a']"""
+OWNERS = [
+    "store.Menu()", "store.Lunch()", "store.Shop().menu", "{'a': store.Menu}['a']()", "type(store.Menu())",
+    "random.choice([store.Menu()])", "copy.copy(store.Menu())", "store.Cart()", "store.Shop().cart", "[store.Cart()][0]",
+]
+FIELD_USES = ["@.items.append(1)", "owner = @; owner.table['a'].append(1)", "store.Cart.fill(@)"]
+
 
 def sample(home, use):
     code, items = home
@@ -88,7 +110,7 @@ def sample(home, use):
         "patterns.py": PATTERNS,
         "store.py": f"import patterns\nTIMEOUT = «30|60»\n{code}",
         "api.py": f"""\
-import heapq, store
+import copy, heapq, random, store
 def put(item, table): table.insert(0, item)
 def probe():
     {use.replace('@', f'store.{items}')}
@@ -103,6 +125,11 @@ def copied_defaults():
         yield sample((f"class S:\n    def grown(self, items=[]):{body}", "S().grown()"), "pass")
 
 
+def namesakes():
+    for owner, use in product(OWNERS, FIELD_USES):
+        yield sample((NAMESAKES, "shown()"), use.replace("@", owner))
+
+
 def check(trial):
     if trial.is_like_fresh(["store"]):
         assert trial.reloads == ["store"], "reloading store is enough"
@@ -113,3 +140,4 @@ def check(trial):
 
 check_all([sample(*each) for each in [*product(LAZY, CHANGES), *product(EAGER, CHANGES + READS)]], check)
 check_all(copied_defaults(), check)
+check_all(namesakes(), check)
