@@ -93,9 +93,13 @@ pub type Target =
   | code(digest: Text)  // not a name, but a function's statement, with its literals and operators
   | parameter  // what the routine is given
   | receiver  // its `self` or `cls`
-  | object(has_new_items: Bool)  // a list, a dict or the like that's made here
+  | object(ObjectKind)  // a list, a dict or the like that's made here
   | change(slot: Slot, digest: Text)  // sets, adds or removes a part of its operand
+  | update  // a variable's `+=` or the like, which only changes its operand if that's a container
   | unknown
+
+// A container is known to be mutable, as a list is. A deep copy is one whose items are new too.
+pub type ObjectKind = container | deep_copy | other
 
 // An attribute's name is empty if it's computed. A key is a text that the source spells out.
 pub type Slot = attribute(Text) | key(Text) | item

@@ -32,6 +32,8 @@ pub fn find(service: Service, lifetimes: Lifetimes, aliases: Aliases) -> Map<Nam
     if slot is :attribute(_) { assignments.push(Node { spot: :operand(id) }) }
   }
 
+  updates = updates_in_place(service, aliases)
+  changes.extend(updates.keys())
   unknown_methods =
     aliases.given_away.filter(spot => spot is :operand(_)).map(spot => Node { spot })
   uncontained = aliases.edges_where((from, to) => from.depth is :itself and to.depth is :itself)
@@ -43,11 +45,34 @@ pub fn find(service: Service, lifetimes: Lifetimes, aliases: Aliases) -> Map<Nam
     changed_inside: aliases.nodes.spread(backward(aliases.with_parts()), changes),
   }
 
-  search.add_definitions(touched_names(service, lifetimes))
+  search.add_definitions(touched_names(service, lifetimes), updates)
   search.add_unnamed_classes()
   search.add_holders()
   search.add_metaclass_users()
   search.found
+}
+
+// The operands of `+=` and the like that may be containers, as in `items = ITEMS; items += more`.
+fn updates_in_place(service: Service, aliases: Aliases) -> Set<Node> {
+  var containers = service.contents.filter_map((name, contents) => {
+    if contents is :flat { Node { spot: :global(name.module, name.name) } } else { none }
+  })
+
+  var operands = List<Node>()
+  for id, reference in service.references {
+    if reference.use.target is :object(:container | :deep_copy) {
+      containers.push(Node { spot: :use(id) })
+    }
+
+    if reference.use.target is :update and not service.is_loading(reference) {
+      operands.push(Node { spot: :operand(id) })
+    }
+  }
+
+  updated = aliases.leading_to(operands)
+  reached =
+    aliases.nodes.spread(forward(aliases.edges), containers.filter(node => updated.has(node)))
+  Set.of(operands.filter(node => reached.has(node)))
 }
 
 // The globals whose values, or whose instances, may be changed or put away.
@@ -75,7 +100,7 @@ fn Search.add(edit self, name: Name, path: [Node]) {
 }
 
 // The globals that are changed themselves, or in a default argument or a class attribute.
-fn Search.add_definitions(edit self, touched: Set<Name>) {
+fn Search.add_definitions(edit self, touched: Set<Name>, updates: Set<Node>) {
   var paths = List<(Name, List<Node>)>()
   for name, _ in @service.names.definitions {
     global = Node { spot: :global(name.module, name.name) }
@@ -104,7 +129,7 @@ fn Search.add_definitions(edit self, touched: Set<Name>) {
     has_field = path.any(node => node.spot is :field(_))
     if not has_field or @service.names.is_a(name, :function) {
       @add(name, path)
-    } else if touched.has(name) {
+    } else if touched.has(name) or updates.has(path[path.size - 1]) {
       if @service.names.is_a(name, :class) { doubtful.push((name, path)) } else { @add(name, path) }
     }
   }

@@ -92,6 +92,23 @@ test "a class's list isn't state just because another class changes a field of i
   }
 }
 
+test "an operator changes a container in place, whatever it's given" {
+  store = each("T = set()", "T = [0] * 2", "T = [[]]")
+  expect after_edit(store, "t = store.T; t {each("+=", "|=", "-=")} x")
+    == "restart: store.py:1 lost state"
+}
+
+test "but not a number or a tuple" {
+  (store, value) = each(
+    ("T = tuple([1])", "T"),
+    ("T = 1 | 2", "T"),
+    ("T = \{'a': 1}", "T['a']"),
+    ("def f(): return 1\nT = f()", "T"),
+  )
+
+  expect after_edit(store, "t = store.{value}; t += x") == "reload store"
+}
+
 // A class with only one instance, in a module that isn't edited, and then an edited api.py.
 const user = """
   # sessions.py

@@ -32,7 +32,7 @@ fn sites_in(service: Service, aliases: Aliases) -> List<Site> {
       use.action is :call and callees.is_library and callees.routines.is_empty()
     }
 
-    if is_outside or use.target is :object(true) {
+    if is_outside or use.target is :object(:deep_copy) {
       sites.append(at_any_depth(:use(id)).map(start => Site { reference: id, start }))
     } else if use.target is :object(_) {
       sites.push(Site { reference: id, start: Node { spot: :use(id) } })

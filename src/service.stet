@@ -291,6 +291,7 @@ pub fn Reference.spelling(self) -> Text {
       | :code(_)
       | :object(_)
       | :change(_, _)
+      | :update
       | :parameter
       | :receiver
       | :unknown => "something that's only known at run time"

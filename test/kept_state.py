@@ -61,7 +61,8 @@ EAGER = [
     ("FINDERS = (patterns.with_list(None),)", "FINDERS[0]()"),
 ]
 CHANGES = ["@.append(1)", "items = @; items += [1]", "@[:0] = [1]", "put(1, @)", "heapq.heappush(@, 1)"]
-READS = ["pass", "list(@).append(1)"]
+UPDATES = ["items = @; items += (1,)", "items = @; more = [1]; items += more"]
+READS = ["pass", "list(@).append(1)", "items = tuple(@); items += (1,)"]
 
 # A function may copy its default before it changes it. Each is the body of one with `items=[]`.
 COPYING = [
@@ -138,6 +139,7 @@ def check(trial):
     return "restart"
 
 
-check_all([sample(*each) for each in [*product(LAZY, CHANGES), *product(EAGER, CHANGES + READS)]], check)
+uses = [*product(LAZY, CHANGES + UPDATES), *product(EAGER, CHANGES + UPDATES + READS)]
+check_all([sample(*each) for each in uses], check)
 check_all(copied_defaults(), check)
 check_all(namesakes(), check)

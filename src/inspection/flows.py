@@ -10,7 +10,7 @@ import ast
 from collections import defaultdict
 from itertools import groupby
 
-from stet import Action, Closeness, Condition, Flow, RoutineKind, Sink, Target
+from stet import Action, Closeness, Condition, Flow, ObjectKind, RoutineKind, Sink, Target
 
 from . import library, syntax
 from .definitions import is_alias
@@ -114,9 +114,15 @@ class Statement:
 
     def new_object(self, node):
         if node not in self.objects:
-            has_new_items = isinstance(node, ast.Call) and self.names.library_name(node.func) in library.DEEP_MAKERS
-            self.objects[node] = self.uses.add(node, Target.object(has_new_items), Action.read)
+            self.objects[node] = self.uses.add(node, Target.object(self.kind_of(node)), Action.read)
         return {(("use", self.objects[node]), WHOLE)}
+
+    def kind_of(self, node):
+        maker = isinstance(node, ast.Call) and self.names.library_name(node.func)
+        if maker in library.DEEP_MAKERS:
+            return ObjectKind.deep_copy
+        is_mutable = self.names.is_container(node) and maker not in library.FROZEN_MAKERS
+        return ObjectKind.container if is_mutable else ObjectKind.other
 
     def part(self, origins, closeness=ITEM):
         if closeness == COMPUTED:

@@ -77,6 +77,9 @@ RECORDS = {
 # These make new items too, and not just a new container.
 DEEP_MAKERS = {"copy.deepcopy", "dataclasses.asdict", "json.loads"}
 
+# These make something that `+=` and the like can't change.
+FROZEN_MAKERS = {"dataclasses.astuple", "frozenset", "object", "tuple"}
+
 # The mutators that may be passed on as callbacks, and are unlikely to be the name of a field.
 ADDERS = {"add", "append", "appendleft", "extend", "put", "put_nowait", "setdefault", "update"}
 
