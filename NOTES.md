@@ -29,7 +29,7 @@
 - An `__all__` that isn't one literal list or tuple may export any of its module's names.
 - The main program is never reloaded, and code that it ran before its main loop counts as start-up, which a reload doesn't run again.
 - A main loop is `while True`, `for line in sys.stdin`, or a `while` on a flag named like running, stop, shutdown or alive, with no way out except on an interrupt. Any other loop that start-up reaches counts as start-up.
-- A module isn't reloaded if it has globals that change at run time, or a cache. That includes a class or a function that keeps something in an attribute, a default argument or a closure, even if a base, a metaclass or a decorator puts it there.
+- A module isn't reloaded if it has globals that change at run time, a cache, or an iterator that's still read. That includes a class or a function that keeps something in an attribute, a default argument or a closure, even if a base, a metaclass or a decorator puts it there.
 - Nor is it if loading it calls anything outside the service that src/inspection/library.py doesn't list as harmless, or changes or reads another module's changing globals.
 - A field of one object may be any field of that name. But a class's own list isn't taken for another class's field, if neither the class nor an instance can get to the change or to a library.
 - A method whose object's class isn't known may be any method of that name, or a library's.

@@ -36,6 +36,7 @@ pub data Routine {
   is_setter: Bool,    // It's a property's setter or deleter.
   never_returns: Bool,
   has_while: Bool,
+  has_yield: Bool,
 }
 
 pub type RoutineKind =
@@ -99,7 +100,7 @@ pub type Target =
   | unknown
 
 // A container is known to be mutable, as a list is. A deep copy is one whose items are new too.
-pub type ObjectKind = container | deep_copy | other
+pub type ObjectKind = container | deep_copy | iterator | other
 
 // An attribute's name is empty if it's computed. A key is a text that the source spells out.
 pub type Slot = attribute(Text) | key(Text) | item

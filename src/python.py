@@ -77,4 +77,5 @@ def add_module(facts, module, packages, method_names):
             is_setter=is_setter(routine),
             never_returns=routine.never_returns,
             has_while=routine.has_while,
+            has_yield=routine.has_yield,
         ))

@@ -2,6 +2,7 @@
 import ./aliases { Aliases }
 import ./callees { is_call }
 import ./facts { Dotted }
+import ./iterators
 import ./keepers
 import ./lifetimes { Lifetimes }
 import ./names { Name }
@@ -32,6 +33,10 @@ pub fn State.new(service: Service, lifetimes: Lifetimes, aliases: Aliases) -> St
 
   for name, reference in keepers.find(service, lifetimes, aliases) {
     if not changes.has(name) { changes[name] = Change { reference, how: :indirectly } }
+  }
+
+  for name, reference in iterators.find(service, aliases) {
+    if not changes.has(name) { changes[name] = Change { reference, how: :mutated } }
   }
 
   State { changes }

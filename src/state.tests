@@ -70,6 +70,14 @@ test "an object is lost if its methods change it" {
   expect after_edit(store, "store.c.read()") == "reload store"
 }
 
+test "an iterator changes by being read, unless that's only as its module loads" {
+  store = "T = zip('ab', 'cd')"
+  expect after_edit(store, "return list(store.T)") == "restart: {lost}"
+  expect after_edit("{store}\nU = dict(T)", "return store.U[x]") == "reload store"
+  expect served("# api.py\nimport store\nU = dict(store.T)\nX = «1|2»\n# store.py\n{store}")
+    == "restart: api.py:2 side effect"
+}
+
 test "a cache keeps old results" {
   sample = "# api.py\nimport functools, rates\n@functools.cache\ndef handle(x): return rates.VAT * 2\n# rates.py\nVAT = 1"
   expect served(sample.replace("1", "«1|3»")) == "restart: api.py:3 stored value"

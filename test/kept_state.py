@@ -104,6 +104,14 @@ OWNERS = [
 ]
 FIELD_USES = ["@.items.append(1)", "owner = @; owner.table['a'].append(1)", "store.Cart.fill(@)"]
 
+# Reading an iterator uses it up. Those in the second row don't keep theirs.
+NUMBERS = "def numbers(): yield from range(99)\nclass Numbers:\n    def __iter__(self): return iter(range(99))"
+SEQUENCES = [
+    "iter(range(99))", "(n for n in range(99))", "map(str, range(99))", "itertools.count()", "numbers()",
+    "list(numbers())", "tuple(n for n in range(99))", "dict(zip('ab', itertools.count()))", "Numbers()",
+]
+SEQUENCE_HOMES = [("IDS = @", "IDS"), ("POOLS = {'a': @}", "POOLS['a']"), ("class S:\n    ids = @", "S().ids")]
+
 
 def sample(home, use):
     code, items = home
@@ -131,6 +139,14 @@ def namesakes():
         yield sample((NAMESAKES, "shown()"), use.replace("@", owner))
 
 
+def sequences():
+    for sequence, (code, place) in product(SEQUENCES, SEQUENCE_HOMES):
+        yield {
+            "store.py": f"import itertools\nTIMEOUT = «30|60»\n{NUMBERS}\n{code.replace('@', sequence)}",
+            "api.py": f"import store\ndef probe():\n    for n in store.{place}: return n",
+        }
+
+
 def check(trial):
     if trial.is_like_fresh(["store"]):
         assert trial.reloads == ["store"], "reloading store is enough"
@@ -143,3 +159,4 @@ uses = [*product(LAZY, CHANGES + UPDATES), *product(EAGER, CHANGES + UPDATES + R
 check_all([sample(*each) for each in uses], check)
 check_all(copied_defaults(), check)
 check_all(namesakes(), check)
+check_all(sequences(), check)

@@ -121,6 +121,8 @@ class Statement:
         maker = isinstance(node, ast.Call) and self.names.library_name(node.func)
         if maker in library.DEEP_MAKERS:
             return ObjectKind.deep_copy
+        if isinstance(node, ast.GeneratorExp) or (maker and library.makes_iterator(maker)):
+            return ObjectKind.iterator
         is_mutable = self.names.is_container(node) and maker not in library.FROZEN_MAKERS
         return ObjectKind.container if is_mutable else ObjectKind.other
 

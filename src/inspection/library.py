@@ -122,6 +122,10 @@ def behavior_of(name):
     return name and (FUNCTIONS.get(name) or FUNCTIONS.get(name.rpartition(".")[0] + ".*"))
 
 
+def makes_iterator(name):
+    return name in ("enumerate", "filter", "iter", "map", "reversed", "zip") or name.startswith("itertools.")
+
+
 def is_cache(decorator):
     is_per_object = decorator == "functools.cached_property"
     return decorator and not is_per_object and any(word in decorator.lower() for word in CACHE_WORDS)

@@ -27,6 +27,7 @@ class Routine:
     class_name: str | None = None
     never_returns: bool = False
     has_while: bool = False
+    has_yield: bool = False
 
 
 @dataclass(frozen=True)
@@ -64,6 +65,7 @@ class Outline:
             node.parent, node.context = parent, context
             context.routine.never_returns |= loops.keeps_running(node)
             context.routine.has_while |= isinstance(node, ast.While)
+            context.routine.has_yield |= isinstance(node, (ast.Yield, ast.YieldFrom))
             for children, inner in self.parts(node, context):
                 self.visit(children, node, inner)
             self.nodes.append(node)
