@@ -23,6 +23,7 @@
 - A result that's kept in memory is stale once the code behind it changes, so that edit needs a restart.
 - Proposed source that doesn't compile gets no advice, and exit code 2.
 - An object is long-lived if a global, a default argument or another long-lived object holds it, if it's stored or given to a library, or if an endless loop carries it from one round to the next.
+- If the service stores any exception that it catches, each of its own that it raises is long-lived.
 - A reload replaces all of a module's classes and mutable values, even unchanged ones, so their copies count as stale too. An unchanged function's copies don't, unless the code compares it or has wrapped it.
 - A supplier comes first even if the name that's copied is unchanged, unless the modules import from each other in a cycle. Then only changed names decide the order.
 - A reload removes nothing from a module. So a restart is needed if an import would still find a removed name in place of its fallback, or a star import would still go by a removed `__all__`.

@@ -79,7 +79,14 @@ pub fn Directory.callees(self, use: Use, ends: [End]) -> Callees {
     :any_method => callees.routines = @members.values().flat_map(members => members)
     :closure(routine) => callees.routines.push(routine)
     :returned_by(call) => callees = @decorator_from(@facts.uses[call])
-    :star(_) | :code(_) | :object(_) | :change(_, _) | :update | :parameter | :receiver => {}
+    :star(_)
+      | :code(_)
+      | :object(_)
+      | :change(_, _)
+      | :update
+      | :caught
+      | :parameter
+      | :receiver => {}
     :unknown => callees.is_indirect = true
   }
 

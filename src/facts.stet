@@ -92,6 +92,7 @@ pub type Target =
   | closure(Size)  // the function or lambda with this routine
   | returned_by(Size)  // the decorator that this use returned
   | code(digest: Text)  // not a name, but a function's statement, with its literals and operators
+  | caught  // the exception that an `except` gives a name
   | parameter  // what the routine is given
   | receiver  // its `self` or `cls`
   | object(ObjectKind)  // a list, a dict or the like that's made here
@@ -147,6 +148,7 @@ pub data Flow { use: Size, sink: Sink, closeness: Closeness }
 pub type Sink =
   | stored  // in something that outlasts the call, such as a global
   | mutated
+  | raised
   | called
   | compared  // as by `in`, or by a call such as `unsubscribe`
   | returned(routine: Size)
@@ -176,6 +178,7 @@ pub type Spot =
   | subclass(module: Text, name: Text)  // this class, or any that's below it
   | part_of(module: Text, name: Text)   // a function's defaults, or a class's attributes
   | stored
+  | raised
   | any_argument(Label)  // of a function that's been taken as a value
   | every_argument       // those, under any label
   | any_result

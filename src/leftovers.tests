@@ -198,3 +198,45 @@ test "a task that loops may still be running, even if its loop can end" {
     """)
     .contains("api.py:3 running code")
 }
+
+// The outcome when `handle` does this with an error whose class gains a field.
+fn after_error_edit(handler: Str) -> Text {
+  served("""
+    # api.py
+    import billing, lib
+    FAILURES = []
+    def handle(x):
+      try: billing.charge()
+      except Exception as error: {handler}
+    # billing.py
+    class Unpaid(Exception):
+      def __init__(self): «pass|self.due = 500»
+    def charge(): raise Unpaid{each("()", "")}
+    """)
+}
+
+test "an error that's caught and stored is a long-lived object" {
+  expect after_error_edit(each("FAILURES.append(error)", "x.last = (1, error)"))
+    .contains("billing.py:3 changed fields")
+}
+
+test "one whose text is all that's kept isn't" {
+  expect after_error_edit(each("return str(error)", "FAILURES.append(str(error))"))
+    == "reload billing"
+}
+
+test "an error that's only given to a library, or is a library's own, doesn't stop a reload" {
+  (handler, error) = each(("lib.report(error)", "Unpaid"), ("x.last = error", "ValueError"))
+  expect served("""
+    # api.py
+    import billing, lib
+    def handle(x):
+      try: billing.charge()
+      except Exception as error: {handler}
+    # billing.py
+    FEE = «1|2»
+    class Unpaid(Exception): pass
+    def charge(): raise {error}(FEE)
+    """)
+    == "reload billing"
+}

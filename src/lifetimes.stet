@@ -19,6 +19,7 @@ type Place =
   | stored
   | library  // It may keep a function or an object, but is trusted not to keep plain data.
   | mutated
+  | raised
 
 data Move { from: Place, to: Place, closeness: Closeness = :whole }
 
@@ -35,7 +36,9 @@ pub type Lifetimes {
 }
 
 pub fn Lifetimes.new(service: Service) -> Lifetimes {
-  moves = moves_in(service)
+  var moves = moves_in(service)
+  if stores_exceptions(service, moves) { moves.push(Move { from: :raised, to: :stored }) }
+
   var made = List<Place>(), taken = List<Place>()
   for id, reference in service.references {
     if reference.makes_instance() { made.push(:reference(id)) }
@@ -62,7 +65,9 @@ pub fn Lifetimes.new(service: Service) -> Lifetimes {
   }
 
   // A call or a global that's kept is out of date whenever what's behind it is, so stop there.
-  local_moves = moves.filter(move => move.from is not :result(_) | :any_result | :global(_))
+  // An error's message is only a record of what happened.
+  local_moves =
+    moves.filter(move => move.from is not :result(_) | :any_result | :global(_) | :raised)
   Lifetimes {
     instances: downstream(moves, made),
     code: downstream(moves, taken),
@@ -73,6 +78,18 @@ pub fn Lifetimes.new(service: Service) -> Lifetimes {
     mutated: upstream(moves, :whole, [:mutated]),
     mutated_inside: upstream(moves, :attribute, [:mutated]),
   }
+}
+
+// An `except` may catch anything that's raised. A library that gets it is trusted just to report
+// it.
+fn stores_exceptions(service: Service, moves: [Move]) -> Bool {
+  var caught = List<Place>()
+  for id, reference in service.references {
+    if reference.use.target is :caught { caught.push(:reference(id)) }
+  }
+
+  not caught.is_empty()
+    and downstream(moves, caught).any(place => place is :stored | :later_fields(_) | :global(_))
 }
 
 // The places whose values reach these ones, without getting further than `limit` from themselves.
@@ -163,6 +180,7 @@ fn destinations(service: Service, reference: Reference, flow: Flow) -> List<Plac
   match flow.sink {
     :stored => [:stored]
     :mutated => [:mutated]
+    :raised => [:raised]
     :called | :compared => []
     :returned(routine) => [:result(routine)]
     :bound(name) => [:global(Name { module: reference.module, name })]

@@ -292,6 +292,7 @@ pub fn Reference.spelling(self) -> Text {
       | :object(_)
       | :change(_, _)
       | :update
+      | :caught
       | :parameter
       | :receiver
       | :unknown => "something that's only known at run time"

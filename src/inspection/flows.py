@@ -21,7 +21,7 @@ from .uses import takes_class
 
 CLOSENESS = [Closeness.whole, Closeness.item, Closeness.attribute, Closeness.computed]
 WHOLE, ITEM, ATTRIBUTE, COMPUTED = range(4)
-STORED, MUTATED, CALLED, COMPARED = ("stored",), ("mutated",), ("called",), ("compared",)
+STORED, MUTATED, CALLED, COMPARED, RAISED = ("stored",), ("mutated",), ("called",), ("compared",), ("raised",)
 BLOCKS = {"body", "orelse", "finalbody", "handlers", "cases"}
 REMOVERS = {"delattr", "discard", "next", "pop", "remove", "sort"}  # mutators that add nothing
 
@@ -231,7 +231,9 @@ class Statement:
                 self.bind(node, name, self.of(node.value))
                 return self.of(node.value)
             case ast.ExceptHandler(kind, str(name)):
-                self.bind(node, name, self.part(self.of(kind), ATTRIBUTE))
+                self.bind(node, name, self.part(self.of(kind), ATTRIBUTE) | self.own_use(node) | {(RAISED, WHOLE)})
+            case ast.Raise(error, cause):
+                self.sent[RAISED] |= self.of(error, cause)
             case ast.pattern() if name := bound_name(node):
                 match = node
                 while not isinstance(match, ast.Match):

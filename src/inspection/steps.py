@@ -29,7 +29,7 @@ class Steps:
             if not is_leaf(node):
                 self.visit(node)
         for sink, origins in statement.sent.items():
-            if sink[0] in ("stored", "returned"):
+            if sink[0] in ("stored", "returned", "raised"):
                 self.send(origins, sink)
         for routine, origins in statement.enclosed.items():
             self.send(origins, ("use", self.uses.closures[routine]), is_wrapped=True)

@@ -58,8 +58,14 @@ class Uses:
                 self.visit_call(node)
             case ast.Name() | ast.Attribute():
                 self.visit_reference(node)
-            case ast.ExceptHandler(ast.Name("NameError")) if not node.context.routine.parent:
-                self.add(node, Target.unknown, Action.call)  # A reload would find the name, and take another path.
+            case ast.ExceptHandler():
+                self.visit_handler(node)
+
+    def visit_handler(self, node):
+        if node.name:
+            self.values[node] = self.add(node, Target.caught, Action.read)
+        if isinstance(node.type, ast.Name) and node.type.id == "NameError" and not node.context.routine.parent:
+            self.add(node, Target.unknown, Action.call)  # A reload would find the name, and take another path.
 
     def add_closure(self, node, routine, role):
         self.values[node] = self.closures[routine] = self.add(node, Target.closure(routine.index), Action.read, role)
