@@ -26,7 +26,7 @@
 - If the service stores any exception that it catches, each of its own that it raises is long-lived.
 - A reload replaces all of a module's classes and mutable values, even unchanged ones, so their copies count as stale too. An unchanged function's copies don't, unless the code compares it or has wrapped it.
 - A supplier comes first even if the name that's copied is unchanged, unless the modules import from each other in a cycle. Then only changed names decide the order.
-- A reload removes nothing from a module. So a restart is needed if an import would still find a removed name in place of its fallback, or a star import would still go by a removed `__all__`.
+- A reload removes nothing from a module. So a restart is needed if an import would still find a removed name in place of its fallback, or a star import would still go by a removed `__all__`. A name that's only defined under a condition may have been removed, if the edit affects that statement.
 - An `__all__` that isn't one literal list or tuple may export any of its module's names.
 - The main program is never reloaded, and code that it ran before its main loop counts as start-up, which a reload doesn't run again.
 - A main loop is `while True`, `for line in sys.stdin`, or a `while` on a flag named like running, stop, shutdown or alive, with no way out except on an interrupt. Any other loop that start-up reaches counts as start-up.

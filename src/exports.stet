@@ -21,10 +21,15 @@ pub fn Exports.new(running: Service, proposed: Service, edited: [Name]) -> Expor
     if before.export_list is :computed or after.export_list is :computed { computed.push(source) }
   }
 
-  var recomputed = List<Text>()
-  if not computed.is_empty() {
+  conditional = proposed.names.definitions.filter_map((name, bindings) => {
+    if bindings[0].is_conditional and running.names.definitions.has(name) { name } else { none }
+  })
+
+  var recomputed = List<Text>(), retested = List<Name>()
+  if not computed.is_empty() or not conditional.is_empty() {
     staleness = Staleness.without_reloads(running, edited)
     recomputed = computed.filter(module => staleness.is_stale(Name { module, name: "__all__" }))
+    retested = conditional.filter(name => staleness.is_stale(name))
   }
 
   changed.extend(recomputed)
@@ -38,8 +43,10 @@ pub fn Exports.new(running: Service, proposed: Service, edited: [Name]) -> Expor
       and (doubtful.has(name) or leads_nowhere(proposed, name))
   })
 
-  gone = with_copies(proposed, dropped).union(unsure)
-  Exports { changed, unsure, maybe_gone: gone.filter(name => is_only_imported(proposed, name)) }
+  gone = with_copies(proposed, dropped + retested).union(unsure)
+  var maybe_gone = gone.filter(name => is_only_imported(proposed, name))
+  maybe_gone.extend(retested)
+  Exports { changed, unsure, maybe_gone }
 }
 
 // The globals that star imports of these modules bind.

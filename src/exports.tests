@@ -21,6 +21,7 @@ test "a star import would still find a name or a list that's been removed" {
   expect with_fallback(
     each(
       "«FEE = 1|»",
+      "if «True|False»: FEE = 1",
       "«FEE = 1|»\ntry: from more import FEE\nexcept ImportError: pass\n# more.py",
       "«FEE = 1|»\nfrom more import *\n# more.py\nFEE = 2\n__all__ = list()",
       "FEE = 1\n«__all__ = []|»",

@@ -59,6 +59,7 @@ pub data Definition {
   statement: Size,  // the routine that binds it
   kind: Kind,
   digest: Text,          // covers all of the name's bindings
+  is_conditional: Bool,  // Its module may finish loading without any of them.
   contents: Contents,    // of a value, of a function's defaults or of a class's attributes
   dotted: List<Dotted>,  // what an alias stands for, or a class's bases
   fields: List<Text>,

@@ -78,6 +78,25 @@ def added_modules():
             }
 
 
+def conditional_names():
+    """A flag that's turned off may leave a name undefined, which a reload wouldn't remove."""
+    definitions = [
+        "if ON: A = 'on'", "for A in ['on'] * ON: pass", "if ON: from z import A",
+        "try:\n    assert ON\n    A = 'on'\nexcept AssertionError: pass",
+        "try:\n    assert ON\n    A = 'on'\nexcept AssertionError: A = 'off'",
+        "if ON: A = 'on'\nelse: A = 'off'", "A = 'off'\nif ON: A = 'on'",
+        "if ON: A = 'on'\nelif not ON: A = 'off'\nelse: raise ValueError",
+    ]
+    imports = ["try: from b import A\nexcept ImportError: A = 'default'", "A = 'default'\nfrom b import *"]
+    for definition, line in product(definitions, imports):
+        yield {"z.py": "A = 'z'", "b.py": f"ON = «True|False»\n{definition}", "api.py": f"{line}\ndef probe(): return A"}
+
+
+def check_exactly(trial):
+    assert trial.is_restart != trial.is_like_fresh(["b", "api"]), "it's a restart just if the old name would stay"
+    return check(trial)
+
+
 def check(trial):
     if trial.is_restart:
         return "restart"
@@ -90,3 +109,4 @@ outcomes = check_all(map(draw, range(first, first + count)), check)
 check_restarts(outcomes, "restart", RESTARTING_SEEDS)
 assert outcomes.count("reload") >= count / 2, "too few of the edits try a reload"
 assert set(check_all(added_modules(), check)) == {"reload"}
+check_all(conditional_names(), check_exactly)

@@ -6,6 +6,7 @@ from stet import Contents, Definition, Dotted, Kind
 
 from . import syntax
 from .library import Behavior
+from .modules import Star
 from .names import imported, variable
 from .outline import CONSTRUCTORS, parameters
 
@@ -35,13 +36,32 @@ def find_definitions(outline, names):
             # What lies between two bindings matters too, since it sees the first and not the second.
             at = [positions[node.context.statement] for node in nodes if not node.context.routine.parent]
             digest = syntax.digest(digests[min(at):max(at) + 1] if at else [])
+        binders = {syntax.statement_of(node) for node in nodes}
+        is_conditional = not always_binds({node.context.statement for node in nodes}, binders)
         for node in nodes:
             for details in describe(node, names):
                 defaults = dict(contents=Contents.immutable, dotted=[], fields=[], layout="")
                 yield Definition(
-                    module=names.module, name=name, line=node.lineno, digest=digest,
+                    module=names.module, name=name, line=node.lineno, digest=digest, is_conditional=is_conditional,
                     statement=statements[node.context.statement], **(defaults | details),
                 )
+
+
+def always_binds(block, binders):
+    """Whether every way to the end of a block runs one of these statements."""
+    def is_sure(statement):
+        match statement:
+            case ast.If(_, body, orelse):
+                return always_binds(body, binders) and always_binds(orelse, binders)
+            case ast.Try(body) if binders & set(body) and all(isinstance(each, (ast.ImportFrom, Star)) for each in body):
+                return True  # exports.stet works out whether such an import finds its name.
+            case ast.Try(body, handlers, orelse):
+                return all(always_binds(way, binders) for way in [body + orelse, *(each.body for each in handlers)])
+            case ast.For() | ast.Match():
+                return False
+        return statement in binders or isinstance(statement, ast.Raise)
+
+    return any(map(is_sure, block))
 
 
 def describe(node, names):

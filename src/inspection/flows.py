@@ -145,7 +145,7 @@ class Statement:
         context = node.context
         if not context.routine.parent:
             return set()
-        node = statement_of(node)
+        node = syntax.statement_of(node)
         if (node, context.routine) not in self.code_uses:
             use = self.uses.add(node, Target.code(statement_digest(node)), Action.read, context=context)
             self.code_uses[node, context.routine] = use
@@ -402,15 +402,9 @@ def first_replacement(function, name):
     return function.end_lineno, function.end_col_offset
 
 
-def statement_of(node):
-    while not isinstance(node, ast.stmt):
-        node = node.parent
-    return node
-
-
 def statement_digest(node):
     """A digest of the statement that has this node, without the blocks below it."""
-    statement = statement_of(node)
+    statement = syntax.statement_of(node)
     if not hasattr(statement, "digest"):
         statement.digest = syntax.digest(value for field, value in ast.iter_fields(statement) if field not in BLOCKS)
     return statement.digest

@@ -74,6 +74,12 @@ def root_of(node):
     return node
 
 
+def statement_of(node):
+    while not isinstance(node, ast.stmt):
+        node = node.parent
+    return node
+
+
 def text_of(node):
     """A string literal's text, with any lone surrogate escaped. For another node, it's None."""
     if isinstance(node, ast.Constant) and isinstance(node.value, str):
