@@ -24,5 +24,16 @@ ln -s ../old/billing.py new/linked.py
 expect 1 "linked.py: uncertain: it's a link"
 rm new/linked.py
 
+# Asking runs none of the service's code, even a module with the name of one that the command uses.
+for module in ast sitecustomize billing; do
+  echo "open('$PWD/ran', 'w')" > new/$module.py
+done
+cp -R old old.before
+cp -R new new.before
+PYTHONPATH=$PWD/new expect 1 'billing.py:1: side effect'
+test ! -e ran
+diff -r old old.before
+diff -r new new.before
+
 echo 'def' >> new/billing.py
 expect 2 "doesn't compile"
