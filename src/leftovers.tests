@@ -240,3 +240,7 @@ test "an error that's only given to a library, or is a library's own, doesn't st
     """)
     == "reload billing"
 }
+
+test "raising a class makes an instance, so changing that leaves the class alone" {
+  expect after_error_edit("error.seen = True") == "reload billing"
+}

@@ -86,6 +86,8 @@ class Uses:
         elif dotted and is_receiver:
             if self.names.is_method(parent):
                 self.values[node] = self.add(node, Target.dotted(dotted), Action.read, Role.receiver)
+        elif dotted and isinstance(parent, ast.Raise):  # Raising a class calls it.
+            self.values[node] = self.add(node, Target.dotted(dotted), Action.plain_call)
         elif dotted and not isinstance(parent, ast.Attribute):
             self.values[node] = self.add(node, Target.dotted(dotted), Action.read, self.role_of(node))
         elif own_class := self.own_class(node):
