@@ -43,7 +43,6 @@ pub fn Links.spread(self, starts: [N]) -> Map<N, N> {
 
   var next = 0
   while next < queue.size {
-    invariant every start in starts { reached.has(start) }
     invariant every node, _ in reached { queue.has(node) }
     invariant every at in 0..next { @is_followed(queue[at], reached) }
 

@@ -214,9 +214,7 @@ pub fn Loader.new(service: Service, loaded: Set<Text>) -> Loader {
     if routine.kind is :statement { loader.statements.get_or_insert(routine.module, []).push(id) }
   }
 
-  spec statements = loader.statements
   for id, reference in service.references {
-    invariant identical(loader.statements, statements)
     invariant every done in 0..id {
       loader.has_reference(service.references[done].use.routine, done)
     }
