@@ -102,6 +102,13 @@ pub fn Comparison.verdict(self) -> Verdict {
     }
   }
 
+  // So is each that supplies a changed name.
+  claim if result is not :restart(_) {
+    every name, _ in @running.names.definitions {
+      if @staleness.is_replaced(name) and @is_in_both(name.module) { result.lists(name.module) }
+    }
+  }
+
   // A module that copied a changed name, or will, is reloaded after the module supplying it.
   claim if result is :reload(order) {
     every at, step in order {

@@ -99,7 +99,7 @@ pub fn Staleness.new(
   claim every reference in service.references {
     if result.is_stale_copy(service, reference) and reloadable.has(reference.module) {
       every name in service.bound_by[reference.use.routine] {
-        result.is_replaced(name) or result.is_stale(name)
+        if result.affects(reference) { result.is_stale(name) } else { result.is_replaced(name) }
       }
     }
   }

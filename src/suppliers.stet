@@ -42,9 +42,8 @@ pub fn find(
   loaded = running.imported(at_start: true)
   now = proposed_sources(proposed, loaded, staleness, exports, modules)
   was = running_sources(running, staleness)
-  Sources { changed: now.changed.union(was.changed), copied: now.copied.union(was.copied) }.among(
-    modules
-  )
+  both = Sources { changed: now.changed.union(was.changed), copied: now.copied.union(was.copied) }
+  both.among(modules)
 }
 
 fn Sources.among(self, modules: [Text]) -> Map<Text, List<Text>> {
