@@ -53,29 +53,52 @@ Python can hide a reference from anything that only reads it, so the advice rest
   sent stays done.
 - If the running source catches the failure of an import, and the edit adds that module, then no installed
   library has its name.
+- A library that's given a caught exception only reports it. Only a decorator reads a function's annotations.
+  An entry that a `defaultdict` gained just by being looked up needn't be kept.
 
 ## What's proved, and what's only tested
-Proved:
-- If the two folders have the same files with the same digests, and `--main` names one of them, the answer
-  is "Nothing to do". That a Python file's digest leaves out comments, and nothing of meaning, is only
-  tested.
-- A list has each module that was found to need reloading, after every module that was found to be its
-  supplier. It never has the main program.
+The proofs start from the digests of the files, and from what was found in them: each module's globals, the
+places that use them, and what each use refers to. Given those, it's proved that:
+- If the two folders have the same files with the same digests, and `--main` names a Python file there,
+  the answer is "Nothing to do".
+- Once the files are read, advice is refused just if `--main` is wrong, or if a new or edited file doesn't
+  compile.
+- Otherwise a link, a removed file or a changed file that isn't Python gives a restart that names it. So does
+  running source that doesn't compile, if anything has changed.
+- Unless the answer is a restart, it lists each module of both versions that's edited, that has a changed
+  global, or that copied a changed name or computed something from one as it loaded. A name has changed if
+  it's added or removed, if its digest differs, or if it's such a copy itself.
+- A listed module comes after each listed one whose changed name its top-level code uses, in either version.
+  The main program is never listed.
 - If a class was found to have a long-lived instance, and the digest of its fields or a base's differs,
-  the answer is a restart. So it is if any other code was found to give a long-lived object other fields.
-- No list is given if a stale callback, lost state or any other obstacle was found.
-- The search that follows an edit along the links between names misses none that it's given.
+  the answer is a restart. So it is if any other code was found to give a long-lived object other fields,
+  or if a stale callback, lost state or any other obstacle was found.
+- Every restart has at least one reason. Comparing the code only gives a restart if one of those things was
+  found, or if no order puts every supplier first.
+- All that's written as advice is that answer's text, and the exit code is the answer's.
 
-Only tested: the printing, and all of the finding. That's the Python in src/inspection, and working out the
-links, the suppliers, the long-lived objects, their fields, the state and the other reasons. Besides the
-examples in src/*.tests, four scripts generate services and edits, make the reloads in a real Python
-process, and compare its answers with a fresh start's:
+Only tested:
+- The digests, the reading of the folders, and the wording of the advice, including a cycle's members.
+- All of the finding. That's the Python in src/inspection, resolving names and calls, and working out the
+  long-lived objects, their fields, the state and the other obstacles.
+- Staleness that comes by a function that's chosen at run time, a method that's only known by its name, an
+  added module, or the twin that a reload makes of an unchanged class or table.
+- The order for unchanged names, export lists, new modules and the functions that a module calls as it loads.
+- That no module is listed, and no obstacle is found, without need.
+
+The limits in package.stet and Python's sandbox stop the command from writing any file, as it runs.
+test/run.sh tests that it neither runs nor changes the service's code.
+
+Besides the examples in src/*.tests, test/comments.py puts comments wherever they can go, and makes about 2,000
+small edits that Python's compiler says are changes. Four more scripts generate services and edits, make the
+reloads in a real Python process, and compare its answers with a fresh start's. Each also fails if one of its
+edits that gets a reload today becomes a restart.
 
 | Script in test/ | What it varies |
 |-|-|
 | real_reloads.py | functions, classes, values and callbacks that use each other |
-| copied_names.py | export lists, star imports, and optional names and modules |
+| copied_names.py | export lists, star imports, and optional or conditional names and modules |
 | stored_fields.py | who makes an object, what keeps it, and how a helper changes its fields |
-| kept_state.py | where a module hides its state, and whether that's changed or only read |
+| kept_state.py | where a module hides a list or an iterator, and whether that's changed, copied or only read |
 
 A service of 100,000 lines takes about a minute and 1 GB.
