@@ -28,6 +28,7 @@ STATEMENTS = [
     "y = x, *z = a",
     "import a.b as x",
     "from a.b import c as x",
+    "from ..a import b as x",
     "@a\n@b(c)\ndef x(d: e = 1, *, f) -> g:\n  'Doc.'\n  global h\n  h = yield from d\n  return f",
     "def x(a):\n  def b():\n    nonlocal a\n    a = 1\n  assert a, b\n  del a.b\n  raise a from b",
     "async def x():\n  async with a as b, c:\n    async for d in e:\n      await d\n    yield d",
@@ -46,8 +47,8 @@ REPLACEMENTS = "q 0 1 1.0 True None 'a' b'a' 'None' + * ** < = -= , . and or".sp
 def advice(running, proposed):
     with tempfile.TemporaryDirectory(dir=".") as root:
         for version, files in ("old", running), ("new", proposed):
-            Path(root, version).mkdir()
             for path, source in {"app.py": "", **files}.items():
+                Path(root, version, path).parent.mkdir(parents=True, exist_ok=True)
                 Path(root, version, path).write_bytes(source.encode())
         command = [os.environ["PROGRAM"], f"{root}/old", f"{root}/new", "--main", "app.py"]
         run = subprocess.run(command, capture_output=True, text=True)
@@ -129,10 +130,10 @@ def check_edits(sources):
     """Nothing imports these modules, so the advice names each one that's edited, and each that copies its x."""
     edits = sorted({(source, each) for source in sources for each in mutants(source) if means_something_else(source, each)})
     assert {source for source, _ in edits} == set(sources)
-    copiers = {f"copier{n}.py": f"from m{n} import x" for n in range(len(edits))}
-    given = advice(*(copiers | {f"m{n}.py": edit[side] for n, edit in enumerate(edits)} for side in (0, 1)))
+    copiers = {f"copier{n}.py": f"from p.q.m{n} import x" for n in range(len(edits))}
+    given = advice(*(copiers | {f"p/q/m{n}.py": edit[side] for n, edit in enumerate(edits)} for side in (0, 1)))
     affected = {line.split(":")[0].strip() for line in given.splitlines() if "the edit affects it" in line}
-    missed = [edit for n, edit in enumerate(edits) if not {f"m{n}.py", f"copier{n}.py"} <= affected]
+    missed = [edit for n, edit in enumerate(edits) if not {f"p/q/m{n}.py", f"copier{n}.py"} <= affected]
     assert not missed, f"{len(missed)} edits were overlooked, such as {missed[:3]}"
     print(f"{len(edits)} edits were seen")
 
