@@ -8,6 +8,7 @@ import io
 import os
 import subprocess
 import tempfile
+import textwrap
 import tokenize
 import types
 import warnings
@@ -126,15 +127,27 @@ def check_comments_beside_an_edit():
     assert advice(running, {path: commented(source, "# VAT") for path, source in proposed.items()}) == expected
 
 
+def files_for(number, source):
+    """The source as a module, one that copies its x, and one where only the whole file's digest covers it."""
+    return {
+        f"p/q/m{number}.py": source,
+        f"copier{number}.py": f"from p.q.m{number} import x",
+        f"script{number}.py": "if __name__ == '__main__':\n" + textwrap.indent(source, " "),
+    }
+
+
 def check_edits(sources):
-    """Nothing imports these modules, so the advice names each one that's edited, and each that copies its x."""
-    edits = sorted({(source, each) for source in sources for each in mutants(source) if means_something_else(source, each)})
-    assert {source for source, _ in edits} == set(sources)
-    copiers = {f"copier{n}.py": f"from p.q.m{n} import x" for n in range(len(edits))}
-    given = advice(*(copiers | {f"p/q/m{n}.py": edit[side] for n, edit in enumerate(edits)} for side in (0, 1)))
-    affected = {line.split(":")[0].strip() for line in given.splitlines() if "the edit affects it" in line}
-    missed = [edit for n, edit in enumerate(edits) if not {f"p/q/m{n}.py", f"copier{n}.py"} <= affected]
-    assert not missed, f"{len(missed)} edits were overlooked, such as {missed[:3]}"
+    """Nothing imports these files, so the advice names each one that an edit affects."""
+    edits = sorted({(old, new) for old in sources for new in mutants(old) if means_something_else(old, new)})
+    assert {old for old, _ in edits} == set(sources)
+    running, proposed = {}, {}
+    for number, (old, new) in enumerate(edits):
+        running |= files_for(number, old)
+        proposed |= files_for(number, new)
+    reasons = advice(running, proposed).splitlines()
+    affected = {line.split(":")[0].strip() for line in reasons if "the edit affects it" in line}
+    missed = [(path, running[path], proposed[path]) for path in running if path not in affected]
+    assert not missed, f"{len(missed)} files were overlooked, such as {missed[:3]}"
     print(f"{len(edits)} edits were seen")
 
 
