@@ -1,7 +1,8 @@
 """Helps a script to compare $PROGRAM's advice with what a reload really does.
 
 A sample is a dict of paths and sources, in which `«a|b»` is a in the running version and b in the
-proposed one. A file whose source is ABSENT isn't in that version. Requests call `api.probe`.
+proposed one. A file whose source is ABSENT isn't in that version. Requests call `api.probe`, unless
+the sample has its own app.py, which reads the requests a, b, c and d from `sys.stdin`.
 """
 import os
 import re
@@ -16,26 +17,42 @@ from pathlib import Path
 ABSENT = "absent"
 MAIN = "import sys\nimport api\nfor line in sys.stdin:\n    print(api.probe())\n"
 
+# A sample may import this as `lib`. It's outside the service's folder.
+LIBRARY = """
+import pkgutil
+kept = []
+def keep(item): kept.append(item)
+def keep_named(name): keep(pkgutil.resolve_name(name))
+def oldest(): return kept[0]
+put = keep
+"""
+
 # Makes two requests, puts the proposed files in place, makes the reloads, and prints two more answers.
 DRIVER = """
-import importlib, shutil, sys
+import importlib, io, os, runpy, shutil, sys
 live, proposed, *reloads = sys.argv[1:]
-sys.path.insert(0, live)
-import api
-api.probe(), api.probe()
-shutil.copytree(proposed, live, dirs_exist_ok=True)
-importlib.invalidate_caches()
-for name in reloads:
-    if name in sys.modules:
-        importlib.reload(sys.modules[name])
-print(api.probe())
-print(api.probe())
+sys.path[:0] = live, os.path.dirname(live)
+def requests():
+    yield from "ab"
+    shutil.copytree(proposed, live, dirs_exist_ok=True)
+    importlib.invalidate_caches()
+    for name in reloads:
+        if name in sys.modules:
+            importlib.reload(sys.modules[name])
+    sys.stdout = sys.__stdout__
+    yield from "cd"
+    sys.stdout.flush()
+    os._exit(0)
+sys.stdin, sys.stdout = requests(), io.StringIO()
+runpy.run_path(f"{live}/app.py", run_name="__main__")
 """
 
 
 class Trial:
     def __init__(self, root, sample):
         self.root = root
+        self.edited = [path.removesuffix(".py").replace("/", ".") for path, text in sample.items() if "«" in text]
+        (root / "lib.py").write_text(LIBRARY)
         for path, text in {"app.py": MAIN, **sample}.items():
             for version, side in ("old", r"\1"), ("new", r"\2"):
                 source = re.sub(r"«(.*?)\|(.*?)»", side, text, flags=re.DOTALL)
@@ -60,6 +77,15 @@ class Trial:
         fresh = self.answers("new")
         assert fresh, "the proposed service fails"
         return self.answers("old", reloads) == fresh
+
+
+def check_advice(trial):
+    """The advised reloads have to work, and a restart is only right if reloading the edited modules doesn't."""
+    if trial.is_restart:
+        assert not trial.is_like_fresh(trial.edited), "a reload is enough"
+        return "restart"
+    assert trial.is_like_fresh(trial.reloads), "the service then differs from a fresh start"
+    return "reload"
 
 
 def check_all(samples, check):
