@@ -84,6 +84,16 @@ test "a stored result of changed code needs a restart" {
   expect after_poll_edit("bus.send(jobs.poll())") == "reload jobs"
 }
 
+test "so does a stored value that changed code picked out or cut short" {
+  expect after_poll_edit(
+    each(
+      "SAVED.append([plan for plan in x if plan < jobs.poll()])",
+      "SAVED.append(x[:jobs.poll()])",
+      "if jobs.poll(): x = 'gold'\n  SAVED.append(x)",
+    )
+  ) == "restart: api.py:6 stored value"
+}
+
 test "an edit to what a function stores needs a restart, and one to its other lines doesn't" {
   start =
     "# store.py\nUSERS = \{}\ndef put(k, v): USERS[k] = v\n# api.py\nimport store\ndef handle(x):\n"
