@@ -1,0 +1,47 @@
+#!/usr/bin/env python3
+"""Combines ways for an edited number to go into a value with ways to store that, or not to.
+
+A real Python then says which advice is right: a restart just if the old value would stay.
+"""
+from itertools import product
+
+from live import check_advice, check_all
+
+RATES = "N = «1|2»\ndef fee(): return «1|2»"
+
+# Each gives v a value that depends on the number at @, which is 1 or 2.
+EXPRESSIONS = [
+    "-@", "1 + @", "1 < @", "@ - 1 or 5", "5 if @ > 1 else 6", "f'{1:{@}}'", "{@: 1}", "[*range(@)]", "'abc'[@]",
+    "'abc'[:@]", "'abc'[::@]", "[0 for _ in range(@)]", "[n for n in (1, 2) if n > @]", "{n: 0 for n in (1, 2) if n > @}",
+    "sum(1 for n in (1, 2) if n > @)", "next(iter([]), @)", "getattr(1j, ('', 'real', 'imag')[@])", "{1: 5}.get(@)",
+    "max([1, 2], key=lambda n: n == @)", "re.sub('a', lambda _: str(@), 'a')", "list(Pool().map(lambda _: @, 'a'))",
+    "Pool().submit(lambda: @).result()",
+]
+STATEMENTS = [
+    "v = 0\nif @ > 1: v = 1", "if @ > 1: v = 1\nelse: v = 0", "v = 0\nwhile v < @: v += 1",
+    "v = 0\nfor _ in range(@): v += 1", "for v in range(3):\n  if v == @: break", "v = []\nif @ > 1: v.append(1)",
+    "v = []\nfor n in range(3):\n  if n < @: continue\n  v.append(n)", "match @:\n  case 1: v = 5\n  case _: v = 6",
+    "match 1:\n  case n if n < @: v = 5\n  case _: v = 6", "v = 0\ntry: 1 / (@ - 1)\nexcept ZeroDivisionError: v = 1",
+    "v = [1, 2]; v.remove(@)", "v = [1, 2]; v.sort(key=lambda n: n == @)", "def f(_): return str(@)\nv = re.sub('a', f, 'a')",
+]
+NUMBERS = ["rates.N", "«1|2»"]
+
+
+def service(body, helpers="", parameters=""):
+    api = f"{helpers}\ndef probe({parameters}):\n  " + body.replace("\n", "\n  ")
+    return {"store.py": "ROWS = []", "rates.py": RATES, "api.py": f"import functools, lib, operator, rates, re, store\n{api}"}
+
+
+def inputs():
+    pool = "from concurrent.futures import ThreadPoolExecutor as Pool"
+    for code, number in product([f"v = {each}" for each in EXPRESSIONS] + STATEMENTS, NUMBERS):
+        for stored in "v", "0":
+            yield service(f"{code.replace('@', number)}\nstore.ROWS.append({stored})\nreturn store.ROWS[0], v", pool)
+    for number in NUMBERS:
+        yield service("store.ROWS.append(v)\nreturn store.ROWS[0]", parameters=f"v={number}")
+        yield service(f"if {number} > 0:\n  v = []\n  v.append(1)\n  store.ROWS.append(v)\nreturn store.ROWS[0]")
+    yield service("from rates import N\nstore.ROWS.append(lambda: N)\nreturn store.ROWS[0]()")
+    yield service("import rates\nstore.ROWS.append(lambda: rates.N)\nreturn store.ROWS[0]()")
+
+
+check_all(inputs(), check_advice)
