@@ -22,8 +22,10 @@ pub fn stale_holdings(
   for id, reference in service.references {
     keeping = lifetimes.keeping(id) else continue
 
-    // Data that a module got as it loaded is refreshed by its reload, or reported with it.
-    if keeping is :data and service.is_loading(reference) { continue }
+    // Data that a module got as it loaded is refreshed by its reload, or reported with it. But a
+    // default argument may have been stored by any call since.
+    is_refreshed = service.is_loading(reference) and reference.use.role is not :default
+    if keeping is :data and is_refreshed { continue }
 
     owner = if keeping is :data { none } else { staleness.about_held_code(service, reference) }
     subject = staleness.about_result(service, reference) else owner else continue

@@ -200,7 +200,7 @@ fn fate_of_x(body: Str) -> List<Text> {
 }
 
 expect fate_of_x("a = x\n b = [a]\n return b[0]") == ["returned whole"]
-expect fate_of_x("for a in sorted(x): given(a)") == ["argument item"]
+expect fate_of_x("for a in sorted(x): given(a)") == ["argument item", "argument computed"]
 expect fate_of_x("return x[1].size") == ["returned attribute"]
 expect fate_of_x("return f'\{x}'") == ["returned computed"]
 expect fate_of_x("for a in (x, y): a.clear()") == ["mutated whole"]

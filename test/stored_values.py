@@ -14,8 +14,7 @@ EXPRESSIONS = [
     "-@", "1 + @", "1 < @", "@ - 1 or 5", "5 if @ > 1 else 6", "f'{1:{@}}'", "{@: 1}", "[*range(@)]", "'abc'[@]",
     "'abc'[:@]", "'abc'[::@]", "[0 for _ in range(@)]", "[n for n in (1, 2) if n > @]", "{n: 0 for n in (1, 2) if n > @}",
     "sum(1 for n in (1, 2) if n > @)", "next(iter([]), @)", "getattr(1j, ('', 'real', 'imag')[@])", "{1: 5}.get(@)",
-    "max([1, 2], key=lambda n: n == @)", "re.sub('a', lambda _: str(@), 'a')", "list(Pool().map(lambda _: @, 'a'))",
-    "Pool().submit(lambda: @).result()",
+    "max([1, 2], key=lambda n: n == @)", "re.sub('a', lambda _: str(@), 'a')",
 ]
 STATEMENTS = [
     "v = 0\nif @ > 1: v = 1", "if @ > 1: v = 1\nelse: v = 0", "v = 0\nwhile v < @: v += 1",
@@ -33,13 +32,15 @@ def service(body, helpers="", parameters=""):
 
 
 def inputs():
-    pool = "from concurrent.futures import ThreadPoolExecutor as Pool"
     for code, number in product([f"v = {each}" for each in EXPRESSIONS] + STATEMENTS, NUMBERS):
         for stored in "v", "0":
-            yield service(f"{code.replace('@', number)}\nstore.ROWS.append({stored})\nreturn store.ROWS[0], v", pool)
+            yield service(f"{code.replace('@', number)}\nstore.ROWS.append({stored})\nreturn store.ROWS[0], v")
     for number in NUMBERS:
         yield service("store.ROWS.append(v)\nreturn store.ROWS[0]", parameters=f"v={number}")
         yield service(f"if {number} > 0:\n  v = []\n  v.append(1)\n  store.ROWS.append(v)\nreturn store.ROWS[0]")
+    for call in "list(Pool().map(lambda _: rates.N, 'a'))", "Pool().submit(lambda: rates.N).result()":
+        pool = "from concurrent.futures import ThreadPoolExecutor as Pool"
+        yield service(f"store.ROWS.append({call})\nreturn store.ROWS[0]", pool)
     yield service("from rates import N\nstore.ROWS.append(lambda: N)\nreturn store.ROWS[0]()")
     yield service("import rates\nstore.ROWS.append(lambda: rates.N)\nreturn store.ROWS[0]()")
 

@@ -1,7 +1,8 @@
 """Follows each use's value through local variables and containers, to where it leaves its routine.
 
 The order of statements is ignored, so a variable holds all that it's ever given, apart from a
-default argument that's sure to have been replaced.
+default argument that's sure to have been replaced. After a branch or a loop, a variable or a container
+that was changed there is also computed from its test.
 
 An expression's value is a set of origins. An origin is a use's position, the node that made a
 container, or a spot that only steps.py follows, along with how close the value is to it.
@@ -12,7 +13,7 @@ from itertools import groupby
 
 from stet import Action, Closeness, Condition, Flow, ObjectKind, RoutineKind, Sink, Target
 
-from . import library, syntax
+from . import branches, library, syntax
 from .definitions import is_alias
 from .library import Behavior
 from .names import bound_name, variable
@@ -44,6 +45,8 @@ class Statement:
         self.replaced_at = {}  # for a parameter, where it's first sure to have been assigned to
         self.assigned = {}  # for a target, its origins
         self.enclosed = defaultdict(set)  # for a routine, the origins that its function holds
+        self.tests = defaultdict(set)  # for a branch, the origins of what decides it
+        self.choosers = {}  # for a variable, the branches that decide its value
         for function in filter(syntax.is_function, self.nodes):
             self.enter(function)
         known = -1
@@ -70,13 +73,15 @@ class Statement:
                 yield Condition(routine.index, node.lineno, last.end_lineno, syntax.digest([node.test]), inputs)
 
     def size(self):
-        return sum(map(len, [*self.variables.values(), *self.defaults.values(), *self.contents.values()]))
+        tables = self.variables, self.defaults, self.contents, self.tests
+        return sum(len(origins) for table in tables for origins in table.values())
 
     def enter(self, function):
         if function in self.uses.cached_calls:
             self.sent[STORED].add((self.uses.cached_calls[function], WHOLE))
         for parameter in parameters(function):
             key = function.inner.scope, parameter.arg
+            self.choosers[key] = set().union(*map(branches.around, self.names.bindings.get(key, [])))
             self.replaced_at[key] = first_replacement(function, parameter.arg)
             target = Target.receiver if key in self.uses.receivers else Target.parameter
             self.parameters[parameter] = self.uses.add(parameter, target, Action.read, context=function.inner)
@@ -142,18 +147,27 @@ class Statement:
 
     def own_code(self, node):
         """An origin for the code of a function's statement, which has a hand in all that it passes on."""
-        context = node.context
+        return self.code(syntax.statement_of(node), node.context)
+
+    def code(self, node, context):
         if not context.routine.parent:
             return set()
-        node = syntax.statement_of(node)
         if (node, context.routine) not in self.code_uses:
-            use = self.uses.add(node, Target.code(statement_digest(node)), Action.read, context=context)
+            digest = statement_digest(node) if isinstance(node, ast.stmt) else syntax.digest([node])
+            use = self.uses.add(node, Target.code(digest), Action.read, context=context)
             self.code_uses[node, context.routine] = use
         return {(self.code_uses[node, context.routine], COMPUTED)}
+
+    def decided_by(self, deciders):
+        return set().union(*(self.tests[branch] for branch in deciders))
 
     def evaluate(self, node):
         """Returns an expression's origins. For a statement, it records what goes where."""
         match node:
+            case ast.Name(name) if self.names.dotted(node) and (key := variable(node, name))[0]:
+                for routine in self.closures_sharing(node, key):  # They hold what their function imported.
+                    self.enclose(routine, self.variables[key])
+                return self.own_use(node)
             case ast.Name() | ast.Attribute() if self.names.dotted(node):
                 return self.own_use(node)
             case ast.Name(name):
@@ -164,8 +178,8 @@ class Statement:
                 method = self.own_use(node)  # A bound method holds its object.
                 field = self.new_object(node) if is_view(node) else {(("field", name), WHOLE)}
                 return field | self.part(self.of(value), ATTRIBUTE) | (method | self.of(value) if method else set())
-            case ast.Subscript(value, ast.Slice()):
-                return self.container(node, self.part(self.of(value)))
+            case ast.Subscript(value, ast.Slice() as bounds):
+                return self.container(node, self.part(self.of(value)) | self.part(self.of(bounds), COMPUTED))
             case ast.Subscript(value, index):
                 return self.part(self.of(value)) | self.part(self.of(index), COMPUTED)
             case ast.Starred(value) | ast.keyword(None, value):
@@ -175,10 +189,13 @@ class Statement:
             case ast.Dict(keys, values):
                 items = [self.of(key, value) if key else self.part(self.of(value)) for key, value in zip(keys, values)]
                 return self.container(node, set().union(*items))
-            case ast.ListComp(item) | ast.SetComp(item) | ast.GeneratorExp(item):
-                return self.container(node, self.of(item))
-            case ast.DictComp(key, value):
-                return self.container(node, self.of(key, value))
+            case ast.ListComp(item, loops) | ast.SetComp(item, loops) | ast.GeneratorExp(item, loops):
+                return self.container(node, self.of(item, *loops))
+            case ast.DictComp(key, value, loops):
+                return self.container(node, self.of(key, value, *loops))
+            case ast.comprehension(target, items, tests):
+                self.assign(target, self.part(self.of(items)))
+                return self.part(self.of(items, *tests), COMPUTED)
             case ast.BinOp(left, _, right) if not isinstance(left, ast.JoinedStr) and not is_text(left):
                 return self.container(node, self.part(self.of(left, right)))
             case ast.BoolOp(_, choices):
@@ -210,6 +227,9 @@ class Statement:
                 return self.execute(node)
 
     def execute(self, node):
+        if isinstance(node, branches.BRANCHES):
+            for test in branches.tests_of(node):
+                self.tests[node] |= self.part(self.of(test), COMPUTED) | self.code(test, test.context)
         match node:
             case ast.Assign(targets, value) if not is_alias(node, self.names):
                 for target in targets:
@@ -223,7 +243,7 @@ class Statement:
             case ast.Delete(targets):
                 for target in targets:
                     self.assign(target, set())
-            case ast.For(target, items) | ast.AsyncFor(target, items) | ast.comprehension(target, items):
+            case ast.For(target, items) | ast.AsyncFor(target, items):
                 self.assign(target, self.part(self.of(items)))
             case ast.withitem(value, ast.expr() as target):
                 self.assign(target, self.of(value))
@@ -232,6 +252,8 @@ class Statement:
                 return self.of(node.value)
             case ast.ExceptHandler(kind, str(name)):
                 self.bind(node, name, self.part(self.of(kind), ATTRIBUTE) | self.own_use(node) | {(RAISED, WHOLE)})
+            case ast.ImportFrom() if (key := variable(node, bound_name(node)))[0]:
+                self.variables[key] |= self.own_use(node)
             case ast.Raise(error, cause):
                 self.sent[RAISED] |= self.of(error, cause)
             case ast.pattern() if name := bound_name(node):
@@ -251,6 +273,10 @@ class Statement:
         origins = self.variables[key]
         if self.defaults.get(key) and (node.lineno, node.col_offset) < self.replaced_at[key]:
             origins = origins | self.defaults[key]
+        if key not in self.choosers:
+            self.choosers[key] = branches.choosing(self.names.bindings.get(key, []))
+        if self.choosers[key]:
+            origins = origins | self.decided_by(self.choosers[key] - branches.around(node))
         for routine in self.closures_sharing(node, key):
             self.enclose(routine, origins)
         return origins | self.captures(node, key)
@@ -273,8 +299,10 @@ class Statement:
         arguments = function.args
         positional = zip(reversed(arguments.posonlyargs + arguments.args), reversed(arguments.defaults))
         for parameter, default in [*positional, *zip(arguments.kwonlyargs, arguments.kw_defaults)]:
-            self.defaults[function.inner.scope, parameter.arg] |= self.of(default)
-            self.enclose(function.routine, self.of(default))
+            if default:
+                origins = self.of(default) | self.code(default, function.inner)
+                self.defaults[function.inner.scope, parameter.arg] |= origins
+                self.enclose(function.routine, self.of(default))
         return self.own_use(node)
 
     def bind(self, node, name, origins):
@@ -317,7 +345,7 @@ class Statement:
             return
         for source, closeness in holders:
             if isinstance(source, ast.AST):
-                self.contents[source] |= added
+                self.contents[source] |= added | self.decided_by(branches.around(node) - branches.around(source))
                 if source.context.routine is not node.context.routine:
                     self.sent[STORED] |= added
                     self.note_changed_default(node, source)
@@ -360,7 +388,7 @@ class Statement:
         is_instance = is_local_class or syntax.last_word(callee) == "__new__"
         if is_instance or is_view(node) or self.names.library_name(callee) in library.RECORDS:
             result |= self.new_object(node)
-        answers = set()
+        answers = {(offer, COMPUTED) for offer in self.uses.offers.get(node, [])}
         for call in self.uses.indirect_calls.get(node, []):
             self.sent["argument", call] |= self.part(self.of(*operands, *node.keywords))
             answers.add((call, WHOLE))
@@ -378,7 +406,8 @@ class Statement:
                 return self.container(node, self.part(self.of(*operands)) | self.of(*node.keywords) | answers)
             case Behavior.PICK if name == "getattr":
                 fields = {(("field", field), WHOLE) for field in map(syntax.text_of, operands[1:2]) if field}
-                return fields | self.part(first, ATTRIBUTE) | self.own_use(node) | self.of(*operands[2:])
+                found = fields | self.part(first, ATTRIBUTE) | self.own_use(node)
+                return found | self.part(rest, COMPUTED) | self.of(*operands[2:])
             case Behavior.PICK if name == "get":
                 return self.part(first) | self.of(*operands[2:])
             case Behavior.PICK:
@@ -389,8 +418,16 @@ class Statement:
             case Behavior.MUTATOR if operands:
                 added = self.part(rest) | self.of(*node.keywords) if name in ("extend", "update") else rest
                 self.mutate(operands[0], first, set() if name in REMOVERS else added | self.own_code(node))
-                return self.part(first) | self.of(*operands[2:])
-        return set()
+                if name in REMOVERS:
+                    self.rearrange(first, self.part(rest | answers, COMPUTED) | self.own_code(node))
+                return self.part(first) | self.of(*operands[1 if name == "next" else 2:])
+        return self.part(answers, COMPUTED) if name in library.RUNNERS else set()
+
+    def rearrange(self, holders, reasons):
+        """What's left in a new container, and in what order, is computed from the reasons for that."""
+        for source, _ in holders:
+            if isinstance(source, ast.AST):
+                self.contents[source] |= reasons
 
 
 def first_replacement(function, name):

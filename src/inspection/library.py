@@ -95,6 +95,9 @@ CALLS_FIRST_ARGUMENT = {
 }
 CALLED_KEYWORDS = {"key", "target", "default_factory", "object_hook"}
 
+# These methods of a pool or an event loop call the argument at this position.
+RUNNERS = {"apply": 0, "apply_async": 0, "imap": 0, "map": 0, "run_in_executor": 1, "starmap": 0, "submit": 0}
+
 # These run a coroutine alongside their caller.
 TASK_STARTERS = {"create_task", "ensure_future", "run_coroutine_threadsafe"}
 

@@ -20,6 +20,7 @@ class Uses:
         self.closures = {}  # for a routine, the use that gives its function
         self.cached_calls = {}  # for a function with a cache, a use that stands for the calls that fill it
         self.indirect_calls = {}  # for a call such as `map(f, xs)`, the uses that call f
+        self.offers = {}  # for a library's harmless call, the uses for the arguments that it may call
         self.receivers = {
             (routine.node.inner.scope, first.arg): routine
             for routine in outline.routines if has_receiver(routine) for first in parameters(routine.node)[:1]
@@ -39,7 +40,8 @@ class Uses:
             case ast.Import([alias]):
                 self.add(node, Target.dotted(Dotted(alias.name, [])), Action.load, Role.import_)
             case ast.ImportFrom(module, [alias]):
-                self.add(node, Target.dotted(Dotted(module, [alias.name])), Action.load, Role.import_)
+                target = Target.dotted(Dotted(module, [alias.name]))
+                self.values[node] = self.add(node, target, Action.load, Role.import_)
             case Star(source=source):
                 self.add(node, Target.star(source), Action.load, Role.import_)
             case ast.Lambda():
@@ -172,18 +174,25 @@ class Uses:
         """Adds the calls that a library makes for its caller, as in `sorted(xs, key=f)`."""
         keywords = node.keywords if name or behavior else []
         called = [each.value for each in keywords if each.arg in library.CALLED_KEYWORDS]
-        if name in library.CALLS_FIRST_ARGUMENT or syntax.last_word(node.func) == "submit":
+        if name in library.CALLS_FIRST_ARGUMENT:
             called += node.args[:1]
+        elif (position := library.RUNNERS.get(syntax.last_word(node.func))) is not None:
+            called += node.args[position:position + 1]
         if behavior not in (None, Behavior.WRAPPER, Behavior.DECORATOR, Behavior.MUTATOR):
             offered = [each for each in node.args + [each.value for each in node.keywords] if each not in called]
-            for each in offered:
-                if isinstance(each, ast.Lambda) or self.names.dotted(each):
-                    self.add(each, self.callee_target(each), Action.offer)
+            self.offers[node] = [self.offer(each) for each in offered if self.may_be_function(each)]
         action = Action.offer if behavior is Behavior.WRAPPER else Action.call
         role = Role.other if behavior else Role.task
         self.indirect_calls[node] = [
             self.add(each, self.callee_target(each), action, role) for each in called if not self.is_harmless(each)
         ]
+
+    def offer(self, node):
+        return self.add(node, self.callee_target(node), Action.offer)
+
+    def may_be_function(self, node):
+        bindings = self.names.bindings_of(node) if isinstance(node, ast.Name) else []
+        return self.names.dotted(node) or any(map(syntax.is_function, [node, *bindings]))
 
     def is_harmless(self, callee):
         if isinstance(callee, ast.Call):
