@@ -124,6 +124,21 @@ test "what a method puts in its object lasts as long as the object" {
     == "restart: api.py:3 stored value"
 }
 
+test "a short-lived object may put a value in a long-lived list that it was lent" {
+  expect served("""
+    # api.py
+    import rates
+    BILLS = []
+    class Ledger:
+      def __init__(self, rows): self.rows = rows
+      def charge(self): self.rows.append(rates.fee())
+    def handle(x): Ledger(BILLS).charge()
+    # rates.py
+    def fee(): return «1|2»
+    """)
+    == "restart: api.py:5 stored value"
+}
+
 test "a decorator that registers its function is a callback" {
   expect verdict_for("""
     # app.py
