@@ -25,6 +25,29 @@ STATEMENTS = [
 ]
 NUMBERS = ["rates.N", "«1|2»"]
 
+# Each has some definitions, and code that puts the value at @ in the list at $.
+STORES = [
+    ("", "$.append(@)"), ("", "rows = $; rows += (@,)"), ("", "rows = $; more = [@]; rows += more"),
+    ("def grow(rows, more): rows += more", "grow($, [@])"),
+    ("class A:\n  def __init__(self): self.rows = $\n  def save(self, v): self.rows.append(v)", "A().save(@)"),
+    ("class A:\n  def __init__(self, v): self.rows = $; self.rows.append(v)", "A(@)"),
+    ("class A:\n  def __init__(self): self.rows = $", "A().rows.append(@)"),
+    ("class A:\n  def __setitem__(self, key, v): $.append(v)", "A()[1] = @"),
+    ("class A:\n  @property\n  def p(self): pass\n  @p.setter\n  def p(self, v): $.append(v)", "A().p = @"),
+    ("def remember(v): $.append(v)", "functools.partial(remember, @)()"),
+]
+
+# Whatever list these are given is taken to be long-lived.
+LENT = [
+    ("class A:\n  def __init__(self, rows): self.rows = rows\n  def save(self, v): self.rows.append(v)", "A($).save(@)"),
+    ("import dataclasses\n@dataclasses.dataclass\nclass A: rows: list", "A($).rows.append(@)"),
+    ("from dataclasses import dataclass, field\n@dataclass\nclass A: rows: list = field(default_factory=list)",
+     "A(rows=$).rows.append(@)"),
+    ("class A:\n  def __init__(self): self.tables = [$]", "A().tables[0].append(@)"),
+    ("class A: rows = $", "A().rows.append(@)"), ("keep = $.append", "keep(@)"), ("", "list(map($.append, [@]))"),
+    ("", "list.append($, @)"), ("", "operator.iadd($, [@])"), ("", "$.__iadd__([@])"),
+]
+
 
 def service(body, helpers="", parameters=""):
     api = f"{helpers}\ndef probe({parameters}):\n  " + body.replace("\n", "\n  ")
@@ -45,4 +68,18 @@ def inputs():
     yield service("import rates\nstore.ROWS.append(lambda: rates.N)\nreturn store.ROWS[0]()")
 
 
+def stores():
+    def storing(way, rows, value, answer):
+        helpers, code = (text.replace("$", rows) for text in way)
+        return service(f"{code.replace('@', value)}\nreturn {answer}", helpers)
+
+    for way in STORES + LENT:
+        yield storing(way, "store.ROWS", "rates.N", "store.ROWS[0]")
+        yield storing(way, "store.ROWS", "rates.fee", "store.ROWS[0]()")
+    for way in STORES:
+        yield storing(way, "[]", "rates.N", "rates.N")
+    yield service("lib.put(rates.N)\nreturn lib.oldest()")
+
+
 check_all(inputs(), check_advice)
+check_all(stores(), check_advice)
