@@ -85,6 +85,28 @@ pub fn Aliases.with_parts(self) -> List<Edge> {
   @edges_where((_, to) => to.depth is not :added) + @parts
 }
 
+// The operands of `+=` and the like that may be containers, as in `items = ITEMS; items += more`.
+pub fn Aliases.updates_in_place(self, service: Service) -> Set<Node> {
+  var containers = service.contents.filter_map((name, contents) => {
+    if contents is :flat { Node { spot: :global(name.module, name.name) } } else { none }
+  })
+
+  var operands = List<Node>()
+  for id, reference in service.references {
+    if reference.use.target is :object(:container | :deep_copy) {
+      containers.push(Node { spot: :use(id) })
+    }
+
+    if reference.use.target is :update and not service.is_loading(reference) {
+      operands.push(Node { spot: :operand(id) })
+    }
+  }
+
+  updated = @leading_to(operands)
+  reached = @nodes.spread(forward(@edges), containers.filter(node => updated.has(node)))
+  Set.of(operands.filter(node => reached.has(node)))
+}
+
 fn Aliases.link(edit self, from: Node, to: Node) { @edges.push((@nodes.add(from), @nodes.add(to))) }
 
 fn Aliases.link_part(edit self, whole: Node, to: Node) {

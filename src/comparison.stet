@@ -57,8 +57,8 @@ pub fn Comparison.new(
   exports = Exports(running, proposed, edited)
   edited.append(exports.with_fallbacks(running))
   staleness = Staleness(running, edited, edited_modules, reloadable)
-  lifetimes = Lifetimes(running)
   (aliases, new_aliases) = (Aliases(running), Aliases(proposed))
+  lifetimes = Lifetimes(running, aliases)
   long_lived = fields.long_lived_instances(running, lifetimes)
   Comparison {
     running,
@@ -259,7 +259,7 @@ fn Comparison.obstacles(self) -> List<Reason> {
   claim if result.is_empty() { @can_reload_all() }
 
   state = State(@running, @lifetimes, @aliases)
-  new_lifetimes = Lifetimes(@proposed)
+  new_lifetimes = Lifetimes(@proposed, @new_aliases)
   var reasons = @unreloadable_modules()
   reasons.append(leftovers.changed_stores(@running, @lifetimes, @proposed, new_lifetimes))
   reasons.append(leftovers.stale_holdings(@running, @lifetimes, @staleness))

@@ -156,7 +156,8 @@ pub type Sink =
   | bound(global: Text)  // as its module loads
   | argument(call: Size)
   | receiver(call: Size)
-  | into(holder: Size)  // It's put in the value of another use.
+  | into(holder: Size)      // It's put in the value of another use.
+  | into_field(name: Text)  // It's put in the container or the object that such a field has.
 
 // These go from near to far. A container that has the value in it counts as the whole.
 pub type Closeness = whole | item | attribute | computed

@@ -32,7 +32,7 @@ pub fn find(service: Service, lifetimes: Lifetimes, aliases: Aliases) -> Map<Nam
     if slot is :attribute(_) { assignments.push(Node { spot: :operand(id) }) }
   }
 
-  updates = updates_in_place(service, aliases)
+  updates = aliases.updates_in_place(service)
   changes.extend(updates.keys())
   unknown_methods =
     aliases.given_away.filter(spot => spot is :operand(_)).map(spot => Node { spot })
@@ -50,29 +50,6 @@ pub fn find(service: Service, lifetimes: Lifetimes, aliases: Aliases) -> Map<Nam
   search.add_holders()
   search.add_metaclass_users()
   search.found
-}
-
-// The operands of `+=` and the like that may be containers, as in `items = ITEMS; items += more`.
-fn updates_in_place(service: Service, aliases: Aliases) -> Set<Node> {
-  var containers = service.contents.filter_map((name, contents) => {
-    if contents is :flat { Node { spot: :global(name.module, name.name) } } else { none }
-  })
-
-  var operands = List<Node>()
-  for id, reference in service.references {
-    if reference.use.target is :object(:container | :deep_copy) {
-      containers.push(Node { spot: :use(id) })
-    }
-
-    if reference.use.target is :update and not service.is_loading(reference) {
-      operands.push(Node { spot: :operand(id) })
-    }
-  }
-
-  updated = aliases.leading_to(operands)
-  reached =
-    aliases.nodes.spread(forward(aliases.edges), containers.filter(node => updated.has(node)))
-  Set.of(operands.filter(node => reached.has(node)))
 }
 
 // The globals whose values, or whose instances, may be changed or put away.

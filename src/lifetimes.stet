@@ -1,9 +1,11 @@
 // Follows values from one routine to another, to find those that outlast the call that made them.
 // This doesn't depend on the edit.
+import ./aliases { Aliases }
 import ./callees { is_call }
-import ./facts { Closeness, Flow }
+import ./facts { Closeness, Flow, Routine, Spot }
 import ./links { Links }
 import ./names { Name }
+import ./nodes { Node }
 import ./service { Reference, Service }
 
 type Place =
@@ -16,6 +18,8 @@ type Place =
   | global(Name)
   | first_fields(Name)  // what a class's constructor puts in an instance
   | later_fields(Name)  // what its other methods put there
+  | inside_field(Text)  // the container or the object that a field of this name has
+  | updated(Size)       // the operand of a `+=` or the like
   | stored
   | library  // It may keep a function or an object, but is trusted not to keep plain data.
   | mutated
@@ -35,8 +39,9 @@ pub type Lifetimes {
   mutated_inside: Set<Place>,  // Its value, or a part of it, is mutated.
 }
 
-pub fn Lifetimes.new(service: Service) -> Lifetimes {
+pub fn Lifetimes.new(service: Service, aliases: Aliases) -> Lifetimes {
   var moves = moves_in(service)
+  moves.append(lent_places(service, aliases, moves).map(from => Move { from, to: :stored }))
   if stores_exceptions(service, moves) { moves.push(Move { from: :raised, to: :stored }) }
 
   var made = List<Place>(), taken = List<Place>()
@@ -78,6 +83,42 @@ pub fn Lifetimes.new(service: Service) -> Lifetimes {
     mutated: upstream(moves, :whole, [:mutated]),
     mutated_inside: upstream(moves, :attribute, [:mutated]),
   }
+}
+
+// The places that may be inside a container that belongs to something else.
+fn lent_places(service: Service, aliases: Aliases, moves: [Move]) -> Set<Place> {
+  (own, updates) = (own_fields(service), aliases.updates_in_place(service))
+  Set.of(moves.filter_map(move => match move.to {
+    :inside_field(name) if not own.has(name) => move.to
+    :updated(id) if updates.has(Node { spot: :operand(id) }) => move.to
+    else => none
+  }))
+}
+
+// The fields that are only given what's made for them, as in `self.lines = []`.
+fn own_fields(service: Service) -> Set<Text> {
+  var made = Set<Text>(), lent = Set<Text>()
+  for step in service.steps {
+    name = field_set_at(service, step.end) else continue
+    is_made = step.start is :use(id) and step.closeness is :whole and is_made_anew(service, id)
+    _ = if step.is_wrapped or is_made { made.add(name) } else { lent.add(name) }
+  }
+
+  made.difference(lent)
+}
+
+fn field_set_at(service: Service, spot: Spot) -> Text? {
+  match spot {
+    :use(id) if service.references[id].use.target is :change(:attribute(name), _) => name
+    :argument(id, :keyword(name)) if service.keeps_arguments(service.references[id]) => name
+    else => none
+  }
+}
+
+fn is_made_anew(service: Service, id: Size) -> Bool {
+  reference = service.references[id]
+  not service.is_loading(reference)
+    and (reference.use.target is :object(_) or reference.makes_instance())
 }
 
 // An `except` may catch anything that's raised. A library that gets it is trusted just to report
@@ -164,6 +205,10 @@ fn add_arrivals(edit moves: List<Move>, service: Service, here: Place, reference
   for routine in callees.routines {
     if is_call(use.action) { moves.push(Move { from: :result(routine), to: here }) }
     if reference.makes_instance() { moves.push(Move { from: here, to: :receiver(routine) }) }
+    if reference.makes_instance() and handles_assignment(service.routines[routine]) {
+      moves.push(Move { from: here, to: :parameters(routine), closeness: :computed })
+    }
+
     if is_taken {
       moves.push(Move { from: :any_parameters, to: :parameters(routine) })
       moves.push(Move { from: :result(routine), to: :any_result })
@@ -174,6 +219,11 @@ fn add_arrivals(edit moves: List<Move>, service: Service, here: Place, reference
   if is_taken and not callees.classes.is_empty() {
     moves.push(Move { from: here, to: :any_result })
   }
+}
+
+// Such a method is given what's put in its object.
+fn handles_assignment(routine: Routine) -> Bool {
+  routine.is_setter or routine.name == "__setitem__" or routine.name == "__setattr__"
 }
 
 fn destinations(service: Service, reference: Reference, flow: Flow) -> List<Place> {
@@ -191,6 +241,7 @@ fn destinations(service: Service, reference: Reference, flow: Flow) -> List<Plac
       if is_unknown { [:library, :mutated] } else { callees.routines.map(id => Place.receiver(id)) }
     }
     :into(holder) => contents_of(service, holder)
+    :into_field(name) => [:inside_field(name)]
   }
 }
 
@@ -199,6 +250,10 @@ fn argument_destinations(service: Service, call: Size) -> List<Place> {
   var places = callees.routines.map(id => Place.parameters(id))
   if callees.is_indirect { places.push(:any_parameters) }
   if callees.is_indirect or callees.is_library { places.push(:library) }
+  if service.references[call].is_bound_method() and callees.routines.is_empty() {
+    places.push(:stored)
+  }
+
   if service.keeps_arguments(service.references[call]) { places.push(:reference(call)) }
   places
 }
@@ -206,6 +261,8 @@ fn argument_destinations(service: Service, call: Size) -> List<Place> {
 // Where a value is, once it's been put in another reference's value.
 fn contents_of(service: Service, id: Size) -> List<Place> {
   holder = service.references[id]
+  if holder.use.target is :update { return [:updated(id)] }
+
   routine = service.routines[holder.use.routine]
   if holder.use.target is :receiver and routine.class_name is some(name) {
     class = Name { module: routine.module, name }

@@ -133,10 +133,12 @@ const one_of_a_kind = """
   """
 
 test "a class's only instance would be lost" {
-  (before, after) = each(("30", "60"), ("[]", "[]\n      cls._instance.banned = []"))
-  expect served_text(one_of_a_kind.replace(before, "«{before}|{after}»")) == """
+  lost_instance = """
     Restart, because:
       sessions.py:2: lost state: reloading sessions would reset Sessions, which sessions.py:6 changes
 
     """
+  expect served_text(one_of_a_kind.replace("30", "«30|60»")) == lost_instance
+  expect served_text(one_of_a_kind.replace("[]", "[]«|\n      cls._instance.banned = []»"))
+    == "{lost_instance}  sessions.py:7: stored value: the edit changes what sessions.Sessions.__new__ stores, and its old values would stay\n"
 }

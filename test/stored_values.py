@@ -28,7 +28,6 @@ NUMBERS = ["rates.N", "«1|2»"]
 # Each has some definitions, and code that puts the value at @ in the list at $.
 STORES = [
     ("", "$.append(@)"), ("", "rows = $; rows += (@,)"), ("", "rows = $; more = [@]; rows += more"),
-    ("def grow(rows, more): rows += more", "grow($, [@])"),
     ("class A:\n  def __init__(self): self.rows = $\n  def save(self, v): self.rows.append(v)", "A().save(@)"),
     ("class A:\n  def __init__(self, v): self.rows = $; self.rows.append(v)", "A(@)"),
     ("class A:\n  def __init__(self): self.rows = $", "A().rows.append(@)"),
@@ -39,6 +38,7 @@ STORES = [
 
 # Whatever list these are given is taken to be long-lived.
 LENT = [
+    ("def grow(rows, more): rows += more", "grow($, [@])"),
     ("class A:\n  def __init__(self, rows): self.rows = rows\n  def save(self, v): self.rows.append(v)", "A($).save(@)"),
     ("import dataclasses\n@dataclasses.dataclass\nclass A: rows: list", "A($).rows.append(@)"),
     ("from dataclasses import dataclass, field\n@dataclass\nclass A: rows: list = field(default_factory=list)",

@@ -239,6 +239,8 @@ class Statement:
             case ast.AugAssign(target, _, value):
                 if self.names.is_container(value) and not self.is_being_defined(target):
                     self.mutate(node, self.of(target), self.part(self.of(value)))
+                if node in self.uses.updates and not self.is_new(target):
+                    self.sent["into", self.uses.updates[node]] |= self.part(self.of(value)) | self.own_code(node)
                 self.assign(target, self.container(node, self.part(self.of(target, value))))
             case ast.Delete(targets):
                 for target in targets:
@@ -261,6 +263,10 @@ class Statement:
                 while not isinstance(match, ast.Match):
                     match = match.parent
                 self.bind(node, name, self.of(match.subject) | self.part(self.of(match.subject)))
+
+    def is_new(self, node):
+        """Whether its value is sure to have been made by this statement."""
+        return all(closeness == COMPUTED for source, closeness in self.of(node) if isinstance(source, int))
 
     def is_being_defined(self, target):
         """Whether this is a name that its module is giving a value as it loads, and hasn't imported."""
@@ -353,6 +359,8 @@ class Statement:
                 self.sent["into", source] |= added
                 if is_change:
                     self.sent[MUTATED].add((source, closeness))
+            elif isinstance(source, tuple) and source[0] == "field":
+                self.sent[STORED if closeness == ITEM else ("into_field", source[1])] |= added
 
     def note_changed_default(self, node, container):
         """A container that was made as the module loaded is a default argument, and part of its function."""
@@ -380,6 +388,11 @@ class Statement:
             result = self.own_use(node)
             self.sent["argument", use] |= arguments | (self.own_code(node) if node.args or node.keywords else set())
             self.sent[("receiver", use) if is_method else CALLED] |= self.of(callee.value if is_method else callee)
+        if self.may_store(node):
+            self.sent[STORED] |= arguments | self.own_code(node)
+        if behavior is Behavior.WRAPPER and node.args and node.args[0] in self.uses.values:
+            given = self.of(*node.args[1:], *node.keywords) | self.own_code(node)
+            self.sent["argument", self.uses.values[node.args[0]]] |= given
         bindings = self.names.bindings_of(callee) if isinstance(callee, ast.Name) else []
         if self.uses.receiver_of(callee) or any(isinstance(each, ast.ClassDef) for each in bindings):
             # An instance holds its class, which here is `cls` or a local one. But it isn't the same object.
@@ -393,6 +406,14 @@ class Statement:
             self.sent["argument", call] |= self.part(self.of(*operands, *node.keywords))
             answers.add((call, WHOLE))
         return result | self.library_result(node, behavior, operands, answers)
+
+    def may_store(self, call):
+        """Whether it's like `cache.set(key, value)` or `map(rows.append, values)`."""
+        callee, name = call.func, self.names.library_name(call.func)
+        if name in library.CALLS_FIRST_ARGUMENT:
+            return any(syntax.last_word(first) in library.STORERS for first in call.args[:1])
+        is_unknown = (name or self.names.is_method(callee)) and not self.names.behavior(callee)
+        return is_unknown and syntax.last_word(callee) in library.STORERS
 
     def library_result(self, node, behavior, operands, answers):
         name = syntax.last_word(node.func)

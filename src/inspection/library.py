@@ -83,6 +83,9 @@ FROZEN_MAKERS = {"dataclasses.astuple", "frozenset", "object", "tuple"}
 # The mutators that may be passed on as callbacks, and are unlikely to be the name of a field.
 ADDERS = {"add", "append", "appendleft", "extend", "put", "put_nowait", "setdefault", "update"}
 
+# A library's call that has one of these names stores its arguments, whatever else it does.
+STORERS = ADDERS | {"extendleft", "iadd", "insert", "ior", "set", "setitem", "__iadd__", "__ior__", "__setitem__"}
+
 ATTRIBUTE_SETTERS = {"delattr", "setattr", "__delattr__", "__setattr__"}
 
 # A library's decorator is taken to keep results if it has one of these in its name.

@@ -75,8 +75,8 @@ class Steps:
                 self.change(node, self.entry(value, text_of(index)), self.of(value), assigned | self.of(index))
             case ast.AugAssign(target, _, value) if self.names.is_container(value):
                 self.fill(target, target, [value], self.statement.part(self.of(value)))
-            case ast.AugAssign(ast.Name() as target, _, value) if not isinstance(value, ast.Constant):
-                self.send(self.of(target), ("operand", self.uses.add(node, Target.update, Action.read)))
+            case ast.AugAssign(target) if node in self.uses.updates:
+                self.send(self.of(target), ("operand", self.uses.updates[node]))
             case ast.Attribute(owner) | ast.Call(_, [owner]) if is_view(node) and node in self.statement.objects:
                 self.views |= at("use", self.statement.objects[node])
                 self.send(self.of(owner), ("use", self.statement.objects[node]))

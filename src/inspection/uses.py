@@ -21,6 +21,7 @@ class Uses:
         self.cached_calls = {}  # for a function with a cache, a use that stands for the calls that fill it
         self.indirect_calls = {}  # for a call such as `map(f, xs)`, the uses that call f
         self.offers = {}  # for a library's harmless call, the uses for the arguments that it may call
+        self.updates = {}  # for a variable's `+=` or the like, a use that stands for any change that it makes
         self.receivers = {
             (routine.node.inner.scope, first.arg): routine
             for routine in outline.routines if has_receiver(routine) for first in parameters(routine.node)[:1]
@@ -62,6 +63,9 @@ class Uses:
                 self.visit_reference(node)
             case ast.ExceptHandler():
                 self.visit_handler(node)
+            case ast.AugAssign(ast.Name(), _, value):
+                if not isinstance(value, ast.Constant) and not self.names.is_container(value):
+                    self.updates[node] = self.add(node, Target.update, Action.read)
 
     def visit_handler(self, node):
         if node.name:
