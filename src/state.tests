@@ -84,6 +84,20 @@ test "a cache keeps old results" {
   expect served(sample.replace("2", "«2|3»")).contains("api.py:3 lost state")
 }
 
+test "so does one that's made by a call" {
+  expect served("""
+    # api.py
+    import functools, rates
+    class Biller:
+      def __init__(self): self.fee = functools.lru_cache(9)(rates.fee)
+    def handle(x): x.biller = Biller()
+    # rates.py
+    VAT = «1|2»
+    def fee(): return VAT
+    """)
+    .contains("api.py:3 stored value")
+}
+
 test "so does a library's" {
   api = each(
     "@lib.cached(60)\ndef handle(x): return rates.VAT",
