@@ -7,7 +7,7 @@ from itertools import product
 
 from live import check_advice, check_all
 
-RATES = "N = «1|2»\ndef fee(): return «1|2»"
+RATES = "N = «1|2»\ndef fee(): return «1|2»\ndef n(): return N\ndef zero(): return 0"
 
 # Each gives v a value that depends on the number at @, which is 1 or 2.
 EXPRESSIONS = [
@@ -48,6 +48,14 @@ LENT = [
     ("", "list.append($, @)"), ("", "operator.iadd($, [@])"), ("", "$.__iadd__([@])"),
 ]
 
+# Each makes f remember the results of the function at %, by the cache at $.
+CACHES = [
+    "f = $(%)", "f = $(lambda: %())", "def slow(): return %()\nf = $(slow)", "@$\ndef f(): return %()",
+    "def memo(g): return $(g)\n@memo\ndef f(): return %()", "def fast(g): return $(g)\nf = fast(%)",
+    "def f():\n  store.ROWS.append($(%))\n  return store.ROWS[0]()",
+]
+CACHE_MAKERS = ["functools.cache", "functools.lru_cache(9)", "compat.cache", "compat.lru_cache(maxsize=9)"]
+
 
 def service(body, helpers="", parameters=""):
     api = f"{helpers}\ndef probe({parameters}):\n  " + body.replace("\n", "\n  ")
@@ -81,5 +89,12 @@ def stores():
     yield service("lib.put(rates.N)\nreturn lib.oldest()")
 
 
+def caches():
+    for code, maker, function in product(CACHES, CACHE_MAKERS, ["rates.n", "rates.zero"]):
+        helpers = "import compat\n" + code.replace("$", maker).replace("%", function)
+        yield service("return f()", helpers) | {"compat.py": "from functools import cache, lru_cache"}
+
+
 check_all(inputs(), check_advice)
 check_all(stores(), check_advice)
+check_all(caches(), check_advice)
