@@ -128,6 +128,8 @@ def mutability(node, names):
             return NESTED if mutability(item, names) else FLAT
         case ast.GeneratorExp():
             return NESTED
+        case ast.Call() if names.cached_function(node):
+            return NESTED
         case ast.Call(callee, arguments, keywords):
             name, behavior = names.library_name(callee), names.behavior(callee)
             inside = most_mutable(arguments + keywords, names)

@@ -49,6 +49,7 @@ class Statement:
         self.choosers = {}  # for a variable, the branches that decide its value
         for function in filter(syntax.is_function, self.nodes):
             self.enter(function)
+        self.sent[STORED] |= {(uses.cached_calls[node], WHOLE) for node in nodes if node in uses.cached_calls}
         known = -1
         while known < self.size():
             known = self.size()
@@ -77,8 +78,6 @@ class Statement:
         return sum(len(origins) for table in tables for origins in table.values())
 
     def enter(self, function):
-        if function in self.uses.cached_calls:
-            self.sent[STORED].add((self.uses.cached_calls[function], WHOLE))
         for parameter in parameters(function):
             key = function.inner.scope, parameter.arg
             self.choosers[key] = set().union(*map(branches.around, self.names.bindings.get(key, [])))

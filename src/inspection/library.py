@@ -88,8 +88,11 @@ STORERS = ADDERS | {"extendleft", "iadd", "insert", "ior", "set", "setitem", "__
 
 ATTRIBUTE_SETTERS = {"delattr", "setattr", "__delattr__", "__setattr__"}
 
-# A library's decorator is taken to keep results if it has one of these in its name.
+# A decorator is taken to keep results if it has one of these in its name.
 CACHE_WORDS = ("cache", "memo")
+
+# These are known to be caches even where they're called, and not written as decorators.
+CACHE_MAKERS = {"cache", "lru_cache"}
 
 # These call their first argument. So does any function that's given a `key` or a `target`.
 CALLS_FIRST_ARGUMENT = {
@@ -133,5 +136,5 @@ def makes_iterator(name):
 
 
 def is_cache(decorator):
-    is_per_object = decorator == "functools.cached_property"
-    return decorator and not is_per_object and any(word in decorator.lower() for word in CACHE_WORDS)
+    is_per_object = decorator in ("cached_property", "functools.cached_property")
+    return not is_per_object and any(word in decorator.lower() for word in CACHE_WORDS)

@@ -105,6 +105,18 @@ class Names:
         accessors = [each for each in callees if self.is_method(each) and self.behavior(each) is Behavior.DECORATOR]
         return [self.library_name(each) for each in callees if each not in accessors]
 
+    def wrapper_name(self, wrapper):
+        """The name of the `f` in `f` or `f(options)`. It's in full if it's a library's, or else its last word."""
+        callee = wrapper.func if isinstance(wrapper, ast.Call) else wrapper
+        return self.library_name(callee) or syntax.last_word(callee)
+
+    def cached_function(self, call):
+        """The `f` of `cache(f)` or `lru_cache(9)(f)`. It's None for any other call, and for a decorator."""
+        is_cache = self.wrapper_name(call.func).rpartition(".")[2] in library.CACHE_MAKERS
+        is_applied = getattr(call.parent, "func", None) is not call and not getattr(call, "is_decorator", False)
+        if is_cache and is_applied and call.args and not isinstance(call.args[0], ast.Constant):
+            return call.args[0]
+
     def is_reloaded(self, node):
         return isinstance(node.parent, ast.Call) and self.library_name(node.parent.func) == "importlib.reload"
 

@@ -18,7 +18,7 @@ class Uses:
         self.values = {}  # for a node, the use that gives its value
         self.writes = {}  # for a target that begins with a global, the use that assigns it
         self.closures = {}  # for a routine, the use that gives its function
-        self.cached_calls = {}  # for a function with a cache, a use that stands for the calls that fill it
+        self.cached_calls = {}  # for a cached function or a call that makes one, a use for the calls that fill it
         self.indirect_calls = {}  # for a call such as `map(f, xs)`, the uses that call f
         self.offers = {}  # for a library's harmless call, the uses for the arguments that it may call
         self.updates = {}  # for a variable's `+=` or the like, a use that stands for any change that it makes
@@ -172,6 +172,8 @@ class Uses:
             is_literal = isinstance(node.args[1], ast.Constant)
             target = Target.method(str(node.args[1].value)) if is_literal else Target.any_method
             self.values[node] = self.add(node, target, Action.read)
+        if cached := self.names.cached_function(node):
+            self.cached_calls[node] = self.add(cached, self.callee_target(cached), Action.call)
         self.visit_called_arguments(node, name, behavior)
 
     def visit_called_arguments(self, node, name, behavior):
@@ -205,10 +207,9 @@ class Uses:
 
     def visit_decorators(self, function):
         """Adds what the decorators do on each call, as if it were in the function's body."""
-        decorators = self.names.decorator_names(function)
-        if None in decorators:  # It's one of the service's own, and may have put a wrapper in the function's place.
+        if None in self.names.decorator_names(function):  # The service's own may put a wrapper in its place.
             self.add(function, Target.unknown, Action.call, context=function.inner)
-        if any(library.is_cache(name) for name in decorators):
+        if any(library.is_cache(self.names.wrapper_name(each)) for each in function.decorator_list):
             target = Target.closure(function.routine.index)
             self.cached_calls[function] = self.add(function, target, Action.call, context=function.inner)
             if function.routine.kind is not RoutineKind.closure:
