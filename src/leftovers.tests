@@ -36,6 +36,8 @@ test "a changed function that's registered needs a restart" {
       "bus.unsubscribe(jobs.other)",
       "if jobs.other not in SAVED: SAVED.append(jobs.other)",
       "f = jobs.poll; bus.subscribe(lambda: f())",
+      "bus.subscribe(jobs.Job(jobs.poll).action)",
+      "bus.subscribe('jobs:poll')",
     )
   ).contains("api.py:6 registered callback")
 }
