@@ -1,0 +1,54 @@
+#!/usr/bin/env python3
+"""Combines kinds of callback with the ways that one can get to a library, and edits what it returns.
+
+A real Python then says which advice is right: a restart just if the library would get the old answer.
+"""
+from itertools import product
+
+from live import check_advice, check_all
+
+JOBS = """\
+N = «1|2»
+def poll(): return «1|2»
+def current(): return N
+def show(n): return n
+class Job:
+    def __call__(self): return «1|2»
+def ticks():
+    while True: yield «1|2»"""
+
+HELPERS = """\
+import dataclasses, functools, jobs, lib, types
+class Box:
+    def __init__(self, item): self.item = item
+    def register(self): lib.keep(self.item)
+    def fetch(self): return self.item
+@dataclasses.dataclass
+class Record:
+    entry: object
+def register(item): lib.keep(item)"""
+
+CALLBACKS = [
+    "jobs.poll", "jobs.current", "jobs.Job()", "(lambda: jobs.poll())", "functools.partial(jobs.show, jobs.N)",
+    "functools.partial(str, jobs.N)", "functools.partial(jobs.show, 5)",
+]
+ROUTES = [
+    "lib.keep(@)", "register(@)", "lib.keep([@][0])", "lib.keep(Box(@).item)", "Box(@).register()",
+    "lib.keep(Box(@).fetch())", "lib.keep(Box([@]).item[0])", "lib.keep(Record(@).entry)",
+]
+
+
+def service(statement, answer="lib.oldest()()"):
+    return {"jobs.py": JOBS, "api.py": f"{HELPERS}\ndef probe():\n    {statement}\n    return {answer}"}
+
+
+def samples():
+    for callback, route in product(CALLBACKS, ROUTES):
+        yield service(route.replace("@", callback))
+    for name, separator in product(["poll", "current"], ":."):
+        yield service(f"lib.keep_named('jobs{separator}{name}')")
+    for route in ROUTES:
+        yield service(route.replace("@", "jobs.ticks()"), "next(lib.oldest())")
+
+
+check_all(samples(), check_advice)
