@@ -102,7 +102,7 @@ pub type Target =
   | unknown
 
 // A container is known to be mutable, as a list is. A deep copy is one whose items are new too.
-pub type ObjectKind = container | deep_copy | iterator | other
+pub type ObjectKind = container | deep_copy | iterator | partial | other
 
 // An attribute's name is empty if it's computed. A key is a text that the source spells out.
 pub type Slot = attribute(Text) | key(Text) | item

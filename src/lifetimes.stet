@@ -5,7 +5,7 @@ import ./callees { is_call }
 import ./facts { Closeness, Flow, Routine, Spot }
 import ./links { Links }
 import ./names { Name }
-import ./nodes { Node }
+import ./nodes { Node, at_any_depth, backward }
 import ./service { Reference, Service }
 
 type Place =
@@ -44,11 +44,19 @@ pub fn Lifetimes.new(service: Service, aliases: Aliases) -> Lifetimes {
   moves.append(lent_places(service, aliases, moves).map(from => Move { from, to: :stored }))
   if stores_exceptions(service, moves) { moves.push(Move { from: :raised, to: :stored }) }
 
-  var made = List<Place>(), taken = List<Place>()
+  var made = List<Place>(), taken = List<Place>(), deferred = List<Place>()
   for id, reference in service.references {
     if reference.makes_instance() { made.push(:reference(id)) }
+    if defers_call(service, reference) { deferred.push(:reference(id)) }
     if reference.is_taken_as_value() and reference.use.target is not :any_method {
       taken.push(:reference(id))
+    }
+  }
+
+  given_away = library_arguments(aliases)
+  for from in made + taken + deferred {
+    if from is :reference(id) and given_away.has(Node { spot: :use(id) }) {
+      moves.push(Move { from, to: :library })
     }
   }
 
@@ -59,7 +67,7 @@ pub fn Lifetimes.new(service: Service, aliases: Aliases) -> Lifetimes {
 
   // A callback or an object keeps what it was made with, and a library keeps the options that came
   // with one, such as a timer's interval.
-  var keepers = (made + taken).filter(place => held.has(place))
+  var keepers = (made + taken + deferred).filter(place => held.has(place))
   for place in taken {
     :reference(id) = place else panic("these are references")
     for flow in service.references[id].flows {
@@ -83,6 +91,23 @@ pub fn Lifetimes.new(service: Service, aliases: Aliases) -> Lifetimes {
     mutated: upstream(moves, :whole, [:mutated]),
     mutated_inside: upstream(moves, :attribute, [:mutated]),
   }
+}
+
+// The moves don't say which of an object's fields a library gets, but the aliases do. This leaves
+// out caught exceptions, which a library is trusted just to report.
+fn library_arguments(aliases: Aliases) -> Map<Node, Node> {
+  arguments = aliases.given_away.filter(spot => spot is :argument(_, _))
+  edges = aliases.edges_where((from, _) => from.spot is not :raised)
+  aliases.nodes.spread(backward(edges), arguments.flat_map(spot => at_any_depth(spot)))
+}
+
+// Whether it makes a partial, or a generator that may never finish. Both keep their arguments.
+fn defers_call(service: Service, reference: Reference) -> Bool {
+  calls_function = is_call(reference.use.action) and reference.callees.classes.is_empty()
+  reference.use.target is :object(:partial)
+    or (calls_function and reference.callees.routines.any(id => {
+      service.routines[id].has_yield and service.routines[id].has_while
+    }))
 }
 
 // The places that may be inside a container that belongs to something else.

@@ -123,6 +123,8 @@ class Statement:
 
     def kind_of(self, node):
         maker = isinstance(node, ast.Call) and self.names.library_name(node.func)
+        if maker == "functools.partial":
+            return ObjectKind.partial
         if maker in library.DEEP_MAKERS:
             return ObjectKind.deep_copy
         if isinstance(node, ast.GeneratorExp) or (maker and library.makes_iterator(maker)):
@@ -168,6 +170,8 @@ class Statement:
                     self.enclose(routine, self.variables[key])
                 return self.own_use(node)
             case ast.Name() | ast.Attribute() if self.names.dotted(node):
+                return self.own_use(node)
+            case ast.Constant():
                 return self.own_use(node)
             case ast.Name(name):
                 return self.read_variable(node, variable(node, name))
@@ -392,6 +396,9 @@ class Statement:
         if behavior is Behavior.WRAPPER and node.args and node.args[0] in self.uses.values:
             given = self.of(*node.args[1:], *node.keywords) | self.own_code(node)
             self.sent["argument", self.uses.values[node.args[0]]] |= given
+        if self.names.library_name(callee) == "functools.partial":
+            result |= self.new_object(node) | {(self.objects[node], WHOLE)}
+            self.sent["argument", self.objects[node]] |= arguments | self.own_code(node)
         bindings = self.names.bindings_of(callee) if isinstance(callee, ast.Name) else []
         if self.uses.receiver_of(callee) or any(isinstance(each, ast.ClassDef) for each in bindings):
             # An instance holds its class, which here is `cls` or a local one. But it isn't the same object.

@@ -1,5 +1,6 @@
 """Finds each place where a module's code reads, calls, assigns or imports something."""
 import ast
+import re
 
 from stet import Action, Dotted, Role, RoutineKind, Target, Use
 
@@ -61,11 +62,19 @@ class Uses:
                 self.visit_call(node)
             case ast.Name() | ast.Attribute():
                 self.visit_reference(node)
+            case ast.Constant(str(text)):
+                self.visit_text(node, text)
             case ast.ExceptHandler():
                 self.visit_handler(node)
             case ast.AugAssign(ast.Name(), _, value):
                 if not isinstance(value, ast.Constant) and not self.names.is_container(value):
                     self.updates[node] = self.add(node, Target.update, Action.read)
+
+    def visit_text(self, node, text):
+        """A library may look up a name such as "jobs:poll" for itself."""
+        found = re.fullmatch(r"([\w.]+)[.:](\w+)", text)
+        if found and found[1] in self.names.packages and f"{found[1]}.{found[2]}" not in self.names.packages:
+            self.values[node] = self.add(node, Target.dotted(Dotted(found[1], [found[2]])), Action.read)
 
     def visit_handler(self, node):
         if node.name:
