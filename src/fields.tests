@@ -1,4 +1,4 @@
-import ./samples { served, served_text, verdict_for }
+import ./samples { outcome, served, served_text, verdict_for }
 
 const sample = """
   # api.py
@@ -40,6 +40,18 @@ test "a change to the fields of a long-lived object needs a restart" {
   )
 
   expect served("{edited_sample()}\n{holder}").contains("changed fields")
+}
+
+test "so does one to an object that the main loop made in an earlier round" {
+  expect outcome("""
+    # app.py
+    import plans, sys
+    for line in sys.stdin:
+      if line == 'join': plan = plans.Gold(1)
+      print(plan.price())
+    {edited_sample()}
+    """)
+    .contains("app.py:3 changed fields")
 }
 
 test "the same change is reloaded if no instance outlasts a call" {
