@@ -1,0 +1,42 @@
+#!/usr/bin/env python3
+"""Varies the shape of the loops that are running when an edit is loaded.
+
+A real Python then says which advice is right: a restart just if a loop would go on with something old.
+"""
+import textwrap
+
+from live import check_advice, check_all
+
+RATES = "N = «1|2»\nTABLE = [1]\ndef fill(): «pass|TABLE[0] = 2»"
+
+# Each is the body of a main loop, whose lines are a, b, c and d.
+ROUNDS = [
+    "v = @\nprint(v)", "if line == 'a': v = @\nprint(v)", "if line == 'a': v = @\nelse: v = -@\nprint(v)",
+    "if line != 'a': print(v)\nv = @", "if line != 'a':\n  v = @\n  print(v)", "v = @ if line == 'a' else v\nprint(v)",
+    "if line != 'a': v = @\nelse: continue\nprint(v)", "if line == 'a': v = 0\nv += @\nprint(v)",
+    "for v in [@]: print(v)", "for v in [@] * (line == 'a'): pass\nprint(v)", "print([v for v in [@] if v])",
+    "if (v := @): pass\nprint(v)", "line == 'a' and (v := @)\nprint(v)", "(v := @) and print(v)",
+    "with nullcontext(@) as v: print(v)", "with nullcontext(): v = @\nprint(v)",
+    "with suppress(KeyError): v = {'a': @}[line]\nprint(v)", "try: v = {'a': @}[line]\nexcept KeyError: pass\nprint(v)",
+    "try: v = {'c': @}[line]\nexcept KeyError: continue\nprint(v)", "try: v = @\nexcept KeyError: pass\nelse: print(v)",
+    "match line:\n  case 'a': v = @\nprint(v)", "match line:\n  case 'a': v = @\n  case _: v = -@\nprint(v)",
+    "match @:\n  case int(v) if v: print(v)",
+]
+PROGRAMS = [f"for line in sys.stdin:\n{textwrap.indent(body, '  ')}" for body in ROUNDS] + [
+    "while True:\n  v = @\n  for line in sys.stdin: print(v)",
+    "while True:\n  for line in sys.stdin: print(@)",
+    "while True:\n  lib.keep(@)\n  for line in sys.stdin: print(lib.oldest())",
+    "def serve():\n  for line in sys.stdin: print(lib.oldest())\nwhile True:\n  lib.keep(@)\n  serve()",
+    "def serve():\n  for line in sys.stdin: print(@)\nwhile True: serve()",
+    "from rates import TABLE\nfor line in sys.stdin: print(rates.fill(), TABLE)",
+]
+
+
+def main_loops():
+    for program in PROGRAMS:
+        for code in program, f"def main():\n{textwrap.indent(program, '  ')}\nmain()":
+            app = "import lib, rates, sys\nfrom contextlib import nullcontext, suppress\n" + code.replace("@", "rates.N")
+            yield {"rates.py": RATES, "app.py": app}
+
+
+check_all(main_loops(), check_advice)
