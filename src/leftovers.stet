@@ -88,8 +88,9 @@ pub fn stale_frames(service: Service, staleness: Staleness) -> List<Reason> {
     if routine.never_returns { endless.push(id) }
   }
 
-  var reasons = List<Reason>()
-  for id in Set.of(callers.spread(endless).keys() + tasks) {
+  waiting = callers.spread(endless).keys()
+  var reasons = stale_rounds(service, staleness, Set.of(waiting))
+  for id in Set.of(waiting + tasks) {
     routine = service.routines[id]
     if routine.kind is :statement { continue }  // It's reported with its module.
 
@@ -104,4 +105,22 @@ pub fn stale_frames(service: Service, staleness: Staleness) -> List<Reason> {
   }
 
   reasons
+}
+
+// A loop that calls one of the `waiting` routines may never go round to look anything up again.
+fn stale_rounds(service: Service, staleness: Staleness, waiting: Set<Int>) -> List<Reason> {
+  repeated = service.references.filter(reference => reference.use.is_repeated)
+  stuck = Set.of(repeated.filter_map(call => {
+    is_awaited = is_call(call.use.action) and call.use.role is not :task
+    if is_awaited and call.callees.routines.any(id => waiting.has(id)) {
+      call.use.routine
+    } else {
+      none
+    }
+  }))
+
+  repeated.filter(reference => stuck.has(reference.use.routine)).filter_map(reference => {
+    subject = try staleness.about_result(service, reference)
+    service.reason(reference, :running_code, "a round that may never end has used {subject}")
+  })
 }

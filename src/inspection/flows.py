@@ -13,7 +13,7 @@ from itertools import groupby
 
 from stet import Action, Closeness, Condition, Flow, ObjectKind, RoutineKind, Sink, Target
 
-from . import branches, library, syntax
+from . import assignments, branches, library, syntax
 from .definitions import is_alias
 from .library import Behavior
 from .names import bound_name, variable
@@ -89,15 +89,23 @@ class Statement:
                 self.variables[key].add((("receiver", function.routine.index), WHOLE))
 
     def keep_carried_variables(self):
-        """A variable that an endless loop shares with the code around it lasts as long as the loop."""
+        """A variable that an endless loop shares with the code around it, or between rounds, lasts as long as it."""
         inside, outside = set(), set()
         for node in self.nodes:
             if isinstance(node, ast.Name):
                 (inside if node.context.is_repeated else outside).add(variable(node, node.id))
             elif syntax.is_function(node):
                 outside.update((node.inner.scope, each.arg) for each in parameters(node))
-        for key in inside & outside:
+        carried = {variable(node, node.id) for node in self.nodes if self.may_read_earlier_round(node)}
+        for key in inside & outside | carried:
             self.sent[STORED] |= self.variables[key] | self.defaults[key]
+
+    def may_read_earlier_round(self, node):
+        if not isinstance(node, ast.Name) or not node.context.is_repeated:
+            return False
+        is_read = isinstance(node.ctx, ast.Load) or isinstance(node.parent, ast.AugAssign)
+        bindings = self.names.bindings_of(node)
+        return is_read and not assignments.is_assigned_before(node, bindings, lambda each: each.context.is_repeated)
 
     def flatten(self, origins):
         """Replaces each container with all that's in it."""

@@ -11,12 +11,12 @@ SHUTDOWN_FLAG = re.compile(r"running|stop|shutdown|alive", re.IGNORECASE)
 
 
 def is_endless(node):
-    """Whether this is a loop that only ends when the service does."""
+    """Whether this is a loop that goes round until the service ends."""
     if isinstance(node, ast.While):
         goes_on = is_true(node.test) or is_shutdown_flag(node)
     else:
         goes_on = isinstance(node, ast.For) and syntax.last_word(node.iter) == "stdin"
-    return goes_on and not has_exit(node)
+    return goes_on and not has_exit(node) and not is_stuck(node)
 
 
 def is_true(test):
@@ -48,6 +48,11 @@ def has_exit(loop):
     return any(isinstance(node, ast.Break) for node in own) or any(
         isinstance(node, (ast.Return, ast.Yield, ast.YieldFrom)) for node in inside
     )
+
+
+def is_stuck(loop):
+    """Whether a round may never end, as when it connects and then serves until that fails."""
+    return any(map(keeps_running, syntax.walk_outside(loop.body, syntax.is_function)))
 
 
 def keeps_running(node):

@@ -59,6 +59,7 @@ def private_variables(loop, module):
         return [node for node in syntax.walk_outside(nodes, should_skip) if isinstance(node, ast.Name)]
 
     assigned = {name.id for name in names([loop], syntax.is_function) if isinstance(name.ctx, ast.Store)}
+    assigned.update(node.name for node in ast.walk(loop) if isinstance(node, ast.MatchAs) and node.name)
     outside = {name.id for name in names(module.tree.body, lambda node: node is loop or syntax.is_function(node))}
     for table in tables_below(module.table):
         if not loop.lineno <= table.get_lineno() <= loop.end_lineno:
