@@ -226,6 +226,19 @@ test "a task that loops may still be running, even if its loop can end" {
     .contains("api.py:3 running code")
 }
 
+test "so may one whose loop is a `for`, or is in a helper" {
+  expect served("""
+    # api.py
+    import asyncio, meter
+    def handle(x): asyncio.create_task(meter.{each("watch", "start")}(x))
+    # meter.py
+    async def watch(link):
+      async for reading in link: print(reading * «1|2»)
+    async def start(link): await watch(link)
+    """)
+    .contains("meter.py:1 running code")
+}
+
 // The outcome when `handle` does this with an error whose class gains a field.
 fn after_error_edit(handler: Str) -> Text {
   served("""
