@@ -4,6 +4,7 @@
 A real Python then says which advice is right: a restart just if a loop would go on with something old.
 """
 import textwrap
+from itertools import product
 
 from live import check_advice, check_all
 
@@ -31,6 +32,26 @@ PROGRAMS = [f"for line in sys.stdin:\n{textwrap.indent(body, '  ')}" for body in
     "from rates import TABLE\nfor line in sys.stdin: print(rates.fill(), TABLE)",
 ]
 
+# Each is the body of a thread's function, which takes questions from one queue and answers on another.
+WORKERS = [
+    "while asked.get(): @", "for _ in iter(asked.get, None): @", "for _ in itertools.count(): asked.get(); @",
+    "for _ in range(99): asked.get(); time.sleep(0); @", "for _ in questions(asked): @", "asked.get(); @",
+]
+STARTS = [
+    "threading.Thread(target=lambda: worker.work(ASKED, told))", "threading.Thread(target=relay)", "Runner()",
+]
+STARTER = """\
+import queue, threading, worker
+ASKED, TOLD = queue.Queue(), queue.Queue()
+def told(answer): print(answer); TOLD.put(1)
+def relay(): worker.work(ASKED, told)
+class Runner(threading.Thread):
+    def run(self): worker.work(ASKED, told)
+def probe():
+    thread = @
+    if threading.active_count() == 1: thread.start()
+    ASKED.put(1); TOLD.get()"""
+
 
 def main_loops():
     for program in PROGRAMS:
@@ -39,4 +60,14 @@ def main_loops():
             yield {"rates.py": RATES, "app.py": app}
 
 
+def threads():
+    for body, start in product(WORKERS, STARTS):
+        helpers = "import itertools, time\ndef questions(asked):\n  while True: yield asked.get()"
+        yield {
+            "worker.py": f"{helpers}\ndef work(asked, told):\n  {body.replace('@', 'told(«1|2»)')}",
+            "api.py": STARTER.replace("@", start) + ("" if ":" in body else "; thread.join()"),
+        }
+
+
 check_all(main_loops(), check_advice)
+check_all(threads(), check_advice)
