@@ -35,7 +35,7 @@ pub data Routine {
   takes_class: Bool,  // Its receiver is a class, as for `__new__` or a class method.
   is_setter: Bool,    // It's a property's setter or deleter.
   never_returns: Bool,
-  has_while: Bool,
+  may_go_on: Bool,  // It has a loop that may last for days, though it can end.
   has_yield: Bool,
 }
 

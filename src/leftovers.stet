@@ -73,15 +73,10 @@ pub fn changed_stores(
 
 // A function that's still running goes on with its old code, and so does the one that called it.
 pub fn stale_frames(service: Service, staleness: Staleness) -> List<Reason> {
-  var callers = Links<Int>(), endless = List<Int>(), tasks = List<Int>()
+  var callers = Links<Int>(), endless = List<Int>()
   for reference in service.references {
     if not is_call(reference.use.action) { continue }
-    for callee in reference.callees.routines {
-      callers.add(callee, reference.use.routine)
-
-      // A task that loops may go on for days, even if its loop can end.
-      if reference.use.role is :task and service.routines[callee].has_while { tasks.push(callee) }
-    }
+    for callee in reference.callees.routines { callers.add(callee, reference.use.routine) }
   }
 
   for id, routine in service.routines {
@@ -90,7 +85,7 @@ pub fn stale_frames(service: Service, staleness: Staleness) -> List<Reason> {
 
   waiting = callers.spread(endless).keys()
   var reasons = stale_rounds(service, staleness, Set.of(waiting))
-  for id in Set.of(waiting + tasks) {
+  for id in Set.of(waiting + long_tasks(service, callers)) {
     routine = service.routines[id]
     if routine.kind is :statement { continue }  // It's reported with its module.
 
@@ -105,6 +100,25 @@ pub fn stale_frames(service: Service, staleness: Staleness) -> List<Reason> {
   }
 
   reasons
+}
+
+// A task that loops may go on for days, even if its loop can end. These are the routines that it
+// would then be in.
+fn long_tasks(service: Service, callers: Links<Int>) -> List<Int> {
+  var calls = Links<Int>(), tasks = List<Int>(), looping = List<Int>()
+  for call in service.references {
+    if not is_call(call.use.action) { continue }
+    for callee in call.callees.routines {
+      routine = service.routines[callee]
+      is_thread = routine.name == "run" and call.spelling().ends_with("start")
+      if call.use.role is :task or is_thread { tasks.push(callee) }
+      if routine.may_go_on { looping.push(callee) }
+      if not call.use.is_repeated { calls.add(call.use.routine, callee) }
+    }
+  }
+
+  leads_to_loop = callers.spread(looping)
+  calls.spread(tasks).keys().filter(id => leads_to_loop.has(id))
 }
 
 // A loop that calls one of the `waiting` routines may never go round to look anything up again.

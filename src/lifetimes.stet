@@ -106,7 +106,7 @@ fn defers_call(service: Service, reference: Reference) -> Bool {
   calls_function = is_call(reference.use.action) and reference.callees.classes.is_empty()
   reference.use.target is :object(:partial)
     or (calls_function and reference.callees.routines.any(id => {
-      service.routines[id].has_yield and service.routines[id].has_while
+      service.routines[id].has_yield and service.routines[id].may_go_on
     }))
 }
 

@@ -76,6 +76,6 @@ def add_module(facts, module, packages, method_names):
             takes_class=takes_class(routine),
             is_setter=is_setter(routine),
             never_returns=routine.never_returns,
-            has_while=routine.has_while,
+            may_go_on=routine.may_go_on,
             has_yield=routine.has_yield,
         ))

@@ -6,6 +6,8 @@ from . import syntax
 
 LOOPS = (ast.While, ast.For, ast.AsyncFor)
 SERVING_CALLS = {"serve_forever", "run_forever", "mainloop"}
+ENDLESS_ITERATORS = {"count", "cycle", "iter", "repeat"}
+WAITS = {"sleep", "wait"}
 SHUTDOWN_ERRORS = {"KeyboardInterrupt", "SystemExit", "CancelledError"}
 SHUTDOWN_FLAG = re.compile(r"running|stop|shutdown|alive", re.IGNORECASE)
 
@@ -60,3 +62,11 @@ def keeps_running(node):
     if isinstance(node, ast.Call):
         return syntax.last_word(node.func) in SERVING_CALLS
     return is_endless(node)
+
+
+def may_go_on(node):
+    """Whether this is a loop that may last for days. Any other goes through a collection without a pause."""
+    if not isinstance(node, ast.For):
+        return isinstance(node, LOOPS)
+    calls = {syntax.last_word(each.func) for each in ast.walk(node) if isinstance(each, ast.Call)}
+    return bool(calls & WAITS) or syntax.last_word(getattr(node.iter, "func", None)) in ENDLESS_ITERATORS

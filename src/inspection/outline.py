@@ -26,7 +26,7 @@ class Routine:
     parent: "Routine | None" = None
     class_name: str | None = None
     never_returns: bool = False
-    has_while: bool = False
+    may_go_on: bool = False
     has_yield: bool = False
 
 
@@ -64,7 +64,7 @@ class Outline:
         elif node is not None and not isinstance(node, SHARED_NODES):
             node.parent, node.context = parent, context
             context.routine.never_returns |= loops.keeps_running(node)
-            context.routine.has_while |= isinstance(node, ast.While)
+            context.routine.may_go_on |= loops.may_go_on(node)
             context.routine.has_yield |= isinstance(node, (ast.Yield, ast.YieldFrom))
             for children, inner in self.parts(node, context):
                 self.visit(children, node, inner)
