@@ -77,3 +77,13 @@ test "a removed name is harmless unless it's still used" {
     .text()
     .contains("api.py:1: removed name: the proposed code uses api.round, which is removed")
 }
+
+test "a flag that stops hiding a builtin needs a restart" {
+  expect served("# api.py\nif «True|False»: round = int\ndef handle(x): return round(x)")
+    == "restart: api.py:2 removed name"
+}
+
+test "a module that wraps a builtin isn't reloaded, since it would then wrap its own wrapper" {
+  expect after_edit("plain = round\ndef round(x): return plain(x, 2)")
+    == "restart: api.py:1 side effect"
+}
