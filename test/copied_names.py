@@ -10,7 +10,7 @@ import random
 import sys
 from itertools import product
 
-from live import ABSENT, check_all, check_restarts
+from live import ABSENT, check_advice, check_all, check_restarts
 
 NAMES = ["A", "B", "_C"]
 RESTARTING_SEEDS = {
@@ -87,9 +87,27 @@ def conditional_names():
         "if ON: A = 'on'\nelse: A = 'off'", "A = 'off'\nif ON: A = 'on'",
         "if ON: A = 'on'\nelif not ON: A = 'off'\nelse: raise ValueError",
     ]
-    imports = ["try: from b import A\nexcept ImportError: A = 'default'", "A = 'default'\nfrom b import *"]
+    imports = [
+        "try: from b import A\nexcept ImportError: A = 'default'", "A = 'default'\nfrom b import *",
+        "import b\ntry: A = b.A\nexcept AttributeError: A = 'default'",
+    ]
     for definition, line in product(definitions, imports):
         yield {"z.py": "A = 'z'", "b.py": f"ON = «True|False»\n{definition}", "api.py": f"{line}\ndef probe(): return A"}
+
+
+def own_leftovers():
+    """A module that looks for a name may find its own from before the reload, in place of a fallback."""
+    lookups = [
+        ("round", "found = round"), ("A", "try: found = A\nexcept NameError: found = 0"),
+        ("A", "try: found = A\nexcept (KeyError, NameError): found = 0"), ("A", "try: found = A\nexcept: found = 0"),
+    ]
+    definitions = ["@ = «1|2»", "if «True|False»: @ = 1", "if «True|False»: @ = 1\nelse: @ = 2"]
+    for (name, lookup), definition in product(lookups, definitions):
+        definition, body = definition.replace("@", name), lookup.replace("\n", "\n  ")
+        yield {"api.py": f"{lookup}\n{definition}\ndef probe(): return found"}
+        yield {"api.py": f"{definition}\ndef probe():\n  {body}\n  return found"}
+    yield {"api.py": "round = «1|2»\nfound = round\ndef probe(): return found"}
+    yield {"api.py": "for id in «[1]|[2]»: found = id\ndef probe(): return 0"}
 
 
 def check_exactly(trial):
@@ -109,4 +127,5 @@ outcomes = check_all(map(draw, range(first, first + count)), check)
 check_restarts(outcomes, "restart", RESTARTING_SEEDS)
 assert outcomes.count("reload") >= count / 2, "too few of the edits try a reload"
 assert set(check_all(added_modules(), check)) == {"reload"}
+check_all(own_leftovers(), check_advice)
 check_all(conditional_names(), check_exactly)
