@@ -84,6 +84,7 @@ pub fn Directory.callees(self, use: Use, ends: [End]) -> Callees {
       | :object(_)
       | :change(_, _)
       | :update
+      | :unbound(_)
       | :caught
       | :parameter
       | :receiver => {}

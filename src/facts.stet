@@ -81,7 +81,7 @@ pub data Use {
   action: Action,
   role: Role,
   is_repeated: Bool,  // It's in the routine's endless loop, so it looks its target up again.
-  is_optional: Bool,  // It's an import whose failure is caught.
+  is_optional: Bool,  // If its name is missing, that's caught, or a builtin stands in.
 }
 
 pub type Target =
@@ -93,6 +93,7 @@ pub type Target =
   | closure(Size)  // the function or lambda with this routine
   | returned_by(Size)  // the decorator that this use returned
   | code(digest: Text)  // not a name, but a function's statement, with its literals and operators
+  | unbound(name: Text)  // a global that its module looks for before it's sure to have defined it
   | caught  // the exception that an `except` gives a name
   | parameter  // what the routine is given
   | receiver  // its `self` or `cls`

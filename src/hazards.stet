@@ -8,6 +8,8 @@ import ./verdict { Reason }
 
 // What a reference does that lasts beyond the module that's loading, if anything.
 fn effect_of(service: Service, reference: Reference, module: Str, state: State) -> Text? {
+  if reference.use.target is :unbound(name) { return "looks for {name} before defining it" }
+
   is_library_mutated =
     reference.ends.has(:library) and reference.flows.any(flow => flow.sink is :mutated)
   if reference.use.action is :write or is_library_mutated {

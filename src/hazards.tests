@@ -38,7 +38,8 @@ test "an effect that's added, removed or no longer imported needs a restart" {
   expect served("# api.py\n«import b|»\n# b.py\nX = 1") == "reload api"
 }
 
-expect after_edit("try: X\nexcept NameError: X = 1") == "restart: api.py:2 side effect"
+expect after_edit("try: X\nexcept NameError: X = 1")
+  == "restart: api.py:1 side effect, api.py:2 side effect"
 
 test "code that can't be followed is uncertain" {
   expect after_edit(

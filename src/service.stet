@@ -283,6 +283,7 @@ pub fn Reference.spelling(self) -> Text {
     :dotted(dotted) => ([dotted.module] + dotted.attributes).join(".")
     :method(name) | :own_method(name) => "the method {name}"
     :star(source) => "{source}.*"
+    :unbound(name) => name
     :returned_by(_) => "a decorator"
     :any_method
       | :closure(_)

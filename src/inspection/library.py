@@ -120,6 +120,9 @@ PLAIN_BASES = {name for name, value in vars(builtins).items() if isinstance(valu
 # Catching one of these catches a failed import.
 IMPORT_ERRORS = {"BaseException", "Exception", "ImportError", "ModuleNotFoundError"}
 
+# Catching one of these catches the lookup of a global that isn't there.
+LOOKUP_ERRORS = {"AttributeError", "BaseException", "Exception", "NameError"}
+
 # With any of these, the source no longer shows what refers to what.
 DYNAMIC = set("""
     __import__ eval exec globals importlib.import_module importlib.util.module_from_spec sys.modules sys._getframe

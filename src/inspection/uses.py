@@ -1,10 +1,11 @@
 """Finds each place where a module's code reads, calls, assigns or imports something."""
 import ast
+import builtins
 import re
 
 from stet import Action, Dotted, Role, RoutineKind, Target, Use
 
-from . import library, syntax
+from . import assignments, library, syntax
 from .definitions import is_alias
 from .library import Behavior
 from .modules import Star
@@ -15,6 +16,7 @@ from .outline import CONSTRUCTORS, Defined, parameters
 class Uses:
     def __init__(self, outline, names, method_names, first_use):
         self.names, self.method_names, self.first_use = names, method_names, first_use
+        self.body = outline.module.tree.body
         self.found = []
         self.values = {}  # for a node, the use that gives its value
         self.writes = {}  # for a target that begins with a global, the use that assigns it
@@ -32,12 +34,37 @@ class Uses:
 
     def add(self, node, target, action, role=Role.other, context=None):
         context = context or node.context
-        is_optional = action is Action.load and is_optional_import(node)
+        is_optional = is_caught(node, library.IMPORT_ERRORS) if action is Action.load else self.has_fallback(node)
         use = Use(context.routine.index, node.lineno, target, action, role, context.is_repeated, is_optional)
         self.found.append(use)
         return self.first_use + len(self.found) - 1
 
+    def has_fallback(self, node):
+        """Whether this looks up a global, or calls one, and carries on without it."""
+        root, attributes = syntax.split_dotted(getattr(node, "func", node))
+        if not isinstance(root, ast.Name) or not isinstance(root.ctx, ast.Load) or not self.names.dotted(root):
+            return False
+        bindings = self.names.bindings_of(root)
+        if not bindings or not (hasattr(builtins, root.id) or is_caught(node, library.LOOKUP_ERRORS)):
+            return False
+        return bool(attributes) or not self.is_bound(root, bindings)
+
+    def is_bound(self, name, bindings):
+        """Whether a loading module is sure to have defined this global already."""
+        if name.context.routine.parent:
+            return False
+        statements = {each.context.statement for each in bindings}
+        earlier = statements.intersection(self.body[:self.body.index(name.context.statement)])
+        return assignments.assigns(earlier, bindings) or assignments.is_assigned_before(name, bindings, lambda _: True)
+
+    def is_read_early(self, node):
+        """Whether a loading module looks for one of its own globals, which a reload would have left."""
+        is_loading = not node.context.routine.parent and not node.context.is_repeated
+        return is_loading and isinstance(node, ast.Name) and self.has_fallback(node)
+
     def visit(self, node):
+        if self.is_read_early(node):
+            self.add(node, Target.unbound(node.id), Action.read)
         match node:
             case ast.Import([alias]):
                 self.add(node, Target.dotted(Dotted(alias.name, [])), Action.load, Role.import_)
@@ -239,8 +266,8 @@ def is_callee(node):
     return isinstance(node.parent, ast.Call) and node.parent.func is node
 
 
-def is_optional_import(node):
-    """Whether the code around an import carries on if it raises ImportError."""
+def is_caught(node, errors):
+    """Whether the code around a node carries on if it raises one of these."""
     caught = []
     while node.parent and not syntax.is_function(node.parent):
         match node.parent:
@@ -249,7 +276,7 @@ def is_optional_import(node):
             case ast.With(items):  # as in `with suppress(ImportError)`
                 caught += items
         node = node.parent
-    return any(syntax.last_word(part) in library.IMPORT_ERRORS for each in caught for part in ast.walk(each))
+    return any(syntax.last_word(part) in errors for each in caught for part in ast.walk(each))
 
 
 def is_decorated(function, name):
