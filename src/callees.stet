@@ -71,10 +71,9 @@ pub fn Directory.callees(self, use: Use, ends: [End]) -> Callees {
   match use.target {
     :dotted(_) => for end in ends { callees.add(@at_end(end, use.action)) }
     :method(name) => callees = @any_method_named(name, use.action)
-    :own_method(name) => {
-      routine = @facts.routines[use.routine]
-      class = routine.class_name else panic("only a class's code has a self")
-      callees = @method_of(Name { module: routine.module, name: class }, name, use.action)
+    :own_method(name) => callees = @method_of(@class_around(use), name, use.action)
+    :any_subclass => for class in @names.descendants(@class_around(use)) {
+      callees.add(@constructor(class))
     }
     :any_method => callees.routines = @members.values().flat_map(members => members)
     :closure(routine) => callees.routines.push(routine)
@@ -96,6 +95,12 @@ pub fn Directory.callees(self, use: Use, ends: [End]) -> Callees {
   } else {
     callees
   }
+}
+
+fn Directory.class_around(self, use: Use) -> Name {
+  routine = @facts.routines[use.routine]
+  name = routine.class_name else panic("only a class's code has a self")
+  Name { module: routine.module, name }
 }
 
 fn Directory.at_end(self, end: End, action: Action) -> Callees {

@@ -90,6 +90,7 @@ pub type Target =
   | method(Text)  // of an object whose class isn't known
   | own_method(Text)  // of `self` or `super()`
   | any_method  // as in `getattr(x, name)`
+  | any_subclass  // of the class that it's in, as for `cls()`
   | closure(Size)  // the function or lambda with this routine
   | returned_by(Size)  // the decorator that this use returned
   | code(digest: Text)  // not a name, but a function's statement, with its literals and operators

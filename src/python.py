@@ -36,11 +36,12 @@ def describe(sources, main):
 
     facts = Facts(modules=[], routines=[], definitions=[], uses=[], flows=[], steps=[], conditions=[], doubts=[])
     method_names = {name for module in service.values() for name in modules.method_names(module)}
+    reads_annotations = any(map(modules.reads_annotations, service.values()))
     packages = modules.with_packages(service)
     for module in service.values():
         with reading(module.path):
             modules.SplitImports(module, service).visit(module.tree)
-            add_module(facts, module, packages, method_names)
+            add_module(facts, Outline(module, len(facts.routines), reads_annotations), packages, method_names)
     return facts
 
 
@@ -52,9 +53,8 @@ def reading(path):
         raise TooComplex(path) from None
 
 
-def add_module(facts, module, packages, method_names):
-    outline = Outline(module, len(facts.routines))
-    names = Names(outline, packages)
+def add_module(facts, outline, packages, method_names):
+    module, names = outline.module, Names(outline, packages)
     facts.definitions.extend(find_definitions(outline, names))
     uses = Uses(outline, names, method_names, len(facts.uses))
     for statement in find_statements(outline, names, uses):  # These add to the uses.

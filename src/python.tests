@@ -156,7 +156,7 @@ expect last_uses("def f(g):\n while True: g()") == ["call ? again"]
 expect last_uses("def f(a):\n sorted(a, key=g)") == ["call m:g", "plain_call m:sorted", "read m:g"]
 
 expect last_uses("class C:\n @classmethod\n def f(cls): cls(cls.g())")
-  == ["call m:C", "call self.g"]
+  == ["call m:C", "call self.g", "offer ?"]
 
 test "a local isn't mistaken for a global of the same name" {
   expect last_uses(

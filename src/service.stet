@@ -286,6 +286,7 @@ pub fn Reference.spelling(self) -> Text {
     :unbound(name) => name
     :returned_by(_) => "a decorator"
     :any_method
+      | :any_subclass
       | :closure(_)
       | :code(_)
       | :object(_)

@@ -34,7 +34,7 @@ test "a module that copied a changed name is reloaded after its supplier" {
       "import rates\nclass Plan:\n  rates = rates.fee()",
       "import rates\nclass Plan:\n  def rates(self, fee=rates.fee): pass",
       "import enum, rates\nclass Plan(enum.Enum):\n  A = 1\n  def __init__(self, n): self.fee = rates.fee()",
-      "import rates, typing\ndef f(x: rates.fee): pass\ndef handle(x): typing.get_type_hints(f)",
+      "import rates\ndef f(x: rates.fee): pass\ndef handle(x): return f.__annotations__",
       "import dataclasses, rates\n@dataclasses.dataclass\nclass P:\n  x: int = dataclasses.field(default_factory=lambda: rates.fee())\nX = P().x",
       "try:\n  from rates import fee\nexcept ImportError:\n  fee = None",
     )

@@ -29,7 +29,7 @@ CLASS_SCOPES = [
 
 def service(plans, expression):
     plans = "import enum, rates\n" + plans.replace("$", "rates.N")
-    return {"rates.py": "N = «1|2»", "plans.py": plans, "api.py": copying("import plans", f"plans.{expression}")}
+    return {"rates.py": "N = «1|2»", "plans.py": plans, "api.py": copying("import plans", f"int(plans.{expression})")}
 
 
 def copying(imports, expression):
@@ -54,6 +54,6 @@ def other_spellings():
         yield {"p/__init__.py": package, "p/rates.py": "M = 0\nN = «1|2»", "api.py": api}
 
 
-followed = [service(*each) for each in IMPLICIT_CALLS + CLASS_SCOPES] + [*annotations()]
+followed = [service(*each) for each in IMPLICIT_CALLS + CLASS_SCOPES]
 assert set(check_all(followed, check_advice)) == {"reload"}
-check_all(other_spellings(), check_advice)
+check_all([*annotations(), *other_spellings()], check_advice)

@@ -4,12 +4,14 @@ import ast
 from stet import Doubt
 
 from . import library, syntax
+from .modules import Star
 from .names import bound_name, imported, variable
 
 
 def find_doubts(outline, names):
+    stars = [node.source for node in outline.nodes if isinstance(node, Star)]
     for node in outline.nodes:
-        if what := doubt_about(node, names):
+        if what := doubt_about(node, names) or hidden_name(node, names, stars):
             yield Doubt(names.module, node.lineno, what)
 
 
@@ -23,6 +25,8 @@ def doubt_about(node, names):
             return f"it uses {name}"
         case ast.FunctionDef("__getattr__") if variable(node, node.name)[0] is None:
             return "the module has a __getattr__"
+        case ast.Import() | ast.ImportFrom() if imported(node)[0] == "__main__":
+            return "it imports the running program"
         case ast.ImportFrom(""):
             return "its relative import leads out of the service's folder"
         case ast.Import() | ast.ImportFrom() if imported(node)[0] in names.packages:
@@ -32,6 +36,18 @@ def doubt_about(node, names):
             else:
                 is_followed = not scope.is_class and names.sole_import(key)
             return None if is_followed else "it imports into a variable"
+
+
+def hidden_name(node, names, stars):
+    """Says how a name stands for some other global than it seems to, if it does."""
+    if not isinstance(node, (ast.Name, ast.Attribute)) or not names.dotted(node) or names.is_method(node):
+        return None
+    name = syntax.last_word(node)
+    if node.context.scope.class_name and syntax.is_private(name):
+        return f"it uses a global by the mangled name {name}"
+    is_undefined = isinstance(node, ast.Name) and not names.bindings_of(node)
+    if is_undefined and any(f"{source}.{name}" in names.packages for source in stars):
+        return f"it gets the module {name} from a star import"
 
 
 def is_only_reloaded(node, names):

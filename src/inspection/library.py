@@ -104,6 +104,10 @@ CALLED_KEYWORDS = {"key", "target", "default_factory", "object_hook"}
 # These methods of a pool or an event loop call the argument at this position.
 RUNNERS = {"apply": 0, "apply_async": 0, "imap": 0, "map": 0, "run_in_executor": 1, "starmap": 0, "submit": 0}
 
+PROPERTY_MAKERS = {"functools.cached_property", "property"}
+
+ANNOTATION_READERS = {"get_annotations", "get_type_hints", "getfullargspec", "inspect.signature", "__annotations__"}
+
 # These run a coroutine alongside their caller.
 TASK_STARTERS = {"create_task", "ensure_future", "run_coroutine_threadsafe"}
 

@@ -4,7 +4,7 @@ import symtable
 
 from stet import ExportList
 
-from . import syntax
+from . import library, syntax
 
 
 class Module:
@@ -35,6 +35,15 @@ def method_names(module):
     classes = [node for node in ast.walk(module.tree) if isinstance(node, ast.ClassDef)]
     inside = syntax.walk_outside(classes, syntax.is_function)
     return {node.name for node in inside if isinstance(node, syntax.FUNCTIONS)}
+
+
+def reads_annotations(module):
+    words = set()
+    for node in ast.walk(module.tree):
+        match node:
+            case ast.Attribute(attr=word) | ast.alias(word) | ast.ImportFrom(word):
+                words.add(word)
+    return any(words.issuperset(reader.split(".")) for reader in library.ANNOTATION_READERS)
 
 
 class DropUnreached(ast.NodeTransformer):

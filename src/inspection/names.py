@@ -105,6 +105,14 @@ class Names:
         accessors = [each for each in callees if self.is_method(each) and self.behavior(each) is Behavior.DECORATOR]
         return [self.library_name(each) for each in callees if each not in accessors]
 
+    def is_enum(self, node):
+        """Whether this defines an enum, as far as one module can tell."""
+        bases = getattr(node, "bases", [])
+        own = [each for base in bases if isinstance(base, ast.Name) for each in self.bindings_of(base)]
+        return any((self.library_name(base) or "").startswith("enum.") for base in bases) or any(
+            self.is_enum(base) for base in own if base.lineno < node.lineno
+        )
+
     def wrapper_name(self, wrapper):
         """The name of the `f` in `f` or `f(options)`. It's in full if it's a library's, or else its last word."""
         callee = wrapper.func if isinstance(wrapper, ast.Call) else wrapper

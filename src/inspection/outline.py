@@ -45,8 +45,8 @@ class Defined(ast.expr):
 
 
 class Outline:
-    def __init__(self, module, first_routine):
-        self.module, self.first_routine = module, first_routine
+    def __init__(self, module, first_routine, reads_annotations):
+        self.module, self.first_routine, self.reads_annotations = module, first_routine, reads_annotations
         self.nodes, self.routines = [], []
         scope = Scope(None, module.table)
         for statement in module.tree.body:
@@ -104,18 +104,30 @@ class Outline:
         else:
             scope = context.scope.enter(node)
             header.append(decorate(node))
-            if node.decorator_list:  # A decorator may act on the annotations. Nothing else does.
+            if node.decorator_list or self.reads_annotations:  # A decorator may act on them too.
                 header += [each.annotation for each in parameters(node)] + [node.returns]
         node.inner = replace(context, scope=scope, routine=node.routine, is_repeated=False)
         return [(header, context), (node.body, node.inner)]
 
 
 def first_assignments(class_):
-    return {
-        target.id: (statement.end_lineno, statement.end_col_offset)
-        for statement in reversed(class_.body) if isinstance(statement, (ast.Assign, ast.AnnAssign))
-        for target in getattr(statement, "targets", None) or [statement.target] if isinstance(target, ast.Name)
+    """Where each of a class's names first gets a value. One that's only annotated never does."""
+    annotated = [name for each in class_.body if isinstance(each, ast.AnnAssign) for name in assigned_by(each.target)]
+    return dict.fromkeys(annotated, (class_.end_lineno, class_.end_col_offset)) | {
+        name: (statement.end_lineno, statement.end_col_offset)
+        for statement in reversed(class_.body) for name in assigned_by(statement)
     }
+
+
+def assigned_by(node):
+    match node:
+        case ast.Name(name) | ast.FunctionDef(name) | ast.AsyncFunctionDef(name) | ast.ClassDef(name):
+            return [name]
+        case ast.Assign(targets) | ast.Tuple(targets) | ast.List(targets):
+            return [name for target in targets for name in assigned_by(target)]
+        case ast.AnnAssign(target, value=ast.expr()):
+            return assigned_by(target)
+    return []
 
 
 def routine_kind(node, context):
@@ -126,8 +138,7 @@ def routine_kind(node, context):
     if node.name in CONSTRUCTORS:
         return RoutineKind.constructor
     is_property = any(syntax.last_word(decorator) in PROPERTY_DECORATORS for decorator in node.decorator_list)
-    is_special = node.name.startswith("__") and node.name.endswith("__")
-    return RoutineKind.implicit if is_property or is_special else RoutineKind.method
+    return RoutineKind.implicit if is_property or syntax.is_special(node.name) else RoutineKind.method
 
 
 def decorate(node):

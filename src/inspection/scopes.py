@@ -29,7 +29,7 @@ class Scope:
         return None
 
     def symbol(self, name):
-        if self.class_name and name.startswith("__") and not name.endswith("__"):
+        if self.class_name and syntax.is_private(name):
             name = f"_{self.class_name.lstrip('_')}{name}"
         try:
             return self.table and self.table.lookup(name)

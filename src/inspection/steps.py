@@ -127,8 +127,8 @@ class Steps:
                 continue  # Its origin is the receiver itself.
             if position < 0:
                 self.send(at("receiver", routine), spot, is_rest)
-                if self.is_enum(function.parent) and function.name not in CONSTRUCTORS:
-                    self.build_in(function, at("receiver", routine))
+                if self.names.is_enum(function.parent) and function.name not in CONSTRUCTORS:
+                    self.build_in(function, at("receiver", routine))  # Its instances are its attributes.
                 continue
             labels = [REST] if is_rest else [("keyword", parameter.arg)]
             if not is_rest and parameter not in arguments.kwonlyargs:
@@ -139,10 +139,6 @@ class Steps:
                     self.send(at("parameter", routine, label), ("any_argument", label))
         if is_wrapped:
             self.send(at("any_result"), ("returned", routine))
-
-    def is_enum(self, node):
-        """An enum's instances are attributes of its class."""
-        return any((self.names.library_name(base) or "").startswith("enum.") for base in getattr(node, "bases", []))
 
     def call(self, node):
         name, behavior = self.names.library_name(node.func), self.names.behavior(node.func)

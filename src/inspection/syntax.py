@@ -53,6 +53,15 @@ def last_word(node):
     return node.attr if isinstance(node, ast.Attribute) else node.id if isinstance(node, ast.Name) else ""
 
 
+def is_special(name):
+    return name.startswith("__") and name.endswith("__")
+
+
+def is_private(name):
+    """In a class, Python puts the class's name in front of such a name."""
+    return name.startswith("__") and not name.endswith("__")
+
+
 def walk_outside(nodes, should_skip):
     """Like ast.walk, but it doesn't look inside the nodes that `should_skip` picks."""
     pending = list(nodes)

@@ -91,6 +91,8 @@ class Uses:
                 self.visit_reference(node)
             case ast.Constant(str(text)):
                 self.visit_text(node, text)
+            case ast.Assign([ast.Name(name), *_], value) if node.context.scope.is_class and syntax.is_special(name):
+                self.offer_all([value])
             case ast.ExceptHandler():
                 self.visit_handler(node)
             case ast.AugAssign(ast.Name(), _, value):
@@ -168,6 +170,10 @@ class Uses:
                 if method := self.receiver_of(instance):
                     return self.global_target(method.class_name)
 
+    def calls_own_class(self, callee):
+        method = self.receiver_of(callee)
+        return self.own_class(callee) or (method and takes_class(method))
+
     def method_target(self, node):
         is_super = isinstance(node.value, ast.Call) and self.names.library_name(node.value.func) == "super"
         if self.receiver_of(node.value) or (is_super and node.context.top_class):
@@ -208,6 +214,10 @@ class Uses:
             is_literal = isinstance(node.args[1], ast.Constant)
             target = Target.method(str(node.args[1].value)) if is_literal else Target.any_method
             self.values[node] = self.add(node, target, Action.read)
+        if self.calls_own_class(callee):
+            self.offers[node] = [self.add(node, Target.any_subclass, Action.offer)]
+        if name in library.PROPERTY_MAKERS:
+            self.offer_all(node.args[:1] + [each.value for each in node.keywords if each.arg == "fget"])
         if cached := self.names.cached_function(node):
             self.cached_calls[node] = self.add(cached, self.callee_target(cached), Action.call)
         self.visit_called_arguments(node, name, behavior)
@@ -222,15 +232,15 @@ class Uses:
             called += node.args[position:position + 1]
         if behavior not in (None, Behavior.WRAPPER, Behavior.DECORATOR, Behavior.MUTATOR):
             offered = [each for each in node.args + [each.value for each in node.keywords] if each not in called]
-            self.offers[node] = [self.offer(each) for each in offered if self.may_be_function(each)]
+            self.offers[node] = self.offer_all(offered)
         action = Action.offer if behavior is Behavior.WRAPPER else Action.call
         role = Role.other if behavior else Role.task
         self.indirect_calls[node] = [
             self.add(each, self.callee_target(each), action, role) for each in called if not self.is_harmless(each)
         ]
 
-    def offer(self, node):
-        return self.add(node, self.callee_target(node), Action.offer)
+    def offer_all(self, nodes):
+        return [self.add(node, self.callee_target(node), Action.offer) for node in nodes if self.may_be_function(node)]
 
     def may_be_function(self, node):
         bindings = self.names.bindings_of(node) if isinstance(node, ast.Name) else []
@@ -253,6 +263,10 @@ class Uses:
                 self.add(function, owner, Action.write, context=function.inner)
 
     def visit_class(self, node):
+        is_enum = self.names.is_enum(node)
+        for method in node.body:
+            if isinstance(method, syntax.FUNCTIONS) and runs_for_class(method, is_enum):
+                self.add(method, Target.closure(method.routine.index), Action.offer)
         for base in node.bases:
             base = base.value if isinstance(base, ast.Subscript) else base
             if self.names.library_name(base) not in library.PLAIN_BASES and not self.is_harmless(base):
@@ -260,6 +274,12 @@ class Uses:
         for keyword in node.keywords:
             if keyword.arg == "metaclass" and self.names.library_name(keyword.value) not in library.PLAIN_BASES:
                 self.add(keyword.value, self.callee_target(keyword.value), Action.call, Role.base)
+
+
+def runs_for_class(method, is_enum):
+    """Whether Python may run it though the source neither calls it nor makes an instance."""
+    is_hook = method.name.startswith("_") and method.name.endswith("_")
+    return method.name == "__class_getitem__" or (is_enum and (is_hook or method.routine.kind is RoutineKind.implicit))
 
 
 def is_callee(node):
