@@ -74,6 +74,11 @@ test "a reload replaces even unchanged classes and tables" {
   ) == "reload rates api"
 }
 
+test "an unchanged function's twin won't do as a key" {
+  expect after_fee_edit("import rates\nCOST = \{rates.other: 5}\ndef handle(x): COST[rates.other]")
+    == "reload rates api"
+}
+
 test "a value follows a changed function that it was computed by, in a module that stays" {
   expect served("""
     # api.py
