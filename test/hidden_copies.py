@@ -2,6 +2,8 @@
 """Has a module get an edited number as it loads, by each way in which Python finds a name or runs
 code with no call in the source. After the advised reloads, a real Python must give the new number.
 """
+from itertools import product
+
 from live import MAIN, check_advice, check_all
 
 # Each has the code of plans.py, and an expression that gets the number at $ from there.
@@ -43,6 +45,18 @@ def annotations():
             yield {"rates.py": "T = «int|float»", "api.py": api}
 
 
+def twins():
+    """A reload replaces an unchanged function or class, which matters wherever the two are told apart."""
+    kinds = ["def f(): pass", "f = lambda: 0", "class f: pass", "f = type('f', (), {})", "f = functools.partial(int)"]
+    tests = [
+        "given is f", "given == f", "given in [f]", "same(given, f)", "{f: 1}[given]", "{given: 1}.get(f)",
+        "[given].index(f)", "[given].count(f)",
+    ]
+    for kind, test, body in product(kinds, tests, ["«1|2», $", "«0|$»"]):
+        rates = f"import functools\n{kind}\ndef same(a, b): return a is b\ndef check(given): return {body.replace('$', test)}"
+        yield {"rates.py": rates, "api.py": "import rates\nfrom rates import f\ndef probe(): return rates.check(f)"}
+
+
 def other_spellings():
     """These may get a restart, since they aren't followed."""
     yield {"rates.py": "_P__n = «1|2»\nclass P:\n  def get(): return __n", "api.py": copying("import rates", "rates.P.get()")}
@@ -54,6 +68,6 @@ def other_spellings():
         yield {"p/__init__.py": package, "p/rates.py": "M = 0\nN = «1|2»", "api.py": api}
 
 
-followed = [service(*each) for each in IMPLICIT_CALLS + CLASS_SCOPES]
+followed = [service(*each) for each in IMPLICIT_CALLS + CLASS_SCOPES] + [*twins()]
 assert set(check_all(followed, check_advice)) == {"reload"}
 check_all([*annotations(), *other_spellings()], check_advice)
