@@ -4,6 +4,7 @@
 import ./callees { is_call }
 import ./facts { Label, Spot, Step }
 import ./links { Links }
+import ./names { Name }
 import ./nodes { Edge, Node, Nodes, at_any_depth, backward, forward }
 import ./service { Reference, Service }
 
@@ -105,6 +106,15 @@ pub fn Aliases.updates_in_place(self, service: Service) -> Set<Node> {
   updated = @leading_to(operands)
   reached = @nodes.spread(forward(@edges), containers.filter(node => updated.has(node)))
   Set.of(operands.filter(node => reached.has(node)))
+}
+
+// The global functions and objects that may be compared, or used as keys.
+pub fn Aliases.compared_globals(self, service: Service) -> List<Name> {
+  @leading_to([Node { spot: :compared }]).filter_map((node, _) => {
+    Node { spot: :global(module, name), depth: :itself } = node else return none
+    global = Name { module, name }
+    if service.names.is_a(global, :function) or @is_own(node.spot) { global } else { none }
+  })
 }
 
 fn Aliases.link(edit self, from: Node, to: Node) { @edges.push((@nodes.add(from), @nodes.add(to))) }

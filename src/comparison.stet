@@ -56,8 +56,9 @@ pub fn Comparison.new(
   var edited = edited_names(running, proposed)
   exports = Exports(running, proposed, edited)
   edited.append(exports.with_fallbacks(running))
-  staleness = Staleness(running, edited, edited_modules, reloadable)
   (aliases, new_aliases) = (Aliases(running), Aliases(proposed))
+  compared = aliases.compared_globals(running) + new_aliases.compared_globals(proposed)
+  staleness = Staleness(running, edited, edited_modules, reloadable, compared)
   lifetimes = Lifetimes(running, aliases)
   long_lived = fields.long_lived_instances(running, lifetimes)
   Comparison {

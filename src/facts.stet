@@ -153,7 +153,6 @@ pub type Sink =
   | mutated
   | raised
   | called
-  | compared  // as by `in`, or by a call such as `unsubscribe`
   | returned(routine: Size)
   | bound(global: Text)  // as its module loads
   | argument(call: Size)
@@ -183,6 +182,7 @@ pub type Spot =
   | part_of(module: Text, name: Text)   // a function's defaults, or a class's attributes
   | stored
   | raised
+  | compared             // as by `in`, as a key, or by a call such as `unsubscribe`
   | any_argument(Label)  // of a function that's been taken as a value
   | every_argument       // those, under any label
   | any_result

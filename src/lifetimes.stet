@@ -256,7 +256,7 @@ fn destinations(service: Service, reference: Reference, flow: Flow) -> List<Plac
     :stored => [:stored]
     :mutated => [:mutated]
     :raised => [:raised]
-    :called | :compared => []
+    :called => []
     :returned(routine) => [:result(routine)]
     :bound(name) => [:global(Name { module: reference.module, name })]
     :argument(call) => argument_destinations(service, call)

@@ -78,6 +78,7 @@ pub fn Staleness.new(
   names: [Name],
   modules: [Text],
   reloadable: Set<Text>,
+  compared: [Name],
 ) -> Staleness {
   claim every module in modules { result.needs_reload(module) }
   claim every name in names {
@@ -107,7 +108,7 @@ pub fn Staleness.new(
   var links = dependencies(service, reloadable)
   link_edits(edit links, names)
   link_reloads(edit links, service, reloadable)
-  link_compared_functions(edit links, service)
+  link_compared(edit links, compared)
   starts = edits(service, names) + modules.map(module => Fact.reloaded(module))
   Staleness { causes: links.spread(starts) }
 }
@@ -145,22 +146,10 @@ fn link_reloads(edit links: Links<Fact>, service: Service, reloadable: Set<Text>
 }
 
 // A function's twin won't do where it's compared, as when it's looked for among some callbacks.
-fn link_compared_functions(edit links: Links<Fact>, service: Service) {
+fn link_compared(edit links: Links<Fact>, compared: [Name]) {
   claim links.includes(old links)
 
-  for reference in service.references {
-    if not reference.flows.any(flow => flow.sink is :compared and flow.closeness is :whole) {
-      continue
-    }
-
-    for end in reference.ends {
-      if reference.use.action is :read
-          and end is :global(name, _)
-          and service.names.is_a(name, :function) {
-        links.add(:reloaded(name.module), :stale(name))
-      }
-    }
-  }
+  for name in compared { links.add(:reloaded(name.module), :stale(name)) }
 }
 
 // Follows only what's computed from the edited names, and not what a reload replaces with its twin.

@@ -82,7 +82,8 @@ def describe(node, names):
         yield dict(kind=Kind.alias, dotted=[names.dotted(node.parent.value)])
     else:
         value = assigned_value(node)
-        if isinstance(value, ast.Call) and names.library_name(value.func) == "collections.namedtuple":
+        maker = isinstance(value, ast.Call) and names.library_name(value.func)
+        if maker == "collections.namedtuple" or (maker == "type" and len(value.args) == 3):
             yield dict(kind=Kind.class_, layout=syntax.digest([value]))
         else:
             yield dict(kind=Kind.value_, contents=RANKS[mutability(value, names)])

@@ -22,7 +22,7 @@ from .uses import takes_class
 
 CLOSENESS = [Closeness.whole, Closeness.item, Closeness.attribute, Closeness.computed]
 WHOLE, ITEM, ATTRIBUTE, COMPUTED = range(4)
-STORED, MUTATED, CALLED, COMPARED, RAISED = ("stored",), ("mutated",), ("called",), ("compared",), ("raised",)
+STORED, MUTATED, CALLED, RAISED = ("stored",), ("mutated",), ("called",), ("raised",)
 BLOCKS = {"body", "orelse", "finalbody", "handlers", "cases"}
 REMOVERS = {"delattr", "discard", "next", "pop", "remove", "sort"}  # mutators that add nothing
 
@@ -45,6 +45,7 @@ class Statement:
         self.replaced_at = {}  # for a parameter, where it's first sure to have been assigned to
         self.assigned = {}  # for a target, its origins
         self.enclosed = defaultdict(set)  # for a routine, the origins that its function holds
+        self.compared = set()
         self.tests = defaultdict(set)  # for a branch, the origins of what decides it
         self.choosers = {}  # for a variable, the branches that decide its value
         for function in filter(syntax.is_function, self.nodes):
@@ -192,6 +193,7 @@ class Statement:
             case ast.Subscript(value, ast.Slice() as bounds):
                 return self.container(node, self.part(self.of(value)) | self.part(self.of(bounds), COMPUTED))
             case ast.Subscript(value, index):
+                self.compared |= self.of(index)
                 return self.part(self.of(value)) | self.part(self.of(index), COMPUTED)
             case ast.Starred(value) | ast.keyword(None, value):
                 return self.part(self.of(value))
@@ -230,7 +232,8 @@ class Statement:
             case Defined(definition=function):
                 return self.function_value(node, function)
             case ast.Compare(left, _, others):
-                self.sent[COMPARED] |= self.of(left, *others)
+                if not all(isinstance(other, ast.Constant) for other in others):
+                    self.compared |= self.of(left, *others)
                 return self.part(self.of(left, *others), COMPUTED)
             case ast.expr():
                 return self.part(self.of(*ast.iter_child_nodes(node)), COMPUTED)
@@ -393,7 +396,9 @@ class Statement:
             ))
 
         if syntax.last_word(callee).startswith(library.SEARCH_PREFIXES):
-            self.sent[COMPARED] |= arguments
+            self.compared |= arguments
+        elif syntax.last_word(callee) in library.KEYED_METHODS:
+            self.compared |= self.of(*node.args[:1])
         result = self.own_use(node, COMPUTED)
         if behavior is None or (is_method and use is not None):
             result = self.own_use(node)

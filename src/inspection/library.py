@@ -114,6 +114,9 @@ TASK_STARTERS = {"create_task", "ensure_future", "run_coroutine_threadsafe"}
 # These look for their argument among those that were registered earlier.
 SEARCH_PREFIXES = ("remove", "discard", "disconnect", "index", "unregister", "unsubscribe", "off")
 
+# These look for their first argument among a container's keys or items.
+KEYED_METHODS = {"add", "count", "get", "pop", "setdefault"}
+
 # Subclassing one of these doesn't register the subclass anywhere, and making one has no effect.
 PLAIN_BASES = {name for name, value in vars(builtins).items() if isinstance(value, type)} | set("""
     abc.ABC abc.ABCMeta enum.Enum enum.Flag enum.IntEnum enum.IntFlag enum.StrEnum

@@ -31,6 +31,7 @@ class Steps:
         for sink, origins in statement.sent.items():
             if sink[0] in ("stored", "returned", "raised"):
                 self.send(origins, sink)
+        self.send(statement.compared, ("compared",))
         for routine, origins in statement.enclosed.items():
             self.send(origins, ("use", self.uses.closures[routine]), is_wrapped=True)
 
