@@ -57,6 +57,8 @@ test "state can hide in many places" {
     ("class C:\n  seen = []\n  def see(self): self.seen.append(1)", "pass"),
     ("def f(seen=[]): seen.append(1)", "pass"),
     ("ids = iter(range(9))", "next(store.ids)"),
+    ("import collections; ids = collections.defaultdict(lambda: len(ids))", "return store.ids[x]"),
+    ("T = []", "try: raise ValueError(store.T)\n  except ValueError as e: e.args[0].append(1)"),
   )
 
   expect after_edit(store, body).contains(lost)
@@ -112,6 +114,7 @@ test "a module that reads or changes another's state as it loads isn't reloaded"
   expect served(
     sample + each(
       "N = len(store.T)",
+      "N = store.T.size",
       "from store import n",
       "store.T.append(1)",
       "import os; os.environ['A'] = 'b'",
