@@ -61,6 +61,12 @@ EAGER = [
     ("FINDERS = (patterns.with_list(None),)", "FINDERS[0]()"),
 ]
 CHANGES = ["@.append(1)", "items = @; items += [1]", "@[:0] = [1]", "put(1, @)", "heapq.heappush(@, 1)"]
+DETOURS = [
+    "operator.iadd(@, [1])", "list.append(@, 1)",
+    "try: raise ValueError(@)\n    except ValueError as error: error.args[0].append(1)",
+    "try: raise Full(@)\n    except Full as error: error.args[0].append(1)",
+    "try: raise Late(@)\n    except Late as error: error.queue.append(1)",
+]
 UPDATES = ["items = @; items += (1,)", "items = @; more = [1]; items += more"]
 READS = ["pass", "list(@).append(1)", "items = tuple(@); items += (1,)"]
 
@@ -119,7 +125,10 @@ def sample(home, use):
         "patterns.py": PATTERNS,
         "store.py": f"import patterns\nTIMEOUT = «30|60»\n{code}",
         "api.py": f"""\
-import copy, heapq, random, store
+import copy, heapq, operator, random, store
+class Full(Exception): pass
+class Late(Exception):
+    def __init__(self, queue): self.queue = queue
 def put(item, table): table.insert(0, item)
 def probe():
     {use.replace('@', f'store.{items}')}
@@ -147,6 +156,16 @@ def sequences():
         }
 
 
+def lookups():
+    """A lookup adds to a defaultdict, which matters unless the entry would be made the same again."""
+    for factory in "int", "list", "lambda: 5", "lambda: TIMEOUT > 0", "lambda: len(IDS)", "number", "lambda: number()":
+        yield {
+            "store.py": "import collections\nTIMEOUT = «30|60»\ndef number(): return len(IDS)\n"
+                        f"IDS = collections.defaultdict({factory})",
+            "api.py": "import store\nnames = iter('abcd')\ndef probe(): return store.IDS[next(names)]",
+        }
+
+
 def check(trial):
     if trial.is_like_fresh(["store"]):
         assert trial.reloads == ["store"], "reloading store is enough"
@@ -157,6 +176,8 @@ def check(trial):
 
 uses = [*product(LAZY, CHANGES + UPDATES), *product(EAGER, CHANGES + UPDATES + READS)]
 check_all([sample(*each) for each in uses], check)
+homes = [("ALL = []", "ALL"), ("ALL = {'a': []}", "ALL['a']"), *EAGER]
+check_all([*(sample(*each) for each in product(homes, DETOURS)), *lookups()], check)
 check_all(copied_defaults(), check)
 check_all(namesakes(), check)
 check_all(sequences(), check)
