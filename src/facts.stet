@@ -104,6 +104,7 @@ pub type Target =
   | unknown
 
 // A container is known to be mutable, as a list is. A deep copy is one whose items are new too.
+// Anything that changes by being read counts as an iterator.
 pub type ObjectKind = container | deep_copy | iterator | partial | other
 
 // An attribute's name is empty if it's computed. A key is a text that the source spells out.

@@ -42,7 +42,8 @@ pub type Lifetimes {
 pub fn Lifetimes.new(service: Service, aliases: Aliases) -> Lifetimes {
   var moves = moves_in(service)
   moves.append(lent_places(service, aliases, moves).map(from => Move { from, to: :stored }))
-  if stores_exceptions(service, moves) { moves.push(Move { from: :raised, to: :stored }) }
+  caught = caught_in(service)
+  if stores_exceptions(caught, moves) { moves.push(Move { from: :raised, to: :stored }) }
 
   var made = List<Place>(), taken = List<Place>(), deferred = List<Place>()
   for id, reference in service.references {
@@ -81,6 +82,7 @@ pub fn Lifetimes.new(service: Service, aliases: Aliases) -> Lifetimes {
   // An error's message is only a record of what happened.
   local_moves =
     moves.filter(move => move.from is not :result(_) | :any_result | :global(_) | :raised)
+  catches = caught.map(to => Move { from: :raised, to })
   Lifetimes {
     instances: downstream(moves, made),
     code: downstream(moves, taken),
@@ -89,7 +91,7 @@ pub fn Lifetimes.new(service: Service, aliases: Aliases) -> Lifetimes {
     kept: upstream(local_moves, :computed, stores + keepers),
     shared: upstream(moves, :whole, stores + [:library, :mutated]),
     mutated: upstream(moves, :whole, [:mutated]),
-    mutated_inside: upstream(moves, :attribute, [:mutated]),
+    mutated_inside: upstream(moves + catches, :attribute, [:mutated]),
   }
 }
 
@@ -146,14 +148,18 @@ fn is_made_anew(service: Service, id: Size) -> Bool {
     and (reference.use.target is :object(_) or reference.makes_instance())
 }
 
-// An `except` may catch anything that's raised. A library that gets it is trusted just to report
-// it.
-fn stores_exceptions(service: Service, moves: [Move]) -> Bool {
+// An `except` may catch anything that's raised.
+fn caught_in(service: Service) -> List<Place> {
   var caught = List<Place>()
   for id, reference in service.references {
     if reference.use.target is :caught { caught.push(:reference(id)) }
   }
 
+  caught
+}
+
+// A library that gets an exception is trusted just to report it.
+fn stores_exceptions(caught: [Place], moves: [Move]) -> Bool {
   not caught.is_empty()
     and downstream(moves, caught).any(place => place is :stored | :later_fields(_) | :global(_))
 }

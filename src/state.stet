@@ -112,15 +112,21 @@ pub fn State.losses(self, service: Service, reloaded: Set<Text>) -> List<Reason>
   })
 }
 
-// The state whose present value a reference depends on. Importing a list or a dict only shares it.
+// The state whose present value a reference depends on.
 pub fn State.read_by(self, service: Service, reference: Reference) -> List<Name> {
   reference.passed.filter(name => match @changes.get(name)?.how {
     none => false
     some(:assigned) => true
-    some(:mutated) => reference.use.role is not :import | :alias
+    some(:mutated) => not is_only_shared(reference)
     some(:indirectly) =>
       reference.use.action is :call | :plain_method and not is_only_fetched(service, reference)
   })
+}
+
+// Importing a list or an object only shares it, but `START = METER.total` reads it.
+fn is_only_shared(reference: Reference) -> Bool {
+  is_whole = reference.ends.all(end => end is not :global(_, [_, ..]))
+  reference.use.role is :import or (reference.use.role is :alias and is_whole)
 }
 
 // As in `STORE = Sessions()`, which only shares a class's one instance, if there's no __init__ to

@@ -138,8 +138,16 @@ class Statement:
             return ObjectKind.deep_copy
         if isinstance(node, ast.GeneratorExp) or (maker and library.makes_iterator(maker)):
             return ObjectKind.iterator
+        if maker == "collections.defaultdict" and any(map(self.may_vary, node.args[:1])):
+            return ObjectKind.iterator
         is_mutable = self.names.is_container(node) and maker not in library.FROZEN_MAKERS
         return ObjectKind.container if is_mutable else ObjectKind.other
+
+    def may_vary(self, factory):
+        """Whether a function with no arguments may return something else each time."""
+        if isinstance(factory, ast.Lambda):
+            return any(isinstance(node, ast.Call) for node in ast.walk(factory))
+        return not self.uses.is_harmless(factory)
 
     def part(self, origins, closeness=ITEM):
         if closeness == COMPUTED:
@@ -271,7 +279,8 @@ class Statement:
             case ast.ImportFrom() if (key := variable(node, bound_name(node)))[0]:
                 self.variables[key] |= self.own_use(node)
             case ast.Raise(error, cause):
-                self.sent[RAISED] |= self.of(error, cause)
+                given = self.container(node, self.of(*error.args)) if isinstance(error, ast.Call) else set()
+                self.sent[RAISED] |= self.of(error, cause) | given
             case ast.pattern() if name := bound_name(node):
                 match = node
                 while not isinstance(match, ast.Match):
@@ -406,6 +415,8 @@ class Statement:
             self.sent[("receiver", use) if is_method else CALLED] |= self.of(callee.value if is_method else callee)
         if self.may_store(node):
             self.sent[STORED] |= arguments | self.own_code(node)
+        if library.changes_argument(self.names.library_name(callee)) and node.args:
+            self.mutate(node.args[0], self.of(node.args[0]), set())
         if behavior is Behavior.WRAPPER and node.args and node.args[0] in self.uses.values:
             given = self.of(*node.args[1:], *node.keywords) | self.own_code(node)
             self.sent["argument", self.uses.values[node.args[0]]] |= given

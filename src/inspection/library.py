@@ -141,6 +141,13 @@ def behavior_of(name):
     return name and (FUNCTIONS.get(name) or FUNCTIONS.get(name.rpartition(".")[0] + ".*"))
 
 
+def changes_argument(name):
+    """Whether a function that isn't listed as harmless changes its first argument."""
+    owner, _, word = (name or "").rpartition(".")
+    is_changer = word in STORERS or METHODS.get(word) is Behavior.MUTATOR
+    return name == "random.shuffle" or (owner in ("dict", "list", "operator", "set") and is_changer)
+
+
 def makes_iterator(name):
     return name in ("enumerate", "filter", "iter", "map", "reversed", "zip") or name.startswith("itertools.")
 

@@ -89,6 +89,8 @@ class Steps:
                     self.change(node, ITEM, self.of(value) | of_global, set())
             case ast.Call():
                 self.call(node)
+            case ast.Raise(ast.Call(args=arguments)):
+                self.send(self.of(*arguments), ("field", "args"), is_wrapped=True)
             case ast.Yield(value):
                 self.send(self.of(value), ("returned", node.context.routine.index), is_wrapped=True)
             case ast.Dict(keys, values):
@@ -163,6 +165,8 @@ class Steps:
             self.change(node, ("attribute", text_of(operands[1]) or ""), self.of(operands[0]), self.of(*operands[2:]))
         elif behavior is Behavior.MUTATOR and operands:
             self.mutate(node, operands[0], operands[1:] + node.keywords)
+        elif library.changes_argument(name):
+            self.change(node, ITEM, self.of(*operands[:1]), self.of(*operands[1:]))
 
     def mutate(self, node, holder, arguments):
         match syntax.last_word(node.func):
