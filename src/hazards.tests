@@ -35,6 +35,8 @@ test "an effect that's added, removed or no longer imported needs a restart" {
     == "restart: api.py:1 side effect"
   expect served("# api.py\n«import b|»\n# b.py\nopen('x')") == "restart: b.py:1 side effect"
   expect served("# api.py\n«|import b»\n«|# b.py»\n«|open('x')»") == "restart: b.py:1 side effect"
+  expect served("# api.py\nif «True|False»: import b\n# b.py\nopen('x')")
+    == "restart: b.py:1 side effect"
   expect served("# api.py\n«import b|»\n# b.py\nX = 1") == "reload api"
 }
 
