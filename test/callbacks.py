@@ -51,4 +51,19 @@ def samples():
         yield service(route.replace("@", "jobs.ticks()"), "next(lib.oldest())")
 
 
+def plugins():
+    """A module that registered a callback as it loaded stays registered, however its import is turned off."""
+    imports = [
+        "«import sms|»", "«import sms|def later(): import sms»", "if «True|False»: import sms",
+        "if flags.ON: import sms", "if flags.ON: from sms import *", "«|if False: »import sms",
+        "if flags.ON: import sms as gateway\nelse: import flags as gateway", "for _ in range(flags.ON): import sms",
+        "match flags.ON:\n  case True: import sms", "import sms\nif flags.ON: import sms", "import sms\nX = flags.ON",
+        "if True: import sms\nX = flags.ON",
+    ]
+    for code, sms in product(imports, ["import lib\nlib.keep(len)", "X = 1"]):
+        api = f"import flags, lib\n{code}\ndef probe(): return lib.kept, «1|2»"
+        yield {"flags.py": "ON = «True|False»", "sms.py": sms, "api.py": api}
+
+
 check_all(samples(), check_advice)
+check_all(plugins(), check_advice)
