@@ -307,15 +307,28 @@ fn Comparison.unreloadable_modules(self) -> List<Reason> {
   reasons
 }
 
+// The modules that may have been loaded, and that a fresh start may not load.
+fn Comparison.dropped_modules(self) -> List<Text> {
+  staleness = Staleness.without_reloads(@running, @edited)
+  still_loaded = @proposed.imported_by(reference => {
+    statement = reference.use.routine
+    may_skip = @proposed.routines[statement].is_branch
+      and @proposed.bound_by[statement].any(name => staleness.is_stale(name))
+    @proposed.is_loading(reference) and not may_skip
+  })
+
+  unreached = @running.imported().difference(@proposed.imported())
+  unreached.union(@running.imported(at_start: true).difference(still_loaded)).keys()
+}
+
 fn Comparison.effects(self, state: State, new_state: State) -> List<Reason> {
   loaded = @running.imported(at_start: true)
   reloaded = @modules_to_reload()
-  dropped = @running.imported().difference(@proposed.imported()).keys()
   old_effects = hazards.effects(
     @running,
     Loader(@running, loaded),
     state,
-    reloaded + dropped,
+    reloaded + @dropped_modules(),
     "which a reload can't undo or safely repeat",
   )
   if not old_effects.is_empty() { return old_effects }

@@ -34,6 +34,7 @@ pub data Routine {
   parent: Size?,      // the routine that defines it
   takes_class: Bool,  // Its receiver is a class, as for `__new__` or a class method.
   is_setter: Bool,    // It's a property's setter or deleter.
+  is_branch: Bool,    // It's a statement such as an `if`, which may skip some of its code.
   never_returns: Bool,
   may_go_on: Bool,  // It has a loop that may last for days, though it can end.
   has_yield: Bool,

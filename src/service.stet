@@ -169,9 +169,13 @@ pub fn Service.stars(self) -> List<(Reference, Text)> {
 // The modules that the main program imports, directly or not. With `at_start`, this leaves out
 // imports that are in functions.
 pub fn Service.imported(self, at_start: Bool = false) -> Set<Text> {
+  @imported_by(reference => not at_start or @is_loading(reference))
+}
+
+pub fn Service.imported_by(self, is_counted: fn(Reference) -> Bool) -> Set<Text> {
   var imports = Links<Text>()
   for reference in @references {
-    if at_start and not @is_loading(reference) { continue }
+    if reference.use.action is not :load or not is_counted(reference) { continue }
     for module in reference.loaded_modules() { imports.add(reference.module, module) }
   }
 
