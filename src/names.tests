@@ -37,3 +37,15 @@ test "a class's family leaves out its siblings" {
   expect names.family(radio("Left")) == [radio("Left"), radio("Base")]
   expect names.family(radio("Base")).size == 3
 }
+
+test "a name that comes by very many chains of imports is followed once" {
+  var source = "# m0.py\nRATE = 1\n"
+  for n in 1..40 {
+    source.add("# m{n}.py\n")
+    for earlier in 0..n { source.add("from m{earlier} import *\n") }
+  }
+
+  found = Names(facts_in(source)).resolve(Dotted { module: "m39", attributes: ["RATE"] })
+  expect found.ends == [End.global(Name { module: "m0", name: "RATE" }, [])]
+  expect found.passed.size == 40
+}
