@@ -80,21 +80,27 @@ pub fn Names.descendants(self, class: Name) -> List<Name> { @subclasses.spread([
 pub fn Names.family(self, class: Name) -> List<Name> { @bases.spread(@descendants(class)).keys() }
 
 pub fn Names.resolve(self, dotted: Dotted) -> Resolution {
-  var passed = List<Name>()
-  ends = @follow(dotted, [], edit passed)
-  Resolution { passed, ends }
+  var trail = Trail {}
+  ends = @follow(dotted, [], edit trail)
+  Resolution { passed: trail.passed, ends }
 }
 
+// The globals that have been passed, and where those that have been followed to the end lead.
+data Trail { passed: List<Name> = [], ends: Map<Name, List<End>> = Map() }
+
 // `aliases` are those that are being followed, which a cycle of imports may lead back to.
-fn Names.follow(self, dotted: Dotted, aliases: [Name], edit passed: List<Name>) -> List<End> {
+fn Names.follow(self, dotted: Dotted, aliases: [Name], edit trail: Trail) -> List<End> {
   if not @modules.has(dotted.module) { return [:library] }
 
   var ends: List<End> = [:module(dotted.module)]
-  for attribute in dotted.attributes {
+  for at, attribute in dotted.attributes {
+    // In a cycle, a global's ends are only complete along with those of the one that led to it.
+    if at > 0 { trail.ends.clear() }
+
     var next = List<End>()
     for end in ends {
       found = match end {
-        :module(module) => @look_up(Name { module, name: attribute }, aliases, edit passed)
+        :module(module) => @look_up(Name { module, name: attribute }, aliases, edit trail)
         :global(name, rest) => [End.global(name, rest + [attribute])]
         :library => [End.library]
       }
@@ -108,19 +114,25 @@ fn Names.follow(self, dotted: Dotted, aliases: [Name], edit passed: List<Name>) 
   ends
 }
 
-fn Names.look_up(self, name: Name, aliases: [Name], edit passed: List<Name>) -> List<End> {
-  passed.push_unique(name)
+fn Names.look_up(self, name: Name, aliases: [Name], edit trail: Trail) -> List<End> {
+  if trail.ends.get(name) is some(known) { return known }
+
+  trail.passed.push_unique(name)
   var ends = List<End>()
   for definition in @bindings(name) {
     if definition.kind is not :alias {
       ends.push_unique(:global(name, []))
     } else if not aliases.has(name) {
       for target in definition.dotted {
-        ends.append(@follow(target, aliases + [name], edit passed))
+        for end in @follow(target, aliases + [name], edit trail) { ends.push_unique(end) }
       }
     }
   }
 
-  if not ends.is_empty() { return ends }
-  if @modules.has(name.text()) { [:module(name.text())] } else { [:global(name, [])] }
+  if ends.is_empty() {
+    ends.push(if @modules.has(name.text()) { :module(name.text()) } else { :global(name, []) })
+  }
+
+  trail.ends[name] = ends
+  ends
 }
