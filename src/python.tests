@@ -217,3 +217,8 @@ expect fate_of_x("given.a = x") == ["into whole"]
 expect fate_of_x("a = x\n return lambda: a") == ["into whole", "returned whole"]
 expect fate_of_x("a = None\n while True: a = x") == ["stored whole"]
 expect fate_of_x("while True: a = x").is_empty()
+
+test "a text with half of a surrogate pair can name an attribute or a key" {
+  call = each(`getattr(a, "\ud800")`, `setattr(a, "\ud800", 1)`, `a["\ud800"] = 1`)
+  expect last_uses(call).has("read m:a")
+}
