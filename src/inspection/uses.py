@@ -211,8 +211,8 @@ class Uses:
                 action = Action.plain_method if behavior or syntax.last_word(callee) in CONSTRUCTORS else Action.call
             self.values[node] = self.add(node, self.callee_target(callee), action, role)
         if name == "getattr" and len(node.args) > 1:
-            is_literal = isinstance(node.args[1], ast.Constant)
-            target = Target.method(str(node.args[1].value)) if is_literal else Target.any_method
+            attribute = syntax.text_of(node.args[1])
+            target = Target.method(attribute) if attribute else Target.any_method
             self.values[node] = self.add(node, target, Action.read)
         if self.calls_own_class(callee):
             self.offers[node] = [self.add(node, Target.any_subclass, Action.offer)]
