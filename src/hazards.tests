@@ -55,6 +55,8 @@ test "code that can't be followed is uncertain" {
       "def __getattr__(name): pass",
       "from ... import x",
       "class A: import b",
+      "import pickle; f = lambda x: pickle.load(x)",
+      "import shelve; f = lambda x: shelve.open(x)",
     )
   ) == "restart: api.py:1 uncertain"
 
