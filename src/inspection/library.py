@@ -134,6 +134,7 @@ LOOKUP_ERRORS = {"AttributeError", "BaseException", "Exception", "NameError"}
 DYNAMIC = set("""
     __import__ eval exec globals importlib.import_module importlib.util.module_from_spec sys.modules sys._getframe
     gc.get_objects pkgutil.resolve_name pydoc.locate runpy.run_module runpy.run_path
+    pickle.load pickle.loads pickle.Unpickler shelve.open
 """.split())
 
 
