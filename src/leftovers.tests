@@ -49,6 +49,7 @@ test "a callback that's unchanged, or is only used during the call, doesn't" {
       "bus.subscribe(lambda: jobs.poll())",
       "return apply(jobs.poll)",
       "return sorted(x, key=jobs.poll)",
+      "for row in sorted(x, key=jobs.other)[:jobs.poll()]: bus.send(row.name)",
       "return jobs.TABLE[0]()",
     )
   ) == "reload jobs"
@@ -91,6 +92,7 @@ test "so does a stored value that changed code picked out or cut short" {
     each(
       "SAVED.append([plan for plan in x if plan < jobs.poll()])",
       "SAVED.append(x[:jobs.poll()])",
+      "f = lambda found: jobs.poll(); SAVED.append(x.sub(f, 'a'))",
       "if jobs.poll(): x = 'gold'\n  SAVED.append(x)",
     )
   ) == "restart: api.py:6 stored value"
