@@ -72,6 +72,7 @@ pub fn Lifetimes.new(service: Service, aliases: Aliases) -> Lifetimes {
   for place in taken {
     :reference(id) = place else panic("these are references")
     for flow in service.references[id].flows {
+      if flow.closeness is :computed { continue }
       if flow.sink is :argument(call) and service.references[call].callees.is_library {
         keepers.push(:reference(call))
       }

@@ -453,6 +453,8 @@ class Statement:
                 return self.part(first | rest, COMPUTED) | {(("field", "__class__"), WHOLE)}
             case Behavior.SCALAR:
                 return self.part(first | rest | answers, COMPUTED)
+            case Behavior.COLLECTION if name == "sorted":
+                return self.container(node, self.part(first) | self.part(rest | answers, COMPUTED))
             case Behavior.COLLECTION:
                 return self.container(node, self.part(self.of(*operands)) | self.of(*node.keywords) | answers)
             case Behavior.PICK if name == "getattr":

@@ -240,11 +240,14 @@ class Uses:
         ]
 
     def offer_all(self, nodes):
-        return [self.add(node, self.callee_target(node), Action.offer) for node in nodes if self.may_be_function(node)]
+        return [self.add(node, target, Action.offer) for node in nodes for target in self.possible_functions(node)]
 
-    def may_be_function(self, node):
+    def possible_functions(self, node):
+        if dotted := self.names.dotted(node):
+            return [Target.dotted(dotted)]
         bindings = self.names.bindings_of(node) if isinstance(node, ast.Name) else []
-        return self.names.dotted(node) or any(map(syntax.is_function, [node, *bindings]))
+        values = [node, *bindings, *(each.parent.value for each in bindings if isinstance(each.parent, ast.Assign))]
+        return [Target.closure(value.routine.index) for value in values if syntax.is_function(value)]
 
     def is_harmless(self, callee):
         if isinstance(callee, ast.Call):
