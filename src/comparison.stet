@@ -259,6 +259,17 @@ spec fn Comparison.can_reload_all(self) -> Bool {
 fn Comparison.obstacles(self) -> List<Reason> {
   claim if result.is_empty() { @can_reload_all() }
 
+  // Nothing old that's held or running is overlooked, nor any lost state or doubt.
+  claim if result.is_empty() {
+    leftovers.stale_holdings(@running, @lifetimes, @staleness).is_empty()
+      and leftovers.stale_frames(@running, @staleness).is_empty()
+      and State(@running, @lifetimes, @aliases)
+        .losses(@running, Set.of(@modules_to_reload()))
+        .is_empty()
+      and @running.doubts.is_empty()
+      and @proposed.doubts.is_empty()
+  }
+
   state = State(@running, @lifetimes, @aliases)
   new_lifetimes = Lifetimes(@proposed, @new_aliases)
   var reasons = @unreloadable_modules()

@@ -50,6 +50,8 @@ pub fn effects(
 }
 
 pub fn doubts(service: Service) -> List<Reason> {
+  claim result.size >= service.doubts.size
+
   consequence = "so some references can't be followed"
   var reasons = service.doubts.map(doubt => {
     Reason {

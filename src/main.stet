@@ -34,6 +34,10 @@ fn run(options: Options) -> Verdict {
 fn main() -> u8 {
   // A script that goes by the exit code never takes a restart or a refusal for a reload.
   claim if advice.advise returned :restart(_) { result != 0 }
+  claim if result == 0 {
+    cli.read failed _ or run returned :nothing or run returned :reload(_)  // `--help` fails.
+  }
+
   claim if run failed _ { result == 2 }
   claim if run returned :restart(_) { result == 1 }
   claim if run returned :nothing or run returned :reload(_) { result == 0 }
