@@ -4,7 +4,10 @@
 - **Where do a field's first values end?** In `log_in(name); welcome(name)`, `welcome` looks up a session that's already stored, just as a later request would. If it starts to set a field that sessions already have, that's taken for a later change, and gets a reload. Otherwise every new command that changes a session would need a restart.
 - **Must a supplier come first in a cycle of imports?** It can't for both modules. If the name that's copied is unchanged, either order works, so the edit stays a reload.
 - **Must it come first for a module that stops copying a changed name?** Either order would work, but the spec says "always", so it does. An edit that moves a name to its importer, and imports it back from there, is therefore a cycle and needs a restart.
-- **How far should the search go for code that's unlikely in a service?** Three such edits still get a reload that breaks rule 1 or 7: turning off a flag that defined a global in place of a builtin, editing a global that a class reaches by a mangled name, and reloading a list that's only changed through a caught exception's `args`.
+- **Is a stored decision stale?** After `if used > LIMIT: BLOCKED.add(name)`, an edit to LIMIT gets a reload, and those who were blocked stay so. The same goes for a cache that's filled in each arm of an `if`, or from an exception's message. Otherwise an edit to any check that comes before a store would need a restart.
+- **How far is a library trusted?** A stored `lib.retry(fee)`, a handler that's registered by `app.get(path, handler)`, and an exception that a library keeps all get a reload that breaks rule 1. Doubting them would mean a restart for edits behind any stored timer, any `table.get(key, default)` or any logged error.
+- **How many needless restarts are too many?** If a service gives a library a class, such as a request handler, and also sends what a function from a dispatch table returns, nearly every edit behind that table gets a restart. The reply is taken for a possible instance of the class. Trusting that it isn't would allow those reloads.
+- **How far should the search go for code that's unlikely in a service?** These still get a reload that breaks rule 1: a value that's stored by an operator such as `<<` or by a generator's `send`, a `while True` at start-up that only an exception ends, and swapping the imports of two modules that register something.
 
 ## Rules that must always hold
 1. If I'm told to reload, no old function, class, object or value that the edit affects stays in use afterwards.
@@ -21,21 +24,25 @@
 - A field's first value is whatever it's given by the function that makes the object, by those that it's returned to, or by anything that they call. Starting to set an existing field anywhere else is a reload.
 - If a new object only gets a field under an `if`, an edit to that test, or to the code behind it, is a change to its fields.
 - A docstring is code, and so is a `coding` comment that makes the file read differently.
-- A result that's kept in memory is stale once the code behind it changes, so that edit needs a restart.
+- A result that's kept in memory is stale once the code behind it changes, so that edit needs a restart. That includes the filters, loops and tests that chose its value before it was stored.
+- A list or an object is taken to be long-lived if it's changed through a parameter, or through a field that's ever given one from elsewhere.
+- A text such as "jobs:poll" or "jobs.poll" counts as the global that it spells.
 - Proposed source that doesn't compile gets no advice, and exit code 2.
 - An object is long-lived if a global, a default argument or another long-lived object holds it, if it's stored or given to a library, or if an endless loop carries it from one round to the next.
 - If the service stores any exception that it catches, each of its own that it raises is long-lived.
-- A reload replaces all of a module's classes and mutable values, even unchanged ones, so their copies count as stale too. An unchanged function's copies don't, unless the code compares it or has wrapped it.
+- A reload replaces all of a module's classes and mutable values, even unchanged ones, so their copies count as stale too. An unchanged function's copies don't, unless either version compares it, uses it as a key or has wrapped it.
 - A supplier comes first even if the name that's copied is unchanged, unless the modules import from each other in a cycle. Then only changed names decide the order.
-- A reload removes nothing from a module. So a restart is needed if an import would still find a removed name in place of its fallback, or a star import would still go by a removed `__all__`. A name that's only defined under a condition may have been removed, if the edit affects that statement.
+- A reload removes nothing from a module. So a restart is needed if a lookup would still find a removed name in place of a builtin or another fallback, or a star import would still go by a removed `__all__`. A name that's only defined under a condition may have been removed, if the edit affects that statement.
 - An `__all__` that isn't one literal list or tuple may export any of its module's names.
 - The main program is never reloaded, and code that it ran before its main loop counts as start-up, which a reload doesn't run again.
-- A main loop is `while True`, `for line in sys.stdin`, or a `while` on a flag named like running, stop, shutdown or alive, with no way out except on an interrupt. Any other loop that start-up reaches counts as start-up.
+- A main loop is `while True`, `for line in sys.stdin`, or a `while` on a flag named like running, stop, shutdown or alive, with no way out except on an interrupt. Any other loop that start-up reaches counts as start-up, and so does one with a main loop inside it.
+- A thread or a task may still be running if it gets to a `while`, an `async for`, or a `for` that sleeps or goes over `iter`, `count`, `cycle` or `repeat`. Any other counts as a request that's under way.
+- A function's annotations count as copies if it has a decorator, or if the service reads annotations anywhere.
 - A module isn't reloaded if it has globals that change at run time, a cache, or an iterator that's still read. That includes a class or a function that keeps something in an attribute, a default argument or a closure, even if a base, a metaclass or a decorator puts it there.
-- Nor is it if loading it calls anything outside the service that src/inspection/library.py doesn't list as harmless, or changes or reads another module's changing globals.
+- Nor is it if loading it calls anything outside the service that src/inspection/library.py doesn't list as harmless, changes or reads another module's changing globals, or looks for one of its own globals before defining it. An edit that may stop such a module from being imported at start-up needs a restart too.
 - A field of one object may be any field of that name. But a class's own list isn't taken for another class's field, if neither the class nor an instance can get to the change or to a library.
 - A method whose object's class isn't known may be any method of that name, or a library's.
-- Any change to code needs a restart while the service uses `exec`, `eval`, `globals`, imports by a computed name, a module as a value or the like, or has a file that doesn't compile. Looking a module up only to reload it is allowed.
+- Any change to code needs a restart while the service uses `exec`, `eval`, `globals`, imports by a computed name, unpickling, `__main__`, a mangled global, a module as a value or the like, or has a file that doesn't compile. Looking a module up only to reload it is allowed.
 - A removed module, a changed file that isn't Python, and an affected module that no import leads to all need a restart. A new module isn't listed, since its importer loads it, but a folder that gains an `__init__.py` with code in it is reloaded.
 - An import whose ImportError is caught is taken to have failed, if the running source lacks its module. But a new top-level module needs a restart if the running source imports its name without that, or if the standard library has the name.
 - A symbolic link isn't followed, so it needs a restart until it's ignored, even if only comments seem to differ.

@@ -30,8 +30,8 @@ starts the service. Each folder is the one that the service's imports start from
       sessions.py:10: changed fields: a long-lived object is made here, and sessions.Session gains quota
       sessions.py:10: long-lived object: an object that outlasts this line comes from sessions.Session, which has changed
 
-To follow a list, put all the new files in place. Then, between requests, call `importlib.reload` on
-each module in turn, skipping any that isn't in `sys.modules`. example/app.py does that.
+To follow a list, put all the new files in place. Then, between requests, call `importlib.invalidate_caches()`,
+and `importlib.reload` on each module in turn, skipping any that isn't in `sys.modules`. example/app.py does that.
 
 Everything in the folders counts as part of the service. Leave out tests, logs and the like with
 `--ignore PATTERN`, written as in a .gitignore file. You can give it more than once.
@@ -49,12 +49,15 @@ Python can hide a reference from anything that only reads it, so the advice rest
   each event. But plain data that a request gives it, such as a reply or a database row, isn't read
   back as if it were current. Calls named `set`, `put` or `add`, and decorators named like a cache,
   are the exceptions: those count as storing it.
+- A library doesn't return the result of a function that it's given, apart from the likes of `map` and a pool's
+  `submit`. It doesn't change a list that it's given from inside a table. And a method that's named like a
+  dict's or a text's, such as `get`, keeps nothing.
 - Requests that are under way may finish on the old code, and what the service has already decided or
-  sent stays done.
+  sent stays done. That includes whether it stored something, and the order in which its modules registered.
 - If the running source catches the failure of an import, and the edit adds that module, then no installed
   library has its name.
-- A library that's given a caught exception only reports it. Only a decorator reads a function's annotations.
-  An entry that a `defaultdict` gained just by being looked up needn't be kept.
+- A library that's given a caught exception only reports it, and what an exception says is only a record.
+- An entry that a `defaultdict` gained just by being looked up needn't be kept, if it's a constant or empty.
 
 ## What's proved, and what's only tested
 The proofs start from the digests of the files, and from what was found in them: each module's globals, the
@@ -72,15 +75,17 @@ places that use them, and what each use refers to. Given those, it's proved that
   The main program is never listed.
 - If a class was found to have a long-lived instance, and the digest of its fields or a base's differs,
   the answer is a restart. So it is if any other code was found to give a long-lived object other fields,
-  or if a stale callback, lost state or any other obstacle was found.
-- Every restart has at least one reason. Comparing the code only gives a restart if one of those things was
+  or if something stale that's held or running, lost state, or a use of `exec` or the like was found.
+- Every restart has at least one reason. Comparing the code only gives a restart if some such obstacle was
   found, or if no order puts every supplier first.
-- All that's written as advice is that answer's text, and the exit code is the answer's.
+- All that's written as advice is that answer's text, and the exit code is the answer's. It's only 0 without
+  an answer if the command line asks for none, as `--help` does.
 
 Only tested:
 - The digests, the reading of the folders, and the wording of the advice, including a cycle's members.
 - All of the finding. That's the Python in src/inspection, resolving names and calls, and working out the
   long-lived objects, their fields, the state and the other obstacles.
+- That the other obstacles, such as side effects and removed names, give a restart once they're found.
 - Staleness that comes by a function that's chosen at run time, a method that's only known by its name, an
   added module, or the twin that a reload makes of an unchanged class or table.
 - The order for unchanged names, export lists, new modules and the functions that a module calls as it loads.
@@ -90,7 +95,7 @@ The limits in package.stet and Python's sandbox stop the command from writing an
 test/run.sh tests that it neither runs nor changes the service's code.
 
 Besides the examples in src/*.tests, test/comments.py puts comments wherever they can go, and makes about 2,000
-small edits that Python's compiler says are changes. Four more scripts generate services and edits, make the
+small edits that Python's compiler says are changes. Eight more scripts generate services and edits, make the
 reloads in a real Python process, and compare its answers with a fresh start's. Each also fails if one of its
 edits that gets a reload today becomes a restart.
 
@@ -100,5 +105,9 @@ edits that gets a reload today becomes a restart.
 | copied_names.py | export lists, star imports, and optional or conditional names and modules |
 | stored_fields.py | who makes an object, what keeps it, and how a helper changes its fields |
 | kept_state.py | where a module hides a list or an iterator, and whether that's changed, copied or only read |
+| stored_values.py | how an edited number goes into a value, and how that's stored or cached |
+| callbacks.py | what a library is given, by which route, and how a plug-in is turned off |
+| running_code.py | what main loops and threads hold on to |
+| hidden_copies.py | code that runs with no call, odd spellings of a name, and functions that are compared |
 
-A service of 100,000 lines takes about a minute and 1 GB.
+A service of 45,000 lines takes about 25 seconds and 350 MB.

@@ -9,6 +9,7 @@ def main():
     for line in sys.stdin:
         verb, *words = line.split()
         if verb == "reload":
+            importlib.invalidate_caches()
             for name in words:
                 if name in sys.modules:
                     importlib.reload(sys.modules[name])
