@@ -92,3 +92,7 @@ test "a module that wraps a builtin isn't reloaded, since it would then wrap its
   expect after_edit("plain = round\ndef round(x): return plain(x, 2)")
     == "restart: api.py:1 side effect"
 }
+
+test "a text that happens to spell a module isn't a use of it as a value" {
+  expect after_edit("import b, logging\nlog = logging.getLogger('api.b')") == "reload api"
+}
