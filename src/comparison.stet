@@ -191,7 +191,7 @@ table cause_of(role: Role) -> Cause {
   :default    => :default_argument
   :decorator  => :decorator
   :annotation => :annotation
-  :alias or :receiver or :own or :task or :other => :copied_value
+  :alias or :receiver or :own or :task or :text or :other => :copied_value
 }
 
 // For each module, the places where it keeps something from when it loaded that's now out of date.

@@ -122,7 +122,7 @@ pub type Action =
   | subclass
 
 // Where a use stands in its statement. `own` is a function or a class in its own definition,
-// and `task` is a call that runs in a thread or a task of its own.
+// `task` is a call that runs in a thread or a task of its own, and `text` is a name in a string.
 pub type Role =
   | import
   | alias
@@ -133,6 +133,7 @@ pub type Role =
   | receiver
   | own
   | task
+  | text
   | other
 
 // The test of an `if`, with the uses that go into it and the lines that it may skip.

@@ -63,7 +63,8 @@ pub fn doubts(service: Service) -> List<Reason> {
   })
 
   for reference in service.references {
-    is_value = reference.use.action is :read and reference.use.role is not :alias | :receiver
+    is_value =
+      reference.use.action is :read and reference.use.role is not :alias | :receiver | :text
     is_module = is_value and reference.ends.any(end => end is :module(_))
     if is_module or reference.passed.any(name => name.name == "__dict__") {
       detail = "it uses a module as a value ({reference.spelling()}), {consequence}"

@@ -103,7 +103,7 @@ class Uses:
         """A library may look up a name such as "jobs:poll" for itself."""
         found = re.fullmatch(r"([\w.]+)[.:](\w+)", text)
         if found and found[1] in self.names.packages and f"{found[1]}.{found[2]}" not in self.names.packages:
-            self.values[node] = self.add(node, Target.dotted(Dotted(found[1], [found[2]])), Action.read)
+            self.values[node] = self.add(node, Target.dotted(Dotted(found[1], [found[2]])), Action.read, Role.text)
 
     def visit_handler(self, node):
         if node.name:
