@@ -286,3 +286,46 @@ test "an error that's only given to a library, or is a library's own, doesn't st
 test "raising a class makes an instance, so changing that leaves the class alone" {
   expect after_error_edit("error.seen = True") == "reload billing"
 }
+
+// A server whose handler class sends what a function from a table returns.
+const web_service = """
+  # app.py
+  import json
+  from http.server import BaseHTTPRequestHandler, HTTPServer
+  import routes
+  class Handler(BaseHTTPRequestHandler):
+    def do_GET(self):
+      status, body = routes.dispatch(self.path)
+      self.send_response(status)
+      self.end_headers()
+      self.wfile.write(json.dumps(body).encode())
+  HTTPServer(("127.0.0.1", 8080), Handler).serve_forever()
+  # routes.py
+  import tariffs
+  def bill():
+    return 200, \{"rupees": 500 * (100 + tariffs.VAT) // 100}
+  ROUTES = \{"/bill": bill}
+  def dispatch(path):
+    if path not in ROUTES:
+      return 404, \{"error": "not found"}
+    return ROUTES[path]()
+  # tariffs.py
+  VAT = «13|15»
+  """
+
+test "a reply from a dispatch table isn't taken for the handler class that a library was given" {
+  expect verdict_for(web_service).text() == "Reload, in this order:\n  tariffs  (edited)\n"
+}
+
+test "an object from a table of classes is long-lived if it's kept" {
+  expect served("""
+    # api.py
+    import lib, plans
+    def handle(x): lib.keep(plans.KINDS[x]())
+    # plans.py
+    class Basic:
+      def price(self): return «1|2»
+    KINDS = \{'basic': Basic}
+    """)
+    .starts_with("restart: api.py:2 registered callback")
+}
