@@ -25,6 +25,11 @@ def keep(item): kept.append(item)
 def keep_named(name): keep(pkgutil.resolve_name(name))
 def oldest(): return kept[0]
 put = keep
+def send(reply): return reply
+class Handler: pass
+class Server:
+    def __init__(self, handler): self.handler = handler
+    def request(self): return self.handler().respond()
 """
 
 # Makes two requests, puts the proposed files in place, makes the reloads, and prints two more answers.
