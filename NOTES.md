@@ -6,7 +6,6 @@
 - **Must it come first for a module that stops copying a changed name?** Either order would work, but the spec says "always", so it does. An edit that moves a name to its importer, and imports it back from there, is therefore a cycle and needs a restart.
 - **Is a stored decision stale?** After `if used > LIMIT: BLOCKED.add(name)`, an edit to LIMIT gets a reload, and those who were blocked stay so. The same goes for a cache that's filled in each arm of an `if`, or from an exception's message. Otherwise an edit to any check that comes before a store would need a restart.
 - **How far is a library trusted?** A stored `lib.retry(fee)`, a handler that's registered by `app.get(path, handler)`, and an exception that a library keeps all get a reload that breaks rule 1. Doubting them would mean a restart for edits behind any stored timer, any `table.get(key, default)` or any logged error.
-- **How many needless restarts are too many?** If a service gives a library a class, such as a request handler, and also sends what a function from a dispatch table returns, nearly every edit behind that table gets a restart. The reply is taken for a possible instance of the class. Trusting that it isn't would allow those reloads.
 - **How far should the search go for code that's unlikely in a service?** These still get a reload that breaks rule 1: a value that's stored by an operator such as `<<` or by a generator's `send`, a `while True` at start-up that only an exception ends, and swapping the imports of two modules that register something.
 
 ## Rules that must always hold
@@ -17,6 +16,7 @@
 5. When the command isn't sure, it tells me to restart, and every restart comes with a specific reason.
 6. Asking never runs or changes my service's code.
 7. A reload that I'm told to make never throws away what the service has built up in memory.
+8. An edit behind a dispatch table that leaves nothing old in use gets a reload, whether or not the service has a handler class.
 
 ## Other rules
 - A change to fields includes their first values. So `PLAN = Plan(500)` becoming `Plan(600)` needs a restart, though a reload could make the object again.
@@ -41,6 +41,7 @@
 - A module isn't reloaded if it has globals that change at run time, a cache, or an iterator that's still read. That includes a class or a function that keeps something in an attribute, a default argument or a closure, even if a base, a metaclass or a decorator puts it there.
 - Nor is it if loading it calls anything outside the service that src/inspection/library.py doesn't list as harmless, changes or reads another module's changing globals, or looks for one of its own globals before defining it. An edit that may stop such a module from being imported at start-up needs a restart too.
 - A field of one object may be any field of that name. But a class's own list isn't taken for another class's field, if neither the class nor an instance can get to the change or to a library.
+- A function or a class that stays in plain tables, variables and arguments is only called where it can get to. One that's put in a field, added to a table or given to an indirect call may be the callee of any indirect call, and so may a function that a library is given.
 - A method whose object's class isn't known may be any method of that name, or a library's.
 - Any change to code needs a restart while the service uses `exec`, `eval`, `globals`, imports by a computed name, unpickling, `__main__`, a mangled global, a module as a value or the like, or has a file that doesn't compile. Looking a module up only to reload it is allowed.
 - A removed module, a changed file that isn't Python, and an affected module that no import leads to all need a restart. A new module isn't listed, since its importer loads it, but a folder that gains an `__init__.py` with code in it is reloaded.

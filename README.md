@@ -52,6 +52,7 @@ Python can hide a reference from anything that only reads it, so the advice rest
 - A library doesn't return the result of a function that it's given, apart from the likes of `map` and a pool's
   `submit`. It doesn't change a list that it's given from inside a table. And a method that's named like a
   dict's or a text's, such as `get`, keeps nothing.
+- A class that's only handed to a library, such as a request handler, doesn't come out of the service's own tables.
 - Requests that are under way may finish on the old code, and what the service has already decided or
   sent stays done. That includes whether it stored something, and the order in which its modules registered.
 - If the running source catches the failure of an import, and the edit adds that module, then no installed
@@ -95,7 +96,7 @@ The limits in package.stet and Python's sandbox stop the command from writing an
 test/run.sh tests that it neither runs nor changes the service's code.
 
 Besides the examples in src/*.tests, test/comments.py puts comments wherever they can go, and makes about 2,000
-small edits that Python's compiler says are changes. Eight more scripts generate services and edits, make the
+small edits that Python's compiler says are changes. The other Python scripts generate services and edits, make the
 reloads in a real Python process, and compare its answers with a fresh start's. Each also fails if one of its
 edits that gets a reload today becomes a restart.
 
@@ -107,6 +108,7 @@ edits that gets a reload today becomes a restart.
 | kept_state.py | where a module hides a list or an iterator, and whether that's changed, copied or only read |
 | stored_values.py | how an edited number goes into a value, and how that's stored or cached |
 | callbacks.py | what a library is given, by which route, and how a plug-in is turned off |
+| dispatch_tables.py | how a function or a class is chosen at run time, and how a library gets a handler class |
 | running_code.py | what main loops and threads hold on to |
 | hidden_copies.py | code that runs with no call, odd spellings of a name, and functions that are compared |
 

@@ -1,5 +1,6 @@
 // Compares two versions of a service, and says how to get from one to the other.
 import ./comparison { Comparison }
+import ./dispatch
 import ./python { Invalid, Python, Source }
 import ./service { Service }
 import ./snapshot { File, Snapshot, changed_paths, has_same_code, has_same_file }
@@ -146,5 +147,7 @@ fn describe(snapshot: Snapshot, main: Str, added: [Text] = []) -> Service {
   })
 
   stand_ins = added.map(path => Source { path, text: [] })
-  Service(Python.describe(sources + stand_ins, main), main, added)
+  var service = Service(Python.describe(sources + stand_ins, main), main, added)
+  dispatch.resolve(edit service)
+  service
 }

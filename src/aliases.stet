@@ -219,17 +219,26 @@ fn Aliases.add_name(edit self, id: Size, reference: Reference) {
 }
 
 fn Aliases.add_call(edit self, service: Service, id: Size, reference: Reference) {
-  (callees, is_taken) = (reference.callees, reference.is_taken_as_value())
   is_called = is_call(reference.use.action)
-  if not is_called and not is_taken { return }
+  if not is_called and not reference.is_taken_as_value() { return }
 
-  result = if is_called { Spot.use(id) } else { Spot.any_result }
-  if callees.is_indirect { @move(:any_result, result) }
+  for routine in reference.callees.routines {
+    for spot in receivers(service, id, routine) { @move(spot, :receiver(routine)) }
+  }
+
+  if reference.callees.is_indirect { @move(:any_result, :use(id)) }
+  for choice in reference.choices { @add_results(service, choice, :use(id)) }
+  if reference.reach is :anywhere {
+    @add_results(service, id, if is_called { :use(id) } else { :any_result })
+  }
+}
+
+// Sends what a reference's function or class gives, when it's called, to `result`.
+fn Aliases.add_results(edit self, service: Service, id: Size, result: Spot) {
+  callees = service.references[id].callees
   if not callees.classes.is_empty() { @move(:made(id), result) }
 
   for routine in callees.routines {
-    for spot in receivers(service, id, routine) { @move(spot, :receiver(routine)) }
-
     if callees.classes.is_empty() {
       @move(:returned(routine), result)
     } else if service.routines[routine].kind is :constructor {

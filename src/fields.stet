@@ -12,11 +12,10 @@ pub data Instance { class: Name, reference: Size }
 pub fn long_lived_instances(service: Service, lifetimes: Lifetimes) -> List<Instance> {
   var instances = List<Instance>(), seen = Set<Name>()
   for id, reference in service.references {
-    // A class that's taken as a value may have instances made by whoever has it.
-    can_make = reference.makes_instance() or reference.is_taken_as_value()
-    if not can_make or not lifetimes.is_lasting(id) { continue }
+    if not lifetimes.is_lasting(id) { continue }
 
-    for class in reference.callees.classes.flat_map(class => service.names.ancestors(class)) {
+    for class in service.classes_made_by(reference)
+        .flat_map(class => service.names.ancestors(class)) {
       if seen.add(class) { instances.push(Instance { class, reference: id }) }
     }
   }

@@ -15,6 +15,7 @@ type Place =
   | result(Int)
   | any_parameters  // of a function that's been taken as a value
   | any_result
+  | foreign_parameters  // of a class that may have come back from a library
   | global(Name)
   | first_fields(Name)  // what a class's constructor puts in an instance
   | later_fields(Name)  // what its other methods put there
@@ -222,16 +223,24 @@ fn add_arrivals(edit moves: List<Move>, service: Service, here: Place, reference
     }
   }
 
-  is_taken = reference.is_taken_as_value()
-  if is_taken or reference.makes_instance() {
-    for class in callees.classes.flat_map(class => service.names.ancestors(class)) {
-      moves.push(Move { from: :first_fields(class), to: here })
-      moves.push(Move { from: :later_fields(class), to: here })
-    }
+  for class in service.classes_made_by(reference).flat_map(each => service.names.ancestors(each)) {
+    moves.push(Move { from: :first_fields(class), to: here })
+    moves.push(Move { from: :later_fields(class), to: here })
   }
 
   if is_call(use.action) and callees.is_indirect {
     moves.push(Move { from: :any_result, to: here })
+  }
+
+  for choice in reference.choices {
+    for from in products(service.references[choice], :reference(choice)) {
+      moves.push(Move { from, to: here })
+    }
+  }
+
+  is_loose = reference.is_taken_as_value() and reference.reach is :anywhere
+  if is_loose {
+    moves.append(products(reference, here).map(from => Move { from, to: :any_result }))
   }
 
   for routine in callees.routines {
@@ -241,16 +250,19 @@ fn add_arrivals(edit moves: List<Move>, service: Service, here: Place, reference
       moves.push(Move { from: here, to: :parameters(routine), closeness: :computed })
     }
 
-    if is_taken {
+    if is_loose {
       moves.push(Move { from: :any_parameters, to: :parameters(routine) })
-      moves.push(Move { from: :result(routine), to: :any_result })
+    } else if reference.reach is :lent {
+      moves.push(Move { from: :foreign_parameters, to: :parameters(routine) })
     }
   }
+}
 
-  // Whoever gets a class can make instances of it.
-  if is_taken and not callees.classes.is_empty() {
-    moves.push(Move { from: here, to: :any_result })
-  }
+// What comes of calling the function or the class that's taken here. A class stands for its
+// instances.
+fn products(taken: Reference, here: Place) -> List<Place> {
+  results = taken.callees.routines.map(id => Place.result(id))
+  if taken.callees.classes.is_empty() { results } else { results + [here] }
 }
 
 // Such a method is given what's put in its object.
@@ -278,9 +290,11 @@ fn destinations(service: Service, reference: Reference, flow: Flow) -> List<Plac
 }
 
 fn argument_destinations(service: Service, call: Size) -> List<Place> {
-  callees = service.references[call].callees
-  var places = callees.routines.map(id => Place.parameters(id))
+  (callees, choices) = (service.references[call].callees, service.references[call].choices)
+  chosen = choices.flat_map(id => service.references[id].callees.routines)
+  var places = (callees.routines + chosen).map(id => Place.parameters(id))
   if callees.is_indirect { places.push(:any_parameters) }
+  if callees.is_indirect and choices.is_empty() { places.push(:foreign_parameters) }
   if callees.is_indirect or callees.is_library { places.push(:library) }
   if service.references[call].is_bound_method() and callees.routines.is_empty() {
     places.push(:stored)

@@ -5,6 +5,12 @@ import ./links { Links }
 import ./names { End, Name, Names, Resolution, importable, name_of, with_packages }
 import ./verdict { Cause, Reason }
 
+// Which indirect calls may call a function or a class that's taken as a value.
+pub type Reach =
+  | anywhere
+  | confined  // only those that have it as a choice
+  | lent      // It's a class that a library is given, so that may call it too.
+
 // A use, with where it is and what it refers to.
 pub data Reference {
   use: Use,
@@ -13,6 +19,8 @@ pub data Reference {
   ends: List<End>,
   callees: Callees,
   flows: List<Flow> = [],
+  reach: Reach = :anywhere,
+  choices: List<Size> = [],  // the confined and lent references that an indirect call may call
 }
 
 pub data Service {
@@ -261,6 +269,17 @@ pub fn Reference.makes_instance(self) -> Bool {
   is_call(@use.action) and @use.action is not :offer and not @callees.classes.is_empty()
 }
 
+// The classes that it may make an instance of, or may let unseen code make one of.
+pub fn Service.classes_made_by(self, reference: Reference) -> List<Name> {
+  chosen = reference.choices.flat_map(id => @references[id].callees.classes)
+  is_handed_on = reference.is_taken_as_value() and reference.reach is not :confined
+  if reference.makes_instance() or is_handed_on {
+    reference.callees.classes + chosen
+  } else {
+    chosen
+  }
+}
+
 // A class with no __init__, such as a dataclass, keeps all that it's given.
 pub fn Service.keeps_arguments(self, call: Reference) -> Bool {
   has_init = call.callees.routines.any(id => @routines[id].name == "__init__")
@@ -273,6 +292,16 @@ pub fn Reference.is_bound_method(self) -> Bool {
   @use.action is :call
     and @ends.any(end => end is :global(_, rest) and not rest.is_empty())
     and @passed.any(name => dotted.attributes.last() == name.name)
+}
+
+// The method or the field that it looks up on an object, if it does.
+pub fn Reference.member(self) -> Text? {
+  if @use.target is :method(name) | :own_method(name) { return name }
+  for end in @ends {
+    if end is :global(_, [.., name]) { return name }
+  }
+
+  none
 }
 
 // Whether it's written as `Class.member`.

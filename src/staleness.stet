@@ -226,13 +226,12 @@ spec fn is_reference_linked(links: Links<Fact>, service: Service, reference: Ref
 fn link_reference(edit links: Links<Fact>, service: Service, reference: Reference) {
   claim links.includes(old links) and is_reference_linked(links, service, reference)
 
-  if reference.is_taken_as_value() {
-    for id in reference.callees.routines { links.add(:outdated(id), :any_callback_outdated) }
-    for class in reference.callees.classes { links.add(:stale(class), :any_callback_outdated) }
+  if reference.is_taken_as_value() and reference.reach is :anywhere {
+    for fact in code_inputs(reference) { links.add(fact, :any_callback_outdated) }
   }
 
   if reference.use.is_repeated or reference.use.role is :own { return }
-  for fact in inputs(reference) { links.add(fact, :outdated(reference.use.routine)) }
+  for fact in inputs(service, reference) { links.add(fact, :outdated(reference.use.routine)) }
   if service.is_loading(reference) and is_copy(reference) {
     for name in reference.passed {
       links.add(:replaced(name), :copies_replaced(reference.use.routine))
@@ -247,7 +246,7 @@ pub fn is_copy(reference: Reference) -> Bool {
 }
 
 // The facts that would each mean that evaluating this again may give something else.
-fn inputs(reference: Reference) -> List<Fact> {
+fn inputs(service: Service, reference: Reference) -> List<Fact> {
   claim every name in reference.passed { result.has(:stale(name)) }
   claim if is_call(reference.use.action) {
     every id in reference.callees.routines { result.has(:outdated(id)) }
@@ -260,10 +259,17 @@ fn inputs(reference: Reference) -> List<Fact> {
 
   if is_call(reference.use.action) {
     for id in reference.callees.routines { facts.push(:outdated(id)) }
+    for id in reference.choices { facts.append(code_inputs(service.references[id])) }
     if reference.callees.is_indirect { facts.push(:any_callback_outdated) }
   }
 
   facts
+}
+
+// Likewise, for calling the function or the class that a reference takes.
+fn code_inputs(taken: Reference) -> List<Fact> {
+  taken.callees.routines.map(id => Fact.outdated(id))
+    + taken.callees.classes.map(class => Fact.stale(class))
 }
 
 pub fn Staleness.needs_reload(self, module: Str) -> Bool { @causes.has(:reloaded(module)) }
@@ -277,7 +283,7 @@ pub fn Staleness.is_replaced(self, name: Name) -> Bool { @causes.has(:replaced(n
 
 // The value that evaluating a reference gave.
 pub fn Staleness.about_result(self, service: Service, reference: Reference) -> Text? {
-  @describe(service, try inputs(reference).first_where(fact => @causes.has(fact)))
+  @describe(service, try inputs(service, reference).first_where(fact => @causes.has(fact)))
 }
 
 // What a module got from a reference as it loaded.

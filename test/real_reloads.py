@@ -61,7 +61,7 @@ KINDS = {
 }
 MODULES = ["a", "p.b", "p", "c", "d"]  # Each only imports those before it.
 RESTARTING_SEEDS = {
-    2, 3, 4, 5, 6, 8, 9, 10, 12, 13, 14, 15, 16, 17, 19, 20, 23, 24, 25, 27, 30, 32, 36, 37, 40, 41, 47, 50, 53, 54,
+    2, 3, 4, 5, 6, 8, 9, 10, 12, 13, 14, 15, 16, 17, 19, 20, 23, 24, 25, 30, 32, 36, 37, 40, 41, 47, 50, 53, 54,
     55, 57, 59, 60, 62, 64, 65, 67, 68, 70, 72, 77, 78, 80, 82, 84, 85, 87, 89, 91, 92, 94, 95, 98, 99, 102, 104,
     107, 109, 110, 111, 112, 114, 115, 116, 119,
 }

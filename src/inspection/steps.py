@@ -155,6 +155,8 @@ class Steps:
         for use in self.uses.indirect_calls.get(node, []):
             given = self.of(*operands, *node.keywords)
             self.send(self.statement.part(given) | (set() if behavior else given), ("argument", use, ANY))
+        if node in self.uses.cached_calls:
+            self.send(self.of(node.args[0]), ("operand", self.uses.cached_calls[node]))
         if behavior is Behavior.WRAPPER and node.args and node.args[0] in self.uses.values:
             given = self.of(*node.args[1:], *node.keywords) | at("every_argument")
             self.send(given, ("argument", self.uses.values[node.args[0]], ANY))
