@@ -329,3 +329,32 @@ test "an object from a table of classes is long-lived if it's kept" {
     """)
     .starts_with("restart: api.py:2 registered callback")
 }
+
+// The outcome when `handle` has this body, and a limit is raised.
+fn after_limit_edit(body: Str) -> Text {
+  served("""
+    # api.py
+    import tariffs
+    BAND, BLOCKED = \{}, set()
+    def handle(used):
+      {body}
+    # tariffs.py
+    LIMIT = «20|50»
+    """)
+}
+
+test "the test that chooses between a cache's values is part of what's stored" {
+  expect after_limit_edit("""
+    if used not in BAND:
+        if used > tariffs.LIMIT:
+          BAND[used] = "heavy"
+        else:
+          BAND[used] = "light"
+      return BAND[used]
+    """)
+    == "restart: api.py:5 stored value"
+}
+
+test "a lone decision stays done" {
+  expect after_limit_edit("if used > tariffs.LIMIT: BLOCKED.add(used)") == "reload tariffs"
+}
