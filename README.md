@@ -55,6 +55,8 @@ Python can hide a reference from anything that only reads it, so the advice rest
 - A class that's only handed to a library, such as a request handler, doesn't come out of the service's own tables.
 - Requests that are under way may finish on the old code, and what the service has already decided or
   sent stays done. That includes whether it stored something, and the order in which its modules registered.
+- A test only chooses a stored value if one function assigns that in several places. An `append` or a helper's call in
+  each arm of an `if` counts as a decision, and so does a call that raises between two assignments in one block.
 - If the running source catches the failure of an import, and the edit adds that module, then no installed
   library has its name.
 - A library that's given a caught exception only reports it, and what an exception says is only a record.
@@ -107,6 +109,7 @@ edits that gets a reload today becomes a restart.
 | stored_fields.py | who makes an object, what keeps it, and how a helper changes its fields |
 | kept_state.py | where a module hides a list or an iterator, and whether that's changed, copied or only read |
 | stored_values.py | how an edited number goes into a value, and how that's stored or cached |
+| chosen_values.py | how a test chooses between two assignments, and where they're made |
 | callbacks.py | what a library is given, by which route, and how a plug-in is turned off |
 | dispatch_tables.py | how a function or a class is chosen at run time, and how a library gets a handler class |
 | running_code.py | what main loops and threads hold on to |

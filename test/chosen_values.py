@@ -15,7 +15,7 @@ class Member: band = None
 TABLE, OTHER, SEEN, MEMBER, BAND = {}, {}, set(), Member(), None
 def rebind(): global BAND; BAND = None"""
 
-# In each, the number at @, which is 1 or 2, chooses between the assignments <1> and <2>.
+# In each, the number at @, which is 1 or 2, chooses between the assignments <1> and <2>, or the rounds of <n>.
 CHOICES = [
     "if @ > 1: <1>\nelse: <2>", "<1>\nif @ > 1: <2>", "if @ > 1:\n  <1>\n  return\n<2>", "<1>\nif @ > 1: return\n<2>",
     "if key == 'x': <1>\nelif @ > 1: <2>\nelse: <1>", "high = @ > 1\nif high: <1>\nelse: <2>",
@@ -23,6 +23,7 @@ CHOICES = [
     "<1>\nwith contextlib.suppress(ValueError):\n  rates.check(@)\n  <2>", "<1>\nif @ > 1: raise KeyError\n<2>",
     "<1>\nassert @ > 1\n<2>", "<1>\nfor _ in range(@ - 1): <2>",
     "for n in [1]:\n  if n < @:\n    <1>\n    break\nelse: <2>", "for n in [1]:\n  <1>\n  if n < @: continue\n  <2>",
+    "<1>\nfor n in [1, 2]:\n  <n>\n  if n == @: return",
 ]
 
 # Each has an assignment of $, another to the same place if that's spelled differently, and a way to read it.
@@ -44,7 +45,7 @@ DECISIONS = [
     "if key: store.TABLE[key] = 1\nelse: store.TABLE[key] = 2\nif @ > 1: return",
     "member.band = 1\ntry:\n  if @ > 1: return\nfinally: member.band = None",
     "table['n'] = table.get('n', 0)\nif key: table['n'] += 1\nprint(end='' * @)",
-    "table.setdefault('m', 0)\ntable['n'] = 0\ntry: rates.check(@)\nexcept KeyError: table['m'] += 1",
+    "table['n'] = 0\ntry: rates.check(@)\nexcept KeyError: table['m'] += 1",
     "if @ > 2: table['errors'] += 1\nelif not key: table['errors'] += 1",
     "own = {}\nif @ > 1: own[key] = 1\nelse: own[key] = 2\nreturn own",
 ]
@@ -62,7 +63,9 @@ def probe():
 
 
 def assigning(choice, first, second):
-    return choice.replace("<1>", first.replace("$", "5")).replace("<2>", (second or first).replace("$", "6"))
+    for mark, value, assignment in ("<1>", "5", first), ("<2>", "6", second or first), ("<n>", "n", second or first):
+        choice = choice.replace(mark, assignment.replace("$", value))
+    return choice
 
 
 def choices():

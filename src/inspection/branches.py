@@ -10,11 +10,7 @@ BRANCHES = (ast.If, ast.Match, *TRIES, *LOOPS)
 
 def around(node):
     """The branches and loops that have this node in them."""
-    found = set()
-    while (node := node.parent) and not syntax.is_function(node):
-        if isinstance(node, BRANCHES):
-            found.add(node)
-    return found
+    return {each for each in syntax.ancestors(node) if isinstance(each, BRANCHES)}
 
 
 def choosing(bindings):
@@ -26,11 +22,11 @@ def choosing(bindings):
 def tests_of(branch):
     """The expressions that decide which way a branch goes, or how often a loop runs."""
     match branch:
-        case ast.If(test):
+        case ast.If(test) | ast.Assert(test):
             return [test]
         case ast.Match(subject, cases):
             return [subject, *expressions([part for case in cases for part in (case.pattern, case.guard) if part])]
-        case ast.Try(body) | ast.TryStar(body):
+        case ast.Try(body) | ast.TryStar(body) | ast.With(_, body):
             return expressions(body)
         case ast.While(test) | ast.For(_, test) | ast.AsyncFor(_, test):
             inside = syntax.walk_outside(branch.body, lambda node: isinstance(node, (ast.expr, *syntax.FUNCTIONS)))

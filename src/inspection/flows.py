@@ -2,7 +2,7 @@
 
 The order of statements is ignored, so a variable holds all that it's ever given, apart from a
 default argument that's sure to have been replaced. After a branch or a loop, a variable or a container
-that was changed there is also computed from its test.
+that was changed there is also computed from its test. So is anything else that's assigned in several places.
 
 An expression's value is a set of origins. An origin is a use's position, the node that made a
 container, or a spot that only steps.py follows, along with how close the value is to it.
@@ -13,7 +13,7 @@ from itertools import groupby
 
 from stet import Action, Closeness, Condition, Flow, ObjectKind, RoutineKind, Sink, Target
 
-from . import assignments, branches, library, syntax
+from . import assignments, branches, choices, library, syntax
 from .definitions import is_alias
 from .library import Behavior
 from .names import bound_name, variable
@@ -48,6 +48,7 @@ class Statement:
         self.compared = set()
         self.tests = defaultdict(set)  # for a branch, the origins of what decides it
         self.choosers = {}  # for a variable, the branches that decide its value
+        self.rivalries = choices.find_choosers(nodes, names, routines)  # likewise, for an assignment to anything else
         for function in filter(syntax.is_function, self.nodes):
             self.enter(function)
         self.sent[STORED] |= {(uses.cached_calls[node], WHOLE) for node in nodes if node in uses.cached_calls}
@@ -99,7 +100,8 @@ class Statement:
                 outside.update((node.inner.scope, each.arg) for each in parameters(node))
         carried = {variable(node, node.id) for node in self.nodes if self.may_read_earlier_round(node)}
         for key in inside & outside | carried:
-            self.sent[STORED] |= self.variables[key] | self.defaults[key]
+            rivals = [node for node in self.names.bindings.get(key, []) if key[0] and node.context.is_repeated]
+            self.sent[STORED] |= self.variables[key] | self.defaults[key] | self.decided_by(choices.between(rivals))
 
     def may_read_earlier_round(self, node):
         if not isinstance(node, ast.Name) or not node.context.is_repeated:
@@ -165,7 +167,7 @@ class Statement:
 
     def own_code(self, node):
         """An origin for the code of a function's statement, which has a hand in all that it passes on."""
-        return self.code(syntax.statement_of(node), node.context)
+        return self.code(syntax.statement_of(node), node.context) | self.decided_by(self.rivalries.get(node, []))
 
     def code(self, node, context):
         if not context.routine.parent:
@@ -219,8 +221,8 @@ class Statement:
                 return self.part(self.of(items, *tests), COMPUTED)
             case ast.BinOp(left, _, right) if not isinstance(left, ast.JoinedStr) and not is_text(left):
                 return self.container(node, self.part(self.of(left, right)))
-            case ast.BoolOp(_, choices):
-                return self.of(*choices)
+            case ast.BoolOp(_, options):
+                return self.of(*options)
             case ast.IfExp(test, first, second):
                 return self.of(first, second) | self.part(self.of(test), COMPUTED)
             case ast.Await(value) | ast.keyword(_, value):
@@ -249,7 +251,7 @@ class Statement:
                 return self.execute(node)
 
     def execute(self, node):
-        if isinstance(node, branches.BRANCHES):
+        if isinstance(node, (*branches.BRANCHES, ast.Assert)) or choices.may_skip(node):
             for test in branches.tests_of(node):
                 self.tests[node] |= self.part(self.of(test), COMPUTED) | self.code(test, test.context)
         match node:

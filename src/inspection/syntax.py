@@ -83,6 +83,12 @@ def root_of(node):
     return node
 
 
+def ancestors(node):
+    """The nodes around this one, from the inside out, as far as its function."""
+    while (node := node.parent) and not is_function(node):
+        yield node
+
+
 def statement_of(node):
     while not isinstance(node, ast.stmt):
         node = node.parent
