@@ -25,6 +25,12 @@ def keep(item): kept.append(item)
 def keep_named(name): keep(pkgutil.resolve_name(name))
 def oldest(): return kept[0]
 put = keep
+def retry(action): return action()
+def first(actions): return actions[0]()
+def wrap(function): return function
+def wrapping(_): return wrap
+class Retrier:
+    call = __call__ = staticmethod(retry)
 def send(reply): return reply
 class Handler: pass
 class Server:
