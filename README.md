@@ -49,9 +49,11 @@ Python can hide a reference from anything that only reads it, so the advice rest
   each event. But plain data that a request gives it, such as a reply or a database row, isn't read
   back as if it were current. Calls named `set`, `put` or `add`, and decorators named like a cache,
   are the exceptions: those count as storing it.
-- A library doesn't return the result of a function that it's given, apart from the likes of `map` and a pool's
-  `submit`. It doesn't change a list that it's given from inside a table. And a method that's named like a
-  dict's or a text's, such as `get`, keeps nothing.
+- A library only returns a function's result from the call that's given the function, and never from a decorator or
+  from the standard library's threads, timers, tasks and servers. It can't be told from another library's timer or
+  server, so storing one of those gets a restart for edits behind its function.
+- A library doesn't change a list that it's given from inside a table. And a method that's named like a dict's or
+  a text's, such as `get`, keeps nothing.
 - A class that's only handed to a library, such as a request handler, doesn't come out of the service's own tables.
 - Requests that are under way may finish on the old code, and what the service has already decided or
   sent stays done. That includes whether it stored something, and the order in which its modules registered.
@@ -110,6 +112,7 @@ edits that gets a reload today becomes a restart.
 | kept_state.py | where a module hides a list or an iterator, and whether that's changed, copied or only read |
 | stored_values.py | how an edited number goes into a value, and how that's stored or cached |
 | chosen_values.py | how a test chooses between two assignments, and where they're made |
+| library_results.py | how a library is given a function, and what's done with what it returns |
 | callbacks.py | what a library is given, by which route, and how a plug-in is turned off |
 | dispatch_tables.py | how a function or a class is chosen at run time, and how a library gets a handler class |
 | running_code.py | what main loops and threads hold on to |

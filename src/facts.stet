@@ -81,8 +81,9 @@ pub data Use {
   target: Target,
   action: Action,
   role: Role,
-  is_repeated: Bool,  // It's in the routine's endless loop, so it looks its target up again.
-  is_optional: Bool,  // If its name is missing, that's caught, or a builtin stands in.
+  is_repeated: Bool,   // It's in the routine's endless loop, so it looks its target up again.
+  is_optional: Bool,   // If its name is missing, that's caught, or a builtin stands in.
+  gives_handle: Bool,  // It's a call that gives a thread, a timer, a task, a server or a wrapper.
 }
 
 pub type Target =

@@ -33,6 +33,13 @@ pub fn stale_holdings(
     reasons.push(service.reason(reference, cause, "{lead} {subject}"))
   }
 
+  for function, call in lifetimes.relayed {
+    routines = service.references[function].callees.routines
+    subject = routines.filter_map(id => staleness.about_routine(service, id)).first() else continue
+    detail = "what a library returns here is kept, and may come from {subject}"
+    reasons.push(service.reason(service.references[call], :stored_value, detail))
+  }
+
   reasons
 }
 

@@ -3,7 +3,7 @@
 import ./aliases { Aliases }
 import ./callees { is_call }
 import ./facts { Closeness, Flow, Routine, Spot }
-import ./links { Links }
+import ./links { Links, path_to }
 import ./names { Name }
 import ./nodes { Node, at_any_depth, backward }
 import ./service { Reference, Service }
@@ -38,6 +38,8 @@ pub type Lifetimes {
   shared: Set<Place>,          // Its whole value is held or mutated.
   mutated: Set<Place>,         // Its whole value is mutated.
   mutated_inside: Set<Place>,  // Its value, or a part of it, is mutated.
+  // The functions whose results may be stored by way of a library, each with the call that gets it.
+  pub readonly relayed: Map<Size, Size>,
 }
 
 pub fn Lifetimes.new(service: Service, aliases: Aliases) -> Lifetimes {
@@ -70,6 +72,7 @@ pub fn Lifetimes.new(service: Service, aliases: Aliases) -> Lifetimes {
   // A callback or an object keeps what it was made with, and a library keeps the options that came
   // with one, such as a timer's interval.
   var keepers = (made + taken + deferred).filter(place => held.has(place))
+  relayed = relayed_functions(service, aliases, moves, stores + globals + keepers)
   for place in taken {
     :reference(id) = place else panic("these are references")
     for flow in service.references[id].flows {
@@ -94,7 +97,65 @@ pub fn Lifetimes.new(service: Service, aliases: Aliases) -> Lifetimes {
     shared: upstream(moves, :whole, stores + [:library, :mutated]),
     mutated: upstream(moves, :whole, [:mutated]),
     mutated_inside: upstream(moves + catches, :attribute, [:mutated]),
+    relayed,
   }
+}
+
+// What a library returns, when it's given a function, is taken for that function's result.
+fn relayed_functions(
+  service: Service,
+  aliases: Aliases,
+  moves: [Move],
+  stores: [Place],
+) -> Map<Size, Size> {
+  var sources = Links<Place>()
+  for move in moves {
+    is_decorated = move.to is :reference(id) and service.references[id].use.role is :decorator
+    if not is_decorated { sources.add(move.to, move.from) }
+  }
+
+  for routine, conditions in service.conditions {
+    for id in conditions.flat_map(each => each.inputs) {
+      sources.add(:result(routine), :reference(id))
+    }
+  }
+
+  arguments = relaying_arguments(service, aliases)
+  var found = Map<Size, Size>(), ends = copy stores
+  loop {
+    stored = sources.spread(ends)
+    given = arguments.filter(spot => spot is :argument(call, _) and stored.has(:reference(call)))
+    ways = aliases.leading_to(given.flat_map(spot => at_any_depth(spot)))
+    known = found.size
+    for node, _ in ways {
+      Node { spot: :use(id), depth: :itself } = node else continue
+      if found.has(id) or not takes_function(service.references[id]) { continue }
+
+      some(:argument(call, _)) = path_to(ways, node).last()?.spot else panic("the ways end there")
+      found[id] = call
+      ends.append(products(service.references[id], :reference(id)))
+    }
+
+    if found.size == known { return found }
+  }
+}
+
+// The arguments of the library calls that may return what a function does.
+fn relaying_arguments(service: Service, aliases: Aliases) -> List<Spot> {
+  given_away = Set.of(aliases.given_away)
+  service.steps.filter_map(step => {
+    :argument(id, _) = step.end else return none
+    (use, callees) = (service.references[id].use, service.references[id].callees)
+    is_unknown = given_away.has(step.end) or (callees.is_library and callees.routines.is_empty())
+    is_handle = use.gives_handle or use.role is :task | :decorator or not callees.classes.is_empty()
+    if is_unknown and not is_handle { step.end } else { none }
+  })
+}
+
+fn takes_function(reference: Reference) -> Bool {
+  reference.is_taken_as_value()
+    and reference.callees.classes.is_empty()
+    and reference.use.target is not :any_method
 }
 
 // The moves don't say which of an object's fields a library gets, but the aliases do. This leaves

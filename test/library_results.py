@@ -8,7 +8,7 @@ from itertools import product
 from live import check_advice, check_all
 
 HELPERS = """\
-import asyncio, functools, http.server, lib, rates, sched, store, threading
+import asyncio, functools, http.server, lib, rates, sched, store, threading, types
 from lib import retry
 def fee(*_): return rates.N
 def relay(f): return lib.retry(f)
@@ -41,7 +41,7 @@ HANDLES = [
     "threading.Thread(target=fee)", "threading.Timer(9, fee)", "Timer(9, fee)", "Repeat(9, fee)",
     "sched.scheduler().enter(9, 1, fee)", "LOOP.call_later(9, fee)", "LOOP.call_soon(fee)",
     "LOOP.create_task(asyncio.to_thread(fee))", "asyncio.start_server(fee)",
-    "http.server.HTTPServer(('127.0.0.1', 0), fee, False)",
+    "http.server.HTTPServer(('127.0.0.1', 0), fee, False)", "types.MappingProxyType(TABLE)",
 ]
 HANDLE_HELPERS = "from compat import Timer\nclass Repeat(threading.Timer): pass\nLOOP = asyncio.new_event_loop()"
 DECORATORS = ["@lib.wrap", "@lib.wrapping(fee)", "def mine(f): return lib.wrap(f)\n@mine"]

@@ -111,6 +111,18 @@ ANNOTATION_READERS = {"get_annotations", "get_type_hints", "getfullargspec", "in
 # These run a coroutine alongside their caller.
 TASK_STARTERS = {"create_task", "ensure_future", "run_coroutine_threadsafe"}
 
+# What these modules return, when they're given a function, is a thread, a timer, a task or a server, or just holds it.
+HANDLE_MODULES = (
+    "_thread.", "asyncio.", "atexit.", "concurrent.futures.", "http.server.", "multiprocessing.", "sched.", "signal.",
+    "socketserver.", "threading.", "wsgiref.", "xmlrpc.server.", "collections.", "functools.", "types.", "weakref.",
+)
+
+# So do these, where they're only known by their names.
+HANDLE_MAKERS = set("""
+    Process Thread Timer call_at call_later call_soon call_soon_threadsafe create_datagram_endpoint create_server
+    create_unix_server enter enterabs
+""".split())
+
 # These look for their argument among those that were registered earlier.
 SEARCH_PREFIXES = ("remove", "discard", "disconnect", "index", "unregister", "unsubscribe", "off")
 
@@ -147,6 +159,10 @@ def changes_argument(name):
     owner, _, word = (name or "").rpartition(".")
     is_changer = word in STORERS or METHODS.get(word) is Behavior.MUTATOR
     return name == "random.shuffle" or (owner in ("dict", "list", "operator", "set") and is_changer)
+
+
+def gives_handle(name):
+    return name.startswith(HANDLE_MODULES) and name != "asyncio.to_thread"
 
 
 def makes_iterator(name):

@@ -35,9 +35,17 @@ class Uses:
     def add(self, node, target, action, role=Role.other, context=None):
         context = context or node.context
         is_optional = is_caught(node, library.IMPORT_ERRORS) if action is Action.load else self.has_fallback(node)
-        use = Use(context.routine.index, node.lineno, target, action, role, context.is_repeated, is_optional)
-        self.found.append(use)
+        self.found.append(Use(
+            context.routine.index, node.lineno, target, action, role, context.is_repeated, is_optional,
+            action is Action.call and self.gives_handle(node),
+        ))
         return self.first_use + len(self.found) - 1
+
+    def gives_handle(self, node):
+        if not isinstance(node, ast.Call):
+            return False
+        name = self.names.library_name(node.func)
+        return library.gives_handle(name) if name else syntax.last_word(node.func) in library.HANDLE_MAKERS
 
     def has_fallback(self, node):
         """Whether this looks up a global, or calls one, and carries on without it."""
