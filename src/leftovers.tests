@@ -382,3 +382,11 @@ test "that's no matter if it isn't stored, or is only a timer" {
   expect after_rate_edit(each("return lib.retry(fee)", "FEES[x] = threading.Timer(5, fee)"))
     == "reload rates"
 }
+
+test "a `get` whose result is thrown away may register a handler" {
+  expect after_poll_edit("x.get('/bill', jobs.poll)") == "restart: api.py:6 registered callback"
+}
+
+test "one whose result is used is a lookup" {
+  expect after_poll_edit("return x.get('/bill', jobs.poll)()") == "reload jobs"
+}
