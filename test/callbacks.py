@@ -18,7 +18,8 @@ def ticks():
     while True: yield «1|2»"""
 
 HELPERS = """\
-import dataclasses, functools, jobs, lib, types
+import asyncio, dataclasses, functools, jobs, lib, types
+from shared import APP, TABLE
 class Box:
     def __init__(self, item): self.item = item
     def register(self): lib.keep(self.item)
@@ -39,7 +40,8 @@ ROUTES = [
 
 
 def service(statement, answer="lib.oldest()()"):
-    return {"jobs.py": JOBS, "api.py": f"{HELPERS}\ndef probe():\n    {statement}\n    return {answer}"}
+    api = f"{HELPERS}\ndef probe():\n    {statement}\n    return {answer}"
+    return {"jobs.py": JOBS, "shared.py": "import lib\nAPP = lib.App()\nTABLE = {}", "api.py": api}
 
 
 def samples():
@@ -49,6 +51,20 @@ def samples():
         yield service(f"lib.keep_named('jobs{separator}{name}')")
     for route in ROUTES:
         yield service(route.replace("@", "jobs.ticks()"), "next(lib.oldest())")
+
+
+def gets():
+    """A `get` only keeps its arguments if it isn't a lookup."""
+    registrations = [
+        "lib.App().get('/', @)", "APP.get('/', handler=@)", "app = APP; app.get('/', @)", "_ = APP.get('/', @)",
+        "APP.get('/', @).get('/other', len)", "lib.kept or APP.get('/', @)", "None if lib.kept else APP.get('/', @)",
+        "[APP.get(path, @) for path in '/']", "async def add(): await lib.AsyncApp().get('/', @)\n    asyncio.run(add())",
+    ]
+    for callback in CALLBACKS:
+        for registration in registrations:
+            yield service(registration.replace("@", callback))
+        for lookup in "f = {}.get('/', @)", "f = None or TABLE.get('/', @)", "f, = [TABLE.get(path, @) for path in '/']":
+            yield service(lookup.replace("@", callback), "f()")
 
 
 def plugins():
@@ -66,4 +82,5 @@ def plugins():
 
 
 check_all(samples(), check_advice)
+check_all(gets(), check_advice)
 check_all(plugins(), check_advice)

@@ -31,6 +31,10 @@ def wrap(function): return function
 def wrapping(_): return wrap
 class Retrier:
     call = __call__ = staticmethod(retry)
+class App:
+    def get(self, path, handler): keep(handler); return self
+class AsyncApp:
+    async def get(self, path, handler): keep(handler)
 def send(reply): return reply
 class Handler: pass
 class Server:
