@@ -53,7 +53,8 @@ Python can hide a reference from anything that only reads it, so the advice rest
   from the standard library's threads, timers, tasks and servers. It can't be told from another library's timer or
   server, so storing one of those gets a restart for edits behind its function.
 - A library doesn't change a list that it's given from inside a table. And a method that's named like a dict's or
-  a text's, such as `get`, keeps nothing.
+  a text's keeps nothing, apart from a `get` whose result is thrown away. So `route = app.get(path, handler)`, or
+  one that's returned, is still taken for a lookup.
 - A class that's only handed to a library, such as a request handler, doesn't come out of the service's own tables.
 - Requests that are under way may finish on the old code, and what the service has already decided or
   sent stays done. That includes whether it stored something, and the order in which its modules registered.

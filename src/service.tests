@@ -38,7 +38,8 @@ fn runs(line: Str) -> List<Text> {
 expect runs("plans.Gold()") == ["plans.Gold.speed", "plans.Plan.__init__"]
 expect runs("x.price()") == ["plans.Plan.price", "plans.Gold.price", "library"]
 expect runs("x.hook()") == ["anything", "library"]
-expect runs("plans.TABLE.get(1)").is_empty() and runs("len([])").is_empty()
+expect runs("found = plans.TABLE.get(1)").is_empty() and runs("len([])").is_empty()
+expect runs("plans.TABLE.get(1)") == ["library"]
 expect runs("plans.requests.get(1)") == ["library"] and runs("open(1)") == ["library"]
 expect runs("plans.TABLE[1]()") == ["anything"]
 expect runs("@plans.route(1)\ndef f(): pass") == ["plans.register"]

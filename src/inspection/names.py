@@ -40,6 +40,14 @@ def variable(node, name):
     return scope, name
 
 
+def may_register(method):
+    """Whether this is like the `app.get` of `app.get(path, handler)`, which is no lookup."""
+    match method.parent:
+        case ast.Call(ast.Attribute(_, "get") as callee, arguments, keywords) if callee is method:
+            return bool(arguments or keywords) and syntax.is_thrown_away(method.parent)
+    return False
+
+
 class Names:
     def __init__(self, outline, packages):
         self.module = outline.module.name
@@ -96,7 +104,7 @@ class Names:
             is_decorator = self.behavior(callee.func) is Behavior.DECORATOR
             return Behavior.DECORATOR if is_decorator else None
         if self.is_method(callee):
-            return library.METHODS.get(callee.attr)
+            return None if may_register(callee) else library.METHODS.get(callee.attr)
         return library.behavior_of(self.library_name(callee))
 
     def decorator_names(self, definition):

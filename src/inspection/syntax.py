@@ -95,6 +95,18 @@ def statement_of(node):
     return node
 
 
+def is_thrown_away(node):
+    """Whether nothing is done with an expression's value."""
+    match node.parent:
+        case ast.Expr() | ast.Assign([ast.Name("_")]):
+            return True
+        case ast.BoolOp(_, [*_, last]) | ast.ListComp(last) | ast.Await(last):
+            return node is last and is_thrown_away(node.parent)
+        case ast.IfExp(test):
+            return node is not test and is_thrown_away(node.parent)
+    return False
+
+
 def text_of(node):
     """A string literal's text, with any lone surrogate escaped. For another node, it's None."""
     if isinstance(node, ast.Constant) and isinstance(node.value, str):
