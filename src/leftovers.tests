@@ -390,3 +390,27 @@ test "a `get` whose result is thrown away may register a handler" {
 test "one whose result is used is a lookup" {
   expect after_poll_edit("return x.get('/bill', jobs.poll)()") == "reload jobs"
 }
+
+// The outcome when `handle` does this with an error whose message is edited.
+fn after_message_edit(handler: Str) -> Text {
+  served("""
+    # api.py
+    import checks, logging
+    REFUSED = \{}
+    def handle(name):
+      try: checks.check(name)
+      except ValueError as e: {handler}
+    # checks.py
+    def check(name):
+      raise ValueError("«no such|not a» member")
+    """)
+}
+
+test "what goes into a message that's stored is a stored value" {
+  expect after_message_edit("REFUSED[name] = str(e)") == "restart: checks.py:2 stored value"
+}
+
+test "a message that's only logged or sent isn't" {
+  expect after_message_edit(each("logging.error(e)", "name.send(str(e))", "return str(e)"))
+    == "reload checks"
+}
