@@ -4,7 +4,6 @@
 - **Where do a field's first values end?** In `log_in(name); welcome(name)`, `welcome` looks up a session that's already stored, just as a later request would. If it starts to set a field that sessions already have, that's taken for a later change, and gets a reload. Otherwise every new command that changes a session would need a restart.
 - **Must a supplier come first in a cycle of imports?** It can't for both modules. If the name that's copied is unchanged, either order works, so the edit stays a reload.
 - **Must it come first for a module that stops copying a changed name?** Either order would work, but the spec says "always", so it does. An edit that moves a name to its importer, and imports it back from there, is therefore a cycle and needs a restart.
-- **How far is a library trusted?** An exception that a library keeps gets a reload that breaks rule 1. Doubting that would mean a restart for edits behind any logged error.
 - **How far should the search go for code that's unlikely in a service?** These still get a reload that breaks rule 1: a value that's stored by an operator such as `<<` or by a generator's `send`, a `while True` at start-up that only an exception ends, and swapping the imports of two modules that register something.
 
 ## Rules that must always hold
@@ -32,7 +31,8 @@
 - A text such as "jobs:poll" or "jobs.poll" counts as the global that it spells.
 - Proposed source that doesn't compile gets no advice, and exit code 2.
 - An object is long-lived if a global, a default argument or another long-lived object holds it, if it's stored or given to a library, or if an endless loop carries it from one round to the next.
-- If the service stores any exception that it catches, each of its own that it raises is long-lived.
+- If the service stores any exception that it catches, each of its own that it raises is long-lived. A library that's given a caught exception is trusted only to report it.
+- If a caught exception or its message is stored, what goes into the message of anything that its `try` may raise is a stored value. That includes the exception's class, apart from fields that nothing reads. A message that's only logged or sent is a reload.
 - A reload replaces all of a module's classes and mutable values, even unchanged ones, so their copies count as stale too. An unchanged function's copies don't, unless either version compares it, uses it as a key or has wrapped it.
 - A supplier comes first even if the name that's copied is unchanged, unless the modules import from each other in a cycle. Then only changed names decide the order.
 - A reload removes nothing from a module. So a restart is needed if a lookup would still find a removed name in place of a builtin or another fallback, or a star import would still go by a removed `__all__`. A name that's only defined under a condition may have been removed, if the edit affects that statement.

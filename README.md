@@ -62,7 +62,8 @@ Python can hide a reference from anything that only reads it, so the advice rest
   each arm of an `if` counts as a decision, and so does a call that raises between two assignments in one block.
 - If the running source catches the failure of an import, and the edit adds that module, then no installed
   library has its name.
-- A library that's given a caught exception only reports it, and what an exception says is only a record.
+- A library that's given a caught exception only reports it. A stored message that Python or a library worded,
+  such as a KeyError's, is only a record. A handler is taken to catch all that its `try` raises, whatever the class.
 - An entry that a `defaultdict` gained just by being looked up needn't be kept, if it's a constant or empty.
 
 ## What's proved, and what's only tested
@@ -114,6 +115,7 @@ edits that gets a reload today becomes a restart.
 | stored_values.py | how an edited number goes into a value, and how that's stored or cached |
 | chosen_values.py | how a test chooses between two assignments, and where they're made |
 | library_results.py | how a library is given a function, and what's done with what it returns |
+| stored_messages.py | how a text gets into an exception, and how that's caught and its message stored |
 | callbacks.py | what a library is given, by which route, and how a plug-in is turned off |
 | dispatch_tables.py | how a function or a class is chosen at run time, and how a library gets a handler class |
 | running_code.py | what main loops and threads hold on to |

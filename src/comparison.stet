@@ -262,6 +262,7 @@ fn Comparison.obstacles(self) -> List<Reason> {
   // Nothing old that's held or running is overlooked, nor any lost state or doubt.
   claim if result.is_empty() {
     leftovers.stale_holdings(@running, @lifetimes, @staleness).is_empty()
+      and leftovers.stale_messages(@running, @lifetimes, @proposed, @edited).is_empty()
       and leftovers.stale_frames(@running, @staleness).is_empty()
       and State(@running, @lifetimes, @aliases)
         .losses(@running, Set.of(@modules_to_reload()))
@@ -275,6 +276,7 @@ fn Comparison.obstacles(self) -> List<Reason> {
   var reasons = @unreloadable_modules()
   reasons.append(leftovers.changed_stores(@running, @lifetimes, @proposed, new_lifetimes))
   reasons.append(leftovers.stale_holdings(@running, @lifetimes, @staleness))
+  reasons.append(leftovers.stale_messages(@running, @lifetimes, @proposed, @edited))
   reasons.append(leftovers.stale_frames(@running, @staleness))
   reasons.append(state.losses(@running, Set.of(@modules_to_reload())))
   reasons.append(@effects(state, State(@proposed, new_lifetimes, @new_aliases)))

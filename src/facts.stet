@@ -65,6 +65,8 @@ pub data Definition {
   dotted: List<Dotted>,  // what an alias stands for, or a class's bases
   fields: List<Text>,
   layout: Text,  // a digest of a class's fields, and of the code that gives them their first values
+  // a digest of a class, without the fields that can't go into an exception's message
+  wording: Text,
 }
 
 // An alias is an import, or a line such as `charge = billing.charge`.
@@ -97,7 +99,7 @@ pub type Target =
   | returned_by(Size)  // the decorator that this use returned
   | code(digest: Text)  // not a name, but a function's statement, with its literals and operators
   | unbound(name: Text)  // a global that its module looks for before it's sure to have defined it
-  | caught  // the exception that an `except` gives a name
+  | caught  // the exception that's being handled, as when an `except` gives it a name
   | parameter  // what the routine is given
   | receiver  // its `self` or `cls`
   | object(ObjectKind)  // a list, a dict or the like that's made here
@@ -156,6 +158,7 @@ pub type Sink =
   | stored  // in something that outlasts the call, such as a global
   | mutated
   | raised
+  | tried(caught: Size)  // It's used in the `try` that this exception is caught from.
   | called
   | returned(routine: Size)
   | bound(global: Text)  // as its module loads

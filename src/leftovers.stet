@@ -2,6 +2,7 @@
 import ./callees { is_call }
 import ./lifetimes { Keeping, Lifetimes }
 import ./links { Links }
+import ./names { Name }
 import ./service { Service }
 import ./staleness { Staleness }
 import ./verdict { Cause, Reason }
@@ -10,6 +11,7 @@ table wording(keeping: Keeping) -> (Cause, Str) {
   :object   => (:long_lived_object, "an object that outlasts this line comes from")
   :callback => (:callback, "what's registered or stored here comes from")
   :data     => (:stored_value, "a value that outlasts this line comes from")
+  :message  => (:stored_value, "the message of an exception that's stored comes from")
 }
 
 // Callbacks, objects and values that no reload would refresh.
@@ -21,6 +23,7 @@ pub fn stale_holdings(
   var reasons = List<Reason>()
   for id, reference in service.references {
     keeping = lifetimes.keeping(id) else continue
+    if keeping is :message { continue }
 
     // Data that a module got as it loaded is refreshed by its reload, or reported with it. But a
     // default argument may have been stored by any call since.
@@ -38,6 +41,30 @@ pub fn stale_holdings(
     subject = routines.filter_map(id => staleness.about_routine(service, id)).first() else continue
     detail = "what a library returns here is kept, and may come from {subject}"
     reasons.push(service.reason(service.references[call], :stored_value, detail))
+  }
+
+  reasons
+}
+
+// The stored messages that would now be worded differently. A class's twin words them the same.
+pub fn stale_messages(
+  running: Service,
+  lifetimes: Lifetimes,
+  proposed: Service,
+  edited: [Name],
+) -> List<Reason> {
+  reworded = edited.filter(name => {
+    (before, after) = (running.names.bindings(name), proposed.names.bindings(name))
+    not running.names.is_a(name, :class) or before.first()?.wording != after.first()?.wording
+  })
+
+  staleness = Staleness.without_reloads(running, reworded)
+  (cause, lead) = wording(:message)
+  var reasons = List<Reason>()
+  for id, reference in running.references {
+    if lifetimes.keeping(id) is not some(:message) { continue }
+    subject = staleness.about_result(running, reference) else continue
+    reasons.push(running.reason(reference, cause, "{lead} {subject}"))
   }
 
   reasons

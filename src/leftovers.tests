@@ -269,7 +269,7 @@ test "one whose text is all that's kept isn't" {
 
 test "an error that's only given to a library, or is a library's own, doesn't stop a reload" {
   (handler, error) = each(("lib.report(error)", "Unpaid"), ("x.last = error", "ValueError"))
-  expect served("""
+  sample = """
     # api.py
     import billing, lib
     def handle(x):
@@ -279,8 +279,12 @@ test "an error that's only given to a library, or is a library's own, doesn't st
     FEE = «1|2»
     class Unpaid(Exception): pass
     def charge(): raise {error}(FEE)
-    """)
-    == "reload billing"
+    """
+  expect served(sample.replace("(FEE)", "('unpaid')")) == "reload billing"
+
+  // But one that's stored keeps its message.
+  expect served(sample)
+    == if error == "Unpaid" { "reload billing" } else { "restart: billing.py:3 stored value" }
 }
 
 test "raising a class makes an instance, so changing that leaves the class alone" {

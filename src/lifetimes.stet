@@ -25,18 +25,22 @@ type Place =
   | library  // It may keep a function or an object, but is trusted not to keep plain data.
   | mutated
   | raised
+  | errors(Int)   // what a routine raises, or lets through
+  | any_errors    // those of a function that's been taken as a value
+  | stray_errors  // those that may come out where the source shows no call
 
 data Move { from: Place, to: Place, closeness: Closeness = :whole }
 
 // Each of these has all the places that something is true of.
 pub type Lifetimes {
-  instances: Set<Place>,       // It has an instance of one of the service's classes.
-  code: Set<Place>,            // It has a function or a class.
-  lasting: Set<Place>,         // Its value is held, or is bound to a global as a module loads.
-  held: Set<Place>,            // Its value is stored, or is given to a library.
-  kept: Set<Place>,            // Something that's computed from its value is stored.
-  shared: Set<Place>,          // Its whole value is held or mutated.
-  mutated: Set<Place>,         // Its whole value is mutated.
+  instances: Set<Place>,  // It has an instance of one of the service's classes.
+  code: Set<Place>,  // It has a function or a class.
+  lasting: Set<Place>,  // Its value is held, or is bound to a global as a module loads.
+  held: Set<Place>,  // Its value is stored, or is given to a library.
+  kept: Set<Place>,  // Something that's computed from its value is stored.
+  quoted: Set<Place>,  // Its value goes into the message of an exception, and that's stored.
+  shared: Set<Place>,  // Its whole value is held or mutated.
+  mutated: Set<Place>,  // Its whole value is mutated.
   mutated_inside: Set<Place>,  // Its value, or a part of it, is mutated.
   // The functions whose results may be stored by way of a library, each with the call that gets it.
   pub readonly relayed: Map<Size, Size>,
@@ -84,16 +88,17 @@ pub fn Lifetimes.new(service: Service, aliases: Aliases) -> Lifetimes {
   }
 
   // A call or a global that's kept is out of date whenever what's behind it is, so stop there.
-  // An error's message is only a record of what happened.
   local_moves =
     moves.filter(move => move.from is not :result(_) | :any_result | :global(_) | :raised)
+  kept = upstream(local_moves, :computed, stores + keepers)
   catches = caught.map(to => Move { from: :raised, to })
   Lifetimes {
     instances: downstream(moves, made),
     code: downstream(moves, taken),
     lasting,
     held,
-    kept: upstream(local_moves, :computed, stores + keepers),
+    quoted: quoted_places(service, local_moves, caught.filter(place => kept.has(place))),
+    kept,
     shared: upstream(moves, :whole, stores + [:library, :mutated]),
     mutated: upstream(moves, :whole, [:mutated]),
     mutated_inside: upstream(moves + catches, :attribute, [:mutated]),
@@ -211,7 +216,6 @@ fn is_made_anew(service: Service, id: Size) -> Bool {
     and (reference.use.target is :object(_) or reference.makes_instance())
 }
 
-// An `except` may catch anything that's raised.
 fn caught_in(service: Service) -> List<Place> {
   var caught = List<Place>()
   for id, reference in service.references {
@@ -219,6 +223,44 @@ fn caught_in(service: Service) -> List<Place> {
   }
 
   caught
+}
+
+// What goes into the exceptions that are caught at these places.
+fn quoted_places(service: Service, local_moves: [Move], caught: [Place]) -> Set<Place> {
+  if caught.is_empty() { return Set() }
+
+  // A class's wording has those of its first fields that matter.
+  moves = local_moves.filter(move => move.from is not :first_fields(_)) + error_moves(service)
+  upstream(moves, :computed, caught)
+}
+
+// How what's raised gets to the handlers, whatever its class, and whoever else may catch it first.
+fn error_moves(service: Service) -> List<Move> {
+  var moves = List<Move>(), bounded = Set<Place>()
+  for id, reference in service.references {
+    var exits = [Place.errors(reference.use.routine)] + reference.flows.filter_map(flow => {
+      if flow.sink is :tried(caught) { Place.reference(caught) } else { none }
+    })
+
+    bounded.extend(exits)
+    if reference.use.role is :task { exits.push(:stray_errors) }
+    if reference.is_taken_as_value() and reference.reach is :anywhere { exits.push(:any_errors) }
+
+    var errors = service.routines_of(reference).map(routine => Place.errors(routine))
+    if reference.callees.is_indirect { errors.push(:any_errors) }
+    if reference.flows.any(flow => flow.sink is :raised) { errors.push(:reference(id)) }
+    for from in errors { moves.append(exits.map(to => Move { from, to })) }
+  }
+
+  for id, routine in service.routines {
+    if routine.kind is :implicit or routine.has_yield {
+      moves.push(Move { from: :errors(id), to: :stray_errors })
+    }
+  }
+
+  moves + caught_in(service).map(to => {
+    Move { from: if bounded.has(to) { :stray_errors } else { :raised }, to }
+  })
 }
 
 // A library that gets an exception is trusted just to report it.
@@ -336,7 +378,7 @@ fn destinations(service: Service, reference: Reference, flow: Flow) -> List<Plac
     :stored => [:stored]
     :mutated => [:mutated]
     :raised => [:raised]
-    :called => []
+    :called | :tried(_) => []
     :returned(routine) => [:result(routine)]
     :bound(name) => [:global(Name { module: reference.module, name })]
     :argument(call) => argument_destinations(service, call)
@@ -352,8 +394,7 @@ fn destinations(service: Service, reference: Reference, flow: Flow) -> List<Plac
 
 fn argument_destinations(service: Service, call: Size) -> List<Place> {
   (callees, choices) = (service.references[call].callees, service.references[call].choices)
-  chosen = choices.flat_map(id => service.references[id].callees.routines)
-  var places = (callees.routines + chosen).map(id => Place.parameters(id))
+  var places = service.routines_of(service.references[call]).map(id => Place.parameters(id))
   if callees.is_indirect { places.push(:any_parameters) }
   if callees.is_indirect and choices.is_empty() { places.push(:foreign_parameters) }
   if callees.is_indirect or callees.is_library { places.push(:library) }
@@ -385,13 +426,14 @@ fn contents_of(service: Service, id: Size) -> List<Place> {
 }
 
 // How a reference's value, or something that was computed from it, outlasts its call.
-pub type Keeping = object | callback | data
+pub type Keeping = object | callback | data | message
 
 pub fn Lifetimes.keeping(self, id: Int) -> Keeping? {
   here = Place.reference(id)
   if @held.has(here) and @instances.has(here) { return :object }
   if @held.has(here) and @code.has(here) { return :callback }
-  if @kept.has(here) { :data } else { none }
+  if @kept.has(here) { return :data }
+  if @quoted.has(here) { :message } else { none }
 }
 
 pub fn Lifetimes.is_lasting(self, id: Int) -> Bool { @lasting.has(:reference(id)) }

@@ -37,11 +37,13 @@ def describe(sources, main):
     facts = Facts(modules=[], routines=[], definitions=[], uses=[], flows=[], steps=[], conditions=[], doubts=[])
     method_names = {name for module in service.values() for name in modules.method_names(module)}
     reads_annotations = any(map(modules.reads_annotations, service.values()))
+    attributes = set().union(*map(modules.read_attributes, service.values()))
     packages = modules.with_packages(service)
     for module in service.values():
         with reading(module.path):
             modules.SplitImports(module, service).visit(module.tree)
-            add_module(facts, Outline(module, len(facts.routines), reads_annotations), packages, method_names)
+            outline = Outline(module, len(facts.routines), reads_annotations)
+            add_module(facts, outline, packages, method_names, attributes)
     return facts
 
 
@@ -53,9 +55,9 @@ def reading(path):
         raise TooComplex(path) from None
 
 
-def add_module(facts, outline, packages, method_names):
+def add_module(facts, outline, packages, method_names, attributes):
     module, names = outline.module, Names(outline, packages)
-    facts.definitions.extend(find_definitions(outline, names))
+    facts.definitions.extend(find_definitions(outline, names, attributes))
     uses = Uses(outline, names, method_names, len(facts.uses))
     for statement in find_statements(outline, names, uses):  # These add to the uses.
         facts.flows.extend(statement.flows())

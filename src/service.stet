@@ -269,6 +269,11 @@ pub fn Reference.makes_instance(self) -> Bool {
   is_call(@use.action) and @use.action is not :offer and not @callees.classes.is_empty()
 }
 
+// The routines that it's known to lead to, by their names or as its choices.
+pub fn Service.routines_of(self, reference: Reference) -> List<Int> {
+  reference.callees.routines + reference.choices.flat_map(id => @references[id].callees.routines)
+}
+
 // The classes that it may make an instance of, or may let unseen code make one of.
 pub fn Service.classes_made_by(self, reference: Reference) -> List<Name> {
   chosen = reference.choices.flat_map(id => @references[id].callees.classes)

@@ -75,6 +75,9 @@ def samples():
         yield service(raising(way, "texts.TEXT"), CATCHES[0], SINKS[0])
     for catch, sink in product(CATCHES[1:], SINKS):
         yield service(raising(RAISES[0], "texts.TEXT"), catch, sink)
+    classes = "class A(Exception):\n  def __str__(self): return 'a'\nclass B(Exception): pass"
+    for statement in "raise «A|B»", "raise B«|('b')»":
+        yield service(raising((classes, statement), ""), CATCHES[0], SINKS[0])
     logged = "try: checks.other()\nexcept Exception as error: print(error)"
     for checks in OTHER_EDITS:
         yield service(checks.replace("@", TEXT), CATCHES[0], SINKS[0], logged)

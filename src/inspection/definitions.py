@@ -4,7 +4,7 @@ from collections import defaultdict
 
 from stet import Contents, Definition, Dotted, Kind
 
-from . import syntax
+from . import library, syntax
 from .library import Behavior
 from .modules import Star
 from .names import imported, variable
@@ -14,7 +14,8 @@ RANKS = [Contents.immutable, Contents.flat, Contents.nested]
 IMMUTABLE, FLAT, NESTED = range(3)
 
 
-def find_definitions(outline, names):
+def find_definitions(outline, names, attributes):
+    """`attributes` are those that any of the service's code may read."""
     bindings = defaultdict(list)
     for (scope, name), nodes in names.bindings.items():
         if scope is None:
@@ -38,13 +39,32 @@ def find_definitions(outline, names):
             digest = syntax.digest(digests[min(at):max(at) + 1] if at else [])
         binders = {syntax.statement_of(node) for node in nodes}
         is_conditional = not always_binds({node.context.statement for node in nodes}, binders)
+        wording = wording_of(nodes, names, attributes) or digest
         for node in nodes:
             for details in describe(node, names):
                 defaults = dict(contents=Contents.immutable, dotted=[], fields=[], layout="")
                 yield Definition(
                     module=names.module, name=name, line=node.lineno, digest=digest, is_conditional=is_conditional,
-                    statement=statements[node.context.statement], **(defaults | details),
+                    statement=statements[node.context.statement], wording=wording, **(defaults | details),
                 )
+
+
+def wording_of(bindings, names, attributes):
+    """A digest of a class without the fields that nothing reads. It's None unless its bases are Python's own."""
+    def is_silent(statement):
+        match statement:
+            case ast.Assign([ast.Attribute(ast.Name(), field)]):
+                return field not in attributes and field not in library.MESSAGE_FIELDS
+        return isinstance(statement, ast.Pass)
+
+    def heard(member):
+        is_init = getattr(member, "name", "") == "__init__"
+        return [member.args, [each for each in member.body if not is_silent(each)]] if is_init else member
+
+    match bindings:
+        case [ast.ClassDef(_, [_, *_] as bases, [], body, [], parent=None)]:
+            if all(names.library_name(base) in library.PLAIN_BASES for base in bases):
+                return syntax.digest([bases, *map(heard, body)])
 
 
 def always_binds(block, binders):

@@ -23,6 +23,7 @@ from .uses import takes_class
 CLOSENESS = [Closeness.whole, Closeness.item, Closeness.attribute, Closeness.computed]
 WHOLE, ITEM, ATTRIBUTE, COMPUTED = range(4)
 STORED, MUTATED, CALLED, RAISED = ("stored",), ("mutated",), ("called",), ("raised",)
+RAISERS = (ast.Raise, ast.Assert)
 BLOCKS = {"body", "orelse", "finalbody", "handlers", "cases"}
 REMOVERS = {"delattr", "discard", "next", "pop", "remove", "sort"}  # mutators that add nothing
 
@@ -58,6 +59,8 @@ class Statement:
             for node in self.nodes:
                 self.values[node] = self.evaluate(node) or set()
         self.keep_carried_variables()
+        for node in filter(uses.caught.__contains__, nodes):
+            self.note_tried(node)
 
     def flows(self):
         for (kind, *details), origins in sorted(self.sent.items(), key=lambda entry: entry[0]):
@@ -89,6 +92,26 @@ class Statement:
             self.variables[key].add((self.parameters[parameter], WHOLE))
             if key in self.uses.receivers and takes_class(function.routine):
                 self.variables[key].add((("receiver", function.routine.index), WHOLE))
+            if key not in self.uses.receivers:
+                self.variables[key] |= self.handled(function)
+
+    def handled(self, node):
+        """An origin for what a node gets to know about the exception that's being handled."""
+        return {(self.uses.caught[node], COMPUTED)} if node in self.uses.caught else set()
+
+    def note_tried(self, node):
+        """Notes the code that a caught exception comes from, unless it may come from anywhere."""
+        around = [] if syntax.is_function(node) else [node, *syntax.ancestors(node)]
+        for handler in [each for each in around if isinstance(each, ast.ExceptHandler)][:1]:
+            tried = list(syntax.walk_outside(handler.parent.body, syntax.is_function))
+            if not any(isinstance(each, ast.Yield) for each in tried):  # A context manager catches its caller's.
+                origins = self.of(*tried).union(*map(self.own_use, tried))
+                self.sent["tried", self.uses.caught[node]] |= self.part(origins, COMPUTED) | self.raised_by(tried)
+
+    def raised_by(self, nodes):
+        """The origins of what these nodes say, if they raise or assert."""
+        said = [node.exc if isinstance(node, ast.Raise) else node.msg for node in nodes if isinstance(node, RAISERS)]
+        return self.part(self.of(*said), COMPUTED).union(*(self.code(each, each.context) for each in said if each))
 
     def keep_carried_variables(self):
         """A variable that an endless loop shares with the code around it, or between rounds, lasts as long as it."""
@@ -282,7 +305,9 @@ class Statement:
                 self.variables[key] |= self.own_use(node)
             case ast.Raise(error, cause):
                 given = self.container(node, self.of(*error.args)) if isinstance(error, ast.Call) else set()
-                self.sent[RAISED] |= self.of(error, cause) | given
+                self.sent[RAISED] |= self.of(error, cause) | given | self.raised_by([node])
+            case ast.Assert():
+                self.sent[RAISED] |= self.raised_by([node])
             case ast.pattern() if name := bound_name(node):
                 match = node
                 while not isinstance(match, ast.Match):
@@ -437,7 +462,7 @@ class Statement:
         for call in self.uses.indirect_calls.get(node, []):
             self.sent["argument", call] |= self.part(self.of(*operands, *node.keywords))
             answers.add((call, WHOLE))
-        return result | self.library_result(node, behavior, operands, answers)
+        return result | self.handled(node) | self.library_result(node, behavior, operands, answers)
 
     def may_store(self, call):
         """Whether it's like `cache.set(key, value)` or `map(rows.append, values)`."""

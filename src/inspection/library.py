@@ -136,6 +136,13 @@ PLAIN_BASES = {name for name, value in vars(builtins).items() if isinstance(valu
     collections.abc.Mapping collections.abc.MutableMapping collections.abc.Sequence
 """.split())
 
+# These tell about the exception that's being handled, and those methods are given it.
+EXCEPTION_READERS = {"sys.exc_info", "sys.exception", "traceback.format_exc"}
+EXCEPTION_TAKERS = {"__aexit__", "__exit__"}
+
+# Python's own exceptions make their messages from these.
+MESSAGE_FIELDS = {"args", "errno", "filename", "msg", "strerror"}
+
 # Catching one of these catches a failed import.
 IMPORT_ERRORS = {"BaseException", "Exception", "ImportError", "ModuleNotFoundError"}
 

@@ -13,6 +13,7 @@ class Module:
         self.package = name if path.endswith("/__init__.py") else name.rpartition(".")[0]
         self.table = symtable.symtable(source, path, "exec")
         self.tree = DropUnreached(is_main).visit(syntax.parse(source))
+        self.nodes = list(ast.walk(self.tree))
         self.exports = self.export_list = None  # These are found once all of the modules have been parsed.
 
 
@@ -32,14 +33,20 @@ def with_packages(names):
 
 
 def method_names(module):
-    classes = [node for node in ast.walk(module.tree) if isinstance(node, ast.ClassDef)]
+    classes = [node for node in module.nodes if isinstance(node, ast.ClassDef)]
     inside = syntax.walk_outside(classes, syntax.is_function)
     return {node.name for node in inside if isinstance(node, syntax.FUNCTIONS)}
 
 
+def read_attributes(module):
+    """The attributes that a module may read. It may name one in a text, as for `getattr`."""
+    read = {node.attr for node in module.nodes if isinstance(node, ast.Attribute) and isinstance(node.ctx, ast.Load)}
+    return read | set(map(syntax.text_of, module.nodes))
+
+
 def reads_annotations(module):
     words = set()
-    for node in ast.walk(module.tree):
+    for node in module.nodes:
         match node:
             case ast.Attribute(attr=word) | ast.alias(word) | ast.ImportFrom(word):
                 words.add(word)

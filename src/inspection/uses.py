@@ -24,6 +24,7 @@ class Uses:
         self.cached_calls = {}  # for a cached function or a call that makes one, a use for the calls that fill it
         self.indirect_calls = {}  # for a call such as `map(f, xs)`, the uses that call f
         self.offers = {}  # for a library's harmless call, the uses for the arguments that it may call
+        self.caught = {}  # for a handler, or for anything else that gets the exception being handled, a use for that
         self.updates = {}  # for a variable's `+=` or the like, a use that stands for any change that it makes
         self.receivers = {
             (routine.node.inner.scope, first.arg): routine
@@ -91,6 +92,8 @@ class Uses:
                 self.add_closure(node, function.routine, Role.other if is_nested else Role.own)
             case ast.FunctionDef() | ast.AsyncFunctionDef():
                 self.visit_decorators(node)
+                if node.name in library.EXCEPTION_TAKERS:
+                    self.caught[node] = self.add(node, Target.caught, Action.read, context=node.inner)
             case ast.ClassDef():
                 self.visit_class(node)
             case ast.Call():
@@ -115,7 +118,7 @@ class Uses:
 
     def visit_handler(self, node):
         if node.name:
-            self.values[node] = self.add(node, Target.caught, Action.read)
+            self.values[node] = self.caught[node] = self.add(node, Target.caught, Action.read)
         if isinstance(node.type, ast.Name) and node.type.id == "NameError" and not node.context.routine.parent:
             self.add(node, Target.unknown, Action.call)  # A reload would find the name, and take another path.
 
@@ -224,6 +227,8 @@ class Uses:
             self.values[node] = self.add(node, target, Action.read)
         if self.calls_own_class(callee):
             self.offers[node] = [self.add(node, Target.any_subclass, Action.offer)]
+        if name in library.EXCEPTION_READERS:
+            self.caught[node] = self.add(node, Target.caught, Action.read)
         if name in library.PROPERTY_MAKERS:
             self.offer_all(node.args[:1] + [each.value for each in node.keywords if each.arg == "fget"])
         if cached := self.names.cached_function(node):
