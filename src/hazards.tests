@@ -96,3 +96,32 @@ test "a module that wraps a builtin isn't reloaded, since it would then wrap its
 test "a text that happens to spell a module isn't a use of it as a value" {
   expect after_edit("import b, logging\nlog = logging.getLogger('api.b')") == "reload api"
 }
+
+// The outcome when api.py has these imports. Two of the modules register a pricing step.
+fn after_imports(imports: Str) -> Text {
+  served("""
+    # api.py
+    {imports}
+    def handle(r):
+      for step in registry.STEPS: r = step(r)
+      return r
+    # registry.py
+    STEPS = []
+    # discount.py
+    import registry
+    registry.STEPS.append(lambda r: r - 100)
+    # vat.py
+    import registry
+    registry.STEPS.append(lambda r: r * 113 // 100)
+    """)
+}
+
+test "swapping the imports of two modules with effects needs a restart" {
+  expect after_imports("import registry\nimport «discount|vat»\nimport «vat|discount»")
+    == "restart: api.py:2 side effect"
+}
+
+test "sorting other imports doesn't" {
+  expect after_imports("import «registry, os, discount, vat|discount, os, registry, vat»")
+    == "reload api"
+}
