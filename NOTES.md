@@ -4,7 +4,7 @@
 - **Where do a field's first values end?** In `log_in(name); welcome(name)`, `welcome` looks up a session that's already stored, just as a later request would. If it starts to set a field that sessions already have, that's taken for a later change, and gets a reload. Otherwise every new command that changes a session would need a restart.
 - **Must a supplier come first in a cycle of imports?** It can't for both modules. If the name that's copied is unchanged, either order works, so the edit stays a reload.
 - **Must it come first for a module that stops copying a changed name?** Either order would work, but the spec says "always", so it does. An edit that moves a name to its importer, and imports it back from there, is therefore a cycle and needs a restart.
-- **How far should the search go for code that's unlikely in a service?** These still get a reload that breaks rule 1: a value that's stored by an operator such as `<<` or by a generator's `send`, a `while True` at start-up that only an exception ends, and swapping the imports of two modules that register something.
+- **How far should the search go for code that's unlikely in a service?** These still get a reload that breaks rule 1: a value that's stored by an operator such as `<<` or by a generator's `send`, and a `while True` at start-up that only an exception ends.
 
 ## Rules that must always hold
 1. If I'm told to reload, no old function, class, object or value that the edit affects stays in use afterwards.
@@ -43,6 +43,7 @@
 - A function's annotations count as copies if it has a decorator, or if the service reads annotations anywhere.
 - A module isn't reloaded if it has globals that change at run time, a cache, or an iterator that's still read. That includes a class or a function that keeps something in an attribute, a default argument or a closure, even if a base, a metaclass or a decorator puts it there.
 - Nor is it if loading it calls anything outside the service that src/inspection/library.py doesn't list as harmless, changes or reads another module's changing globals, or looks for one of its own globals before defining it. An edit that may stop such a module from being imported at start-up needs a restart too.
+- Changing the order in which start-up runs the effects of two such modules needs a restart. Sorting other imports is a reload.
 - A field of one object may be any field of that name. But a class's own list isn't taken for another class's field, if neither the class nor an instance can get to the change or to a library.
 - A function or a class that stays in plain tables, variables and arguments is only called where it can get to. One that's put in a field, added to a table or given to an indirect call may be the callee of any indirect call, and so may a function that a library is given.
 - A method whose object's class isn't known may be any method of that name, or a library's.

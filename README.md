@@ -57,7 +57,9 @@ Python can hide a reference from anything that only reads it, so the advice rest
   one that's returned, is still taken for a lookup.
 - A class that's only handed to a library, such as a request handler, doesn't come out of the service's own tables.
 - Requests that are under way may finish on the old code, and what the service has already decided or
-  sent stays done. That includes whether it stored something, and the order in which its modules registered.
+  sent stays done. That includes whether it stored something.
+- The order in which libraries are imported doesn't matter, nor does that of the service's modules that only a
+  callback imports.
 - A test only chooses a stored value if one function assigns that in several places. An `append` or a helper's call in
   each arm of an `if` counts as a decision, and so does a call that raises between two assignments in one block.
 - If the running source catches the failure of an import, and the edit adds that module, then no installed
@@ -118,6 +120,7 @@ edits that gets a reload today becomes a restart.
 | stored_messages.py | how a text gets into an exception, and how that's caught and its message stored |
 | callbacks.py | what a library is given, by which route, and how a plug-in is turned off |
 | dispatch_tables.py | how a function or a class is chosen at run time, and how a library gets a handler class |
+| import_order.py | the order of imports, and which of the modules have effects |
 | running_code.py | what main loops and threads hold on to |
 | hidden_copies.py | code that runs with no call, odd spellings of a name, and functions that are compared |
 

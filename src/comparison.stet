@@ -7,6 +7,7 @@ import ./fields { Instance, layout }
 import ./hazards
 import ./leftovers
 import ./lifetimes { Lifetimes }
+import ./load_order
 import ./names { Name }
 import ./service { Loader, Service }
 import ./settings
@@ -279,7 +280,9 @@ fn Comparison.obstacles(self) -> List<Reason> {
   reasons.append(leftovers.stale_messages(@running, @lifetimes, @proposed, @edited))
   reasons.append(leftovers.stale_frames(@running, @staleness))
   reasons.append(state.losses(@running, Set.of(@modules_to_reload())))
-  reasons.append(@effects(state, State(@proposed, new_lifetimes, @new_aliases)))
+  new_state = State(@proposed, new_lifetimes, @new_aliases)
+  reasons.append(@effects(state, new_state))
+  reasons.append(load_order.swaps(@running, state, @proposed, new_state))
   reasons.append(hazards.lingering_names(@running, @proposed, @edited, @exports))
   reasons.append(hazards.hidden_libraries(@running, @proposed))
 

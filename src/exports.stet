@@ -17,7 +17,7 @@ pub fn Exports.new(running: Service, proposed: Service, edited: [Name]) -> Expor
   for source in Set.of(running.stars().map(star => star.1) + proposed.stars().map(star => star.1)) {
     before = running.modules.get(source) else continue
     after = proposed.modules[source]
-    if before.exports != after.exports { changed.add(source) }
+    if Set.of(before.exports) != Set.of(after.exports) { changed.add(source) }
     if before.export_list is :computed or after.export_list is :computed { computed.push(source) }
   }
 

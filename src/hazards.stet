@@ -7,7 +7,7 @@ import ./state { State }
 import ./verdict { Reason }
 
 // What a reference does that lasts beyond the module that's loading, if anything.
-fn effect_of(service: Service, reference: Reference, module: Str, state: State) -> Text? {
+pub fn effect_of(service: Service, reference: Reference, module: Str, state: State) -> Text? {
   if reference.use.target is :unbound(name) { return "looks for {name} before defining it" }
 
   is_library_mutated =

@@ -193,9 +193,9 @@ pub fn Service.imported_by(self, is_counted: fn(Reference) -> Bool) -> Set<Text>
 // Finds the code that runs when a module is reloaded.
 pub type Loader {
   service: read Service,
-  statements: Map<Text, List<Int>>,
+  pub readonly statements: Map<Text, List<Int>>,
   calls: Links<Int>,
-  references: Map<Int, List<Int>>,
+  pub readonly references: Map<Int, List<Int>>,
 }
 
 pub spec fn Loader.has_statement(self, module: Str, routine: Int) -> Bool {
@@ -254,7 +254,18 @@ pub fn Loader.evaluated(self, module: Str) -> List<Int> {
     }
   }
 
-  @calls.spread(@statements.get(module) else []).keys().flat_map(id => @references.get(id) else [])
+  @evaluated_by(@statements.get(module) else [])
+}
+
+// Likewise, for running these routines.
+pub fn Loader.evaluated_by(self, routines: [Int]) -> List<Int> {
+  claim every routine in routines {
+    every id: Int {
+      if @has_reference(routine, id) { result.has(id) }
+    }
+  }
+
+  @calls.spread(routines).keys().flat_map(id => @references.get(id) else [])
 }
 
 // Whether it takes a function or a class that may then be called from somewhere else.

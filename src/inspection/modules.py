@@ -112,7 +112,7 @@ def find_exports(module, modules, seen):
         match node:
             case ast.Assign([target], ast.List(items) | ast.Tuple(items)) if mentions == [target]:
                 if all(isinstance(item, ast.Constant) and isinstance(item.value, str) for item in items):
-                    return sorted({item.value for item in items}), ExportList.literal
+                    return list(dict.fromkeys(item.value for item in items)), ExportList.literal
 
     names = {
         symbol.get_name() for symbol in module.table.get_symbols()
