@@ -418,3 +418,33 @@ test "a message that's only logged or sent isn't" {
   expect after_message_edit(each("logging.error(e)", "name.send(str(e))", "return str(e)"))
     == "reload checks"
 }
+
+// The outcome under this main program, when a step of boot.prepare's loop is edited.
+fn after_step_edit(program: Str) -> Text {
+  outcome("""
+    # app.py
+    import boot, lib, sys
+    {program}
+    # boot.py
+    import setup
+    def prepare():
+      plans = iter(["basic"])
+      while True:
+        next(plans)
+        setup.step()
+    # setup.py
+    import lib
+    def step(): lib.keep(«50|60»)
+    """)
+}
+
+const prepare_in_try = "try: boot.prepare()\nexcept StopIteration: pass"
+
+test "a loop that the program can leave for a different main loop is start-up" {
+  expect after_step_edit("{prepare_in_try}\nfor line in sys.stdin: print(lib.oldest())")
+    == "restart: app.py:2 start-up"
+}
+
+test "one that's only wrapped in a `try` is still the main loop" {
+  expect after_step_edit(prepare_in_try) == "reload setup"
+}
