@@ -32,6 +32,39 @@ PROGRAMS = [f"for line in sys.stdin:\n{textwrap.indent(body, '  ')}" for body in
     "from rates import TABLE\nfor line in sys.stdin: print(rates.fill(), TABLE)",
 ]
 
+# Each runs the loop of `prepare` until an exception ends it, and then goes on to that of `serve`.
+HANDOVERS = [
+    "try: prepare()\nexcept StopIteration: pass\nserve()", "try: prepare()\nexcept StopIteration: serve()",
+    "try: prepare()\nfinally: serve()", "with suppress(StopIteration): prepare()\nserve()",
+    "def attempt():\n  try: prepare()\n  except Exception: return\nattempt()\nserve()",
+    "def attempt(f):\n  try: f()\n  except Exception: pass\nattempt(lambda: prepare())\nserve()",
+    "HOOKS.append(prepare)\nfor hook in HOOKS:\n  try: hook()\n  except StopIteration: continue\nserve()",
+    "try:\n  try: prepare()\n  except KeyError: raise\nexcept StopIteration: pass\nif lib: {'a': serve}['a']()",
+    "while True:\n  try: prepare()\n  except StopIteration: serve()",
+    "try:\n  while True: next(PLANS); lib.keep(@)\nexcept StopIteration: pass\nserve()",
+    "while FLAGS.running: lib.keep(@); finish()\nserve()", "try: import boot\nexcept StopIteration: pass\nserve()",
+]
+
+# In each, the loop of `serve` is the one that goes on.
+WRAPPERS = [
+    "try: serve()\nexcept Exception: print('stopped')", "try: serve()\nexcept Exception: serve()",
+    "with suppress(KeyboardInterrupt): serve()", "while True:\n  try: serve()\n  except Exception: pass",
+    "if lib:\n  try: serve()\n  except Exception: pass\nelse: prepare()",
+    "if lib:\n  try: serve()\n  finally: print('stopped')\nprepare()",
+    "try: serve()\nexcept KeyError: raise\nexcept Exception: sys.exit(1)\nprepare()",
+    "try: prepare()\nexcept StopIteration: pass\ntry: serve()\nexcept KeyboardInterrupt: pass",
+]
+STAGES = """\
+import lib, rates, sys, types
+from contextlib import suppress
+PLANS, HOOKS, FLAGS = iter('a'), [], types.SimpleNamespace(running=True)
+def finish(): FLAGS.running = False
+def prepare():
+  while True: next(PLANS); lib.keep(@)
+def serve():
+  for line in sys.stdin: print(lib.kept, $)
+"""
+
 # Each is the body of a thread's function, which takes questions from one queue and answers on another.
 WORKERS = [
     "while asked.get(): @", "for _ in iter(asked.get, None): @", "for _ in itertools.count(): asked.get(); @",
@@ -60,6 +93,19 @@ def main_loops():
             yield {"rates.py": RATES, "app.py": app}
 
 
+def stages():
+    def service(program, at_start, in_round):
+        app = (STAGES + program).replace("@", at_start).replace("$", in_round)
+        boot = {"boot.py": f"import lib, rates\nplans = iter('a')\nwhile True: next(plans); lib.keep({at_start})"}
+        return {"rates.py": RATES, "app.py": app} | (boot if "boot" in program else {})
+
+    for program in HANDOVERS + WRAPPERS:
+        for code in program, f"def main():\n{textwrap.indent(program, '  ')}\nmain()":
+            if program in HANDOVERS:
+                yield service(code, "rates.N", "0")
+            yield service(code, "0", "rates.N")
+
+
 def threads():
     for body, start in product(WORKERS, STARTS):
         helpers = "import itertools, time\ndef questions(asked):\n  while True: yield asked.get()"
@@ -70,4 +116,5 @@ def threads():
 
 
 check_all(main_loops(), check_advice)
+check_all(stages(), check_advice)
 check_all(threads(), check_advice)
