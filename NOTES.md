@@ -4,7 +4,7 @@
 - **Where do a field's first values end?** In `log_in(name); welcome(name)`, `welcome` looks up a session that's already stored, just as a later request would. If it starts to set a field that sessions already have, that's taken for a later change, and gets a reload. Otherwise every new command that changes a session would need a restart.
 - **Must a supplier come first in a cycle of imports?** It can't for both modules. If the name that's copied is unchanged, either order works, so the edit stays a reload.
 - **Must it come first for a module that stops copying a changed name?** Either order would work, but the spec says "always", so it does. An edit that moves a name to its importer, and imports it back from there, is therefore a cycle and needs a restart.
-- **How far should the search go for code that's unlikely in a service?** These still get a reload that breaks rule 1: a value that's stored by an operator such as `<<` or by a generator's `send`, and a `while True` at start-up that only an exception ends.
+- **How far should the search go for code that's unlikely in a service?** These still get a reload that breaks rule 1: a value that's stored by an operator such as `<<` or by a generator's `send`.
 
 ## Rules that must always hold
 1. If I'm told to reload, no old function, class, object or value that the edit affects stays in use afterwards.
@@ -39,6 +39,7 @@
 - An `__all__` that isn't one literal list or tuple may export any of its module's names.
 - The main program is never reloaded, and code that it ran before its main loop counts as start-up, which a reload doesn't run again.
 - A main loop is `while True`, `for line in sys.stdin`, or a `while` on a flag named like running, stop, shutdown or alive, with no way out except on an interrupt. Any other loop that start-up reaches counts as start-up, and so does one with a main loop inside it.
+- A loop from which the program can go on to a different main loop, or to a call such as `serve_forever`, is start-up. It may get there by any exception that's caught, or by the end of its flag or its input. Merely wrapping the main loop in a `try` changes nothing.
 - A thread or a task may still be running if it gets to a `while`, an `async for`, or a `for` that sleeps or goes over `iter`, `count`, `cycle` or `repeat`. Any other counts as a request that's under way.
 - A function's annotations count as copies if it has a decorator, or if the service reads annotations anywhere.
 - A module isn't reloaded if it has globals that change at run time, a cache, or an iterator that's still read. That includes a class or a function that keeps something in an attribute, a default argument or a closure, even if a base, a metaclass or a decorator puts it there.

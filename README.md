@@ -58,6 +58,9 @@ Python can hide a reference from anything that only reads it, so the advice rest
 - A class that's only handed to a library, such as a request handler, doesn't come out of the service's own tables.
 - Requests that are under way may finish on the old code, and what the service has already decided or
   sent stays done. That includes whether it stored something.
+- A loop that looks like a main loop is one, unless the program can go on from it to another, or to `serve_forever`,
+  `run_forever` or `mainloop`. So one that a library runs, that's in a registered hook's helper, or that's only
+  followed by the likes of `app.run()`, isn't taken for start-up. And a real main loop is, if such a loop follows it at shutdown.
 - The order in which libraries are imported doesn't matter, nor does that of the service's modules that only a
   callback imports.
 - A test only chooses a stored value if one function assigns that in several places. An `append` or a helper's call in
@@ -121,7 +124,7 @@ edits that gets a reload today becomes a restart.
 | callbacks.py | what a library is given, by which route, and how a plug-in is turned off |
 | dispatch_tables.py | how a function or a class is chosen at run time, and how a library gets a handler class |
 | import_order.py | the order of imports, and which of the modules have effects |
-| running_code.py | what main loops and threads hold on to |
+| running_code.py | what main loops and threads hold on to, and how start-up gets to the main loop |
 | hidden_copies.py | code that runs with no call, odd spellings of a name, and functions that are compared |
 
 A service of 45,000 lines takes about 25 seconds and 350 MB.

@@ -1,6 +1,7 @@
 // Compares two versions of a service, and says how to get from one to the other.
 import ./comparison { Comparison }
 import ./dispatch
+import ./main_loops
 import ./python { Invalid, Python, Source }
 import ./service { Service }
 import ./snapshot { File, Snapshot, changed_paths, has_same_code, has_same_file }
@@ -149,5 +150,6 @@ fn describe(snapshot: Snapshot, main: Str, added: [Text] = []) -> Service {
   stand_ins = added.map(path => Source { path, text: [] })
   var service = Service(Python.describe(sources + stand_ins, main), main, added)
   dispatch.resolve(edit service)
+  main_loops.demote_start_up_loops(edit service)
   service
 }

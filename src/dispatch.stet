@@ -11,14 +11,20 @@ import ./service { Reach, Service }
 pub fn resolve(edit service: Service) {
   aliases = Aliases(service)
   routes = Routes(aliases, indirect_calls(service))
-  for (id, reach) in limited_values(service, aliases) {
+  for (id, reach) in reaches(service, aliases) {
     service.references[id].reach = reach
+
+    // Listing every call of a loose function would take too long, but main_loops.stet needs some.
+    has_loop =
+      service.references[id].callees.routines is [only] and service.routines[only].never_returns
+    if reach is :anywhere and not has_loop { continue }
+
     for call in routes.from([Node { spot: :use(id) }]) { service.references[call].choices.push(id) }
   }
 }
 
-// The functions and classes that can't be called from just anywhere.
-fn limited_values(service: Service, aliases: Aliases) -> List<(Size, Reach)> {
+// Each function or class that's taken as a value, and where it may be called from.
+fn reaches(service: Service, aliases: Aliases) -> List<(Size, Reach)> {
   var taken = List<Size>()
   for id, reference in service.references {
     if reference.is_taken_as_value() { taken.push(id) }
@@ -37,11 +43,11 @@ fn limited_values(service: Service, aliases: Aliases) -> List<(Size, Reach)> {
     exits.filter(node => node.spot is :argument(_, _) and given_away.has(node.spot))
   )
 
-  taken.filter_map(id => {
+  taken.map(id => {
     start = Node { spot: :use(id) }
     is_class = not service.references[id].callees.classes.is_empty()
     if is_class and lent.has(start) { return (id, Reach.lent) }
-    if loose.has(start) { none } else { (id, Reach.confined) }
+    (id, if loose.has(start) { Reach.anywhere } else { Reach.confined })
   })
 }
 

@@ -9,6 +9,7 @@ pub data Facts {
   flows: List<Flow>,
   steps: List<Step>,
   conditions: List<Condition>,
+  passages: List<Passage>,
   doubts: List<Doubt>,
 }
 
@@ -146,6 +147,18 @@ pub data Condition {
   last_line: Int,
   digest: Text,
   inputs: List<Size>,
+}
+
+// A statement that branches, calls or imports, without the blocks below it. In `next` and
+// `rescues`, none stands for the end of its function or its module.
+pub data Passage {
+  routine: Size,
+  first_line: Int,
+  last_line: Int,
+  calls: List<Size>,     // its uses that call or import
+  next: List<Size?>,     // the passages that may follow it, short of going round a loop again
+  rescues: List<Size?>,  // those that may follow if it raises an exception
+  is_main_loop: Bool,    // It looks like one, or is a call such as `serve_forever`.
 }
 
 // Code whose references can't be followed, such as a call of `exec`.

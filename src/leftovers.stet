@@ -143,10 +143,8 @@ fn long_tasks(service: Service, callers: Links<Int>) -> List<Int> {
   for call in service.references {
     if not is_call(call.use.action) { continue }
     for callee in call.callees.routines {
-      routine = service.routines[callee]
-      is_thread = routine.name == "run" and call.spelling().ends_with("start")
-      if call.use.role is :task or is_thread { tasks.push(callee) }
-      if routine.may_go_on { looping.push(callee) }
+      if service.starts_task(call, callee) { tasks.push(callee) }
+      if service.routines[callee].may_go_on { looping.push(callee) }
       if not call.use.is_repeated { calls.add(call.use.routine, callee) }
     }
   }

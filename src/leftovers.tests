@@ -442,7 +442,7 @@ const prepare_in_try = "try: boot.prepare()\nexcept StopIteration: pass"
 
 test "a loop that the program can leave for a different main loop is start-up" {
   expect after_step_edit("{prepare_in_try}\nfor line in sys.stdin: print(lib.oldest())")
-    == "restart: app.py:2 start-up"
+    == "restart: app.py:2 start-up, boot.py:2 running code"
 }
 
 test "one that's only wrapped in a `try` is still the main loop" {

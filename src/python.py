@@ -11,6 +11,7 @@ from inspection.doubts import find_doubts
 from inspection.flows import find_statements
 from inspection.names import Names
 from inspection.outline import Outline
+from inspection.passages import Passages
 from inspection.steps import Steps
 from inspection.uses import Uses, is_setter, takes_class
 
@@ -34,7 +35,9 @@ def describe(sources, main):
         with reading(module.path):
             module.exports, module.export_list = modules.find_exports(module, service, set())
 
-    facts = Facts(modules=[], routines=[], definitions=[], uses=[], flows=[], steps=[], conditions=[], doubts=[])
+    facts = Facts(
+        modules=[], routines=[], definitions=[], uses=[], flows=[], steps=[], conditions=[], passages=[], doubts=[],
+    )
     method_names = {name for module in service.values() for name in modules.method_names(module)}
     reads_annotations = any(map(modules.reads_annotations, service.values()))
     attributes = set().union(*map(modules.read_attributes, service.values()))
@@ -64,6 +67,7 @@ def add_module(facts, outline, packages, method_names, attributes):
         facts.steps.extend(Steps(statement))
         facts.conditions.extend(statement.conditions())
     facts.uses.extend(uses.found)
+    facts.passages.extend(Passages(outline, names, uses, len(facts.passages)).found)
     facts.doubts.extend(find_doubts(outline, names))
     has_standard_name = module.name in sys.stdlib_module_names
     facts.modules.append(Module(module.name, module.path, module.exports, module.export_list, has_standard_name))

@@ -1,6 +1,6 @@
 // One version of a service, with each use resolved.
 import ./callees { Callees, Directory, is_call }
-import ./facts { Condition, Contents, Doubt, Facts, Flow, Module, Routine, Step, Use }
+import ./facts { Condition, Contents, Doubt, Facts, Flow, Module, Passage, Routine, Step, Use }
 import ./links { Links }
 import ./names { End, Name, Names, Resolution, importable, name_of, with_packages }
 import ./verdict { Cause, Reason }
@@ -20,7 +20,7 @@ pub data Reference {
   callees: Callees,
   flows: List<Flow> = [],
   reach: Reach = :anywhere,
-  choices: List<Size> = [],  // the confined and lent references that an indirect call may call
+  choices: List<Size> = [],  // the functions and classes that are seen to get to an indirect call
 }
 
 pub data Service {
@@ -35,6 +35,7 @@ pub data Service {
   contents: Map<Name, Contents>,  // for the globals that may be mutable
   steps: List<Step>,
   conditions: Map<Size, List<Condition>>,  // by routine
+  passages: List<Passage>,
   doubts: List<Doubt>,
 }
   where bound_by.size == routines.size and every each in references {
@@ -81,6 +82,7 @@ pub fn Service.new(facts: Facts, main_path: Str, added: [Text] = []) -> Service 
     contents: mutable_globals(facts, references),
     steps: facts.steps,
     conditions: facts.conditions.group_by(condition => condition.routine),
+    passages: facts.passages,
     doubts: facts.doubts,
   }
 }
@@ -283,6 +285,12 @@ pub fn Reference.makes_instance(self) -> Bool {
 // The routines that it's known to lead to, by their names or as its choices.
 pub fn Service.routines_of(self, reference: Reference) -> List<Int> {
   reference.callees.routines + reference.choices.flat_map(id => @references[id].callees.routines)
+}
+
+// Whether a call runs this routine in a thread or a task of its own.
+pub fn Service.starts_task(self, call: Reference, routine: Int) -> Bool {
+  call.use.role is :task
+    or (@routines[routine].name == "run" and call.spelling().ends_with("start"))
 }
 
 // The classes that it may make an instance of, or may let unseen code make one of.

@@ -62,7 +62,7 @@ def finish(): FLAGS.running = False
 def prepare():
   while True: next(PLANS); lib.keep(@)
 def serve():
-  for line in sys.stdin: print(lib.kept, $)
+  while True: next(sys.stdin); print(lib.kept, $)
 """
 
 # Each is the body of a thread's function, which takes questions from one queue and answers on another.

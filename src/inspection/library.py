@@ -108,6 +108,8 @@ PROPERTY_MAKERS = {"functools.cached_property", "property"}
 
 ANNOTATION_READERS = {"get_annotations", "get_type_hints", "getfullargspec", "inspect.signature", "__annotations__"}
 
+EXITS = {"exit", "os._exit", "quit", "sys.exit"}
+
 # These run a coroutine alongside their caller.
 TASK_STARTERS = {"create_task", "ensure_future", "run_coroutine_threadsafe"}
 

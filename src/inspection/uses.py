@@ -2,6 +2,7 @@
 import ast
 import builtins
 import re
+from collections import defaultdict
 
 from stet import Action, Dotted, Role, RoutineKind, Target, Use
 
@@ -19,6 +20,7 @@ class Uses:
         self.body = outline.module.tree.body
         self.found = []
         self.values = {}  # for a node, the use that gives its value
+        self.calls = defaultdict(dict)  # for a statement or a lambda, the node of each use that calls or imports
         self.writes = {}  # for a target that begins with a global, the use that assigns it
         self.closures = {}  # for a routine, the use that gives its function
         self.cached_calls = {}  # for a cached function or a call that makes one, a use for the calls that fill it
@@ -40,7 +42,11 @@ class Uses:
             context.routine.index, node.lineno, target, action, role, context.is_repeated, is_optional,
             action is Action.call and self.gives_handle(node),
         ))
-        return self.first_use + len(self.found) - 1
+        use = self.first_use + len(self.found) - 1
+        if action in (Action.load, Action.call, Action.plain_method) and context is node.context:
+            owner = context.routine.node
+            self.calls[owner if isinstance(owner, ast.Lambda) else syntax.statement_of(node)][use] = node
+        return use
 
     def gives_handle(self, node):
         if not isinstance(node, ast.Call):
