@@ -448,3 +448,30 @@ test "a loop that the program can leave for a different main loop is start-up" {
 test "one that's only wrapped in a `try` is still the main loop" {
   expect after_step_edit(prepare_in_try) == "reload setup"
 }
+
+// The outcome when `handle` does this with a fee that's edited.
+fn after_fee_edit(body: Str) -> Text {
+  served("""
+    # api.py
+    import tariffs
+    class Book:
+      def __init__(self): self.rows = []
+      def __lshift__(self, row): self.rows.append(row)
+    def tally():
+      total = 0
+      while True: total += yield total
+    BOOK, TALLY = Book(), tally()
+    def handle(x): {body}
+    # tariffs.py
+    FEE = «50|60»
+    """)
+}
+
+test "a value may be stored by an operator, or by a generator that it's sent to" {
+  expect after_fee_edit(each("if not BOOK.rows: BOOK << tariffs.FEE", "TALLY.send(tariffs.FEE)"))
+    == "restart: api.py:9 stored value"
+}
+
+test "a number's operator, or a socket's `send`, isn't taken for the service's own" {
+  expect after_fee_edit(each("return x << tariffs.FEE", "x.send(tariffs.FEE)")) == "reload tariffs"
+}
