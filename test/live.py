@@ -36,6 +36,8 @@ class App:
 class AsyncApp:
     async def get(self, path, handler): keep(handler)
 def send(reply): return reply
+class Socket:
+    send = staticmethod(send)
 class Handler: pass
 class Server:
     def __init__(self, handler): self.handler = handler
