@@ -4,7 +4,6 @@
 - **Where do a field's first values end?** In `log_in(name); welcome(name)`, `welcome` looks up a session that's already stored, just as a later request would. If it starts to set a field that sessions already have, that's taken for a later change, and gets a reload. Otherwise every new command that changes a session would need a restart.
 - **Must a supplier come first in a cycle of imports?** It can't for both modules. If the name that's copied is unchanged, either order works, so the edit stays a reload.
 - **Must it come first for a module that stops copying a changed name?** Either order would work, but the spec says "always", so it does. An edit that moves a name to its importer, and imports it back from there, is therefore a cycle and needs a restart.
-- **How far should the search go for code that's unlikely in a service?** These still get a reload that breaks rule 1: a value that's stored by an operator such as `<<` or by a generator's `send`.
 
 ## Rules that must always hold
 1. If I'm told to reload, no old function, class, object or value that the edit affects stays in use afterwards.
@@ -26,6 +25,7 @@
 - Where a function assigns the same long-lived entry, field or global in several places, the tests that choose between them are part of the stored value. That includes a default that's then overwritten, and early returns. Two keys are only different if both are spelled out.
 - A lone `if used > LIMIT: BLOCKED.add(name)` is a decision that stays done, so editing LIMIT is a reload. So is a count that has the same `+= 1` in each place.
 - When an unknown library call is given one of the service's functions and its result is stored, that's taken for the function's result. This leaves out decorators, and the standard library's threads, timers, tasks, servers, containers, wrappers and signal or exit handlers, but not `asyncio.to_thread`, which does return it.
+- A value that's given to one of the service's operators, to a call of one of its objects, or to a generator's `send` is treated as in an ordinary call. A long-lived generator stores whatever it may read from a variable after a later `yield`.
 - A `get` whose result is thrown away, or assigned to `_`, is no lookup, and may keep its arguments.
 - A list or an object is taken to be long-lived if it's changed through a parameter, or through a field that's ever given one from elsewhere.
 - A text such as "jobs:poll" or "jobs.poll" counts as the global that it spells.

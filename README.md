@@ -61,6 +61,8 @@ Python can hide a reference from anything that only reads it, so the advice rest
 - A loop that looks like a main loop is one, unless the program can go on from it to another, or to `serve_forever`,
   `run_forever` or `mainloop`. So one that a library runs, that's in a registered hook's helper, or that's only
   followed by the likes of `app.run()`, isn't taken for start-up. And a real main loop is, if such a loop follows it at shutdown.
+- An operator or a `send` is only the service's own if one of its objects or generators is seen to get there. One that
+  a library hands back isn't, and nor is an operator that a library applies, as `sum` does.
 - The order in which libraries are imported doesn't matter, nor does that of the service's modules that only a
   callback imports.
 - A test only chooses a stored value if one function assigns that in several places. An `append` or a helper's call in
@@ -121,6 +123,7 @@ edits that gets a reload today becomes a restart.
 | chosen_values.py | how a test chooses between two assignments, and where they're made |
 | library_results.py | how a library is given a function, and what's done with what it returns |
 | stored_messages.py | how a text gets into an exception, and how that's caught and its message stored |
+| operators.py | which operator or generator is given a value, and whether it keeps that |
 | callbacks.py | what a library is given, by which route, and how a plug-in is turned off |
 | dispatch_tables.py | how a function or a class is chosen at run time, and how a library gets a handler class |
 | import_order.py | the order of imports, and which of the modules have effects |

@@ -163,6 +163,7 @@ fn Aliases.pass(edit self, argument: Spot, routine: Size, label: Label) {
 fn Aliases.pass_argument(edit self, service: Service, call: Size, label: Label) {
   (reference, argument) = (service.references[call], Spot.argument(call, label))
   if reference.callees.is_indirect { @move(argument, :any_argument(label)) }
+  for id in reference.resumed { @move(argument, :use(id)) }
   if reference.is_bound_method() and reference.callees.routines.is_empty() {
     @put(argument, :operand(call))
   }

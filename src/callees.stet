@@ -82,7 +82,9 @@ pub fn Directory.callees(self, use: Use, ends: [End]) -> Callees {
       | :code(_)
       | :object(_)
       | :change(_, _)
+      | :operator(_)  // dispatch.stet finds its methods.
       | :update
+      | :sent
       | :unbound(_)
       | :caught
       | :parameter

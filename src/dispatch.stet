@@ -1,30 +1,138 @@
-// Works out where a function or a class that's taken as a value may be called. Usually that's at
-// any call whose callee is only known at run time. But one that stays in plain tables and variables
-// is confined to the calls that it gets to.
+// Works out the calls that depend on which value gets there: those of a function or a class from a
+// table, of the service's own operators, and of its generators' `send`.
 import ./aliases { Aliases }
 import ./facts { Spot }
 import ./links { Links }
 import ./names { Name }
-import ./nodes { Node, at_any_depth, forward }
+import ./namesakes
+import ./nodes { Edge, Node, at_any_depth, backward, forward }
 import ./service { Reach, Service }
 
 pub fn resolve(edit service: Service) {
   aliases = Aliases(service)
-  routes = Routes(aliases, indirect_calls(service))
-  for (id, reach) in reaches(service, aliases) {
-    service.references[id].reach = reach
+  reaches = find_reaches(service, aliases)
+  choices = find_choices(service, aliases, reaches)
+  methods = find_methods(service, aliases)
+  resumed = find_resumed(service, aliases)
 
-    // Listing every call of a loose function would take too long, but main_loops.stet needs some.
-    has_loop =
-      service.references[id].callees.routines is [only] and service.routines[only].never_returns
-    if reach is :anywhere and not has_loop { continue }
+  // The other operators are Python's own, and keep nothing.
+  idle = operators(service).filter((call, _) => not methods.has(call))
 
-    for call in routes.from([Node { spot: :use(id) }]) { service.references[call].choices.push(id) }
+  var references = replace(edit service.references, [])
+  for id, edit reference in references {
+    reference.reach = reaches.get(id) else :anywhere
+    reference.choices = choices.get(id) else []
+    reference.callees.routines.extend(methods.get(id) else [])
+    reference.resumed = resumed.get(id) else []
+    reference.flows.retain(
+      flow => not (flow.sink is :argument(call) | :receiver(call) and idle.has(call))
+    )
   }
+
+  service.references = references
 }
 
-// Each function or class that's taken as a value, and where it may be called from.
-fn reaches(service: Service, aliases: Aliases) -> List<(Size, Reach)> {
+// For each indirect call, the functions and classes that get to it.
+fn find_choices(
+  service: Service,
+  aliases: Aliases,
+  reaches: Map<Size, Reach>,
+) -> Map<Size, List<Size>> {
+  edges = aliases.edges_where((_, to) => to.spot is not :any_argument(_) | :any_result)
+  routes = Routes(aliases, edges, indirect_calls(service))
+  var choices = Map<Size, List<Size>>()
+  for id, reach in reaches {
+    // Listing every call of a loose function would take too long, but main_loops.stet needs some.
+    routines = service.references[id].callees.routines
+    has_loop = routines is [only] and service.routines[only].never_returns
+    if reach is :anywhere and not has_loop { continue }
+
+    for call in routes.from([Node { spot: :use(id) }]) { choices.get_or_insert(call, []).push(id) }
+  }
+
+  choices
+}
+
+// The method that each operator may call.
+fn operators(service: Service) -> Map<Size, Text> {
+  var found = Map<Size, Text>()
+  for id, reference in service.references {
+    if reference.use.target is :operator(name) { found[id] = name }
+  }
+
+  found
+}
+
+// An operator calls the methods of the classes whose instances get to it, and so does `x()`.
+fn find_methods(service: Service, aliases: Aliases) -> Map<Size, List<Int>> {
+  var names = operators(service)
+  ends = names.map((id, _) => (Spot.operand(id), id)) + indirect_calls(service)
+  for (_, id) in ends { _ = names.get_or_insert(id, "__call__") }
+
+  routes = Routes(aliases, aliases.edges, ends)
+  var found = Map<Size, List<Int>>()
+  for starts, methods in by_receivers(service, Set.of(names.values())) {
+    for call in routes.from(starts) {
+      for method in methods.filter(id => service.routines[id].name == names[call]) {
+        found.get_or_insert(call, []).push(method)
+      }
+    }
+  }
+
+  found
+}
+
+// The methods with these names, by where their objects come from.
+fn by_receivers(service: Service, names: Set<Text>) -> Map<List<Node>, List<Int>> {
+  instances = namesakes.instances(service)
+  var groups = Map<List<Node>, List<Int>>()
+  for id, reference in service.references {
+    :closure(method) = reference.use.target else continue
+    routine = service.routines[method]
+    if reference.use.action is not :read
+        or routine.kind is :function
+        or not names.has(routine.name) {
+      continue
+    }
+
+    // An instance of a class that's defined in a function has its methods in it.
+    starts: List<Node> = if routine.kind is :closure {
+      [Node { spot: :use(id) }]
+    } else {
+      classes = service.owners(method).flat_map(class => service.names.descendants(class))
+      classes.flat_map(class => instances.get(class) else [])
+    }
+
+    groups.get_or_insert(starts, []).push(method)
+  }
+
+  groups
+}
+
+// A generator is resumed by each `send` that it gets to, and by any call of a part of it.
+fn find_resumed(service: Service, aliases: Aliases) -> Map<Size, List<Size>> {
+  var pauses = Map<Size, List<Size>>(), sends = indirect_calls(service)
+  for id, reference in service.references {
+    if reference.use.target is :sent { pauses.get_or_insert(reference.use.routine, []).push(id) }
+    if reference.member() is some("send" | "asend") { sends.push((:operand(id), id)) }
+  }
+
+  var found = Map<Size, List<Size>>()
+  if pauses.is_empty() { return found }
+
+  routes = Routes(aliases, aliases.edges + aliases.parts, sends)
+  for routine, ids in pauses {
+    for call in routes.from([Node { spot: :returned(routine) }]) {
+      found.get_or_insert(call, []).extend(ids)
+    }
+  }
+
+  found
+}
+
+// A function or a class that's taken as a value may usually be the callee of any indirect call. But
+// one that stays in plain tables and variables is confined to the calls that it gets to.
+fn find_reaches(service: Service, aliases: Aliases) -> Map<Size, Reach> {
   var taken = List<Size>()
   for id, reference in service.references {
     if reference.is_taken_as_value() { taken.push(id) }
@@ -43,7 +151,7 @@ fn reaches(service: Service, aliases: Aliases) -> List<(Size, Reach)> {
     exits.filter(node => node.spot is :argument(_, _) and given_away.has(node.spot))
   )
 
-  taken.map(id => {
+  Map.of(taken, id => {
     start = Node { spot: :use(id) }
     is_class = not service.references[id].callees.classes.is_empty()
     if is_class and lent.has(start) { return (id, Reach.lent) }
@@ -65,6 +173,7 @@ fn is_followed(service: Service, spot: Spot) -> Bool {
     :argument(id, _) => {
       call = service.references[id]
       call.callees.classes.is_empty()
+        and call.use.target is not :operator(_)
         and (call.use.action is :plain_method or not call.callees.routines.is_empty())
     }
     else => false
@@ -82,19 +191,16 @@ fn indirect_calls(service: Service) -> List<(Spot, Size)> {
   calls
 }
 
-// The ways to some calls, apart from those that lead through any indirect call at all.
+// The ways to some calls.
 type Routes { aliases: read Aliases, links: Links<Int>, calls: Map<Spot, List<Size>> }
 
-fn Routes.new(aliases: Aliases, ends: [(Spot, Size)]) -> Routes {
+fn Routes.new(aliases: Aliases, edges: [Edge], ends: [(Spot, Size)]) -> Routes {
   var calls = Map<Spot, List<Size>>()
   for (spot, call) in ends { calls.get_or_insert(spot, []).push(call) }
 
-  useful = aliases.leading_to(calls.keys().flat_map(spot => at_any_depth(spot)))
-  edges = aliases.edges_where((_, to) => {
-    useful.has(to) and to.spot is not :any_argument(_) | :any_result
-  })
-
-  Routes { aliases, links: forward(edges), calls }
+  last = aliases.nodes.numbers(calls.keys().flat_map(spot => at_any_depth(spot)))
+  useful = backward(edges).spread(last)
+  Routes { aliases, links: forward(edges.filter(edge => useful.has(edge.1))), calls }
 }
 
 // The calls that these objects get to, themselves or in a container.

@@ -94,6 +94,7 @@ pub type Target =
   | star(source: Text)  // a star import of one of the service's modules. Each name has its own use.
   | method(Text)  // of an object whose class isn't known
   | own_method(Text)  // of `self` or `super()`
+  | operator(method: Text)  // which is only called if one of the service's objects gets there
   | any_method  // as in `getattr(x, name)`
   | any_subclass  // of the class that it's in, as for `cls()`
   | closure(Size)  // the function or lambda with this routine
@@ -102,6 +103,7 @@ pub type Target =
   | unbound(name: Text)  // a global that its module looks for before it's sure to have defined it
   | caught  // the exception that's being handled, as when an `except` gives it a name
   | parameter  // what the routine is given
+  | sent  // what a generator's `yield` is given
   | receiver  // its `self` or `cls`
   | object(ObjectKind)  // a list, a dict or the like that's made here
   | change(slot: Slot, digest: Text)  // sets, adds or removes a part of its operand
@@ -174,7 +176,8 @@ pub type Sink =
   | tried(caught: Size)  // It's used in the `try` that this exception is caught from.
   | called
   | returned(routine: Size)
-  | bound(global: Text)  // as its module loads
+  | suspended(routine: Size)  // It's in a generator's variable while that waits at a `yield`.
+  | bound(global: Text)       // as its module loads
   | argument(call: Size)
   | receiver(call: Size)
   | into(holder: Size)      // It's put in the value of another use.

@@ -461,7 +461,8 @@ fn after_fee_edit(body: Str) -> Text {
       total = 0
       while True: total += yield total
     BOOK, TALLY = Book(), tally()
-    def handle(x): {body}
+    def handle(x):
+      {body}
     # tariffs.py
     FEE = «50|60»
     """)
@@ -469,7 +470,7 @@ fn after_fee_edit(body: Str) -> Text {
 
 test "a value may be stored by an operator, or by a generator that it's sent to" {
   expect after_fee_edit(each("if not BOOK.rows: BOOK << tariffs.FEE", "TALLY.send(tariffs.FEE)"))
-    == "restart: api.py:9 stored value"
+    == "restart: api.py:10 stored value"
 }
 
 test "a number's operator, or a socket's `send`, isn't taken for the service's own" {

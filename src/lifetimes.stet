@@ -19,6 +19,7 @@ type Place =
   | global(Name)
   | first_fields(Name)  // what a class's constructor puts in an instance
   | later_fields(Name)  // what its other methods put there
+  | frame(Int)          // what a generator keeps in its variables
   | inside_field(Text)  // the container or the object that a field of this name has
   | updated(Size)       // the operand of a `+=` or the like
   | stored
@@ -70,7 +71,7 @@ pub fn Lifetimes.new(service: Service, aliases: Aliases) -> Lifetimes {
 
   globals = service.names.definitions.keys().map(name => Place.global(name))
   lasting = upstream(moves, :item, globals + [:stored, :library])
-  stores = lasting.keys().filter(place => place is :later_fields(_)) + [:stored]
+  stores = lasting.keys().filter(place => place is :later_fields(_) | :frame(_)) + [:stored]
   held = upstream(moves, :item, stores + [:library])
 
   // A callback or an object keeps what it was made with, and a library keeps the options that came
@@ -314,6 +315,10 @@ fn add_arrivals(edit moves: List<Move>, service: Service, here: Place, reference
     moves.push(Move { from: :parameters(use.routine), to: here })
   }
 
+  if use.target is :sent {
+    moves.push(Move { from: :frame(use.routine), to: :result(use.routine) })
+  }
+
   if use.target is :receiver { moves.push(Move { from: :receiver(use.routine), to: here }) }
 
   for end in reference.ends {
@@ -380,10 +385,13 @@ fn destinations(service: Service, reference: Reference, flow: Flow) -> List<Plac
     :raised => [:raised]
     :called | :tried(_) => []
     :returned(routine) => [:result(routine)]
+    :suspended(routine) => [:frame(routine)]
     :bound(name) => [:global(Name { module: reference.module, name })]
     :argument(call) => argument_destinations(service, call)
     :receiver(call) => {
       callees = service.references[call].callees
+      if not service.references[call].resumed.is_empty() { return [:mutated] }
+
       is_unknown = callees.is_library and callees.routines.is_empty()
       if is_unknown { [:library, :mutated] } else { callees.routines.map(id => Place.receiver(id)) }
     }
@@ -395,6 +403,7 @@ fn destinations(service: Service, reference: Reference, flow: Flow) -> List<Plac
 fn argument_destinations(service: Service, call: Size) -> List<Place> {
   (callees, choices) = (service.references[call].callees, service.references[call].choices)
   var places = service.routines_of(service.references[call]).map(id => Place.parameters(id))
+  places.append(service.references[call].resumed.map(id => Place.reference(id)))
   if callees.is_indirect { places.push(:any_parameters) }
   if callees.is_indirect and choices.is_empty() { places.push(:foreign_parameters) }
   if callees.is_indirect or callees.is_library { places.push(:library) }

@@ -22,12 +22,15 @@ pub fn demote_start_up_loops(edit service: Service) {
   links = ways_on(service)
   early =
     loops.filter(each => leads_to_another(service, links, each)).group_by(each => each.routine)
-  for id in 0..service.references.size {
-    use = service.references[id].use
-    if (early.get(use.routine) else []).any(each => each.first_line <= use.line <= each.last_line) {
-      service.references[id].use.is_repeated = false
+  var references = replace(edit service.references, [])
+  for edit reference in references {
+    (routine, line) = (reference.use.routine, reference.use.line)
+    if (early.get(routine) else []).any(each => each.first_line <= line <= each.last_line) {
+      reference.use.is_repeated = false
     }
   }
+
+  service.references = references
 }
 
 fn leads_to_another(service: Service, links: Links<Point>, start: Passage) -> Bool {

@@ -39,7 +39,8 @@ pub fn Namesakes.new(service: Service, aliases: Aliases) -> Namesakes {
   }
 }
 
-fn instances(service: Service) -> Map<Name, List<Node>> {
+// Where each class and its instances come from.
+pub fn instances(service: Service) -> Map<Name, List<Node>> {
   var found = Map<Name, List<Node>>()
   for name, _ in service.names.definitions {
     found[name] = [Node { spot: :global(name.module, name.name) }]

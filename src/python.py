@@ -38,7 +38,10 @@ def describe(sources, main):
     facts = Facts(
         modules=[], routines=[], definitions=[], uses=[], flows=[], steps=[], conditions=[], passages=[], doubts=[],
     )
-    method_names = {name for module in service.values() for name in modules.method_names(module)}
+    method_names = {}
+    for module in service.values():
+        for alias, name in modules.method_names(module):
+            method_names.setdefault(alias, set()).add(name)
     reads_annotations = any(map(modules.reads_annotations, service.values()))
     attributes = set().union(*map(modules.read_attributes, service.values()))
     packages = modules.with_packages(service)

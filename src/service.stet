@@ -21,6 +21,7 @@ pub data Reference {
   flows: List<Flow> = [],
   reach: Reach = :anywhere,
   choices: List<Size> = [],  // the functions and classes that are seen to get to an indirect call
+  resumed: List<Size> = [],  // the `yield`s that a call may send its argument to
 }
 
 pub data Service {
@@ -339,6 +340,7 @@ pub fn Reference.spelling(self) -> Text {
     :dotted(dotted) if dotted.module == @module => dotted.attributes.join(".")
     :dotted(dotted) => ([dotted.module] + dotted.attributes).join(".")
     :method(name) | :own_method(name) => "the method {name}"
+    :operator(name) => "the operator {name}"
     :star(source) => "{source}.*"
     :unbound(name) => name
     :returned_by(_) => "a decorator"
@@ -349,6 +351,7 @@ pub fn Reference.spelling(self) -> Text {
       | :object(_)
       | :change(_, _)
       | :update
+      | :sent
       | :caught
       | :parameter
       | :receiver

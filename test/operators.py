@@ -62,7 +62,7 @@ def operators():
     yield service(book("lshift", keeping), "BOOK << v", "«1|2»")
     yield service(book("lshift", keeping), "BOOK << 0; print(v << v)")
     yield service(book("lshift", "lib.keep(v)"), "BOOK << v", "rates.fee", "lib.oldest()()")
-    yield service(book("lshift", "print(v())"), "BOOK << v", "rates.fee")
+    yield service(book("lshift", "print(callable(v))"), "BOOK << v", "rates.fee")
     yield service("class Book:\n  def give(self, v): store.ROWS.append(v)\n  __lshift__ = give", "Book() << v")
 
 

@@ -3,6 +3,8 @@ import ast
 
 from . import syntax
 from .branches import TRIES
+from .loops import LOOPS
+from .syntax import end_of, start_of
 
 
 def is_assigned_before(read, bindings, is_within):
@@ -15,6 +17,15 @@ def is_assigned_before(read, bindings, is_within):
             return True
         node = node.parent
     return False
+
+
+def may_be_older(read, bindings, pauses):
+    """Whether a variable may have been assigned before one of these `yield`s, and be read after it."""
+    passed = max((end_of(each) for each in pauses if end_of(each) <= start_of(read)), default=(0, 0))
+    pausing = {each for pause in pauses for each in syntax.ancestors(pause) if isinstance(each, LOOPS)}
+    ends = {each: syntax.statement_of(each) for each in bindings}
+    recent = [each for each, last in ends.items() if end_of(each if hasattr(last, "body") else last) >= passed]
+    return not is_assigned_before(read, recent, lambda node: node not in pausing)
 
 
 def already_run(node):

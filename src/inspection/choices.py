@@ -7,6 +7,7 @@ from .assignments import is_suppressing
 from .branches import BRANCHES, TRIES
 from .loops import LOOPS
 from .names import variable
+from .syntax import end_of, start_of
 
 EXITS = (ast.Return, ast.Raise, ast.Assert, ast.Break, ast.Continue)
 KEYED_SETTERS = {"put", "set", "setdefault"}
@@ -132,11 +133,3 @@ def may_skip(node):
     if isinstance(node, ast.With):
         return any(map(is_suppressing, node.items))
     return bool(node.handlers) if isinstance(node, TRIES) else isinstance(node, BRANCHES)
-
-
-def start_of(node):
-    return node.lineno, node.col_offset
-
-
-def end_of(node):
-    return node.end_lineno, node.end_col_offset

@@ -13,7 +13,7 @@ from itertools import groupby
 
 from stet import Action, Closeness, Condition, Flow, ObjectKind, RoutineKind, Sink, Target
 
-from . import assignments, branches, choices, library, syntax
+from . import assignments, branches, choices, library, operators, syntax
 from .definitions import is_alias
 from .library import Behavior
 from .names import bound_name, variable
@@ -47,6 +47,7 @@ class Statement:
         self.assigned = {}  # for a target, its origins
         self.enclosed = defaultdict(set)  # for a routine, the origins that its function holds
         self.compared = set()
+        self.operations = {}  # for an operator's use, the origins of its receiver and of each argument
         self.tests = defaultdict(set)  # for a branch, the origins of what decides it
         self.choosers = {}  # for a variable, the branches that decide its value
         self.rivalries = choices.find_choosers(nodes, names, routines)  # likewise, for an assignment to anything else
@@ -59,6 +60,9 @@ class Statement:
             for node in self.nodes:
                 self.values[node] = self.evaluate(node) or set()
         self.keep_carried_variables()
+        self.keep_suspended_variables()
+        for node in nodes:
+            self.call_operators(node)
         for node in filter(uses.caught.__contains__, nodes):
             self.note_tried(node)
 
@@ -127,11 +131,30 @@ class Statement:
             self.sent[STORED] |= self.variables[key] | self.defaults[key] | self.decided_by(choices.between(rivals))
 
     def may_read_earlier_round(self, node):
-        if not isinstance(node, ast.Name) or not node.context.is_repeated:
+        if not is_read(node) or not node.context.is_repeated:
             return False
-        is_read = isinstance(node.ctx, ast.Load) or isinstance(node.parent, ast.AugAssign)
         bindings = self.names.bindings_of(node)
-        return is_read and not assignments.is_assigned_before(node, bindings, lambda each: each.context.is_repeated)
+        return not assignments.is_assigned_before(node, bindings, lambda each: each.context.is_repeated)
+
+    def keep_suspended_variables(self):
+        """A generator that's sent values keeps the variables that it may read after a later `yield`."""
+        pauses = [node for node in self.nodes if isinstance(node, (ast.Yield, ast.YieldFrom))]
+        for routine in dict.fromkeys(node.context.routine for node in pauses if node in self.uses.values):
+            own = [node for node in pauses if node.context.routine is routine]
+            for node in self.nodes:
+                if node.context.routine is routine and is_read(node):
+                    if assignments.may_be_older(node, self.names.bindings_of(node), own):
+                        self.sent["suspended", routine.index] |= self.variables[variable(node, node.id)]
+
+    def call_operators(self, node):
+        for special, receiver, argument in operators.calls_in(node):
+            if special in self.uses.method_names and any(each[1] < COMPUTED for each in self.flatten(self.of(receiver))):
+                arguments = [self.of(argument), self.assigned.get(node, set())]
+                for name in sorted(self.uses.method_names[special]):
+                    use = self.uses.add(node, Target.operator(name), Action.plain_method)
+                    self.operations[use] = self.of(receiver), arguments
+                    self.sent["receiver", use] |= self.of(receiver)
+                    self.sent["argument", use] |= self.own_code(node).union(*arguments)
 
     def flatten(self, origins):
         """Replaces each container with all that's in it."""
@@ -255,6 +278,7 @@ class Statement:
                 return self.of(value)
             case ast.Return(value) | ast.Yield(value) | ast.YieldFrom(value):
                 self.sent["returned", node.context.routine.index] |= self.of(value)
+                return self.own_use(node)
             case ast.Call():
                 return self.call(node)
             case ast.Lambda(body=body):
@@ -525,6 +549,10 @@ def statement_digest(node):
     if not hasattr(statement, "digest"):
         statement.digest = syntax.digest(value for field, value in ast.iter_fields(statement) if field not in BLOCKS)
     return statement.digest
+
+
+def is_read(node):
+    return isinstance(node, ast.Name) and (isinstance(node.ctx, ast.Load) or isinstance(node.parent, ast.AugAssign))
 
 
 def is_view(node):

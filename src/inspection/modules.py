@@ -33,9 +33,14 @@ def with_packages(names):
 
 
 def method_names(module):
+    """Yields the name that each method is found by, and its own. They differ after `__radd__ = __add__`."""
     classes = [node for node in module.nodes if isinstance(node, ast.ClassDef)]
-    inside = syntax.walk_outside(classes, syntax.is_function)
-    return {node.name for node in inside if isinstance(node, syntax.FUNCTIONS)}
+    for node in syntax.walk_outside(classes, syntax.is_function):
+        match node:
+            case ast.FunctionDef(name) | ast.AsyncFunctionDef(name):
+                yield name, name
+            case ast.Assign(targets, ast.Name(name)):
+                yield from ((alias, name) for alias in map(syntax.last_word, targets) if syntax.is_special(alias))
 
 
 def read_attributes(module):

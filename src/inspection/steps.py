@@ -31,6 +31,10 @@ class Steps:
         for sink, origins in statement.sent.items():
             if sink[0] in ("stored", "returned", "raised"):
                 self.send(origins, sink)
+        for use, (receiver, arguments) in statement.operations.items():
+            self.send(receiver, ("operand", use))
+            for position, origins in enumerate(arguments):
+                self.send(origins, ("argument", use, ("position", position)))
         self.send(statement.compared, ("compared",))
         for routine, origins in statement.enclosed.items():
             self.send(origins, ("use", self.uses.closures[routine]), is_wrapped=True)

@@ -95,6 +95,14 @@ def statement_of(node):
     return node
 
 
+def start_of(node):
+    return node.lineno, node.col_offset
+
+
+def end_of(node):
+    return node.end_lineno, node.end_col_offset
+
+
 def is_thrown_away(node):
     """Whether nothing is done with an expression's value."""
     match node.parent:

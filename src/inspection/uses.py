@@ -110,6 +110,8 @@ class Uses:
                 self.visit_text(node, text)
             case ast.Assign([ast.Name(name), *_], value) if node.context.scope.is_class and syntax.is_special(name):
                 self.offer_all([value])
+            case ast.Yield() if not syntax.is_thrown_away(node):
+                self.values[node] = self.add(node, Target.sent, Action.read)
             case ast.ExceptHandler():
                 self.visit_handler(node)
             case ast.AugAssign(ast.Name(), _, value):
