@@ -10,6 +10,8 @@ import ./service { Reference, Service }
 
 type Place =
   | reference(Int)
+  | arguments(Int)   // of a call, on their way to all that it may run
+  | operand(Int)     // likewise, the object whose method it calls
   | parameters(Int)  // All of a routine's are taken together.
   | receiver(Int)
   | result(Int)
@@ -231,13 +233,18 @@ fn quoted_places(service: Service, local_moves: [Move], caught: [Place]) -> Set<
   if caught.is_empty() { return Set() }
 
   // A class's wording has those of its first fields that matter.
-  moves = local_moves.filter(move => move.from is not :first_fields(_)) + error_moves(service)
-  upstream(moves, :computed, caught)
+  var sources = error_sources(service)
+  for move in local_moves {
+    if move.from is not :first_fields(_) { sources.add(move.to, move.from) }
+  }
+
+  Set.of(sources.spread(caught).keys())
 }
 
-// How what's raised gets to the handlers, whatever its class, and whoever else may catch it first.
-fn error_moves(service: Service) -> List<Move> {
-  var moves = List<Move>(), bounded = Set<Place>()
+// Leads from a handler to all that it may catch, whatever the class, and whoever may catch it
+// first.
+fn error_sources(service: Service) -> Links<Place> {
+  var sources = Links<Place>(), bounded = Set<Place>()
   for id, reference in service.references {
     var exits = [Place.errors(reference.use.routine)] + reference.flows.filter_map(flow => {
       if flow.sink is :tried(caught) { Place.reference(caught) } else { none }
@@ -250,18 +257,20 @@ fn error_moves(service: Service) -> List<Move> {
     var errors = service.routines_of(reference).map(routine => Place.errors(routine))
     if reference.callees.is_indirect { errors.push(:any_errors) }
     if reference.flows.any(flow => flow.sink is :raised) { errors.push(:reference(id)) }
-    for from in errors { moves.append(exits.map(to => Move { from, to })) }
-  }
-
-  for id, routine in service.routines {
-    if routine.kind is :implicit or routine.has_yield {
-      moves.push(Move { from: :errors(id), to: :stray_errors })
+    for exit in exits {
+      for error in errors { sources.add(exit, error) }
     }
   }
 
-  moves + caught_in(service).map(to => {
-    Move { from: if bounded.has(to) { :stray_errors } else { :raised }, to }
-  })
+  for id, routine in service.routines {
+    if routine.kind is :implicit or routine.has_yield { sources.add(:stray_errors, :errors(id)) }
+  }
+
+  for caught in caught_in(service) {
+    sources.add(caught, if bounded.has(caught) { :stray_errors } else { :raised })
+  }
+
+  sources
 }
 
 // A library that gets an exception is trusted just to report it.
@@ -290,7 +299,7 @@ fn downstream(moves: [Move], starts: [Place]) -> Set<Place> {
 }
 
 fn moves_in(service: Service) -> List<Move> {
-  var moves = List<Move>()
+  var moves = List<Move>(), calls = Set<Size>()
   for id, reference in service.references {
     here = Place.reference(id)
     add_arrivals(edit moves, service, here, reference)
@@ -301,7 +310,15 @@ fn moves_in(service: Service) -> List<Move> {
 
       if flow.sink is :argument(call) | :receiver(call) {
         moves.push(Move { from: here, to: :reference(call), closeness: :computed })
+        calls.add(call)
       }
+    }
+  }
+
+  for id in calls {
+    for to in argument_destinations(service, id) { moves.push(Move { from: :arguments(id), to }) }
+    for to in receiver_destinations(service.references[id]) {
+      moves.push(Move { from: :operand(id), to })
     }
   }
 
@@ -387,17 +404,19 @@ fn destinations(service: Service, reference: Reference, flow: Flow) -> List<Plac
     :returned(routine) => [:result(routine)]
     :suspended(routine) => [:frame(routine)]
     :bound(name) => [:global(Name { module: reference.module, name })]
-    :argument(call) => argument_destinations(service, call)
-    :receiver(call) => {
-      callees = service.references[call].callees
-      if not service.references[call].resumed.is_empty() { return [:mutated] }
-
-      is_unknown = callees.is_library and callees.routines.is_empty()
-      if is_unknown { [:library, :mutated] } else { callees.routines.map(id => Place.receiver(id)) }
-    }
+    :argument(call) => [:arguments(call)]
+    :receiver(call) => [:operand(call)]
     :into(holder) => contents_of(service, holder)
     :into_field(name) => [:inside_field(name)]
   }
+}
+
+fn receiver_destinations(call: Reference) -> List<Place> {
+  if not call.resumed.is_empty() { return [:mutated] }
+
+  routines = call.callees.routines
+  is_unknown = call.callees.is_library and routines.is_empty()
+  if is_unknown { [:library, :mutated] } else { routines.map(id => Place.receiver(id)) }
 }
 
 fn argument_destinations(service: Service, call: Size) -> List<Place> {

@@ -148,12 +148,12 @@ class Statement:
 
     def call_operators(self, node):
         for special, receiver, argument in operators.calls_in(node):
-            if special in self.uses.method_names and any(each[1] < COMPUTED for each in self.flatten(self.of(receiver))):
-                arguments = [self.of(argument), self.assigned.get(node, set())]
-                for name in sorted(self.uses.method_names[special]):
+            for name in sorted(self.uses.method_names.get(special, [])):
+                if objects := {origin for origin in self.flatten(self.of(receiver)) if origin[1] < COMPUTED}:
                     use = self.uses.add(node, Target.operator(name), Action.plain_method)
+                    arguments = [self.of(argument), self.assigned.get(node, set())]
                     self.operations[use] = self.of(receiver), arguments
-                    self.sent["receiver", use] |= self.of(receiver)
+                    self.sent["receiver", use] |= objects
                     self.sent["argument", use] |= self.own_code(node).union(*arguments)
 
     def flatten(self, origins):

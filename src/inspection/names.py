@@ -2,6 +2,7 @@
 import ast
 import builtins
 from collections import defaultdict
+from functools import cache
 
 from stet import Dotted
 
@@ -52,6 +53,7 @@ class Names:
     def __init__(self, outline, packages):
         self.module = outline.module.name
         self.packages = packages  # the service's modules, and the packages above them
+        self.dotted, self.full_name = cache(self.find_dotted), cache(self.find_full_name)
         self.bindings = defaultdict(list)
         for node in outline.nodes:
             if name := bound_name(node):
@@ -64,7 +66,7 @@ class Names:
         targets = {imported(node) for node in self.bindings.get(key, [])}
         return targets.pop() if len(targets) == 1 else None
 
-    def dotted(self, node):
+    def find_dotted(self, node):
         """Spells a global and its attributes, or a name that a function imported for itself. Otherwise None."""
         root, attributes = syntax.split_dotted(node)
         if not isinstance(root, ast.Name):
@@ -75,7 +77,7 @@ class Names:
         if target := self.sole_import(key):
             return Dotted(target[0], [*target[1], *attributes])
 
-    def full_name(self, node):
+    def find_full_name(self, node):
         """The name from the top, as "os.path.join" or "len", if it begins with an import or a builtin."""
         root, attributes = syntax.split_dotted(node)
         if not isinstance(root, ast.Name):

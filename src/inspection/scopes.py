@@ -1,5 +1,6 @@
 """Says which scope a name belongs to. For functions and classes, symtable decides."""
 import ast
+from functools import cache
 
 from . import syntax
 
@@ -12,9 +13,10 @@ class Scope:
         self.is_class = class_name is not None
         self.class_name = class_name or (parent and parent.class_name)
         self.children = None
+        self.owner_of = cache(self.find_owner)
         self.bound_at = {}  # in a class, where each of its own names is first assigned
 
-    def owner_of(self, name):
+    def find_owner(self, name):
         """Returns the scope that has this variable, or None if it's a global."""
         scope = self
         while scope.parent:
