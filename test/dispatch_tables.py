@@ -44,9 +44,11 @@ DETOURS = [
     "return {'b': apply}['b'](TABLE['a'])", "rows = []; put(rows, TABLE['a']); return rows[0]()",
     "f = TABLE['a']; return (lambda: f())()", "return next(each())()", "return next(itertools.starmap(TABLE['a'], [()]))",
     "try: raise KeyError(TABLE['a'])\nexcept KeyError as error: return error.args[0]()",
+    "rows = []; grow(rows, (TABLE['a'],)); return rows[0]()",
+    "return collections.ChainMap().get('', default=TABLE['a'])()",
 ]
 HELPERS = """\
-import functools, itertools, lib, plans, random, store
+import collections, functools, itertools, lib, plans, random, store
 from plans import TABLE
 class Box:
     def __init__(self, item): self.item = item
@@ -54,6 +56,8 @@ def apply(f): return f()
 def pick(): return TABLE['a']
 def put(rows, item): rows.append(item)
 def each(): yield TABLE['a']
+def grow(rows, more): rows += more
+def finish(): return TABLE['a']; yield
 """
 
 
@@ -96,6 +100,16 @@ def detours():
         }
 
 
+def hidden_callers():
+    """The same goes if it's other code that gets the function, and keeps its result."""
+    for code in "list(relay())", "g = note; functools.partial(g, TABLE['a'])()":
+        relay = "def note(f): store.ROWS.append(f())\ndef relay(): note((yield from finish()))"
+        yield {
+            "tariffs.py": TARIFFS, "plans.py": "import tariffs\nTABLE = {'a': lambda: tariffs.VAT}", "store.py": "ROWS = []",
+            "api.py": f"{HELPERS}{relay}\ndef probe(): {code}; return store.ROWS[0]",
+        }
+
+
 def returned_classes():
     """A class that a library hands back may store what it's called with."""
     api = "import lib, store, tariffs\nclass Row:\n  def __init__(self, n): store.ROWS.append(n)\nlib.keep(Row)\n"
@@ -103,4 +117,4 @@ def returned_classes():
     yield {"tariffs.py": TARIFFS, "store.py": "ROWS = []", "api.py": api + probe}
 
 
-check_all([*replies(), *second_tables(), *detours(), *returned_classes()], check_advice)
+check_all([*replies(), *second_tables(), *detours(), *hidden_callers(), *returned_classes()], check_advice)
