@@ -170,11 +170,13 @@ fn is_followed(service: Service, spot: Spot) -> Bool {
       call = service.references[id]
       call.use.action is :plain_method or (call.use.action is :call and call.member() is none)
     }
-    :argument(id, _) => {
+    :argument(id, label) => {
       call = service.references[id]
-      call.callees.classes.is_empty()
-        and call.use.target is not :operator(_)
-        and (call.use.action is :plain_method or not call.callees.routines.is_empty())
+      if call.use.action is :plain_method {
+        call.member() is some("get") and label is :position(_)
+      } else {
+        call.callees.classes.is_empty() and not call.callees.routines.is_empty()
+      }
     }
     else => false
   }

@@ -278,7 +278,7 @@ class Statement:
                 return self.of(value)
             case ast.Return(value) | ast.Yield(value) | ast.YieldFrom(value):
                 self.sent["returned", node.context.routine.index] |= self.of(value)
-                return self.own_use(node)
+                return self.of(value) if isinstance(node, ast.YieldFrom) else self.own_use(node)
             case ast.Call():
                 return self.call(node)
             case ast.Lambda(body=body):

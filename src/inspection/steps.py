@@ -164,6 +164,8 @@ class Steps:
         if behavior is Behavior.WRAPPER and node.args and node.args[0] in self.uses.values:
             given = self.of(*node.args[1:], *node.keywords) | at("every_argument")
             self.send(given, ("argument", self.uses.values[node.args[0]], ANY))
+        elif name == "functools.partial":
+            self.send(self.of(*node.args[1:], *node.keywords), ("argument", self.statement.objects[node], ANY))
 
         if name in library.RECORDS:
             self.first_fields(node, library.RECORDS[name], ((each.arg, each.value) for each in node.keywords))
