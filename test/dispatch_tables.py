@@ -77,6 +77,35 @@ def replies():
         yield served(SERVERS[0], table, "import routes", "store.ROWS.append(routes.dispatch('bill')), store.ROWS[0]")
 
 
+def neighbors():
+    """The reply isn't an object that some callback makes, if the table's entries are all known."""
+    others = [
+        "import collections\nclass Member: pass\nMEMBERS = collections.defaultdict(Member)",
+        "class Member: pass\ndef start(): lib.keep(lambda: Member())",
+        "import web\ndef start(): lib.Server(lambda: web.Handler('a'))",
+    ]
+    for table, other in product(TABLES[:5], others):
+        yield served(SERVERS[0], table, other)
+
+
+def filled_tables():
+    """An entry may get into a table from anywhere."""
+    fillers = [
+        "TABLE['a'] = fee", "TABLE.update(a=fee)", "give(TABLE, fee)", "{'b': give}['b'](TABLE, fee)",
+        "lib.keep(fee); TABLE['a'] = lib.oldest()", "operator.setitem(TABLE, 'a', fee)", "Box(TABLE).item['a'] = fee",
+        "table = TABLE; update = table.update; update(a=fee)", "TABLE['a'] = Box(fee).item",
+        "lib.keep(TABLE); lib.oldest()['a'] = fee", "table = TABLE; more = {'a': fee}; table |= more",
+        "TABLE['a'] = lib.wrap(fee)", "plans.TABLE = {'a': fee}", "lib.retry(lambda f=fee: give(TABLE, f))",
+    ]
+    for filler in fillers:
+        definitions = "import operator, tariffs\ndef fee(): return tariffs.VAT\ndef give(table, f): table['a'] = f"
+        probe = f"def probe(): {filler}; store.ROWS.append(plans.TABLE['a']()); return store.ROWS[0]"
+        yield {
+            "tariffs.py": TARIFFS, "plans.py": "TABLE = {'a': lambda: 0}", "store.py": "ROWS = []",
+            "api.py": f"{HELPERS}{definitions}\n{probe}",
+        }
+
+
 def second_tables():
     """The reply isn't what another table makes, and what that makes is only stale if its own code is."""
     uses = ["plans.KINDS['a']().n", "lib.keep(plans.KINDS['a']()), lib.oldest().n"]
@@ -117,4 +146,5 @@ def returned_classes():
     yield {"tariffs.py": TARIFFS, "store.py": "ROWS = []", "api.py": api + probe}
 
 
-check_all([*replies(), *second_tables(), *detours(), *hidden_callers(), *returned_classes()], check_advice)
+kinds = replies, neighbors, filled_tables, second_tables, detours, hidden_callers, returned_classes
+check_all([sample for kind in kinds for sample in kind()], check_advice)
