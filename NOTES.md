@@ -46,7 +46,7 @@
 - Nor is it if loading it calls anything outside the service that src/inspection/library.py doesn't list as harmless, changes or reads another module's changing globals, or looks for one of its own globals before defining it. An edit that may stop such a module from being imported at start-up needs a restart too.
 - Changing the order in which start-up runs the effects of two such modules needs a restart. Sorting other imports is a reload.
 - A field of one object may be any field of that name. But a class's own list isn't taken for another class's field, if neither the class nor an instance can get to the change or to a library.
-- A function or a class that stays in plain tables, variables and arguments is only called where it can get to. One that's put in a field, added to a table or given to an indirect call may be the callee of any indirect call, and so may a function that a library is given.
+- A function or a class that stays in plain tables, variables and arguments is only called where it can get to. One that's put in a field, added to a table or given to an indirect call may be the callee of any indirect call, and so may a function that a library is given. But a call from a plain table that nothing unseen can add to only runs that table's entries.
 - A method whose object's class isn't known may be any method of that name, or a library's.
 - Any change to code needs a restart while the service uses `exec`, `eval`, `globals`, imports by a computed name, unpickling, `__main__`, a mangled global, a module as a value or the like, or has a file that doesn't compile. Looking a module up only to reload it is allowed.
 - A removed module, a changed file that isn't Python, and an affected module that no import leads to all need a restart. A new module isn't listed, since its importer loads it, but a folder that gains an `__init__.py` with code in it is reloaded.

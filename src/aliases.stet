@@ -227,7 +227,7 @@ fn Aliases.add_call(edit self, service: Service, id: Size, reference: Reference)
     for spot in receivers(service, id, routine) { @move(spot, :receiver(routine)) }
   }
 
-  if reference.callees.is_indirect { @move(:any_result, :use(id)) }
+  if reference.is_open() { @move(:any_result, :use(id)) }
   for choice in reference.choices { @add_results(service, choice, :use(id)) }
   if reference.reach is :anywhere {
     @add_results(service, id, if is_called { :use(id) } else { :any_result })

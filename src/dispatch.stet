@@ -1,6 +1,7 @@
 // Works out the calls that depend on which value gets there: those of a function or a class from a
 // table, of the service's own operators, and of its generators' `send`.
 import ./aliases { Aliases }
+import ./closed_calls
 import ./facts { Spot }
 import ./links { Links }
 import ./names { Name }
@@ -12,6 +13,7 @@ pub fn resolve(edit service: Service) {
   aliases = Aliases(service)
   reaches = find_reaches(service, aliases)
   choices = find_choices(service, aliases, reaches)
+  closed = closed_calls.find(service, aliases, chosen_routines(service, reaches, choices))
   methods = find_methods(service, aliases)
   resumed = find_resumed(service, aliases)
 
@@ -21,7 +23,8 @@ pub fn resolve(edit service: Service) {
   var references = replace(edit service.references, [])
   for id, edit reference in references {
     reference.reach = reaches.get(id) else :anywhere
-    reference.choices = choices.get(id) else []
+    reference.choices = closed.get(id) else choices.get(id) else []
+    reference.is_closed = closed.has(id)
     reference.callees.routines.extend(methods.get(id) else [])
     reference.resumed = resumed.get(id) else []
     reference.flows.retain(
@@ -51,6 +54,17 @@ fn find_choices(
   }
 
   choices
+}
+
+// The routines that may be called by way of a value.
+fn chosen_routines(
+  service: Service,
+  reaches: Map<Size, Reach>,
+  choices: Map<Size, List<Size>>,
+) -> Set<Int> {
+  var taken = Set.of(reaches.filter((_, reach) => reach is not :confined).keys())
+  for _, ids in choices { taken.extend(ids) }
+  Set.of(taken.keys().flat_map(id => service.references[id].callees.routines))
 }
 
 // The method that each operator may call.
@@ -160,7 +174,7 @@ fn find_reaches(service: Service, aliases: Aliases) -> Map<Size, Reach> {
 }
 
 // Whether the aliases are sure to show every way on from this spot.
-fn is_followed(service: Service, spot: Spot) -> Bool {
+pub fn is_followed(service: Service, spot: Spot) -> Bool {
   match spot {
     :parameter(_, _) | :receiver(_) | :returned(_) | :compared => true
     :use(id) => service.references[id].use.target is not :change(_, _)

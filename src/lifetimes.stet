@@ -255,7 +255,7 @@ fn error_sources(service: Service) -> Links<Place> {
     if reference.is_taken_as_value() and reference.reach is :anywhere { exits.push(:any_errors) }
 
     var errors = service.routines_of(reference).map(routine => Place.errors(routine))
-    if reference.callees.is_indirect { errors.push(:any_errors) }
+    if reference.is_open() { errors.push(:any_errors) }
     if reference.flows.any(flow => flow.sink is :raised) { errors.push(:reference(id)) }
     for exit in exits {
       for error in errors { sources.add(exit, error) }
@@ -353,7 +353,7 @@ fn add_arrivals(edit moves: List<Move>, service: Service, here: Place, reference
     moves.push(Move { from: :later_fields(class), to: here })
   }
 
-  if is_call(use.action) and callees.is_indirect {
+  if is_call(use.action) and reference.is_open() {
     moves.push(Move { from: :any_result, to: here })
   }
 

@@ -21,6 +21,7 @@ pub data Reference {
   flows: List<Flow> = [],
   reach: Reach = :anywhere,
   choices: List<Size> = [],  // the functions and classes that are seen to get to an indirect call
+  is_closed: Bool = false,   // Its choices are all that it may call.
   resumed: List<Size> = [],  // the `yield`s that a call may send its argument to
 }
 
@@ -278,6 +279,9 @@ pub fn Reference.is_taken_as_value(self) -> Bool {
     flow.closeness is :whole | :item and (@use.role is not :own or flow.sink is :argument(_))
   })
 }
+
+// Whether it may call any function or class whose reach is `anywhere`.
+pub fn Reference.is_open(self) -> Bool { @callees.is_indirect and not @is_closed }
 
 pub fn Reference.makes_instance(self) -> Bool {
   is_call(@use.action) and @use.action is not :offer and not @callees.classes.is_empty()

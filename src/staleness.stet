@@ -260,7 +260,7 @@ fn inputs(service: Service, reference: Reference) -> List<Fact> {
   if is_call(reference.use.action) {
     for id in reference.callees.routines { facts.push(:outdated(id)) }
     for id in reference.choices { facts.append(code_inputs(service.references[id])) }
-    if reference.callees.is_indirect { facts.push(:any_callback_outdated) }
+    if reference.is_open() { facts.push(:any_callback_outdated) }
   }
 
   facts

@@ -96,6 +96,8 @@ def filled_tables():
         "table = TABLE; update = table.update; update(a=fee)", "TABLE['a'] = Box(fee).item",
         "lib.keep(TABLE); lib.oldest()['a'] = fee", "table = TABLE; more = {'a': fee}; table |= more",
         "TABLE['a'] = lib.wrap(fee)", "plans.TABLE = {'a': fee}", "lib.retry(lambda f=fee: give(TABLE, f))",
+        "plans.TABLE = TABLE.copy(); lib.keep(plans.TABLE); lib.oldest()['a'] = fee",
+        "lib.keep(fee); TABLE['a'] = lib.App().find('/')",
     ]
     for filler in fillers:
         definitions = "import operator, tariffs\ndef fee(): return tariffs.VAT\ndef give(table, f): table['a'] = f"

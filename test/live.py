@@ -33,6 +33,7 @@ class Retrier:
     call = __call__ = staticmethod(retry)
 class App:
     def get(self, path, handler): keep(handler); return self
+    def find(self, path): return oldest()
 class AsyncApp:
     async def get(self, path, handler): keep(handler)
 def send(reply): return reply
