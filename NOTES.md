@@ -1,24 +1,22 @@
 # Notes
 
 ## Open questions about the spec
-- **Where do a field's first values end?** In `log_in(name); welcome(name)`, `welcome` looks up a session that's already stored, just as a later request would. If it starts to set a field that sessions already have, that's taken for a later change, and gets a reload. Otherwise every new command that changes a session would need a restart.
-- **Must a supplier come first in a cycle of imports?** It can't for both modules. If the name that's copied is unchanged, either order works, so the edit stays a reload.
-- **Must it come first for a module that stops copying a changed name?** Either order would work, but the spec says "always", so it does. An edit that moves a name to its importer, and imports it back from there, is therefore a cycle and needs a restart.
+None.
 
 ## Rules that must always hold
-1. If I'm told to reload, no old function, class, object or value that the edit affects stays in use afterwards.
+1. If I'm told to reload, no old function, class, object or value that the edit affects stays in use afterwards, beyond what README.md takes on trust.
 2. A module that copied a changed name, or would start or stop copying a name, is always reloaded, and after any supplier of that name that's reloaded.
 3. A change to the fields of a long-lived object always requires a restart, whichever code makes the object or sets the field.
 4. If I only edit comments, I'm told that there's nothing to do.
 5. When the command isn't sure, it tells me to restart, and every restart comes with a specific reason.
 6. Asking never runs or changes my service's code.
 7. A reload that I'm told to make never throws away what the service has built up in memory.
-8. An edit behind a dispatch table that leaves nothing old in use gets a reload, whether or not the service has a handler class.
+8. An edit behind a dispatch table that leaves nothing old in use gets a reload, whether or not the service has a handler class. If it's unsure what the table gives, rule 5 comes first.
 
 ## Other rules
 - A change to fields includes their first values. So `PLAN = Plan(500)` becoming `Plan(600)` needs a restart, though a reload could make the object again.
 - Any code that gets hold of a long-lived object may give it a field. A dict that a function makes and the service keeps is such an object too, and its fields are the keys that the source spells out. A table that's only built at load has no fields.
-- A field's first value is whatever it's given by the function that makes the object, by those that it's returned to, or by anything that they call. Starting to set an existing field anywhere else is a reload.
+- A field's first value is whatever it's given by the function that makes the object, by those that it's returned to, or by anything that they call. Starting to set an existing field anywhere else, as on an object that's looked up later, is a reload.
 - If a new object only gets a field under an `if`, an edit to that test, or to the code behind it, is a change to its fields.
 - A docstring is code, and so is a `coding` comment that makes the file read differently.
 - A result that's kept in memory is stale once the code behind it changes, so that edit needs a restart. That includes the filters, loops and tests that chose its value before it was stored.
@@ -35,6 +33,7 @@
 - If a caught exception or its message is stored, what goes into the message of anything that its `try` may raise is a stored value. That includes the exception's class, apart from fields that nothing reads. A message that's only logged or sent is a reload.
 - A reload replaces all of a module's classes and mutable values, even unchanged ones, so their copies count as stale too. An unchanged function's copies don't, unless either version compares it, uses it as a key or has wrapped it.
 - A supplier comes first even if the name that's copied is unchanged, unless the modules import from each other in a cycle. Then only changed names decide the order.
+- A supplier comes first even for a module that stops copying its name. So moving a name to its importer, and importing it back from there, is a cycle and needs a restart.
 - A reload removes nothing from a module. So a restart is needed if a lookup would still find a removed name in place of a builtin or another fallback, or a star import would still go by a removed `__all__`. A name that's only defined under a condition may have been removed, if the edit affects that statement.
 - An `__all__` that isn't one literal list or tuple may export any of its module's names.
 - The main program is never reloaded, and code that it ran before its main loop counts as start-up, which a reload doesn't run again.

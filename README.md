@@ -49,29 +49,28 @@ Python can hide a reference from anything that only reads it, so the advice rest
   each event. But plain data that a request gives it, such as a reply or a database row, isn't read
   back as if it were current. Calls named `set`, `put` or `add`, and decorators named like a cache,
   are the exceptions: those count as storing it.
-- A library only returns a function's result from the call that's given the function, and never from a decorator or
-  from the standard library's threads, timers, tasks and servers. It can't be told from another library's timer or
-  server, so storing one of those gets a restart for edits behind its function.
-- A library doesn't change a list that it's given from inside a table. And a method that's named like a dict's or
-  a text's keeps nothing, apart from a `get` whose result is thrown away. So `route = app.get(path, handler)`, or
-  one that's returned, is still taken for a lookup.
+- A library doesn't change a list that it's given from inside a table, and a method that's named like a
+  dict's or a text's keeps nothing, unless it's a `get` whose result is thrown away.
 - A class that's only handed to a library, such as a request handler, doesn't come out of the service's own tables.
 - Requests that are under way may finish on the old code, and what the service has already decided or
   sent stays done. That includes whether it stored something.
-- A loop that looks like a main loop is one, unless the program can go on from it to another, or to `serve_forever`,
-  `run_forever` or `mainloop`. So one that a library runs, that's in a registered hook's helper, or that's only
-  followed by the likes of `app.run()`, isn't taken for start-up. And a real main loop is, if such a loop follows it at shutdown.
-- An operator or a `send` is only the service's own if one of its objects or generators is seen to get there. One that
-  a library hands back isn't, and nor is an operator that a library applies, as `sum` does.
-- The order in which libraries are imported doesn't matter, nor does that of the service's modules that only a
-  callback imports.
-- A test only chooses a stored value if one function assigns that in several places. An `append` or a helper's call in
-  each arm of an `if` counts as a decision, and so does a call that raises between two assignments in one block.
 - If the running source catches the failure of an import, and the edit adds that module, then no installed
   library has its name.
-- A library that's given a caught exception only reports it. A stored message that Python or a library worded,
-  such as a KeyError's, is only a record. A handler is taken to catch all that its `try` raises, whatever the class.
+- A library that's given a caught exception only reports it.
 - An entry that a `defaultdict` gained just by being looked up needn't be kept, if it's a constant or empty.
+
+Some of the rules in NOTES.md are guesses, and it takes their limits on trust too:
+
+| Guess | It still says to reload for | It needlessly says to restart for |
+|-|-|-|
+| What a dispatch table gives | | a reply from a table that's in a field, or that a library has, if any callback returns an object or a function, and a reply that a handler puts in `self` |
+| A test chooses between a function's assignments | an `append` or a helper's call in each arm, one assignment in a loop, or a call that raises between two assignments | two computed keys that never meet |
+| A library returns its function's result | a result that a later call fetches, or that comes by a decorator | a stored timer, server or wrapper that isn't the standard library's |
+| A `get` that's thrown away keeps its arguments | `route = app.get(path, handler)`, or one that's returned | a lookup that's only made for its effect |
+| What's raised goes into a stored message | a message that Python or a library worded, such as a KeyError's | an exception that the handler wouldn't catch, or that's caught first |
+| The order of modules with effects matters | the order of libraries, or of modules that only a callback imports | two effects that have nothing to do with each other |
+| A loop that leads on to a main loop is start-up | one that a library or a registered hook's helper runs, or that's only followed by the likes of `app.run()` | a real main loop, if another follows it at shutdown |
+| An operator or a `send` is a call | an object that a library hands back, or an operator that a library applies, as `sum` does | an operator of a list that holds such an object |
 
 ## What's proved, and what's only tested
 The proofs start from the digests of the files, and from what was found in them: each module's globals, the
@@ -130,4 +129,4 @@ edits that gets a reload today becomes a restart.
 | running_code.py | what main loops and threads hold on to, and how start-up gets to the main loop |
 | hidden_copies.py | code that runs with no call, odd spellings of a name, and functions that are compared |
 
-A service of 45,000 lines takes about 25 seconds and 350 MB.
+A service of 45,000 lines takes 30 to 50 seconds, and 500 to 650 MB.
