@@ -12,6 +12,9 @@ None.
 6. Asking never runs or changes my service's code.
 7. A reload that I'm told to make never throws away what the service has built up in memory.
 8. An edit behind a dispatch table that leaves nothing old in use gets a reload, whether or not the service has a handler class. If it's unsure what the table gives, rule 5 comes first.
+9. If I follow an answer with patches, nothing old that the edit affects stays in use, and nothing in memory is lost, beyond what README.md takes on trust.
+10. Unless it's a restart, each edited module is either reloaded or has all its edited functions patched, never both.
+11. `--patch` only changes an answer that would have been a restart.
 
 ## Other rules
 - A change to fields includes their first values. So `PLAN = Plan(500)` becoming `Plan(600)` needs a restart, though a reload could make the object again.
@@ -53,3 +56,12 @@ None.
 - A symbolic link isn't followed, so it needs a restart until it's ignored, even if only comments seem to differ.
 - `__pycache__`, `.git`, `.hg` and `.svn` are always ignored.
 - Line numbers are the running source's, unless the reason speaks of the proposed code, or is about code that only the proposed source has.
+
+With `--patch`:
+- A function is defined once if nothing else at the top of its module, or of its class, binds its name. So a property with a setter can't be patched, nor can a function that's followed by `fee = wrap(fee)`. Its class has to be defined once too, and `if __name__ == "__main__"` is a condition.
+- Any edit to a constructor, or to code that it runs, needs a restart if its class has a long-lived object.
+- A kept closure, class or generator that an edited function made needs a restart, even if the edit is to another part of that function.
+- A patchable module that no import leads to still needs a restart.
+- The main program stays patchable when its start-up is affected, so the reasons name that work.
+- A `not patchable` reason is sorted among the others. It has the line of the `def` if a function becomes another kind, and the proposed source's line for something that's added.
+- The patcher is known by its code, under any name and with any comments, with or without `--patch`. A copy whose code is changed is the service's own.
