@@ -2,6 +2,7 @@
 import ./comparison { Comparison }
 import ./dispatch
 import ./main_loops
+import ./patcher
 import ./python { Invalid, Python, Source }
 import ./service { Service }
 import ./snapshot { File, Snapshot, changed_paths, has_same_code, has_same_file }
@@ -142,13 +143,15 @@ fn is_added_module(running: Snapshot, proposed: Snapshot, path: Str) -> Bool {
 
 // Each of `added` is described as an empty file, so that its imports aren't taken for a library's.
 fn describe(snapshot: Snapshot, main: Str, added: [Text] = []) -> Service {
+  patchers = patcher.copies_in(snapshot)
   sources = snapshot.files.filter_map((path, file) => {
     :code(text, _) = file else return none
-    Source { path, text }
+    Source { path, text: if patchers.has(path) { patcher.stand_in.bytes } else { text } }
   })
 
   stand_ins = added.map(path => Source { path, text: [] })
   var service = Service(Python.describe(sources + stand_ins, main), main, added)
+  service.patchers = patchers
   dispatch.resolve(edit service)
   main_loops.demote_start_up_loops(edit service)
   service

@@ -302,7 +302,12 @@ fn Comparison.unreloadable_modules(self) -> List<Reason> {
   var reasons = List<Reason>()
   for module, path in @proposed.paths {
     is_new = not @running.paths.has(module)
-    can_load = if is_new { imported.has(module) } else { @reloadable.has(module) }
+    can_load = if is_new {
+      imported.has(module) or @proposed.patchers.has(path)
+    } else {
+      @reloadable.has(module)
+    }
+
     if can_load or not (is_new or @staleness.needs_reload(module)) { continue }
 
     if module != @running.main {

@@ -21,7 +21,7 @@ pub fn sources_in(text: Str) -> List<Source> {
 
 pub fn facts_in(text: Str) -> Facts { Python.describe(sources_in(text), "app.py") }
 
-fn snapshot_of(text: Str) -> Snapshot {
+pub fn snapshot_of(text: Str) -> Snapshot {
   Snapshot { files: Map.of(sources_in(text), source => (source.path, File.of_python(source.text))) }
 }
 

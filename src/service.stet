@@ -39,6 +39,7 @@ pub data Service {
   conditions: Map<Size, List<Condition>>,  // by routine
   passages: List<Passage>,
   doubts: List<Doubt>,
+  patchers: List<Text> = [],  // the paths of its copies of the patcher
 }
   where bound_by.size == routines.size and every each in references {
     each.use.routine < routines.size and routines[each.use.routine].module == each.module

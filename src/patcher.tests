@@ -1,0 +1,39 @@
+import ./samples { served, sources_in, snapshot_of }
+import ./advice { advise }
+
+fn shipped() -> Text { source.utf8_lossy() }
+
+// The outcome of editing billing.fee, in a service that has this file and patches by this code.
+fn beside(path: Str, text: Str, call: Str = "import patcher; patcher.patch(*x)") -> Text {
+  served("""
+    # api.py
+    import billing
+    def handle(x):
+      {call}
+      return billing.fee()
+    # billing.py
+    def fee(): return «1|2»
+    # {path}
+    {text}
+    """)
+}
+
+test "having and calling the patcher causes no restart" {
+  expect beside("patcher.py", shipped()) == "reload billing"
+  expect beside("patcher.py", shipped(), "import patcher; patcher.patch('billing:fee')")
+    == "reload billing"
+  expect beside("tools/fix.py", "# Ours.\n{shipped()}", "from tools import fix; fix.patch(*x)")
+    == "reload billing"
+}
+
+test "the same tricks count in a changed copy, and beside a true one" {
+  expect beside("patcher.py", "{shipped()}\nEXTRA = 1").starts_with("restart: patcher.py")
+  expect beside("patcher.py", shipped(), "import gc, patcher; gc.get_objects()")
+    == "restart: api.py:3 uncertain"
+}
+
+test "copying it in needs nothing, even before it's imported" {
+  service = "# app.py\nwhile True: input()\n"
+  expect advise(snapshot_of(service), snapshot_of("{service}# patcher.py\n{shipped()}"), "app.py")
+    is :nothing
+}
