@@ -5,7 +5,7 @@ from contextlib import contextmanager
 
 from stet import Facts, Module, Routine, TooComplex
 
-from inspection import branches, modules, syntax
+from inspection import branches, differences, modules, syntax
 from inspection.definitions import find_definitions
 from inspection.doubts import find_doubts
 from inspection.flows import find_statements
@@ -21,6 +21,10 @@ gc.set_threshold(200_000)
 
 def digest(source):
     return syntax.digest(syntax.parse(source).body)
+
+
+def compare(running, proposed):
+    return differences.compare(running, proposed)
 
 
 def describe(sources, main):

@@ -1,4 +1,5 @@
 import ./facts { Definition, Dotted }
+import ./samples { versions_of }
 
 fn is_same_code(a: Str, b: Str) -> Bool { Python.digest(a) == Python.digest(b) }
 
@@ -221,4 +222,81 @@ expect fate_of_x("while True: a = x").is_empty()
 test "a text with half of a surrogate pair can name an attribute or a key" {
   call = each(`getattr(a, "\ud800")`, `setattr(a, "\ud800", 1)`, `a["\ud800"] = 1`)
   expect last_uses(call).has("read m:a")
+}
+
+fn difference(sample: Str) -> Text {
+  (running, proposed) = versions_of(sample)
+  match Python.compare(running, proposed) {
+    :bodies(functions) => functions.map(each => "{each.name}:{each.line}").join(" ")
+    :other(line, what) => "{line}: {what}"
+  }
+}
+
+test "a patchable module lists its edited functions, by the running source's lines" {
+  expect difference("""
+    «|# A comment.
+    »NAMES = [fee for fee in 'ab']
+    @route('/')
+    async def fee(x: int = 1): 'Doc.'; return «1|2»
+    def same(): pass
+    def same(): pass
+    class Plan(Base):
+      def fee(self): return super().fee() + «1|2»
+      def maker(self):
+        def inner(«a|b»): «return|yield»
+    """)
+    == "fee:3 Plan.fee:7 Plan.maker:8"
+}
+
+test "a function has to keep all but its body" {
+  (sample, expected) = each(
+    ("def f(«a|b»): pass", "1: the edit changes the parameters of f"),
+    ("def f(a, «|*, »b): pass", "1: the edit changes the parameters of f"),
+    ("def f(a,\n  b=«1|1.0»): pass", "2: the edit changes the defaults of f"),
+    ("def f(*, a«|=1»): pass", "1: the edit changes the defaults of f"),
+    ("def f(a«|: int»): pass", "1: the edit changes the annotations of f"),
+    ("def f() -> «int|str»: pass", "1: the edit changes the annotations of f"),
+    ("@route(«1|2»)\ndef f(): pass", "1: the edit changes the decorators of f"),
+    ("def f():\n  '«a|b»'", "2: the edit changes the docstring of f"),
+    ("def f(): «|''; »pass", "1: the edit changes the docstring of f"),
+    ("def f(): «return|yield» 1", "1: f starts being a generator"),
+    ("async def f(): «yield|return» 1", "1: f stops being a generator"),
+    ("«|async »def f(): pass", "1: f starts being async"),
+    ("class A:\n  def f(s): «1|super()»", "2: A.f starts using super() or __class__"),
+    ("class A:\n  def f(s): «lambda: __class__|1»", "2: A.f stops using super() or __class__"),
+  )
+  expect difference(sample) == expected
+}
+
+test "it has to be defined once, unconditionally, at the top or in a top-level class" {
+  (sample, expected) = each(
+    ("def f(): «1|2»\ndef f(): pass", "1: f is edited, and is defined more than once"),
+    ("def f(): «1|2»\nf = wrap(f)", "1: f is edited, and is defined more than once"),
+    ("from m import e, f\ndef f(): «1|2»", "2: f is edited, and is defined more than once"),
+    ("class A: pass\nclass A:\n  def f(s): «1|2»", "2: A is edited, and is defined more than once"),
+    (
+      "def f(): «1|2»\ndef g():\n  global f\n  def f(): pass",
+      "1: f is edited, and isn't defined exactly once",
+    ),
+    (
+      "if x:\n  def f(): «1|2»",
+      "2: the edit changes a block that defines a function conditionally",
+    ),
+    ("class A:\n  class B:\n    def f(s): «1|2»", "3: the edit changes the nested class A.B"),
+  )
+  expect difference(sample) == expected
+}
+
+test "the first other difference rules a module out" {
+  (sample, expected) = each(
+    ("X = [\n  «1|2»]\nY = «1|2»", "3: the edit changes the assignment to X"),
+    ("«|\nimport os\n»X = 1", "3: the proposed code adds an import"),
+    ("«|def g(): pass»", "2: the proposed code adds the function g"),
+    ("«def g(): pass\n|»X = 1", "2: the edit removes the function g"),
+    ("«X = 1\nY = 1|Y = 1\nX = 1»", "2: the edit moves the assignment to X"),
+    ("f()«\nf()|»", "3: the edit removes a statement outside any function"),
+    ("class A«|(B)»: pass", "2: the edit changes the bases of A"),
+    ("class A:\n  limit = «1|2»", "3: the edit changes the assignment to limit"),
+  )
+  expect difference("def f(): «1|2»\n{sample}") == expected
 }

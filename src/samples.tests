@@ -26,7 +26,7 @@ pub fn snapshot_of(text: Str) -> Snapshot {
 }
 
 // In `sample`, `«a|b»` is a in the running version and b in the proposed one.
-pub fn verdict_for(sample: Str) -> Verdict {
+pub fn versions_of(sample: Str) -> (Text, Text) {
   var running = "", proposed = ""
   for piece in sample.split_text("»") {
     (shared, edit_text) = piece.cut_text("«")
@@ -35,6 +35,11 @@ pub fn verdict_for(sample: Str) -> Verdict {
     proposed.add("{shared}{after else panic("an edit has two sides")}")
   }
 
+  (running, proposed)
+}
+
+pub fn verdict_for(sample: Str) -> Verdict {
+  (running, proposed) = versions_of(sample)
   advise(snapshot_of(running), snapshot_of(proposed), "app.py")
 }
 
