@@ -74,24 +74,19 @@ pub fn advise(running: Snapshot, proposed: Snapshot, main: Str) -> Verdict {
   reasons = file_reasons(running, proposed)
   if not reasons.is_empty() { return decide([], reasons) }
 
-  added = changed.filter(path => is_added_module(running, proposed, path))
-  comparison = Comparison(
-    describe(running, main, added),
-    describe(proposed, main),
-    changed,
-  ) catch e {
+  (before, after) = describe_both(running, proposed, main, changed) catch e {
     detail = "it's nested too deeply to analyze"
     return decide([], [Reason { path: e.path, cause: :uncertain, detail }])
   }
 
-  comparison.verdict()
+  Comparison(before, after, changed).verdict()
 }
 
 fn is_python_file(snapshot: Snapshot, path: Str) -> Bool {
   snapshot.files.has(path) and path.ends_with(".py")
 }
 
-fn file_reasons(running: Snapshot, proposed: Snapshot) -> List<Reason> {
+pub fn file_reasons(running: Snapshot, proposed: Snapshot) -> List<Reason> {
   claim every path: Text {
     names(result, path) == is_beyond_reloading(running, proposed, path)
   }
@@ -139,6 +134,16 @@ fn is_added_module(running: Snapshot, proposed: Snapshot, path: Str) -> Bool {
     running.files.any((other, _) => other.starts_with("{folder}/") and other.ends_with(".py"))
   hides_module = running.files.has("{folder}.py")
   not (is_blank and is_package) and not hides_module
+}
+
+pub fn describe_both(
+  running: Snapshot,
+  proposed: Snapshot,
+  main: Str,
+  changed: [Text],
+) -> (Service, Service) {
+  added = changed.filter(path => is_added_module(running, proposed, path))
+  (describe(running, main, added), describe(proposed, main))
 }
 
 // Each of `added` is described as an empty file, so that its imports aren't taken for a library's.

@@ -2,19 +2,20 @@
 import ./aliases { Aliases }
 import ./callees { is_call }
 import ./exports { Exports }
-import ./facts { Role }
+import ./facts { Dotted, Role }
 import ./fields { Instance, layout }
 import ./hazards
 import ./leftovers
 import ./lifetimes { Lifetimes }
 import ./load_order
 import ./names { Name }
+import ./python { Function }
 import ./service { Loader, Service }
 import ./settings
 import ./staleness { Staleness, edited_names, is_edited }
 import ./state { State }
 import ./suppliers { takes_changed_name }
-import ./verdict { Cause, Reason, Reload, Verdict, decide, follows_suppliers, has_no_order }
+import ./verdict { Cause, Patch, Reason, Reload, Verdict, decide, follows_suppliers, has_no_order }
 
 pub type Comparison {
   running: Service,
@@ -32,10 +33,12 @@ pub type Comparison {
   claim not @reloadable.has(@running.main)
   claim @staleness.covers(@running)
   claim every module, path in @running.paths {
-    if @changed_paths.has(path) { @staleness.needs_reload(module) }
+    if @changed_paths.has(path) and not @running.patched.has(module) {
+      @staleness.needs_reload(module)
+    }
   }
   claim every name: Name {
-    if is_edited(@running, @proposed, name) {
+    if is_edited(@running, @proposed, name) and not @running.patched.has(name.module) {
       @staleness.is_stale(name)
         and @staleness.is_replaced(name)
         and @staleness.needs_reload(name.module)
@@ -53,13 +56,19 @@ pub fn Comparison.new(
   var reloadable = running.imported()
   reloadable.swap_remove(running.main)
   changed = Set.of(changed_paths)
-  edited_modules = running.paths.filter((_, path) => changed.has(path)).keys()
+  edited_modules = running.paths
+    .filter((module, path) => changed.has(path) and not running.patched.has(module))
+    .keys()
   var edited = edited_names(running, proposed)
+  patched = edited.filter(name => is_patched(running, proposed, name))
+  edited.retain(name => not is_patched(running, proposed, name))
   exports = Exports(running, proposed, edited)
   edited.append(exports.with_fallbacks(running))
   (aliases, new_aliases) = (Aliases(running), Aliases(proposed))
   compared = aliases.compared_globals(running) + new_aliases.compared_globals(proposed)
-  staleness = Staleness(running, edited, edited_modules, reloadable, compared)
+
+  // Like a compared function, a patched one only goes stale if its module is reloaded after all.
+  staleness = Staleness(running, edited, edited_modules, reloadable, compared + patched)
   lifetimes = Lifetimes(running, aliases)
   long_lived = fields.long_lived_instances(running, lifetimes)
   Comparison {
@@ -77,6 +86,80 @@ pub fn Comparison.new(
   }
 }
 
+// Whether patches take care of an edited name. They don't if a star import binds it differently.
+fn is_patched(running: Service, proposed: Service, name: Name) -> Bool {
+  running.patched.has(name.module) and alias_targets(running, name) == alias_targets(proposed, name)
+}
+
+fn alias_targets(service: Service, name: Name) -> List<Dotted> {
+  service.names.bindings(name).filter(each => each.kind is :alias).flat_map(each => each.dotted)
+}
+
+// Patches each module that needn't be reloaded anyway. `patchable` has their functions, by path.
+pub fn Comparison.with_patches(
+  take running: Service,
+  take proposed: Service,
+  changed_paths: [Text],
+  patchable: Map<Text, List<Function>>,
+) -> Comparison {
+  running.patched = edited_routines(running, patchable)
+  var comparison = Comparison(running, proposed, changed_paths)
+  loop {
+    reloaded = comparison.modules_to_reload()
+    if not reloaded.any(module => comparison.running.patched.has(module)) { return comparison }
+
+    Comparison { running: before, proposed: after, .. } = take comparison
+    var narrowed = before
+    narrowed.patched.retain((module, _) => not reloaded.has(module))
+    comparison = Comparison(narrowed, after, changed_paths)
+  }
+}
+
+// This leaves out a module that no import leads to, since it isn't known how that was loaded.
+fn edited_routines(
+  service: Service,
+  patchable: Map<Text, List<Function>>,
+) -> Map<Text, List<Size>> {
+  var routines = Map<(Text, Function), Size>(), found = Map<Text, List<Size>>()
+  for id, routine in service.routines {
+    if routine.kind is :statement | :closure { continue }
+    routines[(routine.module, Function { name: service.function_name(id), line: routine.line })] =
+      id
+  }
+
+  for module in service.imported() {
+    path = service.paths.get(module) else continue
+    functions = patchable.get(path) else continue
+    found[module] = functions.map(function => routines[(module, function)])
+  }
+
+  found
+}
+
+pub fn Comparison.patching_verdict(self) -> Verdict {
+  patches = @patches()
+  match @verdict() {
+    :nothing if not patches.is_empty() => :patch(patches, [])
+    :reload(order) if not patches.is_empty() => :patch(patches, order)
+    other => other
+  }
+}
+
+fn Comparison.patches(self) -> List<Patch> {
+  var patches = List<Patch>()
+  for module, ids in @running.patched { patches.append(ids.map(id => @patch_for(module, id))) }
+  patches.sorted_by(patch => (patch.path[..], patch.line))
+}
+
+fn Comparison.patch_for(self, module: Str, id: Size) -> Patch {
+  Patch {
+    module: if module == @running.main { "__main__" } else { module },
+    function: @running.function_name(id),
+    path: @running.paths[module],
+    line: @running.routines[id].line,
+  }
+}
+
 // A module that's only in one version is either new, or removed, which `advise` restarts for.
 spec fn Comparison.is_in_both(self, module: Str) -> Bool {
   @running.paths.has(module) and @proposed.paths.has(module)
@@ -89,10 +172,13 @@ spec fn Comparison.supplies(self, source: Str, module: Str) -> Bool {
 }
 
 pub fn Comparison.verdict(self) -> Verdict {
-  // Unless it's a restart, each module that's edited or has a stale copy is listed.
+  // Unless it's a restart, each edited module is listed or patched, and each stale copy's is
+  // listed.
   claim if result is not :restart(_) {
     every module, path in @running.paths {
-      if @changed_paths.has(path) and @is_in_both(module) { result.lists(module) }
+      if @changed_paths.has(path) and @is_in_both(module) {
+        result.lists(module) or @running.patched.has(module)
+      }
     }
   }
 
@@ -310,11 +396,12 @@ fn Comparison.unreloadable_modules(self) -> List<Reason> {
 
     if can_load or not (is_new or @staleness.needs_reload(module)) { continue }
 
+    has_other_code = @changed_paths.has(path) and not @running.patched.has(module)
     if module != @running.main {
       detail = "the edit affects it, and no import leads to it from the main program"
       hint = "if it isn't part of the service, use --ignore"
       reasons.push(Reason { path, cause: :uncertain, detail: "{detail} ({hint})" })
-    } else if not @changed_paths.has(path) and copies.get(module) is some(found) {
+    } else if not has_other_code and copies.get(module) is some(found) {
       for reason in found {
         detail = "{reason.detail}, and the main program can't be reloaded"
         reasons.push(Reason { ..reason, detail })

@@ -1,8 +1,9 @@
-// reload-or-restart RUNNING PROPOSED --main FILE [--ignore PATTERN]...
+// reload-or-restart RUNNING PROPOSED --main FILE [--ignore PATTERN]... [--patch]
 import cli
 import io
 import system
 import ./advice
+import ./patching
 import ./snapshot
 import ./verdict { Verdict }
 
@@ -12,6 +13,7 @@ data Options {
   proposed: cli.File,
   main: Text,          // the file that starts the service, as a path inside RUNNING
   ignore: List<Text>,  // leave out files that aren't part of the service, as .gitignore would
+  patch: Bool,         // patch functions in place, if that avoids a restart
 }
 
 Options is cli.Cli {
@@ -19,28 +21,51 @@ Options is cli.Cli {
 }
 
 fn run(options: Options) -> Verdict {
-  claim if succeeds { last advice.advise returned given and given == result }
+  // `--patch` only changes an answer that would have been a restart.
+  claim if succeeds {
+    last advice.advise returned given
+      and (given == result or (options.patch and given is :restart(_)))
+  }
+
+  claim if succeeds and options.patch {
+    last patching.reconsider returned given and given == result
+  }
+
   claim before io.write_stdout(text) {
-    last advice.advise returned given and text == given.text().bytes
+    if options.patch {
+      last patching.reconsider returned given and text == given.text().bytes
+    } else {
+      last advice.advise returned given and text == given.text().bytes
+    }
   }
 
   running = snapshot.load(options.running.path(), options.ignore)
   proposed = snapshot.load(options.proposed.path(), options.ignore)
-  verdict = advice.advise(running, proposed, options.main.trim_prefix("./"))
+  main_path = options.main.trim_prefix("./")
+  var verdict = advice.advise(running, proposed, main_path)
+  if options.patch {
+    verdict = patching.reconsider(verdict, running, proposed, main_path)
+  }
+
   io.write_stdout(verdict.text())
   verdict
 }
 
 fn main() -> u8 {
   // A script that goes by the exit code never takes a restart or a refusal for a reload.
-  claim if advice.advise returned :restart(_) { result != 0 }
+  claim not (advice.advise returned :restart(_)) or result != 0 or run returned :patch(_, _)
   claim if result == 0 {
-    cli.read failed _ or run returned :nothing or run returned :reload(_)  // `--help` fails.
+    cli.read failed _  // `--help` fails.
+      or run returned :nothing
+      or run returned :reload(_)
+      or run returned :patch(_, _)
   }
 
   claim if run failed _ { result == 2 }
   claim if run returned :restart(_) { result == 1 }
-  claim if run returned :nothing or run returned :reload(_) { result == 0 }
+  claim if run returned :nothing or run returned :reload(_) or run returned :patch(_, _) {
+    result == 0
+  }
 
   options = cli.read<Options>("reload-or-restart") catch e { return cli.report(e) }
   verdict = run(options) catch e {

@@ -104,3 +104,17 @@ test "a wrong command line is refused" with scenarios {
     expect run_command("old new").exit_code == 2
   })
 }
+
+test "a patch is only advised if it's asked for" with scenarios {
+  with_service(() => {
+    write_file("old/billing.py", "import lib\nlib.connect()\ndef fee():\n  return 500\n")
+    write_file("new/billing.py", "import lib\nlib.connect()\ndef fee():\n  return 600\n")
+    expect run_command(usual).exit_code == 1
+    expect run_command("{usual} --patch")
+      == CommandResult { stdout: "Patch:\n  billing:fee  (billing.py:3)\n" }
+
+    write_file("old/sms.py", "")
+    expect run_command("{usual} --patch")
+      == restart("sms.py: uncertain: it's removed, but would stay loaded")
+  })
+}

@@ -1,6 +1,7 @@
 // Helpers for writing a whole service in a test. A line such as `# billing.py` begins each file.
 import ./advice { advise }
 import ./facts { Facts }
+import ./patching
 import ./python { Python, Source }
 import ./snapshot { File, Snapshot }
 import ./verdict { Verdict }
@@ -43,11 +44,26 @@ pub fn verdict_for(sample: Str) -> Verdict {
   advise(snapshot_of(running), snapshot_of(proposed), "app.py")
 }
 
-// The verdict in short, as "reload a b" or "restart: app.py:1 direct import, b.py uncertain".
-pub fn outcome(sample: Str) -> Text {
-  match verdict_for(sample) {
+// Likewise, with `--patch`.
+pub fn patching_verdict_for(sample: Str) -> Verdict {
+  (before, after) = versions_of(sample)
+  (running, proposed) = (snapshot_of(before), snapshot_of(after))
+  patching.reconsider(advise(running, proposed, "app.py"), running, proposed, "app.py")
+}
+
+pub fn outcome(sample: Str) -> Text { in_short(verdict_for(sample)) }
+
+pub fn patching_outcome(sample: Str) -> Text { in_short(patching_verdict_for(sample)) }
+
+// As "reload a b", "patch a:f, reload b" or "restart: app.py:1 direct import, b.py uncertain".
+fn in_short(verdict: Verdict) -> Text {
+  match verdict {
     :nothing => "nothing"
     :reload(order) => "reload {order.map(step => step.module).join(" ")}"
+    :patch(patches, order) => {
+      names = patches.map(patch => "{patch.module}:{patch.function}").join(" ")
+      if order.is_empty() { "patch {names}" } else { "patch {names}, {in_short(:reload(order))}" }
+    }
     :restart(reasons) => {
       places = reasons.map(reason => {
         line = if reason.line is some(number) { ":{number}" } else { "" }
@@ -59,10 +75,13 @@ pub fn outcome(sample: Str) -> Text {
   }
 }
 
-const main_program = "# app.py\nimport api\nwhile True:\n  print(api.handle(input()))\n"
+pub const main_program = "# app.py\nimport api\nwhile True:\n  print(api.handle(input()))\n"
 
 // The outcome for these modules, under a main program that calls `api.handle` again and again.
 pub fn served(sample: Str) -> Text { outcome("{main_program}{sample}") }
 
-// The same verdict, as it's printed.
+// Likewise, with `--patch`.
+pub fn patched(sample: Str) -> Text { patching_outcome("{main_program}{sample}") }
+
+// The verdict without patches, as it's printed.
 pub fn served_text(sample: Str) -> Text { verdict_for("{main_program}{sample}").text() }

@@ -40,6 +40,8 @@ pub data Service {
   passages: List<Passage>,
   doubts: List<Doubt>,
   patchers: List<Text> = [],  // the paths of its copies of the patcher
+  // For each module that's to be patched and not reloaded, the routines of its edited functions.
+  patched: Map<Text, List<Size>> = Map(),
 }
   where bound_by.size == routines.size and every each in references {
     each.use.routine < routines.size and routines[each.use.routine].module == each.module
@@ -149,6 +151,18 @@ pub fn Service.owners(self, id: Int) -> List<Name> {
   if routine.parent is some(parent) { @owners(parent) } else { @bound_by[id] }
 }
 
+// A function's name within its module, as in "Session.is_live".
+pub fn Service.function_name(self, id: Int) -> Text {
+  routine = @routines[id]
+  if routine.class_name is some(name) { "{name}.{routine.name}" } else { routine.name }
+}
+
+// The patched function that a routine is, or is nested in.
+pub fn Service.patched_around(self, id: Int) -> Int? {
+  routine = @routines[id]
+  if (try @patched.get(routine.module)).has(id) { id } else { @patched_around(try routine.parent) }
+}
+
 // A routine's name, for a message.
 pub fn Service.title(self, id: Int) -> Text {
   routine = @routines[id]
@@ -157,8 +171,7 @@ pub fn Service.title(self, id: Int) -> Text {
     return "the lambda on line {routine.line} of {@paths[routine.module]}"
   }
 
-  prefix = if routine.class_name is some(name) { "{routine.module}.{name}" } else { routine.module }
-  "{prefix}.{routine.name}"
+  "{routine.module}.{@function_name(id)}"
 }
 
 // The modules that an import may load.

@@ -2,6 +2,7 @@
 //
 // A reload runs a module's code again in its old namespace. So a lookup such as `billing.fee()`
 // finds the new function, but anything that was copied or computed earlier stays as it was.
+// A patch keeps the function itself, so that only leaves behind what was computed from it.
 import ./callees { is_call }
 import ./links { Links }
 import ./names { Name }
@@ -13,6 +14,8 @@ type Fact =
   | outdated(Int)         // Running this routine again may give something else.
   | copies_replaced(Int)  // This statement keeps a value that will be replaced.
   | any_callback_outdated
+  | patched(Int)  // This routine is in a patched function, or runs one.
+  | any_callback_patched
   | reloaded(Text)
   | added(Text)  // An import of this module will now succeed.
 
@@ -159,7 +162,9 @@ pub fn Staleness.without_reloads(service: Service, names: [Name]) -> Staleness {
 }
 
 fn edits(service: Service, names: [Name]) -> List<Fact> {
-  names.map(name => Fact.stale(name)) + service.missing.map(module => Fact.added(module))
+  names.map(name => Fact.stale(name))
+    + service.missing.map(module => Fact.added(module))
+    + service.patched.values().flat_map(ids => ids.map(id => Fact.patched(id)))
 }
 
 fn dependencies(service: Service, reloadable: Set<Text>) -> Links<Fact> {
@@ -171,7 +176,43 @@ fn dependencies(service: Service, reloadable: Set<Text>) -> Links<Fact> {
   for name, _ in service.names.definitions { links.add(:stale(name), :replaced(name)) }
   for id, _ in service.routines { link_routine(edit links, service, reloadable, id) }
   for reference in service.references { link_reference(edit links, service, reference) }
+  for (from, to) in patch_links(service) { links.add(from, to) }
   links
+}
+
+// A patch spreads by calls alone, until it gets to a statement, whose module has to be reloaded.
+fn patch_links(service: Service) -> List<(Fact, Fact)> {
+  var links = List<(Fact, Fact)>()
+  if service.patched.is_empty() { return links }
+
+  for id, routine in service.routines {
+    if routine.kind is :statement { links.push((:patched(id), :outdated(id))) }
+    if service.patched_around(id) is some(function) {
+      links.push((:patched(function), :patched(id)))
+    }
+  }
+
+  for reference in service.references {
+    if reference.is_taken_as_value() and reference.reach is :anywhere {
+      for id in reference.callees.routines { links.push((:patched(id), :any_callback_patched)) }
+    }
+
+    if reference.use.is_repeated { continue }
+    for fact in patch_inputs(service, reference) {
+      links.push((fact, :patched(reference.use.routine)))
+    }
+  }
+
+  links
+}
+
+// The facts that would each mean that evaluating this runs a patched function.
+fn patch_inputs(service: Service, reference: Reference) -> List<Fact> {
+  if service.patched.is_empty() or not is_call(reference.use.action) { return [] }
+
+  var facts = service.routines_of(reference).map(id => Fact.patched(id))
+  if reference.is_open() { facts.push(:any_callback_patched) }
+  facts
 }
 
 spec fn is_routine_linked(
@@ -283,7 +324,7 @@ pub fn Staleness.is_replaced(self, name: Name) -> Bool { @causes.has(:replaced(n
 
 // The value that evaluating a reference gave.
 pub fn Staleness.about_result(self, service: Service, reference: Reference) -> Text? {
-  @describe(service, try inputs(service, reference).first_where(fact => @causes.has(fact)))
+  @about_first(service, inputs(service, reference) + patch_inputs(service, reference))
 }
 
 // What a module got from a reference as it loaded.
@@ -307,7 +348,11 @@ pub fn Staleness.about_name(self, service: Service, name: Name) -> Text? {
 }
 
 pub fn Staleness.about_routine(self, service: Service, id: Int) -> Text? {
-  if @causes.has(:outdated(id)) { @describe(service, :outdated(id)) } else { none }
+  @about_first(service, [:outdated(id), :patched(id)])
+}
+
+fn Staleness.about_first(self, service: Service, facts: [Fact]) -> Text? {
+  @describe(service, try facts.first_where(fact => @causes.has(fact)))
 }
 
 fn Staleness.describe(self, service: Service, fact: Fact) -> Text {
@@ -329,8 +374,8 @@ fn Staleness.describe(self, service: Service, fact: Fact) -> Text {
 fn title(service: Service, fact: Fact) -> Text {
   match fact {
     :stale(name) | :replaced(name) => name.text()
-    :outdated(id) | :copies_replaced(id) => service.title(id)
-    :any_callback_outdated => "a function that's chosen at run time"
+    :outdated(id) | :copies_replaced(id) | :patched(id) => service.title(id)
+    :any_callback_outdated | :any_callback_patched => "a function that's chosen at run time"
     :reloaded(module) | :added(module) => module
   }
 }

@@ -30,7 +30,14 @@ pub data Reason { path: Text, line: Int? = none, cause: Cause, detail: Text }
 // copies as it loads.
 pub data Reload { module: Text, path: Text, why: Text, suppliers: List<Text> }
 
-pub type Verdict = nothing | reload(List<Reload>) | restart(List<Reason>)
+// A function that's to be given its new body. The line is that of the running source's `def`.
+pub data Patch { module: Text, function: Text, path: Text, line: Int }
+
+pub type Verdict =
+  | nothing
+  | reload(List<Reload>)
+  | patch(patches: List<Patch>, order: List<Reload>)
+  | restart(List<Reason>)
 
 pub spec fn Verdict.lists(self, module: Str) -> Bool {
   self is :reload(order) and any step in order { step.module == module }
@@ -149,12 +156,23 @@ pub fn Reason.text(self) -> Text {
 }
 
 pub fn Verdict.text(self) -> Text {
-  (heading, lines) = match self {
-    :nothing => ("Nothing to do.", List<Text>())
-    :reload(order) => ("Reload, in this order:", order.map(step => "{step.module}  ({step.why})"))
-    :restart(reasons) => ("Restart, because:", reasons.map(reason => reason.text()))
+  match self {
+    :nothing => "Nothing to do.\n"
+    :reload(order) => reloads_text(order)
+    :patch(patches, order) => {
+      lines = patches.map(each => "{each.module}:{each.function}  ({each.path}:{each.line})")
+      section("Patch:", lines) + reloads_text(order)
+    }
+    :restart(reasons) => section("Restart, because:", reasons.map(reason => reason.text()))
   }
+}
 
+fn reloads_text(order: [Reload]) -> Text {
+  if order.is_empty() { return "" }
+  section("Reload, in this order:", order.map(step => "{step.module}  ({step.why})"))
+}
+
+fn section(heading: Str, lines: [Text]) -> Text {
   var text = "{heading}\n"
   for line in lines { text.add("  {printf.replace_control_chars(line)}\n") }
   text

@@ -43,6 +43,6 @@ test "a restart is only for a cycle, and always has a reason" (copies: List<(Mod
     :restart(reasons) =>
       expect not on_cycle.is_empty() and reasons.map(reason => reason.path).sorted() == on_cycle
     :reload(order) => expect on_cycle.is_empty() and order.size == 4
-    :nothing => expect false
+    :nothing | :patch(_, _) => expect false
   }
 }

@@ -1,0 +1,245 @@
+import ./samples { patched, patching_outcome, patching_verdict_for }
+
+// What's printed for these modules, under the ticket's main program.
+fn advice_for(sample: Str) -> Text {
+  app = "# app.py\nimport sys\nimport api\nfor line in sys.stdin:\n  print(api.probe())\n"
+  patching_verdict_for("{app}{sample}").text()
+}
+
+test "functions beside a connection and beside the sessions are patched" {
+  expect advice_for("""
+    # api.py
+    import db, sessions
+    def probe():
+      sessions.log_in("sita")
+      return db.member("Sita"), sessions.ACTIVE["sita"].is_live(5000)
+    # sessions.py
+    ACTIVE = \{}
+    class Session:
+      def __init__(self, member):
+        self.member = member
+    «|  # Two hours, for slow links.
+    »  def is_live(self, idle):
+        return idle < «3600|7200»
+    def log_in(member):
+      if member not in ACTIVE:
+        ACTIVE[member] = Session(member)
+    # db.py
+    import sqlite3
+    connection = sqlite3.connect(":memory:")
+    def member(name):
+      return connection.execute("select «?|lower(?)»", (name,)).fetchone()
+    """)
+    == "Patch:\n  db:member  (db.py:3)\n  sessions:Session.is_live  (sessions.py:5)\n"
+}
+
+test "copying or registering a patched function calls for no reload" {
+  expect advice_for("""
+    # routes.py
+    ROUTES = \{}
+    def route(path):
+      def register(handler):
+        ROUTES[path] = handler
+        return handler
+      return register
+    # views.py
+    from routes import route
+    @route("/hello")
+    def hello():
+      return "«Hello|Namaste»"
+    # api.py
+    import routes
+    from views import hello
+    def probe():
+      return routes.ROUTES["/hello"](), hello()
+    """)
+    == "Patch:\n  views:hello  (views.py:3)\n"
+}
+
+test "the main program is patched as __main__" {
+  expect patching_verdict_for("""
+    # app.py
+    import sys
+    def answer(line):
+      return "«Hello|Namaste» " + line.strip()
+    def main():
+      print("ready", flush=True)
+      for line in sys.stdin:
+        print(answer(line), flush=True)
+    main()
+    """)
+      .text()
+    == "Patch:\n  __main__:answer  (app.py:2)\n"
+}
+
+test "what was computed at load is reloaded, and so is a patchable module with a stale copy" {
+  expect advice_for("""
+    # api.py
+    import billing, notices, sessions
+    def probe():
+      sessions.log_in("sita")
+      return billing.bill(501), notices.SECONDS, sessions.timeout()
+    # billing.py
+    from tariffs import VAT
+    def bill(rupees):
+      return rupees * (100 + VAT) «//|/» 100
+    # notices.py
+    import sessions
+    SECONDS = sessions.timeout()
+    # sessions.py
+    ACTIVE = set()
+    def log_in(member):
+      ACTIVE.add(member)
+    def timeout():
+      return «3600|7200»
+    # tariffs.py
+    VAT = «13|15»
+    """)
+    == """
+      Patch:
+        sessions:timeout  (sessions.py:4)
+      Reload, in this order:
+        notices  (notices.py:2: start-up: it has already run sessions.timeout, which has changed)
+        tariffs  (edited)
+        billing  (edited)
+
+      """
+}
+
+test "a reload stays a reload" {
+  expect advice_for("""
+    # api.py
+    from billing import fee
+    def probe():
+      return fee()
+    # billing.py
+    def fee():
+      return «50|60»
+    """)
+    == """
+      Reload, in this order:
+        billing  (edited)
+        api  (api.py:1: direct import: it keeps billing.fee, which has changed)
+
+      """
+}
+
+test "changed fields still need a restart, but no state would be lost" {
+  expect patched("""
+    # api.py
+    import sessions
+    def handle(x):
+      sessions.log_in("sita")
+      return sessions.ACTIVE["sita"].quota
+    # sessions.py
+    ACTIVE = \{}
+    class Session:
+      def __init__(self):
+        self.quota = «20|50»
+    def log_in(member):
+      if member not in ACTIVE:
+        ACTIVE[member] = Session()
+    """)
+    == "restart: sessions.py:4 stored value, sessions.py:7 changed fields, sessions.py:7 long-lived object"
+}
+
+// The outcome when rates.fee is edited beside some state, and api.py has these lines 2 and 4.
+fn after_fee_edit(top: Str = "pass", body: Str = "pass") -> Text {
+  patched("""
+    # api.py
+    import functools, lib, rates
+    {top}
+    def handle(x):
+      {body}
+    # rates.py
+    SEEN = []
+    def note(x): SEEN.append(x)
+    def fee(): return «1|2»
+    """)
+}
+
+test "no copy of a patched function is stale" {
+  expect after_fee_edit(
+    top: each(
+      "from rates import *",
+      "charge = rates.fee",
+      "TABLE = [rates.fee]",
+      "def f(g=rates.fee): return g()",
+      "charge = functools.partial(rates.fee)",
+      "lib.subscribe(rates.fee)",
+    ),
+    body: each("rates.note(rates.fee)", "lib.subscribe(lambda: rates.fee())"),
+  ) == "patch rates:fee"
+}
+
+test "a stored or cached result still needs a restart" {
+  expect after_fee_edit(
+    body: each(
+      "rates.note(rates.fee())",
+      "rates.note(lib.retry(rates.fee))",
+      "x.a = [rates.fee][0]()",
+    )
+  ) == "restart: api.py:4 stored value"
+  expect after_fee_edit(top: "@functools.cache\ndef f(): return rates.fee()")
+    == "restart: api.py:3 stored value"
+}
+
+test "so do start-up work that no reload repeats, and a doubt" {
+  expect after_fee_edit(top: "lib.configure(rates.fee())") == "restart: api.py:2 side effect"
+  expect after_fee_edit(body: "eval(x)") == "restart: api.py:4 uncertain"
+  expect patching_outcome("# app.py\ndef port(): return «1|2»\nPORT = port()\nwhile True: input()")
+    == "restart: app.py:2 start-up"
+  expect patching_outcome("# app.py\nwhile True: input()\n# unseen.py\ndef f(): «1|2»")
+    == "restart: unseen.py uncertain"
+}
+
+test "so does an edited function that may never return" {
+  expect patching_outcome("# app.py\ndef main():\n  while True: print(«1|2»)\nmain()")
+    == "restart: app.py:1 running code, app.py:3 start-up"
+}
+
+test "a subclass and a server's handler get a patched method" {
+  expect patching_outcome("""
+    # app.py
+    import http.server, views
+    class Handler(views.Base): pass
+    server = http.server.HTTPServer(('', 80), Handler)
+    server.serve_forever()
+    # views.py
+    import http.server
+    class Base(http.server.BaseHTTPRequestHandler):
+      def do_GET(self): self.send_error(«404|410»)
+    """)
+    == "patch views:Base.do_GET"
+}
+
+test "a patchable module that has to be reloaded loses its state" {
+  expect patched("""
+    # api.py
+    SEEN = []
+    def fee(): return «1|2»
+    def handle(x): SEEN.append(x)
+    import rates
+    {each("FEE = fee()", "from rates import *", "from rates import PLANS")}
+    # rates.py
+    __all__ = [«|'VAT'»]
+    VAT, PLANS = 13, []
+    """)
+    == "restart: api.py:1 lost state"
+}
+
+test "reloading one patchable module may bring on another's reload" {
+  expect patched("""
+    # api.py
+    import a
+    SEEN = []
+    def handle(x): SEEN.append(x); return a.f() + «1|2»
+    # a.py
+    from b import g
+    def f(): return g() + «1|2»
+    # b.py
+    def g(): return «1|2»
+    FIRST = g()
+    """)
+    == "patch api:handle, reload b a"
+}
