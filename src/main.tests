@@ -86,6 +86,8 @@ test "running source that doesn't compile requires a restart" with scenarios {
     write_file("old/billing.py", "\nreturn 1\n")
     expect run_command(usual)
       == restart("billing.py: uncertain: it doesn't compile (line 2: 'return' outside function)")
+    expect run_command("{usual} --patch").stdout
+      .ends_with("  billing.py:2: not patchable: its running source doesn't compile\n")
   })
 }
 

@@ -1,27 +1,56 @@
 // Looks for a way around a restart, by giving the edited functions their new bodies in place.
 import ./advice { describe_both, file_reasons }
 import ./comparison { Comparison }
-import ./python { Function, Python, TooComplex }
+import ./python { Difference, Function, Python, TooComplex }
 import ./snapshot { Snapshot, changed_paths }
-import ./verdict { Verdict }
+import ./verdict { Reason, Verdict }
 
 // `plain` is the advice for these versions without patches.
-pub fn reconsider(plain: Verdict, running: Snapshot, proposed: Snapshot, main: Str) -> Verdict {
-  if plain is not :restart(_) or not file_reasons(running, proposed).is_empty() { return plain }
+pub fn reconsider(
+  take plain: Verdict,
+  running: Snapshot,
+  proposed: Snapshot,
+  main: Str,
+) -> Verdict {
+  if plain is not :restart(_) { return plain }
 
   changed = changed_paths(running, proposed)
-  var patchable = Map<Text, List<Function>>()
+  var patchable = Map<Text, List<Function>>(), unpatchable = List<Reason>()
   for path in changed {
-    some(:code(before, _)) = running.files.get(path) else continue
-    some(:code(after, _)) = proposed.files.get(path) else continue
-    if Python.compare(before, after) is :bodies(functions) { patchable[path] = functions }
+    match difference(running, proposed, path) {
+      some(:bodies(functions)) => patchable[path] = functions
+      some(:other(line, detail)) =>
+        unpatchable.push(Reason { path, line, cause: :not_patchable, detail })
+      none => {}
+    }
   }
 
-  if patchable.is_empty() { return plain }
+  if patchable.is_empty() or not file_reasons(running, proposed).is_empty() {
+    return explain(plain, unpatchable)
+  }
 
   (before, after) = describe_both(running, proposed, main, changed) catch TooComplex(_) {
-    return plain
+    return explain(plain, unpatchable)
   }
 
-  Comparison.with_patches(before, after, changed, patchable).patching_verdict()
+  comparison = Comparison.with_patches(before, after, changed, patchable)
+  explain(comparison.patching_verdict(), unpatchable)
+}
+
+// This is none unless the file is a module of both versions.
+fn difference(running: Snapshot, proposed: Snapshot, path: Str) -> Difference? {
+  match (try running.files.get(path), try proposed.files.get(path)) {
+    (:code(before, _), :code(after, _)) => Python.compare(before, after)
+    (:invalid(_, problem), :code(_, _)) =>
+      Difference.other(problem.line, "its running source doesn't compile")
+    else => none
+  }
+}
+
+// Adds why each module that a restart's reasons are located in can't be patched.
+fn explain(take verdict: Verdict, unpatchable: [Reason]) -> Verdict {
+  :restart(reasons) = verdict else return verdict
+  paths = Set.of(reasons.map(reason => reason.path))
+  all = reasons + unpatchable.filter(reason => paths.has(reason.path))
+  :restart(all.sorted_by(reason => (reason.path[..], reason.line else 0)))
 }

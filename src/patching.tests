@@ -243,3 +243,40 @@ test "reloading one patchable module may bring on another's reload" {
     """)
     == "patch api:handle, reload b a"
 }
+
+test "a restart says why its module isn't patchable" {
+  expect advice_for("""
+    # api.py
+    import sessions
+    def probe():
+      sessions.log_in("sita")
+      return sessions.is_online("sita", 5000)
+    # sessions.py
+    ACTIVE = set()
+    def log_in(member):
+      ACTIVE.add(member)
+    def is_online(member, idle, limit=«3600|7200»):
+      return member in ACTIVE and idle «<|<=» limit
+    """)
+    == """
+      Restart, because:
+        sessions.py:1: lost state: reloading sessions would reset ACTIVE, which sessions.py:3 changes or shares
+        sessions.py:4: not patchable: the edit changes the defaults of is_online
+
+      """
+}
+
+test "it says nothing of a module that's patched, or that could be reloaded" {
+  expect patched("""
+    # api.py
+    import lib, rates, sessions
+    lib.connect(«1|2»)
+    lib.start(«1|2»)
+    # rates.py
+    VAT = «13|15»
+    # sessions.py
+    ACTIVE = []
+    def log_in(x): ACTIVE.append(x); return «1|2»
+    """)
+    == "restart: api.py:2 side effect, api.py:2 not patchable, api.py:3 side effect"
+}

@@ -20,6 +20,7 @@ pub table Cause     | label: Str {
   side_effect       | "side effect"
   removed_name      | "removed name"
   cycle             | "import cycle"
+  not_patchable     | "not patchable"
   uncertain         | "uncertain"
 }
 
