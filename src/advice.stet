@@ -141,13 +141,14 @@ pub fn describe_both(
   proposed: Snapshot,
   main: Str,
   changed: [Text],
+  for_patching: Bool = false,
 ) -> (Service, Service) {
   added = changed.filter(path => is_added_module(running, proposed, path))
-  (describe(running, main, added), describe(proposed, main))
+  (describe(running, main, for_patching, added), describe(proposed, main, for_patching))
 }
 
 // Each of `added` is described as an empty file, so that its imports aren't taken for a library's.
-fn describe(snapshot: Snapshot, main: Str, added: [Text] = []) -> Service {
+fn describe(snapshot: Snapshot, main: Str, for_patching: Bool, added: [Text] = []) -> Service {
   patchers = patcher.copies_in(snapshot)
   sources = snapshot.files.filter_map((path, file) => {
     :code(text, _) = file else return none
@@ -155,7 +156,13 @@ fn describe(snapshot: Snapshot, main: Str, added: [Text] = []) -> Service {
   })
 
   stand_ins = added.map(path => Source { path, text: [] })
-  var service = Service(Python.describe(sources + stand_ins, main), main, added)
+  facts = if for_patching {
+    Python.describe_for_patching(sources + stand_ins, main)
+  } else {
+    Python.describe(sources + stand_ins, main)
+  }
+
+  var service = Service(facts, main, added)
   service.patchers = patchers
   dispatch.resolve(edit service)
   main_loops.demote_start_up_loops(edit service)

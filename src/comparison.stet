@@ -9,6 +9,7 @@ import ./leftovers
 import ./lifetimes { Lifetimes }
 import ./load_order
 import ./names { Name }
+import ./old_bodies
 import ./python { Function }
 import ./service { Loader, Service }
 import ./settings
@@ -351,6 +352,7 @@ fn Comparison.obstacles(self) -> List<Reason> {
     leftovers.stale_holdings(@running, @lifetimes, @staleness).is_empty()
       and leftovers.stale_messages(@running, @lifetimes, @proposed, @edited).is_empty()
       and leftovers.stale_frames(@running, @staleness).is_empty()
+      and old_bodies.still_in_use(@running, @lifetimes, @aliases).is_empty()
       and State(@running, @lifetimes, @aliases)
         .losses(@running, Set.of(@modules_to_reload()))
         .is_empty()
@@ -365,6 +367,7 @@ fn Comparison.obstacles(self) -> List<Reason> {
   reasons.append(leftovers.stale_holdings(@running, @lifetimes, @staleness))
   reasons.append(leftovers.stale_messages(@running, @lifetimes, @proposed, @edited))
   reasons.append(leftovers.stale_frames(@running, @staleness))
+  reasons.append(old_bodies.still_in_use(@running, @lifetimes, @aliases))
   reasons.append(state.losses(@running, Set.of(@modules_to_reload())))
   new_state = State(@proposed, new_lifetimes, @new_aliases)
   reasons.append(@effects(state, new_state))

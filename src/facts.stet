@@ -98,6 +98,7 @@ pub type Target =
   | any_method  // as in `getattr(x, name)`
   | any_subclass  // of the class that it's in, as for `cls()`
   | closure(Size)  // the function or lambda with this routine
+  | local_class  // one that a function defines here. It's only found for patching.
   | returned_by(Size)  // the decorator that this use returned
   | code(digest: Text)  // not a name, but a function's statement, with its literals and operators
   | unbound(name: Text)  // a global that its module looks for before it's sure to have defined it

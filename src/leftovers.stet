@@ -120,17 +120,11 @@ pub fn stale_frames(service: Service, staleness: Staleness) -> List<Reason> {
   waiting = callers.spread(endless).keys()
   var reasons = stale_rounds(service, staleness, Set.of(waiting))
   for id in Set.of(waiting + long_tasks(service, callers)) {
-    routine = service.routines[id]
-    if routine.kind is :statement { continue }  // It's reported with its module.
+    if service.routines[id].kind is :statement { continue }  // It's reported with its module.
 
     subject = staleness.about_routine(service, id) else continue
     detail = "the service may never return from {subject}"
-    reasons.push(Reason {
-      path: service.paths[routine.module],
-      line: routine.line,
-      cause: :running_code,
-      detail,
-    })
+    reasons.push(service.reason_in(id, :running_code, detail))
   }
 
   reasons

@@ -466,6 +466,8 @@ pub fn Lifetimes.keeping(self, id: Int) -> Keeping? {
 
 pub fn Lifetimes.is_lasting(self, id: Int) -> Bool { @lasting.has(:reference(id)) }
 
+pub fn Lifetimes.is_held(self, id: Int) -> Bool { @held.has(:reference(id)) }
+
 pub fn Lifetimes.has_instance(self, global: Name) -> Bool { @instances.has(:global(global)) }
 
 pub fn Lifetimes.is_shared(self, id: Int) -> Bool { @shared.has(:reference(id)) }

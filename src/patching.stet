@@ -29,7 +29,13 @@ pub fn reconsider(
     return explain(plain, unpatchable)
   }
 
-  (before, after) = describe_both(running, proposed, main, changed) catch TooComplex(_) {
+  (before, after) = describe_both(
+    running,
+    proposed,
+    main,
+    changed,
+    for_patching: true,
+  ) catch TooComplex(_) {
     return explain(plain, unpatchable)
   }
 

@@ -27,13 +27,17 @@ def compare(running, proposed):
     return differences.compare(running, proposed)
 
 
-def describe(sources, main):
+def describe_for_patching(sources, main):
+    return describe(sources, main, for_patching=True)
+
+
+def describe(sources, main, for_patching=False):
     names = modules.name_modules([source.path for source in sources])
     service = {}
     for source in sources:
         with reading(source.path):
             name = names[source.path]
-            service[name] = modules.Module(name, source.path, source.text, source.path == main)
+            service[name] = modules.Module(name, source.path, source.text, source.path == main, for_patching)
 
     for module in service.values():
         with reading(module.path):

@@ -23,4 +23,7 @@ pub port Python {
 
   // Every source has to compile. `main` is the path of the one that runs as the program.
   describe(sources: [Source], main: Str) readonly -> Facts fails TooComplex
+
+  // Likewise, with the further uses that only matter to a patch.
+  describe_for_patching(sources: [Source], main: Str) readonly -> Facts fails TooComplex
 }

@@ -1,6 +1,8 @@
 // One version of a service, with each use resolved.
 import ./callees { Callees, Directory, is_call }
-import ./facts { Condition, Contents, Doubt, Facts, Flow, Module, Passage, Routine, Step, Use }
+import ./facts {
+  Condition, Contents, Dotted, Doubt, Facts, Flow, Module, Passage, Routine, Step, Use,
+}
 import ./links { Links }
 import ./names { End, Name, Names, Resolution, importable, name_of, with_packages }
 import ./verdict { Cause, Reason }
@@ -365,6 +367,7 @@ pub fn Reference.spelling(self) -> Text {
     :any_method
       | :any_subclass
       | :closure(_)
+      | :local_class
       | :code(_)
       | :object(_)
       | :change(_, _)
@@ -375,6 +378,19 @@ pub fn Reference.spelling(self) -> Text {
       | :receiver
       | :unknown => "something that's only known at run time"
   }
+}
+
+// The `c` of a target such as `a.b.c`.
+pub fn Reference.last_word(self) -> Text {
+  if @use.target is :dotted(Dotted { attributes: [.., word], .. }) {
+    word
+  } else {
+    @member() else ""
+  }
+}
+
+pub fn Service.reason_in(self, id: Int, cause: Cause, take detail: Text) -> Reason {
+  Reason { path: @paths[@routines[id].module], line: @routines[id].line, cause, detail }
 }
 
 pub fn Service.reason(self, reference: Reference, cause: Cause, take detail: Text) -> Reason {

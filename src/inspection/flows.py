@@ -285,7 +285,8 @@ class Statement:
                 self.sent["returned", node.routine.index] |= self.of(body)
                 return self.function_value(node, node)
             case Defined(definition=ast.ClassDef(body=body)):
-                return self.own_use(node) or self.container(node, self.of(*body))
+                local = {(self.uses.local_classes[node], WHOLE)} if node in self.uses.local_classes else set()
+                return self.own_use(node) or self.container(node, self.of(*body)) | local
             case Defined(definition=function):
                 return self.function_value(node, function)
             case ast.Compare(left, _, others):

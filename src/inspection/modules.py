@@ -8,8 +8,8 @@ from . import library, syntax
 
 
 class Module:
-    def __init__(self, name, path, source, is_main):
-        self.name, self.path = name, path
+    def __init__(self, name, path, source, is_main, for_patching):
+        self.name, self.path, self.for_patching = name, path, for_patching
         self.package = name if path.endswith("/__init__.py") else name.rpartition(".")[0]
         self.table = symtable.symtable(source, path, "exec")
         self.tree = DropUnreached(is_main).visit(syntax.parse(source))

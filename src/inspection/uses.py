@@ -17,12 +17,13 @@ from .outline import CONSTRUCTORS, Defined, parameters
 class Uses:
     def __init__(self, outline, names, method_names, first_use):
         self.names, self.method_names, self.first_use = names, method_names, first_use
-        self.body = outline.module.tree.body
+        self.body, self.for_patching = outline.module.tree.body, outline.module.for_patching
         self.found = []
         self.values = {}  # for a node, the use that gives its value
         self.calls = defaultdict(dict)  # for a statement or a lambda, the node of each use that calls or imports
         self.writes = {}  # for a target that begins with a global, the use that assigns it
         self.closures = {}  # for a routine, the use that gives its function
+        self.local_classes = {}  # likewise, for a class that a function defines
         self.cached_calls = {}  # for a cached function or a call that makes one, a use for the calls that fill it
         self.indirect_calls = {}  # for a call such as `map(f, xs)`, the uses that call f
         self.offers = {}  # for a library's harmless call, the uses for the arguments that it may call
@@ -93,6 +94,8 @@ class Uses:
             case Defined(definition=ast.ClassDef(name)):
                 if variable(node, name)[0] is None:
                     self.values[node] = self.add(node, self.global_target(name), Action.read, Role.own)
+                elif self.for_patching and node.context.routine.parent:
+                    self.local_classes[node] = self.add(node, Target.local_class, Action.read)
             case Defined(definition=function):
                 is_nested = function.routine.kind is RoutineKind.closure
                 self.add_closure(node, function.routine, Role.other if is_nested else Role.own)

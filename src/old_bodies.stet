@@ -1,0 +1,111 @@
+// Reasons to restart that come from code which a patch can't reach: what a function's old body has
+// made, and a call of it that's still running.
+import ./aliases { Aliases }
+import ./callees { is_call }
+import ./lifetimes { Lifetimes }
+import ./links { Links }
+import ./nodes { Node, at_any_depth }
+import ./service { Service }
+import ./verdict { Reason }
+
+pub fn still_in_use(service: Service, lifetimes: Lifetimes, aliases: Aliases) -> List<Reason> {
+  if service.patched.is_empty() { return [] }
+  kept_code(service, lifetimes, aliases) + started_loops(service, aliases)
+}
+
+fn kept_code(service: Service, lifetimes: Lifetimes, aliases: Aliases) -> List<Reason> {
+  put_away = aliases.leading_to(hiding_places(service, aliases))
+  var reasons = List<Reason>()
+  for id, reference in service.references {
+    function = service.patched_around(reference.use.routine) else continue
+    is_put_away = put_away.has(Node { spot: :use(id) })
+    is_kept = lifetimes.is_held(id) or (is_put_away and lifetimes.keeping(id) is not none)
+    what = match reference.use.target {
+      :closure(_) if is_kept and reference.use.action is :read => "closure"
+      :local_class if is_kept => "class"
+      :object(:iterator) if is_put_away => "generator"
+      else => continue
+    }
+
+    detail = "a {what} that {service.title(function)} made here may be kept, with its old code"
+    reasons.push(service.reason(reference, :long_lived_object, detail))
+  }
+
+  // What a special method returns counts as part of its object, but each call makes a new one.
+  for id, routine in service.routines {
+    if not routine.has_yield or routine.kind is :implicit { continue }
+    if service.patched_around(id) is not none and put_away.has(Node { spot: :returned(id) }) {
+      detail = "a generator that {service.title(id)} made may be kept, with its old code"
+      reasons.push(service.reason_in(id, :long_lived_object, detail))
+    }
+  }
+
+  reasons
+}
+
+// The globals, the fields and the libraries' arguments.
+fn hiding_places(service: Service, aliases: Aliases) -> List<Node> {
+  var spots = aliases.given_away.filter(spot => spot is :argument(_, _)) + [:stored]
+  for name, _ in service.names.definitions { spots.push(:global(name.module, name.name)) }
+  for reference in service.references {
+    if reference.use.target is :change(:attribute(name), _) { spots.push(:field(name)) }
+  }
+
+  spots.flat_map(spot => at_any_depth(spot))
+}
+
+// A library's call that has one of these in its name may run a function just once, and for good.
+const starter_words: List<Text> = [
+  "apply", "call_", "enter", "process", "run", "spawn", "start", "submit", "task", "thread",
+  "timer",
+]
+
+// The patched functions that may be in a loop which a library started.
+fn started_loops(service: Service, aliases: Aliases) -> List<Reason> {
+  var calls = Links<Int>(), callers = Links<Int>(), looping = List<Int>()
+  for call in service.references {
+    if not is_call(call.use.action) { continue }
+    for callee in service.routines_of(call) {
+      if not call.use.is_repeated { calls.add(call.use.routine, callee) }
+      callers.add(callee, call.use.routine)
+    }
+  }
+
+  for id, routine in service.routines {
+    if routine.may_go_on or routine.never_returns { looping.push(id) }
+  }
+
+  leads_to_loop = callers.spread(looping)
+  calls.spread(started_routines(service, aliases)).filter_map((id, _) => {
+    if not leads_to_loop.has(id) or service.patched_around(id) != id { return none }
+    detail = "the service may never return from {service.title(id)}, which has changed"
+    service.reason_in(id, :running_code, detail)
+  })
+}
+
+// The functions that are given to a starter, and the methods that serve a whole connection.
+fn started_routines(service: Service, aliases: Aliases) -> List<Int> {
+  arguments = aliases.given_away.filter(spot => {
+    :argument(call, _) = spot else return false
+    name = service.references[call].last_word().lower_ascii()
+    starter_words.any(word => name.contains(word))
+  })
+
+  var started = List<Int>()
+  for node, _ in aliases.leading_to(arguments.flat_map(spot => at_any_depth(spot))) {
+    Node { spot: :use(id), depth: :itself } = node else continue
+    taken = service.references[id]
+    if taken.is_taken_as_value() { started.extend(taken.callees.routines) }
+  }
+
+  lent =
+    service.references.filter(each => each.reach is :lent).flat_map(each => each.callees.classes)
+  handlers = Set.of(lent.flat_map(class => service.names.ancestors(class)))
+  for id, routine in service.routines {
+    if routine.name == "handle" and service.owners(id).any(class => handlers.has(class)) {
+      started.push(id)
+    }
+  }
+
+  started
+}
