@@ -79,6 +79,7 @@ pub fn Directory.callees(self, use: Use, ends: [End]) -> Callees {
     :closure(routine) => callees.routines.push(routine)
     :returned_by(call) => callees = @decorator_from(@facts.uses[call])
     :star(_)
+      | :implied(_, _)
       | :local_class
       | :code(_)
       | :object(_)

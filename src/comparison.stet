@@ -290,7 +290,8 @@ fn Comparison.stale_copies(self) -> Map<Text, List<Reason>> {
   var found = List<(Bool, Text, Reason)>()
   for reference in @running.references {
     subject = @staleness.about_copy(@running, reference) else continue
-    has_run = is_call(reference.use.action) and reference.use.role is :task | :other
+    has_run = (is_call(reference.use.action) and reference.use.role is :task | :other)
+      or reference.use.target is :implied(_, _)
     cause = if has_run { Cause.start_up } else { cause_of(reference.use.role) }
     is_missing = reference.ends.any(end => end is :module(name) and @running.missing.has(name))
     verb = if has_run { "has already run" } else if is_missing { "didn't find" } else { "keeps" }

@@ -6,7 +6,7 @@ import ./facts { Spot }
 import ./links { Links }
 import ./names { Name }
 import ./namesakes
-import ./nodes { Edge, Node, at_any_depth, backward, forward }
+import ./nodes { Depth, Edge, Node, at_any_depth, backward, forward }
 import ./service { Reach, Service }
 
 pub fn resolve(edit service: Service) {
@@ -97,7 +97,7 @@ fn find_methods(service: Service, aliases: Aliases) -> Map<Size, List<Int>> {
 }
 
 // The methods with these names, by where their objects come from.
-fn by_receivers(service: Service, names: Set<Text>) -> Map<List<Node>, List<Int>> {
+pub fn by_receivers(service: Service, names: Set<Text>) -> Map<List<Node>, List<Int>> {
   instances = namesakes.instances(service)
   var groups = Map<List<Node>, List<Int>>()
   for id, reference in service.references {
@@ -182,7 +182,9 @@ pub fn is_followed(service: Service, spot: Spot) -> Bool {
       service.names.bindings(Name { module, name }).all(each => each.kind is :value | :alias)
     :operand(id) => {
       call = service.references[id]
-      call.use.action is :plain_method or (call.use.action is :call and call.member() is none)
+      call.use.action is :plain_method
+        or call.use.target is :implied(_, _)
+        or (call.use.action is :call and call.member() is none)
     }
     :argument(id, label) => {
       call = service.references[id]
@@ -208,9 +210,9 @@ fn indirect_calls(service: Service) -> List<(Spot, Size)> {
 }
 
 // The ways to some calls.
-type Routes { aliases: read Aliases, links: Links<Int>, calls: Map<Spot, List<Size>> }
+pub type Routes { aliases: read Aliases, links: Links<Int>, calls: Map<Spot, List<Size>> }
 
-fn Routes.new(aliases: Aliases, edges: [Edge], ends: [(Spot, Size)]) -> Routes {
+pub fn Routes.new(aliases: Aliases, edges: [Edge], ends: [(Spot, Size)]) -> Routes {
   var calls = Map<Spot, List<Size>>()
   for (spot, call) in ends { calls.get_or_insert(spot, []).push(call) }
 
@@ -220,7 +222,16 @@ fn Routes.new(aliases: Aliases, edges: [Edge], ends: [(Spot, Size)]) -> Routes {
 }
 
 // The calls that these objects get to, themselves or in a container.
-fn Routes.from(self, starts: [Node]) -> Set<Size> {
-  reached = @links.spread(@aliases.nodes.numbers(starts)).keys()
-  Set.of(reached.flat_map(number => @calls.get(@aliases.nodes.at(number).spot) else []))
+pub fn Routes.from(self, starts: [Node]) -> Set<Size> { @from_where(starts, (_, _) => true) }
+
+// Likewise, but it's asked about each call, and how deep in its spot's value the objects are.
+pub fn Routes.from_where(self, starts: [Node], is_wanted: fn(Size, Depth) -> Bool) -> Set<Size> {
+  var found = Set<Size>()
+  for number, _ in @links.spread(@aliases.nodes.numbers(starts)) {
+    node = @aliases.nodes.at(number)
+    calls = @calls.get(node.spot) else continue
+    found.extend(calls.filter(call => is_wanted(call, node.depth)))
+  }
+
+  found
 }

@@ -35,6 +35,8 @@ pub data Routine {
   parent: Size?,      // the routine that defines it
   takes_class: Bool,  // Its receiver is a class, as for `__new__` or a class method.
   is_setter: Bool,    // It's a property's setter or deleter.
+  is_getter: Bool,    // Reading the attribute of its name runs it.
+  is_traced: Bool,    // It's implicit, but there's an implied use wherever it may run.
   is_branch: Bool,    // It's a statement such as an `if`, which may skip some of its code.
   never_returns: Bool,
   may_go_on: Bool,  // It has a loop that may last for days, though it can end.
@@ -95,6 +97,9 @@ pub type Target =
   | method(Text)  // of an object whose class isn't known
   | own_method(Text)  // of `self` or `super()`
   | operator(method: Text)  // which is only called if one of the service's objects gets there
+  // The properties that are read here, with "*" for any, and the special methods that are run on
+  // its operand, or also on that one's items if it's deep. It's only found for patching.
+  | implied(methods: List<Text>, is_deep: Bool)
   | any_method  // as in `getattr(x, name)`
   | any_subclass  // of the class that it's in, as for `cls()`
   | closure(Size)  // the function or lambda with this routine

@@ -5,7 +5,7 @@ from contextlib import contextmanager
 
 from stet import Facts, Module, Routine, TooComplex
 
-from inspection import branches, differences, modules, syntax
+from inspection import branches, differences, implied, modules, syntax
 from inspection.definitions import find_definitions
 from inspection.doubts import find_doubts
 from inspection.flows import find_statements
@@ -92,6 +92,8 @@ def add_module(facts, outline, packages, method_names, attributes):
             parent=routine.parent and routine.parent.index,
             takes_class=takes_class(routine),
             is_setter=is_setter(routine),
+            is_getter=implied.is_getter(routine),
+            is_traced=implied.is_traced(routine),
             is_branch=isinstance(routine.node, branches.BRANCHES),
             never_returns=routine.never_returns,
             may_go_on=routine.may_go_on,

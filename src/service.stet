@@ -25,6 +25,7 @@ pub data Reference {
   choices: List<Size> = [],  // the functions and classes that are seen to get to an indirect call
   is_closed: Bool = false,   // Its choices are all that it may call.
   resumed: List<Size> = [],  // the `yield`s that a call may send its argument to
+  implied: List<Int> = [],   // the routines that it may run unseen, if patches are wanted
 }
 
 pub data Service {
@@ -257,6 +258,7 @@ pub fn Loader.new(service: Service, loaded: Set<Text>) -> Loader {
       for callee in reference.callees.routines { loader.calls.add(from, callee) }
     }
 
+    for callee in reference.implied { loader.calls.add(from, callee) }
     for module in reference.loaded_modules() {
       if loaded.has(module) { continue }
       for statement in loader.statements.get(module) else [] { loader.calls.add(from, statement) }
@@ -367,6 +369,7 @@ pub fn Reference.spelling(self) -> Text {
     :any_method
       | :any_subclass
       | :closure(_)
+      | :implied(_, _)
       | :local_class
       | :code(_)
       | :object(_)

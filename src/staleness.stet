@@ -187,6 +187,7 @@ fn patch_links(service: Service) -> List<(Fact, Fact)> {
 
   for id, routine in service.routines {
     if routine.kind is :statement { links.push((:patched(id), :outdated(id))) }
+    if routine.name == "__call__" { links.push((:patched(id), :any_callback_patched)) }
     if service.patched_around(id) is some(function) {
       links.push((:patched(function), :patched(id)))
     }
@@ -194,7 +195,7 @@ fn patch_links(service: Service) -> List<(Fact, Fact)> {
 
   for reference in service.references {
     if reference.is_taken_as_value() and reference.reach is :anywhere {
-      for id in reference.callees.routines { links.push((:patched(id), :any_callback_patched)) }
+      for id in run_by(service, reference) { links.push((:patched(id), :any_callback_patched)) }
     }
 
     if reference.use.is_repeated { continue }
@@ -208,11 +209,25 @@ fn patch_links(service: Service) -> List<(Fact, Fact)> {
 
 // The facts that would each mean that evaluating this runs a patched function.
 fn patch_inputs(service: Service, reference: Reference) -> List<Fact> {
-  if service.patched.is_empty() or not is_call(reference.use.action) { return [] }
+  if service.patched.is_empty() { return [] }
 
-  var facts = service.routines_of(reference).map(id => Fact.patched(id))
-  if reference.is_open() { facts.push(:any_callback_patched) }
-  facts
+  var routines = List<Int>(), facts = List<Fact>()
+  if is_call(reference.use.action) {
+    routines = run_by(service, reference)
+    for id in reference.choices { routines.append(run_by(service, service.references[id])) }
+    if reference.is_open() { facts.push(:any_callback_patched) }
+  }
+
+  (routines + reference.implied).map(id => Fact.patched(id)) + facts
+}
+
+// A traced method counts where it runs, and not where its object is made. But Python itself runs an
+// exception's and a metaclass's.
+fn run_by(service: Service, reference: Reference) -> List<Int> {
+  is_followed = not reference.callees.classes.is_empty()
+    and reference.use.role is not :base
+    and not reference.flows.any(flow => flow.sink is :raised and flow.closeness is :whole)
+  reference.callees.routines.filter(id => not (is_followed and service.routines[id].is_traced))
 }
 
 spec fn is_routine_linked(

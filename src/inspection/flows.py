@@ -59,6 +59,8 @@ class Statement:
             known = self.size()
             for node in self.nodes:
                 self.values[node] = self.evaluate(node) or set()
+                if node in uses.implied:
+                    self.values[node] = self.values[node] | {(uses.implied[node], COMPUTED)}
         self.keep_carried_variables()
         self.keep_suspended_variables()
         for node in nodes:

@@ -104,6 +104,12 @@ CALLED_KEYWORDS = {"key", "target", "default_factory", "object_hook"}
 # These methods of a pool or an event loop call the argument at this position.
 RUNNERS = {"apply": 0, "apply_async": 0, "imap": 0, "map": 0, "run_in_executor": 1, "starmap": 0, "submit": 0}
 
+# These harmless calls run none of their arguments' code, apart from hashing and comparing them.
+HOLDERS = set("""
+    add append appendleft callable dict discard get id insert isinstance issubclass partial pop put put_nowait remove
+    setdefault type
+""".split())
+
 PROPERTY_MAKERS = {"functools.cached_property", "property"}
 
 ANNOTATION_READERS = {"get_annotations", "get_type_hints", "getfullargspec", "inspect.signature", "__annotations__"}

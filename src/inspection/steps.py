@@ -28,6 +28,8 @@ class Steps:
         for node in statement.nodes:
             if not is_leaf(node):
                 self.visit(node)
+            if node in self.uses.implied:
+                self.send(self.of(node), ("operand", self.uses.implied[node]))
         for sink, origins in statement.sent.items():
             if sink[0] in ("stored", "returned", "raised"):
                 self.send(origins, sink)

@@ -6,7 +6,7 @@ from collections import defaultdict
 
 from stet import Action, Dotted, Role, RoutineKind, Target, Use
 
-from . import assignments, library, syntax
+from . import assignments, implied, library, syntax
 from .definitions import is_alias
 from .library import Behavior
 from .modules import Star
@@ -28,6 +28,7 @@ class Uses:
         self.indirect_calls = {}  # for a call such as `map(f, xs)`, the uses that call f
         self.offers = {}  # for a library's harmless call, the uses for the arguments that it may call
         self.caught = {}  # for a handler, or for anything else that gets the exception being handled, a use for that
+        self.implied = {}  # for an expression, a use for the methods that it may run with no call
         self.updates = {}  # for a variable's `+=` or the like, a use that stands for any change that it makes
         self.receivers = {
             (routine.node.inner.scope, first.arg): routine
@@ -81,6 +82,8 @@ class Uses:
     def visit(self, node):
         if self.is_read_early(node):
             self.add(node, Target.unbound(node.id), Action.read)
+        if self.for_patching and isinstance(node, ast.expr):
+            self.visit_implied(node)
         match node:
             case ast.Import([alias]):
                 self.add(node, Target.dotted(Dotted(alias.name, [])), Action.load, Role.import_)
@@ -120,6 +123,12 @@ class Uses:
             case ast.AugAssign(ast.Name(), _, value):
                 if not isinstance(value, ast.Constant) and not self.names.is_container(value):
                     self.updates[node] = self.add(node, Target.update, Action.read)
+
+    def visit_implied(self, node):
+        run = implied.methods_run(node, self.names)
+        if methods := (run & {implied.ANY_PROPERTY}).union(*(self.method_names.get(name, []) for name in run)):
+            target = Target.implied(sorted(methods), implied.is_deep(node, run))
+            self.implied[node] = self.add(node, target, Action.read)
 
     def visit_text(self, node, text):
         """A library may look up a name such as "jobs:poll" for itself."""

@@ -1,0 +1,62 @@
+import ./samples { patched }
+
+// The outcome when a long-lived Plan has this member, and api.py has these lines 2 and 4.
+fn with_member(member: Str, body: Str, top: Str = "pass") -> Text {
+  patched("""
+    # api.py
+    import collections, functools, json, lib, operator, plans, re, types
+    {top}
+    def handle(x):
+      plan = plans.find(x); {body}
+    # plans.py
+    PLANS, LOG = \{}, []
+    class Plan:
+      {member.replace("\n", "\n  ")}
+    def find(x): return PLANS.setdefault(x, Plan())
+    def fee(*_): return «1|2»
+    BASIC = Plan()
+    """)
+}
+
+const price = "@property\ndef price(self): return «1|2»"
+
+test "a property is patched unless its result is stored" {
+  member = each(price, "@property\ndef price(self): return fee()")
+  read = each(
+    "plan.price",
+    "plans.BASIC.price.real",
+    "getattr(plan, x)",
+    "'\{0.price}'.format(plan)",
+    "max([plan], key=operator.attrgetter('price'))",
+  )
+  expect with_member(member, "print({read})").starts_with("patch ")
+  expect with_member(member, "plans.LOG.append({read})") == "restart: api.py:4 stored value"
+}
+
+test "a module that read it as it loaded is reloaded" {
+  expect with_member(price, "pass", top: "PRICE = plans.BASIC.price")
+    == "patch plans:Plan.price plans:fee, reload api"
+}
+
+test "a special method is patched unless its result is stored" {
+  (name, result) = each(
+    ("__str__", "str(plan)"),
+    ("__repr__", "f'\{[plan]}'"),
+    ("__repr__", "repr(types.SimpleNamespace(plan=plan))"),
+    ("__len__", "1 if plan else 2"),
+    ("__iter__", "[n for n in plan]"),
+    ("__getitem__", "plan[0]"),
+    ("__radd__", "sum([plan])"),
+    ("__call__", "plan()"),
+  )
+  member = "def {name}(self, *_): return «1|2»"
+  expect with_member(member, "plans.LOG.append(str(x)); print({result})")
+    == "patch plans:Plan.{name} plans:fee"
+  expect with_member(member, "plans.LOG.append({result})") == "restart: api.py:4 stored value"
+}
+
+test "a result that Python itself keeps needs a restart" {
+  member =
+    each("def __hash__(self): return «1|2»", "@cached_property\ndef price(self): return fee()")
+  expect with_member(member, "pass").contains("long-lived object")
+}
