@@ -89,6 +89,7 @@ pub data Use {
   is_repeated: Bool,   // It's in the routine's endless loop, so it looks its target up again.
   is_optional: Bool,   // If its name is missing, that's caught, or a builtin stands in.
   gives_handle: Bool,  // It's a call that gives a thread, a timer, a task, a server or a wrapper.
+  is_only_held: Bool,  // It's an offer that's never taken up, as in `dict(a=f)`.
 }
 
 pub type Target =
@@ -98,7 +99,8 @@ pub type Target =
   | own_method(Text)  // of `self` or `super()`
   | operator(method: Text)  // which is only called if one of the service's objects gets there
   // The properties that are read here, with "*" for any, and the special methods that are run on
-  // its operand, or also on that one's items if it's deep. It's only found for patching.
+  // its operand, with "()" for any code that it has. If it's deep, that goes for the operand's
+  // items too. It's only found for patching.
   | implied(methods: List<Text>, is_deep: Bool)
   | any_method  // as in `getattr(x, name)`
   | any_subclass  // of the class that it's in, as for `cls()`

@@ -1,20 +1,26 @@
 // Finds the calls that the source doesn't spell out, so that a patched function's results can be
 // followed from them.
 import ./aliases { Aliases }
+import ./callees { is_call }
 import ./dispatch { Routes, by_receivers }
 import ./facts { Spot }
-import ./nodes { Edge, Node, at_any_depth }
+import ./nodes { Edge, Node, at_any_depth, forward }
 import ./service { Service }
 
-// Each pair is a reference, and a routine that it may run.
-type Runs = List<(Size, Int)>
+// Each pair is a reference, and a routine that it may run. None stands for any callback.
+type Runs = List<(Size, Int?)>
 
 pub fn resolve(edit service: Service) {
   aliases = Aliases(service)
-  runs = properties(service) + special_methods(service, aliases)
+  runs =
+    properties(service) + special_methods(service, aliases) + run_by_libraries(service, aliases)
 
   var references = replace(edit service.references, [])
-  for (id, routine) in runs { references[id].implied.push(routine) }
+  for (id, run) in runs {
+    edit implied = references[id].implied
+    if run is some(routine) { implied.routines.push(routine) } else { implied.is_indirect = true }
+  }
+
   service.references = references
 }
 
@@ -55,6 +61,98 @@ fn special_methods(service: Service, aliases: Aliases) -> Runs {
     }
   }
 
+  runs
+}
+
+// What a library returns may come from any function that it's given, or any method of an object.
+fn run_by_libraries(service: Service, aliases: Aliases) -> Runs {
+  edges = ways(service, aliases)
+  ends = library_inputs(service, aliases)
+  lent_methods(service, Routes(aliases, edges, ends))
+    + lent_functions(service, aliases, edges, ends + field_calls(service))
+}
+
+// Each library call whose result may come from what's at a spot, after that spot.
+fn library_inputs(service: Service, aliases: Aliases) -> List<(Spot, Size)> {
+  var inputs = aliases.given_away.filter_map(spot => {
+    :argument(id, _) | :operand(id) = spot else return none
+    call = service.references[id]
+    is_only_kept = call.use.role is :decorator or (spot is :argument(_, _) and call.makes_handle())
+    if not is_only_kept and is_result_used(service, id) { (spot, id) } else { none }
+  })
+
+  for id, reference in service.references {
+    if reference.use.target is :implied(names, _) and names.has("()") {
+      inputs.push((:operand(id), id))
+    }
+  }
+
+  inputs
+}
+
+// Neither `sys.exit(app.run())` nor `Server(api).run()` does anything with what a method returned.
+fn is_result_used(service: Service, call: Size) -> Bool {
+  service.references[call].flows.any(flow => match flow.sink {
+    :tried(_) => false
+    :argument(id) => service.references[id].last_word() != "exit"
+    :receiver(id) => service.references[id].flows.any(each => each.sink is not :tried(_))
+    else => true
+  })
+}
+
+// The calls that seem to be of a library's method, though a function may be in a field of that
+// name.
+fn field_calls(service: Service) -> List<(Spot, Size)> {
+  var calls = List<(Spot, Size)>()
+  for id, call in service.references {
+    if is_call(call.use.action) and not call.callees.is_indirect and call.member() is some(name) {
+      calls.push((:field(name), id))
+    }
+  }
+
+  calls
+}
+
+// A class that an unknown library is given is taken for a handler, whose methods it only runs
+// later.
+fn lent_methods(service: Service, routes: Routes) -> Runs {
+  var runs: Runs = []
+  names =
+    Set.of(service.routines.filter(each => each.kind is :method | :implicit).map(each => each.name))
+  for starts, methods in by_receivers(service, names) {
+    as_classes = routes.from_where(
+      starts.filter(node => node.spot is :global(_, _)),
+      (id, _) => service.references[id].use.target is :implied(_, _),
+    )
+
+    for id in routes.from(starts.filter(node => node.spot is not :global(_, _))).union(as_classes) {
+      for method in methods { runs.push((id, method)) }
+    }
+  }
+
+  runs
+}
+
+// Following each function through the indirect calls would take too long, so those go together.
+fn lent_functions(service: Service, aliases: Aliases, edges: [Edge], ends: [(Spot, Size)]) -> Runs {
+  direct = edges.filter(edge => aliases.nodes.at(edge.1).spot is not :any_argument(_) | :any_result)
+  routes = Routes(aliases, direct, ends)
+  var taken = Map<Int, List<Node>>(), runs: Runs = []
+  for id, reference in service.references {
+    if not reference.is_taken_as_value() or not reference.callees.classes.is_empty() { continue }
+    for routine in reference.callees.routines.filter(each => not service.routines[each].is_getter) {
+      taken.get_or_insert(routine, []).push(Node { spot: :use(id) })
+    }
+  }
+
+  for routine, starts in taken {
+    for call in routes.from(starts) { runs.push((call, routine)) }
+  }
+
+  passed_on = aliases.nodes.spread(forward(edges), taken.values().flat_map(starts => starts))
+    .keys()
+    .filter(node => node.spot is :any_argument(_) | :any_result)
+  for call in Routes(aliases, edges, ends).from(passed_on) { runs.push((call, none)) }
   runs
 }
 

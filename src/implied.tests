@@ -60,3 +60,31 @@ test "a result that Python itself keeps needs a restart" {
     each("def __hash__(self): return «1|2»", "@cached_property\ndef price(self): return fee()")
   expect with_member(member, "pass").contains("long-lived object")
 }
+
+test "a function's result is followed through a call that seems to be a library's" {
+  (top, result) = each(
+    ("def spell(f): return re.sub('a', f, 'a')", "spell(plans.fee)"),
+    ("HOOKS = types.SimpleNamespace(charge=plans.fee)", "HOOKS.charge()"),
+    ("Hooks = collections.namedtuple('H', 'charge'); HOOKS = Hooks(plans.fee)", "HOOKS.charge()"),
+    ("def attach(x): x.charge = plans.fee", "x.charge()"),
+  )
+  expect with_member("pass", "print({result})", top) == "patch plans:fee"
+  expect with_member("pass", "plans.LOG.append({result})", top) == "restart: api.py:4 stored value"
+}
+
+test "so is a method's, and through another name that its class gives it" {
+  member = "def cost(self): return «1|2»\nprice = cost\nTABLE = [cost]"
+  result =
+    each("lib.render(plan)", "json.dumps(1, cls=plans.Plan)", "plan.price()", "plan.TABLE[0](plan)")
+  expect with_member(member, "print({result})") == "patch plans:Plan.cost plans:fee"
+  expect with_member(member, "plans.LOG.append({result})") == "restart: api.py:4 stored value"
+}
+
+test "and through a generic function" {
+  top = "@functools.singledispatch\ndef show(x): pass\n@show.register(int)\ndef number(x): return plans.fee()"
+  expect with_member("pass", "plans.LOG.append(show(1))", top) == "restart: api.py:7 stored value"
+}
+
+test "a call that only holds a function hasn't run it" {
+  expect with_member("pass", "pass", top: "TABLE = dict(fee=plans.fee)") == "patch plans:fee"
+}

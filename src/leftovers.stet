@@ -20,7 +20,7 @@ pub fn stale_holdings(
   lifetimes: Lifetimes,
   staleness: Staleness,
 ) -> List<Reason> {
-  var reasons = List<Reason>()
+  var reasons = List<Reason>(), reported = Set<Size>()
   for id, reference in service.references {
     keeping = lifetimes.keeping(id) else continue
     if keeping is :message { continue }
@@ -34,9 +34,12 @@ pub fn stale_holdings(
     subject = staleness.about_result(service, reference) else owner else continue
     (cause, lead) = wording(keeping)
     reasons.push(service.reason(reference, cause, "{lead} {subject}"))
+    reported.add(id)
   }
 
   for function, call in lifetimes.relayed {
+    if reported.has(call) and not service.references[call].implied.routines.is_empty() { continue }
+
     routines = service.references[function].callees.routines
     subject = routines.filter_map(id => staleness.about_routine(service, id)).first() else continue
     detail = "what a library returns here is kept, and may come from {subject}"

@@ -153,10 +153,9 @@ fn relaying_arguments(service: Service, aliases: Aliases) -> List<Spot> {
   given_away = Set.of(aliases.given_away)
   service.steps.filter_map(step => {
     :argument(id, _) = step.end else return none
-    (use, callees) = (service.references[id].use, service.references[id].callees)
+    callees = service.references[id].callees
     is_unknown = given_away.has(step.end) or (callees.is_library and callees.routines.is_empty())
-    is_handle = use.gives_handle or use.role is :task | :decorator or not callees.classes.is_empty()
-    if is_unknown and not is_handle { step.end } else { none }
+    if is_unknown and not service.references[id].makes_handle() { step.end } else { none }
   })
 }
 

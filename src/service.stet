@@ -23,9 +23,9 @@ pub data Reference {
   flows: List<Flow> = [],
   reach: Reach = :anywhere,
   choices: List<Size> = [],  // the functions and classes that are seen to get to an indirect call
-  is_closed: Bool = false,   // Its choices are all that it may call.
+  is_closed: Bool = false,  // Its choices are all that it may call.
   resumed: List<Size> = [],  // the `yield`s that a call may send its argument to
-  implied: List<Int> = [],   // the routines that it may run unseen, if patches are wanted
+  implied: Callees = Callees {},  // what it may run unseen, if patches are wanted
 }
 
 pub data Service {
@@ -258,7 +258,7 @@ pub fn Loader.new(service: Service, loaded: Set<Text>) -> Loader {
       for callee in reference.callees.routines { loader.calls.add(from, callee) }
     }
 
-    for callee in reference.implied { loader.calls.add(from, callee) }
+    for callee in reference.implied.routines { loader.calls.add(from, callee) }
     for module in reference.loaded_modules() {
       if loaded.has(module) { continue }
       for statement in loader.statements.get(module) else [] { loader.calls.add(from, statement) }
@@ -303,6 +303,11 @@ pub fn Reference.is_open(self) -> Bool { @callees.is_indirect and not @is_closed
 
 pub fn Reference.makes_instance(self) -> Bool {
   is_call(@use.action) and @use.action is not :offer and not @callees.classes.is_empty()
+}
+
+// Whether its result only holds or wraps a function that it's given.
+pub fn Reference.makes_handle(self) -> Bool {
+  @use.gives_handle or @use.role is :task | :decorator or not @callees.classes.is_empty()
 }
 
 // The routines that it's known to lead to, by their names or as its choices.

@@ -194,7 +194,7 @@ fn patch_links(service: Service) -> List<(Fact, Fact)> {
   }
 
   for reference in service.references {
-    if reference.is_taken_as_value() and reference.reach is :anywhere {
+    if is_loose(service, reference) {
       for id in run_by(service, reference) { links.push((:patched(id), :any_callback_patched)) }
     }
 
@@ -207,18 +207,27 @@ fn patch_links(service: Service) -> List<(Fact, Fact)> {
   links
 }
 
+// Whether any open call may run what's taken here. So it may if a class's body gives a method
+// another name, or puts it in a table.
+fn is_loose(service: Service, reference: Reference) -> Bool {
+  is_method = reference.use.target is :closure(id) and service.routines[id].kind is :method
+  (reference.is_taken_as_value() and reference.reach is :anywhere)
+    or (is_method and reference.flows.any(flow => flow.sink is :bound(_)))
+}
+
 // The facts that would each mean that evaluating this runs a patched function.
 fn patch_inputs(service: Service, reference: Reference) -> List<Fact> {
   if service.patched.is_empty() { return [] }
 
   var routines = List<Int>(), facts = List<Fact>()
-  if is_call(reference.use.action) {
+  if is_call(reference.use.action) and not reference.use.is_only_held {
     routines = run_by(service, reference)
     for id in reference.choices { routines.append(run_by(service, service.references[id])) }
     if reference.is_open() { facts.push(:any_callback_patched) }
   }
 
-  (routines + reference.implied).map(id => Fact.patched(id)) + facts
+  if reference.implied.is_indirect { facts.push(:any_callback_patched) }
+  (routines + reference.implied.routines).map(id => Fact.patched(id)) + facts
 }
 
 // A traced method counts where it runs, and not where its object is made. But Python itself runs an

@@ -10,7 +10,7 @@ from stet import RoutineKind
 
 from . import library, operators, syntax
 
-ANY_PROPERTY = "*"
+ANY_PROPERTY, ANY_CODE = "*", "()"
 TEXT = {"__format__", "__repr__", "__str__"}
 TRUTH = {"__bool__", "__len__"}
 ITEMS = {"__aiter__", "__anext__", "__getitem__", "__iter__", "__next__"}
@@ -93,6 +93,8 @@ def specials_run_by(callee, names):
     name = names.library_name(callee)
     if not (names.behavior(callee) or name in library.PLAIN_BASES) or only_holds(callee, names):
         return CONTAINER if name == "dict" else set()
+    if syntax.last_word(callee) in library.CALLERS:
+        return TRACED | {ANY_CODE}
     return {"__len__"} if name == "len" else TRACED
 
 

@@ -110,6 +110,9 @@ HOLDERS = set("""
     setdefault type
 """.split())
 
+# These harmless calls may call a function that they're given, or any method of an object or a class.
+CALLERS = {"accumulate", "dumps", "groupby", "indent", "iter", "loads", "property", "sub", "subn", "urlencode"}
+
 PROPERTY_MAKERS = {"functools.cached_property", "property"}
 
 ANNOTATION_READERS = {"get_annotations", "get_type_hints", "getfullargspec", "inspect.signature", "__annotations__"}

@@ -42,7 +42,7 @@ class Uses:
         is_optional = is_caught(node, library.IMPORT_ERRORS) if action is Action.load else self.has_fallback(node)
         self.found.append(Use(
             context.routine.index, node.lineno, target, action, role, context.is_repeated, is_optional,
-            action is Action.call and self.gives_handle(node),
+            action is Action.call and self.gives_handle(node), action is Action.offer and self.is_only_held(node),
         ))
         use = self.first_use + len(self.found) - 1
         if action in (Action.load, Action.call, Action.plain_method) and context is node.context:
@@ -55,6 +55,12 @@ class Uses:
             return False
         name = self.names.library_name(node.func)
         return library.gives_handle(name) if name else syntax.last_word(node.func) in library.HANDLE_MAKERS
+
+    def is_only_held(self, argument):
+        match argument.parent:
+            case ast.Call(callee) | ast.keyword(parent=ast.Call(callee)):
+                return not isinstance(argument, ast.Call) and implied.only_holds(callee, self.names)
+        return False
 
     def has_fallback(self, node):
         """Whether this looks up a global, or calls one, and carries on without it."""
@@ -126,7 +132,8 @@ class Uses:
 
     def visit_implied(self, node):
         run = implied.methods_run(node, self.names)
-        if methods := (run & {implied.ANY_PROPERTY}).union(*(self.method_names.get(name, []) for name in run)):
+        wildcards = run & {implied.ANY_PROPERTY, implied.ANY_CODE}
+        if methods := wildcards.union(*(self.method_names.get(name, []) for name in run)):
             target = Target.implied(sorted(methods), implied.is_deep(node, run))
             self.implied[node] = self.add(node, target, Action.read)
 
@@ -289,7 +296,9 @@ class Uses:
 
     def visit_decorators(self, function):
         """Adds what the decorators do on each call, as if it were in the function's body."""
-        if None in self.names.decorator_names(function):  # The service's own may put a wrapper in its place.
+        decorators = self.names.decorator_names(function)
+        is_generic = self.for_patching and any("singledispatch" in (name or "") for name in decorators)
+        if None in decorators or is_generic:  # The service's own may put a wrapper in its place.
             self.add(function, Target.unknown, Action.call, context=function.inner)
         if any(library.is_cache(self.names.wrapper_name(each)) for each in function.decorator_list):
             target = Target.closure(function.routine.index)
