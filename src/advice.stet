@@ -1,7 +1,6 @@
 // Compares two versions of a service, and says how to get from one to the other.
 import ./comparison { Comparison }
 import ./dispatch
-import ./implied
 import ./main_loops
 import ./patcher
 import ./python { Invalid, Python, Source }
@@ -166,7 +165,6 @@ fn describe(snapshot: Snapshot, main: Str, for_patching: Bool, added: [Text] = [
   var service = Service(facts, main, added)
   service.patchers = patchers
   dispatch.resolve(edit service)
-  if for_patching { implied.resolve(edit service) }
   main_loops.demote_start_up_loops(edit service)
   service
 }

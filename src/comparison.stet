@@ -137,11 +137,14 @@ fn edited_routines(
   found
 }
 
-pub fn Comparison.patching_verdict(self) -> Verdict {
+// This is none if nothing is left to patch.
+pub fn Comparison.patching_verdict(self) -> Verdict? {
   patches = @patches()
+  if patches.is_empty() { return none }
+
   match @verdict() {
-    :nothing if not patches.is_empty() => :patch(patches, [])
-    :reload(order) if not patches.is_empty() => :patch(patches, order)
+    :nothing => :patch(patches, [])
+    :reload(order) => :patch(patches, order)
     other => other
   }
 }

@@ -10,10 +10,11 @@ import ./service { Service }
 // Each pair is a reference, and a routine that it may run. None stands for any callback.
 type Runs = List<(Size, Int?)>
 
-pub fn resolve(edit service: Service) {
+// Following calls through libraries takes long, and only the running version has old results.
+pub fn resolve(edit service: Service, with_libraries: Bool) {
   aliases = Aliases(service)
-  runs =
-    properties(service) + special_methods(service, aliases) + run_by_libraries(service, aliases)
+  var runs = properties(service) + special_methods(service, aliases)
+  if with_libraries { runs.append(run_by_libraries(service, aliases)) }
 
   var references = replace(edit service.references, [])
   for (id, run) in runs {
@@ -137,16 +138,19 @@ fn lent_methods(service: Service, routes: Routes) -> Runs {
 fn lent_functions(service: Service, aliases: Aliases, edges: [Edge], ends: [(Spot, Size)]) -> Runs {
   direct = edges.filter(edge => aliases.nodes.at(edge.1).spot is not :any_argument(_) | :any_result)
   routes = Routes(aliases, direct, ends)
-  var taken = Map<Int, List<Node>>(), runs: Runs = []
+  var taken = Map<List<Int>, List<Node>>(), runs: Runs = []
   for id, reference in service.references {
     if not reference.is_taken_as_value() or not reference.callees.classes.is_empty() { continue }
-    for routine in reference.callees.routines.filter(each => not service.routines[each].is_getter) {
-      taken.get_or_insert(routine, []).push(Node { spot: :use(id) })
+    routines = reference.callees.routines.filter(each => not service.routines[each].is_getter)
+    if not routines.is_empty() {
+      taken.get_or_insert(routines, []).push(Node { spot: :use(id) })
     }
   }
 
-  for routine, starts in taken {
-    for call in routes.from(starts) { runs.push((call, routine)) }
+  for routines, starts in taken {
+    for call in routes.from(starts) {
+      for routine in routines { runs.push((call, routine)) }
+    }
   }
 
   passed_on = aliases.nodes.spread(forward(edges), taken.values().flat_map(starts => starts))

@@ -1,6 +1,7 @@
 // Looks for a way around a restart, by giving the edited functions their new bodies in place.
 import ./advice { describe_both, file_reasons }
 import ./comparison { Comparison }
+import ./implied
 import ./python { Difference, Function, Python, TooComplex }
 import ./snapshot { Snapshot, changed_paths }
 import ./verdict { Reason, Verdict }
@@ -29,7 +30,7 @@ pub fn reconsider(
     return explain(plain, unpatchable)
   }
 
-  (before, after) = describe_both(
+  var (before, after) = describe_both(
     running,
     proposed,
     main,
@@ -39,8 +40,10 @@ pub fn reconsider(
     return explain(plain, unpatchable)
   }
 
+  implied.resolve(edit before, with_libraries: true)
+  implied.resolve(edit after, with_libraries: false)
   comparison = Comparison.with_patches(before, after, changed, patchable)
-  explain(comparison.patching_verdict(), unpatchable)
+  explain(comparison.patching_verdict() else plain, unpatchable)
 }
 
 // This is none unless the file is a module of both versions.

@@ -258,7 +258,11 @@ pub fn Loader.new(service: Service, loaded: Set<Text>) -> Loader {
       for callee in reference.callees.routines { loader.calls.add(from, callee) }
     }
 
-    for callee in reference.implied.routines { loader.calls.add(from, callee) }
+    // A library's call is an effect in itself, whatever it goes on to run.
+    if reference.use.target is :implied(_, _) {
+      for callee in reference.implied.routines { loader.calls.add(from, callee) }
+    }
+
     for module in reference.loaded_modules() {
       if loaded.has(module) { continue }
       for statement in loader.statements.get(module) else [] { loader.calls.add(from, statement) }
