@@ -5,7 +5,7 @@ import ./callees { is_call }
 import ./dispatch { Routes, by_receivers }
 import ./facts { Spot }
 import ./nodes { Edge, Node, at_any_depth, forward }
-import ./service { Service }
+import ./service { Reference, Service }
 
 // Each pair is a reference, and a routine that it may run. None stands for any callback.
 type Runs = List<(Size, Int?)>
@@ -69,7 +69,7 @@ fn special_methods(service: Service, aliases: Aliases) -> Runs {
 fn run_by_libraries(service: Service, aliases: Aliases) -> Runs {
   edges = ways(service, aliases)
   ends = library_inputs(service, aliases)
-  lent_methods(service, Routes(aliases, edges, ends))
+  lent_methods(service, aliases, edges, ends)
     + lent_functions(service, aliases, edges, ends + field_calls(service))
 }
 
@@ -78,7 +78,8 @@ fn library_inputs(service: Service, aliases: Aliases) -> List<(Spot, Size)> {
   var inputs = aliases.given_away.filter_map(spot => {
     :argument(id, _) | :operand(id) = spot else return none
     call = service.references[id]
-    is_only_kept = call.use.role is :decorator or (spot is :argument(_, _) and call.makes_handle())
+    is_only_kept = call.use.role is :decorator
+      or (spot is :argument(_, _) and (call.makes_handle() or makes_server(call)))
     if not is_only_kept and is_result_used(service, id) { (spot, id) } else { none }
   })
 
@@ -89,6 +90,11 @@ fn library_inputs(service: Service, aliases: Aliases) -> List<(Spot, Size)> {
   }
 
   inputs
+}
+
+fn makes_server(call: Reference) -> Bool {
+  name = call.last_word().lower_ascii()
+  name.ends_with("server") or name.ends_with("app") or name.ends_with("application")
 }
 
 // Neither `sys.exit(app.run())` nor `Server(api).run()` does anything with what a method returned.
@@ -114,19 +120,23 @@ fn field_calls(service: Service) -> List<(Spot, Size)> {
   calls
 }
 
-// A class that an unknown library is given is taken for a handler, whose methods it only runs
-// later.
-fn lent_methods(service: Service, routes: Routes) -> Runs {
-  var runs: Runs = []
-  names =
-    Set.of(service.routines.filter(each => each.kind is :method | :implicit).map(each => each.name))
-  for starts, methods in by_receivers(service, names) {
-    as_classes = routes.from_where(
-      starts.filter(node => node.spot is :global(_, _)),
-      (id, _) => service.references[id].use.target is :implied(_, _),
-    )
+// A method that's named like a dict's or a text's may be inherited from a library too.
+fn lent_methods(service: Service, aliases: Aliases, edges: [Edge], inputs: [(Spot, Size)]) -> Runs {
+  var ends = copy inputs, runs: Runs = []
+  for id, call in service.references {
+    if call.use.action is :plain_method and call.callees.routines.is_empty() {
+      ends.push((:operand(id), id))
+    }
+  }
 
-    for id in routes.from(starts.filter(node => node.spot is not :global(_, _))).union(as_classes) {
+  routes = Routes(aliases, edges, ends)
+  names = service.routines.filter(each => each.kind is :method | :implicit).map(each => each.name)
+  for starts, methods in by_receivers(service, Set.of(names)) {
+    reached = routes.from_where(starts, (id, depth) => {
+      depth is :itself or service.references[id].use.action is not :plain_method
+    })
+
+    for id in reached {
       for method in methods { runs.push((id, method)) }
     }
   }

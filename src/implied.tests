@@ -88,3 +88,8 @@ test "and through a generic function" {
 test "a call that only holds a function hasn't run it" {
   expect with_member("pass", "pass", top: "TABLE = dict(fee=plans.fee)") == "patch plans:fee"
 }
+
+test "nor has a server that's given a handler" {
+  top = "SERVER = lib.Server({each("plans.Plan", "plans.BASIC")})"
+  expect with_member("def get(self): return «1|2»", "pass", top) == "patch plans:Plan.get plans:fee"
+}

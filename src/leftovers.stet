@@ -31,7 +31,13 @@ pub fn stale_holdings(
     if keeping is :data and is_refreshed { continue }
 
     owner = if keeping is :data { none } else { staleness.about_held_code(service, reference) }
-    subject = staleness.about_result(service, reference) else owner else continue
+    value = if keeping is :data and lifetimes.only_keeps_arguments(id) {
+      staleness.about_unpatched_result(service, reference)
+    } else {
+      staleness.about_result(service, reference)
+    }
+
+    subject = value else owner else continue
     (cause, lead) = wording(keeping)
     reasons.push(service.reason(reference, cause, "{lead} {subject}"))
     reported.add(id)

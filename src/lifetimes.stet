@@ -41,6 +41,7 @@ pub type Lifetimes {
   lasting: Set<Place>,  // Its value is held, or is bound to a global as a module loads.
   held: Set<Place>,  // Its value is stored, or is given to a library.
   kept: Set<Place>,  // Something that's computed from its value is stored.
+  only_keeping: Set<Place>,  // It's a library's call that keeps its arguments, but not its result.
   quoted: Set<Place>,  // Its value goes into the message of an exception, and that's stored.
   shared: Set<Place>,  // Its whole value is held or mutated.
   mutated: Set<Place>,  // Its whole value is mutated.
@@ -80,12 +81,14 @@ pub fn Lifetimes.new(service: Service, aliases: Aliases) -> Lifetimes {
   // with one, such as a timer's interval.
   var keepers = (made + taken + deferred).filter(place => held.has(place))
   relayed = relayed_functions(service, aliases, moves, stores + globals + keepers)
+  var only_keeping = Set<Place>()
   for place in taken {
     :reference(id) = place else panic("these are references")
     for flow in service.references[id].flows {
       if flow.closeness is :computed { continue }
       if flow.sink is :argument(call) and service.references[call].callees.is_library {
         keepers.push(:reference(call))
+        only_keeping.add(:reference(call))
       }
     }
   }
@@ -94,6 +97,10 @@ pub fn Lifetimes.new(service: Service, aliases: Aliases) -> Lifetimes {
   local_moves =
     moves.filter(move => move.from is not :result(_) | :any_result | :global(_) | :raised)
   kept = upstream(local_moves, :computed, stores + keepers)
+  for move in local_moves {
+    if only_keeping.has(move.from) and kept.has(move.to) { only_keeping.swap_remove(move.from) }
+  }
+
   catches = caught.map(to => Move { from: :raised, to })
   Lifetimes {
     instances: downstream(moves, made),
@@ -102,6 +109,7 @@ pub fn Lifetimes.new(service: Service, aliases: Aliases) -> Lifetimes {
     held,
     quoted: quoted_places(service, local_moves, caught.filter(place => kept.has(place))),
     kept,
+    only_keeping,
     shared: upstream(moves, :whole, stores + [:library, :mutated]),
     mutated: upstream(moves, :whole, [:mutated]),
     mutated_inside: upstream(moves + catches, :attribute, [:mutated]),
@@ -464,6 +472,8 @@ pub fn Lifetimes.keeping(self, id: Int) -> Keeping? {
 }
 
 pub fn Lifetimes.is_lasting(self, id: Int) -> Bool { @lasting.has(:reference(id)) }
+
+pub fn Lifetimes.only_keeps_arguments(self, id: Int) -> Bool { @only_keeping.has(:reference(id)) }
 
 pub fn Lifetimes.is_held(self, id: Int) -> Bool { @held.has(:reference(id)) }
 

@@ -351,6 +351,11 @@ pub fn Staleness.about_result(self, service: Service, reference: Reference) -> T
   @about_first(service, inputs(service, reference) + patch_inputs(service, reference))
 }
 
+// Likewise, but leaving out what patches do.
+pub fn Staleness.about_unpatched_result(self, service: Service, reference: Reference) -> Text? {
+  @about_first(service, inputs(service, reference))
+}
+
 // What a module got from a reference as it loaded.
 pub fn Staleness.about_copy(self, service: Service, reference: Reference) -> Text? {
   if not service.is_loading(reference) or reference.use.role is :own { return none }

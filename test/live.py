@@ -1,4 +1,4 @@
-"""Helps a script to compare $PROGRAM's advice with what a reload really does.
+"""Helps a script to compare $PROGRAM's advice with what a reload or a patch really does.
 
 A sample is a dict of paths and sources, in which `«a|b»` is a in the running version and b in the
 proposed one. A file whose source is ABSENT isn't in that version. Requests call `api.probe`, unless
@@ -15,6 +15,7 @@ from concurrent.futures import ThreadPoolExecutor
 from pathlib import Path
 
 ABSENT = "absent"
+PATCHER = Path(__file__).resolve().parent.parent / "example" / "patcher.py"
 MAIN = "import sys\nimport api\nfor line in sys.stdin:\n    print(api.probe())\n"
 
 # A sample may import this as `lib`. It's outside the service's folder.
@@ -45,7 +46,7 @@ class Server:
     def request(self): return self.handler().respond()
 """
 
-# Makes two requests, puts the proposed files in place, makes the reloads, and prints two more answers.
+# Makes two requests, puts the proposed files in place, patches and reloads, and prints two more answers.
 DRIVER = """
 import importlib, io, os, runpy, shutil, sys
 live, proposed, *reloads = sys.argv[1:]
@@ -54,6 +55,9 @@ def requests():
     yield from "ab"
     shutil.copytree(proposed, live, dirs_exist_ok=True)
     importlib.invalidate_caches()
+    if patches := [name for name in reloads if ":" in name]:
+        import patcher
+        patcher.patch(*patches)
     for name in reloads:
         if name in sys.modules:
             importlib.reload(sys.modules[name])
@@ -66,22 +70,28 @@ runpy.run_path(f"{live}/app.py", run_name="__main__")
 """
 
 
+def ask(root, *options):
+    """The advice for root's old/ and new/, whether it's a restart, and the functions and modules that it lists."""
+    command = [os.environ["PROGRAM"], root / "old", root / "new", "--main", "app.py", *options]
+    advice = subprocess.run(command, capture_output=True, text=True)
+    assert advice.returncode in (0, 1) and not advice.stderr, advice.stderr
+    names = [line.split()[0] for line in advice.stdout.splitlines() if line.startswith(" ")]
+    return advice.stdout, advice.returncode == 1, [] if advice.returncode else names
+
+
 class Trial:
     def __init__(self, root, sample):
         self.root = root
         self.edited = [path.removesuffix(".py").replace("/", ".") for path, text in sample.items() if "«" in text]
         (root / "lib.py").write_text(LIBRARY)
+        shutil.copy(PATCHER, root)
         for path, text in {"app.py": MAIN, **sample}.items():
             for version, side in ("old", r"\1"), ("new", r"\2"):
                 source = re.sub(r"«(.*?)\|(.*?)»", side, text, flags=re.DOTALL)
                 if source != ABSENT:
                     (root / version / path).parent.mkdir(parents=True, exist_ok=True)
                     (root / version / path).write_text(source + "\n")
-        command = [os.environ["PROGRAM"], root / "old", root / "new", "--main", "app.py"]
-        advice = subprocess.run(command, capture_output=True, text=True)
-        assert advice.returncode in (0, 1) and not advice.stderr, advice.stderr
-        self.advice, self.is_restart = advice.stdout, advice.returncode == 1
-        self.reloads = [] if self.is_restart else [line.split()[0] for line in advice.stdout.splitlines()[1:]]
+        self.advice, self.is_restart, self.reloads = ask(root)
 
     def answers(self, version, reloads=()):
         """What a service that started from this version answers in the end, or None if it fails."""
@@ -106,12 +116,22 @@ def check_advice(trial):
     return "reload"
 
 
+def check_patches(trial):
+    """If `--patch` avoids a restart, following its advice has to work. Returns whether it does avoid one."""
+    advice, is_restart, names = ask(trial.root, "--patch")
+    trial.advice += advice
+    assert is_restart or trial.is_like_fresh(names), "the patched service differs from a fresh start"
+    return not is_restart
+
+
 def check_all(samples, check):
-    """Calls `check` with each sample's Trial, and lists what it returns. Exits if any assertion fails."""
+    """Calls `check` with each sample's Trial, and lists what it returns. Each restart is also tried with
+    `--patch`. Exits if any assertion fails."""
     def attempt(sample):
         with tempfile.TemporaryDirectory(dir=".") as root:
             trial = Trial(Path(root).resolve(), sample)
             try:
+                trial.is_patched = trial.is_restart and check_patches(trial)
                 return check(trial)
             except AssertionError as error:
                 sources = "".join(f"# {path}\n{text}\n" for path, text in sample.items())

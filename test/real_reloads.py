@@ -3,10 +3,10 @@
 
 Whenever $PROGRAM says that no restart is needed, this runs the old service, swaps its files and
 makes the reloads. It must then answer exactly as the new service does when it's started afresh.
+So it must after the patches and reloads that `--patch` advises in place of a restart.
 
 Usage: real_reloads.py [FIRST_SEED COUNT]
 """
-import os
 import random
 import shutil
 import subprocess
@@ -15,7 +15,7 @@ import tempfile
 from collections import Counter
 from pathlib import Path
 
-from live import check_restarts
+from live import PATCHER, ask, check_restarts
 
 # Each kind of global has a weight, its code, and an expression that gets a number from it. In them,
 # @ is its name, # is a number that an edit may change, and $ is a number from an earlier global.
@@ -70,14 +70,16 @@ RESTARTING_SEEDS = {
 BUS = "handlers = []\nsubscribe = handlers.append\ndef fire():\n    return [f() for f in list(handlers)]\n"
 
 MAIN = """\
-import importlib, sys, bus
+import importlib, sys, bus, patcher
 import a, p.b, c, d
 {imports}
 def main():
     held = {held}
     print("ready", flush=True)
     for line in sys.stdin:
-        if line.strip():
+        if ":" in line:
+            patcher.patch(line.strip())
+        elif line.strip():
             importlib.reload(sys.modules[line.strip()])
         else:
             print(held, a.probe(), p.b.probe(), p.probe(), c.probe(), d.probe(), bus.fire(), flush=True)
@@ -131,6 +133,7 @@ def some_number(rng, earlier, module, imports):
 
 def write_service(folder, globals_, seed):
     (folder / "p").mkdir(parents=True)
+    shutil.copy(PATCHER, folder)
     for module in MODULES:
         own, imports = [each for each in globals_ if each.module == module], set()
         code = [each.code(imports) for each in own]
@@ -176,17 +179,19 @@ def check(seed, root):
     write_service(root / "new", globals_, seed)
     (root / "bus.py").write_text(BUS)
 
-    command = [os.environ["PROGRAM"], root / "old", root / "new", "--main", "app.py"]
-    advice = subprocess.run(command, capture_output=True, text=True)
-    assert advice.returncode in (0, 1) and not advice.stderr, advice.stderr
-    heading, *lines = advice.stdout.splitlines()
-    if advice.returncode == 1:
-        assert lines, "a restart has no reason"
+    def follow(*options):
+        advice, is_restart, names = ask(root, *options)
+        if is_restart:
+            assert advice.splitlines()[1:], "a restart has no reason"
+            return None
+        reloaded, fresh = last_answers(root, "old", history, names), last_answers(root, "new", history)
+        assert reloaded == fresh, f"{advice}After that:\n{reloaded}Afresh:\n{fresh}"
+        return names
+
+    if (reloads := follow()) is None:
+        follow("--patch")
         return "restart"
-    reloaded = last_answers(root, "old", history, [line.split()[0] for line in lines])
-    fresh = last_answers(root, "new", history)
-    assert reloaded == fresh, f"{advice.stdout}After that:\n{reloaded}Afresh:\n{fresh}"
-    return ["nothing", "one reload", "several reloads"][min(len(lines), 2)]
+    return ["nothing", "one reload", "several reloads"][min(len(reloads), 2)]
 
 
 def main():
