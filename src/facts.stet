@@ -11,6 +11,8 @@ pub data Facts {
   conditions: List<Condition>,
   passages: List<Passage>,
   doubts: List<Doubt>,
+  // The uses that each round of a long loop makes afresh. They're only found for patching.
+  round_uses: List<Size>,
 }
 
 pub data Module {

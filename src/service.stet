@@ -42,6 +42,7 @@ pub data Service {
   conditions: Map<Size, List<Condition>>,  // by routine
   passages: List<Passage>,
   doubts: List<Doubt>,
+  round_uses: List<Size>,
   patchers: List<Text> = [],  // the paths of its copies of the patcher
   // For each module that's to be patched and not reloaded, the routines of its edited functions.
   patched: Map<Text, List<Size>> = Map(),
@@ -92,6 +93,7 @@ pub fn Service.new(facts: Facts, main_path: Str, added: [Text] = []) -> Service 
     conditions: facts.conditions.group_by(condition => condition.routine),
     passages: facts.passages,
     doubts: facts.doubts,
+    round_uses: facts.round_uses,
   }
 }
 
