@@ -61,7 +61,8 @@ pub fn Comparison.new(
     .filter((module, path) => changed.has(path) and not running.patched.has(module))
     .keys()
   var edited = edited_names(running, proposed)
-  patched = edited.filter(name => is_patched(running, proposed, name))
+  patched =
+    edited.filter(name => is_patched(running, proposed, name) and reloadable.has(name.module))
   edited.retain(name => not is_patched(running, proposed, name))
   exports = Exports(running, proposed, edited)
   edited.append(exports.with_fallbacks(running))
@@ -72,6 +73,7 @@ pub fn Comparison.new(
   staleness = Staleness(running, edited, edited_modules, reloadable, compared + patched)
   lifetimes = Lifetimes(running, aliases)
   long_lived = fields.long_lived_instances(running, lifetimes)
+    .filter(each => not fields.is_patched_harmlessly(running, proposed, each.class))
   Comparison {
     running,
     proposed,

@@ -70,6 +70,7 @@ pub data Definition {
   dotted: List<Dotted>,  // what an alias stands for, or a class's bases
   fields: List<Text>,
   layout: Text,  // a digest of a class's fields, and of the code that gives them their first values
+  core_layout: Text,  // likewise, without the methods that a constructor mentions but doesn't call
   // a digest of a class, without the fields that can't go into an exception's message
   wording: Text,
 }

@@ -28,6 +28,14 @@ pub fn layout(service: Service, class: Name) -> List<Text> {
   service.names.bindings(class).map(definition => definition.layout)
 }
 
+// A layout has each method that a constructor mentions, but one that it only registers can be
+// patched.
+pub fn is_patched_harmlessly(running: Service, proposed: Service, class: Name) -> Bool {
+  running.patched.has(class.module)
+    and running.names.bindings(class).map(each => each.core_layout)
+      == proposed.names.bindings(class).map(each => each.core_layout)
+}
+
 pub fn changed_classes(running: Service, proposed: Service, instances: [Instance]) -> List<Reason> {
   claim result.is_empty()
     == every each in instances { layout(running, each.class) == layout(proposed, each.class) }

@@ -280,3 +280,44 @@ test "it says nothing of a module that's patched, or that could be reloaded" {
     """)
     == "restart: api.py:2 side effect, api.py:2 not patchable, api.py:3 side effect"
 }
+
+test "a method that a constructor only registers is patched, but not one that it runs" {
+  (setup, is_patched) = each(
+    ("lib.subscribe(self.show)", true),
+    ("self.hooks = [self.show]", true),
+    ("self.first = self.show()", false),
+    ("self.first = lib.retry(self.show)", false),
+    ("self.first = [f() for f in [self.show]]", false),
+  )
+  outcome = patched("""
+    # api.py
+    import lib
+    class Meter:
+      def __init__(self): {setup}
+      def show(self): return «1|2»
+    METER = Meter()
+    def handle(x): METER.total = x
+    """)
+  expect if is_patched {
+    outcome == "patch api:Meter.show"
+  } else {
+    outcome.contains("changed fields")
+  }
+}
+
+test "affected start-up leaves no other reason in the main program" {
+  expect patching_verdict_for("""
+    # app.py
+    import lib
+    def port(): return «1|2»
+    def bye(): return «1|2»
+    lib.at_exit(bye)
+    lib.serve(port())
+    """)
+      .text()
+    == """
+      Restart, because:
+        app.py:5: start-up: it has already run app.port, which has changed, and the main program can't be reloaded
+
+      """
+}

@@ -42,7 +42,7 @@ def find_definitions(outline, names, attributes):
         wording = wording_of(nodes, names, attributes) or digest
         for node in nodes:
             for details in describe(node, names):
-                defaults = dict(contents=Contents.immutable, dotted=[], fields=[], layout="")
+                defaults = dict(contents=Contents.immutable, dotted=[], fields=[], layout="", core_layout="")
                 yield Definition(
                     module=names.module, name=name, line=node.lineno, digest=digest, is_conditional=is_conditional,
                     statement=statements[node.context.statement], wording=wording, **(defaults | details),
@@ -174,17 +174,24 @@ def describe_class(node, names):
     for method in (each for each in ast.walk(node) if isinstance(each, syntax.FUNCTIONS)):
         fields.update(each.attr for each in attributes_of_self(method) if isinstance(each.ctx, ast.Store))
 
-    builders = sorted(CONSTRUCTORS & methods.keys())
-    for name in builders:  # The list grows to take in the methods that they call.
-        builders += sorted({each.attr for each in attributes_of_self(methods[name])} & methods.keys() - set(builders))
-    header = node.bases + node.keywords + node.decorator_list
+    callees = {each.func for each in ast.walk(node) if isinstance(each, ast.Call)}
+
+    def layout(is_followed):
+        builders = sorted(CONSTRUCTORS & methods.keys())
+        for name in builders:  # The list grows to take in the methods that they call.
+            used = {each.attr for each in attributes_of_self(methods[name]) if is_followed(each)}
+            builders += sorted(used & methods.keys() - set(builders))
+        header = node.bases + node.keywords + node.decorator_list
+        return syntax.digest([header, attributes, [methods[name] for name in builders], sorted(fields)])
+
     bases = [names.dotted(base.value if isinstance(base, ast.Subscript) else base) for base in node.bases]
     return dict(
         kind=Kind.class_,
         contents=RANKS[most_mutable([getattr(each, "value", each) for each in attributes], names)],
         dotted=[base for base in bases if base],
         fields=sorted(fields),
-        layout=syntax.digest([header, attributes, [methods[name] for name in builders], sorted(fields)]),
+        layout=layout(lambda _: True),
+        core_layout=layout(lambda attribute: attribute in callees),
     )
 
 
