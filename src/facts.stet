@@ -11,8 +11,7 @@ pub data Facts {
   conditions: List<Condition>,
   passages: List<Passage>,
   doubts: List<Doubt>,
-  // The uses that each round of a long loop makes afresh. They're only found for patching.
-  round_uses: List<Size>,
+  long_loops: List<LongLoop>,  // These are only found for patching.
 }
 
 pub data Module {
@@ -173,6 +172,9 @@ pub data Passage {
   rescues: List<Size?>,  // those that may follow if it raises an exception
   is_main_loop: Bool,    // It looks like one, or is a call such as `serve_forever`.
 }
+
+// A loop that may last for days, with the uses that each of its rounds makes afresh.
+pub data LongLoop { routine: Size, line: Int, reads_requests: Bool, fresh: List<Size> }
 
 // Code whose references can't be followed, such as a call of `exec`.
 pub data Doubt { module: Text, line: Int, what: Text }

@@ -27,7 +27,9 @@ pub fn stale_holdings(
 
     // Data that a module got as it loaded is refreshed by its reload, or reported with it. But a
     // default argument may have been stored by any call since.
-    is_refreshed = service.is_loading(reference) and reference.use.role is not :default
+    is_refreshed = service.is_loading(reference)
+      and reference.use.role is not :default
+      and not service.fresh.has(id)
     if keeping is :data and is_refreshed { continue }
 
     owner = if keeping is :data { none } else { staleness.about_held_code(service, reference) }

@@ -41,6 +41,20 @@ fn leads_to_another(service: Service, links: Links<Point>, start: Passage) -> Bo
   })
 }
 
+// Whether the program does nothing more once the loop on this line has ended.
+pub fn is_last(service: Service, routine: Size, line: Int) -> Bool {
+  // A loop's passage comes after those of its body, which may be on the same line.
+  start = service.passages.last_where(each => each.routine == routine and each.first_line == line)
+    else panic("a loop is a passage")
+  ways_on(service)
+    .spread(after_success(service, start) + after_failure(service, start))
+    .all((point, _) => {
+      :onward(id) = point else return true
+      other = service.passages[id]
+      other.routine == routine and line <= other.first_line <= start.last_line
+    })
+}
+
 fn ways_on(service: Service) -> Links<Point> {
   var links = Links<Point>()
   for id, passage in service.passages {

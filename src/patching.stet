@@ -2,6 +2,7 @@
 import ./advice { describe_both, file_reasons }
 import ./comparison { Comparison }
 import ./implied
+import ./long_loops
 import ./python { Difference, Function, Python, TooComplex }
 import ./snapshot { Snapshot, changed_paths }
 import ./verdict { Reason, Verdict }
@@ -42,6 +43,7 @@ pub fn reconsider(
 
   implied.resolve(edit before, with_libraries: true)
   implied.resolve(edit after, with_libraries: false)
+  before.fresh = long_loops.fresh_references(before)
   comparison = Comparison.with_patches(before, after, changed, patchable)
   explain(comparison.patching_verdict() else plain, unpatchable)
 }

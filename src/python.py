@@ -12,7 +12,7 @@ from inspection.flows import find_statements
 from inspection.names import Names
 from inspection.outline import Outline
 from inspection.passages import Passages
-from inspection.rounds import find_round_uses
+from inspection.rounds import find_long_loops
 from inspection.steps import Steps
 from inspection.uses import Uses, is_setter, takes_class
 
@@ -46,7 +46,7 @@ def describe(sources, main, for_patching=False):
 
     facts = Facts(
         modules=[], routines=[], definitions=[], uses=[], flows=[], steps=[], conditions=[], passages=[], doubts=[],
-        round_uses=[],
+        long_loops=[],
     )
     method_names = {}
     for module in service.values():
@@ -80,7 +80,7 @@ def add_module(facts, outline, packages, method_names, attributes):
         facts.steps.extend(Steps(statement))
         facts.conditions.extend(statement.conditions())
         if module.for_patching:
-            facts.round_uses.extend(find_round_uses(statement))
+            facts.long_loops.extend(find_long_loops(statement))
     facts.uses.extend(uses.found)
     facts.passages.extend(Passages(outline, names, uses, len(facts.passages)).found)
     facts.doubts.extend(find_doubts(outline, names))

@@ -1,7 +1,7 @@
 // One version of a service, with each use resolved.
 import ./callees { Callees, Directory, is_call }
 import ./facts {
-  Condition, Contents, Dotted, Doubt, Facts, Flow, Module, Passage, Routine, Step, Use,
+  Condition, Contents, Dotted, Doubt, Facts, Flow, LongLoop, Module, Passage, Routine, Step, Use,
 }
 import ./links { Links }
 import ./names { End, Name, Names, Resolution, importable, name_of, with_packages }
@@ -42,7 +42,8 @@ pub data Service {
   conditions: Map<Size, List<Condition>>,  // by routine
   passages: List<Passage>,
   doubts: List<Doubt>,
-  round_uses: List<Size>,
+  long_loops: List<LongLoop>,
+  fresh: Set<Size> = Set(),   // the references in those that get a patch in the next round
   patchers: List<Text> = [],  // the paths of its copies of the patcher
   // For each module that's to be patched and not reloaded, the routines of its edited functions.
   patched: Map<Text, List<Size>> = Map(),
@@ -93,7 +94,7 @@ pub fn Service.new(facts: Facts, main_path: Str, added: [Text] = []) -> Service 
     conditions: facts.conditions.group_by(condition => condition.routine),
     passages: facts.passages,
     doubts: facts.doubts,
-    round_uses: facts.round_uses,
+    long_loops: facts.long_loops,
   }
 }
 

@@ -7,7 +7,6 @@ import ./callees { is_call }
 import ./links { Links }
 import ./names { Name }
 import ./service { Reference, Service }
-import ./task_loops
 
 type Fact =
   | stale(Name)           // The old value is no substitute for the new one.
@@ -194,13 +193,12 @@ fn patch_links(service: Service) -> List<(Fact, Fact)> {
     }
   }
 
-  fresh = task_loops.fresh_references(service)
   for at, reference in service.references {
     if is_loose(service, reference) {
       for id in run_by(service, reference) { links.push((:patched(id), :any_callback_patched)) }
     }
 
-    if reference.use.is_repeated or fresh.has(at) { continue }
+    if reference.use.is_repeated or service.fresh.has(at) { continue }
     for fact in patch_inputs(service, reference) {
       links.push((fact, :patched(reference.use.routine)))
     }

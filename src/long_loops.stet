@@ -1,11 +1,11 @@
-// A task's loop may go on for days, even if it can end. Like a main loop, it gets a patch in its
-// next round.
+// A task's loop may go on for days, even if it can end, and so may the program's last loop if it
+// reads requests. Like a main loop, these get a patch in their next round.
 import ./callees { is_call }
 import ./links { Links }
+import ./main_loops
 import ./service { Service }
 
-// The references that such loops evaluate afresh. This leaves out a loop that start-up waits for,
-// and one whose round may never end.
+// The references that such loops evaluate afresh. This leaves out one whose round may never end.
 pub fn fresh_references(service: Service) -> Set<Size> {
   var awaited = Links<Int>(), callers = Links<Int>(), tasks = List<Int>()
   for call in service.references {
@@ -27,18 +27,13 @@ pub fn fresh_references(service: Service) -> Set<Size> {
   }
 
   leads_to_loop = callers.spread(looping)
-  stuck = Set.of(service.round_uses.filter_map(id => {
-    call = service.references[id]
-    if service.routines_of(call).any(each => leads_to_loop.has(each)) {
-      call.use.routine
-    } else {
-      none
-    }
-  }))
-
   (in_tasks, at_start) = (awaited.spread(tasks), awaited.spread(statements))
-  Set.of(service.round_uses.filter(id => {
-    routine = service.references[id].use.routine
-    in_tasks.has(routine) and not at_start.has(routine) and not stuck.has(routine)
-  }))
+  running = service.long_loops.filter(each => {
+    callees = each.fresh.flat_map(id => service.routines_of(service.references[id]))
+    if callees.any(id => leads_to_loop.has(id)) { return false }
+    if not at_start.has(each.routine) { return in_tasks.has(each.routine) }
+    each.reads_requests and main_loops.is_last(service, each.routine, each.line)
+  })
+
+  Set.of(running.flat_map(each => each.fresh))
 }
