@@ -1,8 +1,9 @@
-"""Answers commands such as `login sita basic`, `bill sita 12` and `reload billing`, one on each line."""
+"""Answers a command on each line: `login sita basic`, `bill sita 12`, `reload billing` or `patch sessions:plan_of`."""
 import importlib
 import sys
 
 import commands
+import patcher
 
 
 def main():
@@ -13,6 +14,11 @@ def main():
             for name in words:
                 if name in sys.modules:
                     importlib.reload(sys.modules[name])
+        elif verb == "patch":
+            try:
+                patcher.patch(*words)
+            except patcher.PatchError as error:
+                print(f"Nothing was patched: {error}", flush=True)
         else:
             print(commands.answer(verb, words), flush=True)
 
