@@ -88,7 +88,7 @@ pub fn Lifetimes.new(service: Service, aliases: Aliases) -> Lifetimes {
       if flow.closeness is :computed { continue }
       if flow.sink is :argument(call) and service.references[call].callees.is_library {
         keepers.push(:reference(call))
-        only_keeping.add(:reference(call))
+        if not defers_call(service, service.references[call]) { only_keeping.add(:reference(call)) }
       }
     }
   }

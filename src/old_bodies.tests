@@ -79,3 +79,17 @@ test "an endless loop calls a function afresh, even one with a loop of its own" 
     """
   expect handling("threading.Thread(target=poll).start()", helpers) == "patch api:drain"
 }
+
+test "a kept generator may hold an old result, even if it's given a callback" {
+  helpers = """
+    def fee(): return «1|2»
+    class Feed:
+      def rows(self, f):
+        n = fee()
+        while True: yield f(n)
+    """
+
+  // The result on line 8 also gets to `handle`, which keeps something that's made from it.
+  expect handling("lib.keep(x.rows(handle))", helpers)
+    == "restart: api.py:4 stored value, api.py:8 stored value"
+}
