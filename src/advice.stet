@@ -58,6 +58,10 @@ pub fn advise(running: Snapshot, proposed: Snapshot, main: Str) -> Verdict {
     last Comparison.verdict returned given and given == result
   }
 
+  // This advice never relies on a patch.
+  claim if succeeds { result is not :patch(_, _) }
+  claim before Comparison.new(service, _, _) { service.patched.is_empty() }
+
   claim before Comparison.new(_, _, paths) {
     every path, _ in proposed.files { paths.has(path) != has_same_file(running, proposed, path) }
   }

@@ -105,6 +105,9 @@ pub fn Comparison.with_patches(
   changed_paths: [Text],
   patchable: Map<Text, List<Function>>,
 ) -> Comparison {
+  claim result.is_settled()
+  claim every path in changed_paths { result.changed_paths.has(path) }
+
   running.patched = edited_routines(running, patchable)
   var comparison = Comparison(running, proposed, changed_paths)
   loop {
@@ -139,9 +142,61 @@ fn edited_routines(
   found
 }
 
+// No module that's to be patched has to be reloaded.
+pub spec fn Comparison.is_settled(self) -> Bool {
+  every module, _ in @running.patched {
+    not (@running.paths.has(module) and @reloadable.has(module) and @staleness.needs_reload(module))
+  }
+}
+
+spec fn Comparison.has_all_patches(
+  self,
+  patches: [Patch],
+  patchable: Map<Text, List<Function>>,
+) -> Bool {
+  every module, path in @running.paths {
+    if @running.patched.has(module) {
+      patchable.get(path) is some(functions) and every function in functions {
+        any patch in patches {
+          patch.path == path and patch.function == function.name and patch.line == function.line
+        }
+      }
+    }
+  }
+}
+
+spec fn Comparison.has_no_other_patches(self, patches: [Patch]) -> Bool {
+  every patch in patches {
+    any module, path in @running.paths { path == patch.path and @running.patched.has(module) }
+  }
+}
+
 // This is none if nothing is left to patch.
-pub fn Comparison.patching_verdict(self) -> Verdict? {
-  patches = @patches()
+pub fn Comparison.patching_verdict(self, patchable: Map<Text, List<Function>>) -> Verdict? {
+  proved require @is_settled()
+
+  // Unless it's a restart, each edited module is either reloaded or has all its edited functions
+  // patched, never both.
+  claim result is none | some(:patch(_, _) | :restart(_))
+  claim if result is some(:patch(patches, order)) {
+    @has_all_patches(patches, patchable)
+      and @has_no_other_patches(patches)
+      and (every step in order { not @running.patched.has(step.module) })
+      and every module, path in @running.paths {
+        if @changed_paths.has(path) and @is_in_both(module) {
+          @running.patched.has(module) or any step in order { step.module == module }
+        }
+      }
+  }
+
+  // The reloads and the reasons are the verdict's, so all that it claims holds with patches too.
+  claim if result is some(:patch(_, order)) {
+    @verdict() == :reload(order) or (@verdict() is :nothing and order.is_empty())
+  }
+
+  claim if result is some(:restart(reasons)) { @verdict() == :restart(reasons) }
+
+  patches = @patches(patchable)
   if patches.is_empty() { return none }
 
   match @verdict() {
@@ -151,19 +206,23 @@ pub fn Comparison.patching_verdict(self) -> Verdict? {
   }
 }
 
-fn Comparison.patches(self) -> List<Patch> {
-  var patches = List<Patch>()
-  for module, ids in @running.patched { patches.append(ids.map(id => @patch_for(module, id))) }
-  patches.sorted_by(patch => (patch.path[..], patch.line))
-}
+fn Comparison.patches(self, patchable: Map<Text, List<Function>>) -> List<Patch> {
+  claim @has_all_patches(result, patchable) and @has_no_other_patches(result)
 
-fn Comparison.patch_for(self, module: Str, id: Size) -> Patch {
-  Patch {
-    module: if module == @running.main { "__main__" } else { module },
-    function: @running.function_name(id),
-    path: @running.paths[module],
-    line: @running.routines[id].line,
+  var patches = List<Patch>()
+  for module, path in @running.paths {
+    if not @running.patched.has(module) { continue }
+
+    name = if module == @running.main { "__main__" } else { module }
+    patches.append(patchable[path].map(each => Patch {
+      module: name,
+      function: each.name,
+      path,
+      line: each.line,
+    }))
   }
+
+  patches.sorted_by(patch => (patch.path[..], patch.line))
 }
 
 // A module that's only in one version is either new, or removed, which `advise` restarts for.
@@ -253,7 +312,21 @@ pub fn Comparison.verdict(self) -> Verdict {
   if reasons.is_empty() { reasons = @changed_settings() }
 
   reasons.sort_by(reason => (reason.path[..], reason.line else 0))
-  decide(@reloads(), reasons)
+  reloads = @reloads()
+  verdict = decide(reloads, reasons)
+  prove if verdict is :reload(order) {
+    every step in order { reloads.has(step) }
+  }
+
+  prove if verdict is :reload(order) {
+    every step in order {
+      every source in order {
+        if @supplies(source.module, step.module) { step.suppliers.has(source.module) }
+      }
+    }
+  }
+
+  verdict
 }
 
 fn Comparison.changed_fields(self) -> List<Reason> {

@@ -4,7 +4,7 @@ import ./comparison { Comparison }
 import ./implied
 import ./long_loops
 import ./python { Difference, Function, Python, TooComplex }
-import ./snapshot { Snapshot, changed_paths }
+import ./snapshot { Snapshot, changed_paths, has_same_file }
 import ./verdict { Reason, Verdict }
 
 // `plain` is the advice for these versions without patches.
@@ -14,6 +14,23 @@ pub fn reconsider(
   proposed: Snapshot,
   main: Str,
 ) -> Verdict {
+  // Only a restart is changed, and it only gives way to an answer with patches.
+  claim if old plain is not :restart(_) { result == old plain }
+  claim if old plain is :restart(_) and result is not :restart(_) {
+    last Comparison.patching_verdict returned given and given == some(result)
+  }
+
+  // No patch gets around a file that's beyond reloading, and every restart still has a reason.
+  claim if old plain is :restart(_) and not file_reasons(running, proposed).is_empty() {
+    result is :restart(_)
+  }
+
+  claim if old plain != :restart([]) { result != :restart([]) }
+
+  claim before Comparison.with_patches(_, _, paths, _) {
+    every path, _ in proposed.files { paths.has(path) != has_same_file(running, proposed, path) }
+  }
+
   if plain is not :restart(_) { return plain }
 
   changed = changed_paths(running, proposed)
@@ -45,7 +62,7 @@ pub fn reconsider(
   implied.resolve(edit after, with_libraries: false)
   before.fresh = long_loops.fresh_references(before)
   comparison = Comparison.with_patches(before, after, changed, patchable)
-  explain(comparison.patching_verdict() else plain, unpatchable)
+  explain(comparison.patching_verdict(patchable) else plain, unpatchable)
 }
 
 // This is none unless the file is a module of both versions.
