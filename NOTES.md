@@ -1,7 +1,7 @@
 # Notes
 
 ## Open questions about the spec
-None.
+- The patching ticket says that a loop which only calls a patched function afresh is fine, and also that affected start-up work needs a restart. A loop with a way out could be either. It's only taken for a running loop in a thread or a task, or where it reads requests and is the last thing that the program does. Should any other count?
 
 ## Rules that must always hold
 1. If I'm told to reload, no old function, class, object or value that the edit affects stays in use afterwards, beyond what README.md takes on trust.
@@ -61,6 +61,10 @@ With `--patch`:
 - A function is defined once if nothing else at the top of its module, or of its class, binds its name. So a property with a setter can't be patched, nor can a function that's followed by `fee = wrap(fee)`. Its class has to be defined once too, and `if __name__ == "__main__"` is a condition.
 - Any edit to a constructor, or to code that it runs, needs a restart if its class has a long-lived object.
 - A kept closure, class or generator that an edited function made needs a restart, even if the edit is to another part of that function.
+- A method that a constructor only registers can be patched. So can a property, and a special method for text, truth, items, arithmetic, `with` or a call, unless its result is stored. `__hash__`, a comparison, a cached property and any other special method count as part of making their object.
+- What a library returns may come from any function that it's given, or any method of an object or a class that it's given. For methods, that leaves out a call whose name ends in server, app or application.
+- A loop with a way out gets a patch in its next round if it's in a thread or a task, or if it reads `stdin`, `input` or `accept` and no work follows it. That doesn't cover a result that it carries between rounds or assigns to a global, or a round with another such loop in it.
+- An edited function with a loop may never return if it's a handler class's `handle`, or is given to a library call named like thread, timer, task, spawn, start or run.
 - A patchable module that no import leads to still needs a restart.
 - The main program stays patchable when its start-up is affected, so the reasons name that work.
 - A `not patchable` reason is sorted among the others. It has the line of the `def` if a function becomes another kind, and the proposed source's line for something that's added.

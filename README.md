@@ -2,8 +2,8 @@
 
 Decides whether an edit can be loaded into a running Python service, by finding the old functions,
 objects and values that would linger. It prints the modules to reload, in order, or the reasons that
-a restart is needed. It reads the source with Python's `ast` and `symtable`, in a sandbox, and never
-runs it.
+a restart is needed. With `--patch`, it may list functions to patch in place of a restart. It reads the source
+with Python's `ast` and `symtable`, in a sandbox, and never runs it.
 
 ## Running it
 Building needs Python 3.11 or later, and `cc`. Use the version of Python that the service does, since
@@ -38,9 +38,47 @@ Everything in the folders counts as part of the service. Leave out tests, logs a
 
 | Exit code | Meaning |
 |-|-|
-| 0 | There's nothing to do, or reloading is enough |
+| 0 | There's nothing to do, or patching and reloading are enough |
 | 1 | Restart |
 | 2 | No advice: a wrong option, a file that can't be read, or proposed source that doesn't compile |
+
+## Patching
+A patch gives a running function its new body, without loading its module again. It stays the same function,
+so its copies, its registrations and its class's objects all get the fix. `--patch` only changes an answer that
+would have been a restart.
+
+A module, or the main program, is patchable if it differs only in comments and in the bodies of functions. Each
+of those has to be defined once, unconditionally, at the top level or directly in a top-level class. It has to
+keep its parameters, defaults, annotations, decorators and docstring, and can't start or stop being a generator,
+being async, or using `super()` or `__class__`. If a restart has a reason in an edited module that isn't
+patchable, a `not patchable` reason says why.
+
+Copy example/patcher.py into your service. To follow an answer, put all the new files in place. Then, between
+requests, call `patcher.patch` with all of the listed names, and after that make any reloads. It patches them
+all, or raises `patcher.PatchError` and patches none. It runs no top-level code, and skips a module that isn't
+loaded. The command knows the file by its code, so change only its name or its comments.
+
+The sample service has it as the command `patch NAME...`. Start that in one terminal, and log in:
+
+    $ cp -R example /tmp/live
+    $ python3 /tmp/live/app.py
+    login sita basic
+    Namaste
+
+In another, make a fix so that `Sita` finds the same session. Reloading sessions.py would log everyone out.
+
+    $ cp -R example /tmp/fixed
+    $ sed -i 's/return ACTIVE\[member\]/return ACTIVE[member.lower()]/' /tmp/fixed/sessions.py
+    $ out/reload-or-restart /tmp/live /tmp/fixed --main app.py --patch
+    Patch:
+      sessions:plan_of  (sessions.py:13)
+    $ cp /tmp/fixed/sessions.py /tmp/live/
+
+Back in the first, make the patch. She's still logged in.
+
+    patch sessions:plan_of
+    bill Sita 50
+    Rs 1130
 
 ## What it takes on trust
 Python can hide a reference from anything that only reads it, so the advice rests on these:
@@ -72,9 +110,23 @@ Some of the rules in NOTES.md are guesses, and it takes their limits on trust to
 | A loop that leads on to a main loop is start-up | one that a library or a registered hook's helper runs, or that's only followed by the likes of `app.run()` | a real main loop, if another follows it at shutdown |
 | An operator or a `send` is a call | an object that a library hands back, or an operator that a library applies, as `sum` does | an operator of a list that holds such an object |
 
+Patching takes all of that on trust, and these too:
+- The running source is what's running, including earlier patches, and the files in place are the proposed ones.
+  The patcher checks a function's parameters and kind, but not its defaults or decorators.
+- Nothing calls the functions between one patch or reload and the next. A thread that does may see a mix.
+- No library has read, copied or compiled a function's code, as a JIT does, or sent it to another process.
+  Each process has to be patched for itself.
+- A library that's given a callback or a handler didn't just run it once at start-up, and keeps none of its
+  results for a later call to fetch. Nor does a library's decorator, unless it's named like a cache.
+- A callback with a loop that can end does return, unless NOTES.md says that it may not.
+- No result is stored from a special method of an object that a library handed back, or from a method that a
+  library's decorator makes an attribute, unless that's named like a property.
+
+After a patch, tracebacks may show the wrong lines for the file's other functions. Patching also undoes `gc.freeze()`.
+
 ## What's proved, and what's only tested
 The proofs start from the digests of the files, and from what was found in them: each module's globals, the
-places that use them, and what each use refers to. Given those, it's proved that:
+places that use them, and what each use refers to. Given those, it's proved that without `--patch`:
 - If the two folders have the same files with the same digests, and `--main` names a Python file there,
   the answer is "Nothing to do".
 - Once the files are read, advice is refused just if `--main` is wrong, or if a new or edited file doesn't
@@ -91,8 +143,17 @@ places that use them, and what each use refers to. Given those, it's proved that
   or if something stale that's held or running, lost state, or a use of `exec` or the like was found.
 - Every restart has at least one reason. Comparing the code only gives a restart if some such obstacle was
   found, or if no order puts every supplier first.
-- All that's written as advice is that answer's text, and the exit code is the answer's. It's only 0 without
-  an answer if the command line asks for none, as `--help` does.
+
+With `--patch`, and given which functions were found to be edited and patchable, it's proved that:
+- It only changes an answer that would have been a restart.
+- In an answer with patches, each edited module of both versions is either reloaded or has all its edited
+  functions patched, never both.
+- Such an answer's reloads meet the rules above, with a patched module's own edits left out. It's only given if
+  no obstacle was found, so none of its reloads resets any state that was found.
+- The files that are beyond reloading still give a restart, and every restart still has a reason.
+
+Either way, all that's written as advice is the answer's text, and the exit code is the answer's. It's only 0
+without an answer if the command line asks for none, as `--help` does.
 
 Only tested:
 - The digests, the reading of the folders, and the wording of the advice, including a cycle's members.
@@ -102,6 +163,8 @@ Only tested:
 - Staleness that comes by a function that's chosen at run time, a method that's only known by its name, an
   added module, or the twin that a reload makes of an unchanged class or table.
 - The order for unchanged names, export lists, new modules and the functions that a module calls as it loads.
+- Which modules are patchable, all that a patched function has computed, stored or left running, the order of
+  the patches, the `not patchable` reasons, and the patcher itself.
 - That no module is listed, and no obstacle is found, without need.
 
 The limits in package.stet and Python's sandbox stop the command from writing any file, as it runs.
@@ -110,11 +173,13 @@ test/run.sh tests that it neither runs nor changes the service's code.
 Besides the examples in src/*.tests, test/comments.py puts comments wherever they can go, and makes about 2,000
 small edits that Python's compiler says are changes. The other Python scripts generate services and edits, make the
 reloads in a real Python process, and compare its answers with a fresh start's. Each also fails if one of its
-edits that gets a reload today becomes a restart.
+edits that gets a reload today becomes a restart. Where `--patch` avoids a restart, they follow that advice too.
+test/making_patches.py tries the patcher.
 
 | Script in test/ | What it varies |
 |-|-|
 | real_reloads.py | functions, classes, values and callbacks that use each other |
+| real_patches.py | the kind of function that's patched, how it's reached, and what's done with its result |
 | copied_names.py | export lists, star imports, and optional or conditional names and modules |
 | stored_fields.py | who makes an object, what keeps it, and how a helper changes its fields |
 | kept_state.py | where a module hides a list or an iterator, and whether that's changed, copied or only read |
@@ -129,4 +194,5 @@ edits that gets a reload today becomes a restart.
 | running_code.py | what main loops and threads hold on to, and how start-up gets to the main loop |
 | hidden_copies.py | code that runs with no call, odd spellings of a name, and functions that are compared |
 
-A service of 45,000 lines takes 30 to 50 seconds, and 500 to 650 MB.
+A service of 45,000 lines takes 30 to 50 seconds, and 500 to 650 MB. If that gives a restart and some module
+is patchable, `--patch` analyzes it again, and takes nearly three times as long in all, with 60% more memory.
