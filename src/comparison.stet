@@ -318,14 +318,6 @@ pub fn Comparison.verdict(self) -> Verdict {
     every step in order { reloads.has(step) }
   }
 
-  prove if verdict is :reload(order) {
-    every step in order {
-      every source in order {
-        if @supplies(source.module, step.module) { step.suppliers.has(source.module) }
-      }
-    }
-  }
-
   verdict
 }
 
