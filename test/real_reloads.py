@@ -13,6 +13,7 @@ import subprocess
 import sys
 import tempfile
 from collections import Counter
+from concurrent.futures import ThreadPoolExecutor
 from pathlib import Path
 
 from live import PATCHER, ask, check_restarts
@@ -194,16 +195,20 @@ def check(seed, root):
     return ["nothing", "one reload", "several reloads"][min(len(reloads), 2)]
 
 
+def attempt(seed):
+    root = Path(tempfile.mkdtemp(dir=".")).resolve()
+    try:
+        outcome = check(seed, root)
+    except AssertionError as error:
+        sys.exit(f"seed {seed}, in {root.name}: {error}")
+    shutil.rmtree(root)
+    return outcome
+
+
 def main():
     first, count = map(int, sys.argv[1:] or [0, 120])
-    outcomes = []
-    for seed in range(first, first + count):
-        root = Path(tempfile.mkdtemp(dir=".")).resolve()
-        try:
-            outcomes.append(check(seed, root))
-        except AssertionError as error:
-            sys.exit(f"seed {seed}, in {root.name}: {error}")
-        shutil.rmtree(root)
+    with ThreadPoolExecutor(4) as pool:
+        outcomes = list(pool.map(attempt, range(first, first + count)))
     counts = Counter(outcomes)
     print(dict(counts))
     check_restarts(outcomes, "restart", RESTARTING_SEEDS)
