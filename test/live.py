@@ -40,6 +40,19 @@ class AsyncApp:
 def send(reply): return reply
 class Socket:
     send = staticmethod(send)
+class Link:
+    def __init__(self, inner=None): self.options, self.mode = inner.options if inner else [], None
+    def tune(self, option): self.options.append(option); return self
+    get = tune
+    def attach(self, other): self.options.append(other.options)
+    def cursor(self): return Link(self)
+    def query(self, text): return self.options, self.mode, text
+    def fetchall(self): return []
+    def __enter__(self): return self
+    def __exit__(self, *_): pass
+def pair(): return Link(), Link()
+def tune(link, option): link.tune(option)
+def run(action, link): action(link)
 class Handler: pass
 class Server:
     def __init__(self, handler): self.handler = handler
