@@ -82,6 +82,7 @@ pub fn Directory.callees(self, use: Use, ends: [End]) -> Callees {
       | :implied(_, _)
       | :local_class
       | :code(_)
+      | :piece
       | :object(_)
       | :change(_, _)
       | :operator(_)  // dispatch.stet finds its methods.

@@ -10,6 +10,7 @@ pub data Facts {
   steps: List<Step>,
   conditions: List<Condition>,
   passages: List<Passage>,
+  stretches: List<Stretch>,
   doubts: List<Doubt>,
   long_loops: List<LongLoop>,  // These are only found for patching.
 }
@@ -115,6 +116,7 @@ pub type Target =
   | parameter  // what the routine is given
   | sent  // what a generator's `yield` is given
   | receiver  // its `self` or `cls`
+  | piece  // of what a call returned, as in `client, address = server.accept()`
   | object(ObjectKind)  // a list, a dict or the like that's made here
   | change(slot: Slot, digest: Text)  // sets, adds or removes a part of its operand
   | update  // a variable's `+=` or the like, which only changes its operand if that's a container
@@ -175,6 +177,30 @@ pub data Passage {
 
 // A loop that may last for days, with the uses that each of its rounds makes afresh.
 pub data LongLoop { routine: Size, line: Int, reads_requests: Bool, fresh: List<Size> }
+
+// The body of a function or of an endless loop, if it may make a library's object. Each test is the
+// uses that decide one of its branches.
+pub data Stretch {
+  routine: Size,
+  makings: List<Making>,
+  deeds: List<Deed>,
+  tests: List<List<Size>>,
+}
+
+// A call that may make such an object, or several whose results go to one place.
+pub data Making {
+  calls: List<Size>,
+  objects: List<Size>,  // the uses that have what they return, or its pieces
+  deeds: List<Size>,    // those of its stretch that follow, and only run if the object is made
+  tests: List<Size>,    // those that decide whether it's made
+}
+
+// A call, or an assignment to a field or an entry. The digest is its statement's, and the inputs go
+// into its arguments or its value.
+pub data Deed { uses: List<Size>, digest: Text, inputs: List<Size>, guards: List<Guard> }
+
+// The arm of a branch that a deed is in, or that has a way out which skips the deed.
+pub data Guard { test: Size, arm: Int, is_way_out: Bool }
 
 // Code whose references can't be followed, such as a call of `exec`.
 pub data Doubt { module: Text, line: Int, what: Text }

@@ -9,6 +9,7 @@ from inspection import branches, differences, implied, modules, syntax
 from inspection.definitions import find_definitions
 from inspection.doubts import find_doubts
 from inspection.flows import find_statements
+from inspection.makings import find_stretches
 from inspection.names import Names
 from inspection.outline import Outline
 from inspection.passages import Passages
@@ -45,8 +46,8 @@ def describe(sources, main, for_patching=False):
             module.exports, module.export_list = modules.find_exports(module, service, set())
 
     facts = Facts(
-        modules=[], routines=[], definitions=[], uses=[], flows=[], steps=[], conditions=[], passages=[], doubts=[],
-        long_loops=[],
+        modules=[], routines=[], definitions=[], uses=[], flows=[], steps=[], conditions=[], passages=[],
+        stretches=[], doubts=[], long_loops=[],
     )
     method_names = {}
     for module in service.values():
@@ -79,6 +80,7 @@ def add_module(facts, outline, packages, method_names, attributes):
         facts.flows.extend(statement.flows())
         facts.steps.extend(Steps(statement))
         facts.conditions.extend(statement.conditions())
+        facts.stretches.extend(find_stretches(statement))
         if module.for_patching:
             facts.long_loops.extend(find_long_loops(statement))
     facts.uses.extend(uses.found)

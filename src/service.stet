@@ -384,6 +384,7 @@ pub fn Reference.spelling(self) -> Text {
       | :implied(_, _)
       | :local_class
       | :code(_)
+      | :piece
       | :object(_)
       | :change(_, _)
       | :update

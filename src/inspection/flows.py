@@ -42,6 +42,8 @@ class Statement:
         self.code_uses, self.changed_defaults = {}, set()
         self.values, self.variables, self.contents, self.sent = (defaultdict(set) for _ in range(4))
         self.objects, self.parameters = {}, {}  # for a node, its use
+        self.changes = defaultdict(list)  # for a node, the uses that steps.py adds for what it changes
+        self.pieces = defaultdict(dict)  # for a call, the use of each node that takes a piece of its result
         self.defaults = defaultdict(set)  # for a parameter, the origins of its default
         self.replaced_at = {}  # for a parameter, where it's first sure to have been assigned to
         self.assigned = {}  # for a target, its origins
@@ -180,6 +182,15 @@ class Statement:
             self.objects[node] = self.uses.add(node, Target.object(self.kind_of(node)), Action.read)
         return {(("use", self.objects[node]), WHOLE)}
 
+    def piece(self, node, value):
+        """If the value is a call's result, an origin that tells this piece of it from the others."""
+        call = value.value if isinstance(value, ast.Await) else value
+        if not isinstance(call, ast.Call):
+            return set()
+        if node not in self.pieces[call]:
+            self.pieces[call][node] = self.uses.add(node, Target.piece, Action.read)
+        return {(("use", self.pieces[call][node]), WHOLE)}
+
     def kind_of(self, node):
         maker = isinstance(node, ast.Call) and self.names.library_name(node.func)
         if maker == "functools.partial":
@@ -252,7 +263,7 @@ class Statement:
                 return self.container(node, self.part(self.of(value)) | self.part(self.of(bounds), COMPUTED))
             case ast.Subscript(value, index):
                 self.compared |= self.of(index)
-                return self.part(self.of(value)) | self.part(self.of(index), COMPUTED)
+                return self.part(self.of(value)) | self.part(self.of(index), COMPUTED) | self.piece(node, value)
             case ast.Starred(value) | ast.keyword(None, value):
                 return self.part(self.of(value))
             case ast.List(items) | ast.Tuple(items) | ast.Set(items):
@@ -410,7 +421,7 @@ class Statement:
                 # A container's items aren't told from those of the tuples that zip and items() make.
                 unpacked = self.part(origins) | {origin for origin in origins if isinstance(origin[0], ast.AST)}
                 for item in items:
-                    self.assign(item, unpacked)
+                    self.assign(item, unpacked | self.piece(item, getattr(target.parent, "value", None)))
             case ast.Starred(value):
                 self.assign(value, self.container(target, origins))
             case ast.Attribute() if self.names.dotted(target):
@@ -485,6 +496,8 @@ class Statement:
         is_instance = is_local_class or syntax.last_word(callee) == "__new__"
         if is_instance or is_view(node) or self.names.library_name(callee) in library.RECORDS:
             result |= self.new_object(node)
+        if self.names.library_name(callee) in library.HARMLESS_MAKERS:
+            result |= {(("use", use), WHOLE)}
         answers = {(offer, COMPUTED) for offer in self.uses.offers.get(node, [])}
         for call in self.uses.indirect_calls.get(node, []):
             self.sent["argument", call] |= self.part(self.of(*operands, *node.keywords))

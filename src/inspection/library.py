@@ -80,6 +80,16 @@ DEEP_MAKERS = {"copy.deepcopy", "dataclasses.asdict", "json.loads"}
 # These make something that `+=` and the like can't change.
 FROZEN_MAKERS = {"dataclasses.astuple", "frozenset", "object", "tuple"}
 
+# These give an object that can be set up, though the call itself is harmless.
+HARMLESS_MAKERS = {"logging.getLogger"}
+
+# These modules' functions make no object that could be set up, and nor does any call with one of these names.
+DATA_MODULES = ("datetime.", "json.", "os.path.", "random.", "secrets.", "time.", "tomllib.", "uuid.", "yaml.")
+DATA_GIVERS = set("""
+    check_output digest fetchall fetchmany fetchone get_nowait gethostbyname gethostname getpeername getpid hexdigest
+    input json listdir now read read_bytes read_text readline readlines recv recvfrom time timestamp urandom
+""".split())
+
 # The mutators that may be passed on as callbacks, and are unlikely to be the name of a field.
 ADDERS = {"add", "append", "appendleft", "extend", "put", "put_nowait", "setdefault", "update"}
 
@@ -181,6 +191,11 @@ def changes_argument(name):
 
 def gives_handle(name):
     return name.startswith(HANDLE_MODULES) and name != "asyncio.to_thread"
+
+
+def gives_data(name, word):
+    """`name` is a library function's full name, if the call has one. A class such as `random.Random` gives an object."""
+    return word in DATA_GIVERS or bool(name) and name.startswith(DATA_MODULES) and word.islower()
 
 
 def makes_iterator(name):

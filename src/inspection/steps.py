@@ -56,6 +56,7 @@ class Steps:
         is_target = isinstance(getattr(node, "ctx", None), (ast.Store, ast.Del))
         digest = statement_digest(node) if is_target else syntax.digest([node])
         use = self.uses.add(node, Target.change(case(Slot, slot), digest), Action.read)
+        self.statement.changes[node].append(use)
         self.send(holders, ("operand", use))
         self.send(added, ("use", use))
 

@@ -1,0 +1,186 @@
+"""Finds the calls that may make a library's object, and what their functions only do on the calls that make it.
+
+It reads the origins that flows.py has worked out, and the changes that steps.py has found.
+"""
+import ast
+from collections import Counter, defaultdict
+from functools import cache
+
+from stet import Action, Deed, Guard, Making, Stretch
+
+from . import choices, library, syntax
+from .branches import TRIES
+from .flows import WHOLE, is_read, statement_digest
+from .loops import LOOPS
+from .names import variable
+from .reuse import Reuse, subject
+from .syntax import end_of, start_of
+
+
+def find_stretches(statement):
+    groups = defaultdict(list)
+    for node in statement.nodes:
+        if node.context.is_repeated:
+            groups[next(each for each in syntax.ancestors(node) if not each.context.is_repeated)].append(node)
+        elif node.context.routine.parent and not isinstance(node.context.routine.node, ast.Lambda):
+            groups[node.context.routine.node].append(node)
+    for owner, nodes in groups.items():
+        finder = Finder(statement, owner.body, nodes)
+        if makings := list(finder.makings()):
+            deeds = [finder.deed(node) for node in finder.deeds]
+            tests = [finder.uses_in(statement.tests[branch]) for branch in finder.branches]
+            yield Stretch(nodes[0].context.routine.index, makings, deeds, tests)
+
+
+class Finder:
+    """The body of a function or of an endless loop. `nodes` are those that run with it."""
+
+    def __init__(self, statement, body, nodes):
+        self.statement, self.uses, self.names, self.of = statement, statement.uses, statement.names, statement.of
+        self.body, self.nodes = body, nodes
+        self.deeds, self.branches = {}, {}  # Each has its position in the facts.
+        self.actions = {node: syntax.statement_of(node) for node in nodes if self.uses_of(node)}
+        self.exits = [node for node in nodes if isinstance(node, choices.EXITS)]
+        self.reuse = cache(lambda making, holders: Reuse(self, making, holders))
+        self.guards_of = cache(self.find_guards)
+        self.twins = self.find_twins()
+        self.holders = defaultdict(set)  # for an origin, the targets that are given it
+        self.targets = defaultdict(set)  # for a statement, what it assigns, and for a loop or a `try`, what's inside
+        for node in filter(statement.assigned.__contains__, nodes):
+            for origin in statement.assigned[node]:
+                self.holders[origin].add(node)
+            blocks = [each for each in syntax.ancestors(node) if isinstance(each, (*LOOPS, *TRIES))]
+            for each in syntax.statement_of(node), *blocks:
+                self.targets[each].add(subject(node))
+
+    def uses_of(self, node):
+        """The uses by which a node calls or changes something."""
+        calls = [self.uses.values[node]] if isinstance(node, ast.Call) and node in self.uses.values else []
+        return calls + self.uses.indirect_calls.get(node, []) + self.statement.changes.get(node, [])
+
+    def use(self, position):
+        return self.uses.found[position - self.uses.first_use]
+
+    def uses_in(self, origins):
+        return sorted({use for use, _ in self.statement.uses_in(origins)})
+
+    def targets_in(self, block):
+        return set().union(*(self.targets.get(node, []) for node in syntax.walk_outside(block, syntax.is_function)))
+
+    def find_twins(self):
+        """The statements that are written more than once and do the same in each place, with their keys."""
+        def is_steady(name):
+            is_local = hasattr(name, "context") and variable(name, name.id)[0]  # An annotation has no context.
+            bindings = self.names.bindings_of(name) if is_local else []
+            return len({statement_digest(each) for each in bindings}) < 2
+
+        simple = {each for each in self.actions.values() if not hasattr(each, "body")}
+        counts = Counter(map(statement_digest, simple))
+        return {
+            each: (statement_digest(each),) for each in simple
+            if counts[statement_digest(each)] > 1 and all(map(is_steady, filter(is_read, ast.walk(each))))
+        }
+
+    def may_make(self, node):
+        if not isinstance(node, ast.Call) or node not in self.uses.values or syntax.is_thrown_away(node):
+            return False
+        name = self.names.library_name(node.func)
+        is_unknown = self.use(self.uses.values[node]).action is Action.call
+        return name in library.HARMLESS_MAKERS or is_unknown and not library.gives_data(name, syntax.last_word(node.func))
+
+    def makings(self):
+        """Each call has one, and so do all those together whose results go to one place."""
+        alternatives = defaultdict(list)
+        for call in filter(self.may_make, self.actions):
+            yield self.making([call])
+            for place in dict.fromkeys(map(subject, sorted(self.holders_of(call), key=start_of))):
+                alternatives[place].append(call)
+        yield from map(self.making, dict.fromkeys(tuple(calls) for calls in alternatives.values() if len(calls) > 1))
+
+    def objects(self, call):
+        return list(self.statement.pieces.get(call, {}).values()) or [self.uses.values[call]]
+
+    def holders_of(self, call):
+        sources = [source for use in self.objects(call) for source in (use, ("use", use))]
+        return set().union(*(self.holders.get((source, WHOLE), []) for source in sources))
+
+    def making(self, calls):
+        users = {call: list(sure_users(call, calls)) for call in calls}
+        sure = frozenset(self.actions[call] for call in calls if self.actions[call] in users[call])
+        reuse = self.reuse(sure, frozenset().union(*map(self.holders_of, calls)))
+        first, repeated = min(map(end_of, calls)), reuse.always_run()
+        own = [
+            node for node, statement in self.actions.items()
+            if node not in calls and self.twins.get(statement) not in repeated and (
+                any(node in each for each in users.values())
+                or statement not in reuse.reached and (end_of(node) >= first or statement in sure)
+            )
+        ]
+        return Making(
+            calls=[self.uses.values[call] for call in calls],
+            objects=[use for call in calls for use in self.objects(call)],
+            deeds=[self.deeds.setdefault(node, len(self.deeds)) for node in own],
+            tests=sorted({guard.test for call in calls for guard in self.guards_of(self.actions[call])}),
+        )
+
+    def find_guards(self, statement):
+        """The arms that a statement is in, and those of the ways out that skip it."""
+        own, skipping = choices.arms_around(statement), set()
+        for each in self.exits:
+            if end_of(each) < start_of(statement) and choices.skips(each, statement):
+                skipping |= choices.arms_around(each) | ({(each, False)} if isinstance(each, ast.Assert) else set())
+        arms = [(branch, arm_number(arm), False) for branch, arm in own]
+        arms += [(branch, arm_number(arm), True) for branch, arm in skipping - own]
+        arms.sort(key=lambda each: (start_of(each[0]), *each[1:]))
+        return [Guard(self.branches.setdefault(branch, len(self.branches)), *rest) for branch, *rest in arms]
+
+    def deed(self, node):
+        origins = self.statement.assigned.get(node, set()) | self.of(*inline_tests(node))
+        match node:
+            case ast.Call(callee, arguments, keywords):
+                origins |= self.of(*arguments, *keywords, None if isinstance(callee, ast.Attribute) else callee)
+            case ast.Subscript(_, key):
+                origins |= self.of(key)
+
+        # A variable holds all that it's ever given, but what it's given further down comes too late.
+        statement = self.actions[node]
+        loops = [each for each in syntax.ancestors(node) if isinstance(each, LOOPS)]
+        last = max(each.end_lineno for each in (statement, *loops))
+        inputs = [
+            use for use in self.uses_in(origins)
+            if self.use(use).line <= last or self.use(use).routine != node.context.routine.index
+        ]
+        return Deed(self.uses_of(node), statement_digest(node), inputs, self.guards_of(statement))
+
+
+def sure_users(call, alternatives):
+    """The nodes around a call, as far as its statement, that always get its object or one of the alternatives'."""
+    node = call
+    while not isinstance(node, ast.stmt):
+        match node.parent:
+            case ast.BoolOp(_, [first, *_]) if node is not first:
+                return
+            case ast.IfExp(test, one, other) if node is not test and not {one, other} <= set(alternatives):
+                return
+            case ast.Call(ast.Attribute(_, "get" | "setdefault") | ast.Name("getattr"), [*_, default]) if node is default:
+                return
+        yield (node := node.parent)
+
+
+def inline_tests(node):
+    """The parts of its own statement that decide whether a node is evaluated."""
+    while not isinstance(node, ast.stmt):
+        match node.parent:
+            case ast.BoolOp(_, options):
+                yield from options[:options.index(node)]
+            case ast.IfExp(test) if node is not test:
+                yield test
+            case parent if isinstance(parent, syntax.COMPREHENSIONS) and node not in parent.generators:
+                yield from parent.generators
+        node = node.parent
+
+
+def arm_number(arm):
+    if isinstance(arm, bool):
+        return int(arm)
+    return 2 + (arm.parent.cases if isinstance(arm, ast.match_case) else arm.parent.handlers).index(arm)
