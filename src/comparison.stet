@@ -12,6 +12,7 @@ import ./names { Name }
 import ./old_bodies
 import ./python { Function }
 import ./service { Loader, Service }
+import ./set_up
 import ./settings
 import ./staleness { Staleness, edited_names, is_edited }
 import ./state { State }
@@ -287,6 +288,7 @@ pub fn Comparison.verdict(self) -> Verdict {
     not @changed_fields().is_empty()
       or not @obstacles().is_empty()
       or not @changed_settings().is_empty()
+      or not @changed_set_ups().is_empty()
       or has_no_order(@reloads())
   }
 
@@ -300,6 +302,11 @@ pub fn Comparison.verdict(self) -> Verdict {
     @changed_fields().is_empty() and @changed_settings().is_empty()
   }
 
+  // So it is if a library's object would keep an old set-up, and then a stored value is a reason.
+  claim if not @changed_set_ups().is_empty() {
+    result is :restart(reasons) and any reason in reasons { reason.cause is :stored_value }
+  }
+
   // Following the list never starts the service a second time.
   claim if result is :reload(order) {
     every step in order { step.module != @running.main }
@@ -308,8 +315,12 @@ pub fn Comparison.verdict(self) -> Verdict {
   var reasons = @changed_fields()
   reasons.append(@obstacles())
 
-  // This follows each object separately, which isn't worth the time if a restart is certain.
+  // These follow each object separately, which isn't worth the time if a restart is certain. But
+  // set-up always has a stored value among its reasons.
   if reasons.is_empty() { reasons = @changed_settings() }
+  if not reasons.any(reason => reason.cause is :stored_value) {
+    reasons = @changed_set_ups() + reasons
+  }
 
   reasons.sort_by(reason => (reason.path[..], reason.line else 0))
   reloads = @reloads()
@@ -329,6 +340,12 @@ fn Comparison.changed_fields(self) -> List<Reason> {
 
 fn Comparison.changed_settings(self) -> List<Reason> {
   settings.changed_objects(@running, @aliases, @proposed, @new_aliases, @changed_paths, @edited)
+}
+
+fn Comparison.changed_set_ups(self) -> List<Reason> {
+  claim every reason in result { reason.cause is :stored_value }
+
+  set_up.changes(@running, @aliases, @proposed, @new_aliases, @edited)
 }
 
 fn Comparison.modules_to_reload(self) -> List<Text> {

@@ -3,7 +3,7 @@ import ./callees { is_call }
 import ./lifetimes { Keeping, Lifetimes }
 import ./links { Links }
 import ./names { Name }
-import ./service { Service }
+import ./service { FunctionKey, Service }
 import ./staleness { Staleness }
 import ./verdict { Cause, Reason }
 
@@ -81,16 +81,12 @@ pub fn stale_messages(
   reasons
 }
 
-// A function's module, class and name, which identify it in both versions.
-type FunctionKey = (Text, Text?, Text)
-
 // Each function's statements that go into making a stored value, as digests and references.
 fn storing_code(service: Service, lifetimes: Lifetimes) -> Map<FunctionKey, List<(Text, Int)>> {
   var found = Map<FunctionKey, List<(Text, Int)>>()
   for id, reference in service.references {
     if reference.use.target is :code(digest) and lifetimes.keeping(id) is not none {
-      routine = service.routines[reference.use.routine]
-      found.get_or_insert((routine.module, routine.class_name, routine.name), []).push((digest, id))
+      found.get_or_insert(service.function_key(reference.use.routine), []).push((digest, id))
     }
   }
 

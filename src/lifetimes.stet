@@ -93,9 +93,7 @@ pub fn Lifetimes.new(service: Service, aliases: Aliases) -> Lifetimes {
     }
   }
 
-  // A call or a global that's kept is out of date whenever what's behind it is, so stop there.
-  local_moves =
-    moves.filter(move => move.from is not :result(_) | :any_result | :global(_) | :raised)
+  local_moves = moves.filter(move => is_local(move))
   kept = upstream(local_moves, :computed, stores + keepers)
   for move in local_moves {
     if only_keeping.has(move.from) and kept.has(move.to) { only_keeping.swap_remove(move.from) }
@@ -115,6 +113,27 @@ pub fn Lifetimes.new(service: Service, aliases: Aliases) -> Lifetimes {
     mutated_inside: upstream(moves + catches, :attribute, [:mutated]),
     relayed,
   }
+}
+
+// A call or a global is out of date whenever what's behind it is, so that needn't be followed.
+fn is_local(move: Move) -> Bool {
+  move.from is not :result(_) | :any_result | :global(_) | :raised
+}
+
+// These references and all those that are computed from them, each with one that it comes from.
+pub fn computed_from(service: Service, sources: [Int]) -> Map<Int, Int> {
+  var links = Links<Place>(), origins = Map<Place, Int>(), found = Map<Int, Int>()
+  for move in moves_in(service) {
+    if is_local(move) { links.add(move.from, move.to) }
+  }
+
+  for id in sources { origins[:reference(id)] = id }
+  for place, previous in links.spread(origins.keys()) {
+    origins[place] = origins[previous]
+    if place is :reference(id) { found[id] = origins[place] }
+  }
+
+  found
 }
 
 // What a library returns, when it's given a function, is taken for that function's result.

@@ -115,6 +115,7 @@ pub type Objects {
   aliases: read Aliases,
   pub readonly long_lived: List<Site>,
   kept: Set<Node>,
+  bound: Map<Node, Node>,  // the nodes that lead to a global
   leads_to_change: Map<Node, Node>,
   class_fields: Map<Name, List<Slot>>,
   changes_of_self: Map<Size, Name>,  // with the class that each is written in
@@ -161,6 +162,7 @@ pub fn Objects.new(service: Service, aliases: Aliases) -> Objects {
       site => kept.has(site.start) or bound.has(site.start) or held.has(site)
     ),
     kept,
+    bound,
     class_fields: class_fields(service),
     changes_of_self: changes_of_self(service),
     paths: forward(aliases.edges_where((_, to) => leads_to_change.has(to))),
@@ -171,6 +173,11 @@ pub fn Objects.new(service: Service, aliases: Aliases) -> Objects {
     leads_to_change,
     calls: call_graph(service),
   }
+}
+
+// Whether the very object at this spot may go on to be stored.
+pub fn Objects.outlasts(self, spot: Spot) -> Bool {
+  @kept.has(Node { spot }) or @bound.has(Node { spot })
 }
 
 fn is_result(spot: Spot) -> Bool { spot is :made(_) | :returned(_) | :any_result }

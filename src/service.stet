@@ -1,7 +1,8 @@
 // One version of a service, with each use resolved.
 import ./callees { Callees, Directory, is_call }
 import ./facts {
-  Condition, Contents, Dotted, Doubt, Facts, Flow, LongLoop, Module, Passage, Routine, Step, Use,
+  Condition, Contents, Dotted, Doubt, Facts, Flow, LongLoop, Module, Passage, Routine, Step,
+  Stretch, Use,
 }
 import ./links { Links }
 import ./names { End, Name, Names, Resolution, importable, name_of, with_packages }
@@ -41,6 +42,7 @@ pub data Service {
   steps: List<Step>,
   conditions: Map<Size, List<Condition>>,  // by routine
   passages: List<Passage>,
+  stretches: List<Stretch>,
   doubts: List<Doubt>,
   long_loops: List<LongLoop>,
   fresh: Set<Size> = Set(),   // the references in those that get a patch in the next round
@@ -93,6 +95,7 @@ pub fn Service.new(facts: Facts, main_path: Str, added: [Text] = []) -> Service 
     steps: facts.steps,
     conditions: facts.conditions.group_by(condition => condition.routine),
     passages: facts.passages,
+    stretches: facts.stretches,
     doubts: facts.doubts,
     long_loops: facts.long_loops,
   }
@@ -161,6 +164,14 @@ pub fn Service.owners(self, id: Int) -> List<Name> {
 pub fn Service.function_name(self, id: Int) -> Text {
   routine = @routines[id]
   if routine.class_name is some(name) { "{name}.{routine.name}" } else { routine.name }
+}
+
+// A function's module, class and name, which identify it in both versions.
+pub type FunctionKey = (Text, Text?, Text)
+
+pub fn Service.function_key(self, id: Int) -> FunctionKey {
+  routine = @routines[id]
+  (routine.module, routine.class_name, routine.name)
 }
 
 // The patched function that a routine is, or is nested in.

@@ -1,0 +1,124 @@
+// Follows a library's object from the function that makes it, to the deeds that act on it.
+import ./aliases { Aliases }
+import ./callees { is_call }
+import ./facts { Deed, Making, Spot, Stretch }
+import ./links { Links }
+import ./nodes { Edge, Node, at_any_depth, forward }
+import ./objects { Objects }
+import ./service { Service }
+
+pub type Handling {
+  service: read Service,
+  aliases: read Aliases,
+  objects: read Objects,
+  given_away: Set<Spot>,
+  calls: Links<Int> = Links(),
+  callers: Links<Int> = Links(),
+  ways: Map<Int?, List<Edge>> = Map(),  // by routine. None has those between globals and fields.
+}
+
+pub fn Handling.new(service: Service, aliases: Aliases, objects: Objects) -> Handling {
+  var handling = Handling { service, aliases, objects, given_away: Set.of(aliases.given_away) }
+  for reference in service.references {
+    if not is_call(reference.use.action) and reference.use.target is not :closure(_) { continue }
+    for callee in service.routines_of(reference) {
+      handling.calls.add(reference.use.routine, callee)
+      handling.callers.add(callee, reference.use.routine)
+    }
+  }
+
+  for edge in aliases.edges + aliases.parts + handling.derivations() {
+    (from, to) = (aliases.nodes.at(edge.0), aliases.nodes.at(edge.1))
+    routine = routine_at(service, from.spot) else routine_at(service, to.spot)
+    handling.ways.get_or_insert(routine, []).push(edge)
+  }
+
+  handling
+}
+
+fn routine_at(service: Service, spot: Spot) -> Int? {
+  match spot {
+    :use(id) | :operand(id) | :made(id) | :argument(id, _) | :captured(id) =>
+      service.references[id].use.routine
+    :parameter(routine, _) | :receiver(routine) | :returned(routine) => routine
+    else => none
+  }
+}
+
+// What a library makes from an object, such as a cursor, is a way to act on that object.
+fn Handling.derivations(self) -> List<Edge> {
+  makers =
+    Set.of(@service.stretches.flat_map(each => each.makings.flat_map(making => making.calls)))
+  @aliases.given_away.filter_map(spot => {
+    :operand(id) | :argument(id, _) = spot else return none
+    [from, to] = @aliases.nodes.numbers([Node { spot }, Node { spot: :use(id) }]) else return none
+    if makers.has(id) { (from, to) } else { none }
+  })
+}
+
+fn Handling.is_library_call(self, id: Size) -> Bool {
+  @given_away.has(:operand(id)) or @service.references[id].use.action is :plain_call
+}
+
+// The makings whose objects are a library's and are kept, each with the code that acts on them.
+pub fn Handling.kept_objects(self, stretch: Stretch) -> List<(Making, Touches)> {
+  kept = stretch.makings.filter(making => {
+    making.calls.all(id => @is_library_call(id))
+      and making.objects.any(id => @objects.outlasts(:use(id)))
+  })
+
+  if kept.is_empty() { return [] }
+
+  // The aliases don't tell one call from another, so only go by the code that this can run.
+  running = @calls.spread([stretch.routine])
+  links = forward(running.keys().flat_map(id => @ways.get(id) else []) + (@ways.get(none) else []))
+  kept.map(making => {
+    reached = @aliases.nodes.spread(links, making.objects.map(id => Node { spot: :use(id) }))
+    (making, @touches(stretch.routine, reached))
+  })
+}
+
+// The code that acts on one object.
+pub type Touches {
+  service: read Service,
+  maker: Size,                  // the routine that makes it
+  on_it: Set<Size> = Set(),     // the references that call its methods or change it
+  given_it: Set<Size> = Set(),  // the calls that give it to a library
+  helpers: Set<Int> = Set(),    // the routines that lead to either
+}
+
+fn Handling.touches(self, maker: Size, reached: Map<Node, Node>) -> Touches {
+  from self
+
+  var touches = Touches { service: @service, maker }
+  for node, _ in reached {
+    :operand(id) | :argument(id, _) = node.spot else continue
+    reference = @service.references[id]
+    is_unknown = reference.use.action is :call
+      and (@given_away.has(node.spot) or reference.callees.is_indirect)
+    if node.spot is :argument(_, _) {
+      if is_unknown { touches.given_it.add(id) }
+    } else if node.depth is :itself {
+      is_get = reference.use.action is :plain_method and reference.member() is some("get")
+      if is_unknown or is_get or reference.use.target is :change(_, _) { touches.on_it.add(id) }
+    }
+  }
+
+  acting = touches.on_it.union(touches.given_it).map(id => Int(@service.references[id].use.routine))
+  touches.helpers = Set.of(@callers.spread(acting).keys())
+
+  // If it calls itself again, that call finds the object there.
+  touches.helpers.swap_remove(maker)
+  touches
+}
+
+// None unless the deed acts on the object. Otherwise it's those of its uses that may run the
+// service's code to do so. The object's own methods aren't the service's, whatever their names.
+pub fn Touches.in_deed(self, deed: Deed) -> List<Size>? {
+  calls = deed.uses.filter(id => {
+    is_helper = @service.routines_of(@service.references[id]).any(each => @helpers.has(each))
+    not @on_it.has(id) and (is_helper or @given_it.has(id))
+  })
+
+  if calls.is_empty() and not deed.uses.any(id => @on_it.has(id)) { none } else { calls }
+}

@@ -1,0 +1,155 @@
+// Finds the edits to the set-up of a library's object that's kept. That's whatever the function
+// which makes it does with it only on the calls that make it, so no reload or patch does it again.
+import ./aliases { Aliases }
+import ./facts { Deed, Guard, Making, Stretch }
+import ./handling { Handling }
+import ./lifetimes
+import ./names { Name }
+import ./objects { Objects }
+import ./service { FunctionKey, Service }
+import ./staleness { Staleness }
+import ./verdict { Reason }
+
+// One deed of a set-up. `inputs` are all the references that go into it, or decide whether it's
+// done.
+data Act { reference: Size, inputs: List<Size>, wording: Wording }
+
+// What's compared between the versions: its statement, the code behind its inputs, and its arms.
+data Wording { digests: List<Text>, arms: List<(Int, Bool)> }
+
+// `edits` has each reference whose value may differ in the other version, with the one that's why.
+data Version {
+  service: read Service,
+  stretches: Map<FunctionKey, List<Stretch>>,
+  edits: Map<Int, Int>,
+}
+
+fn Version.new(service: Service, other: Service, stale: [Int]) -> Version {
+  known = Set.of(statements(other).values())
+  rewritten = statements(service).filter((_, statement) => not known.has(statement)).keys()
+  Version {
+    service,
+    stretches: service.stretches.group_by(stretch => service.function_key(stretch.routine)),
+    edits: lifetimes.computed_from(service, stale + rewritten),
+  }
+}
+
+fn statements(service: Service) -> Map<Int, (FunctionKey, Text)> {
+  var found = Map<Int, (FunctionKey, Text)>()
+  for id, reference in service.references {
+    :code(digest) = reference.use.target else continue
+    found[id] = (service.function_key(reference.use.routine), digest)
+  }
+
+  found
+}
+
+pub fn changes(
+  running: Service,
+  old_aliases: Aliases,
+  proposed: Service,
+  new_aliases: Aliases,
+  edited: [Name],
+) -> List<Reason> {
+  claim every reason in result { reason.cause is :stored_value }
+
+  if running.stretches.is_empty() { return [] }
+
+  staleness = Staleness.without_reloads(running, edited)
+  var stale = List<Int>()
+  for id, reference in running.references {
+    if staleness.about_result(running, reference) is not none { stale.push(id) }
+  }
+
+  (before, after) = (Version(running, proposed, stale), Version(proposed, running, []))
+
+  // Following the objects takes time, so it's only done where some deed may differ.
+  suspects = before.stretches.keys().filter(function => {
+    (was, now) = (before.all_acts(function), after.all_acts(function))
+    wordings(was) != wordings(now)
+      or (before.first_edit(was) else after.first_edit(now)) is not none
+  })
+
+  if suspects.is_empty() { return [] }
+
+  (old_objects, new_objects) = (Objects(running, old_aliases), Objects(proposed, new_aliases))
+  old_handling = Handling(running, old_aliases, old_objects)
+  new_handling = Handling(proposed, new_aliases, new_objects)
+  suspects.filter_map(function => {
+    (made, was) = before.set_up(old_handling, function)
+    if made.is_empty() { return none }
+
+    // A long loop that follows the making is the object's use, and gets a patch in its next round.
+    is_made_in_loop = made.any(id => running.fresh.has(id))
+    once = was.filter(act => is_made_in_loop or not running.fresh.has(act.reference))
+    if before.first_edit(once) is some((at, source)) {
+      subject = staleness.about_result(running, running.references[source])
+        else return rewritten(running, at)
+      detail = "the set-up of a library's object that's kept comes from {subject}"
+      return running.reason(running.references[at], :stored_value, detail)
+    }
+
+    (_, now) = after.set_up(new_handling, function)
+    if wordings(was) == wordings(now) and after.first_edit(now) is none { return none }
+
+    gone = was.first_where(act => now.all(other => other.wording != act.wording))
+    rewritten(running, gone?.reference else made[0])
+  })
+}
+
+fn rewritten(running: Service, at: Size) -> Reason {
+  reference = running.references[at]
+  function = running.title(reference.use.routine)
+  detail =
+    "the edit changes how {function} sets up a library's object, and a kept one would stay as it is"
+  running.reason(reference, :stored_value, detail)
+}
+
+fn wordings(acts: [Act]) -> List<Wording> { acts.map(act => act.wording) }
+
+// The first act that an edit goes into, and the reference that's stale or rewritten.
+fn Version.first_edit(self, acts: [Act]) -> (Size, Int)? {
+  acts
+    .filter_map(act => (act.reference, try act.inputs.filter_map(id => @edits.get(id)).first()))
+    .first()
+}
+
+// All that a function only does on the calls that make something, whatever it's done with.
+fn Version.all_acts(self, function: FunctionKey) -> List<Act> {
+  (@stretches.get(function) else []).flat_map(stretch => stretch.makings.flat_map(making => {
+    making.deeds.map(id => @act(stretch, making, stretch.deeds[id], stretch.deeds[id].uses))
+  }))
+}
+
+// The calls by which a function makes a library's object that's kept, and the set-up of those.
+fn Version.set_up(self, handling: Handling, function: FunctionKey) -> (List<Size>, List<Act>) {
+  var made = List<Size>(), acts = List<Act>()
+  for stretch in @stretches.get(function) else [] {
+    for (making, touches) in handling.kept_objects(stretch) {
+      made.extend(making.calls)
+      for id in making.deeds {
+        calls = touches.in_deed(stretch.deeds[id]) else continue
+        acts.push(@act(stretch, making, stretch.deeds[id], calls))
+      }
+    }
+  }
+
+  (made, acts)
+}
+
+// `calls` are those of the deed's own uses that may run the service's code. A test that decides
+// whether the object is made is no part of its set-up.
+fn Version.act(self, stretch: Stretch, making: Making, deed: Deed, calls: [Size]) -> Act {
+  guards = deed.guards.filter(guard => not making.tests.has(guard.test))
+  inputs = calls + deed.inputs + guards.flat_map(guard => stretch.tests[guard.test])
+  digests: List<Text> = inputs.filter_map(id => {
+    if @service.references[id].use.target is :code(digest) { digest } else { none }
+  })
+
+  arms = guards.map(guard => (guard.arm, guard.is_way_out))
+  Act {
+    reference: deed.uses[0],
+    inputs,
+    wording: Wording { digests: digests + [deed.digest], arms },
+  }
+}
