@@ -193,6 +193,9 @@ pub data Making {
   objects: List<Size>,  // the uses that have what they return, or its pieces
   deeds: List<Size>,    // those of its stretch that follow, and only run if the object is made
   tests: List<Size>,    // those that decide whether it's made
+  is_sure: Bool,        // Its function makes the object on every call that gives anything back.
+  is_returned: Bool,
+  is_lazy: Bool,  // It's only made where something was found to be missing.
 }
 
 // A call, or an assignment to a field or an entry. The digest is its statement's, and the inputs go

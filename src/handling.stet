@@ -15,6 +15,9 @@ pub type Handling {
   calls: Links<Int> = Links(),
   callers: Links<Int> = Links(),
   ways: Map<Int?, List<Edge>> = Map(),  // by routine. None has those between globals and fields.
+  factories: Set<Int> = Set(),  // the routines that return a new one of a library's objects
+  openers: Map<Int, List<Size>> = Map(),  // those that always make and keep some, with their uses
+  sure_calls: Links<Int> = Links(),  // from a routine to those that it always calls
 }
 
 pub fn Handling.new(service: Service, aliases: Aliases, objects: Objects) -> Handling {
@@ -33,7 +36,32 @@ pub fn Handling.new(service: Service, aliases: Aliases, objects: Objects) -> Han
     handling.ways.get_or_insert(routine, []).push(edge)
   }
 
+  handling.find_makers()
   handling
+}
+
+fn Handling.find_makers(edit self) {
+  service = @service
+  sure = service.stretches.flat_map(stretch => {
+    stretch.makings.filter(making => making.is_sure).map(making => (Int(stretch.routine), making))
+  })
+
+  var known = -1
+  while known < @factories.size {
+    known = @factories.size
+    for (routine, making) in sure {
+      if making.is_returned and @is_new(making) { @factories.add(routine) }
+    }
+  }
+
+  for (routine, making) in sure {
+    if not @is_new(making) {
+      for callee in @helpers_of(making) { @sure_calls.add(routine, callee) }
+    } else if not making.is_returned {
+      kept = making.objects.filter(id => @objects.outlasts(:use(id)))
+      @openers.get_or_insert(routine, []).append(kept)
+    }
+  }
 }
 
 fn routine_at(service: Service, spot: Spot) -> Int? {
@@ -56,24 +84,50 @@ fn Handling.derivations(self) -> List<Edge> {
   })
 }
 
-fn Handling.is_library_call(self, id: Size) -> Bool {
-  @given_away.has(:operand(id)) or @service.references[id].use.action is :plain_call
+// Whether it gives a new one of a library's objects.
+fn Handling.is_new(self, making: Making) -> Bool {
+  making.calls.all(id => {
+    call = @service.references[id]
+    @given_away.has(:operand(id))
+      or call.use.action is :plain_call
+      or (not call.makes_instance()
+        and @service.routines_of(call).any(each => @factories.has(each)))
+  })
+}
+
+// The service's functions that it calls by name, and the constructors of an instance that's kept.
+fn Handling.helpers_of(self, making: Making) -> List<Int> {
+  making.calls.flat_map(id => {
+    call = @service.references[id]
+    call.callees.routines.filter(each => {
+      not call.makes_instance()
+        or (@service.routines[each].kind is :constructor and @objects.outlasts(:use(id)))
+    })
+  })
+}
+
+// The uses that give the library's objects which it makes, and which are kept. If a helper both
+// makes and keeps one, its caller is other code, unless it only calls that when something's
+// missing.
+fn Handling.kept_from(self, making: Making) -> List<Size> {
+  if @is_new(making) {
+    return making.objects.filter(id => @objects.outlasts(:use(id)))
+  }
+
+  if not making.is_lazy { return [] }
+  @sure_calls.spread(@helpers_of(making)).keys().flat_map(id => @openers.get(id) else [])
 }
 
 // The makings whose objects are a library's and are kept, each with the code that acts on them.
 pub fn Handling.kept_objects(self, stretch: Stretch) -> List<(Making, Touches)> {
-  kept = stretch.makings.filter(making => {
-    making.calls.all(id => @is_library_call(id))
-      and making.objects.any(id => @objects.outlasts(:use(id)))
-  })
-
+  kept = stretch.makings.filter(making => not @kept_from(making).is_empty())
   if kept.is_empty() { return [] }
 
   // The aliases don't tell one call from another, so only go by the code that this can run.
   running = @calls.spread([stretch.routine])
   links = forward(running.keys().flat_map(id => @ways.get(id) else []) + (@ways.get(none) else []))
   kept.map(making => {
-    reached = @aliases.nodes.spread(links, making.objects.map(id => Node { spot: :use(id) }))
+    reached = @aliases.nodes.spread(links, @kept_from(making).map(id => Node { spot: :use(id) }))
     (making, @touches(stretch.routine, reached))
   })
 }

@@ -118,3 +118,52 @@ test "a query further down the same function can be patched" {
     """)
     == "patch api:member"
 }
+
+// The outcome when `handle` has this body, and may use these helpers. Only `config.N` is edited.
+fn handling(body: Str) -> Text {
+  served("""
+    # api.py
+    import config, functools, lib
+    def handle(x):
+      global C
+      {body.replace("\n", "\n  ")}
+    C, TABLE = None, \{}
+    def connect(): return lib.connect()
+    def checked(c): return c
+    def try_connecting():
+      try: return checked(connect())
+      except OSError: return None
+    def reconnect(): global C; C = connect(); return C
+    def connection(): return C or reconnect()
+    @functools.cache
+    def cached(): return connect()
+    def audit(): c = connect(); c.execute("insert")
+    class Db:
+      def __init__(self): self.c = connect()
+    # config.py
+    N = «1|2»
+    """)
+}
+
+test "a helper may make the object for the function that sets it up" {
+  body = each(
+    "C = try_connecting(); C.tune(config.N)",
+    "if C is None or x: reconnect(); C.tune(config.N)",
+    "if x not in TABLE: TABLE[x] = Db(); TABLE[x].c.tune(config.N)",
+  )
+  expect handling(body).ends_with("stored value")
+}
+
+test "but a helper's object that's only fetched, or isn't kept, is just used" {
+  body = each(
+    "reconnect().tune(config.N)",
+    "TABLE[x] = Db(); TABLE[x].c.tune(config.N)",
+    "if x is None: c = connection(); TABLE[x] = c; c.tune(config.N)",
+    "if x is None: cached().tune(config.N)",
+    "if x is None: connect().tune(config.N)",
+    "if x is None: audit(); connection().tune(config.N)",
+    "TABLE[x] = Db()\nif x is None: Db().c.tune(config.N)",
+    "client, address = lib.accept(); TABLE[x] = address; client.tune(config.N)",
+  )
+  expect handling(body) == "reload config"
+}

@@ -13,8 +13,10 @@ from .branches import TRIES
 from .flows import WHOLE, is_read, statement_digest
 from .loops import LOOPS
 from .names import variable
-from .reuse import Reuse, subject
+from .reuse import Reuse, finds_missing, subject
 from .syntax import end_of, start_of
+
+RESULT = ()  # stands for the place that a function returns to
 
 
 def find_stretches(statement):
@@ -25,7 +27,7 @@ def find_stretches(statement):
         elif node.context.routine.parent and not isinstance(node.context.routine.node, ast.Lambda):
             groups[node.context.routine.node].append(node)
     for owner, nodes in groups.items():
-        finder = Finder(statement, owner.body, nodes)
+        finder = Finder(statement, owner, nodes)
         if makings := list(finder.makings()):
             deeds = [finder.deed(node) for node in finder.deeds]
             tests = [finder.uses_in(statement.tests[branch]) for branch in finder.branches]
@@ -35,9 +37,11 @@ def find_stretches(statement):
 class Finder:
     """The body of a function or of an endless loop. `nodes` are those that run with it."""
 
-    def __init__(self, statement, body, nodes):
+    def __init__(self, statement, owner, nodes):
         self.statement, self.uses, self.names, self.of = statement, statement.uses, statement.names, statement.of
-        self.body, self.nodes = body, nodes
+        self.body = owner.body
+        self.is_plain_function = syntax.is_function(owner) and not self.may_be_cached(owner)
+        self.results = self.find_results(nodes)
         self.deeds, self.branches = {}, {}  # Each has its position in the facts.
         self.actions = {node: syntax.statement_of(node) for node in nodes if self.uses_of(node)}
         self.exits = [node for node in nodes if isinstance(node, choices.EXITS)]
@@ -52,6 +56,15 @@ class Finder:
             blocks = [each for each in syntax.ancestors(node) if isinstance(each, (*LOOPS, *TRIES))]
             for each in syntax.statement_of(node), *blocks:
                 self.targets[each].add(subject(node))
+
+    def may_be_cached(self, function):
+        return function in self.uses.cached_calls or None in self.names.decorator_names(function)
+
+    def find_results(self, nodes):
+        """The origins of what's returned. One of the service's functions may return what it's given."""
+        results = [node.value for node in nodes if isinstance(node, (ast.Return, ast.Yield))]
+        calls = [each for each in results if isinstance(each, ast.Call) and not self.names.library_name(each.func)]
+        return self.statement.flatten(self.of(*results, *(argument for call in calls for argument in call.args)))
 
     def uses_of(self, node):
         """The uses by which a node calls or changes something."""
@@ -82,9 +95,11 @@ class Finder:
         }
 
     def may_make(self, node):
-        if not isinstance(node, ast.Call) or node not in self.uses.values or syntax.is_thrown_away(node):
+        if not isinstance(node, ast.Call) or node not in self.uses.values:
             return False
         name = self.names.library_name(node.func)
+        if name and syntax.is_thrown_away(node):
+            return False
         is_unknown = self.use(self.uses.values[node]).action is Action.call
         return name in library.HARMLESS_MAKERS or is_unknown and not library.gives_data(name, syntax.last_word(node.func))
 
@@ -93,7 +108,8 @@ class Finder:
         alternatives = defaultdict(list)
         for call in filter(self.may_make, self.actions):
             yield self.making([call])
-            for place in dict.fromkeys(map(subject, sorted(self.holders_of(call), key=start_of))):
+            places = [subject(each) for each in sorted(self.holders_of(call), key=start_of)]
+            for place in dict.fromkeys(places + [RESULT] * self.is_returned(call)):
                 alternatives[place].append(call)
         yield from map(self.making, dict.fromkeys(tuple(calls) for calls in alternatives.values() if len(calls) > 1))
 
@@ -104,12 +120,17 @@ class Finder:
         sources = [source for use in self.objects(call) for source in (use, ("use", use))]
         return set().union(*(self.holders.get((source, WHOLE), []) for source in sources))
 
+    def is_returned(self, call):
+        return (self.uses.values[call], WHOLE) in self.results
+
     def making(self, calls):
         users = {call: list(sure_users(call, calls)) for call in calls}
         sure = frozenset(self.actions[call] for call in calls if self.actions[call] in users[call])
         reuse = self.reuse(sure, frozenset().union(*map(self.holders_of, calls)))
         first, repeated = min(map(end_of, calls)), reuse.always_run()
-        own = [
+        guards = {guard for call in calls for guard in self.guards_of(self.actions[call])}
+        is_returned, is_lazy = all(map(self.is_returned, calls)), any(is_for_missing(*guard) for guard in guards)
+        own = [] if syntax.is_thrown_away(calls[0]) and not is_lazy else [
             node for node, statement in self.actions.items()
             if node not in calls and self.twins.get(statement) not in repeated and (
                 any(node in each for each in users.values())
@@ -120,8 +141,14 @@ class Finder:
             calls=[self.uses.values[call] for call in calls],
             objects=[use for call in calls for use in self.objects(call)],
             deeds=[self.deeds.setdefault(node, len(self.deeds)) for node in own],
-            tests=sorted({guard.test for call in calls for guard in self.guards_of(self.actions[call])}),
+            tests=[self.test(branch) for branch in sorted({branch for branch, *_ in guards}, key=start_of)],
+            is_sure=self.is_plain_function and bool(sure) and not reuse.may_finish(is_returned),
+            is_returned=is_returned,
+            is_lazy=is_lazy,
         )
+
+    def test(self, branch):
+        return self.branches.setdefault(branch, len(self.branches))
 
     def find_guards(self, statement):
         """The arms that a statement is in, and those of the ways out that skip it."""
@@ -131,8 +158,7 @@ class Finder:
                 skipping |= choices.arms_around(each) | ({(each, False)} if isinstance(each, ast.Assert) else set())
         arms = [(branch, arm_number(arm), False) for branch, arm in own]
         arms += [(branch, arm_number(arm), True) for branch, arm in skipping - own]
-        arms.sort(key=lambda each: (start_of(each[0]), *each[1:]))
-        return [Guard(self.branches.setdefault(branch, len(self.branches)), *rest) for branch, *rest in arms]
+        return sorted(arms, key=lambda each: (start_of(each[0]), *each[1:]))
 
     def deed(self, node):
         origins = self.statement.assigned.get(node, set()) | self.of(*inline_tests(node))
@@ -150,7 +176,8 @@ class Finder:
             use for use in self.uses_in(origins)
             if self.use(use).line <= last or self.use(use).routine != node.context.routine.index
         ]
-        return Deed(self.uses_of(node), statement_digest(node), inputs, self.guards_of(statement))
+        guards = [Guard(self.test(branch), *rest) for branch, *rest in self.guards_of(statement)]
+        return Deed(self.uses_of(node), statement_digest(node), inputs, guards)
 
 
 def sure_users(call, alternatives):
@@ -180,7 +207,15 @@ def inline_tests(node):
         node = node.parent
 
 
+def is_for_missing(branch, arm, is_way_out):
+    """Whether this guard lets a call through because something is missing, or has failed."""
+    if isinstance(branch, (ast.If, ast.While)):
+        return finds_missing(branch.test, bool(arm) != is_way_out)
+    return isinstance(branch, TRIES) and arm > 1 and not is_way_out
+
+
 def arm_number(arm):
+    """A body is 1, an `else` is 0, and handlers and cases count from 2."""
     if isinstance(arm, bool):
         return int(arm)
     return 2 + (arm.parent.cases if isinstance(arm, ast.match_case) else arm.parent.handlers).index(arm)

@@ -30,6 +30,12 @@ class Reuse:
         results = [known for jump, known in self.jumps if not gives_up(jump)]
         return meet(self.end, *results) or {}
 
+    def may_finish(self, needs_result):
+        """Whether there is such a call. If it needs a result, one that only gives up doesn't count."""
+        if needs_result:
+            return not all(gives_up(jump) for jump, _ in self.jumps)
+        return self.end is not None or bool(self.jumps)
+
     def block(self, statements, known):
         for node in statements:
             if known is None or node in self.making:
@@ -127,6 +133,19 @@ def known_about(value, known):
         yield IS_NONE, value.value is None
     elif subject(value) + IS_NONE in known:
         yield IS_NONE, known[subject(value) + IS_NONE]
+
+
+def finds_missing(test, wanted):
+    """Whether a test may come out this way because something is None, empty or not in a table."""
+    match test:
+        case ast.UnaryOp(ast.Not(), operand):
+            return finds_missing(operand, not wanted)
+        case ast.BoolOp(_, options):
+            return any(finds_missing(option, wanted) for option in options)
+    key, truth = meaning(test, wanted)
+    if key[-1:] == IS_NONE:
+        return truth
+    return not truth and (key != (test,) or isinstance(test, ast.Call) and not test.args)
 
 
 def meaning(test, wanted):
