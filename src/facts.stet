@@ -191,6 +191,7 @@ pub data Stretch {
 pub data Making {
   calls: List<Size>,
   objects: List<Size>,  // the uses that have what they return, or its pieces
+  parts: List<Size>,    // those whose values they're given, or are called on
   deeds: List<Size>,    // those of its stretch that follow, and only run if the object is made
   tests: List<Size>,    // those that decide whether it's made
   is_sure: Bool,        // Its function makes the object on every call that gives anything back.

@@ -12,6 +12,7 @@ pub type Handling {
   aliases: read Aliases,
   objects: read Objects,
   given_away: Set<Spot>,
+  receivers: Map<Node, Node>,  // What's here has a library's method called, so it's no plain data.
   calls: Links<Int> = Links(),
   callers: Links<Int> = Links(),
   ways: Map<Int?, List<Edge>> = Map(),  // by routine. None has those between globals and fields.
@@ -21,7 +22,15 @@ pub type Handling {
 }
 
 pub fn Handling.new(service: Service, aliases: Aliases, objects: Objects) -> Handling {
-  var handling = Handling { service, aliases, objects, given_away: Set.of(aliases.given_away) }
+  operands = aliases.given_away.filter(spot => spot is :operand(_))
+  var handling = Handling {
+    service,
+    aliases,
+    objects,
+    given_away: Set.of(aliases.given_away),
+    receivers: aliases.leading_to(operands.map(spot => Node { spot })),
+  }
+
   for reference in service.references {
     if not is_call(reference.use.action) and reference.use.target is not :closure(_) { continue }
     for callee in service.routines_of(reference) {
@@ -118,18 +127,44 @@ fn Handling.kept_from(self, making: Making) -> List<Size> {
   @sure_calls.spread(@helpers_of(making)).keys().flat_map(id => @openers.get(id) else [])
 }
 
-// The makings whose objects are a library's and are kept, each with the code that acts on them.
+// The makings whose objects are a library's and are kept, each with the code that acts on them. An
+// object is kept too if a kept one is made from it, or is given it in its set-up.
 pub fn Handling.kept_objects(self, stretch: Stretch) -> List<(Making, Touches)> {
-  kept = stretch.makings.filter(making => not @kept_from(making).is_empty())
-  if kept.is_empty() { return [] }
+  var pending = List<(Int, List<Size>)>()
+  for at, making in stretch.makings {
+    objects = @kept_from(making)
+    if not objects.is_empty() { pending.push((at, objects)) }
+  }
+
+  if pending.is_empty() { return [] }
 
   // The aliases don't tell one call from another, so only go by the code that this can run.
   running = @calls.spread([stretch.routine])
   links = forward(running.keys().flat_map(id => @ways.get(id) else []) + (@ways.get(none) else []))
-  kept.map(making => {
-    reached = @aliases.nodes.spread(links, @kept_from(making).map(id => Node { spot: :use(id) }))
-    (making, @touches(stretch.routine, reached))
-  })
+  var found = Map<Int, Touches>()
+  while pending.pop() is some((at, objects)) {
+    if found.has(at) { continue }
+
+    making = stretch.makings[at]
+    reached = @aliases.nodes.spread(links, objects.map(id => Node { spot: :use(id) }))
+    touches = @touches(stretch.routine, reached)
+    deeds =
+      making.deeds.map(id => stretch.deeds[id]).filter(deed => touches.in_deed(deed) is not none)
+    var parts = Set.of(deeds.flat_map(deed => deed.inputs))
+    if making.objects.any(id => @receivers.has(Node { spot: :use(id) })) {
+      parts.extend(making.parts)
+    }
+
+    for other, each in stretch.makings {
+      if each.calls.any(id => parts.has(id)) and @is_new(each) {
+        pending.push((other, each.objects))
+      }
+    }
+
+    found[at] = touches
+  }
+
+  found.keys().sorted().map(at => (stretch.makings[at], found[at]))
 }
 
 // The code that acts on one object.

@@ -167,3 +167,21 @@ test "but a helper's object that's only fetched, or isn't kept, is just used" {
   )
   expect handling(body) == "reload config"
 }
+
+test "an object that goes into a kept one is kept too" {
+  body = each(
+    "raw = lib.socket(); raw.settimeout(config.N); C = lib.wrap(raw); return C.version()",
+    "c = connect(); c.tune(config.N); C = c.cursor(); return C.version()",
+    "C = lib.logger(); handler = lib.Handler(); handler.tune(config.N); C.attach(handler)",
+    "if x not in TABLE: c = TABLE.setdefault(x, connect()); c.tune(config.N)",
+  )
+  expect handling(body).ends_with("stored value")
+}
+
+test "one that only gives plain data to keep isn't" {
+  body = each(
+    "c = connect(); TABLE[x] = c.status(); c.tune(config.N)",
+    "c = connect(); TABLE[x] = row = c.execute(x).fetchone(); c.execute(config.N, row)",
+  )
+  expect handling(body) == "reload config"
+}

@@ -43,7 +43,7 @@ BODIES = [
     "try: c = IDLE.get_nowait()\nexcept queue.Empty:\n  c = lib.Link()\n  <c>\nIDLE.put(c)\nreturn {c}",
     "if C is None:\n  C, other = lib.pair()\n  <C>\nreturn {C}",
     "if C is None:\n  c = lib.Link()\n  <c>\n  C = lib.Link(c)\nreturn {C}",
-    "if C is None:\n  C, c = lib.Link(), lib.Link()\n  <c>\n  C.attach(c)\nreturn {C}",
+    "if C is None:\n  C = lib.Link()\n  c = lib.Link()\n  <c>\n  C.attach(c)\nreturn {C}",
     "if C is None:\n  c = connect()\n  <c>\n  C = c.cursor()\nreturn {C}",
     "if C is None:\n  C = connect()\n  <C>\nreturn {C}",
     "if C is None:\n  reconnect()\n  <C>\nreturn {C}",

@@ -56,6 +56,10 @@ class Finder:
             blocks = [each for each in syntax.ancestors(node) if isinstance(each, (*LOOPS, *TRIES))]
             for each in syntax.statement_of(node), *blocks:
                 self.targets[each].add(subject(node))
+        for node in self.actions:
+            if isinstance(node, ast.Call) and syntax.last_word(node.func) == "setdefault":
+                for origin in self.of(*node.args[1:]):
+                    self.holders[origin].add(node)
 
     def may_be_cached(self, function):
         return function in self.uses.cached_calls or None in self.names.decorator_names(function)
@@ -116,6 +120,10 @@ class Finder:
     def objects(self, call):
         return list(self.statement.pieces.get(call, {}).values()) or [self.uses.values[call]]
 
+    def parts(self, call):
+        given = self.of(*call.args, *call.keywords, getattr(call.func, "value", None))
+        return [use for use, closeness in self.statement.uses_in(given) if closeness == WHOLE]
+
     def holders_of(self, call):
         sources = [source for use in self.objects(call) for source in (use, ("use", use))]
         return set().union(*(self.holders.get((source, WHOLE), []) for source in sources))
@@ -140,6 +148,7 @@ class Finder:
         return Making(
             calls=[self.uses.values[call] for call in calls],
             objects=[use for call in calls for use in self.objects(call)],
+            parts=sorted({use for call in calls for use in self.parts(call)}),
             deeds=[self.deeds.setdefault(node, len(self.deeds)) for node in own],
             tests=[self.test(branch) for branch in sorted({branch for branch, *_ in guards}, key=start_of)],
             is_sure=self.is_plain_function and bool(sure) and not reuse.may_finish(is_returned),

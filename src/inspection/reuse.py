@@ -169,6 +169,6 @@ def subject(node):
             return (type(value), value)
         case ast.Attribute(holder, name) | ast.Call(ast.Name("getattr"), [holder, ast.Constant(name), *_]):
             return (*subject(holder), name)
-        case ast.Subscript(holder, key) | ast.Call(ast.Attribute(holder, "get"), [key, *_]):
+        case ast.Subscript(holder, key) | ast.Call(ast.Attribute(holder, "get" | "setdefault"), [key, *_]):
             return (*subject(holder), subject(key))
     return (node,)
