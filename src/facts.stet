@@ -201,7 +201,13 @@ pub data Making {
 
 // A call, or an assignment to a field or an entry. The digest is its statement's, and the inputs go
 // into its arguments or its value.
-pub data Deed { uses: List<Size>, digest: Text, inputs: List<Size>, guards: List<Guard> }
+pub data Deed {
+  uses: List<Size>,
+  digest: Text,
+  inputs: List<Size>,
+  guards: List<Guard>,
+  first: List<Size>,  // the uses whose value is its first argument, which may be a function to run
+}
 
 // The arm of a branch that a deed is in, or that has a way out which skips the deed.
 pub data Guard { test: Size, arm: Int, is_way_out: Bool }

@@ -32,7 +32,7 @@ pub fn Handling.new(service: Service, aliases: Aliases, objects: Objects) -> Han
   }
 
   for reference in service.references {
-    if not is_call(reference.use.action) and reference.use.target is not :closure(_) { continue }
+    if not is_call(reference.use.action) and not reference.is_taken_as_value() { continue }
     for callee in service.routines_of(reference) {
       handling.calls.add(reference.use.routine, callee)
       handling.callers.add(callee, reference.use.routine)
@@ -185,7 +185,8 @@ fn Handling.touches(self, maker: Size, reached: Map<Node, Node>) -> Touches {
     reference = @service.references[id]
     is_unknown = reference.use.action is :call
       and (@given_away.has(node.spot) or reference.callees.is_indirect)
-    if node.spot is :argument(_, _) {
+    is_wrapper = reference.callees.is_indirect and reference.member() is none  // as a partial is
+    if node.spot is :argument(_, _) or is_wrapper {
       if is_unknown { touches.given_it.add(id) }
     } else if node.depth is :itself {
       is_get = reference.use.action is :plain_method and reference.member() is some("get")
@@ -201,13 +202,27 @@ fn Handling.touches(self, maker: Size, reached: Map<Node, Node>) -> Touches {
   touches
 }
 
-// None unless the deed acts on the object. Otherwise it's those of its uses that may run the
-// service's code to do so. The object's own methods aren't the service's, whatever their names.
-pub fn Touches.in_deed(self, deed: Deed) -> List<Size>? {
-  calls = deed.uses.filter(id => {
+// The service's code that a deed may run, by calls or as functions that it passes on.
+pub data Work { calls: List<Size>, routines: List<Int> }
+
+// A function that's a call's first argument may be run there, as by `retry(prepare, connection)`.
+pub fn all_work(service: Service, deed: Deed) -> Work {
+  taken = deed.first.map(id => service.references[id]).filter(each => each.use.action is :read)
+  is_held = service.references[deed.uses[0]].makes_handle()
+  routines = if is_held { List<Int>() } else { taken.flat_map(each => each.callees.routines) }
+  Work { calls: deed.uses, routines }
+}
+
+// None unless the deed acts on the object. Otherwise it's the work that may do so. The object's own
+// methods aren't the service's, whatever their names.
+pub fn Touches.in_deed(self, deed: Deed) -> Work? {
+  all = all_work(@service, deed)
+  calls = all.calls.filter(id => {
     is_helper = @service.routines_of(@service.references[id]).any(each => @helpers.has(each))
     not @on_it.has(id) and (is_helper or @given_it.has(id))
   })
 
-  if calls.is_empty() and not deed.uses.any(id => @on_it.has(id)) { none } else { calls }
+  routines = all.routines.filter(id => @helpers.has(id) or @given_it.has(deed.uses[0]))
+  is_idle = calls.is_empty() and routines.is_empty() and not deed.uses.any(id => @on_it.has(id))
+  if is_idle { none } else { Work { calls, routines } }
 }

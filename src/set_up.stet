@@ -1,8 +1,8 @@
 // Finds the edits to the set-up of a library's object that's kept. That's whatever the function
 // which makes it does with it only on the calls that make it, so no reload or patch does it again.
 import ./aliases { Aliases }
-import ./facts { Deed, Guard, Making, Stretch }
-import ./handling { Handling }
+import ./facts { Deed, Making, Stretch }
+import ./handling { Handling, Work, all_work }
 import ./lifetimes
 import ./names { Name }
 import ./objects { Objects }
@@ -11,26 +11,46 @@ import ./staleness { Staleness }
 import ./verdict { Reason }
 
 // One deed of a set-up. `inputs` are all the references that go into it, or decide whether it's
-// done.
-data Act { reference: Size, inputs: List<Size>, wording: Wording }
+// done, and `routines` are the functions that it has other code run.
+data Act { reference: Size, inputs: List<Size>, routines: List<Int>, wording: Wording }
 
 // What's compared between the versions: its statement, the code behind its inputs, and its arms.
 data Wording { digests: List<Text>, arms: List<(Int, Bool)> }
 
-// `edits` has each reference whose value may differ in the other version, with the one that's why.
+// Why a value may differ in the other version. A stale one says what it comes from.
+type Edit = stale(subject: Text) | rewritten
+
 data Version {
   service: read Service,
   stretches: Map<FunctionKey, List<Stretch>>,
-  edits: Map<Int, Int>,
+  edits: Map<Int, Edit>,     // by reference
+  outdated: Map<Int, Edit>,  // by routine
 }
 
-fn Version.new(service: Service, other: Service, stale: [Int]) -> Version {
+// Only the running version has anything stale.
+fn Version.new(service: Service, other: Service, staleness: Staleness?) -> Version {
+  var sources = Map<Int, Edit>(), outdated = Map<Int, Edit>()
+  if staleness is some(found) {
+    for id, reference in service.references {
+      if found.about_result(service, reference) is some(subject) { sources[id] = :stale(subject) }
+    }
+
+    for id, _ in service.routines {
+      if found.about_routine(service, id) is some(subject) { outdated[id] = :stale(subject) }
+    }
+  }
+
   known = Set.of(statements(other).values())
-  rewritten = statements(service).filter((_, statement) => not known.has(statement)).keys()
+  for id, statement in statements(service) {
+    if not known.has(statement) { sources[id] = :rewritten }
+  }
+
+  computed = lifetimes.computed_from(service, sources.keys())
   Version {
     service,
     stretches: service.stretches.group_by(stretch => service.function_key(stretch.routine)),
-    edits: lifetimes.computed_from(service, stale + rewritten),
+    edits: Map.of_pairs(computed.map((id, source) => (id, sources[source]))),
+    outdated,
   }
 }
 
@@ -55,13 +75,8 @@ pub fn changes(
 
   if running.stretches.is_empty() { return [] }
 
-  staleness = Staleness.without_reloads(running, edited)
-  var stale = List<Int>()
-  for id, reference in running.references {
-    if staleness.about_result(running, reference) is not none { stale.push(id) }
-  }
-
-  (before, after) = (Version(running, proposed, stale), Version(proposed, running, []))
+  before = Version(running, proposed, Staleness.without_reloads(running, edited))
+  after = Version(proposed, running, none)
 
   // Following the objects takes time, so it's only done where some deed may differ.
   suspects = before.stretches.keys().filter(function => {
@@ -82,42 +97,48 @@ pub fn changes(
     // A long loop that follows the making is the object's use, and gets a patch in its next round.
     is_made_in_loop = made.any(id => running.fresh.has(id))
     once = was.filter(act => is_made_in_loop or not running.fresh.has(act.reference))
-    if before.first_edit(once) is some((at, source)) {
-      subject = staleness.about_result(running, running.references[source])
-        else return rewritten(running, at)
-      detail = "the set-up of a library's object that's kept comes from {subject}"
-      return running.reason(running.references[at], :stored_value, detail)
-    }
+    if before.first_edit(once) is some((at, why)) { return reason(running, at, why) }
 
     (_, now) = after.set_up(new_handling, function)
     if wordings(was) == wordings(now) and after.first_edit(now) is none { return none }
 
     gone = was.first_where(act => now.all(other => other.wording != act.wording))
-    rewritten(running, gone?.reference else made[0])
+    reason(running, gone?.reference else made[0], :rewritten)
   })
 }
 
-fn rewritten(running: Service, at: Size) -> Reason {
+fn reason(running: Service, at: Size, why: Edit) -> Reason {
+  claim result.cause is :stored_value
+
   reference = running.references[at]
   function = running.title(reference.use.routine)
-  detail =
-    "the edit changes how {function} sets up a library's object, and a kept one would stay as it is"
+  detail = match why {
+    :stale(subject) => "the set-up of a library's object that's kept comes from {subject}"
+    :rewritten => "the edit changes how {function} sets up a library's object that's kept"
+  }
+
   running.reason(reference, :stored_value, detail)
 }
 
 fn wordings(acts: [Act]) -> List<Wording> { acts.map(act => act.wording) }
 
-// The first act that an edit goes into, and the reference that's stale or rewritten.
-fn Version.first_edit(self, acts: [Act]) -> (Size, Int)? {
-  acts
-    .filter_map(act => (act.reference, try act.inputs.filter_map(id => @edits.get(id)).first()))
-    .first()
+// The first act that an edit goes into, as its reference.
+fn Version.first_edit(self, acts: [Act]) -> (Size, Edit)? {
+  for act in acts {
+    edits =
+      act.inputs.filter_map(id => @edits.get(id)) + act.routines.filter_map(id => @outdated.get(id))
+    if edits.first() is some(why) { return (act.reference, why) }
+  }
+
+  none
 }
 
 // All that a function only does on the calls that make something, whatever it's done with.
 fn Version.all_acts(self, function: FunctionKey) -> List<Act> {
   (@stretches.get(function) else []).flat_map(stretch => stretch.makings.flat_map(making => {
-    making.deeds.map(id => @act(stretch, making, stretch.deeds[id], stretch.deeds[id].uses))
+    making.deeds.map(
+      id => @act(stretch, making, stretch.deeds[id], all_work(@service, stretch.deeds[id]))
+    )
   }))
 }
 
@@ -128,8 +149,8 @@ fn Version.set_up(self, handling: Handling, function: FunctionKey) -> (List<Size
     for (making, touches) in handling.kept_objects(stretch) {
       made.extend(making.calls)
       for id in making.deeds {
-        calls = touches.in_deed(stretch.deeds[id]) else continue
-        acts.push(@act(stretch, making, stretch.deeds[id], calls))
+        work = touches.in_deed(stretch.deeds[id]) else continue
+        acts.push(@act(stretch, making, stretch.deeds[id], work))
       }
     }
   }
@@ -137,11 +158,10 @@ fn Version.set_up(self, handling: Handling, function: FunctionKey) -> (List<Size
   (made, acts)
 }
 
-// `calls` are those of the deed's own uses that may run the service's code. A test that decides
-// whether the object is made is no part of its set-up.
-fn Version.act(self, stretch: Stretch, making: Making, deed: Deed, calls: [Size]) -> Act {
+// A test that decides whether the object is made is no part of its set-up.
+fn Version.act(self, stretch: Stretch, making: Making, deed: Deed, work: Work) -> Act {
   guards = deed.guards.filter(guard => not making.tests.has(guard.test))
-  inputs = calls + deed.inputs + guards.flat_map(guard => stretch.tests[guard.test])
+  inputs = work.calls + deed.inputs + guards.flat_map(guard => stretch.tests[guard.test])
   digests: List<Text> = inputs.filter_map(id => {
     if @service.references[id].use.target is :code(digest) { digest } else { none }
   })
@@ -150,6 +170,7 @@ fn Version.act(self, stretch: Stretch, making: Making, deed: Deed, calls: [Size]
   Act {
     reference: deed.uses[0],
     inputs,
+    routines: work.routines,
     wording: Wording { digests: digests + [deed.digest], arms },
   }
 }

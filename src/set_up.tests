@@ -185,3 +185,17 @@ test "one that only gives plain data to keep isn't" {
   )
   expect handling(body) == "reload config"
 }
+
+test "a function that a library is given to run may do the set-up" {
+  body = each(
+    "C = connect(); lib.retry(lambda: C.tune(config.N))",
+    "C = connect(); lib.retry(lambda c: c.tune(config.N), C)",
+    "C = connect(); functools.partial(lib.tune, C)(config.N)",
+  )
+  expect handling(body).ends_with("stored value")
+}
+
+test "a callback that the object is only given looks things up afresh" {
+  expect handling("C = connect(); C.set_trace_callback(lambda text: print(config.N))")
+    == "reload config"
+}

@@ -81,6 +81,9 @@ class Finder:
     def uses_in(self, origins):
         return sorted({use for use, _ in self.statement.uses_in(origins)})
 
+    def whole_uses(self, *nodes):
+        return sorted(use for use, closeness in self.statement.uses_in(self.of(*nodes)) if closeness == WHOLE)
+
     def targets_in(self, block):
         return set().union(*(self.targets.get(node, []) for node in syntax.walk_outside(block, syntax.is_function)))
 
@@ -121,8 +124,7 @@ class Finder:
         return list(self.statement.pieces.get(call, {}).values()) or [self.uses.values[call]]
 
     def parts(self, call):
-        given = self.of(*call.args, *call.keywords, getattr(call.func, "value", None))
-        return [use for use, closeness in self.statement.uses_in(given) if closeness == WHOLE]
+        return self.whole_uses(*call.args, *call.keywords, getattr(call.func, "value", None))
 
     def holders_of(self, call):
         sources = [source for use in self.objects(call) for source in (use, ("use", use))]
@@ -186,7 +188,8 @@ class Finder:
             if self.use(use).line <= last or self.use(use).routine != node.context.routine.index
         ]
         guards = [Guard(self.test(branch), *rest) for branch, *rest in self.guards_of(statement)]
-        return Deed(self.uses_of(node), statement_digest(node), inputs, guards)
+        first = self.whole_uses(*node.args[:1]) if isinstance(node, ast.Call) else []
+        return Deed(self.uses_of(node), statement_digest(node), inputs, guards, first)
 
 
 def sure_users(call, alternatives):
