@@ -5,7 +5,7 @@ import ./facts { Deed, Making, Spot, Stretch }
 import ./links { Links }
 import ./nodes { Edge, Node, at_any_depth, forward }
 import ./objects { Objects }
-import ./service { Service }
+import ./service { Reference, Service }
 
 pub type Handling {
   service: read Service,
@@ -189,8 +189,7 @@ fn Handling.touches(self, maker: Size, reached: Map<Node, Node>) -> Touches {
     if node.spot is :argument(_, _) or is_wrapper {
       if is_unknown { touches.given_it.add(id) }
     } else if node.depth is :itself {
-      is_get = reference.use.action is :plain_method and reference.member() is some("get")
-      if is_unknown or is_get or reference.use.target is :change(_, _) { touches.on_it.add(id) }
+      if is_unknown or may_change(reference) { touches.on_it.add(id) }
     }
   }
 
@@ -200,6 +199,13 @@ fn Handling.touches(self, maker: Size, reached: Map<Node, Node>) -> Touches {
   // If it calls itself again, that call finds the object there.
   touches.helpers.swap_remove(maker)
   touches
+}
+
+// A method that's named like a text's or a dict's is only trusted if it's called for its result,
+// and isn't a `get`.
+fn may_change(reference: Reference) -> Bool {
+  if reference.use.action is not :plain_method { return reference.use.target is :change(_, _) }
+  reference.member() is some("get") or reference.flows.all(flow => flow.sink is :tried(_))
 }
 
 // The service's code that a deed may run, by calls or as functions that it passes on.

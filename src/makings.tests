@@ -54,6 +54,7 @@ test "what a call that finds the object there may run isn't" {
       "try: C.ping()\nexcept OSError: C = make()\ntune(C)",
       "try:\n  if not C: C = make()\nfinally: tune(C)",
       "if not C: C = make()\nfirst = True\nfor row in key:\n  if not first: tune(C)\n  first = False",
+      "for _ in range(3 - len(POOL)): POOL.append(make())\ntune(POOL[0])",
       "C = make()\nwhile True: tune(C)",
     )
   )

@@ -199,3 +199,8 @@ test "a callback that the object is only given looks things up afresh" {
   expect handling("C = connect(); C.set_trace_callback(lambda text: print(config.N))")
     == "reload config"
 }
+
+test "a method that's named like a text's is set-up, unless it's called for its result" {
+  expect handling("C = connect(); C.join(config.N)").ends_with("stored value")
+  expect handling("TABLE[x] = name = lib.ask(); return name.ljust(config.N)") == "reload config"
+}

@@ -43,7 +43,7 @@ class Socket:
 class Link:
     def __init__(self, inner=None): self.options, self.mode = inner.options if inner else [], None
     def tune(self, option): self.options.append(option); return self
-    get = tune
+    get = join = tune
     def attach(self, other): self.options.append(other.options)
     def cursor(self): return Link(self)
     def query(self, text): return self.options, self.mode, text

@@ -78,7 +78,7 @@ WAYS = [
     "if @ > 1: $.mode = 0", "@ > 1 and $.tune(0)", "if @ > 1: return $.query(0)\n$.tune(0)",
     "with $.cursor() as cursor: cursor.tune(@)", "with contextlib.nullcontext($) as same: same.tune(@)",
     "tune = $.tune\ntune(@)", "lib.retry(lambda: $.tune(@))", "def prepare(): $.tune(@)\nprepare()",
-    "functools.partial(lib.tune, $)(@)",
+    "functools.partial(lib.tune, $)(@)", "$.join(@)",
 ]
 
 # Each of these edits set-up in a way that has no number.
@@ -100,6 +100,7 @@ USES = [
     "if C is None:\n  C = lib.Link()\n  return answer(key)\nreturn C.query(@)",
     "if C is None: C = lib.Link()\nT[key] = lib.Link()\nreturn C.query(@)",
     "if C is None: C = lib.Link()\nT[key] = now = time.time()\nreturn C.query((@, now))[2][0]",
+    "for _ in range(2 - len(POOL)): POOL.append(lib.Link())\nreturn POOL[0].query(@)",
     "reconnect()\nreturn C.query(@)",
 ]
 

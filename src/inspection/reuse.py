@@ -79,16 +79,22 @@ class Reuse:
         return None if None in (after, cleaned) else forget(after, self.stretch.targets_in(node.finalbody)) | cleaned
 
     def loop(self, node, known):
-        """A `for` whose every round makes the object is taken to have a round."""
+        """A `for` whose every round makes the object is taken to have a round, unless it only tops something up."""
         outer, self.jumps = self.jumps, []
         last = self.block(node.body, assume(node.test, True, known) if isinstance(node, ast.While) else known)
         inner, self.jumps = self.jumps, outer
         self.jumps += [(jump, there) for jump, there in inner if isinstance(jump, ast.Return)]
         if isinstance(node, ast.While):
             known = assume(node.test, False, known)
-        elif last is None and not inner and node in self.around_making:
+        elif last is None and not inner and node in self.around_making and not is_shortfall(node.iter):
             known = None
         return meet(self.block(node.orelse, known), *(there for jump, there in inner if isinstance(jump, ast.Break)))
+
+
+def is_shortfall(items):
+    """As in `range(SIZE - len(POOL))` or `wanted - LINKS.keys()`."""
+    differences = [each for each in ast.walk(items) if isinstance(each, ast.BinOp) and isinstance(each.op, ast.Sub)]
+    return any(not isinstance(each.right, ast.Constant) for each in differences)
 
 
 def gives_up(jump):
