@@ -11,6 +11,7 @@ pub data Facts {
   conditions: List<Condition>,
   passages: List<Passage>,
   stretches: List<Stretch>,
+  arguments: List<Argument>,
   doubts: List<Doubt>,
   long_loops: List<LongLoop>,  // These are only found for patching.
 }
@@ -211,6 +212,9 @@ pub data Deed {
 
 // The arm of a branch that a deed is in, or that has a way out which skips the deed.
 pub data Guard { test: Size, arm: Int, is_way_out: Bool }
+
+// One argument of a call that may be of the service's own code, with the uses that go into it.
+pub data Argument { call: Size, label: Label, digest: Text, inputs: List<Size> }
 
 // Code whose references can't be followed, such as a call of `exec`.
 pub data Doubt { module: Text, line: Int, what: Text }

@@ -1,6 +1,7 @@
 // Follows values from one routine to another, to find those that outlast the call that made them.
 // This doesn't depend on the edit.
 import ./aliases { Aliases }
+import ./arguments { Passing }
 import ./callees { is_call }
 import ./facts { Closeness, Flow, Routine, Spot }
 import ./links { Links, path_to }
@@ -121,10 +122,19 @@ fn is_local(move: Move) -> Bool {
 }
 
 // These references and all those that are computed from them, each with one that it comes from.
-pub fn computed_from(service: Service, sources: [Int]) -> Map<Int, Int> {
+// Unlike the lifetimes, this tells apart the parameters of the calls that `passings` has.
+pub fn computed_from(service: Service, passings: [Passing], sources: [Int]) -> Map<Int, Int> {
   var links = Links<Place>(), origins = Map<Place, Int>(), found = Map<Int, Int>()
+  spelled_out = Set.of(passings.map(each => Place.arguments(each.argument.call)))
   for move in moves_in(service) {
-    if is_local(move) { links.add(move.from, move.to) }
+    is_merged = move.to is :parameters(_) and spelled_out.has(move.from)
+    if is_local(move) and not is_merged { links.add(move.from, move.to) }
+  }
+
+  for each in passings {
+    for input in each.argument.inputs {
+      for parameter in each.parameters { links.add(:reference(input), :reference(parameter)) }
+    }
   }
 
   for id in sources { origins[:reference(id)] = id }

@@ -14,7 +14,7 @@ from inspection.names import Names
 from inspection.outline import Outline
 from inspection.passages import Passages
 from inspection.rounds import find_long_loops
-from inspection.steps import Steps
+from inspection.steps import Steps, find_arguments
 from inspection.uses import Uses, is_setter, takes_class
 
 # The syntax trees stay in use to the end, so looking for garbage as often as usual only wastes time.
@@ -47,7 +47,7 @@ def describe(sources, main, for_patching=False):
 
     facts = Facts(
         modules=[], routines=[], definitions=[], uses=[], flows=[], steps=[], conditions=[], passages=[],
-        stretches=[], doubts=[], long_loops=[],
+        stretches=[], arguments=[], doubts=[], long_loops=[],
     )
     method_names = {}
     for module in service.values():
@@ -81,6 +81,7 @@ def add_module(facts, outline, packages, method_names, attributes):
         facts.steps.extend(Steps(statement))
         facts.conditions.extend(statement.conditions())
         facts.stretches.extend(find_stretches(statement))
+        facts.arguments.extend(find_arguments(statement))
         if module.for_patching:
             facts.long_loops.extend(find_long_loops(statement))
     facts.uses.extend(uses.found)

@@ -1,8 +1,8 @@
 // One version of a service, with each use resolved.
 import ./callees { Callees, Directory, is_call }
 import ./facts {
-  Condition, Contents, Dotted, Doubt, Facts, Flow, LongLoop, Module, Passage, Routine, Step,
-  Stretch, Use,
+  Argument, Condition, Contents, Dotted, Doubt, Facts, Flow, LongLoop, Module, Passage, Routine,
+  Step, Stretch, Use,
 }
 import ./links { Links }
 import ./names { End, Name, Names, Resolution, importable, name_of, with_packages }
@@ -43,6 +43,7 @@ pub data Service {
   conditions: Map<Size, List<Condition>>,  // by routine
   passages: List<Passage>,
   stretches: List<Stretch>,
+  arguments: List<Argument>,
   doubts: List<Doubt>,
   long_loops: List<LongLoop>,
   fresh: Set<Size> = Set(),   // the references in those that get a patch in the next round
@@ -96,6 +97,7 @@ pub fn Service.new(facts: Facts, main_path: Str, added: [Text] = []) -> Service 
     conditions: facts.conditions.group_by(condition => condition.routine),
     passages: facts.passages,
     stretches: facts.stretches,
+    arguments: facts.arguments,
     doubts: facts.doubts,
     long_loops: facts.long_loops,
   }

@@ -1,6 +1,7 @@
 // Finds the edits to the set-up of a library's object that's kept. That's whatever the function
 // which makes it does with it only on the calls that make it, so no reload or patch does it again.
 import ./aliases { Aliases }
+import ./arguments
 import ./facts { Deed, Making, Stretch }
 import ./handling { Handling, Work, all_work }
 import ./lifetimes
@@ -45,7 +46,11 @@ fn Version.new(service: Service, other: Service, staleness: Staleness?) -> Versi
     if not known.has(statement) { sources[id] = :rewritten }
   }
 
-  computed = lifetimes.computed_from(service, sources.keys())
+  var passings = arguments.passings(service)
+  if staleness is none { arguments.ignore_new_calls(edit passings, service, other) }
+  for id in arguments.given_otherwise(passings, service, other) { sources[id] = :rewritten }
+
+  computed = lifetimes.computed_from(service, passings, sources.keys())
   Version {
     service,
     stretches: service.stretches.group_by(stretch => service.function_key(stretch.routine)),

@@ -204,3 +204,32 @@ test "a method that's named like a text's is set-up, unless it's called for its 
   expect handling("C = connect(); C.join(config.N)").ends_with("stored value")
   expect handling("TABLE[x] = name = lib.ask(); return name.ljust(config.N)") == "reload config"
 }
+
+// The outcome when `handle` makes this call of a function that may open the connection.
+fn calling(call: Str) -> Text {
+  patched("""
+    # api.py
+    import lib
+    class Db:
+      link = None
+      def run(self, query, timeout=5):
+        if self.link is None:
+          self.link = lib.connect()
+          self.link.settimeout(timeout)
+        return self.link.execute(query)
+    DB = Db()
+    def ping(): return DB.run('ping')
+    def handle(x): return {call}
+    """)
+}
+
+test "an argument that goes into the set-up needs a restart, and a query beside it doesn't" {
+  call = each("DB.run(x, «1|2»)", "DB.run(x«, 2|»)", "DB.run(*[x, «1|2»])", "Db.run(DB, x, «1|2»)")
+  expect calling(call) == "restart: api.py:7 stored value"
+  expect calling("DB.run(x«|, timeout=2»)") == "restart: api.py:6 stored value"
+  expect calling(each("DB.run('«a|b»', 2)", "DB.run('«a|b»')")) == "patch api:handle"
+}
+
+test "a new caller has set nothing up" {
+  expect calling("«None|DB.run(x, 2)»") == "patch api:handle"
+}

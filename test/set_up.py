@@ -71,6 +71,14 @@ MODULES = [
     "def answer(key):\n  c = take()\n  POOL.append(c)\n  return {c}",
 ]
 
+# In each, a caller passes S for the set-up and Q for the query.
+RUN = "def run(text, option=0):\n  global C\n  if C is None:\n    C = lib.Link()\n    C.tune(option)\n  return C.query(text)\n"
+CALLERS = [
+    "def answer(key): return run(Q, S)", "def answer(key): return run(option=S, text=Q)",
+    "def answer(key):\n  n = S\n  return run(Q, n + 1)",
+    "class Db:\n  def run(self, n, text): return run(text, n)\ndef answer(key): return Db().run(S, Q)",
+]
+
 # In each, the number at @, which is 1 or 2, goes into the set-up of $.
 WAYS = [
     "$.tune(@)", "$.tune(0).tune(option=@)", "$.mode = @", "$.options.append(@)", "lib.tune($, @)", "answer = $.get(@)",
@@ -147,5 +155,7 @@ shapes = [*map(as_answer, BODIES), *MODULES]
 set_ups = [filled(shape, way, "0") for shape, way in product(shapes, ["$.tune(rates.N)", "«pass|$.tune(0)»"])]
 set_ups += [filled(shape, way, "0") for shape, way in product(shapes[:2], numbered(WAYS) + REWRITES)]
 queries = [filled(shape, "$.tune(0)", "@") for shape in shapes]
+set_ups += numbered(RUN + each.replace("S", "@").replace("Q", "0") for each in CALLERS)
+queries += [RUN + each.replace("S", "0").replace("Q", "@") for each in CALLERS]
 check_all(map(service, numbered(queries + [*map(as_answer, USES)])), check_no_restart)
 check_all(map(service, set_ups), check_restart)

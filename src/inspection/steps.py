@@ -5,7 +5,7 @@ It reads the origins that flows.py has worked out for each expression.
 import ast
 from collections import defaultdict
 
-from stet import Action, Label, Slot, Spot, Step, Target
+from stet import Action, Argument, Label, Slot, Spot, Step, Target
 
 from . import library, syntax
 from .flows import CLOSENESS, COMPUTED, REMOVERS, WHOLE, is_view, statement_digest
@@ -202,6 +202,14 @@ class Steps:
         for name, value in fields if node.context.routine.parent else []:
             if name is not None:
                 self.change(value, (kind, name), at("use", self.statement.objects[node]), self.of(value))
+
+
+def find_arguments(statement):
+    for node in statement.nodes:
+        if isinstance(node, ast.Call) and node in statement.uses.values and not statement.names.library_name(node.func):
+            for label, value in [] if hasattr(node, "is_decorator") else labeled_arguments(node):
+                inputs = sorted({use for use, _ in statement.uses_in(statement.of(value))})
+                yield Argument(statement.uses.values[node], case(Label, label), syntax.digest([value]), inputs)
 
 
 def is_leaf(node):
