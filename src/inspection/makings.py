@@ -14,6 +14,7 @@ from .flows import WHOLE, is_read, statement_digest
 from .loops import LOOPS
 from .names import variable
 from .reuse import Reuse, finds_missing, subject
+from .steps import may_be_own
 from .syntax import end_of, start_of
 
 RESULT = ()  # stands for the place that a function returns to
@@ -27,11 +28,24 @@ def find_stretches(statement):
         elif node.context.routine.parent and not isinstance(node.context.routine.node, ast.Lambda):
             groups[node.context.routine.node].append(node)
     for owner, nodes in groups.items():
-        finder = Finder(statement, owner, nodes)
-        if makings := list(finder.makings()):
+        if calls := [node for node in nodes if may_make(node, statement)]:
+            finder = Finder(statement, owner, nodes)
+            makings = list(finder.makings(calls))
             deeds = [finder.deed(node) for node in finder.deeds]
             tests = [finder.uses_in(statement.tests[branch]) for branch in finder.branches]
             yield Stretch(nodes[0].context.routine.index, makings, deeds, tests)
+
+
+def may_make(node, statement):
+    """Even if its result is thrown away, one of the service's own functions may make an object and keep it."""
+    names, uses = statement.names, statement.uses
+    if not isinstance(node, ast.Call) or node not in uses.values:
+        return False
+    if syntax.is_thrown_away(node) and not may_be_own(node.func, statement):
+        return False
+    name, word = names.library_name(node.func), syntax.last_word(node.func)
+    is_unknown = uses.at(uses.values[node]).action is Action.call
+    return name in library.HARMLESS_MAKERS or is_unknown and not library.gives_data(name, word)
 
 
 class Finder:
@@ -75,9 +89,6 @@ class Finder:
         calls = [self.uses.values[node]] if isinstance(node, ast.Call) and node in self.uses.values else []
         return calls + self.uses.indirect_calls.get(node, []) + self.statement.changes.get(node, [])
 
-    def use(self, position):
-        return self.uses.found[position - self.uses.first_use]
-
     def uses_in(self, origins):
         return sorted({use for use, _ in self.statement.uses_in(origins)})
 
@@ -101,24 +112,15 @@ class Finder:
             if counts[statement_digest(each)] > 1 and all(map(is_steady, filter(is_read, ast.walk(each))))
         }
 
-    def may_make(self, node):
-        if not isinstance(node, ast.Call) or node not in self.uses.values:
-            return False
-        name = self.names.library_name(node.func)
-        if name and syntax.is_thrown_away(node):
-            return False
-        is_unknown = self.use(self.uses.values[node]).action is Action.call
-        return name in library.HARMLESS_MAKERS or is_unknown and not library.gives_data(name, syntax.last_word(node.func))
-
-    def makings(self):
+    def makings(self, calls):
         """Each call has one, and so do all those together whose results go to one place."""
         alternatives = defaultdict(list)
-        for call in filter(self.may_make, self.actions):
+        for call in calls:
             yield self.making([call])
             places = [subject(each) for each in sorted(self.holders_of(call), key=start_of)]
             for place in dict.fromkeys(places + [RESULT] * self.is_returned(call)):
                 alternatives[place].append(call)
-        yield from map(self.making, dict.fromkeys(tuple(calls) for calls in alternatives.values() if len(calls) > 1))
+        yield from map(self.making, dict.fromkeys(tuple(each) for each in alternatives.values() if len(each) > 1))
 
     def objects(self, call):
         return list(self.statement.pieces.get(call, {}).values()) or [self.uses.values[call]]
@@ -185,7 +187,7 @@ class Finder:
         last = max(each.end_lineno for each in (statement, *loops))
         inputs = [
             use for use in self.uses_in(origins)
-            if self.use(use).line <= last or self.use(use).routine != node.context.routine.index
+            if self.uses.at(use).line <= last or self.uses.at(use).routine != node.context.routine.index
         ]
         guards = [Guard(self.test(branch), *rest) for branch, *rest in self.guards_of(statement)]
         first = self.whole_uses(*node.args[:1]) if isinstance(node, ast.Call) else []

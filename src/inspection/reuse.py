@@ -108,6 +108,8 @@ def meet(*ways):
 
 
 def forget(known, targets):
+    if not targets:
+        return known
     return {key: truth for key, truth in known.items() if not any(key[:len(each)] == each for each in targets)}
 
 

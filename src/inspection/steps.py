@@ -206,10 +206,17 @@ class Steps:
 
 def find_arguments(statement):
     for node in statement.nodes:
-        if isinstance(node, ast.Call) and node in statement.uses.values and not statement.names.library_name(node.func):
-            for label, value in [] if hasattr(node, "is_decorator") else labeled_arguments(node):
+        is_written = isinstance(node, ast.Call) and node in statement.uses.values and not hasattr(node, "is_decorator")
+        if is_written and may_be_own(node.func, statement):
+            for label, value in labeled_arguments(node):
                 inputs = sorted({use for use, _ in statement.uses_in(statement.of(value))})
                 yield Argument(statement.uses.values[node], case(Label, label), syntax.digest([value]), inputs)
+
+
+def may_be_own(callee, statement):
+    if statement.names.is_method(callee):
+        return callee.attr in statement.uses.method_names
+    return not statement.names.library_name(callee)
 
 
 def is_leaf(node):

@@ -50,6 +50,9 @@ class Uses:
             self.calls[owner if isinstance(owner, ast.Lambda) else syntax.statement_of(node)][use] = node
         return use
 
+    def at(self, position):
+        return self.found[position - self.first_use]
+
     def gives_handle(self, node):
         if not isinstance(node, ast.Call):
             return False
