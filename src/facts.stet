@@ -197,7 +197,8 @@ pub data Making {
   tests: List<Size>,    // those that decide whether it's made
   is_sure: Bool,        // Its function makes the object on every call that gives anything back.
   is_returned: Bool,
-  is_lazy: Bool,  // It's only made where something was found to be missing.
+  is_lazy: Bool,    // It's only made where something was found to be missing.
+  fills_gap: Bool,  // What's missing is the very place that it's then put in.
 }
 
 // A call, or an assignment to a field or an entry. The digest is its statement's, and the inputs go

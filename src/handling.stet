@@ -3,7 +3,7 @@ import ./aliases { Aliases }
 import ./callees { is_call }
 import ./facts { Deed, Making, Spot, Stretch }
 import ./links { Links }
-import ./nodes { Edge, Node, at_any_depth, forward }
+import ./nodes { Edge, Node, forward }
 import ./objects { Objects }
 import ./service { Reference, Service }
 
@@ -16,7 +16,8 @@ pub type Handling {
   calls: Links<Int> = Links(),
   callers: Links<Int> = Links(),
   ways: Map<Int?, List<Edge>> = Map(),  // by routine. None has those between globals and fields.
-  factories: Set<Int> = Set(),  // the routines that return a new one of a library's objects
+  factories: Set<Int> = Set(),  // the routines that may return a new one of a library's objects
+  sure_factories: Set<Int> = Set(),  // those that never return an old one
   openers: Map<Int, List<Size>> = Map(),  // those that always make and keep some, with their uses
   sure_calls: Links<Int> = Links(),  // from a routine to those that it always calls
 }
@@ -51,18 +52,12 @@ pub fn Handling.new(service: Service, aliases: Aliases, objects: Objects) -> Han
 
 fn Handling.find_makers(edit self) {
   service = @service
-  sure = service.stretches.flat_map(stretch => {
-    stretch.makings.filter(making => making.is_sure).map(making => (Int(stretch.routine), making))
-  })
-
-  var known = -1
-  while known < @factories.size {
-    known = @factories.size
-    for (routine, making) in sure {
-      if making.is_returned and @is_new(making) { @factories.add(routine) }
-    }
-  }
-
+  all = service.stretches.flat_map(
+    stretch => stretch.makings.map(making => (Int(stretch.routine), making))
+  )
+  sure = all.filter(each => each.1.is_sure)
+  @factories = @returning_new(all)
+  @sure_factories = @returning_new(sure)
   for (routine, making) in sure {
     if not @is_new(making) {
       for callee in @helpers_of(making) { @sure_calls.add(routine, callee) }
@@ -93,14 +88,31 @@ fn Handling.derivations(self) -> List<Edge> {
   })
 }
 
-// Whether it gives a new one of a library's objects.
+// The routines that return a library's object by these makings.
+fn Handling.returning_new(self, makings: [(Int, Making)]) -> Set<Int> {
+  var found = Set<Int>(), known = -1
+  while known < found.size {
+    known = found.size
+    for (routine, making) in makings {
+      if making.is_returned and @calls_library_or(making, found) { found.add(routine) }
+    }
+  }
+
+  found
+}
+
+// Whether it gives a new one of a library's objects. What a pool gives is only taken for new where
+// it fills a gap.
 fn Handling.is_new(self, making: Making) -> Bool {
+  @calls_library_or(making, if making.fills_gap { @factories } else { @sure_factories })
+}
+
+fn Handling.calls_library_or(self, making: Making, routines: Set<Int>) -> Bool {
   making.calls.all(id => {
     call = @service.references[id]
     @given_away.has(:operand(id))
       or call.use.action is :plain_call
-      or (not call.makes_instance()
-        and @service.routines_of(call).any(each => @factories.has(each)))
+      or (not call.makes_instance() and @service.routines_of(call).any(each => routines.has(each)))
   })
 }
 

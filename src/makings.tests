@@ -37,6 +37,7 @@ test "so is what another test only lets through on those calls" {
       "if key not in T:\n  if key: T[key] = make()\n  tune(T[key])",
       "new = not hasattr(L, 'c')\nif getattr(L, 'c', None) is None: L.c = make()\nif new: tune(L.c)",
       "new = None\nif expired(): new = C = make()\nif new is not None: tune(new)",
+      "if C is None: C = make()\nif not S.ready: tune(C); S.ready = True",
       "if not READY: C = make()\nif not READY and key: tune(C)",
     )
   )

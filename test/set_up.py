@@ -31,6 +31,7 @@ BODIES = [
     "if C is None:\n  while len(key) < 9:\n    try: C = lib.Link(); break\n    except OSError: pass\n  <C>\nreturn {C}",
     "new = C is None\nif new: C = lib.Link()\nif new:\n  <C>\nreturn {C}",
     "new = False\nif not READY: C, READY, _ = lib.Link(), True, 0; new = True\nif new:\n  <C>\nreturn {C}",
+    "if C is None: C = lib.Link()\nif not READY:\n  <C>\n  READY = True\nreturn {C}",
     "if key not in T:\n  T[key] = lib.Link()\n  <T[key]>\nreturn {T[key]}",
     "c = T.get(key)\nif c is None:\n  c = T[key] = lib.Link()\n  <c>\nreturn {c}",
     "if key not in T:\n  c = T.setdefault(key, lib.Link())\n  <c>\nreturn {T[key]}",
@@ -66,9 +67,13 @@ MODULES = [
     "    return self.c\n  def tune(self): return {self.link()}\nDB = Db()\ndef answer(key): return Db.tune(DB)",
     "class Db:\n  def __init__(self): self.c = lib.Link()\n"
     "def answer(key):\n  global C\n  if C is None:\n    C = Db()\n    <C.c>\n  return {C.c}",
+    "def take(): return POOL.pop() if POOL else connect()\n"
+    "def answer(key):\n  global C\n  if C is None:\n    C = take()\n    <C>\n  return {C}",
+    "def logged(f): return lambda: f()\n@logged\ndef make(): return lib.Link()\n"
+    "def start():\n  global C\n  C = make()\n  <C>\ndef answer(key):\n  if C is None: start()\n  return {C}",
     "class Own(lib.Link): pass\ndef answer(key):\n  global C\n  if C is None:\n    C = Own()\n    <C>\n  return {C}",
     "def take(): return POOL.pop() if POOL else make()\ndef make():\n  c = lib.Link()\n  <c>\n  return c\n"
-    "def answer(key):\n  c = take()\n  POOL.append(c)\n  return {c}",
+    "def answer(key):\n  if key in T: return None\n  c = take()\n  POOL.append(c)\n  return {c}",
 ]
 
 # In each, a caller passes S for the set-up and Q for the query.
@@ -135,7 +140,7 @@ def service(code):
 
 def numbered(codes):
     """The number is either a setting that's edited, or is edited where it stands."""
-    return [code.replace("@", number) for code, number in product(codes, ["rates.N", "«1|2»"])]
+    return [re.sub(r"@(?![a-z])", number, code) for code, number in product(codes, ["rates.N", "«1|2»"])]
 
 
 def check_restart(trial):

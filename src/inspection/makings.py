@@ -54,7 +54,7 @@ class Finder:
     def __init__(self, statement, owner, nodes):
         self.statement, self.uses, self.names, self.of = statement, statement.uses, statement.names, statement.of
         self.body = owner.body
-        self.is_plain_function = syntax.is_function(owner) and not self.may_be_cached(owner)
+        self.is_plain_function = syntax.is_function(owner) and owner not in self.uses.cached_calls
         self.results = self.find_results(nodes)
         self.deeds, self.branches = {}, {}  # Each has its position in the facts.
         self.actions = {node: syntax.statement_of(node) for node in nodes if self.uses_of(node)}
@@ -74,9 +74,6 @@ class Finder:
             if isinstance(node, ast.Call) and syntax.last_word(node.func) == "setdefault":
                 for origin in self.of(*node.args[1:]):
                     self.holders[origin].add(node)
-
-    def may_be_cached(self, function):
-        return function in self.uses.cached_calls or None in self.names.decorator_names(function)
 
     def find_results(self, nodes):
         """The origins of what's returned. One of the service's functions may return what it's given."""
@@ -142,6 +139,7 @@ class Finder:
         first, repeated = min(map(end_of, calls)), reuse.always_run()
         guards = {guard for call in calls for guard in self.guards_of(self.actions[call])}
         is_returned, is_lazy = all(map(self.is_returned, calls)), any(is_for_missing(*guard) for guard in guards)
+        # A call for its effect is just a step towards its function's objects, unless it's lazy.
         own = [] if syntax.is_thrown_away(calls[0]) and not is_lazy else [
             node for node, statement in self.actions.items()
             if node not in calls and self.twins.get(statement) not in repeated and (
@@ -158,6 +156,7 @@ class Finder:
             is_sure=self.is_plain_function and bool(sure) and not reuse.may_finish(is_returned),
             is_returned=is_returned,
             is_lazy=is_lazy,
+            fills_gap=bool(sure) and not reuse.may_remake,
         )
 
     def test(self, branch):

@@ -8,6 +8,7 @@ import ast
 from . import syntax
 from .branches import TRIES
 from .loops import LOOPS
+from .names import variable
 
 IS_NONE = ("is None",)
 
@@ -19,6 +20,7 @@ class Reuse:
         self.stretch, self.making = stretch, making
         self.around_making = {each for statement in making for each in syntax.ancestors(statement)}
         self.reached = set()
+        self.may_remake = False  # whether a call may get to the making, though the holders are full
         self.jumps = []  # each `return`, `break` and `continue` that's still on its way, with what's known there
         known = {}
         for holder in map(subject, holders):
@@ -38,7 +40,10 @@ class Reuse:
 
     def block(self, statements, known):
         for node in statements:
-            if known is None or node in self.making:
+            if known is None:
+                return None
+            if node in self.making:
+                self.may_remake = True
                 return None
             self.reached.add(node)
             known = self.statement(node, known)
@@ -57,6 +62,8 @@ class Reuse:
                 return None
             case ast.Raise():
                 return None
+            case ast.If(_, _, orelse) if runs_once(node):
+                return self.block(orelse, known)
             case ast.If(test, body, orelse):
                 return meet(self.block(body, assume(test, True, known)), self.block(orelse, assume(test, False, known)))
             case ast.Match(_, cases):
@@ -89,6 +96,17 @@ class Reuse:
         elif last is None and not inner and node in self.around_making and not is_shortfall(node.iter):
             known = None
         return meet(self.block(node.orelse, known), *(there for jump, there in inner if isinstance(jump, ast.Break)))
+
+
+def runs_once(branch):
+    """As in `if not READY:`, if its own body then sets that global or field."""
+    for node in branch.body:
+        match node:
+            case ast.Assign([ast.Name(name) as flag], ast.Constant(True)) if variable(flag, name)[0]:
+                continue
+            case ast.Assign([flag], ast.Constant(True)) if assume(branch.test, True, {subject(flag): True}) is None:
+                return True
+    return False
 
 
 def is_shortfall(items):
