@@ -1,8 +1,5 @@
 # Notes
 
-## Open questions about the spec
-- The patching ticket says that a loop which only calls a patched function afresh is fine, and also that affected start-up work needs a restart. A loop with a way out could be either. It's only taken for a running loop in a thread or a task, or where it reads requests and is the last thing that the program does. Should any other count?
-
 ## Rules that must always hold
 1. If I'm told to reload, no old function, class, object or value that the edit affects stays in use afterwards, beyond what README.md takes on trust.
 2. A module that copied a changed name, or would start or stop copying a name, is always reloaded, and after any supplier of that name that's reloaded.
@@ -15,6 +12,8 @@
 9. If I follow an answer with patches, nothing old that the edit affects stays in use, and nothing in memory is lost, beyond what README.md takes on trust.
 10. Unless it's a restart, each edited module is either reloaded or has all its edited functions patched, never both.
 11. `--patch` only changes an answer that would have been a restart.
+12. If I follow a patch or a reload, no kept connection or other library object is left with a set-up that the edit changed.
+13. Fixing a query on a kept connection doesn't need a restart.
 
 ## Other rules
 - A change to fields includes their first values. So `PLAN = Plan(500)` becoming `Plan(600)` needs a restart, though a reload could make the object again.
@@ -25,6 +24,13 @@
 - A result that's kept in memory is stale once the code behind it changes, so that edit needs a restart. That includes the filters, loops and tests that chose its value before it was stored.
 - Where a function assigns the same long-lived entry, field or global in several places, the tests that choose between them are part of the stored value. That includes a default that's then overwritten, and early returns. Two keys are only different if both are spelled out.
 - A lone `if used > LIMIT: BLOCKED.add(name)` is a decision that stays done, so editing LIMIT is a reload. So is a count that has the same `+= 1` in each place.
+- Where a function makes a library's object that becomes long-lived, whatever it does with that object only on the calls that make it is the object's set-up. An edit that adds, removes, reorders or affects set-up needs a restart for a stored value. What other code does to the object later is use. Each round of a main loop counts as a call.
+- Set-up includes setting the object's fields, using a cursor or the like that's made from it, and the arguments, tests and loops behind any of that. It leaves out the test that decides whether to make the object, and a statement that all other calls run too, such as a query that's tried again after reconnecting. It does include an `if` that only runs once, because it sets its own flag to True.
+- A helper is set-up as a whole if it acts on the object, whether it's passed that or finds it in a global or a field. So is a function that's a library call's first argument, if it acts on the object or that call is given the object.
+- A function also makes an object if it keeps what a factory returns, or fills an empty place from a pool. If a helper or a constructor both makes and keeps it, the caller only counts where it has found something missing, as under `if CONNECTION is None`.
+- An object is kept too if a kept one is made from it, or is given it in its set-up. Merely giving it to a library doesn't keep it.
+- What an unknown library call returns is an object, and so is a logger. The exceptions are the times, tokens, rows and other plain data that src/inspection/library.py lists.
+- If a restart has another `stored value` reason, the changes to set-up aren't listed as well.
 - When an unknown library call is given one of the service's functions and its result is stored, that's taken for the function's result. This leaves out decorators, and the standard library's threads, timers, tasks, servers, containers, wrappers and signal or exit handlers, but not `asyncio.to_thread`, which does return it.
 - A value that's given to one of the service's operators, to a call of one of its objects, or to a generator's `send` is treated as in an ordinary call. A long-lived generator stores whatever it may read from a variable after a later `yield`.
 - A `get` whose result is thrown away, or assigned to `_`, is no lookup, and may keep its arguments.
@@ -63,7 +69,7 @@ With `--patch`:
 - A kept closure, class or generator that an edited function made needs a restart, even if the edit is to another part of that function.
 - A method that a constructor only registers can be patched. So can a property, and a special method for text, truth, items, arithmetic, `with` or a call, unless its result is stored. `__hash__`, a comparison, a cached property and any other special method count as part of making their object.
 - What a library returns may come from any function that it's given, or any method of an object or a class that it's given. For methods, that leaves out a call whose name ends in server, app or application.
-- A loop with a way out gets a patch in its next round if it's in a thread or a task, or if it reads `stdin`, `input` or `accept` and no work follows it. That doesn't cover a result that it carries between rounds or assigns to a global, or a round with another such loop in it.
+- A loop with a way out gets a patch in its next round if it's in a thread or a task, or if it reads `stdin`, `input` or `accept` and no work follows it. No other counts as running. Nor does this cover a result that it carries between rounds or assigns to a global, or a round with another such loop in it.
 - An edited function with a loop may never return if it's a handler class's `handle`, or is given to a library call named like thread, timer, task, spawn, start or run.
 - A patchable module that no import leads to still needs a restart.
 - The main program stays patchable when its start-up is affected, so the reasons name that work.

@@ -33,6 +33,9 @@ starts the service. Each folder is the one that the service's imports start from
 To follow a list, put all the new files in place. Then, between requests, call `importlib.invalidate_caches()`,
 and `importlib.reload` on each module in turn, skipping any that isn't in `sys.modules`. example/app.py does that.
 
+A connection or any other library's object that the service keeps isn't made again by a reload or a patch. So an
+edit to its set-up, such as a timeout that it's only given as it's opened, needs a restart. Fixing a query doesn't.
+
 Everything in the folders counts as part of the service. Leave out tests, logs and the like with
 `--ignore PATTERN`, written as in a .gitignore file. You can give it more than once.
 
@@ -86,12 +89,13 @@ Python can hide a reference from anything that only reads it, so the advice rest
 - A library may keep any function, class or object that it's given, and calls a function again for
   each event. But plain data that a request gives it, such as a reply or a database row, isn't read
   back as if it were current. Calls named `set`, `put` or `add`, and decorators named like a cache,
-  are the exceptions: those count as storing it.
+  are the exceptions: those count as storing it. So does the set-up of a library's object that's kept.
 - A library doesn't change a list that it's given from inside a table, and a method that's named like a
-  dict's or a text's keeps nothing, unless it's a `get` whose result is thrown away.
+  dict's or a text's keeps nothing, unless it's a `get` whose result is thrown away. In set-up, that only goes for
+  a call that's made for its result, and isn't a `get`.
 - A class that's only handed to a library, such as a request handler, doesn't come out of the service's own tables.
 - Requests that are under way may finish on the old code, and what the service has already decided or
-  sent stays done. That includes whether it stored something.
+  sent stays done. That includes whether it stored something, but not how it set up a library's object that it keeps.
 - If the running source catches the failure of an import, and the edit adds that module, then no installed
   library has its name.
 - A library that's given a caught exception only reports it.
@@ -103,6 +107,7 @@ Some of the rules in NOTES.md are guesses, and it takes their limits on trust to
 |-|-|-|
 | What a dispatch table gives | | a reply from a table that's in a field, or that a library has, if any callback returns an object or a function, and a reply that a handler puts in `self` |
 | A test chooses between a function's assignments | an `append` or a helper's call in each arm, one assignment in a loop, or a call that raises between two assignments | two computed keys that never meet |
+| Set-up is what a function does with a kept library's object, only on the calls that make it | anything that other code does to the object later, even just once, which counts as use, and an object that only a library keeps | a query in a function that makes and keeps a connection or a cursor on every call, and a stored result of an unknown call that's then passed to a library |
 | A library returns its function's result | a result that a later call fetches, or that comes by a decorator | a stored timer, server or wrapper that isn't the standard library's |
 | A `get` that's thrown away keeps its arguments | `route = app.get(path, handler)`, or one that's returned | a lookup that's only made for its effect |
 | What's raised goes into a stored message | a message that Python or a library worded, such as a KeyError's | an exception that the handler wouldn't catch, or that's caught first |
@@ -117,7 +122,8 @@ Patching takes all of that on trust, and these too:
 - No library has read, copied or compiled a function's code, as a JIT does, or sent it to another process.
   Each process has to be patched for itself.
 - A library that's given a callback or a handler didn't just run it once at start-up, and keeps none of its
-  results for a later call to fetch. Nor does a library's decorator, unless it's named like a cache.
+  results for a later call to fetch. Nor does a library's decorator, unless it's named like a cache. In set-up, a
+  call's first argument is taken to be run there.
 - A callback with a loop that can end does return, unless NOTES.md says that it may not.
 - No result is stored from a special method of an object that a library handed back, or from a method that a
   library's decorator makes an attribute, unless that's named like a property.
@@ -141,6 +147,8 @@ places that use them, and what each use refers to. Given those, it's proved that
 - If a class was found to have a long-lived instance, and the digest of its fields or a base's differs,
   the answer is a restart. So it is if any other code was found to give a long-lived object other fields,
   or if something stale that's held or running, lost state, or a use of `exec` or the like was found.
+- If an edit was found to change the set-up of a library's object that's kept, the answer is a restart, and a
+  stored value is among its reasons.
 - Every restart has at least one reason. Comparing the code only gives a restart if some such obstacle was
   found, or if no order puts every supplier first.
 
@@ -149,7 +157,7 @@ With `--patch`, and given which functions were found to be edited and patchable,
 - In an answer with patches, each edited module of both versions is either reloaded or has all its edited
   functions patched, never both.
 - Such an answer's reloads meet the rules above, with a patched module's own edits left out. It's only given if
-  no obstacle was found, so none of its reloads resets any state that was found.
+  no obstacle was found, so none of its reloads resets any state that was found, and no set-up was found to change.
 - The files that are beyond reloading still give a restart, and every restart still has a reason.
 
 Either way, all that's written as advice is the answer's text, and the exit code is the answer's. It's only 0
@@ -158,7 +166,7 @@ without an answer if the command line asks for none, as `--help` does.
 Only tested:
 - The digests, the reading of the folders, and the wording of the advice, including a cycle's members.
 - All of the finding. That's the Python in src/inspection, resolving names and calls, and working out the
-  long-lived objects, their fields, the state and the other obstacles.
+  long-lived objects, their fields and set-up, the state and the other obstacles.
 - That the other obstacles, such as side effects and removed names, give a restart once they're found.
 - Staleness that comes by a function that's chosen at run time, a method that's only known by its name, an
   added module, or the twin that a reload makes of an unchanged class or table.
@@ -185,6 +193,7 @@ test/making_patches.py tries the patcher.
 | kept_state.py | where a module hides a list or an iterator, and whether that's changed, copied or only read |
 | stored_values.py | how an edited number goes into a value, and how that's stored or cached |
 | chosen_values.py | how a test chooses between two assignments, and where they're made |
+| set_up.py | how a library's object is made, kept and set up, and whether the edit is to that or to a query |
 | library_results.py | how a library is given a function, and what's done with what it returns |
 | stored_messages.py | how a text gets into an exception, and how that's caught and its message stored |
 | operators.py | which operator or generator is given a value, and whether it keeps that |
