@@ -282,6 +282,8 @@ pub fn Comparison.verdict(self) -> Verdict {
   // There's only nothing to do if nothing is in the way, and no module has to be reloaded.
   claim if result is :nothing { @obstacles().is_empty() and @reloads().is_empty() }
 
+  claim result is not :patch(_, _)
+
   // Every restart has a reason, and is for something that was found.
   claim if result is :restart(reasons) { not reasons.is_empty() }
   claim if result is :restart(_) {
@@ -304,7 +306,7 @@ pub fn Comparison.verdict(self) -> Verdict {
 
   // So it is if a library's object would keep an old set-up, and then a stored value is a reason.
   claim if not @changed_set_ups().is_empty() {
-    result is :restart(reasons) and any reason in reasons { reason.cause is :stored_value }
+    result is :restart(reasons) and has_stored_value(reasons)
   }
 
   // Following the list never starts the service a second time.
@@ -318,11 +320,12 @@ pub fn Comparison.verdict(self) -> Verdict {
   // These follow each object separately, which isn't worth the time if a restart is certain. But
   // set-up always has a stored value among its reasons.
   if reasons.is_empty() { reasons = @changed_settings() }
-  if not reasons.any(reason => reason.cause is :stored_value) {
-    reasons = @changed_set_ups() + reasons
-  }
+  if not has_stored_value(reasons) { reasons = @changed_set_ups() + reasons }
+  prove if not @changed_set_ups().is_empty() { has_stored_value(reasons) }
 
   reasons.sort_by(reason => (reason.path[..], reason.line else 0))
+  prove if not @changed_set_ups().is_empty() { has_stored_value(reasons) }
+
   reloads = @reloads()
   verdict = decide(reloads, reasons)
   prove if verdict is :reload(order) {
@@ -330,6 +333,10 @@ pub fn Comparison.verdict(self) -> Verdict {
   }
 
   verdict
+}
+
+fn has_stored_value(reasons: [Reason]) -> Bool {
+  reasons.any(reason => reason.cause is :stored_value)
 }
 
 fn Comparison.changed_fields(self) -> List<Reason> {
