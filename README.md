@@ -203,5 +203,5 @@ test/making_patches.py tries the patcher.
 | running_code.py | what main loops and threads hold on to, and how start-up gets to the main loop |
 | hidden_copies.py | code that runs with no call, odd spellings of a name, and functions that are compared |
 
-A service of 45,000 lines takes 30 to 50 seconds, and 500 to 650 MB. If that gives a restart and some module
+A service of 45,000 lines takes 35 to 60 seconds, and 500 to 650 MB. If that gives a restart and some module
 is patchable, `--patch` analyzes it again, and takes nearly three times as long in all, with 60% more memory.

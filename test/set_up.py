@@ -56,13 +56,16 @@ MODULES = [
     "def start(key):\n  global C\n  if key: C = lib.Link()\n  else: C = connect()\n  <C>\n"
     "def answer(key):\n  if C is None: start(key)\n  return {C}",
     "def make():\n  c = lib.Link()\n  <c>\n  return c\ndef answer(key):\n  global C\n  C = C or make()\n  return {C}",
-    "def prepare():\n  <C>\ndef answer(key):\n  global C\n  if C is None:\n    C = lib.Link()\n    prepare()\n  return {C}",
+    "def prepare():\n  <C>\n"
+    "def answer(key):\n  global C\n  if C is None:\n    C = lib.Link()\n    prepare()\n  return {C}",
     "def prepare(c):\n  <c>\n  return c\ndef answer(key):\n  global C\n  C = C or prepare(lib.Link())\n  return {C}",
-    "def prepare(c):\n  <c>\ndef answer(key):\n  global C\n  if C is None:\n    C = lib.Link()\n    lib.run(prepare, C)\n  return {C}",
+    "def prepare(c):\n  <c>\n"
+    "def answer(key):\n  global C\n  if C is None:\n    C = lib.Link()\n    lib.run(prepare, C)\n  return {C}",
     "def prepare(c):\n  <c>\nHOOKS = [prepare]\n"
     "def answer(key):\n  global C\n  if C is None:\n    C = lib.Link()\n    for hook in HOOKS: hook(C)\n  return {C}",
     "class Db:\n  c = None\n  def prepare(self):\n    <self.c>\n  def query(self):\n    if self.c is None:\n"
-    "      self.c = lib.Link()\n      self.prepare()\n    return {self.c}\nDB = Db()\ndef answer(key): return DB.query()",
+    "      self.c = lib.Link()\n      self.prepare()\n    return {self.c}\nDB = Db()\n"
+    "def answer(key): return DB.query()",
     "class Db:\n  c = None\n  def link(self):\n    if self.c is None:\n      self.c = lib.Link()\n      <self.c>\n"
     "    return self.c\n  def tune(self): return {self.link()}\nDB = Db()\ndef answer(key): return Db.tune(DB)",
     "class Db:\n  def __init__(self): self.c = lib.Link()\n"
@@ -77,7 +80,8 @@ MODULES = [
 ]
 
 # In each, a caller passes S for the set-up and Q for the query.
-RUN = "def run(text, option=0):\n  global C\n  if C is None:\n    C = lib.Link()\n    C.tune(option)\n  return C.query(text)\n"
+RUN = "def run(text, option=0):\n  global C\n  if C is None:\n"
+    "    C = lib.Link()\n    C.tune(option)\n  return C.query(text)\n"
 CALLERS = [
     "def answer(key): return run(Q, S)", "def answer(key): return run(option=S, text=Q)",
     "def answer(key):\n  n = S\n  return run(Q, n + 1)",

@@ -194,7 +194,7 @@ def gives_handle(name):
 
 
 def gives_data(name, word):
-    """`name` is a library function's full name, if the call has one. A class such as `random.Random` gives an object."""
+    """`name` is the callee's in its library, if it has one. A class such as `random.Random` gives an object."""
     return word in DATA_GIVERS or bool(name) and name.startswith(DATA_MODULES) and word.islower()
 
 

@@ -202,7 +202,7 @@ def sure_users(call, alternatives):
                 return
             case ast.IfExp(test, one, other) if node is not test and not {one, other} <= set(alternatives):
                 return
-            case ast.Call(ast.Attribute(_, "get" | "setdefault") | ast.Name("getattr"), [*_, default]) if node is default:
+            case ast.Call(ast.Attribute(_, "get" | "setdefault") | ast.Name("getattr"), [*_, last]) if node is last:
                 return
         yield (node := node.parent)
 

@@ -14,7 +14,8 @@ IS_NONE = ("is None",)
 
 
 class Reuse:
-    """`making` are the statements that are sure to make the object, and `holders` are the targets that get it."""
+    """`stretch` is a Finder from makings.py, `making` are its statements that are sure to make the object, and
+    `holders` are the targets that get it."""
 
     def __init__(self, stretch, making, holders):
         self.stretch, self.making = stretch, making
@@ -67,7 +68,8 @@ class Reuse:
             case ast.If(test, body, orelse):
                 return meet(self.block(body, assume(test, True, known)), self.block(orelse, assume(test, False, known)))
             case ast.Match(_, cases):
-                is_total = isinstance(cases[-1].pattern, ast.MatchAs) and not (cases[-1].pattern.pattern or cases[-1].guard)
+                last = cases[-1]
+                is_total = isinstance(last.pattern, ast.MatchAs) and not (last.pattern.pattern or last.guard)
                 return meet(None if is_total else known, *(self.block(case.body, known) for case in cases))
             case ast.With(_, body) | ast.AsyncWith(_, body) | ast.ClassDef(body=body):
                 return self.block(body, known)
