@@ -80,8 +80,14 @@ MODULES = [
 ]
 
 # In each, a caller passes S for the set-up and Q for the query.
-RUN = "def run(text, option=0):\n  global C\n  if C is None:\n"
-    "    C = lib.Link()\n    C.tune(option)\n  return C.query(text)\n"
+RUN = """\
+def run(text, option=0):
+  global C
+  if C is None:
+    C = lib.Link()
+    C.tune(option)
+  return C.query(text)
+"""
 CALLERS = [
     "def answer(key): return run(Q, S)", "def answer(key): return run(option=S, text=Q)",
     "def answer(key):\n  n = S\n  return run(Q, n + 1)",
