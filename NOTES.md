@@ -29,7 +29,7 @@
 - A helper is set-up as a whole if it acts on the object, whether it's passed that or finds it in a global or a field. So is a function that's a library call's first argument, if it acts on the object or that call is given the object.
 - A function also makes an object if it keeps what a factory returns, or fills an empty place from a pool. If a helper or a constructor both makes and keeps it, the caller only counts where it has found something missing, as under `if CONNECTION is None`.
 - An object is kept too if a kept one is made from it, or is given it in its set-up. Merely giving it to a library doesn't keep it.
-- What an unknown library call returns is an object, and so is a logger. The exceptions are the times, tokens, rows and other plain data that src/inspection/library.py lists.
+- What an unknown library call returns is an object, and so is a logger. The exceptions are the times, tokens, rows, namespaces and other plain data that src/inspection/library.py lists.
 - If a restart has another `stored value` reason, the changes to set-up aren't listed as well.
 - When an unknown library call is given one of the service's functions and its result is stored, that's taken for the function's result. This leaves out decorators, and the standard library's threads, timers, tasks, servers, containers, wrappers and signal or exit handlers, but not `asyncio.to_thread`, which does return it.
 - A value that's given to one of the service's operators, to a call of one of its objects, or to a generator's `send` is treated as in an ordinary call. A long-lived generator stores whatever it may read from a variable after a later `yield`.

@@ -68,6 +68,14 @@ test "nor is a statement that all other calls run too" {
 }
 
 test "a call that's known to give plain data makes nothing" {
-  call = each("time.time()", "random.randint(1, 2)", "key.fetchone()", "input()", "len(key)")
-  expect facts_in("# m.py\nimport random, time\ndef f(key): return {call}").stretches.is_empty()
+  call = each(
+    "time.time()",
+    "random.randint(1, 2)",
+    "key.fetchone()",
+    "input()",
+    "len(key)",
+    "types.SimpleNamespace()",
+  )
+  expect facts_in("# m.py\nimport random, time, types\ndef f(key): return {call}").stretches
+    .is_empty()
 }

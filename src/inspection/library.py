@@ -195,7 +195,7 @@ def gives_handle(name):
 
 def gives_data(name, word):
     """`name` is the callee's in its library, if it has one. A class such as `random.Random` gives an object."""
-    return word in DATA_GIVERS or bool(name) and name.startswith(DATA_MODULES) and word.islower()
+    return word in DATA_GIVERS or name in RECORDS or bool(name) and name.startswith(DATA_MODULES) and word.islower()
 
 
 def makes_iterator(name):
