@@ -10,10 +10,13 @@
 7. A reload that I'm told to make never throws away what the service has built up in memory.
 8. An edit behind a dispatch table that leaves nothing old in use gets a reload, whether or not the service has a handler class. If it's unsure what the table gives, rule 5 comes first.
 9. If I follow an answer with patches, nothing old that the edit affects stays in use, and nothing in memory is lost, beyond what README.md takes on trust.
-10. Unless it's a restart, each edited module is either reloaded or has all its edited functions patched, never both.
+10. Unless it's a restart, each edited module is either reloaded or has all its edited functions and constants patched, never both.
 11. `--patch` only changes an answer that would have been a restart.
 12. If I follow a patch or a reload, no kept connection or other library object is left with a set-up that the edit changed.
-13. Fixing a query on a kept connection doesn't need a restart.
+13. Fixing a query on a kept connection doesn't need a restart, unless it's in a function that makes and keeps a cursor on every call.
+14. After I patch a constant, its module has the proposed value.
+15. Constants are only patched where the answer would otherwise be a restart, even with functions patched.
+16. A service that still has the first patcher, which only takes functions, gets the answers that it got before constants could be patched.
 
 ## Other rules
 - A change to fields includes their first values. So `PLAN = Plan(500)` becoming `Plan(600)` needs a restart, though a reload could make the object again.
@@ -74,4 +77,10 @@ With `--patch`:
 - A patchable module that no import leads to still needs a restart.
 - The main program stays patchable when its start-up is affected, so the reasons name that work.
 - A `not patchable` reason is sorted among the others. It has the line of the `def` if a function becomes another kind, and the proposed source's line for something that's added.
+- A constant that the running service may assign or delete, by `global` or from another module, is state. So editing its first value is `not patchable`.
+- A star import binds a name too. If it's a library's, or passes on a library's, it may bind any constant that's above it. An annotation with no value binds nothing.
+- Bytes, an f-string and `A = B = 1` aren't constants. Nor is a name that imports go by, such as `__all__` or `__name__`, or that's also a submodule's.
+- A constant that's below a main loop hasn't been assigned yet, so it's `not patchable`.
+- Reading a patched constant counts as calling a patched function. So a module that copied it, or used it as it loaded, has to be reloaded, even if that's its own module. A value that was stored from it needs a restart.
 - The patcher is known by its code, under any name and with any comments, with or without `--patch`. A copy whose code is changed is the service's own.
+- If either version has the first patcher, a copy of the present one is the service's own code. So replacing one with the other needs a restart.
