@@ -2,7 +2,7 @@
 import ./comparison { Comparison }
 import ./dispatch
 import ./main_loops
-import ./patcher
+import ./patcher { Edition }
 import ./python { Invalid, Python, Source }
 import ./service { Service }
 import ./snapshot { File, Snapshot, changed_paths, has_same_code, has_same_file }
@@ -148,12 +148,20 @@ pub fn describe_both(
   for_patching: Bool = false,
 ) -> (Service, Service) {
   added = changed.filter(path => is_added_module(running, proposed, path))
-  (describe(running, main, for_patching, added), describe(proposed, main, for_patching))
+  edition = patcher.edition(running, proposed)
+  before = describe(running, main, edition, for_patching, added)
+  (before, describe(proposed, main, edition, for_patching))
 }
 
 // Each of `added` is described as an empty file, so that its imports aren't taken for a library's.
-fn describe(snapshot: Snapshot, main: Str, for_patching: Bool, added: [Text] = []) -> Service {
-  patchers = patcher.copies_in(snapshot)
+fn describe(
+  snapshot: Snapshot,
+  main: Str,
+  edition: Edition,
+  for_patching: Bool,
+  added: [Text] = [],
+) -> Service {
+  patchers = patcher.copies_in(snapshot, edition)
   sources = snapshot.files.filter_map((path, file) => {
     :code(text, _) = file else return none
     Source { path, text: if patchers.has(path) { patcher.stand_in.bytes } else { text } }

@@ -3,6 +3,8 @@ import ./advice { advise }
 
 fn shipped() -> Text { source.utf8_lossy() }
 
+fn first() -> Text { first_source.utf8_lossy() }
+
 // The outcome of editing billing.fee, in a service that has this file and patches by this code.
 fn beside(path: Str, text: Str, call: Str = "import patcher; patcher.patch(*x)") -> Text {
   served("""
@@ -36,4 +38,15 @@ test "copying it in needs nothing, even before it's imported" {
   service = "# app.py\nwhile True: input()\n"
   expect advise(snapshot_of(service), snapshot_of("{service}# patcher.py\n{shipped()}"), "app.py")
     is :nothing
+}
+
+test "the first patcher is still known" {
+  expect beside("patcher.py", "# Ours.\n{first()}") == "reload billing"
+}
+
+test "replacing one patcher with the other needs a restart" {
+  (before, after) = each((first(), shipped()), (shipped(), first()))
+  service = "# app.py\nimport patcher\nwhile True: input()\n# patcher.py\n"
+  expect advise(snapshot_of("{service}{before}"), snapshot_of("{service}{after}"), "app.py")
+    is :restart(_)
 }

@@ -2,7 +2,7 @@
 """Tries example/patcher.py on modules that are loaded into this process."""
 import asyncio
 import gc
-import importlib
+import importlib.util
 import sys
 import threading
 import unittest
@@ -16,6 +16,9 @@ from patcher import PatchError, patch
 SOURCE = """\
 import functools, types
 LOADS = globals().get("LOADS", 0) + 1
+GREETING = "old"
+FAREWELL: str
+FAREWELL: str = "old"
 def hide(f): return lambda: f()
 def wrap(f): return functools.wraps(f)(lambda: f().upper())
 def plain(): return "old"
@@ -145,6 +148,55 @@ class Patching(unittest.TestCase):
             with self.subTest(why), self.assertRaisesRegex(PatchError, why):
                 self.patch("plain", function, "hidden", source=source)
             self.assertEqual((self.module.plain(), self.module.hidden()), ("old", "old"))
+
+    def test_gives_a_constant_the_value_in_the_file(self):
+        self.patch("GREETING", "plain")
+        self.assertEqual((self.module.GREETING, self.module.plain(), self.module.FAREWELL), ("new", "new", "old"))
+        self.patch("FAREWELL")
+        self.assertEqual((self.module.FAREWELL, self.module.LOADS), ("new", 1))
+
+    def test_takes_each_kind_of_literal(self):
+        for literal in "1", "True", "1.0", "-0.0", "+7", "-250.5", "-2j", "1e999", "None", "False", "'नम' 'स्ते'":
+            self.patch("GREETING", source=SOURCE.replace('GREETING = "old"', f"GREETING = {literal}"))
+            self.assertEqual(repr(self.module.GREETING), repr(eval(literal)))
+
+    def test_reaches_a_constant_in_each_load_of_its_file_and_no_other(self):
+        Path("twin.py").write_text(SOURCE)
+        importlib.invalidate_caches()
+        twin = importlib.import_module("twin")
+        del sys.modules[self.name]
+        only_globals = importlib.import_module(self.name).plain.__globals__
+        del sys.modules[self.name]
+        third = importlib.import_module(self.name)
+        self.patch("GREETING")
+        self.assertEqual((self.module.GREETING, only_globals["GREETING"], third.GREETING), ("new", "new", "new"))
+        self.assertEqual(twin.GREETING, "old")
+
+    def test_reaches_a_module_of_constants_and_loads_no_lazy_one(self):
+        Path("vat.py").write_text("VAT = 13")
+        Path("lazy.py").write_text("raise SystemExit(1)")
+        importlib.invalidate_caches()
+        vat, spec = importlib.import_module("vat"), importlib.util.find_spec("lazy")
+        lazy = importlib.util.module_from_spec(spec)
+        importlib.util.LazyLoader(spec.loader).exec_module(lazy)
+        Path("vat.py").write_text("VAT = 15\nraise SystemExit(1)")
+        patch("vat:VAT")
+        self.assertEqual(vat.VAT, 15)
+
+    def test_patches_none_if_a_constant_cannot_be(self):
+        self.module.CONNECTION, self.module.N = object(), 0
+        others = "N = 60 * 60", "N = [1]", "N = b'1'", "N = f'1'", "N = -True", "N = --1", "N = ...", "N = M = 1", "N: int"
+        rebound = "N = 2", "del N", "import os as N", "for N in 'a': pass", "[N := n for n in 'a']"
+        for name, code, why in [
+            *(("N", code, "as a function or a constant") for code in (*others, "if os: N = 1", "class C: N = 1")),
+            *(("N", f"N = 1\n{code}", "just once") for code in rebound),
+            ("ADDED", "ADDED = 1", "no such constant"),
+            ("CONNECTION", "CONNECTION = None", "keeps something else"),
+            ("absent", "", "doesn't define it"),
+        ]:
+            with self.subTest(code), self.assertRaisesRegex(PatchError, why):
+                self.patch("GREETING", "plain", name, source=SOURCE + code)
+            self.assertEqual((self.module.GREETING, self.module.plain(), self.module.N), ("old", "old", 0))
 
     def test_reports_a_missing_file(self):
         self.file.unlink()
