@@ -10,7 +10,7 @@ import ./lifetimes { Lifetimes }
 import ./load_order
 import ./names { Name }
 import ./old_bodies
-import ./python { Function }
+import ./python { Edit }
 import ./service { Loader, Service }
 import ./set_up
 import ./settings
@@ -104,7 +104,7 @@ pub fn Comparison.with_patches(
   take running: Service,
   take proposed: Service,
   changed_paths: [Text],
-  patchable: Map<Text, List<Function>>,
+  patchable: Map<Text, List<Edit>>,
 ) -> Comparison {
   claim result.is_settled()
   claim every path in changed_paths { result.changed_paths.has(path) }
@@ -123,15 +123,11 @@ pub fn Comparison.with_patches(
 }
 
 // This leaves out a module that no import leads to, since it isn't known how that was loaded.
-fn edited_routines(
-  service: Service,
-  patchable: Map<Text, List<Function>>,
-) -> Map<Text, List<Size>> {
-  var routines = Map<(Text, Function), Size>(), found = Map<Text, List<Size>>()
+fn edited_routines(service: Service, patchable: Map<Text, List<Edit>>) -> Map<Text, List<Size>> {
+  var routines = Map<(Text, Edit), Size>(), found = Map<Text, List<Size>>()
   for id, routine in service.routines {
     if routine.kind is :statement | :closure { continue }
-    routines[(routine.module, Function { name: service.function_name(id), line: routine.line })] =
-      id
+    routines[(routine.module, Edit { name: service.function_name(id), line: routine.line })] = id
   }
 
   for module in service.imported() {
@@ -153,7 +149,7 @@ pub spec fn Comparison.is_settled(self) -> Bool {
 spec fn Comparison.has_all_patches(
   self,
   patches: [Patch],
-  patchable: Map<Text, List<Function>>,
+  patchable: Map<Text, List<Edit>>,
 ) -> Bool {
   every module, path in @running.paths {
     if @running.patched.has(module) {
@@ -173,7 +169,7 @@ spec fn Comparison.has_no_other_patches(self, patches: [Patch]) -> Bool {
 }
 
 // This is none if nothing is left to patch.
-pub fn Comparison.patching_verdict(self, patchable: Map<Text, List<Function>>) -> Verdict? {
+pub fn Comparison.patching_verdict(self, patchable: Map<Text, List<Edit>>) -> Verdict? {
   proved require @is_settled()
 
   // Unless it's a restart, each edited module is either reloaded or has all its edited functions
@@ -207,7 +203,7 @@ pub fn Comparison.patching_verdict(self, patchable: Map<Text, List<Function>>) -
   }
 }
 
-fn Comparison.patches(self, patchable: Map<Text, List<Function>>) -> List<Patch> {
+fn Comparison.patches(self, patchable: Map<Text, List<Edit>>) -> List<Patch> {
   claim @has_all_patches(result, patchable) and @has_no_other_patches(result)
 
   var patches = List<Patch>()

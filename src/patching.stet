@@ -3,7 +3,7 @@ import ./advice { describe_both, file_reasons }
 import ./comparison { Comparison }
 import ./implied
 import ./long_loops
-import ./python { Difference, Function, Python, TooComplex }
+import ./python { Difference, Edit, Python, TooComplex }
 import ./snapshot { Snapshot, changed_paths, has_same_file }
 import ./verdict { Reason, Verdict }
 
@@ -34,10 +34,10 @@ pub fn reconsider(
   if plain is not :restart(_) { return plain }
 
   changed = changed_paths(running, proposed)
-  var patchable = Map<Text, List<Function>>(), unpatchable = List<Reason>()
+  var patchable = Map<Text, List<Edit>>(), unpatchable = List<Reason>()
   for path in changed {
     match difference(running, proposed, path) {
-      some(:bodies(functions)) => patchable[path] = functions
+      some(:patchable(edits)) => patchable[path] = edits
       some(:other(line, detail)) =>
         unpatchable.push(Reason { path, line, cause: :not_patchable, detail })
       none => {}
@@ -68,7 +68,7 @@ pub fn reconsider(
 // This is none unless the file is a module of both versions.
 fn difference(running: Snapshot, proposed: Snapshot, path: Str) -> Difference? {
   match (try running.files.get(path), try proposed.files.get(path)) {
-    (:code(before, _), :code(after, _)) => Python.compare(before, after)
+    (:code(before, _), :code(after, _)) => Python.compare(before, after, with_constants: false)
     (:invalid(_, problem), :code(_, _)) =>
       Difference.other(problem.line, "its running source doesn't compile")
     else => none

@@ -25,8 +25,8 @@ def digest(source):
     return syntax.digest(syntax.parse(source).body)
 
 
-def compare(running, proposed):
-    return differences.compare(running, proposed)
+def compare(running, proposed, with_constants):
+    return differences.compare(running, proposed, with_constants)
 
 
 def describe_for_patching(sources, main):

@@ -7,19 +7,21 @@ pub data Source { path: Text, text: List<u8> }
 // Python couldn't analyze a file that compiles.
 pub data TooComplex { path: Text }
 
-// A method's name has its class in front, as in "Session.is_live". The line is that of its `def`.
-pub data Function { name: Text, line: Int }
+// A function's body or a constant's value that's edited. A method's name has its class in front, as
+// in "Session.is_live". The line is that of the `def` or the assignment.
+pub data Edit { name: Text, line: Int, is_constant: Bool = false }
 
 pub type Difference =
-  | bodies(List<Function>)        // The module is patchable, and these are its edited functions.
+  | patchable(List<Edit>)
   | other(line: Int, what: Text)  // the first difference that no patch can make
 
 pub port Python {
   // Returns a digest of the file's syntax tree, which leaves out comments and layout.
   digest(source: [u8]) readonly -> Text fails Invalid
 
-  // Both versions of the module have to compile.
-  compare(running: [u8], proposed: [u8]) readonly -> Difference
+  // Both versions of the module have to compile. Without `with_constants`, only functions can be
+  // patched.
+  compare(running: [u8], proposed: [u8], with_constants: Bool) readonly -> Difference
 
   // Every source has to compile. `main` is the path of the one that runs as the program.
   describe(sources: [Source], main: Str) readonly -> Facts fails TooComplex

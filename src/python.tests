@@ -224,10 +224,10 @@ test "a text with half of a surrogate pair can name an attribute or a key" {
   expect last_uses(call).has("read m:a")
 }
 
-fn difference(sample: Str) -> Text {
+fn difference(sample: Str, with_constants: Bool = true) -> Text {
   (running, proposed) = versions_of(sample)
-  match Python.compare(running, proposed) {
-    :bodies(functions) => functions.map(each => "{each.name}:{each.line}").join(" ")
+  match Python.compare(running, proposed, with_constants) {
+    :patchable(edits) => edits.map(each => "{each.name}:{each.line}").join(" ")
     :other(line, what) => "{line}: {what}"
   }
 }
@@ -298,5 +298,51 @@ test "the first other difference rules a module out" {
     ("class A«|(B)»: pass", "2: the edit changes the bases of A"),
     ("class A:\n  limit = «1|2»", "3: the edit changes the assignment to limit"),
   )
-  expect difference("def f(): «1|2»\n{sample}") == expected
+  expect difference("def f(): «1|2»\n{sample}", each(false, true)) == expected
+}
+
+test "a constant may go from any kind of literal to any other" {
+  before = each("3600", "-0.0", "+2j", "'a' 'b'", "True", "None")
+  after = each("1", "-250.5", "0.0", "''", "False")
+  sample = "X{each("", ": int")} = «{before}|{after}»"
+  expect difference(sample) == "X:1"
+  expect difference(sample, with_constants: false) == "1: the edit changes the assignment to X"
+}
+
+test "the edited constants are listed among the functions" {
+  expect difference("""
+    «|# A comment.
+    »A: int
+    A = «1|True»; SAME = «0x10|16»
+    def f(): A = «1|2»
+    __version__ = (
+      '«1|2»')
+    """)
+    == "A:2 f:3 __version__:4"
+}
+
+test "any other value isn't a constant, in either version" {
+  other = each("60 * 60", "[1]", "(1,)", "b'1'", "f'1'", "-True", "--1", "~1", "-'a'", "...", "Y")
+  expect difference("A = «1|2»\nX = {each("«1|{other}»", "«{other}|1»")}")
+    == "2: the edit changes the assignment to X"
+}
+
+test "a constant has to be bound once, unconditionally, at the top, and keep its annotation" {
+  (sample, expected) = each(
+    (
+      "X = «1|2»\n{each("X = 3", "X += 1", "del X", "import X", "def X(): pass", "if a: X = 3")}",
+      "1: the edit changes the assignment to X",
+    ),
+    ("X = Y = «1|2»", "1: the edit changes the assignment to X"),
+    ("X«|: int» = «1|2»", "1: the edit changes the assignment to X"),
+    ("X: «int|float» = 1", "1: the edit changes the assignment to X"),
+    ("«X|Y» = 1", "1: the edit changes the assignment to X"),
+    ("__all__ = '«a|b»'", "1: the edit changes the assignment to __all__"),
+    ("X, Y = «1|2», 3", "1: the edit changes a statement outside any function"),
+    ("if a:\n  X = «1|2»", "2: the edit changes a statement outside any function"),
+    ("X = «1|2»\nclass A:\n  X = «1|2»", "3: the edit changes the assignment to X"),
+    ("X = «1|2»«|\nY = 1»", "2: the proposed code adds the assignment to Y"),
+    ("X = «1|2»«\nY = 1|»", "2: the edit removes the assignment to Y"),
+  )
+  expect difference(sample) == expected
 }

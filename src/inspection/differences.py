@@ -1,16 +1,20 @@
-"""Says whether two versions of a module differ only in function bodies that a patch can replace."""
+"""Says whether two versions of a module differ only in function bodies and constants that a patch can replace."""
 import ast
 import inspect
 from collections import Counter, defaultdict
 from itertools import zip_longest
-from types import CodeType
+from types import CodeType, NoneType
 
-from stet import Difference, Function
+from stet import Difference, Edit
 
 from . import syntax
 from .names import bound_name
 
 DEFINITIONS = (*syntax.FUNCTIONS, ast.ClassDef)
+NUMBERS = (int, float, complex)
+
+# Imports go by these, so their values aren't only where the source reads them.
+IMPORT_SETTINGS = {"__all__", "__builtins__", "__file__", "__loader__", "__name__", "__package__", "__path__", "__spec__"}
 
 # A running function's callers, and its closure, rely on each of these staying as it is.
 TRAITS = {
@@ -24,10 +28,12 @@ class RuledOut(Exception):
     """Has the line of a difference that no patch can make, and what that is."""
 
 
-def compare(running, proposed):
-    versions = Versions(compiled(running), compiled(proposed))
+def compare(running, proposed, with_constants):
+    before, after = ast.parse(running).body, ast.parse(proposed).body
+    constants = find_constants(before, after) if with_constants else {}
+    versions = Versions(compiled(running), compiled(proposed), constants)
     try:
-        return Difference.bodies(list(versions.edited_in(ast.parse(running).body, ast.parse(proposed).body)))
+        return Difference.patchable(list(versions.edited_in(before, after)))
     except RuledOut as difference:
         return Difference.other(*difference.args)
 
@@ -42,16 +48,43 @@ def compiled(source):
     return found
 
 
+def find_constants(before, after):
+    """The assignments of the names that are constants in both versions, each with its name."""
+    old, new = constants_in(before), constants_in(after)
+    return {version[name]: name for name in old.keys() & new.keys() for version in (old, new)}
+
+
+def constants_in(body):
+    bindings = count_bindings([each for each in body if not isinstance(each, ast.AnnAssign) or each.value])
+    found = {}
+    for statement in body:
+        match statement:
+            case ast.Assign([ast.Name(name)], value) | ast.AnnAssign(ast.Name(name), value=value):
+                if bindings[name] == 1 and is_literal(value) and name not in IMPORT_SETTINGS:
+                    found[name] = statement
+    return found
+
+
+def is_literal(node):
+    match node:
+        case ast.UnaryOp(ast.UAdd() | ast.USub(), ast.Constant(value)):
+            return type(value) in NUMBERS
+    return isinstance(node, ast.Constant) and type(node.value) in (*NUMBERS, str, bool, NoneType)
+
+
 class Versions:
-    def __init__(self, old_code, new_code):
-        self.old_code, self.new_code = old_code, new_code
+    def __init__(self, old_code, new_code, constants):
+        self.old_code, self.new_code, self.constants = old_code, new_code, constants
 
     def edited_in(self, before, after, prefix=""):
-        """Yields the edited functions of a module's or a class's body. `prefix` is the class's name and a dot."""
-        old_keys, new_keys, bindings = list(map(key_of, before)), list(map(key_of, after)), count_bindings(before)
+        """Yields the edits to a module's or a class's body. `prefix` is the class's name and a dot."""
+        old_keys, new_keys = list(map(self.key_of, before)), list(map(self.key_of, after))
+        bindings = count_bindings(before)
         for old, new, old_key, new_key in zip_longest(before, after, old_keys, new_keys):
             if old_key != new_key:
                 raise mismatch(old, new, is_kept=old_key in new_keys, was_there=new_key in old_keys)
+            if old in self.constants and not is_same(old, new):
+                yield Edit(self.constants[old], old.lineno, is_constant=True)
             if not isinstance(old, DEFINITIONS) or is_same(old, new):
                 continue
 
@@ -67,7 +100,13 @@ class Versions:
                 yield from self.edited_in(old.body, new.body, f"{name}.")
             else:
                 self.check_traits(name, old.lineno)
-                yield Function(name, old.lineno)
+                yield Edit(name, old.lineno, is_constant=False)
+
+    def key_of(self, statement):
+        """Identifies a statement in both versions."""
+        if statement in self.constants:
+            return self.constants[statement], syntax.digest([getattr(statement, "annotation", None)])
+        return title(statement) if isinstance(statement, DEFINITIONS) else syntax.digest([statement])
 
     def check_traits(self, name, line):
         old, new = self.old_code[name], self.new_code[name]
@@ -76,11 +115,6 @@ class Versions:
         for trait, has in TRAITS.items():
             if bool(has(old[0])) != bool(has(new[0])):
                 raise RuledOut(line, f"{name} {'starts' if has(new[0]) else 'stops'} {trait}")
-
-
-def key_of(statement):
-    """Identifies a statement in both versions."""
-    return title(statement) if isinstance(statement, DEFINITIONS) else syntax.digest([statement])
 
 
 def title(statement):
