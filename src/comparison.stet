@@ -11,7 +11,7 @@ import ./load_order
 import ./names { Name }
 import ./old_bodies
 import ./python { Edit }
-import ./service { Loader, Service }
+import ./service { Loader, Patched, Service }
 import ./set_up
 import ./settings
 import ./staleness { Staleness, edited_names, is_edited }
@@ -99,7 +99,7 @@ fn alias_targets(service: Service, name: Name) -> List<Dotted> {
   service.names.bindings(name).filter(each => each.kind is :alias).flat_map(each => each.dotted)
 }
 
-// Patches each module that needn't be reloaded anyway. `patchable` has their functions, by path.
+// Patches each module that needn't be reloaded anyway. `patchable` has their edits, by path.
 pub fn Comparison.with_patches(
   take running: Service,
   take proposed: Service,
@@ -109,7 +109,7 @@ pub fn Comparison.with_patches(
   claim result.is_settled()
   claim every path in changed_paths { result.changed_paths.has(path) }
 
-  running.patched = edited_routines(running, patchable)
+  running.patched = patched_modules(running, patchable)
   var comparison = Comparison(running, proposed, changed_paths)
   loop {
     reloaded = comparison.modules_to_reload()
@@ -123,8 +123,8 @@ pub fn Comparison.with_patches(
 }
 
 // This leaves out a module that no import leads to, since it isn't known how that was loaded.
-fn edited_routines(service: Service, patchable: Map<Text, List<Edit>>) -> Map<Text, List<Size>> {
-  var routines = Map<(Text, Edit), Size>(), found = Map<Text, List<Size>>()
+fn patched_modules(service: Service, patchable: Map<Text, List<Edit>>) -> Map<Text, Patched> {
+  var routines = Map<(Text, Edit), Size>(), found = Map<Text, Patched>()
   for id, routine in service.routines {
     if routine.kind is :statement | :closure { continue }
     routines[(routine.module, Edit { name: service.function_name(id), line: routine.line })] = id
@@ -132,8 +132,11 @@ fn edited_routines(service: Service, patchable: Map<Text, List<Edit>>) -> Map<Te
 
   for module in service.imported() {
     path = service.paths.get(module) else continue
-    functions = patchable.get(path) else continue
-    found[module] = functions.map(function => routines[(module, function)])
+    edits = patchable.get(path) else continue
+    found[module] = Patched {
+      functions: edits.filter(each => not each.is_constant).map(each => routines[(module, each)]),
+      constants: edits.filter(each => each.is_constant).map(each => each.name),
+    }
   }
 
   found
@@ -153,9 +156,9 @@ spec fn Comparison.has_all_patches(
 ) -> Bool {
   every module, path in @running.paths {
     if @running.patched.has(module) {
-      patchable.get(path) is some(functions) and every function in functions {
+      patchable.get(path) is some(edits) and every each in edits {
         any patch in patches {
-          patch.path == path and patch.function == function.name and patch.line == function.line
+          patch.path == path and patch.name == each.name and patch.line == each.line
         }
       }
     }
@@ -173,7 +176,7 @@ pub fn Comparison.patching_verdict(self, patchable: Map<Text, List<Edit>>) -> Ve
   proved require @is_settled()
 
   // Unless it's a restart, each edited module is either reloaded or has all its edited functions
-  // patched, never both.
+  // and constants patched, never both.
   claim result is none | some(:patch(_, _) | :restart(_))
   claim if result is some(:patch(patches, order)) {
     @has_all_patches(patches, patchable)
@@ -213,7 +216,7 @@ fn Comparison.patches(self, patchable: Map<Text, List<Edit>>) -> List<Patch> {
     name = if module == @running.main { "__main__" } else { module }
     patches.append(patchable[path].map(each => Patch {
       module: name,
-      function: each.name,
+      name: each.name,
       path,
       line: each.line,
     }))

@@ -13,7 +13,7 @@ data Options {
   proposed: cli.File,
   main: Text,          // the file that starts the service, as a path inside RUNNING
   ignore: List<Text>,  // leave out files that aren't part of the service, as .gitignore would
-  patch: Bool,         // patch functions in place, if that avoids a restart
+  patch: Bool,         // patch functions and constants in place, if that avoids a restart
 }
 
 Options is cli.Cli {

@@ -1,4 +1,4 @@
-import ./samples { served, sources_in, snapshot_of }
+import ./samples { patched, served, sources_in, snapshot_of }
 import ./advice { advise }
 
 fn shipped() -> Text { source.utf8_lossy() }
@@ -49,4 +49,12 @@ test "replacing one patcher with the other needs a restart" {
   service = "# app.py\nimport patcher\nwhile True: input()\n# patcher.py\n"
   expect advise(snapshot_of("{service}{before}"), snapshot_of("{service}{after}"), "app.py")
     is :restart(_)
+}
+
+test "constants aren't patched in a service that has the first patcher, but functions are" {
+  api = "# api.py\nimport patcher\nSEEN = []\ndef handle(x): SEEN.append(x); return «1|2»\n"
+  expect patched("{api}N = «1|2»\n# patcher.py\n{shipped()}") == "patch api:handle api:N"
+  expect patched("{api}# patcher.py\n{first()}") == "patch api:handle"
+  expect patched("{api}N = «1|2»\n# patcher.py\n{first()}")
+    == "restart: api.py:2 lost state, api.py:4 not patchable"
 }

@@ -1,11 +1,16 @@
-// Looks for a way around a restart, by giving the edited functions their new bodies in place.
+// Looks for a way around a restart, by giving the edited functions their new bodies in place, and
+// the edited constants their new values.
 import ./advice { describe_both, file_reasons }
 import ./comparison { Comparison }
 import ./implied
 import ./long_loops
+import ./patcher
 import ./python { Difference, Edit, Python, TooComplex }
 import ./snapshot { Snapshot, changed_paths, has_same_file }
 import ./verdict { Reason, Verdict }
+
+// The edits to each module that's patchable, by path, and why each other one isn't.
+data Differences { patchable: Map<Text, List<Edit>> = Map(), unpatchable: List<Reason> = [] }
 
 // `plain` is the advice for these versions without patches.
 pub fn reconsider(
@@ -34,14 +39,10 @@ pub fn reconsider(
   if plain is not :restart(_) { return plain }
 
   changed = changed_paths(running, proposed)
-  var patchable = Map<Text, List<Edit>>(), unpatchable = List<Reason>()
-  for path in changed {
-    match difference(running, proposed, path) {
-      some(:patchable(edits)) => patchable[path] = edits
-      some(:other(line, detail)) =>
-        unpatchable.push(Reason { path, line, cause: :not_patchable, detail })
-      none => {}
-    }
+  of_functions = differences(running, proposed, changed, with_constants: false)
+  Differences { patchable, unpatchable } = match patcher.edition(running, proposed) {
+    :first => copy of_functions
+    :present => differences(running, proposed, changed, with_constants: true)
   }
 
   if patchable.is_empty() or not file_reasons(running, proposed).is_empty() {
@@ -61,14 +62,48 @@ pub fn reconsider(
   implied.resolve(edit before, with_libraries: true)
   implied.resolve(edit after, with_libraries: false)
   before.fresh = long_loops.fresh_references(before)
+
+  // Constants are only patched if patching functions isn't enough.
+  if not of_functions.patchable.is_empty() and of_functions.patchable != patchable {
+    attempt = Comparison.with_patches(before, after, changed, of_functions.patchable)
+    if attempt.patching_verdict(of_functions.patchable) is some(verdict)
+        and verdict is :patch(_, _) {
+      return verdict
+    }
+  }
+
   comparison = Comparison.with_patches(before, after, changed, patchable)
   explain(comparison.patching_verdict(patchable) else plain, unpatchable)
 }
 
+fn differences(
+  running: Snapshot,
+  proposed: Snapshot,
+  paths: [Text],
+  with_constants: Bool,
+) -> Differences {
+  var found = Differences {}
+  for path in paths {
+    match difference(running, proposed, path, with_constants) {
+      some(:patchable(edits)) => found.patchable[path] = edits
+      some(:other(line, detail)) =>
+        found.unpatchable.push(Reason { path, line, cause: :not_patchable, detail })
+      none => {}
+    }
+  }
+
+  found
+}
+
 // This is none unless the file is a module of both versions.
-fn difference(running: Snapshot, proposed: Snapshot, path: Str) -> Difference? {
+fn difference(
+  running: Snapshot,
+  proposed: Snapshot,
+  path: Str,
+  with_constants: Bool,
+) -> Difference? {
   match (try running.files.get(path), try proposed.files.get(path)) {
-    (:code(before, _), :code(after, _)) => Python.compare(before, after, with_constants: false)
+    (:code(before, _), :code(after, _)) => Python.compare(before, after, with_constants)
     (:invalid(_, problem), :code(_, _)) =>
       Difference.other(problem.line, "its running source doesn't compile")
     else => none

@@ -1,4 +1,4 @@
-import ./samples { patched, patching_outcome, patching_verdict_for }
+import ./samples { patched, patching_outcome, patching_verdict_for, served }
 
 // What's printed for these modules, under the ticket's main program.
 fn advice_for(sample: Str) -> Text {
@@ -320,4 +320,191 @@ test "affected start-up leaves no other reason in the main program" {
         app.py:5: start-up: it has already run app.port, which has changed, and the main program can't be reloaded
 
       """
+}
+
+// The ticket's sessions module below these lines, and an api.py that uses it.
+fn sessions_with(top: Str, imports: Str = "", answers: Str = "") -> Text {
+  """
+    # api.py
+    import sessions{imports}
+    def probe():
+      sessions.log_in("sita")
+      return sessions.is_live("sita", 5000){answers}
+    # sessions.py
+    {top}
+    ACTIVE = \{}
+    def log_in(member):
+      ACTIVE[member] = True
+    def is_live(member, idle):
+      return member in ACTIVE and idle < TIMEOUT
+
+    """
+}
+
+test "a constant beside the sessions is patched, if patches are asked for" {
+  sample = sessions_with("TIMEOUT = «3600|7200»")
+  expect advice_for(sample) == "Patch:\n  sessions:TIMEOUT  (sessions.py:1)\n"
+  expect served(sample.replace("probe()", "handle(x)")) == "restart: sessions.py:2 lost state"
+}
+
+test "constants are sorted among the functions, by the running source's lines" {
+  expect advice_for("""
+    # api.py
+    import db
+    def probe():
+      return db.member("Sita"), db.member("Bishnumaya"), db.LOWEST_BALANCE
+    # db.py
+    import sqlite3
+    «|# Members asked for this in Nepali.
+    »UNKNOWN: str = "«Who?|Ko ho?»"
+    connection = sqlite3.connect(":memory:")
+    def member(name):
+      if name == "" or LONGEST is not None and len(name) > LONGEST:
+        return UNKNOWN
+      return connection.execute("select «?|lower(?)»", (name,)).fetchone()
+    LONGEST = «None|5»
+    LOWEST_BALANCE = «-100|-250.5»
+    UNCHANGED = 1
+    """)
+    == """
+      Patch:
+        db:UNKNOWN  (db.py:2)
+        db:member  (db.py:4)
+        db:LONGEST  (db.py:8)
+        db:LOWEST_BALANCE  (db.py:9)
+
+      """
+}
+
+test "the main program's constant is patched" {
+  expect patching_verdict_for("""
+    # app.py
+    import sys
+    GREETING = "«Hello|Namaste»"
+    def answer(line):
+      return GREETING + " " + line.strip()
+    print("ready", flush=True)
+    for line in sys.stdin:
+      print(answer(line), flush=True)
+    """)
+      .text()
+    == "Patch:\n  __main__:GREETING  (app.py:2)\n"
+}
+
+test "once a constant needs a patch, each module that needn't be reloaded is patched" {
+  sessions = sessions_with(
+    "TIMEOUT = «3600|7200»",
+    ", messages, tariffs",
+    ", tariffs.VAT, messages.welcome()",
+  )
+  expect advice_for("""
+    {sessions}# tariffs.py
+    VAT = «13|15»
+    # messages.py
+    VILLAGES = ["Nangi"«|, "Tikot"»]
+    def welcome():
+      return "Welcome to " + " and ".join(VILLAGES)
+    """)
+    == """
+      Patch:
+        sessions:TIMEOUT  (sessions.py:1)
+        tariffs:VAT  (tariffs.py:1)
+      Reload, in this order:
+        messages  (edited)
+
+      """
+}
+
+test "a constant isn't patched where a reload is enough, with or without patched functions" {
+  tariffs = "# tariffs.py\nVAT = «13|15»"
+  expect advice_for("# api.py\nimport tariffs\ndef probe():\n  return tariffs.VAT\n{tariffs}")
+    == "Reload, in this order:\n  tariffs  (edited)\n"
+  sessions = sessions_with("TIMEOUT = 1\ndef f(): return «1|2»", ", tariffs", ", tariffs.VAT")
+  expect advice_for("{sessions}{tariffs}")
+    == "Patch:\n  sessions:f  (sessions.py:2)\nReload, in this order:\n  tariffs  (edited)\n"
+}
+
+test "arithmetic and a conditional assignment are still not patchable" {
+  expect advice_for(sessions_with("TIMEOUT = «3600|2 * 3600»"))
+    .starts_with("Restart, because:\n  sessions.py:1: not patchable: ")
+  expect advice_for(
+    sessions_with("import sys\nif sys.platform != 'win32':\n  TIMEOUT = «3600|7200»")
+  ).starts_with("Restart, because:\n  sessions.py:3: not patchable: ")
+}
+
+test "a module that copied a patched constant is reloaded, after its own supplier" {
+  sessions = sessions_with("TIMEOUT = «3600|7200»", ", notices", ", notices.MINUTES")
+  expect advice_for("""
+    {sessions}# notices.py
+    from settings import *
+    MINUTES = TIMEOUT // 60
+    # settings.py
+    from sessions import TIMEOUT
+    """)
+    == """
+      Patch:
+        sessions:TIMEOUT  (sessions.py:1)
+      Reload, in this order:
+        settings  (settings.py:1: direct import: it keeps sessions.TIMEOUT, which has changed)
+        notices  (notices.py:1: direct import: it keeps settings.TIMEOUT, which depends on the changed sessions.TIMEOUT)
+
+      """
+}
+
+// The outcome when rates.FEE is edited beside some state, with this on line 4 of rates.py, and
+// these lines 2 and 4 in api.py.
+fn after_constant_edit(own: Str = "pass", top: Str = "pass", body: Str = "pass") -> Text {
+  patched("""
+    # api.py
+    import functools, lib, rates
+    {top}
+    def handle(x):
+      {body}
+    # rates.py
+    SEEN = []
+    def note(x): SEEN.append(x)
+    FEE = «1|2»
+    {own}
+    """)
+}
+
+test "a constant that its own module uses as it loads can't be patched beside state" {
+  own = each(
+    "YEARLY = FEE * 12",
+    "def f(n=FEE): pass",
+    "class A: n = FEE",
+    "def f(): return FEE\nN = f()",
+  )
+  expect after_constant_edit(own) == "restart: rates.py:1 lost state"
+}
+
+test "what's stored, cached or started from a constant needs a restart" {
+  expect after_constant_edit(body: each("rates.note(rates.FEE)", "x.a = rates.FEE * 2"))
+    == "restart: api.py:4 stored value"
+  expect after_constant_edit(top: "@functools.cache\ndef f(): return rates.FEE")
+    == "restart: api.py:3 stored value"
+  expect after_constant_edit(top: "lib.configure(rates.FEE)") == "restart: api.py:2 side effect"
+  expect patching_outcome("# app.py\nimport lib\nPORT = «1|2»\nlib.serve(PORT)")
+    == "restart: app.py:3 copied value"
+}
+
+test "so do a long-lived object's fields, and a kept connection's set-up" {
+  expect after_constant_edit(
+    "class A:\n  def __init__(self): self.n = FEE",
+    body: "rates.note(rates.A())",
+  ) == "restart: api.py:4 long-lived object, rates.py:5 stored value"
+  connect = "C = None\ndef f():\n  global C\n  if C is None: C = lib.connect(); C.tune(FEE)"
+  expect after_constant_edit("import lib; {connect}", body: "rates.f()")
+    == "restart: rates.py:7 stored value"
+}
+
+test "code that's kept reads a patched constant afresh" {
+  expect after_constant_edit(
+    own: "class A:\n  @property\n  def fee(self): return FEE",
+    body: each(
+      "lib.subscribe(lambda: rates.FEE)",
+      "rates.note(rates.A()); return rates.SEEN[0].fee",
+      "from rates import FEE; return FEE",
+    ),
+  ) == "patch rates:FEE"
 }

@@ -61,7 +61,7 @@ fn in_short(verdict: Verdict) -> Text {
     :nothing => "nothing"
     :reload(order) => "reload {order.map(step => step.module).join(" ")}"
     :patch(patches, order) => {
-      names = patches.map(patch => "{patch.module}:{patch.function}").join(" ")
+      names = patches.map(patch => "{patch.module}:{patch.name}").join(" ")
       if order.is_empty() { "patch {names}" } else { "patch {names}, {in_short(:reload(order))}" }
     }
     :restart(reasons) => {

@@ -29,6 +29,9 @@ pub data Reference {
   implied: Callees = Callees {},  // what it may run unseen, if patches are wanted
 }
 
+// What's edited in one module: the routines of its functions, and the names of its constants.
+pub data Patched { functions: List<Size>, constants: List<Text> }
+
 pub data Service {
   main: Text,
   modules: Map<Text, Module>,
@@ -46,10 +49,9 @@ pub data Service {
   arguments: List<Argument>,
   doubts: List<Doubt>,
   long_loops: List<LongLoop>,
-  fresh: Set<Size> = Set(),   // the references in those that get a patch in the next round
+  fresh: Set<Size> = Set(),  // the references in those that get a patch in the next round
   patchers: List<Text> = [],  // the paths of its copies of the patcher
-  // For each module that's to be patched and not reloaded, the routines of its edited functions.
-  patched: Map<Text, List<Size>> = Map(),
+  patched: Map<Text, Patched> = Map(),  // for each module that's to be patched and not reloaded
 }
   where bound_by.size == routines.size and every each in references {
     each.use.routine < routines.size and routines[each.use.routine].module == each.module
@@ -179,7 +181,12 @@ pub fn Service.function_key(self, id: Int) -> FunctionKey {
 // The patched function that a routine is, or is nested in.
 pub fn Service.patched_around(self, id: Int) -> Int? {
   routine = @routines[id]
-  if (try @patched.get(routine.module)).has(id) { id } else { @patched_around(try routine.parent) }
+  patched = try @patched.get(routine.module)
+  if patched.functions.has(id) { id } else { @patched_around(try routine.parent) }
+}
+
+pub fn Service.is_patched_constant(self, name: Name) -> Bool {
+  @patched.get(name.module) is some(patched) and patched.constants.has(name.name)
 }
 
 // A routine's name, for a message.

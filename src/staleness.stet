@@ -3,6 +3,7 @@
 // A reload runs a module's code again in its old namespace. So a lookup such as `billing.fee()`
 // finds the new function, but anything that was copied or computed earlier stays as it was.
 // A patch keeps the function itself, so that only leaves behind what was computed from it.
+// Reading a patched constant is like calling a patched function.
 import ./callees { is_call }
 import ./links { Links }
 import ./names { Name }
@@ -14,7 +15,8 @@ type Fact =
   | outdated(Int)         // Running this routine again may give something else.
   | copies_replaced(Int)  // This statement keeps a value that will be replaced.
   | any_callback_outdated
-  | patched(Int)  // This routine is in a patched function, or runs one.
+  | patched_constant(Name)
+  | patched(Int)  // This routine is in a patched function, runs one or reads a patched constant.
   | any_callback_patched
   | reloaded(Text)
   | added(Text)  // An import of this module will now succeed.
@@ -164,7 +166,10 @@ pub fn Staleness.without_reloads(service: Service, names: [Name]) -> Staleness {
 fn edits(service: Service, names: [Name]) -> List<Fact> {
   names.map(name => Fact.stale(name))
     + service.missing.map(module => Fact.added(module))
-    + service.patched.values().flat_map(ids => ids.map(id => Fact.patched(id)))
+    + service.patched.values().flat_map(each => each.functions.map(id => Fact.patched(id)))
+    + service.names.definitions.keys()
+      .filter(name => service.is_patched_constant(name))
+      .map(name => Fact.patched_constant(name))
 }
 
 fn dependencies(service: Service, reloadable: Set<Text>) -> Links<Fact> {
@@ -215,11 +220,13 @@ fn is_loose(service: Service, reference: Reference) -> Bool {
     or (is_method and reference.flows.any(flow => flow.sink is :bound(_)))
 }
 
-// The facts that would each mean that evaluating this runs a patched function.
+// The facts that would each mean that evaluating this runs a patched function, or reads a patched
+// constant.
 fn patch_inputs(service: Service, reference: Reference) -> List<Fact> {
   if service.patched.is_empty() { return [] }
 
-  var routines = List<Int>(), facts = List<Fact>()
+  constants = reference.passed.filter(name => service.is_patched_constant(name))
+  var routines = List<Int>(), facts = constants.map(name => Fact.patched_constant(name))
   if is_call(reference.use.action) and not reference.use.is_only_held {
     routines = run_by(service, reference)
     for id in reference.choices { routines.append(run_by(service, service.references[id])) }
@@ -402,7 +409,7 @@ fn Staleness.describe(self, service: Service, fact: Fact) -> Text {
 
 fn title(service: Service, fact: Fact) -> Text {
   match fact {
-    :stale(name) | :replaced(name) => name.text()
+    :stale(name) | :replaced(name) | :patched_constant(name) => name.text()
     :outdated(id) | :copies_replaced(id) | :patched(id) => service.title(id)
     :any_callback_outdated | :any_callback_patched => "a function that's chosen at run time"
     :reloaded(module) | :added(module) => module

@@ -31,8 +31,9 @@ pub data Reason { path: Text, line: Int? = none, cause: Cause, detail: Text }
 // copies as it loads.
 pub data Reload { module: Text, path: Text, why: Text, suppliers: List<Text> }
 
-// A function that's to be given its new body. The line is that of the running source's `def`.
-pub data Patch { module: Text, function: Text, path: Text, line: Int }
+// A function that's to be given its new body, or a constant its new value. The line is that of the
+// running source's `def` or assignment.
+pub data Patch { module: Text, name: Text, path: Text, line: Int }
 
 pub type Verdict =
   | nothing
@@ -161,7 +162,7 @@ pub fn Verdict.text(self) -> Text {
     :nothing => "Nothing to do.\n"
     :reload(order) => reloads_text(order)
     :patch(patches, order) => {
-      lines = patches.map(each => "{each.module}:{each.function}  ({each.path}:{each.line})")
+      lines = patches.map(each => "{each.module}:{each.name}  ({each.path}:{each.line})")
       section("Patch:", lines) + reloads_text(order)
     }
     :restart(reasons) => section("Restart, because:", reasons.map(reason => reason.text()))
