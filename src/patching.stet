@@ -2,6 +2,7 @@
 // the edited constants their new values.
 import ./advice { describe_both, file_reasons }
 import ./comparison { Comparison }
+import ./constants
 import ./implied
 import ./long_loops
 import ./patcher
@@ -40,7 +41,7 @@ pub fn reconsider(
 
   changed = changed_paths(running, proposed)
   of_functions = differences(running, proposed, changed, with_constants: false)
-  Differences { patchable, unpatchable } = match patcher.edition(running, proposed) {
+  var Differences { patchable, unpatchable } = match patcher.edition(running, proposed) {
     :first => copy of_functions
     :present => differences(running, proposed, changed, with_constants: true)
   }
@@ -62,6 +63,10 @@ pub fn reconsider(
   implied.resolve(edit before, with_libraries: true)
   implied.resolve(edit after, with_libraries: false)
   before.fresh = long_loops.fresh_references(before)
+  for reason in constants.unpatchable(before, after, patchable) {
+    patchable.swap_remove(reason.path)
+    unpatchable.push(reason)
+  }
 
   // Constants are only patched if patching functions isn't enough.
   if not of_functions.patchable.is_empty() and of_functions.patchable != patchable {

@@ -43,7 +43,7 @@ pub fn State.new(service: Service, lifetimes: Lifetimes, aliases: Aliases) -> St
 }
 
 // Assigning to an imported name changes the importer's global, and not the one that it came from.
-fn assigned(service: Service, write: Reference) -> List<Name> {
+pub fn assigned(service: Service, write: Reference) -> List<Name> {
   :dotted(dotted) = write.use.target else panic("an assignment has a name")
   last = dotted.attributes.size - 1
   holder =
