@@ -1,6 +1,7 @@
 // A task's loop may go on for days, even if it can end, and so may the program's last loop if it
 // reads requests. Like a main loop, these get a patch in their next round.
 import ./callees { is_call }
+import ./facts { LongLoop }
 import ./links { Links }
 import ./main_loops
 import ./service { Service }
@@ -28,12 +29,18 @@ pub fn fresh_references(service: Service) -> Set<Size> {
 
   leads_to_loop = callers.spread(looping)
   (in_tasks, at_start) = (awaited.spread(tasks), awaited.spread(statements))
-  running = service.long_loops.filter(each => {
-    callees = each.fresh.flat_map(id => service.routines_of(service.references[id]))
-    if callees.any(id => leads_to_loop.has(id)) { return false }
+  running = with_short_rounds(service, leads_to_loop).filter(each => {
     if not at_start.has(each.routine) { return in_tasks.has(each.routine) }
     each.reads_requests and main_loops.is_last(service, each.routine, each.line)
   })
 
   Set.of(running.flat_map(each => each.fresh))
+}
+
+// The loops that call none of these routines.
+pub fn with_short_rounds(service: Service, leads_to_loop: Map<Int, Int>) -> List<LongLoop> {
+  service.long_loops.filter(each => {
+    callees = each.fresh.flat_map(id => service.routines_of(service.references[id]))
+    not callees.any(id => leads_to_loop.has(id))
+  })
 }

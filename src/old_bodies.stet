@@ -1,9 +1,11 @@
 // Reasons to restart that come from code which a patch can't reach: what a function's old body has
-// made, and a call of it that's still running.
+// made, and a call of it that's still running. Those may hold a patched constant's old value too.
 import ./aliases { Aliases }
 import ./callees { is_call }
 import ./lifetimes { Lifetimes }
 import ./links { Links }
+import ./long_loops
+import ./names { Name }
 import ./nodes { Node, at_any_depth }
 import ./service { Service }
 import ./verdict { Reason }
@@ -15,32 +17,53 @@ pub fn still_in_use(service: Service, lifetimes: Lifetimes, aliases: Aliases) ->
 
 fn kept_code(service: Service, lifetimes: Lifetimes, aliases: Aliases) -> List<Reason> {
   put_away = aliases.leading_to(hiding_places(service, aliases))
+  readers = constant_readers(service, except: Set())
   var reasons = List<Reason>()
   for id, reference in service.references {
-    function = service.patched_around(reference.use.routine) else continue
+    (function, old_part) = left_over(service, readers, reference.use.routine) else continue
     is_put_away = put_away.has(Node { spot: :use(id) })
     is_kept = lifetimes.is_held(id) or (is_put_away and lifetimes.keeping(id) is not none)
+    is_edited = service.patched_around(function) is not none  // A closure reads globals afresh.
     what = match reference.use.target {
-      :closure(_) if is_kept and reference.use.action is :read => "closure"
+      :closure(_) if is_kept and reference.use.action is :read and is_edited => "closure"
       :local_class if is_kept => "class"
       :object(:iterator) if is_put_away => "generator"
       else => continue
     }
 
-    detail = "a {what} that {service.title(function)} made here may be kept, with its old code"
+    detail = "a {what} that {service.title(function)} made here may be kept, with {old_part}"
     reasons.push(service.reason(reference, :long_lived_object, detail))
   }
 
   // What a special method returns counts as part of its object, but each call makes a new one.
   for id, routine in service.routines {
     if not routine.has_yield or routine.kind is :implicit { continue }
-    if service.patched_around(id) is not none and put_away.has(Node { spot: :returned(id) }) {
-      detail = "a generator that {service.title(id)} made may be kept, with its old code"
+    (_, old_part) = left_over(service, readers, id) else continue
+    if put_away.has(Node { spot: :returned(id) }) {
+      detail = "a generator that {service.title(id)} made may be kept, with {old_part}"
       reasons.push(service.reason_in(id, :long_lived_object, detail))
     }
   }
 
   reasons
+}
+
+// The routines that read a patched constant, apart from at these references, each with one of them.
+fn constant_readers(service: Service, except: Set<Size>) -> Map<Int, Name> {
+  var readers = Map<Int, Name>()
+  for id, reference in service.references {
+    [name, ..] = service.constants_read_by(reference) else continue
+    is_in_function = service.routines[reference.use.routine].kind is not :statement
+    if is_in_function and not except.has(id) { readers[reference.use.routine] = name }
+  }
+
+  readers
+}
+
+// The function to blame if what a routine has made is kept, and what would be old about that.
+fn left_over(service: Service, readers: Map<Int, Name>, id: Int) -> (Int, Text)? {
+  if service.patched_around(id) is some(function) { return (function, "its old code") }
+  (id, "the old {(try readers.get(id)).text()}")
 }
 
 // The globals, the fields and the libraries' arguments.
@@ -60,7 +83,8 @@ const starter_words: List<Text> = [
   "timer",
 ]
 
-// The patched functions that may be in a loop which a library started.
+// The patched functions that may be in a loop which a library started, and those that may have read
+// a patched constant for the whole of such a loop.
 fn started_loops(service: Service, aliases: Aliases) -> List<Reason> {
   var calls = Links<Int>(), callers = Links<Int>(), looping = List<Int>()
   for call in service.references {
@@ -76,9 +100,22 @@ fn started_loops(service: Service, aliases: Aliases) -> List<Reason> {
   }
 
   leads_to_loop = callers.spread(looping)
+  var afresh =
+    Set.of(long_loops.with_short_rounds(service, leads_to_loop).flat_map(each => each.fresh))
+  for id, reference in service.references {
+    if reference.use.is_repeated { afresh.add(id) }
+  }
+
+  readers = constant_readers(service, except: afresh)
   calls.spread(started_routines(service, aliases)).filter_map((id, _) => {
-    if not leads_to_loop.has(id) or service.patched_around(id) != id { return none }
-    detail = "the service may never return from {service.title(id)}, which has changed"
+    if not leads_to_loop.has(id) { return none }
+    why = if service.patched_around(id) == id {
+      "has changed"
+    } else {
+      "depends on the changed {(try readers.get(id)).text()}"
+    }
+
+    detail = "the service may never return from {service.title(id)}, which {why}"
     service.reason_in(id, :running_code, detail)
   })
 }

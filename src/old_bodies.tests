@@ -93,3 +93,25 @@ test "a kept generator may hold an old result, even if it's given a callback" {
   expect handling("lib.keep(x.rows(handle))", helpers)
     == "restart: api.py:4 stored value, api.py:8 stored value"
 }
+
+test "a kept class or generator may hold a patched constant's old value, but a closure doesn't" {
+  made = each("class f: n = N", "f = (n for n in range(N))")
+  expect handling("{made}\nlib.keep(f)", "N = «1|2»") == "restart: api.py:4 long-lived object"
+  expect handling(made, "N = «1|2»") == "patch api:N"
+  expect handling("lib.keep(lambda: N)\nreturn N", "N = «1|2»") == "patch api:N"
+
+  rows = "def rows(): yield from range(N)\nN = «1|2»"
+  expect handling("lib.keep(rows())", rows) == "restart: api.py:5 long-lived object"
+  expect handling("for row in rows(): lib.send(row)", rows) == "patch api:N"
+}
+
+test "a loop that a library started only gets a patched constant if each round reads it" {
+  (body, expected) = each(
+    ("n = N\n  while lib.wait(): print(n)", "restart: api.py:5 running code"),
+    ("while lib.wait(): drain(N)", "restart: api.py:5 running code"),
+    ("while lib.wait(): print(N)", "patch api:N"),
+    ("while True: print(N)", "patch api:N"),
+  )
+  helpers = "def poll():\n  {body}\ndef drain(n):\n  while lib.more(): print(n)\nN = «1|2»"
+  expect handling("lib.spawn(poll)", helpers) == expected
+}

@@ -189,6 +189,12 @@ pub fn Service.is_patched_constant(self, name: Name) -> Bool {
   @patched.get(name.module) is some(patched) and patched.constants.has(name.name)
 }
 
+// The patched constants that a reference reads. An argument's offer only repeats its read.
+pub fn Service.constants_read_by(self, reference: Reference) -> List<Name> {
+  if reference.use.action is :offer { return [] }
+  reference.passed.filter(name => @is_patched_constant(name))
+}
+
 // A routine's name, for a message.
 pub fn Service.title(self, id: Int) -> Text {
   routine = @routines[id]

@@ -225,7 +225,7 @@ fn is_loose(service: Service, reference: Reference) -> Bool {
 fn patch_inputs(service: Service, reference: Reference) -> List<Fact> {
   if service.patched.is_empty() { return [] }
 
-  constants = reference.passed.filter(name => service.is_patched_constant(name))
+  constants = service.constants_read_by(reference)
   var routines = List<Int>(), facts = constants.map(name => Fact.patched_constant(name))
   if is_call(reference.use.action) and not reference.use.is_only_held {
     routines = run_by(service, reference)
@@ -243,7 +243,19 @@ fn run_by(service: Service, reference: Reference) -> List<Int> {
   is_followed = not reference.callees.classes.is_empty()
     and reference.use.role is not :base
     and not reference.flows.any(flow => flow.sink is :raised and flow.closeness is :whole)
-  reference.callees.routines.filter(id => not (is_followed and service.routines[id].is_traced))
+  reference.callees.routines.filter(id => {
+    not (is_followed and service.routines[id].is_traced) or is_lost(service, reference, id)
+  })
+}
+
+// A subclass's special method isn't traced from an object that its base's `cls()` makes. This is
+// only allowed for along with constants, since the answers for functions alone have to stay.
+fn is_lost(service: Service, making: Reference, method: Int) -> Bool {
+  making.use.target is :any_subclass
+    and not service.routines[method].is_getter
+    and not service.names.ancestors(service.owners(making.use.routine)[0])
+      .has(service.owners(method)[0])
+    and service.patched.any((_, each) => not each.constants.is_empty())
 }
 
 spec fn is_routine_linked(
