@@ -14,7 +14,7 @@ import ./python { Edit }
 import ./service { Loader, Patched, Service }
 import ./set_up
 import ./settings
-import ./staleness { Staleness, edited_names, is_edited }
+import ./staleness { Staleness, edited_names, is_edited, is_old_constant }
 import ./state { State }
 import ./suppliers { takes_changed_name }
 import ./verdict { Cause, Patch, Reason, Reload, Verdict, decide, follows_suppliers, has_no_order }
@@ -34,6 +34,7 @@ pub type Comparison {
 }
   claim not @reloadable.has(@running.main)
   claim @staleness.covers(@running)
+  claim @staleness.covers_constants(@running)
   claim every module, path in @running.paths {
     if @changed_paths.has(path) and not @running.patched.has(module) {
       @staleness.needs_reload(module)
@@ -250,6 +251,15 @@ pub fn Comparison.verdict(self) -> Verdict {
   claim if result is not :restart(_) {
     every reference in @running.references {
       if @staleness.is_stale_copy(@running, reference) and @is_in_both(reference.module) {
+        result.lists(reference.module)
+      }
+    }
+  }
+
+  // So is each that used a patched constant as it loaded.
+  claim if result is not :restart(_) {
+    every at, reference in @running.references {
+      if is_old_constant(@running, at) and @is_in_both(reference.module) {
         result.lists(reference.module)
       }
     }

@@ -77,6 +77,21 @@ pub spec fn Staleness.covers(self, service: Service) -> Bool {
     }
 }
 
+// Whether a module got a patched constant's old value here as it loaded, and won't read it again.
+pub spec fn is_old_constant(service: Service, at: Int) -> Bool {
+  service.references.get(at) is some(reference)
+    and service.runs_at_load(reference)
+    and not service.fresh.has(at)
+    and reference.use.action is not :offer
+    and any name in reference.passed { service.is_patched_constant(name) }
+}
+
+pub spec fn Staleness.covers_constants(self, service: Service) -> Bool {
+  every at, reference in service.references {
+    if is_old_constant(service, at) { @needs_reload(reference.module) }
+  }
+}
+
 // `modules` are the edited ones. Only those in `reloadable` are followed through a reload.
 pub fn Staleness.new(
   service: Service,
@@ -91,6 +106,7 @@ pub fn Staleness.new(
   }
 
   claim result.covers(service)
+  claim result.covers_constants(service)
 
   // Code that uses something changed is out of date, and a copy is itself changed for whoever
   // copies it.
@@ -164,52 +180,91 @@ pub fn Staleness.without_reloads(service: Service, names: [Name]) -> Staleness {
 }
 
 fn edits(service: Service, names: [Name]) -> List<Fact> {
-  names.map(name => Fact.stale(name))
-    + service.missing.map(module => Fact.added(module))
-    + service.patched.values().flat_map(each => each.functions.map(id => Fact.patched(id)))
-    + service.names.definitions.keys()
-      .filter(name => service.is_patched_constant(name))
-      .map(name => Fact.patched_constant(name))
+  claim every name in names { result.has(:stale(name)) }
+  claim every name: Name {
+    if service.is_patched_constant(name) { result.has(:patched_constant(name)) }
+  }
+
+  var facts =
+    names.map(name => Fact.stale(name)) + service.missing.map(module => Fact.added(module))
+  for module, patched in service.patched {
+    invariant every name in names { facts.has(:stale(name)) }
+    invariant every name: Name {
+      if service.is_patched_constant(name) and not _rest.has(name.module) {
+        facts.has(:patched_constant(name))
+      }
+    }
+
+    facts.append(patched.functions.map(id => Fact.patched(id)))
+    facts.append(patched.constants.map(name => Fact.patched_constant(Name { module, name })))
+  }
+
+  facts
 }
 
 fn dependencies(service: Service, reloadable: Set<Text>) -> Links<Fact> {
   claim every name, _ in service.names.definitions { result.has(:stale(name), :replaced(name)) }
   claim every id in 0..service.routines.size { is_routine_linked(result, service, reloadable, id) }
   claim every reference in service.references { is_reference_linked(result, service, reference) }
+  claim are_constants_linked(result, service)
 
   var links = Links<Fact>()
   for name, _ in service.names.definitions { links.add(:stale(name), :replaced(name)) }
   for id, _ in service.routines { link_routine(edit links, service, reloadable, id) }
   for reference in service.references { link_reference(edit links, service, reference) }
-  for (from, to) in patch_links(service) { links.add(from, to) }
+  link_patches(edit links, service)
   links
 }
 
+spec fn is_read_linked(links: Links<Fact>, service: Service, reference: Reference) -> Bool {
+  every name in reference.passed {
+    if service.is_patched_constant(name) and reference.use.action is not :offer {
+      links.has(:patched_constant(name), :patched(reference.use.routine))
+    }
+  }
+}
+
+spec fn are_constants_linked(links: Links<Fact>, service: Service) -> Bool {
+  every at, reference in service.references {
+    if is_old_constant(service, at) {
+      is_read_linked(links, service, reference)
+        and links.has(:patched(reference.use.routine), :outdated(reference.use.routine))
+    }
+  }
+}
+
 // A patch spreads by calls alone, until it gets to a statement, whose module has to be reloaded.
-fn patch_links(service: Service) -> List<(Fact, Fact)> {
-  var links = List<(Fact, Fact)>()
-  if service.patched.is_empty() { return links }
+fn link_patches(edit links: Links<Fact>, service: Service) {
+  claim links.includes(old links) and are_constants_linked(links, service)
 
-  for id, routine in service.routines {
-    if routine.kind is :statement { links.push((:patched(id), :outdated(id))) }
-    if routine.name == "__call__" { links.push((:patched(id), :any_callback_patched)) }
-    if service.patched_around(id) is some(function) {
-      links.push((:patched(function), :patched(id)))
-    }
+  if service.patched.is_empty() { return }
+  for id, _ in service.routines { link_patched_routine(edit links, service, id) }
+  for at, _ in service.references { link_patched_reference(edit links, service, at) }
+}
+
+fn link_patched_routine(edit links: Links<Fact>, service: Service, id: Int) {
+  claim links.includes(old links)
+  claim if service.routines.get(id)?.kind is some(:statement) {
+    links.has(:patched(id), :outdated(id))
   }
 
-  for at, reference in service.references {
-    if is_loose(service, reference) {
-      for id in run_by(service, reference) { links.push((:patched(id), :any_callback_patched)) }
-    }
+  routine = service.routines[id]
+  if routine.kind is :statement { links.add(:patched(id), :outdated(id)) }
+  if routine.name == "__call__" { links.add(:patched(id), :any_callback_patched) }
+  if service.patched_around(id) is some(function) { links.add(:patched(function), :patched(id)) }
+}
 
-    if reference.use.is_repeated or service.fresh.has(at) { continue }
-    for fact in patch_inputs(service, reference) {
-      links.push((fact, :patched(reference.use.routine)))
-    }
+fn link_patched_reference(edit links: Links<Fact>, service: Service, at: Size) {
+  claim links.includes(old links)
+  claim if is_old_constant(service, at) { is_read_linked(links, service, service.references[at]) }
+
+  reference = service.references[at]
+  if is_loose(service, reference) {
+    for id in run_by(service, reference) { links.add(:patched(id), :any_callback_patched) }
   }
 
-  links
+  if reference.use.is_repeated or service.fresh.has(at) { return }
+  for fact in patch_inputs(service, reference) { links.add(fact, :patched(reference.use.routine)) }
 }
 
 // Whether any open call may run what's taken here. So it may if a class's body gives a method
@@ -223,6 +278,12 @@ fn is_loose(service: Service, reference: Reference) -> Bool {
 // The facts that would each mean that evaluating this runs a patched function, or reads a patched
 // constant.
 fn patch_inputs(service: Service, reference: Reference) -> List<Fact> {
+  claim every name in reference.passed {
+    if service.is_patched_constant(name) and reference.use.action is not :offer {
+      result.has(:patched_constant(name))
+    }
+  }
+
   if service.patched.is_empty() { return [] }
 
   constants = service.constants_read_by(reference)
