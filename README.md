@@ -2,8 +2,8 @@
 
 Decides whether an edit can be loaded into a running Python service, by finding the old functions,
 objects and values that would linger. It prints the modules to reload, in order, or the reasons that
-a restart is needed. With `--patch`, it may list functions to patch in place of a restart. It reads the source
-with Python's `ast` and `symtable`, in a sandbox, and never runs it.
+a restart is needed. With `--patch`, it may list functions and constants to patch in place of a restart. It reads
+the source with Python's `ast` and `symtable`, in a sandbox, and never runs it.
 
 ## Running it
 Building needs Python 3.11 or later, and `cc`. Use the version of Python that the service does, since
@@ -34,7 +34,8 @@ To follow a list, put all the new files in place. Then, between requests, call `
 and `importlib.reload` on each module in turn, skipping any that isn't in `sys.modules`. example/app.py does that.
 
 A connection or any other library's object that the service keeps isn't made again by a reload or a patch. So an
-edit to its set-up, such as a timeout that it's only given as it's opened, needs a restart. Fixing a query doesn't.
+edit to its set-up, such as a timeout that it's only given as it's opened, needs a restart. Fixing a query doesn't,
+unless it's in a function that makes and keeps a cursor on every call.
 
 Everything in the folders counts as part of the service. Leave out tests, logs and the like with
 `--ignore PATTERN`, written as in a .gitignore file. You can give it more than once.
@@ -47,19 +48,37 @@ Everything in the folders counts as part of the service. Leave out tests, logs a
 
 ## Patching
 A patch gives a running function its new body, without loading its module again. It stays the same function,
-so its copies, its registrations and its class's objects all get the fix. `--patch` only changes an answer that
-would have been a restart.
+so its copies, its registrations and its class's objects all get the fix. It also gives a constant its new value.
+`--patch` only changes an answer that would have been a restart, and only lists constants if patching functions
+isn't enough.
 
-A module, or the main program, is patchable if it differs only in comments and in the bodies of functions. Each
-of those has to be defined once, unconditionally, at the top level or directly in a top-level class. It has to
+A module, or the main program, is patchable if it differs only in comments, in the bodies of functions and in the
+values of constants. If a restart has a reason in an edited module that isn't patchable, a `not patchable` reason
+says why.
+
+A function has to be defined once, unconditionally, at the top level or directly in a top-level class. It has to
 keep its parameters, defaults, annotations, decorators and docstring, and can't start or stop being a generator,
-being async, or using `super()` or `__class__`. If a restart has a reason in an edited module that isn't
-patchable, a `not patchable` reason says why.
+being async, or using `super()` or `__class__`.
+
+A constant is a name that the top level binds just once, unconditionally, as in `TIMEOUT = 3600` or
+`TIMEOUT: int = 3600`. Any annotation has to stay the same. In both versions its value is one literal: a number with
+or without a sign, a text, `True`, `False` or `None`. It may go from one of those kinds to another. These can't be
+patched:
+- an added or removed name, a list, or arithmetic such as `60 * 60`
+- a name that the service changes as it runs, such as a counter, since that would lose what's in it
+- one that a star import may bind too, or that's only assigned below the main loop
+
+Only the constant's own module gets the new value. So a module that copied it, as by `from sessions import TIMEOUT`,
+or used it as it loaded, as in a default argument, is listed to be reloaded. If that can't be done, or if a value
+was stored from the constant, the answer is still a restart.
 
 Copy example/patcher.py into your service. To follow an answer, put all the new files in place. Then, between
 requests, call `patcher.patch` with all of the listed names, and after that make any reloads. It patches them
 all, or raises `patcher.PatchError` and patches none. It runs no top-level code, and skips a module that isn't
 loaded. The command knows the file by its code, so change only its name or its comments.
+
+A service that still has the first patcher, which only takes functions, is never told to patch a constant. Replacing
+that file with this one needs a restart, so do it along with your next.
 
 The sample service has it as the command `patch NAME...`. Start that in one terminal, and log in:
 
@@ -117,8 +136,11 @@ Some of the rules in NOTES.md are guesses, and it takes their limits on trust to
 
 Patching takes all of that on trust, and these too:
 - The running source is what's running, including earlier patches, and the files in place are the proposed ones.
-  The patcher checks a function's parameters and kind, but not its defaults or decorators.
-- Nothing calls the functions between one patch or reload and the next. A thread that does may see a mix.
+  The patcher checks a function's parameters and kind, but not its defaults or decorators. It checks that a
+  constant has been assigned, and still holds a number, a text, `True`, `False` or `None`.
+- No library assigns one of the service's constants.
+- Nothing calls the functions or reads the constants between one patch or reload and the next. A thread that does
+  may see a mix.
 - No library has read, copied or compiled a function's code, as a JIT does, or sent it to another process.
   Each process has to be patched for itself.
 - A library that's given a callback or a handler didn't just run it once at start-up, and keeps none of its
@@ -127,6 +149,10 @@ Patching takes all of that on trust, and these too:
 - A callback with a loop that can end does return, unless NOTES.md says that it may not.
 - No result is stored from a special method of an object that a library handed back, or from a method that a
   library's decorator makes an attribute, unless that's named like a property.
+- A class or a generator that only a library keeps holds no result of a patched function, or of a helper that
+  reads a patched constant.
+- If only functions are patched, no result is kept from a subclass's special method, on an object that its base
+  made by `cls()`.
 
 After a patch, tracebacks may show the wrong lines for the file's other functions. Patching also undoes `gc.freeze()`.
 
@@ -152,12 +178,14 @@ places that use them, and what each use refers to. Given those, it's proved that
 - Every restart has at least one reason. Comparing the code only gives a restart if some such obstacle was
   found, or if no order puts every supplier first.
 
-With `--patch`, and given which functions were found to be edited and patchable, it's proved that:
+With `--patch`, and given which functions and constants were found to be edited and patchable, it's proved that:
 - It only changes an answer that would have been a restart.
 - In an answer with patches, each edited module of both versions is either reloaded or has all its edited
-  functions patched, never both.
+  functions and constants patched, never both.
 - Such an answer's reloads meet the rules above, with a patched module's own edits left out. It's only given if
   no obstacle was found, so none of its reloads resets any state that was found, and no set-up was found to change.
+- It reloads each module of both versions that was found to read a patched constant as it loaded, outside a loop
+  that reads it again. So that module isn't itself patched.
 - The files that are beyond reloading still give a restart, and every restart still has a reason.
 
 Either way, all that's written as advice is the answer's text, and the exit code is the answer's. It's only 0
@@ -172,7 +200,9 @@ Only tested:
   added module, or the twin that a reload makes of an unchanged class or table.
 - The order for unchanged names, export lists, new modules and the functions that a module calls as it loads.
 - Which modules are patchable, all that a patched function has computed, stored or left running, the order of
-  the patches, the `not patchable` reasons, and the patcher itself.
+  the patches, the `not patchable` reasons, and the patcher itself, including the value that it gives a constant.
+- Which constants count as patched, and what else was computed or stored from one. So is the rule that they're only
+  patched if functions aren't enough, and never with the first patcher.
 - That no module is listed, and no obstacle is found, without need.
 
 The limits in package.stet and Python's sandbox stop the command from writing any file, as it runs.
@@ -188,6 +218,7 @@ test/making_patches.py tries the patcher.
 |-|-|
 | real_reloads.py | functions, classes, values and callbacks that use each other |
 | real_patches.py | the kind of function that's patched, how it's reached, and what's done with its result |
+| real_constants.py | how a patched constant is reached, what's done with its value, and what else binds its name |
 | copied_names.py | export lists, star imports, and optional or conditional names and modules |
 | stored_fields.py | who makes an object, what keeps it, and how a helper changes its fields |
 | kept_state.py | where a module hides a list or an iterator, and whether that's changed, copied or only read |
