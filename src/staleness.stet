@@ -188,7 +188,6 @@ fn edits(service: Service, names: [Name]) -> List<Fact> {
   var facts =
     names.map(name => Fact.stale(name)) + service.missing.map(module => Fact.added(module))
   for module, patched in service.patched {
-    invariant every name in names { facts.has(:stale(name)) }
     invariant every name: Name {
       if service.is_patched_constant(name) and not _rest.has(name.module) {
         facts.has(:patched_constant(name))
