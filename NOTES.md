@@ -1,5 +1,9 @@
 # Notes
 
+## Open questions
+- May replacing the first patcher with the present one be a reload? It's a restart, since a service with the first has to keep its answers.
+- May two answers that patch functions become stricter? They miss a result that's kept from a subclass's special method, on an object that its base made by `cls()`, and one in a class or a generator that only a library keeps. They stay for now, as the ticket on constants asks, and README.md takes both on trust.
+
 ## Rules that must always hold
 1. If I'm told to reload, no old function, class, object or value that the edit affects stays in use afterwards, beyond what README.md takes on trust.
 2. A module that copied a changed name, or would start or stop copying a name, is always reloaded, and after any supplier of that name that's reloaded.
@@ -82,5 +86,6 @@ With `--patch`:
 - Bytes, an f-string and `A = B = 1` aren't constants. Nor is a name that imports go by, such as `__all__` or `__name__`, or that's also a submodule's.
 - A constant that's below a main loop hasn't been assigned yet, so it's `not patchable`.
 - Reading a patched constant counts as calling a patched function. So a module that copied it, or used it as it loaded, has to be reloaded, even if that's its own module. A value that was stored from it needs a restart.
+- A function that reads a patched constant counts as edited for any kept class or generator that it made. So it does for a loop that a library started, unless each round reads the constant afresh.
 - The patcher is known by its code, under any name and with any comments, with or without `--patch`. A copy whose code is changed is the service's own.
 - If either version has the first patcher, a copy of the present one is the service's own code. So replacing one with the other needs a restart.

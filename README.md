@@ -236,3 +236,4 @@ test/making_patches.py tries the patcher.
 
 A service of 45,000 lines takes 35 to 60 seconds, and 500 to 650 MB. If that gives a restart and some module
 is patchable, `--patch` analyzes it again, and takes nearly three times as long in all, with 60% more memory.
+If both functions and constants may be patched, it compares the versions once more, with up to 40% more memory again.
