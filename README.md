@@ -157,53 +157,60 @@ Patching takes all of that on trust, and these too:
 After a patch, tracebacks may show the wrong lines for the file's other functions. Patching also undoes `gc.freeze()`.
 
 ## What's proved, and what's only tested
-The proofs start from the digests of the files, and from what was found in them: each module's globals, the
-places that use them, and what each use refers to. Given those, it's proved that without `--patch`:
+The command first reads the source to find things: each module's globals, the places that use them, the long-lived
+objects, and any obstacle to a reload, such as state that it would reset. Then it decides. The deciding is proved, but
+the finding is only tested, so **it isn't proved that following the advice is safe**. Nor is it proved that the command
+never crashes before it answers. REVIEWS.md has known cases of both.
+
+Files and names are compared by digests, which leave out comments and layout. Given those, and what was found, it's
+proved that without `--patch`:
 - If the two folders have the same files with the same digests, and `--main` names a Python file there,
   the answer is "Nothing to do".
 - Once the files are read, advice is refused just if `--main` is wrong, or if a new or edited file doesn't
   compile.
 - Otherwise a link, a removed file or a changed file that isn't Python gives a restart that names it. So does
   running source that doesn't compile, if anything has changed.
-- Unless the answer is a restart, it lists each module of both versions that's edited, that has a changed
+- Unless the answer is a restart, it lists each existing module that's edited, that has a changed
   global, or that copied a changed name or computed something from one as it loaded. A name has changed if
   it's added or removed, if its digest differs, or if it's such a copy itself.
 - A listed module comes after each listed one whose changed name its top-level code uses, in either version.
   The main program is never listed.
-- If a class was found to have a long-lived instance, and the digest of its fields or a base's differs,
-  the answer is a restart. So it is if any other code was found to give a long-lived object other fields,
-  or if something stale that's held or running, lost state, or a use of `exec` or the like was found.
+- It's a restart if a long-lived object's class has other fields, or if other code was found to give the object
+  other fields.
+- It's a restart if something stale was found to be held or still running, if state would be lost, or if the service
+  uses `exec` or the like.
 - If an edit was found to change the set-up of a library's object that's kept, the answer is a restart, and a
   stored value is among its reasons.
-- Every restart has at least one reason. Comparing the code only gives a restart if some such obstacle was
-  found, or if no order puts every supplier first.
+- Every restart has at least one reason. Comparing the code only gives a restart if some obstacle was
+  found, or if no order puts each module after those that it copies from.
 
 With `--patch`, and given which functions and constants were found to be edited and patchable, it's proved that:
 - It only changes an answer that would have been a restart.
-- In an answer with patches, each edited module of both versions is either reloaded or has all its edited
+- In an answer with patches, each edited module that isn't new is either reloaded or has all its edited
   functions and constants patched, never both.
 - Such an answer's reloads meet the rules above, with a patched module's own edits left out. It's only given if
   no obstacle was found, so none of its reloads resets any state that was found, and no set-up was found to change.
-- It reloads each module of both versions that was found to read a patched constant as it loaded, outside a loop
-  that reads it again. So that module isn't itself patched.
-- The files that are beyond reloading still give a restart, and every restart still has a reason.
+- An existing module is reloaded, and not patched, if its top-level code itself reads a patched constant, outside a
+  loop that reads it again. The same goes for reading it through a function, but that's only tested.
+- A link, or any other file that rules out a reload, still gives a restart, and every restart still has a reason.
 
-Either way, all that's written as advice is the answer's text, and the exit code is the answer's. It's only 0
-without an answer if the command line asks for none, as `--help` does.
+Either way, it's proved that nothing but the answer is printed as advice, and that the exit code is 1 for a restart,
+0 for any other answer, and 2 if a file can't be read or advice is refused.
 
 Only tested:
-- The digests, the reading of the folders, and the wording of the advice, including a cycle's members.
+- The digests, the reading of the folders, and that a wrong option gives exit code 2.
+- Turning the answer into text: that every name is printed, in order, and each patch with the right module.
 - All of the finding. That's the Python in src/inspection, resolving names and calls, and working out the
-  long-lived objects, their fields and set-up, the state and the other obstacles.
+  long-lived objects, their base classes, fields and set-up, the state and the other obstacles.
 - That the other obstacles, such as side effects and removed names, give a restart once they're found.
 - Staleness that comes by a function that's chosen at run time, a method that's only known by its name, an
-  added module, or the twin that a reload makes of an unchanged class or table.
+  added module, or the second copy that a reload makes of an unchanged class or table.
 - The order for unchanged names, export lists, new modules and the functions that a module calls as it loads.
 - Which modules are patchable, all that a patched function has computed, stored or left running, the order of
   the patches, the `not patchable` reasons, and the patcher itself, including the value that it gives a constant.
 - Which constants count as patched, and what else was computed or stored from one. So is the rule that they're only
   patched if functions aren't enough, and never with the first patcher.
-- That no module is listed, and no obstacle is found, without need.
+- That no module is listed, and no obstacle is found, without need, and that `--patch` offers a patch where one would do.
 
 The limits in package.stet and Python's sandbox stop the command from writing any file, as it runs.
 test/run.sh tests that it neither runs nor changes the service's code.
