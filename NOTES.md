@@ -1,8 +1,7 @@
 # Notes
 
 ## Open questions
-- May replacing the first patcher with the present one be a reload? It's a restart, since a service with the first has to keep its answers.
-- May two answers that patch functions become stricter? They miss a result that's kept from a subclass's special method, on an object that its base made by `cls()`, and one in a class or a generator that only a library keeps. They stay for now, as the ticket on constants asks, and README.md takes both on trust.
+None.
 
 ## Rules that must always hold
 1. If I'm told to reload, no old function, class, object or value that the edit affects stays in use afterwards, beyond what README.md takes on trust.
@@ -17,7 +16,7 @@
 10. Unless it's a restart, each edited module is either reloaded or has all its edited functions and constants patched, never both.
 11. `--patch` only changes an answer that would have been a restart.
 12. If I follow a patch or a reload, no kept connection or other library object is left with a set-up that the edit changed.
-13. Fixing a query on a kept connection doesn't need a restart, unless it's in a function that makes and keeps a cursor on every call.
+13. Fixing a query on a kept connection doesn't need a restart, unless it's in a function that makes and keeps a cursor on every call, or in a retry loop that both opens and drops its connection.
 14. After I patch a constant, its module has the proposed value.
 15. Constants are only patched where the answer would otherwise be a restart, even with functions patched.
 16. A service that still has the first patcher, which only takes functions, gets the answers that it got before constants could be patched.

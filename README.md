@@ -35,7 +35,8 @@ and `importlib.reload` on each module in turn, skipping any that isn't in `sys.m
 
 A connection or any other library's object that the service keeps isn't made again by a reload or a patch. So an
 edit to its set-up, such as a timeout that it's only given as it's opened, needs a restart. Fixing a query doesn't,
-unless it's in a function that makes and keeps a cursor on every call.
+unless it's in a function that makes and keeps a cursor on every call, or in a retry loop that both opens and drops its
+connection.
 
 Everything in the folders counts as part of the service. Leave out tests, logs and the like with
 `--ignore PATTERN`, written as in a .gitignore file. You can give it more than once.

@@ -233,3 +233,19 @@ test "an argument that goes into the set-up needs a restart, and a query beside 
 test "a new caller has set nothing up" {
   expect calling("«None|DB.run(x, 2)»") == "patch api:handle"
 }
+
+test "a query in a retry loop that both opens and drops its connection needs a restart" {
+  expect patched("""
+    # api.py
+    import lib
+    C = None
+    def handle(x):
+      global C
+      for _ in range(2):
+        try:
+          if C is None: C = lib.connect()
+          return C.query(«1|2»)
+        except OSError: C = None
+    """)
+    == "restart: api.py:8 stored value"
+}

@@ -309,7 +309,7 @@ fn run_by(service: Service, reference: Reference) -> List<Int> {
 }
 
 // A subclass's special method isn't traced from an object that its base's `cls()` makes. This is
-// only allowed for along with constants, since the answers for functions alone have to stay.
+// only allowed for along with constants. README.md gives the limit for functions alone.
 fn is_lost(service: Service, making: Reference, method: Int) -> Bool {
   making.use.target is :any_subclass
     and not service.routines[method].is_getter
