@@ -1,4 +1,4 @@
-import ./samples { served, verdict_for }
+import ./samples { patched, served, verdict_for }
 
 // The outcome when api.py has these lines, and an edit below them.
 fn after_edit(api: Str) -> Text {
@@ -42,6 +42,12 @@ test "an effect that's added, removed or no longer imported needs a restart" {
 
 expect after_edit("try: X\nexcept NameError: X = 1")
   == "restart: api.py:1 side effect, api.py:2 side effect"
+
+test "a function that hides a builtin which its annotation needs is patched, and not reloaded" {
+  sample = "# api.py\ndef list() -> list[str]: return [«'sita'|'Sita'»]"
+  expect served(sample) == "restart: api.py:1 side effect"
+  expect patched(sample) == "patch api:list"
+}
 
 test "code that can't be followed is uncertain" {
   expect after_edit(

@@ -28,3 +28,14 @@ test "a module comes after its supplier even if it stops copying the changed nam
   expect outcome(turned_around.replace("import VAT", "import FEE"))
     == "restart: api.py import cycle, rates.py import cycle"
 }
+
+test "a module comes after the one whose new class its annotation names" {
+  expect served("""
+    # api.py
+    import models
+    def handle(name)«| -> models.Member»: return name
+    # models.py
+    «|class Member: pass»
+    """)
+    == "reload models api"
+}
