@@ -55,7 +55,9 @@ None.
 - A main loop is `while True`, `for line in sys.stdin`, or a `while` on a flag named like running, stop, shutdown or alive, with no way out except on an interrupt. Any other loop that start-up reaches counts as start-up, and so does one with a main loop inside it.
 - A loop from which the program can go on to a different main loop, or to a call such as `serve_forever`, is start-up. It may get there by any exception that's caught, or by the end of its flag or its input. Merely wrapping the main loop in a `try` changes nothing.
 - A thread or a task may still be running if it gets to a `while`, an `async for`, or a `for` that sleeps or goes over `iter`, `count`, `cycle` or `repeat`. Any other counts as a request that's under way.
-- A function's annotations count as copies if it has a decorator, or if the service reads annotations anywhere.
+- A function's annotations count as copies if it has a decorator, or if the service reads annotations anywhere. Those in a class's body always do.
+- Any other annotation that's evaluated as its module loads counts for the order and for that module's effects, but doesn't get the module listed. If it only names what's already a class, it gives way in a cycle.
+- A module isn't reloaded if such an annotation needs a builtin that one of the running module's own globals would hide, as in `def list() -> list[str]`. A plain `-> list` is no matter.
 - A module isn't reloaded if it has globals that change at run time, a cache, or an iterator that's still read. That includes a class or a function that keeps something in an attribute, a default argument or a closure, even if a base, a metaclass or a decorator puts it there.
 - Nor is it if loading it calls anything outside the service that src/inspection/library.py doesn't list as harmless, changes or reads another module's changing globals, or looks for one of its own globals before defining it. An edit that may stop such a module from being imported at start-up needs a restart too.
 - Changing the order in which start-up runs the effects of two such modules needs a restart. Sorting other imports is a reload.

@@ -233,8 +233,8 @@ spec fn Comparison.is_in_both(self, module: Str) -> Bool {
 
 spec fn Comparison.supplies(self, source: Str, module: Str) -> Bool {
   source != module
-    and (takes_changed_name(@running, @staleness, module, source)
-      or takes_changed_name(@proposed, @staleness, module, source))
+    and (takes_changed_name(@running, @running, @staleness, module, source)
+      or takes_changed_name(@proposed, @running, @staleness, module, source))
 }
 
 pub fn Comparison.verdict(self) -> Verdict {
@@ -377,11 +377,11 @@ fn Comparison.modules_to_reload(self) -> List<Text> {
 }
 
 table cause_of(role: Role) -> Cause {
-  :import     => :direct_import
-  :base       => :subclass
-  :default    => :default_argument
-  :decorator  => :decorator
-  :annotation => :annotation
+  :import              => :direct_import
+  :base                => :subclass
+  :default             => :default_argument
+  :decorator           => :decorator
+  :annotation or :hint => :annotation
   :alias or :receiver or :own or :task or :text or :other => :copied_value
 }
 
@@ -476,6 +476,7 @@ fn Comparison.obstacles(self) -> List<Reason> {
   new_state = State(@proposed, new_lifetimes, @new_aliases)
   reasons.append(@effects(state, new_state))
   reasons.append(load_order.swaps(@running, state, @proposed, new_state))
+  reasons.append(hazards.hidden_builtins(@running, @proposed, @modules_to_reload()))
   reasons.append(hazards.lingering_names(@running, @proposed, @edited, @exports))
   reasons.append(hazards.hidden_libraries(@running, @proposed))
 

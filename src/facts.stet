@@ -142,6 +142,7 @@ pub type Action =
 
 // Where a use stands in its statement. `own` is a function or a class in its own definition,
 // `task` is a call that runs in a thread or a task of its own, and `text` is a name in a string.
+// A `hint` is in an annotation that Python evaluates, but that nothing reads afterwards.
 pub type Role =
   | import
   | alias
@@ -149,6 +150,7 @@ pub type Role =
   | default
   | decorator
   | annotation
+  | hint
   | receiver
   | own
   | task

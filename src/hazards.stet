@@ -1,6 +1,7 @@
 // Reasons to restart that come from reloading a module at all, or from code that can't be followed.
 import ./callees { is_call }
 import ./exports { Exports }
+import ./facts { Use }
 import ./names { Name }
 import ./service { Loader, Reference, Service }
 import ./state { State }
@@ -8,7 +9,9 @@ import ./verdict { Reason }
 
 // What a reference does that lasts beyond the module that's loading, if anything.
 pub fn effect_of(service: Service, reference: Reference, module: Str, state: State) -> Text? {
-  if reference.use.target is :unbound(name) { return "looks for {name} before defining it" }
+  if reference.use.target is :unbound(name) and reference.use.role is not :hint {
+    return "looks for {name} before defining it"
+  }
 
   is_library_mutated =
     reference.ends.has(:library) and reference.flows.any(flow => flow.sink is :mutated)
@@ -49,6 +52,20 @@ pub fn effects(
   reasons
 }
 
+// A reload leaves a module's old globals in place, so they may hide a builtin from an annotation.
+pub fn hidden_builtins(running: Service, proposed: Service, reloaded: [Text]) -> List<Reason> {
+  proposed.references.filter_map(reference => {
+    Use { target: :unbound(name), role: :hint, .. } = reference.use else return none
+    module = reference.module
+    if not reloaded.has(module) or not running.names.definitions.has(Name { module, name }) {
+      return none
+    }
+
+    detail = "an annotation in the proposed code needs the builtin {name}, but reloading {module} would find its own"
+    proposed.reason(reference, :side_effect, detail)
+  })
+}
+
 pub fn doubts(service: Service) -> List<Reason> {
   claim result.size >= service.doubts.size
 
@@ -64,7 +81,7 @@ pub fn doubts(service: Service) -> List<Reason> {
 
   for reference in service.references {
     is_value =
-      reference.use.action is :read and reference.use.role is not :alias | :receiver | :text
+      reference.use.action is :read and reference.use.role is not :alias | :hint | :receiver | :text
     is_module = is_value and reference.ends.any(end => end is :module(_))
     if is_module or reference.passed.any(name => name.name == "__dict__") {
       detail = "it uses a module as a value ({reference.spelling()}), {consequence}"

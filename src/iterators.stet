@@ -27,7 +27,7 @@ pub fn find(service: Service, aliases: Aliases) -> Map<Name, Size> {
 
   var found = Map<Name, Size>()
   for id, reference in service.references {
-    if reference.use.role is :import | :alias | :own { continue }
+    if reference.use.role is :import | :alias | :own | :hint { continue }
     for name in reference.passed.filter(name => holders.has(name) and not found.has(name)) {
       is_repeated_by_reload = service.is_loading(reference)
         and reference.module == name.module

@@ -26,9 +26,9 @@ pub fn stale_holdings(
     if keeping is :message { continue }
 
     // Data that a module got as it loaded is refreshed by its reload, or reported with it. But a
-    // default argument may have been stored by any call since.
+    // default argument may have been stored by any call since, and a hint brings on no reload.
     is_refreshed = service.is_loading(reference)
-      and reference.use.role is not :default
+      and reference.use.role is not :default | :hint
       and not service.fresh.has(id)
     if keeping is :data and is_refreshed { continue }
 

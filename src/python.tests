@@ -174,11 +174,11 @@ test "a local isn't mistaken for a global of the same name" {
 expect last_uses("class C:\n a = 1\n def f(self): return a") == ["read m:a"]
 
 test "a use says where it stands" {
-  facts = facts_of("@a\nclass C(b):\n x: c\n def f(self, y: unused = d): pass\ne = g")
+  facts = facts_of("@a\nclass C(b):\n x: c\n def f(self, y: h = d): pass\ne = g")
   roles = facts.uses
     .filter(use => use.role is not :own | :other and use.action is not :subclass)
     .map(use => use.role.name[..])
-  expect roles.sorted() == ["alias", "annotation", "base", "decorator", "default"]
+  expect roles.sorted() == ["alias", "annotation", "base", "decorator", "default", "hint"]
 }
 
 // Where this function's body sends the global `x`.

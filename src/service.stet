@@ -394,6 +394,13 @@ pub fn Service.names_class_member(self, reference: Reference) -> Bool {
   reference.ends.any(end => end is :global(name, [_]) and @names.is_a(name, :class))
 }
 
+// Whether it's a hint that just names what's a class in this version, as in `-> models.Member`.
+// Any version of the class will do for that.
+pub fn Service.only_names_class(self, reference: Reference) -> Bool {
+  Use { target: :dotted(dotted), action: :read, role: :hint, .. } = reference.use else return false
+  @names.resolve(dotted).ends.all(end => end is :global(name, []) and @names.is_a(name, :class))
+}
+
 // How the source spells its target, for a message.
 pub fn Reference.spelling(self) -> Text {
   match @use.target {

@@ -62,7 +62,7 @@ spec fn keeps_value(reference: Reference) -> Bool {
 // Whether a module got something here as it loaded, and a fresh start would give it something else.
 pub spec fn Staleness.is_stale_copy(self, service: Service, reference: Reference) -> Bool {
   service.runs_at_load(reference)
-    and reference.use.role is not :own
+    and reference.use.role is not :own | :hint
     and (@affects(reference)
       or (keeps_value(reference) and any name in reference.passed { @causes.has(:replaced(name)) }))
 }
@@ -83,6 +83,7 @@ pub spec fn is_old_constant(service: Service, at: Int) -> Bool {
     and service.runs_at_load(reference)
     and not service.fresh.has(at)
     and reference.use.action is not :offer
+    and reference.use.role is not :hint
     and any name in reference.passed { service.is_patched_constant(name) }
 }
 
@@ -113,7 +114,7 @@ pub fn Staleness.new(
   claim every reference in service.references {
     if result.affects(reference)
         and not reference.use.is_repeated
-        and reference.use.role is not :own {
+        and reference.use.role is not :own | :hint {
       result.causes.has(:outdated(reference.use.routine))
     }
   }
@@ -262,7 +263,7 @@ fn link_patched_reference(edit links: Links<Fact>, service: Service, at: Size) {
     for id in run_by(service, reference) { links.add(:patched(id), :any_callback_patched) }
   }
 
-  if reference.use.is_repeated or service.fresh.has(at) { return }
+  if reference.use.is_repeated or reference.use.role is :hint or service.fresh.has(at) { return }
   for fact in patch_inputs(service, reference) { links.add(fact, :patched(reference.use.routine)) }
 }
 
@@ -356,7 +357,7 @@ fn link_routine(edit links: Links<Fact>, service: Service, reloadable: Set<Text>
 
 spec fn is_reference_linked(links: Links<Fact>, service: Service, reference: Reference) -> Bool {
   use = reference.use
-  if not use.is_repeated and use.role is not :own {
+  if not use.is_repeated and use.role is not :own | :hint {
     (every name in reference.passed { links.has(:stale(name), :outdated(use.routine)) })
       and (use.action is :load | :read | :write or every id in reference.callees.routines {
         links.has(:outdated(id), :outdated(use.routine))
@@ -374,7 +375,7 @@ fn link_reference(edit links: Links<Fact>, service: Service, reference: Referenc
     for fact in code_inputs(reference) { links.add(fact, :any_callback_outdated) }
   }
 
-  if reference.use.is_repeated or reference.use.role is :own { return }
+  if reference.use.is_repeated or reference.use.role is :own | :hint { return }
   for fact in inputs(service, reference) { links.add(fact, :outdated(reference.use.routine)) }
   if service.is_loading(reference) and is_copy(reference) {
     for name in reference.passed {
@@ -437,7 +438,7 @@ pub fn Staleness.about_unpatched_result(self, service: Service, reference: Refer
 
 // What a module got from a reference as it loaded.
 pub fn Staleness.about_copy(self, service: Service, reference: Reference) -> Text? {
-  if not service.is_loading(reference) or reference.use.role is :own { return none }
+  if not service.is_loading(reference) or reference.use.role is :own | :hint { return none }
   if @about_result(service, reference) is some(text) { return text }
   if not is_copy(reference) { return none }
   @describe(service, :replaced(try reference.passed.last_where(name => @is_replaced(name))))

@@ -114,6 +114,7 @@ pub fn State.losses(self, service: Service, reloaded: Set<Text>) -> List<Reason>
 
 // The state whose present value a reference depends on.
 pub fn State.read_by(self, service: Service, reference: Reference) -> List<Name> {
+  if service.only_names_class(reference) { return [] }
   reference.passed.filter(name => match @changes.get(name)?.how {
     none => false
     some(:assigned) => true

@@ -4,9 +4,11 @@ import ./exports { Exports }
 import ./service { Loader, Reference, Service }
 import ./staleness { Staleness, is_copy }
 
-// Whether a module, as it loads, looks up a name of `source` that will have a new value.
+// Whether a module, as it loads, looks up a name of `source` that will have a new value. That
+// leaves out a hint for which a class of the `running` version will do.
 pub spec fn takes_changed_name(
   service: Service,
+  running: Service,
   staleness: Staleness,
   module: Str,
   source: Str,
@@ -14,6 +16,7 @@ pub spec fn takes_changed_name(
   any reference in service.references {
     reference.module == module
       and service.runs_at_load(reference)
+      and not running.only_names_class(reference)
       and any name in reference.passed { name.module == source and staleness.is_replaced(name) }
   }
 }
@@ -32,15 +35,14 @@ pub fn find(
   claim every module in modules {
     every source in modules {
       if module != source
-          and (takes_changed_name(running, staleness, module, source)
-            or takes_changed_name(proposed, staleness, module, source)) {
+          and (takes_changed_name(running, running, staleness, module, source)
+            or takes_changed_name(proposed, running, staleness, module, source)) {
         result.get(module) is some(found) and found.has(source)
       }
     }
   }
 
-  loaded = running.imported(at_start: true)
-  now = proposed_sources(proposed, loaded, staleness, exports, modules)
+  now = proposed_sources(proposed, running, staleness, exports, modules)
   was = running_sources(running, staleness)
   both = Sources { changed: now.changed.union(was.changed), copied: now.copied.union(was.copied) }
   both.among(modules)
@@ -63,7 +65,8 @@ fn Sources.among(self, modules: [Text]) -> Map<Text, List<Text>> {
     for member in members { cycles[member] = cycle }
   }
 
-  // An unchanged name is the same in either order, so it gives way in a cycle of imports.
+  // An unchanged name is the same in either order, so it gives way in a cycle of imports. So does a
+  // class that a hint only names.
   for at, (module, source) in pairs {
     invariant every pair in pairs[..at] {
       if @changed.has(pair) { suppliers.get(pair.0) is some(found) and found.has(pair.1) }
@@ -80,14 +83,14 @@ fn Sources.among(self, modules: [Text]) -> Map<Text, List<Text>> {
 fn running_sources(running: Service, staleness: Staleness) -> Sources {
   claim every reference in running.references {
     if running.runs_at_load(reference) {
-      has_changes(result, staleness, reference.module, reference)
+      has_changes(result, running, staleness, reference.module, reference)
     }
   }
 
   var sources = Sources {}
   for reference in running.references {
     if running.is_loading(reference) {
-      sources.add(running, staleness, reference.module, reference)
+      sources.add(running, running, staleness, reference.module, reference)
     }
   }
 
@@ -97,23 +100,23 @@ fn running_sources(running: Service, staleness: Staleness) -> Sources {
 // This also follows the functions that each module calls as it loads, and the new ones it imports.
 fn proposed_sources(
   proposed: Service,
-  loaded: Set<Text>,
+  running: Service,
   staleness: Staleness,
   exports: Exports,
   modules: [Text],
 ) -> Sources {
   claim every reference in proposed.references {
     if proposed.runs_at_load(reference) and modules.has(reference.module) {
-      has_changes(result, staleness, reference.module, reference)
+      has_changes(result, running, staleness, reference.module, reference)
     }
   }
 
-  loader = Loader(proposed, loaded)
+  loader = Loader(proposed, running.imported(at_start: true))
   var sources = Sources {}
   for at, module in modules {
     invariant every reference in proposed.references {
       if proposed.runs_at_load(reference) and modules[..at].has(reference.module) {
-        has_changes(sources, staleness, reference.module, reference)
+        has_changes(sources, running, staleness, reference.module, reference)
       }
     }
 
@@ -123,11 +126,11 @@ fn proposed_sources(
       invariant every pair in before { sources.changed.has(pair) }
       invariant every each in ids[..done] {
         0 <= each < proposed.references.size
-          and has_changes(sources, staleness, module, proposed.references[each])
+          and has_changes(sources, running, staleness, module, proposed.references[each])
       }
 
       sources.add_exports(exports, module, proposed.references[id])
-      sources.add(proposed, staleness, module, proposed.references[id])
+      sources.add(proposed, running, staleness, module, proposed.references[id])
     }
   }
 
@@ -136,11 +139,12 @@ fn proposed_sources(
 
 spec fn has_changes(
   sources: Sources,
+  running: Service,
   staleness: Staleness,
   module: Text,
   reference: Reference,
 ) -> Bool {
-  every name in reference.passed {
+  running.only_names_class(reference) or every name in reference.passed {
     if staleness.is_replaced(name) { sources.changed.has((module, name.module)) }
   }
 }
@@ -148,17 +152,18 @@ spec fn has_changes(
 fn Sources.add(
   edit self,
   service: Service,
+  running: Service,
   staleness: Staleness,
   module: Text,
   reference: Reference,
 ) {
-  claim has_changes(self, staleness, module, reference)
+  claim has_changes(self, running, staleness, module, reference)
   claim every pair in old @changed { @changed.has(pair) }
 
   for source in copied_modules(service, reference) { @copied.add((module, source)) }
-  for name in reference.passed {
-    if staleness.is_replaced(name) { @changed.add((module, name.module)) }
-  }
+  pairs =
+    reference.passed.filter(name => staleness.is_replaced(name)).map(name => (module, name.module))
+  if running.only_names_class(reference) { @copied.extend(pairs) } else { @changed.extend(pairs) }
 }
 
 // Adds the modules whose edited export lists may give this reference other names.

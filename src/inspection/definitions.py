@@ -112,7 +112,7 @@ def describe(node, names):
 def is_alias(statement, names):
     """Whether this is `name = other.name` at the top of a module."""
     match statement:
-        case ast.Assign([ast.Name() as target], value) | ast.AnnAssign(ast.Name() as target, value=value):
+        case ast.Assign([ast.Name() as target], value) | ast.AnnAssign(ast.Name() as target, _, ast.expr() as value):
             is_global = variable(target, target.id)[0] is None
             is_loading = not statement.context.routine.parent and not statement.context.is_repeated
             return is_global and is_loading and names.dotted(value) is not None

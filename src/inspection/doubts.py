@@ -6,6 +6,7 @@ from stet import Doubt
 from . import library, syntax
 from .modules import Star
 from .names import bound_name, imported, variable
+from .uses import is_callee
 
 
 def find_doubts(outline, names):
@@ -16,6 +17,8 @@ def find_doubts(outline, names):
 
 
 def doubt_about(node, names):
+    if node.context.is_hint and not is_callee(node):
+        return None
     match node:
         case ast.Name(ctx=ast.Load()) | ast.Attribute() if (name := names.library_name(node)) in library.DYNAMIC:
             return None if is_only_reloaded(node, names) else f"it uses {name}"

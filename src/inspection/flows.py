@@ -262,7 +262,8 @@ class Statement:
             case ast.Subscript(value, ast.Slice() as bounds):
                 return self.container(node, self.part(self.of(value)) | self.part(self.of(bounds), COMPUTED))
             case ast.Subscript(value, index):
-                self.compared |= self.of(index)
+                if not node.context.is_hint:
+                    self.compared |= self.of(index)
                 return self.part(self.of(value)) | self.part(self.of(index), COMPUTED) | self.piece(node, value)
             case ast.Starred(value) | ast.keyword(None, value):
                 return self.part(self.of(value))

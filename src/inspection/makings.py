@@ -98,7 +98,7 @@ class Finder:
     def find_twins(self):
         """The statements that are written more than once and do the same in each place, with their keys."""
         def is_steady(name):
-            is_local = hasattr(name, "context") and variable(name, name.id)[0]  # An annotation has no context.
+            is_local = hasattr(name, "context") and variable(name, name.id)[0]  # An annotation may have no context.
             bindings = self.names.bindings_of(name) if is_local else []
             return len({statement_digest(each) for each in bindings}) < 2
 

@@ -14,7 +14,15 @@ class Module:
         self.table = symtable.symtable(source, path, "exec")
         self.tree = DropUnreached(is_main).visit(syntax.parse(source))
         self.nodes = list(ast.walk(self.tree))
+        self.postpones_annotations = any(map(postpones_annotations, self.tree.body))
         self.exports = self.export_list = None  # These are found once all of the modules have been parsed.
+
+
+def postpones_annotations(statement):
+    match statement:
+        case ast.ImportFrom("__future__", features):
+            return any(each.name == "annotations" for each in features)
+    return False
 
 
 def name_modules(paths):

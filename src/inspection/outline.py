@@ -37,6 +37,7 @@ class Context:
     statement: ast.stmt  # the top-level statement
     top_class: str | None = None
     is_repeated: bool = False  # inside the routine's endless loop
+    is_hint: bool = False  # inside an annotation that's evaluated, but that nothing reads afterwards
 
 
 class Defined(ast.expr):
@@ -88,7 +89,8 @@ class Outline:
         if isinstance(node, ast.comprehension) and node is node.parent.generators[0]:
             return [(node.iter, node.parent.context), ([node.target, *node.ifs], context)]
         if isinstance(node, ast.AnnAssign) and not context.scope.is_class:
-            return [([node.target, node.value] if node.value else [], context)]
+            hints = [] if context.routine.parent else self.hint_parts(node.annotation, context)
+            return [([node.target, node.value] if node.value else [], context), *hints]
         if loops.is_endless(node):
             scope = context.scope
             if scope.parent is None:
@@ -98,16 +100,22 @@ class Outline:
 
     def function_parts(self, node, context):
         node.routine = self.add_routine(node, routine_kind(node, context), context.routine, context.top_class)
-        header = node.args.defaults + node.args.kw_defaults
+        header, hints = node.args.defaults + node.args.kw_defaults, []
         if isinstance(node, ast.Lambda):
             scope = Scope(context.scope, names=[each.arg for each in parameters(node)] + assigned_inline(node))
         else:
             scope = context.scope.enter(node)
             header.append(decorate(node))
+            annotations = [each.annotation for each in parameters(node)] + [node.returns]
             if node.decorator_list or self.reads_annotations:  # A decorator may act on them too.
-                header += [each.annotation for each in parameters(node)] + [node.returns]
-        node.inner = replace(context, scope=scope, routine=node.routine, is_repeated=False)
-        return [(header, context), (node.body, node.inner)]
+                header += annotations
+            else:
+                hints = self.hint_parts(annotations, context)
+        node.inner = replace(context, scope=scope, routine=node.routine, is_repeated=False, is_hint=False)
+        return [(header, context), *hints, (node.body, node.inner)]
+
+    def hint_parts(self, annotations, context):
+        return [] if self.module.postpones_annotations else [(annotations, replace(context, is_hint=True))]
 
 
 def first_assignments(class_):

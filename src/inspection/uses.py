@@ -39,6 +39,7 @@ class Uses:
 
     def add(self, node, target, action, role=Role.other, context=None):
         context = context or node.context
+        role = Role.hint if context.is_hint else role
         is_optional = is_caught(node, library.IMPORT_ERRORS) if action is Action.load else self.has_fallback(node)
         self.found.append(Use(
             context.routine.index, node.lineno, target, action, role, context.is_repeated, is_optional,
@@ -85,6 +86,8 @@ class Uses:
 
     def is_read_early(self, node):
         """Whether a loading module looks for one of its own globals, which a reload would have left."""
+        if node.context.is_hint and not node.parent.context.is_hint:
+            return False  # Any value will do for the whole of an annotation.
         is_loading = not node.context.routine.parent and not node.context.is_repeated
         return is_loading and isinstance(node, ast.Name) and self.has_fallback(node)
 
@@ -121,7 +124,7 @@ class Uses:
                 self.visit_call(node)
             case ast.Name() | ast.Attribute():
                 self.visit_reference(node)
-            case ast.Constant(str(text)):
+            case ast.Constant(str(text)) if not node.context.is_hint:
                 self.visit_text(node, text)
             case ast.Assign([ast.Name(name), *_], value) if node.context.scope.is_class and syntax.is_special(name):
                 self.offer_all([value])
@@ -173,6 +176,9 @@ class Uses:
                 self.values[node] = self.add(node, Target.dotted(dotted), Action.read, Role.receiver)
         elif dotted and isinstance(parent, ast.Raise):  # Raising a class calls it.
             self.values[node] = self.add(node, Target.dotted(dotted), Action.plain_call)
+        elif dotted and node.context.is_hint and isinstance(parent, ast.Subscript) and node is parent.value:
+            generic = Dotted(dotted.module, [*dotted.attributes, "__class_getitem__"])
+            self.values[node] = self.add(node, Target.dotted(generic), Action.read)
         elif dotted and not isinstance(parent, ast.Attribute):
             self.values[node] = self.add(node, Target.dotted(dotted), Action.read, self.role_of(node))
         elif own_class := self.own_class(node):
