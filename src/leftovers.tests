@@ -199,6 +199,16 @@ test "a function that's still running isn't replaced, nor is what it did before 
   expect served(sample.replace("2", "«4|5»")) == "reload worker"
 }
 
+test "a main loop may define a function, or a lambda with a default" {
+  body = each("def answer(): return api.probe()", "answer = lambda ask=api.probe: ask()")
+  program = each(
+    "while True:\n  {body}\n  print(answer())",
+    "def main():\n while True:\n  {body}\n  print(answer())\nmain()",
+  )
+  expect outcome("# app.py\nimport api\n{program}\n# api.py\ndef probe(): return «1|2»")
+    == "reload api"
+}
+
 test "a function that a running one calls through a variable is followed too" {
   expect outcome("""
     # app.py
