@@ -22,6 +22,11 @@ ROUNDS = [
     "try: v = {'c': @}[line]\nexcept KeyError: continue\nprint(v)", "try: v = @\nexcept KeyError: pass\nelse: print(v)",
     "match line:\n  case 'a': v = @\nprint(v)", "match line:\n  case 'a': v = @\n  case _: v = -@\nprint(v)",
     "match @:\n  case int(v) if v: print(v)",
+    "def f(): return @\nprint(f())", "def f(v=@): return v\nprint(f())", "v = @\ndef f(): return v\nprint(f())",
+    "if line == 'a':\n  def f(v=@): return v\nprint(f())", "if line == 'a':\n  def f(): return @\nprint(f())",
+    "def f(v=@): return v\nlib.keep(f)\nprint(lib.oldest()())", "def f() -> int: return 1\nprint(f(), @)",
+    "f = lambda v=@: v\nprint(f())", "if line == 'a': f = lambda v=@: v\nprint(f())",
+    "lib.keep(lambda v=@: v)\nprint(lib.oldest()())", "class A:\n  def f(self): return @\nprint(A().f())",
 ]
 PROGRAMS = [f"for line in sys.stdin:\n{textwrap.indent(body, '  ')}" for body in ROUNDS] + [
     "while True:\n  v = @\n  for line in sys.stdin: print(v)",
