@@ -131,3 +131,8 @@ test "sorting other imports doesn't" {
   expect after_imports("import «registry, os, discount, vat|discount, os, registry, vat»")
     == "reload api"
 }
+
+test "an odd class gets advice too" {
+  expect after_edit("class A: x = super().h()") == "restart: api.py:1 side effect"
+  expect after_edit("class A:\n  if A:\n    def f(self): x: str(1)") == "reload api"
+}

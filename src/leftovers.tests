@@ -1,4 +1,4 @@
-import ./samples { outcome, served, verdict_for }
+import ./samples { outcome, patching_outcome, served, verdict_for }
 
 // The outcome when `handle` has this body, and jobs.poll is edited.
 fn after_poll_edit(body: Str) -> Text {
@@ -207,6 +207,11 @@ test "a main loop may define a function, or a lambda with a default" {
   )
   expect outcome("# app.py\nimport api\n{program}\n# api.py\ndef probe(): return «1|2»")
     == "reload api"
+}
+
+test "a loop that can't be reached gets advice too" {
+  app = "# app.py\nimport sys\ndef fee(): return «1|2»\nwhile 1: pass\nelse:\n"
+  expect patching_outcome("{app}  for line in sys.stdin: pass") == "patch __main__:fee"
 }
 
 test "a function that a running one calls through a variable is followed too" {

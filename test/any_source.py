@@ -39,7 +39,8 @@ EXPRESSIONS = [
     "bisect.insort(*@)", "functools.partial(@, @)", "functools.cache(@)", "map(@, @)", "vars(@)", "(@).__next__", "(@).__call__()",
     "collections.namedtuple(@, @)", "types.SimpleNamespace(a=@, **@)", "server.serve_forever()",
 ]
-HEADER = "import bisect, collections, edited, functools, lib, sys, types\n"
+IMPORTS = "import bisect, collections, edited, functools, lib, sys, types\n"
+FUTURES = ["", "", "from __future__ import annotations\n"]
 
 # These are the blocks that other code is treated differently in.
 SETTINGS = ["$", "while True:\n$", "async def g(self):\n$", "def f():\n while True:\n$", "class A:\n def h(self):\n$"]
@@ -74,13 +75,13 @@ def drawn(seed):
     def block(depth):
         return "\n".join(statement(depth) for _ in range(rng.randint(1, 2)))
 
-    while not compiles(code := block(rng.randint(1, 3))):
+    while not compiles(code := rng.choice(FUTURES) + block(rng.randint(1, 3))):
         pass
     return code
 
 
 def source_of(code):
-    return HEADER + code.replace("%", "@") + "\n"
+    return code.replace("%", "@") + "\n" + IMPORTS
 
 
 def compiles(code):

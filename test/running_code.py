@@ -25,6 +25,7 @@ ROUNDS = [
     "def f(): return @\nprint(f())", "def f(v=@): return v\nprint(f())", "v = @\ndef f(): return v\nprint(f())",
     "if line == 'a':\n  def f(v=@): return v\nprint(f())", "if line == 'a':\n  def f(): return @\nprint(f())",
     "def f(v=@): return v\nlib.keep(f)\nprint(lib.oldest()())", "def f() -> int: return 1\nprint(f(), @)",
+    "def f(): return v\nif line != 'a': print(f())\nv = @", "if line == 'a': v = @\ndef f(): return v\nprint(f())",
     "f = lambda v=@: v\nprint(f())", "if line == 'a': f = lambda v=@: v\nprint(f())",
     "lib.keep(lambda v=@: v)\nprint(lib.oldest()())", "class A:\n  def f(self): return @\nprint(A().f())",
 ]

@@ -149,6 +149,8 @@ def mutability(node, names):
             return NESTED if mutability(item, names) else FLAT
         case ast.GeneratorExp():
             return NESTED
+        case ast.Call() if not hasattr(node, "context"):
+            return IMMUTABLE  # It's in an annotation that's never evaluated.
         case ast.Call() if names.cached_function(node):
             return NESTED
         case ast.Call(callee, arguments, keywords):

@@ -126,7 +126,7 @@ class Statement:
         inside, outside = set(), set()
         for node in self.nodes:
             if isinstance(node, ast.Name):
-                (inside if node.context.is_repeated else outside).add(variable(node, node.id))
+                (inside if self.place_of(node).context.is_repeated else outside).add(variable(node, node.id))
             elif syntax.is_function(node):
                 outside.update((node.inner.scope, each.arg) for each in parameters(node))
         carried = {variable(node, node.id) for node in self.nodes if self.may_read_earlier_round(node)}
@@ -135,10 +135,17 @@ class Statement:
             self.sent[STORED] |= self.variables[key] | self.defaults[key] | self.decided_by(choices.between(rivals))
 
     def may_read_earlier_round(self, node):
-        if not is_read(node) or not node.context.is_repeated:
+        if not is_read(node) or not (place := self.place_of(node)).context.is_repeated:
             return False
         bindings = self.names.bindings_of(node)
-        return not assignments.is_assigned_before(node, bindings, lambda each: each.context.is_repeated)
+        return not assignments.is_assigned_before(place, bindings, lambda each: each.context.is_repeated)
+
+    def place_of(self, name):
+        """Where a variable is mentioned. For a closure with no endless loop of its own, that's where it's defined."""
+        node, owner = name, self.routines.get(variable(name, name.id)[0])
+        while owner and node.context.routine is not owner and not node.context.is_repeated:
+            node = node.context.routine.node
+        return node
 
     def keep_suspended_variables(self):
         """A generator that's sent values keeps the variables that it may read after a later `yield`."""

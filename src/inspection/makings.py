@@ -24,7 +24,7 @@ def find_stretches(statement):
     groups = defaultdict(list)
     for node in statement.nodes:
         if node.context.is_repeated:
-            groups[next(each for each in syntax.ancestors(node) if not each.context.is_repeated)].append(node)
+            groups[endless_loop_around(node)].append(node)
         elif node.context.routine.parent and not isinstance(node.context.routine.node, ast.Lambda):
             groups[node.context.routine.node].append(node)
     for owner, nodes in groups.items():
@@ -34,6 +34,13 @@ def find_stretches(statement):
             deeds = [finder.deed(node) for node in finder.deeds]
             tests = [finder.uses_in(statement.tests[branch]) for branch in finder.branches]
             yield Stretch(nodes[0].context.routine.index, makings, deeds, tests)
+
+
+def endless_loop_around(node):
+    """The way there may lead out of a function, since its defaults and decorators run where it's defined."""
+    while node.context.is_repeated:
+        node = node.parent
+    return node
 
 
 def may_make(node, statement):

@@ -142,7 +142,7 @@ def routine_kind(node, context):
     if isinstance(node, ast.Lambda) or context.routine.parent:
         return RoutineKind.closure
     if not context.scope.is_class:
-        return RoutineKind.function
+        return RoutineKind.closure if context.scope.owner_of(node.name) else RoutineKind.function
     if node.name in CONSTRUCTORS:
         return RoutineKind.constructor
     is_property = any(syntax.last_word(decorator) in PROPERTY_DECORATORS for decorator in node.decorator_list)

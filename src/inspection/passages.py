@@ -75,7 +75,8 @@ class Passages:
         if isinstance(node, TRIES):
             return self.following_try(node, after, exits)
         if isinstance(node, loops.LOOPS):
-            ended = () if loops.is_true(getattr(node, "test", None)) else self.block(node.orelse, after, exits)
+            otherwise = self.block(node.orelse, after, exits)  # Even code that can't be reached has its passages.
+            ended = () if loops.is_true(getattr(node, "test", None)) else otherwise
             is_endless = loops.is_endless(node)
             body = self.block(node.body, ended, replace(exits, loop=ended if is_endless else ended + after))
             return ended if is_endless else body + ended

@@ -57,12 +57,13 @@ def tables_below(table):
 
 def private_variables(loop, module):
     """The globals that only a top-level loop mentions. They're as short-lived as a function's locals."""
-    def names(nodes, should_skip):
-        return [node for node in syntax.walk_outside(nodes, should_skip) if isinstance(node, ast.Name)]
-
-    assigned = {name.id for name in names([loop], syntax.is_function) if isinstance(name.ctx, ast.Store)}
+    inside = list(syntax.walk_outside([loop], syntax.is_function))
+    assigned = {node.id for node in inside if isinstance(node, ast.Name) and isinstance(node.ctx, ast.Store)}
+    assigned.update(node.name for node in inside if isinstance(node, syntax.FUNCTIONS))
     assigned.update(node.name for node in ast.walk(loop) if isinstance(node, ast.MatchAs) and node.name)
-    outside = {name.id for name in names(module.tree.body, lambda node: node is loop or syntax.is_function(node))}
+    others = list(syntax.walk_outside(module.tree.body, lambda node: node is loop or syntax.is_function(node)))
+    outside = {node.id for node in others if isinstance(node, ast.Name)}
+    outside.update(node.name for node in others if isinstance(node, syntax.FUNCTIONS))
     for table in tables_below(module.table):
         if not loop.lineno <= table.get_lineno() <= loop.end_lineno:
             outside.update(symbol.get_name() for symbol in table.get_symbols() if symbol.is_global())

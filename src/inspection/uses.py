@@ -223,7 +223,7 @@ class Uses:
 
     def method_target(self, node):
         is_super = isinstance(node.value, ast.Call) and self.names.library_name(node.value.func) == "super"
-        if self.receiver_of(node.value) or (is_super and node.context.top_class):
+        if self.receiver_of(node.value) or (is_super and node.context.routine.class_name):
             return Target.own_method(node.attr)
         return Target.method(node.attr)
 
