@@ -1,4 +1,4 @@
-import ./samples { outcome, patching_outcome, served, verdict_for }
+import ./samples { outcome, patched, patching_outcome, served, verdict_for }
 
 // The outcome when `handle` has this body, and jobs.poll is edited.
 fn after_poll_edit(body: Str) -> Text {
@@ -490,4 +490,40 @@ test "a value may be stored by an operator, or by a generator that it's sent to"
 
 test "a number's operator, or a socket's `send`, isn't taken for the service's own" {
   expect after_fee_edit(each("return x << tariffs.FEE", "x.send(tariffs.FEE)")) == "reload tariffs"
+}
+
+// The outcomes without and with patches, when `handle` has this body and the settings are edited.
+fn after_setting_edit(body: Str) -> (Text, Text) {
+  sample = """
+    # api.py
+    import cfg, collections, state
+    def flat(): return 500
+    def metered(): return 800
+    def late_fee(): return cfg.LATE
+    Charge = collections.namedtuple("Charge", "name work_out")
+    CHARGES = [Charge("late", late_fee)]
+    def handle(x):
+      {body}
+    # cfg.py
+    FLAT = «True|False»
+    LATE = «50|60»
+    # state.py
+    BILLS = \{}
+    """
+  (served(sample), patched(sample))
+}
+
+const billings: List<Text> = [
+  "rule = flat if cfg.FLAT else metered; bill = rule()",
+  "rate = cfg.LATE; price = lambda gigabytes: rate * gigabytes; bill = price(5)",
+  "bill = CHARGES[0].work_out()",
+]
+
+test "a stored result keeps a setting that chose what was called, or that it holds or reads" {
+  stored = "restart: api.py:8 stored value"
+  expect after_setting_edit("{each(billings)}; state.BILLS[x] = bill") == (stored, stored)
+}
+
+test "one that's only sent doesn't" {
+  expect after_setting_edit("{each(billings)}; return bill") == ("reload cfg", "reload cfg")
 }
