@@ -28,6 +28,7 @@ None.
 - If a new object only gets a field under an `if`, an edit to that test, or to the code behind it, is a change to its fields.
 - A docstring is code, and so is a `coding` comment that makes the file read differently.
 - A result that's kept in memory is stale once the code behind it changes, so that edit needs a restart. That includes the filters, loops and tests that chose its value before it was stored.
+- Whatever chose the function or the class that was called for a stored result, or was bound into it, is part of that result. So is the whole of a table that it came from, though not that table's unchanged twin.
 - Where a function assigns the same long-lived entry, field or global in several places, the tests that choose between them are part of the stored value. That includes a default that's then overwritten, and early returns. Two keys are only different if both are spelled out.
 - A lone `if used > LIMIT: BLOCKED.add(name)` is a decision that stays done, so editing LIMIT is a reload. So is a count that has the same `+= 1` in each place.
 - Where a function makes a library's object that becomes long-lived, whatever it does with that object only on the calls that make it is the object's set-up. An edit that adds, removes, reorders or affects set-up needs a restart for a stored value. What other code does to the object later is use. Each round of a main loop counts as a call.

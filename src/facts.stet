@@ -230,7 +230,7 @@ pub type Sink =
   | mutated
   | raised
   | tried(caught: Size)  // It's used in the `try` that this exception is caught from.
-  | called
+  | called(use: Size)    // It's what this use calls, or is the object of the method that it takes.
   | returned(routine: Size)
   | suspended(routine: Size)  // It's in a generator's variable while that waits at a `yield`.
   | bound(global: Text)       // as its module loads

@@ -11,6 +11,7 @@ table wording(keeping: Keeping) -> (Cause, Str) {
   :object   => (:long_lived_object, "an object that outlasts this line comes from")
   :callback => (:callback, "what's registered or stored here comes from")
   :data     => (:stored_value, "a value that outlasts this line comes from")
+  :callee   => (:stored_value, "what's called for a value that outlasts this line comes from")
   :message  => (:stored_value, "the message of an exception that's stored comes from")
 }
 
@@ -23,14 +24,8 @@ pub fn stale_holdings(
   var reasons = List<Reason>(), reported = Set<Size>()
   for id, reference in service.references {
     keeping = lifetimes.keeping(id) else continue
-    if keeping is :message { continue }
-
-    // Data that a module got as it loaded is refreshed by its reload, or reported with it. But a
-    // default argument may have been stored by any call since, and a hint brings on no reload.
-    is_refreshed = service.is_loading(reference)
-      and reference.use.role is not :default | :hint
-      and not service.fresh.has(id)
-    if keeping is :data and is_refreshed { continue }
+    if keeping is :callee | :message { continue }
+    if keeping is :data and is_refreshed(service, id) { continue }
 
     owner = if keeping is :data { none } else { staleness.about_held_code(service, reference) }
     value = if keeping is :data and lifetimes.only_keeps_arguments(id) {
@@ -52,6 +47,29 @@ pub fn stale_holdings(
     subject = routines.filter_map(id => staleness.about_routine(service, id)).first() else continue
     detail = "what a library returns here is kept, and may come from {subject}"
     reasons.push(service.reason(service.references[call], :stored_value, detail))
+  }
+
+  reasons
+}
+
+// Data that a module got as it loaded is refreshed by its reload, or reported with it. But a
+// default argument may have been stored by any call since, and a hint brings on no reload.
+fn is_refreshed(service: Service, id: Size) -> Bool {
+  reference = service.references[id]
+  service.is_loading(reference)
+    and reference.use.role is not :default | :hint
+    and not service.fresh.has(id)
+}
+
+// The stored results for which something else would now be called. A table's twin gives the same.
+pub fn stale_callees(service: Service, lifetimes: Lifetimes, edited: [Name]) -> List<Reason> {
+  staleness = Staleness.without_reloads(service, edited)
+  (cause, lead) = wording(:callee)
+  var reasons = List<Reason>()
+  for id, reference in service.references {
+    if lifetimes.keeping(id) is not some(:callee) or is_refreshed(service, id) { continue }
+    subject = staleness.about_result(service, reference) else continue
+    reasons.push(service.reason(reference, cause, "{lead} {subject}"))
   }
 
   reasons

@@ -13,6 +13,7 @@ type Place =
   | reference(Int)
   | arguments(Int)   // of a call, on their way to all that it may run
   | operand(Int)     // likewise, the object whose method it calls
+  | callee(Int)      // what a call runs, or the object of a method that's taken as a value
   | parameters(Int)  // All of a routine's are taken together.
   | receiver(Int)
   | result(Int)
@@ -42,6 +43,7 @@ pub type Lifetimes {
   lasting: Set<Place>,  // Its value is held, or is bound to a global as a module loads.
   held: Set<Place>,  // Its value is stored, or is given to a library.
   kept: Set<Place>,  // Something that's computed from its value is stored.
+  steering: Set<Place>,  // Likewise, or it goes into what's called for a result that's stored.
   only_keeping: Set<Place>,  // It's a library's call that keeps its arguments, but not its result.
   quoted: Set<Place>,  // Its value goes into the message of an exception, and that's stored.
   shared: Set<Place>,  // Its whole value is held or mutated.
@@ -95,7 +97,9 @@ pub fn Lifetimes.new(service: Service, aliases: Aliases) -> Lifetimes {
   }
 
   local_moves = moves.filter(move => is_local(move))
-  kept = upstream(local_moves, :computed, stores + keepers)
+  kept =
+    upstream(local_moves.filter(move => move.from is not :callee(_)), :computed, stores + keepers)
+  steering = upstream(local_moves, :computed, stores + keepers + chosen_classes(service, held))
   for move in local_moves {
     if only_keeping.has(move.from) and kept.has(move.to) { only_keeping.swap_remove(move.from) }
   }
@@ -108,12 +112,23 @@ pub fn Lifetimes.new(service: Service, aliases: Aliases) -> Lifetimes {
     held,
     quoted: quoted_places(service, local_moves, caught.filter(place => kept.has(place))),
     kept,
+    steering,
     only_keeping,
     shared: upstream(moves, :whole, stores + [:library, :mutated]),
     mutated: upstream(moves, :whole, [:mutated]),
     mutated_inside: upstream(moves + catches, :attribute, [:mutated]),
     relayed,
   }
+}
+
+// The callees that may be classes whose objects are held.
+fn chosen_classes(service: Service, held: Set<Place>) -> List<Place> {
+  held.filter_map(place => {
+    :reference(id) = place else return none
+    classes =
+      service.references[id].choices.flat_map(each => service.references[each].callees.classes)
+    if classes.is_empty() { none } else { Place.callee(id) }
+  })
 }
 
 // A call or a global is out of date whenever what's behind it is, so that needn't be followed.
@@ -335,7 +350,7 @@ fn downstream(moves: [Move], starts: [Place]) -> Set<Place> {
 }
 
 fn moves_in(service: Service) -> List<Move> {
-  var moves = List<Move>(), calls = Set<Size>()
+  var moves = List<Move>(), calls = Set<Size>(), called = Set<Size>()
   for id, reference in service.references {
     here = Place.reference(id)
     add_arrivals(edit moves, service, here, reference)
@@ -348,6 +363,16 @@ fn moves_in(service: Service) -> List<Move> {
         moves.push(Move { from: here, to: :reference(call), closeness: :computed })
         calls.add(call)
       }
+
+      if flow.sink is :called(call) { called.add(call) }
+    }
+  }
+
+  for id in called {
+    moves.push(Move { from: :callee(id), to: :reference(id), closeness: :computed })
+    if service.references[id].use.action is not :read { continue }
+    for method in service.references[id].callees.routines {
+      moves.push(Move { from: :callee(id), to: :receiver(method), closeness: :computed })
     }
   }
 
@@ -436,7 +461,8 @@ fn destinations(service: Service, reference: Reference, flow: Flow) -> List<Plac
     :stored => [:stored]
     :mutated => [:mutated]
     :raised => [:raised]
-    :called | :tried(_) => []
+    :tried(_) => []
+    :called(call) => [:callee(call)]
     :returned(routine) => [:result(routine)]
     :suspended(routine) => [:frame(routine)]
     :bound(name) => [:global(Name { module: reference.module, name })]
@@ -489,14 +515,16 @@ fn contents_of(service: Service, id: Size) -> List<Place> {
   if is_new { [:reference(id)] } else { [:stored] }
 }
 
-// How a reference's value, or something that was computed from it, outlasts its call.
-pub type Keeping = object | callback | data | message
+// How a reference's value, or something that was computed from it, outlasts its call. A `callee`
+// only does so by choosing, or being part of, what's called for a result that's stored.
+pub type Keeping = object | callback | data | callee | message
 
 pub fn Lifetimes.keeping(self, id: Int) -> Keeping? {
   here = Place.reference(id)
   if @held.has(here) and @instances.has(here) { return :object }
   if @held.has(here) and @code.has(here) { return :callback }
   if @kept.has(here) { return :data }
+  if @steering.has(here) { return :callee }
   if @quoted.has(here) { :message } else { none }
 }
 

@@ -22,7 +22,7 @@ from .uses import takes_class
 
 CLOSENESS = [Closeness.whole, Closeness.item, Closeness.attribute, Closeness.computed]
 WHOLE, ITEM, ATTRIBUTE, COMPUTED = range(4)
-STORED, MUTATED, CALLED, RAISED = ("stored",), ("mutated",), ("called",), ("raised",)
+STORED, MUTATED, RAISED = ("stored",), ("mutated",), ("raised",)
 RAISERS = (ast.Raise, ast.Assert)
 BLOCKS = {"body", "orelse", "finalbody", "handlers", "cases"}
 REMOVERS = {"delattr", "discard", "next", "pop", "remove", "sort"}  # mutators that add nothing
@@ -264,6 +264,8 @@ class Statement:
                 return self.part(self.of(value), ATTRIBUTE) | self.own_use(node) | self.of(value)
             case ast.Attribute(value, name):
                 method = self.own_use(node)  # A bound method holds its object.
+                if method:
+                    self.sent["called", self.uses.values[node]] |= self.part(self.of(value), COMPUTED)
                 field = self.new_object(node) if is_view(node) else {(("field", name), WHOLE)}
                 return field | self.part(self.of(value), ATTRIBUTE) | (method | self.of(value) if method else set())
             case ast.Subscript(value, ast.Slice() as bounds):
@@ -485,7 +487,7 @@ class Statement:
         if behavior is None or (is_method and use is not None):
             result = self.own_use(node)
             self.sent["argument", use] |= arguments | (self.own_code(node) if node.args or node.keywords else set())
-            self.sent[("receiver", use) if is_method else CALLED] |= self.of(callee.value if is_method else callee)
+            self.sent["receiver" if is_method else "called", use] |= self.of(callee.value if is_method else callee)
         if self.may_store(node):
             self.sent[STORED] |= arguments | self.own_code(node)
         if library.changes_argument(self.names.library_name(callee)) and node.args:
