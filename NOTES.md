@@ -64,6 +64,7 @@ None.
 - Changing the order in which start-up runs the effects of two such modules needs a restart. Sorting other imports is a reload.
 - A field of one object may be any field of that name. But a class's own list isn't taken for another class's field, if neither the class nor an instance can get to the change or to a library.
 - A function or a class that stays in plain tables, variables and arguments is only called where it can get to. One that's put in a field, added to a table or given to an indirect call may be the callee of any indirect call, and so may a function that a library is given. But a call from a plain table that nothing unseen can add to only runs that table's entries.
+- A call such as `charge.work_out()` may run any function that's put in a field of that name, of a named tuple, a namespace or any other object. If a field's name isn't spelled out, any call of an unknown method on one of the service's own objects may run it.
 - A method whose object's class isn't known may be any method of that name, or a library's.
 - Any change to code needs a restart while the service uses `exec`, `eval`, `globals`, imports by a computed name, unpickling, `__main__`, a mangled global, a module as a value or the like, or has a file that doesn't compile. Looking a module up only to reload it is allowed.
 - A removed module, a changed file that isn't Python, and an affected module that no import leads to all need a restart. A new module isn't listed, since its importer loads it, but a folder that gains an `__init__.py` with code in it is reloaded.

@@ -112,6 +112,10 @@ fn Directory.at_end(self, end: End, action: Action) -> Callees {
   if action is :load | :write { return Callees {} }
 
   :global(name, rest) = end else return Callees { is_library: action is not :plain_call }
+  if rest == ["__call__"] and @names.is_a(name, :function) {
+    return @at_end(:global(name, []), action)
+  }
+
   if rest.last() is some(method) {
     if rest.size > 1 or not @names.is_a(name, :class) { return @any_method_named(method, action) }
 

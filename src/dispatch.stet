@@ -3,6 +3,7 @@
 import ./aliases { Aliases }
 import ./closed_calls
 import ./facts { Spot }
+import ./field_calls
 import ./links { Links }
 import ./names { Name }
 import ./namesakes
@@ -33,6 +34,7 @@ pub fn resolve(edit service: Service) {
   }
 
   service.references = references
+  field_calls.resolve(edit service, aliases)
 }
 
 // For each indirect call, the functions and classes that get to it.

@@ -70,6 +70,7 @@ pub data Definition {
   contents: Contents,    // of a value, of a function's defaults or of a class's attributes
   dotted: List<Dotted>,  // what an alias stands for, or a class's bases
   fields: List<Text>,
+  tuple_fields: List<Text>,  // a named tuple's, in order. It's [""] if they aren't spelled out.
   layout: Text,  // a digest of a class's fields, and of the code that gives them their first values
   core_layout: Text,  // likewise, without the methods that a constructor mentions but doesn't call
   // a digest of a class, without the fields that can't go into an exception's message

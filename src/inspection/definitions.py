@@ -42,7 +42,9 @@ def find_definitions(outline, names, attributes):
         wording = wording_of(nodes, names, attributes) or digest
         for node in nodes:
             for details in describe(node, names):
-                defaults = dict(contents=Contents.immutable, dotted=[], fields=[], layout="", core_layout="")
+                defaults = dict(
+                    contents=Contents.immutable, dotted=[], fields=[], tuple_fields=[], layout="", core_layout="",
+                )
                 yield Definition(
                     module=names.module, name=name, line=node.lineno, digest=digest, is_conditional=is_conditional,
                     statement=statements[node.context.statement], wording=wording, **(defaults | details),
@@ -104,9 +106,21 @@ def describe(node, names):
         value = assigned_value(node)
         maker = isinstance(value, ast.Call) and names.library_name(value.func)
         if maker == "collections.namedtuple" or (maker == "type" and len(value.args) == 3):
-            yield dict(kind=Kind.class_, layout=syntax.digest([value]))
+            yield dict(kind=Kind.class_, tuple_fields=tuple_fields(value, names), layout=syntax.digest([value]))
         else:
             yield dict(kind=Kind.value_, contents=RANKS[mutability(value, names)])
+
+
+def tuple_fields(node, names):
+    """The fields of the class that a call of `namedtuple` makes. Any other node has none."""
+    if not isinstance(node, ast.Call) or names.library_name(node.func) != "collections.namedtuple":
+        return []
+    match node.args:
+        case [_, ast.List(items) | ast.Tuple(items)] if all(map(syntax.text_of, items)):
+            return list(map(syntax.text_of, items))
+        case [_, ast.Constant(str()) as spelling]:
+            return syntax.text_of(spelling).replace(",", " ").split()
+    return [""]
 
 
 def is_alias(statement, names):
@@ -192,6 +206,7 @@ def describe_class(node, names):
         contents=RANKS[most_mutable([getattr(each, "value", each) for each in attributes], names)],
         dotted=[base for base in bases if base],
         fields=sorted(fields),
+        tuple_fields=[field for base in node.bases for field in tuple_fields(base, names)],
         layout=layout(lambda _: True),
         core_layout=layout(lambda attribute: attribute in callees),
     )

@@ -266,8 +266,9 @@ class Statement:
                 method = self.own_use(node)  # A bound method holds its object.
                 if method:
                     self.sent["called", self.uses.values[node]] |= self.part(self.of(value), COMPUTED)
+                whole = self.of(value) if method or name == "__call__" else set()
                 field = self.new_object(node) if is_view(node) else {(("field", name), WHOLE)}
-                return field | self.part(self.of(value), ATTRIBUTE) | (method | self.of(value) if method else set())
+                return field | self.part(self.of(value), ATTRIBUTE) | method | whole
             case ast.Subscript(value, ast.Slice() as bounds):
                 return self.container(node, self.part(self.of(value)) | self.part(self.of(bounds), COMPUTED))
             case ast.Subscript(value, index):
@@ -506,6 +507,8 @@ class Statement:
         is_instance = is_local_class or syntax.last_word(callee) == "__new__"
         if is_instance or is_view(node) or self.names.library_name(callee) in library.RECORDS:
             result |= self.new_object(node)
+        if self.names.library_name(callee) == "collections.namedtuple":
+            result |= self.of(*node.keywords)  # The class holds its defaults.
         if self.names.library_name(callee) in library.HARMLESS_MAKERS:
             result |= {(("use", use), WHOLE)}
         answers = {(offer, COMPUTED) for offer in self.uses.offers.get(node, [])}

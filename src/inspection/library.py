@@ -74,6 +74,9 @@ RECORDS = {
     "argparse.Namespace": "attribute", "types.SimpleNamespace": "attribute",
 }
 
+# These put each keyword argument in the attribute of that name, in the object that they lead to.
+FIELD_SETTERS = {"_replace", "set_defaults"}
+
 # These make new items too, and not just a new container.
 DEEP_MAKERS = {"copy.deepcopy", "dataclasses.asdict", "json.loads"}
 

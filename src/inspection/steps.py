@@ -170,6 +170,12 @@ class Steps:
         elif name == "functools.partial":
             self.send(self.of(*node.args[1:], *node.keywords), ("argument", self.statement.objects[node], ANY))
 
+        if library.RECORDS.get(name) == "attribute" or syntax.last_word(node.func) in library.FIELD_SETTERS:
+            for keyword in node.keywords:
+                self.send(self.of(keyword), ("field", keyword.arg or ""))
+        elif name == "collections.namedtuple":
+            self.send(self.statement.part(self.of(*node.keywords)), ("field", ""))
+
         if name in library.RECORDS:
             self.first_fields(node, library.RECORDS[name], ((each.arg, each.value) for each in node.keywords))
         elif syntax.last_word(node.func) in library.ATTRIBUTE_SETTERS and len(operands) > 1:
