@@ -1,4 +1,4 @@
-import ./samples { served, served_text, verdict_for }
+import ./samples { patched, served, served_text, verdict_for }
 
 // The outcome when store.py has these lines and is edited below them, and `handle` has this body.
 fn after_edit(store: Str, body: Str) -> Text {
@@ -158,4 +158,17 @@ test "a class's only instance would be lost" {
   expect served_text(one_of_a_kind.replace("30", "«30|60»")) == lost_instance
   expect served_text(one_of_a_kind.replace("[]", "[]«|\n      cls._instance.banned = []»"))
     == "{lost_instance}  sessions.py:7: stored value: the edit changes what sessions.Sessions.__new__ stores, and its old values would stay\n"
+}
+
+test "a counter whose method is a field's default would start again" {
+  sample = """
+    # api.py
+    import dataclasses, itertools
+    @dataclasses.dataclass
+    class Bill:
+      id: int = dataclasses.field(default_factory=itertools.count(1).__next__)
+    def handle(x): return f"«bill|Bill» \{Bill().id}"
+    """
+  expect served(sample) == "restart: api.py:3 lost state"
+  expect patched(sample) == "patch api:handle"
 }
