@@ -39,7 +39,7 @@ pub fn find(service: Service, aliases: Aliases) -> Map<Name, Size> {
   found
 }
 
-fn makes_iterator(service: Service, reference: Reference) -> Bool {
+pub fn makes_iterator(service: Service, reference: Reference) -> Bool {
   (use, callees) = (reference.use, reference.callees)
   calls_function = is_call(use.action) and callees.classes.is_empty()
   use.target is :object(:iterator)

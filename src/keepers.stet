@@ -2,6 +2,7 @@
 // keeps its only instance, a default argument that's handed out, or a closure's variables.
 import ./aliases { Aliases }
 import ./callees { is_call }
+import ./counters
 import ./facts { Spot, Step }
 import ./lifetimes { Lifetimes }
 import ./links { path_to }
@@ -34,6 +35,8 @@ pub fn find(service: Service, lifetimes: Lifetimes, aliases: Aliases) -> Map<Nam
 
   updates = aliases.updates_in_place(service)
   changes.extend(updates.keys())
+  changed_inside = aliases.nodes.spread(backward(aliases.with_parts()), changes)
+  counters.Counters { operands, holders } = counters.find(service, aliases, changed_inside)
   unknown_methods =
     aliases.given_away.filter(spot => spot is :operand(_)).map(spot => Node { spot })
   uncontained = aliases.edges_where((from, to) => from.depth is :itself and to.depth is :itself)
@@ -41,14 +44,15 @@ pub fn find(service: Service, lifetimes: Lifetimes, aliases: Aliases) -> Map<Nam
     service,
     aliases,
     assigned: aliases.nodes.spread(backward(uncontained), assignments),
-    changed: aliases.leading_to(changes + unknown_methods),
-    changed_inside: aliases.nodes.spread(backward(aliases.with_parts()), changes),
+    changed: aliases.leading_to(changes + unknown_methods + operands),
+    changed_inside,
   }
 
-  search.add_definitions(touched_names(service, lifetimes), updates)
+  search.add_definitions(touched_names(service, lifetimes), updates.union(Set.of(operands)))
   search.add_unnamed_classes()
   search.add_holders()
   search.add_metaclass_users()
+  for name, method in holders { search.add(name, [Node { spot: :use(method) }]) }
   search.found
 }
 
@@ -77,7 +81,8 @@ fn Search.add(edit self, name: Name, path: [Node]) {
 }
 
 // The globals that are changed themselves, or in a default argument or a class attribute.
-fn Search.add_definitions(edit self, touched: Set<Name>, updates: Set<Node>) {
+// `touched` doesn't allow for the changes that are `unseen`.
+fn Search.add_definitions(edit self, touched: Set<Name>, unseen: Set<Node>) {
   var paths = List<(Name, List<Node>)>()
   for name, _ in @service.names.definitions {
     global = Node { spot: :global(name.module, name.name) }
@@ -106,7 +111,7 @@ fn Search.add_definitions(edit self, touched: Set<Name>, updates: Set<Node>) {
     has_field = path.any(node => node.spot is :field(_))
     if not has_field or @service.names.is_a(name, :function) {
       @add(name, path)
-    } else if touched.has(name) or updates.has(path[path.size - 1]) {
+    } else if touched.has(name) or unseen.has(path[path.size - 1]) {
       if @service.names.is_a(name, :class) { doubtful.push((name, path)) } else { @add(name, path) }
     }
   }

@@ -63,6 +63,8 @@ class Statement:
                 self.values[node] = self.evaluate(node) or set()
                 if node in uses.implied:
                     self.values[node] = self.values[node] | {(uses.implied[node], COMPUTED)}
+                if node in uses.methods:
+                    self.values[node] = self.values[node] | {(("use", uses.methods[node][1]), WHOLE)}
         self.keep_carried_variables()
         self.keep_suspended_variables()
         for node in nodes:

@@ -96,6 +96,9 @@ DATA_GIVERS = set("""
 # The mutators that may be passed on as callbacks, and are unlikely to be the name of a field.
 ADDERS = {"add", "append", "appendleft", "extend", "put", "put_nowait", "setdefault", "update"}
 
+# These use up an iterator or a container. counters.stet has the same list.
+DRAINERS = {"__anext__", "__next__", "asend", "pop", "popitem", "popleft", "send"}
+
 # A library's call that has one of these names stores its arguments, whatever else it does.
 STORERS = ADDERS | {"extendleft", "iadd", "insert", "ior", "set", "setitem", "__iadd__", "__ior__", "__setitem__"}
 

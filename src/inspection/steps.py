@@ -30,6 +30,9 @@ class Steps:
                 self.visit(node)
             if node in self.uses.implied:
                 self.send(self.of(node), ("operand", self.uses.implied[node]))
+            if node in self.uses.methods:
+                owner, use = self.uses.methods[node]
+                self.send(self.of(owner), ("operand", use))
         for sink, origins in statement.sent.items():
             if sink[0] in ("stored", "returned", "raised"):
                 self.send(origins, sink)

@@ -30,6 +30,7 @@ class Uses:
         self.caught = {}  # for a handler, or for anything else that gets the exception being handled, a use for that
         self.implied = {}  # for an expression, a use for the methods that it may run with no call
         self.updates = {}  # for a variable's `+=` or the like, a use that stands for any change that it makes
+        self.methods = {}  # for what may take a method from an object, that object's node and a use for the method
         self.receivers = {
             (routine.node.inner.scope, first.arg): routine
             for routine in outline.routines if has_receiver(routine) for first in parameters(routine.node)[:1]
@@ -186,6 +187,11 @@ class Uses:
         elif not dotted and isinstance(node, ast.Attribute) and isinstance(node.ctx, ast.Load):
             if node.attr in self.method_names:
                 self.values[node] = self.add(node, self.method_target(node), Action.read)
+            self.note_method(node, node.value, node.attr)
+
+    def note_method(self, node, owner, name):
+        if name in library.DRAINERS or name in self.method_names:
+            self.methods[node] = owner, self.add(node, Target.method(name), Action.read)
 
     def role_of(self, node):
         if is_alias(node.parent, self.names):
@@ -261,6 +267,7 @@ class Uses:
             attribute = syntax.text_of(node.args[1])
             target = Target.method(attribute) if attribute else Target.any_method
             self.values[node] = self.add(node, target, Action.read)
+            self.note_method(node, node.args[0], attribute)
         if self.calls_own_class(callee):
             self.offers[node] = [self.add(node, Target.any_subclass, Action.offer)]
         if name in library.EXCEPTION_READERS:
