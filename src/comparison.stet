@@ -454,7 +454,7 @@ fn Comparison.obstacles(self) -> List<Reason> {
   // Nothing old that's held or running is overlooked, nor any lost state or doubt.
   claim if result.is_empty() {
     leftovers.stale_holdings(@running, @lifetimes, @staleness).is_empty()
-      and leftovers.stale_callees(@running, @lifetimes, @edited).is_empty()
+      and leftovers.stale_choices(@running, @lifetimes, @edited).is_empty()
       and leftovers.stale_messages(@running, @lifetimes, @proposed, @edited).is_empty()
       and leftovers.stale_frames(@running, @staleness).is_empty()
       and old_bodies.still_in_use(@running, @lifetimes, @aliases).is_empty()
@@ -470,7 +470,7 @@ fn Comparison.obstacles(self) -> List<Reason> {
   var reasons = @unreloadable_modules()
   reasons.append(leftovers.changed_stores(@running, @lifetimes, @proposed, new_lifetimes))
   reasons.append(leftovers.stale_holdings(@running, @lifetimes, @staleness))
-  reasons.append(leftovers.stale_callees(@running, @lifetimes, @edited))
+  reasons.append(leftovers.stale_choices(@running, @lifetimes, @edited))
   reasons.append(leftovers.stale_messages(@running, @lifetimes, @proposed, @edited))
   reasons.append(leftovers.stale_frames(@running, @staleness))
   reasons.append(old_bodies.still_in_use(@running, @lifetimes, @aliases))

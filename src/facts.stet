@@ -237,6 +237,7 @@ pub type Sink =
   | bound(global: Text)       // as its module loads
   | argument(call: Size)
   | receiver(call: Size)
+  | ordering(call: Size)    // It decides the order that this call leaves a list in.
   | into(holder: Size)      // It's put in the value of another use.
   | into_field(name: Text)  // It's put in the container or the object that such a field has.
 

@@ -11,7 +11,7 @@ table wording(keeping: Keeping) -> (Cause, Str) {
   :object   => (:long_lived_object, "an object that outlasts this line comes from")
   :callback => (:callback, "what's registered or stored here comes from")
   :data     => (:stored_value, "a value that outlasts this line comes from")
-  :callee   => (:stored_value, "what's called for a value that outlasts this line comes from")
+  :choice   => (:stored_value, "what made or ordered a value that outlasts this line comes from")
   :message  => (:stored_value, "the message of an exception that's stored comes from")
 }
 
@@ -24,7 +24,7 @@ pub fn stale_holdings(
   var reasons = List<Reason>(), reported = Set<Size>()
   for id, reference in service.references {
     keeping = lifetimes.keeping(id) else continue
-    if keeping is :callee | :message { continue }
+    if keeping is :choice | :message { continue }
     if keeping is :data and is_refreshed(service, id) { continue }
 
     owner = if keeping is :data { none } else { staleness.about_held_code(service, reference) }
@@ -61,13 +61,14 @@ fn is_refreshed(service: Service, id: Size) -> Bool {
     and not service.fresh.has(id)
 }
 
-// The stored results for which something else would now be called. A table's twin gives the same.
-pub fn stale_callees(service: Service, lifetimes: Lifetimes, edited: [Name]) -> List<Reason> {
+// The stored results for which something else would now be called, and the kept lists that would be
+// in another order. A table's or a key's twin makes the same choice.
+pub fn stale_choices(service: Service, lifetimes: Lifetimes, edited: [Name]) -> List<Reason> {
   staleness = Staleness.without_reloads(service, edited)
-  (cause, lead) = wording(:callee)
+  (cause, lead) = wording(:choice)
   var reasons = List<Reason>()
   for id, reference in service.references {
-    if lifetimes.keeping(id) is not some(:callee) or is_refreshed(service, id) { continue }
+    if lifetimes.keeping(id) is not some(:choice) or is_refreshed(service, id) { continue }
     subject = staleness.about_result(service, reference) else continue
     reasons.push(service.reason(reference, cause, "{lead} {subject}"))
   }

@@ -7,6 +7,7 @@ import ./facts { Closeness, Flow, Routine, Spot }
 import ./links { Links, path_to }
 import ./names { Name }
 import ./nodes { Node, at_any_depth, backward }
+import ./orders
 import ./service { Reference, Service }
 
 type Place =
@@ -26,6 +27,7 @@ type Place =
   | frame(Int)          // what a generator keeps in its variables
   | inside_field(Text)  // the container or the object that a field of this name has
   | updated(Size)       // the operand of a `+=` or the like
+  | order(Size)         // of the list that a call sorts
   | stored
   | library  // It may keep a function or an object, but is trusted not to keep plain data.
   | mutated
@@ -43,7 +45,7 @@ pub type Lifetimes {
   lasting: Set<Place>,  // Its value is held, or is bound to a global as a module loads.
   held: Set<Place>,  // Its value is stored, or is given to a library.
   kept: Set<Place>,  // Something that's computed from its value is stored.
-  steering: Set<Place>,  // Likewise, or it goes into what's called for a result that's stored.
+  steering: Set<Place>,  // Likewise, or it's a `choice`.
   only_keeping: Set<Place>,  // It's a library's call that keeps its arguments, but not its result.
   quoted: Set<Place>,  // Its value goes into the message of an exception, and that's stored.
   shared: Set<Place>,  // Its whole value is held or mutated.
@@ -83,7 +85,8 @@ pub fn Lifetimes.new(service: Service, aliases: Aliases) -> Lifetimes {
   // A callback or an object keeps what it was made with, and a library keeps the options that came
   // with one, such as a timer's interval.
   var keepers = (made + taken + deferred).filter(place => held.has(place))
-  relayed = relayed_functions(service, aliases, moves, stores + globals + keepers)
+  kept_orders = orders.of_kept_lists(service, aliases).map(call => Place.order(call))
+  relayed = relayed_functions(service, aliases, moves, stores + globals + keepers + kept_orders)
   var only_keeping = Set<Place>()
   for place in taken {
     :reference(id) = place else panic("these are references")
@@ -99,7 +102,8 @@ pub fn Lifetimes.new(service: Service, aliases: Aliases) -> Lifetimes {
   local_moves = moves.filter(move => is_local(move))
   kept =
     upstream(local_moves.filter(move => move.from is not :callee(_)), :computed, stores + keepers)
-  steering = upstream(local_moves, :computed, stores + keepers + chosen_classes(service, held))
+  steering =
+    upstream(local_moves, :computed, stores + keepers + kept_orders + chosen_classes(service, held))
   for move in local_moves {
     if only_keeping.has(move.from) and kept.has(move.to) { only_keeping.swap_remove(move.from) }
   }
@@ -468,6 +472,7 @@ fn destinations(service: Service, reference: Reference, flow: Flow) -> List<Plac
     :bound(name) => [:global(Name { module: reference.module, name })]
     :argument(call) => [:arguments(call)]
     :receiver(call) => [:operand(call)]
+    :ordering(call) => [:order(call)]
     :into(holder) => contents_of(service, holder)
     :into_field(name) => [:inside_field(name)]
   }
@@ -515,16 +520,16 @@ fn contents_of(service: Service, id: Size) -> List<Place> {
   if is_new { [:reference(id)] } else { [:stored] }
 }
 
-// How a reference's value, or something that was computed from it, outlasts its call. A `callee`
-// only does so by choosing, or being part of, what's called for a result that's stored.
-pub type Keeping = object | callback | data | callee | message
+// How a reference's value, or something that was computed from it, outlasts its call. A `choice`
+// only does so by going into what's called for a stored result, or into a long-lived list's order.
+pub type Keeping = object | callback | data | choice | message
 
 pub fn Lifetimes.keeping(self, id: Int) -> Keeping? {
   here = Place.reference(id)
   if @held.has(here) and @instances.has(here) { return :object }
   if @held.has(here) and @code.has(here) { return :callback }
   if @kept.has(here) { return :data }
-  if @steering.has(here) { return :callee }
+  if @steering.has(here) { return :choice }
   if @quoted.has(here) { :message } else { none }
 }
 

@@ -180,6 +180,9 @@ pub fn Objects.outlasts(self, spot: Spot) -> Bool {
   @kept.has(Node { spot }) or @bound.has(Node { spot })
 }
 
+// Likewise, but leaving out one that's only bound to a global as its module loads.
+pub fn Objects.is_stored(self, node: Node) -> Bool { @kept.has(node) }
+
 fn is_result(spot: Spot) -> Bool { spot is :made(_) | :returned(_) | :any_result }
 
 fn class_fields(service: Service) -> Map<Name, List<Slot>> {

@@ -14,6 +14,8 @@ WORDS = '2 3 1'.split()
 class Desk:
     waiting = [2, 3, 1]
     def __init__(self, jobs=()): self.jobs = list(jobs)
+class Page:
+    def __init__(self, jobs): self.lines = list(jobs)
 @dataclasses.dataclass
 class Tray:
     jobs: list = dataclasses.field(default_factory=list)
@@ -22,10 +24,6 @@ def rows(): return ROWS
 def copied(): return list(ROWS)
 def default(rows=[2, 3, 1]): return rows
 def every(): return [ROWS]
-def sorter():
-    rows = [2, 3, 1]
-    return lambda key=None: key and rows.sort(key=key) or rows
-SORTED = sorter()
 def is_first(): SEEN.append(1); return len(SEEN) == 1
 """
 
@@ -51,8 +49,8 @@ KEPT = [
 ]
 FILLED = ["store.WARDS['a']", "store.TRAY.jobs", "store.CACHE.setdefault('a', [])"]
 COPIES = [
-    "list(store.ROWS)", "store.ROWS[:]", "store.ROWS.copy()", "[job for job in store.TABLE['a']]", "store.copied()",
-    "store.Desk(store.ROWS).jobs", "'2 3 1'.split()", "store.LINK.cursor().fetchall()",
+    "list(store.ROWS)", "store.ROWS[:]", "store.ROWS + [4]", "store.ROWS.copy()", "[job for job in store.TABLE['a']]", "store.copied()",
+    "store.Page(store.ROWS).lines", "'2 3 1'.split()", "store.LINK.cursor().fetchall()",
 ]
 
 
@@ -71,11 +69,16 @@ def samples():
         yield service(rates, f"{once(code)}\nreturn $".replace("$", rows))
     for (rates, code), rows in product(SORTS[::11], FILLED):
         yield service(rates, f"jobs = {rows}\n" + once("jobs += [2, 3, 1]\n" + code.replace("$", "jobs")) + "\nreturn jobs")
-    for (rates, code), rows in [*product(ORDERS[:-1], COPIES[:1]), *product(SORTS[::11], COPIES[1:]), *product(SORTS, COPIES[4:5])]:
+    for (rates, code), rows in [*product(ORDERS[:-1], COPIES[:1]), *product(SORTS[::11], COPIES[1:]), *product(SORTS, ["store.copied()"])]:
         made = f"jobs = {rows}\n" + ("jobs.extend([2, 3, 1])\n" if "LINK" in rows else "") + code.replace("$", "jobs")
         yield service(rates, f"{made}\nreturn lib.send(jobs)")
         yield service(rates, f"{made}\nreturn store.CACHE.setdefault('a', jobs)")
-    yield service(RANK, once("store.SORTED(rates.rank)") + "\nreturn store.SORTED()")
+    closure = "def make():\n  jobs = [2, 3, 1]\n  return lambda key=None: key and jobs.sort(key=key) or jobs\nJOBS = make()"
+    yield service(RANK, once("store.JOBS(rates.rank)") + "\nreturn store.JOBS()") | {"store.py": STORE + closure}
+
+    # The key's twin gives the same order.
+    twin = "class Rank: sign = -1\ndef rank(job): return Rank.sign * job\nNAME = «1|2»"
+    yield service(twin, once("store.ROWS.sort(key=rates.rank)") + "\nreturn store.ROWS, rates.NAME")
 
     # A reload makes this list again.
     built = "import rates\ndef build():\n  jobs = [2, 3, 1]\n  jobs.sort(key=rates.rank)\n  return jobs\nJOBS = build()"

@@ -34,7 +34,10 @@ def may_match(a, b):
 
 
 def assigned_places(node, names, routines):
-    """What a node assigns, other than its own routine's variables."""
+    """What a node assigns, other than its own routine's variables. A list's order is a place too."""
+    if ordered := names.ordered_list(node):
+        root, *parts = place_of(ordered, names)
+        return [[("order", root), *parts]]
     match node:
         case ast.Name(name, ast.Store()):
             is_local = routines.get(variable(node, name)[0]) is node.context.routine

@@ -184,7 +184,17 @@ class Statement:
     def container(self, node, origins):
         self.contents[node] |= origins
         is_merged_dict = isinstance(node, ast.BinOp) and isinstance(node.op, ast.BitOr)
-        return {(node, WHOLE)} | (self.new_object(node) if is_merged_dict or self.names.is_container(node) else set())
+        is_object = is_merged_dict or self.names.is_container(node) or self.is_local_copy(node)
+        return {(node, WHOLE)} | (self.new_object(node) if is_object else set())
+
+    def is_local_copy(self, node):
+        """As in `rows = ROWS[:]` or `rows = ROWS + [row]`, which a helper may go on to sort."""
+        match node:
+            case ast.Subscript(parent=ast.Assign([ast.Name()])):
+                return bool(node.context.routine.parent)
+            case ast.BinOp(left, ast.Add(), right, parent=ast.Assign([ast.Name()])):
+                return bool(node.context.routine.parent) and any(map(self.names.is_container, (left, right)))
+        return False
 
     def new_object(self, node):
         if node not in self.objects:
@@ -517,7 +527,18 @@ class Statement:
         for call in self.uses.indirect_calls.get(node, []):
             self.sent["argument", call] |= self.part(self.of(*operands, *node.keywords))
             answers.add((call, WHOLE))
+        if self.names.ordered_list(node):
+            self.put_in_order(node, operands, answers)
+            return result
         return result | self.handled(node) | self.library_result(node, behavior, operands, answers)
+
+    def put_in_order(self, call, operands, answers):
+        """It's left to Stet to say whether a list that isn't made here is long-lived."""
+        holder, items = operands[0], self.of(*operands[1:])
+        reasons = self.part(self.of(*call.keywords) | answers, COMPUTED) | self.own_code(call)
+        self.mutate(holder, self.of(holder), (items | self.own_code(call)) if operands[1:] else set())
+        self.rearrange(self.of(holder), reasons)
+        self.sent["ordering", self.uses.values[call]] |= reasons
 
     def may_store(self, call):
         """Whether it's like `cache.set(key, value)` or `map(rows.append, values)`."""

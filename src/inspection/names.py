@@ -135,6 +135,14 @@ class Names:
         if is_cache and is_applied and call.args and not isinstance(call.args[0], ast.Constant):
             return call.args[0]
 
+    def ordered_list(self, node):
+        """The `a` of a call such as `a.sort()` or `bisect.insort(a, b)`. It's None for any other node."""
+        match node:
+            case ast.Call(callee, [first, *_]) if self.library_name(callee) in library.ORDERERS:
+                return first
+            case ast.Call(ast.Attribute(holder, name) as callee, []) if name in library.ORDERING_METHODS:
+                return holder if self.is_method(callee) else None
+
     def is_reloaded(self, node):
         return isinstance(node.parent, ast.Call) and self.library_name(node.parent.func) == "importlib.reload"
 

@@ -165,6 +165,8 @@ class Steps:
         for use in self.uses.indirect_calls.get(node, []):
             given = self.of(*operands, *node.keywords)
             self.send(self.statement.part(given) | (set() if behavior else given), ("argument", use, ANY))
+        if ordered := self.names.ordered_list(node):
+            self.send(self.of(ordered), ("operand", self.uses.values[node]))
         if node in self.uses.cached_calls:
             self.send(self.of(node.args[0]), ("operand", self.uses.cached_calls[node]))
         if behavior is Behavior.WRAPPER and node.args and node.args[0] in self.uses.values:
@@ -184,7 +186,7 @@ class Steps:
         elif syntax.last_word(node.func) in library.ATTRIBUTE_SETTERS and len(operands) > 1:
             self.change(node, ("attribute", text_of(operands[1]) or ""), self.of(operands[0]), self.of(*operands[2:]))
         elif behavior is Behavior.MUTATOR and operands:
-            self.mutate(node, operands[0], operands[1:] + node.keywords)
+            self.mutate(node, operands[0], operands[1:] + ([] if ordered else node.keywords))
         elif library.changes_argument(name):
             self.change(node, ITEM, self.of(*operands[:1]), self.of(*operands[1:]))
 
