@@ -30,7 +30,7 @@ None.
 - A result that's kept in memory is stale once the code behind it changes, so that edit needs a restart. That includes the filters, loops and tests that chose its value before it was stored.
 - Whatever chose the function or the class that was called for a stored result, or was bound into it, is part of that result. So is the whole of a table that it came from, though not that table's unchanged twin.
 - Where a function assigns the same long-lived entry, field or global in several places, the tests that choose between them are part of the stored value. That includes a default that's then overwritten, and early returns. Two keys are only different if both are spelled out.
-- A long-lived list's order is a stored value, made from the key and the direction of any `sort`, `reverse` or `bisect.insort` of it, and from the tests that choose between several of those. That goes even for a list that each request sorts again. A copy isn't long-lived just because it's passed to a helper, or comes from a library.
+- A long-lived list's order is a stored value, made from the key and the direction of any `sort`, `reverse` or `bisect.insort` of it, and from the tests that choose between several of those, or whether to `reverse` it. That goes even for a list that each request sorts again. A copy isn't long-lived just because it's passed to a helper, or comes from a library.
 - A lone `if used > LIMIT: BLOCKED.add(name)` is a decision that stays done, so editing LIMIT is a reload. So is a count that has the same `+= 1` in each place.
 - Where a function makes a library's object that becomes long-lived, whatever it does with that object only on the calls that make it is the object's set-up. An edit that adds, removes, reorders or affects set-up needs a restart for a stored value. What other code does to the object later is use. Each round of a main loop counts as a call.
 - Set-up includes setting the object's fields, using a cursor or the like that's made from it, and the arguments, tests and loops behind any of that. It leaves out the test that decides whether to make the object, and a statement that all other calls run too, such as a query that's tried again after reconnecting. It does include an `if` that only runs once, because it sets its own flag to True.

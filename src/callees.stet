@@ -87,6 +87,7 @@ pub fn Directory.callees(self, use: Use, ends: [End]) -> Callees {
       | :change(_, _)
       | :operator(_)  // dispatch.stet finds its methods.
       | :update
+      | :order
       | :sent
       | :unbound(_)
       | :caught

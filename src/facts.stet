@@ -122,6 +122,7 @@ pub type Target =
   | object(ObjectKind)  // a list, a dict or the like that's made here
   | change(slot: Slot, digest: Text)  // sets, adds or removes a part of its operand
   | update  // a variable's `+=` or the like, which only changes its operand if that's a container
+  | order  // that a call such as `sort` leaves its operand in
   | unknown
 
 // A container is known to be mutable, as a list is. A deep copy is one whose items are new too.
@@ -237,7 +238,6 @@ pub type Sink =
   | bound(global: Text)       // as its module loads
   | argument(call: Size)
   | receiver(call: Size)
-  | ordering(call: Size)    // It decides the order that this call leaves a list in.
   | into(holder: Size)      // It's put in the value of another use.
   | into_field(name: Text)  // It's put in the container or the object that such a field has.
 

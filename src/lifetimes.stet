@@ -85,7 +85,7 @@ pub fn Lifetimes.new(service: Service, aliases: Aliases) -> Lifetimes {
   // A callback or an object keeps what it was made with, and a library keeps the options that came
   // with one, such as a timer's interval.
   var keepers = (made + taken + deferred).filter(place => held.has(place))
-  kept_orders = orders.of_kept_lists(service, aliases).map(call => Place.order(call))
+  kept_orders = orders.of_kept_lists(service, aliases).map(id => Place.order(id))
   relayed = relayed_functions(service, aliases, moves, stores + globals + keepers + kept_orders)
   var only_keeping = Set<Place>()
   for place in taken {
@@ -472,7 +472,6 @@ fn destinations(service: Service, reference: Reference, flow: Flow) -> List<Plac
     :bound(name) => [:global(Name { module: reference.module, name })]
     :argument(call) => [:arguments(call)]
     :receiver(call) => [:operand(call)]
-    :ordering(call) => [:order(call)]
     :into(holder) => contents_of(service, holder)
     :into_field(name) => [:inside_field(name)]
   }
@@ -505,6 +504,7 @@ fn argument_destinations(service: Service, call: Size) -> List<Place> {
 fn contents_of(service: Service, id: Size) -> List<Place> {
   holder = service.references[id]
   if holder.use.target is :update { return [:updated(id)] }
+  if holder.use.target is :order { return [:order(id)] }
 
   routine = service.routines[holder.use.routine]
   if holder.use.target is :receiver and routine.class_name is some(name) {

@@ -1,4 +1,4 @@
-// Finds the calls that put a long-lived list in order, in place. Unlike an `append`, a `sort` is
+// Finds the uses that stand for a long-lived list's order. Unlike an `append`, a `sort` is
 // often of a copy, so this follows the list itself back to where it's kept.
 import ./aliases { Aliases }
 import ./facts { Spot }
@@ -7,25 +7,23 @@ import ./objects { Objects }
 import ./service { Service }
 
 pub fn of_kept_lists(service: Service, aliases: Aliases) -> Set<Size> {
-  var calls = Set<Size>()
-  for reference in service.references {
-    for flow in reference.flows {
-      if flow.sink is :ordering(call) { calls.add(call) }
-    }
+  var orders = Set<Size>()
+  for id, reference in service.references {
+    if reference.use.target is :order { orders.add(id) }
   }
 
-  if calls.is_empty() { return calls }
+  if orders.is_empty() { return orders }
 
-  // What a library returns, such as a query's rows, is taken to be new.
+  // What a library returns, such as a query's rows, is taken to be new. So is a table that a value
+  // is only added to, whose lists aren't told from their items.
   edges = aliases.edges_where((from, to) => {
-    not (from.spot is :operand(call) | :argument(call, _) and to.spot == :use(call))
+    to.depth is not :added
+      and not (from.spot is :operand(call) | :argument(call, _) and to.spot == :use(call))
   })
 
   parts = aliases.parts.filter(edge => aliases.nodes.at(edge.0).depth is :itself)
   kept = forward(edges + parts).spread(aliases.nodes.numbers(homes(service, aliases)))
-  calls.filter(
-    call => aliases.nodes.numbers([Node { spot: :operand(call) }]).any(at => kept.has(at))
-  )
+  orders.filter(id => aliases.nodes.numbers([Node { spot: :operand(id) }]).any(at => kept.has(at)))
 }
 
 // Where long-lived values come from. One that's only bound to a global is long-lived from there on,

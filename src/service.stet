@@ -421,6 +421,7 @@ pub fn Reference.spelling(self) -> Text {
       | :object(_)
       | :change(_, _)
       | :update
+      | :order
       | :sent
       | :caught
       | :parameter

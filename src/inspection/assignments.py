@@ -19,6 +19,15 @@ def is_assigned_before(read, bindings, is_within):
     return False
 
 
+def latest(read, bindings):
+    """The last few bindings, if a variable is sure to have its value from one of them when it's read."""
+    routine = read.context.routine
+    if any(each.context.routine is not routine for each in bindings):
+        return []
+    tails = (sorted(bindings, key=start_of)[at:] for at in reversed(range(len(bindings))))
+    return next((tail for tail in tails if is_assigned_before(read, tail, lambda node: node is not routine.node)), [])
+
+
 def may_be_older(read, bindings, pauses):
     """Whether a variable may have been assigned before one of these `yield`s, and be read after it."""
     passed = max((end_of(each) for each in pauses if end_of(each) <= start_of(read)), default=(0, 0))

@@ -527,7 +527,7 @@ class Statement:
         for call in self.uses.indirect_calls.get(node, []):
             self.sent["argument", call] |= self.part(self.of(*operands, *node.keywords))
             answers.add((call, WHOLE))
-        if self.names.ordered_list(node):
+        if node in self.uses.orders:
             self.put_in_order(node, operands, answers)
             return result
         return result | self.handled(node) | self.library_result(node, behavior, operands, answers)
@@ -536,9 +536,21 @@ class Statement:
         """It's left to Stet to say whether a list that isn't made here is long-lived."""
         holder, items = operands[0], self.of(*operands[1:])
         reasons = self.part(self.of(*call.keywords) | answers, COMPUTED) | self.own_code(call)
+        if syntax.last_word(call.func) == "reverse":  # Whether it's done at all is the direction.
+            reasons |= self.decided_by(each for each in branches.around(call) if isinstance(each, ast.If))
         self.mutate(holder, self.of(holder), (items | self.own_code(call)) if operands[1:] else set())
         self.rearrange(self.of(holder), reasons)
-        self.sent["ordering", self.uses.values[call]] |= reasons
+        self.sent["into", self.uses.orders[call]] |= reasons
+
+    def sortable(self, node):
+        """The origins of a list that's put in order. This leaves out what its variable had before it was given a
+        copy, and the keys of a new table of lists."""
+        is_local = isinstance(node, ast.Name) and not self.names.dotted(node)
+        latest = assignments.latest(node, self.names.bindings_of(node)) if is_local else []
+        is_known = latest and all(each in self.assigned for each in latest)
+        origins = set().union(*map(self.assigned.get, latest)) if is_known else self.of(node)
+        is_new = any(isinstance(source, (ast.List, ast.ListComp)) for source, _ in origins)
+        return origins - self.of(*map(key_in, self.nodes)) if is_new else origins
 
     def may_store(self, call):
         """Whether it's like `cache.set(key, value)` or `map(rows.append, values)`."""
@@ -593,6 +605,13 @@ def first_replacement(function, name):
             case ast.Assign([ast.Name(target)]) | ast.AnnAssign(ast.Name(target), value=ast.expr()) if target == name:
                 return statement.end_lineno, statement.end_col_offset
     return function.end_lineno, function.end_col_offset
+
+
+def key_in(node):
+    """The key under which this node puts something in a table, if it does."""
+    match node:
+        case ast.Subscript(_, key, ast.Store()) | ast.DictComp(key) | ast.Call(ast.Attribute(_, "setdefault"), [key, *_]):
+            return key
 
 
 def statement_digest(node):

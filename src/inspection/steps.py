@@ -166,7 +166,7 @@ class Steps:
             given = self.of(*operands, *node.keywords)
             self.send(self.statement.part(given) | (set() if behavior else given), ("argument", use, ANY))
         if ordered := self.names.ordered_list(node):
-            self.send(self.of(ordered), ("operand", self.uses.values[node]))
+            self.send(self.statement.sortable(ordered), ("operand", self.uses.orders[node]))
         if node in self.uses.cached_calls:
             self.send(self.of(node.args[0]), ("operand", self.uses.cached_calls[node]))
         if behavior is Behavior.WRAPPER and node.args and node.args[0] in self.uses.values:

@@ -30,6 +30,7 @@ class Uses:
         self.caught = {}  # for a handler, or for anything else that gets the exception being handled, a use for that
         self.implied = {}  # for an expression, a use for the methods that it may run with no call
         self.updates = {}  # for a variable's `+=` or the like, a use that stands for any change that it makes
+        self.orders = {}  # for a call such as `rows.sort()`, a use for the order that it leaves its list in
         self.methods = {}  # for what may take a method from an object, that object's node and a use for the method
         self.receivers = {
             (routine.node.inner.scope, first.arg): routine
@@ -276,6 +277,8 @@ class Uses:
             self.offer_all(node.args[:1] + [each.value for each in node.keywords if each.arg == "fget"])
         if cached := self.names.cached_function(node):
             self.cached_calls[node] = self.add(cached, self.callee_target(cached), Action.call)
+        if self.names.ordered_list(node):
+            self.orders[node] = self.add(node, Target.order, Action.read)
         self.visit_called_arguments(node, name, behavior)
 
     def visit_called_arguments(self, node, name, behavior):
