@@ -4,7 +4,7 @@ import ./aliases { Aliases }
 import ./dispatch { Routes, by_receivers }
 import ./facts { Spot }
 import ./iterators { makes_iterator }
-import ./links { path_to }
+import ./links { Links }
 import ./names { Name }
 import ./nodes { Node, forward }
 import ./service { Service }
@@ -36,19 +36,41 @@ pub fn find(service: Service, aliases: Aliases, changed: Map<Node, Node>) -> Cou
 
   if taken.is_empty() { return Counters {} }
 
-  // An object or a method that comes out of a global or a field lasts as long as that does.
+  // An object that comes out of a global or a field lasts as long as that does.
   links = forward(aliases.edges_where((from, _) => from.spot is not :global(_, _) | :field(_)))
   homeless = aliases.nodes.spread(links, makers)
-  methods = taken.filter(id => homeless.has(Node { spot: :operand(id) }))
-  previous = aliases.nodes.spread(links, methods.map(id => Node { spot: :use(id) }))
-  var holders = Map<Name, Size>()
-  for node, _ in previous {
-    :global(module, name) | :part_of(module, name) = node.spot else continue
-    some(:use(id)) = path_to(previous, node).last()?.spot else panic("the ways start there")
-    holders[Name { module, name }] = id
+  kept = taken.filter(id => {
+    homeless.has(Node { spot: :operand(id) })
+      and aliases.nodes.spread(links, [Node { spot: :use(id) }])
+        .any((node, _) => is_home(service, node.spot))
+  })
+
+  Counters {
+    operands: taken.map(id => Node { spot: :operand(id) }),
+    holders: holders_of(service, kept),
+  }
+}
+
+fn is_home(service: Service, spot: Spot) -> Bool {
+  spot is :global(_, _) | :part_of(_, _) | :field(_)
+    or (spot is :argument(call, _) and service.keeps_arguments(service.references[call]))
+}
+
+// A method that's kept as a module loads belongs to whatever that statement binds.
+fn holders_of(service: Service, methods: Set<Size>) -> Map<Name, Size> {
+  var callers = Links<Int>(), holders = Map<Name, Size>()
+  for call in service.references {
+    if call.use.action is not :call | :plain_method or call.use.is_repeated { continue }
+    for callee in service.routines_of(call) { callers.add(callee, call.use.routine) }
   }
 
-  Counters { operands: taken.map(id => Node { spot: :operand(id) }), holders }
+  for id in methods.filter(id => not service.references[id].use.is_repeated) {
+    for routine, _ in callers.spread([service.references[id].use.routine]) {
+      for name in service.bound_by[routine] { holders[name] = id }
+    }
+  }
+
+  holders
 }
 
 // Where each kind of object is made, with the methods that change it. A class only has those that

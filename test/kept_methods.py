@@ -33,6 +33,8 @@ HOMES = [
     ("@dataclasses.dataclass\nclass Bill:\n    id: int = dataclasses.field(default_factory=@)", "Bill().id"),
     ("def bill(new_id=@): return new_id()", "bill()"), ("NEXT = {'bill': @}", "NEXT['bill']()"),
     ("class Bill:\n    def __init__(self, new_id=@): self.id = new_id()", "Bill().id"),
+    ("class Desk:\n    def __init__(self): self.new_id = @\ndef bill(new_id=Desk().new_id): return new_id()", "bill()"),
+    ("Kind = collections.namedtuple('Kind', 'new_id')\nBILL = Kind(@)\ndef bill(new_id=BILL.new_id): return new_id()", "bill()"),
     ("NEXT = [('bill', @)]", "NEXT[0][1]()"), ("def make(): return @\nNEXT = {'bill': make()}", "NEXT['bill']()"),
 ]
 
@@ -59,6 +61,8 @@ def samples():
         yield service(home, "ids.next_id", ids=f"next_id = {method.replace('$', owner)}")
     yield service(HOMES[2], "ids.ALL.take", ids="ALL = Ids()")
     yield service(("def bill(): return @()", "bill()"), "itertools.count(1).__next__")
+    lines = "class Lines(Ids):\n    def __init__(self): self.last = 0; self.size = len(list(itertools.starmap(@, [()])))"
+    yield service((f"{lines}\nSIZE = int(Lines().size)", "SIZE"), "self.take")
     site = "class Site:\n    def __init__(self): self.pop = 9\nSITE = Site()"
     yield service(("def bill(n=@): return n", "bill()"), "SITE.pop", api=site)
 
