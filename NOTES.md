@@ -59,7 +59,7 @@ None.
 - A thread or a task may still be running if it gets to a `while`, an `async for`, or a `for` that sleeps or goes over `iter`, `count`, `cycle` or `repeat`. Any other counts as a request that's under way.
 - A function's annotations count as copies if it has a decorator, or if the service reads annotations anywhere. Those in a class's body always do.
 - Any other annotation that's evaluated as its module loads counts for the order and for that module's effects, but doesn't get the module listed. If it only names what's already a class, it gives way in a cycle.
-- A module isn't reloaded if such an annotation needs a builtin that one of the running module's own globals would hide, as in `def list() -> list[str]`. A plain `-> list` is no matter.
+- A module isn't reloaded if such an annotation needs a builtin that one of the running module's own globals would hide, as in `def list() -> list[str]`. A plain `-> list` is no matter, and nor is `Optional[list]` beside a function of that name.
 - A module isn't reloaded if it has globals that change at run time, a cache, or an iterator that's still read. That includes a class or a function that keeps something in an attribute, a default argument or a closure, even if a base, a metaclass or a decorator puts it there.
 - Taking a method as a value counts as calling it, if it's `__next__`, `send`, `pop`, `popleft` or `popitem` of an iterator or a container, or one of the service's own that changes its object. What's lost is the global that has the object, or else whatever is bound by the top-level statement that leads to taking it. So sharing another module's counter is a reload.
 - Nor is it if loading it calls anything outside the service that src/inspection/library.py doesn't list as harmless, changes or reads another module's changing globals, or looks for one of its own globals before defining it. An edit that may stop such a module from being imported at start-up needs a restart too.

@@ -54,16 +54,17 @@ pub fn effects(
 
 // A reload leaves a module's old globals in place, so they may hide a builtin from an annotation.
 pub fn hidden_builtins(running: Service, proposed: Service, reloaded: [Text]) -> List<Reason> {
-  proposed.references.filter_map(reference => {
+  loader = Loader(proposed, running.imported(at_start: true))
+  reloaded.flat_map(module => loader.evaluated(module).filter_map(id => {
+    reference = proposed.references[id]
     Use { target: :unbound(name), role: :hint, .. } = reference.use else return none
-    module = reference.module
-    if not reloaded.has(module) or not running.names.definitions.has(Name { module, name }) {
+    if reference.module != module or not running.names.definitions.has(Name { module, name }) {
       return none
     }
 
     detail = "an annotation in the proposed code needs the builtin {name}, but reloading {module} would find its own"
     proposed.reason(reference, :side_effect, detail)
-  })
+  }))
 }
 
 pub fn doubts(service: Service) -> List<Reason> {

@@ -50,10 +50,12 @@ def cycles():
 
 
 def hidden_builtins():
-    for place, annotation, future in product(PLACES[:-1], ["list[str]", "'list[str]'"], ["", FUTURE]):
+    for place, annotation, future in product([*PLACES[:-1], HELPER], ["list[str]", "'list[str]'"], ["", FUTURE]):
         yield {"api.py": f"{future}{place.replace('@', annotation)}\ndef list(): pass\n{EDIT}"}
     for code in [
         "def list() -> list[str]: pass", "def list() -> list: pass", "class Desk:\n  def list(self) -> list[str]: pass",
+        "def set() -> set | None: pass", "def set() -> dict[str, set]: pass", "import typing\ndef set() -> typing.Optional[set]: pass",
+        "import typing\ndef find() -> typing.Optional[set]: pass\nset = 1, 2",
         "«|def list() -> list[str]: pass»", "«def list() -> list[str]: pass|»", "def «list|names»() -> list[str]: pass",
         f"«|{FUTURE}»def list() -> list[str]: pass", f"«{FUTURE}|»def list() -> list[str]: pass",
         *(f"{place.replace('@', 'list[str]')}\ndef list(): pass" for place in UNEVALUATED),

@@ -88,10 +88,18 @@ class Uses:
 
     def is_read_early(self, node):
         """Whether a loading module looks for one of its own globals, which a reload would have left."""
-        if node.context.is_hint and not node.parent.context.is_hint:
-            return False  # Any value will do for the whole of an annotation.
-        is_loading = not node.context.routine.parent and not node.context.is_repeated
-        return is_loading and isinstance(node, ast.Name) and self.has_fallback(node)
+        if not isinstance(node, ast.Name):
+            return False
+        if node.context.is_hint:
+            return hasattr(builtins, node.id) and self.has_fallback(node) and not self.is_only_named(node)
+        return not node.context.routine.parent and not node.context.is_repeated and self.has_fallback(node)
+
+    def is_only_named(self, hint):
+        """Any value will do for a whole annotation, and any function will for the `a` of `Optional[a]`."""
+        if not hint.parent.context.is_hint:
+            return True
+        is_argument = isinstance(hint.parent, ast.Tuple) or getattr(hint.parent, "slice", None) is hint
+        return is_argument and all(isinstance(each, syntax.FUNCTIONS) for each in self.names.bindings_of(hint))
 
     def visit(self, node):
         if self.is_read_early(node):
