@@ -10,7 +10,7 @@ import ./service { Reference, Service }
 // Gives each such call the functions and classes that get to its field, as its choices.
 pub fn resolve(edit service: Service, aliases: Aliases) {
   (named, unnamed) = ends(service, aliases)
-  direct = aliases.edges_where((_, to) => to.spot is not :any_argument(_) | :any_result)
+  direct = aliases.edges_where((from, _) => not is_crowded(service, from.spot))
   routes = Routes(aliases, direct, named + unnamed)
   var choices = List<(Size, Size)>(), taken = List<Node>()
   for id, reference in service.references {
@@ -19,10 +19,10 @@ pub fn resolve(edit service: Service, aliases: Aliases) {
     for call in routes.from([Node { spot: :use(id) }]) { choices.push((call, id)) }
   }
 
-  // Following each function through the indirect calls would take too long, so those go together.
+  // Following each function through those spots would take too long, so the call may run any.
   passed_on = aliases.nodes.spread(forward(aliases.edges), taken)
     .keys()
-    .filter(node => node.spot is :any_argument(_) | :any_result)
+    .filter(node => is_crowded(service, node.spot))
   open = Routes(aliases, aliases.edges, named)
     .from_where(passed_on, (call, _) => may_call_any_field(service, aliases, call))
 
@@ -30,6 +30,15 @@ pub fn resolve(edit service: Service, aliases: Aliases) {
   for (call, choice) in choices { references[call].choices.push(choice) }
   for call in open { references[call].callees.is_indirect = true }
   service.references = references
+}
+
+// Whether the values of unrelated code meet here, by way of a shared name or an indirect call.
+fn is_crowded(service: Service, spot: Spot) -> Bool {
+  match spot {
+    :parameter(id, _) | :returned(id) => service.routines[id].kind is :method | :implicit
+    :any_argument(_) | :any_result | :every_argument | :field(_) | :receiver(_) => true
+    else => false
+  }
 }
 
 // Each call, after a spot whose value may be in its field. The second list is for the fields whose

@@ -54,6 +54,8 @@ FIELDS = [
     ("ONE = argparse.Namespace(rules=Bag(get=late))", "v = ONE.rules.get()"),
     ("ONE = Bag(**{'work_out': late})", "v = ONE.work_out()"), ("ONE = Bag()\nONE.work_out = late", "v = ONE.work_out()"),
     ("ONE = Bag()\nfor name in ['work_out']: setattr(ONE, name, late)", "v = ONE.work_out()"),
+    ("class Rules:\n  def __init__(self, **rules): self.__dict__.update(rules)\nONE = Rules(a=late)", "v = ONE.a()"),
+    (CHARGE + "class Desk:\n  def charge(self, f): return Charge('late', f)", "v = Desk().charge(late).work_out()"),
     ("class Rules: pass\nONE = Rules()\nONE.work_out = late", "v = ONE.work_out()"),
     ("PARSER = argparse.ArgumentParser()\nPARSER.set_defaults(func=late)", "v = PARSER.parse_args([]).func()"),
     ("", "v = late.__call__()"), ("RULES = [late]", "v = RULES[0].__call__()"), ("", "call = late.__call__\nv = call()"),
