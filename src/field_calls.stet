@@ -20,9 +20,10 @@ pub fn resolve(edit service: Service, aliases: Aliases) {
   }
 
   // Following each function through those spots would take too long, so the call may run any.
-  passed_on = aliases.nodes.spread(forward(aliases.edges), taken)
-    .keys()
-    .filter(node => is_crowded(service, node.spot))
+  reached = forward(aliases.edges).spread(aliases.nodes.numbers(taken))
+  passed_on = aliases.edges
+    .filter(((from, _)) => reached.has(from) and is_crowded(service, aliases.nodes.at(from).spot))
+    .map(edge => aliases.nodes.at(edge.1))
   open = Routes(aliases, aliases.edges, named)
     .from_where(passed_on, (call, _) => may_call_any_field(service, aliases, call))
 
