@@ -43,6 +43,7 @@ None.
 - A value that's given to one of the service's operators, to a call of one of its objects, or to a generator's `send` is treated as in an ordinary call. A long-lived generator stores whatever it may read from a variable after a later `yield`.
 - A `get` whose result is thrown away, or assigned to `_`, is no lookup, and may keep its arguments.
 - A list or an object is taken to be long-lived if it's changed through a parameter, or through a field that's ever given one from elsewhere.
+- A function that a main loop defines lasts for its round, like the loop's variables, unless it's stored, given to a library or carried to the next.
 - A text such as "jobs:poll" or "jobs.poll" counts as the global that it spells.
 - Proposed source that doesn't compile gets no advice, and exit code 2.
 - An object is long-lived if a global, a default argument or another long-lived object holds it, if it's stored or given to a library, or if an endless loop carries it from one round to the next.

@@ -134,6 +134,8 @@ Some of the rules in NOTES.md are guesses, and it takes their limits on trust to
 | The order of modules with effects matters | the order of libraries, or of modules that only a callback imports | two effects that have nothing to do with each other |
 | A loop that leads on to a main loop is start-up | one that a library or a registered hook's helper runs, or that's only followed by the likes of `app.run()` | a real main loop, if another follows it at shutdown |
 | An operator or a `send` is a call | an object that a library hands back, or an operator that a library applies, as `sum` does | an operator of a list that holds such an object |
+| A sorted list is long-lived if it's seen to be kept | a kept list that a library hands back or that a helper adds to a new table, a sum of two lists that a helper sorts before it's stored, or a lone `if` around a `sort` | a copy in a field with a kept one's name, or in a table that a helper builds from long-lived data |
+| A call of a field runs the functions that get to it | a partial's `func`, or a function that comes by a method or another field, if its field's name is computed or is a method's too | a method with the name of a field that holds an edited function |
 
 Patching takes all of that on trust, and these too:
 - The running source is what's running, including earlier patches, and the files in place are the proposed ones.
@@ -157,11 +159,38 @@ Patching takes all of that on trust, and these too:
 
 After a patch, tracebacks may show the wrong lines for the file's other functions. Patching also undoes `gc.freeze()`.
 
+## Known limits
+These get a reload or a patch today, though they need a restart. Until that's mended, the advice takes it on trust that
+the service has none of them. REVIEWS.md has examples.
+
+A reload loses or makes again:
+- what an enum's members, a class made by `type(…)`, a function's `__dict__` or a named tuple's defaults have built up
+- a list or a dict that `re` or `urllib.parse` made, or that's bound by `*rest`, if it's only changed indirectly
+- changes made by `*=`, or by a method such as `insert` or `discard` that's taken as a value
+- a global that a function binds by importing a library
+- a default from a library's function, as in `default_factory=secrets.token_hex`
+- a table that was filled from another module's csv reader or cursor
+
+Something old stays in use:
+- a value or an order from a container's method that's called by way of a variable, a partial or `getattr`, from
+  `insort` with its list as a keyword, or from the likes of `difference_update`, `rotate` and `move_to_end`
+- the fields of a stored `parse_qs` dict, or of an object whose nested class or partial is called through a variable
+- the code or a setting of an open connection, as in a `handle` with `for line in self.rfile`
+- a name that an earlier reload left behind, a removed docstring, or a module's own `__annotations__`
+- a name that a top-level main loop imports in just one round, or that the main program sets when it's imported
+- a function that's a key of a cache or is put in a set by `|=`, or one that a patched `TYPE_CHECKING` chose
+- the order of two modules' effects, where a setting decides it
+- the code or the settings of a package that an `--ignore` pattern hides
+
+A reload may fail, or find a name that wasn't there at start-up:
+- in a package whose `__init__.py` binds or deletes a submodule's name, or in a cycle of imports
+- where a helper uses a builtin as its module loads, outside an annotation, and the module defines that name further down
+
 ## What's proved, and what's only tested
 The command first reads the source to find things: each module's globals, the places that use them, the long-lived
 objects, and any obstacle to a reload, such as state that it would reset. Then it decides. The deciding is proved, but
 the finding is only tested, so **it isn't proved that following the advice is safe**. Nor is it proved that the command
-never crashes before it answers. REVIEWS.md has known cases of both.
+never crashes before it answers.
 
 Files and names are compared by digests, which leave out comments and layout. Given those, and what was found, it's
 proved that without `--patch`:
@@ -173,9 +202,10 @@ proved that without `--patch`:
   running source that doesn't compile, if anything has changed.
 - Unless the answer is a restart, it lists each existing module that's edited, that has a changed
   global, or that copied a changed name or computed something from one as it loaded. A name has changed if
-  it's added or removed, if its digest differs, or if it's such a copy itself.
+  it's added or removed, if its digest differs, or if it's such a copy itself. This leaves out an annotation
+  that nothing reads.
 - A listed module comes after each listed one whose changed name its top-level code uses, in either version.
-  The main program is never listed.
+  That includes such an annotation, unless it only names what's already a class. The main program is never listed.
 - It's a restart if a long-lived object's class has other fields, or if other code was found to give the object
   other fields.
 - It's a restart if something stale was found to be held or still running, if state would be lost, or if the service
@@ -192,7 +222,8 @@ With `--patch`, and given which functions and constants were found to be edited 
 - Such an answer's reloads meet the rules above, with a patched module's own edits left out. It's only given if
   no obstacle was found, so none of its reloads resets any state that was found, and no set-up was found to change.
 - An existing module is reloaded, and not patched, if its top-level code itself reads a patched constant, outside a
-  loop that reads it again. The same goes for reading it through a function, but that's only tested.
+  loop that reads it again or an annotation that nothing reads. The same goes for reading it through a function, but
+  that's only tested.
 - A link, or any other file that rules out a reload, still gives a restart, and every restart still has a reason.
 
 Either way, it's proved that nothing but the answer is printed as advice, and that the exit code is 1 for a restart,
@@ -206,7 +237,8 @@ Only tested:
 - That the other obstacles, such as side effects and removed names, give a restart once they're found.
 - Staleness that comes by a function that's chosen at run time, a method that's only known by its name, an
   added module, or the second copy that a reload makes of an unchanged class or table.
-- The order for unchanged names, export lists, new modules and the functions that a module calls as it loads.
+- The order for unchanged names, export lists, new modules, a class that an annotation only names, and the functions
+  that a module calls as it loads.
 - Which modules are patchable, all that a patched function has computed, stored or left running, the order of
   the patches, the `not patchable` reasons, and the patcher itself, including the value that it gives a constant.
 - Which constants count as patched, and what else was computed or stored from one. So is the rule that they're only
@@ -217,10 +249,11 @@ The limits in package.stet and Python's sandbox stop the command from writing an
 test/run.sh tests that it neither runs nor changes the service's code.
 
 Besides the examples in src/*.tests, test/comments.py puts comments wherever they can go, and makes about 2,000
-small edits that Python's compiler says are changes. The other Python scripts generate services and edits, make the
-reloads in a real Python process, and compare its answers with a fresh start's. Each also fails if one of its
-edits that gets a reload today becomes a restart. Where `--patch` avoids a restart, they follow that advice too.
-test/making_patches.py tries the patcher.
+small edits that Python's compiler says are changes. test/any_source.py checks that about 4,000 modules, with each
+kind of statement and expression nested in each other, all get advice. The other Python scripts generate
+services and edits, make the reloads in a real Python process, and compare its answers with a fresh start's.
+Each also fails if one of its edits that gets a reload today becomes a restart. Where `--patch` avoids a restart,
+they follow that advice too. test/making_patches.py tries the patcher.
 
 | Script in test/ | What it varies |
 |-|-|
@@ -230,6 +263,10 @@ test/making_patches.py tries the patcher.
 | copied_names.py | export lists, star imports, and optional or conditional names and modules |
 | stored_fields.py | who makes an object, what keeps it, and how a helper changes its fields |
 | kept_state.py | where a module hides a list or an iterator, and whether that's changed, copied or only read |
+| kept_methods.py | which method of a counter or a pool is kept, where, and which module has its object |
+| kept_orders.py | how a list is put in order, and whether it's kept or is a copy |
+| called_values.py | how a setting chooses what's called, is bound into it, or is read by a function in a field |
+| annotations.py | where an annotation is, what it names or calls, and whether it's evaluated |
 | stored_values.py | how an edited number goes into a value, and how that's stored or cached |
 | chosen_values.py | how a test chooses between two assignments, and where they're made |
 | set_up.py | how a library's object is made, kept and set up, and whether the edit is to that or to a query |
@@ -242,6 +279,7 @@ test/making_patches.py tries the patcher.
 | running_code.py | what main loops and threads hold on to, and how start-up gets to the main loop |
 | hidden_copies.py | code that runs with no call, odd spellings of a name, and functions that are compared |
 
-A service of 45,000 lines takes 35 to 60 seconds, and 500 to 650 MB. If that gives a restart and some module
+A service of 45,000 lines takes 40 to 70 seconds, and 550 to 700 MB. If that gives a restart and some module
 is patchable, `--patch` analyzes it again, and takes nearly three times as long in all, with 60% more memory.
 If both functions and constants may be patched, it compares the versions once more, with up to 40% more memory again.
+One function of many hundreds of lines can take minutes.

@@ -1,4 +1,6 @@
 # Reviews
+Bugs 3, 4, 10 and 13 have since been fixed, and so have the counters in 11 and the `pop` and `popleft` in 2. The rest
+stand, and README.md gives those that make the advice unsafe as limits.
 
 ## 2027-01-08, at f7bc975
 I wrote about 270 small services with an edit each. Where the built command didn't say to restart, I followed its
