@@ -610,7 +610,9 @@ def first_replacement(function, name):
 def key_in(node):
     """The key under which this node puts something in a table, if it does."""
     match node:
-        case ast.Subscript(_, key, ast.Store()) | ast.DictComp(key) | ast.Call(ast.Attribute(_, "setdefault"), [key, *_]):
+        case ast.Subscript(_, key, ast.Store()) | ast.DictComp(key):
+            return key
+        case ast.Call(ast.Attribute(_, "setdefault"), [key, *_]):
             return key
 
 
