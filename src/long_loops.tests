@@ -1,4 +1,4 @@
-import ./samples { patching_outcome }
+import ./samples { patching_outcome, patching_verdict_for }
 
 // The outcome when `fee` is edited, and start-up runs a function with this body.
 fn working(body: Str, start: Str = "threading.Thread(target=work).start()") -> Text {
@@ -77,4 +77,34 @@ test "it doesn't if more work follows it, or if it keeps a result" {
     "ns = []\nwhile input(): ns.append(fee()); print(ns)",
   )
   expect serving(code).all(outcome => outcome.starts_with("restart"))
+}
+
+const monitored = """
+  # app.py
+  import sys, threading
+  import monitor
+  threading.Thread(target=monitor.watch, daemon=True).start()
+  for line in sys.stdin: print(len(monitor.SEEN))
+  # monitor.py
+  import time
+  SEEN = []
+  STOP = []
+  def warning():
+    return "Link down"
+  def watch():
+    while not STOP:
+      time.sleep(60)
+      SEEN.append(0)
+      print(warning())
+  """
+
+test "what a thread's loop calls can be patched, but the loop itself can't" {
+  expect patching_verdict_for(monitored.replace("down", "«down|is down»")).text()
+    == "Patch:\n  monitor:warning  (monitor.py:4)\n"
+  expect patching_verdict_for(monitored.replace("60", "«60|30»")).text() == """
+    Restart, because:
+      app.py:3: start-up: it has already run monitor.watch, which has changed, and the main program can't be reloaded
+      monitor.py:6: running code: the service may never return from monitor.watch, which has changed
+
+    """
 }

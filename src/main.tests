@@ -67,6 +67,43 @@ test "an edit is reloaded beside one that's unchanged" with scenarios {
   })
 }
 
+test "a subclass and a default argument are reloaded beside an ignored log" with scenarios {
+  with_service(() => {
+    for (folder, vat) in [("old", 13), ("new", 15)] {
+      write_file(
+        "{folder}/billing.py",
+        """
+          import gold, notices
+          def fee(): return gold.Gold().price(), notices.footer()
+          """,
+      )
+      write_file("{folder}/gold.py", "import plans\nclass Gold(plans.Plan): pass")
+      write_file("{folder}/notices.py", "import plans\ndef footer(vat=plans.VAT): return vat")
+      write_file("{folder}/plans.py", "VAT = {vat}\nclass Plan:\n  def price(self): return VAT")
+      write_file("{folder}/service.log", "started in {folder}")
+    }
+
+    expect run_command("{usual} --ignore '*.log'") == CommandResult {
+      stdout: """
+        Reload, in this order:
+          plans  (edited)
+          gold  (gold.py:2: subclass: it keeps plans.Plan, which reloading plans replaces)
+          notices  (notices.py:2: default argument: it keeps plans.VAT, which has changed)
+
+        """,
+    }
+  })
+}
+
+test "an ignored name is hidden at any depth, unless it begins with a slash" with scenarios {
+  with_service(() => {
+    write_file("old/net/logs/__init__.py", "LEVEL = 1")
+    write_file("new/net/logs/__init__.py", "LEVEL = 2")
+    expect run_command("{usual} --ignore logs") == CommandResult { stdout: "Nothing to do.\n" }
+    expect run_command("{usual} --ignore /logs").exit_code == 1
+  })
+}
+
 test "a file's name can't add a line to the advice" with scenarios {
   with_service(() => {
     write_file("old/a\nb.py", "")
@@ -94,7 +131,7 @@ test "running source that doesn't compile requires a restart" with scenarios {
 test "proposed source that doesn't compile is refused" with scenarios {
   with_service(() => {
     write_file("new/billing.py", "def fee()\n")
-    expect run_command(usual)
+    expect run_command(usual + each("", " --patch"))
       == refusal("the proposed billing.py doesn't compile (line 1: expected ':')")
   })
 }

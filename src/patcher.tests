@@ -1,4 +1,4 @@
-import ./samples { patched, served, sources_in, snapshot_of }
+import ./samples { main_program, patched, patching_verdict_for, served, sources_in, snapshot_of }
 import ./advice { advise }
 
 fn shipped() -> Text { source.utf8_lossy() }
@@ -57,4 +57,31 @@ test "constants aren't patched in a service that has the first patcher, but func
   expect patched("{api}# patcher.py\n{first()}") == "patch api:handle"
   expect patched("{api}N = «1|2»\n# patcher.py\n{first()}")
     == "restart: api.py:2 lost state, api.py:4 not patchable"
+}
+
+test "a timeout beside the sessions is patched, unless the patcher is the first" {
+  sample = main_program + """
+    # api.py
+    import patcher, sessions
+    def handle(x):
+      sessions.log_in(x)
+      return sessions.is_live(x, 5000)
+    def fix(names): patcher.patch(*names)
+    # sessions.py
+    TIMEOUT = «3600|7200»
+    ACTIVE = \{}
+    def log_in(member):
+      ACTIVE[member] = True
+    def is_live(member, idle): return member in ACTIVE and idle < TIMEOUT
+    # patcher.py
+
+    """
+  expect patching_verdict_for(sample + shipped()).text()
+    == "Patch:\n  sessions:TIMEOUT  (sessions.py:1)\n"
+  expect patching_verdict_for(sample + first()).text() == """
+    Restart, because:
+      sessions.py:1: not patchable: the edit changes the assignment to TIMEOUT
+      sessions.py:2: lost state: reloading sessions would reset ACTIVE, which sessions.py:4 changes or shares
+
+    """
 }

@@ -1,4 +1,4 @@
-import ./samples { outcome, served }
+import ./samples { outcome, served, served_text }
 
 test "a supplier comes first even if the name that's copied is unchanged" {
   line = each("from rates import FEE", "«|from rates import FEE»", "«from rates import FEE|»")
@@ -38,4 +38,22 @@ test "a module comes after the one whose new class its annotation names" {
     «|class Member: pass»
     """)
     == "reload models api"
+}
+
+test "a cycle of changed names gives a reason in each module" {
+  expect served_text("""
+    # api.py
+    VAT = «13|15»
+    from tariffs import BASIC
+    def handle(x): return BASIC, VAT
+    # tariffs.py
+    from api import VAT
+    BASIC = «500|600»
+    """)
+    == """
+      Restart, because:
+        api.py: import cycle: it has to be reloaded after tariffs, which has to come after it
+        tariffs.py: import cycle: it has to be reloaded after api, which has to come after it
+
+      """
 }
