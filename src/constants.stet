@@ -1,5 +1,6 @@
 // Finds the names that look like constants in their own file, but that something else may bind too.
 // A patch would overwrite what the service has put in one, or be overwritten itself.
+import ./call_graph { CallGraph }
 import ./links { Links }
 import ./names { Name }
 import ./python { Edit }
@@ -75,20 +76,10 @@ fn unknown_stars(service: Service) -> List<Int> {
 
 // The statements that may still be running, since they're in a main loop or lead to one.
 fn waiting_statements(service: Service) -> List<Int> {
-  var callers = Links<Int>(), looping = List<Int>()
-  for id, call in service.references {
-    if service.fresh.has(id) { looping.push(call.use.routine) }
-    if call.use.action is not :call { continue }
-    for callee in service.routines_of(call) {
-      if not service.starts_task(call, callee) { callers.add(callee, call.use.routine) }
-    }
-  }
-
-  for id, routine in service.routines {
-    if routine.never_returns { looping.push(id) }
-  }
-
-  callers.spread(looping).keys().filter(id => service.routines[id].kind is :statement)
+  graph = CallGraph(service, :waiting_statements)
+  serving = service.fresh.map(id => Int(service.references[id].use.routine))
+  waiting = graph.leading_to_loops(:endless).union(graph.leading_to(serving))
+  waiting.keys().filter(id => service.routines[id].kind is :statement)
 }
 
 // Whether a global is bound above one of these statements of its module.

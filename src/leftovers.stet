@@ -1,7 +1,7 @@
 // Reasons to restart that come from what the service has made or started since it loaded.
+import ./call_graph { CallGraph }
 import ./callees { is_call }
 import ./lifetimes { Keeping, Lifetimes }
-import ./links { Links }
 import ./names { Name }
 import ./service { FunctionKey, Service }
 import ./staleness { Staleness }
@@ -133,19 +133,10 @@ pub fn changed_stores(
 
 // A function that's still running goes on with its old code, and so does the one that called it.
 pub fn stale_frames(service: Service, staleness: Staleness) -> List<Reason> {
-  var callers = Links<Int>(), endless = List<Int>()
-  for reference in service.references {
-    if not is_call(reference.use.action) { continue }
-    for callee in reference.callees.routines { callers.add(callee, reference.use.routine) }
-  }
-
-  for id, routine in service.routines {
-    if routine.never_returns { endless.push(id) }
-  }
-
-  waiting = callers.spread(endless).keys()
-  var reasons = stale_rounds(service, staleness, Set.of(waiting))
-  for id in Set.of(waiting + long_tasks(service, callers)) {
+  graph = CallGraph(service, :stale_frames)
+  waiting = graph.leading_to_loops(:endless)
+  var reasons = stale_rounds(service, staleness, waiting)
+  for id in Set.of(waiting.keys() + long_tasks(graph)) {
     if service.routines[id].kind is :statement { continue }  // It's reported with its module.
 
     subject = staleness.about_routine(service, id) else continue
@@ -158,19 +149,9 @@ pub fn stale_frames(service: Service, staleness: Staleness) -> List<Reason> {
 
 // A task that loops may go on for days, even if its loop can end. These are the routines that it
 // would then be in.
-fn long_tasks(service: Service, callers: Links<Int>) -> List<Int> {
-  var calls = Links<Int>(), tasks = List<Int>(), looping = List<Int>()
-  for call in service.references {
-    if not is_call(call.use.action) { continue }
-    for callee in call.callees.routines {
-      if service.starts_task(call, callee) { tasks.push(callee) }
-      if service.routines[callee].may_go_on { looping.push(callee) }
-      if not call.use.is_repeated { calls.add(call.use.routine, callee) }
-    }
-  }
-
-  leads_to_loop = callers.spread(looping)
-  calls.spread(tasks).keys().filter(id => leads_to_loop.has(id))
+fn long_tasks(graph: CallGraph) -> List<Int> {
+  leads_to_loop = graph.leading_to_loops(:long)
+  graph.run_by(graph.tasks).keys().filter(id => leads_to_loop.has(id))
 }
 
 // A loop that calls one of the `waiting` routines may never go round to look anything up again.

@@ -1,9 +1,8 @@
 // Reasons to restart that come from code which a patch can't reach: what a function's old body has
 // made, and a call of it that's still running. Those may hold a patched constant's old value too.
 import ./aliases { Aliases }
-import ./callees { is_call }
+import ./call_graph { CallGraph }
 import ./lifetimes { Lifetimes }
-import ./links { Links }
 import ./long_loops
 import ./names { Name }
 import ./nodes { Node, at_any_depth }
@@ -86,20 +85,8 @@ const starter_words: List<Text> = [
 // The patched functions that may be in a loop which a library started, and those that may have read
 // a patched constant for the whole of such a loop.
 fn started_loops(service: Service, aliases: Aliases) -> List<Reason> {
-  var calls = Links<Int>(), callers = Links<Int>(), looping = List<Int>()
-  for call in service.references {
-    if not is_call(call.use.action) { continue }
-    for callee in service.routines_of(call) {
-      if not call.use.is_repeated { calls.add(call.use.routine, callee) }
-      callers.add(callee, call.use.routine)
-    }
-  }
-
-  for id, routine in service.routines {
-    if routine.may_go_on or routine.never_returns { looping.push(id) }
-  }
-
-  leads_to_loop = callers.spread(looping)
+  graph = CallGraph(service, :started_loops)
+  leads_to_loop = graph.leading_to_loops(:long)
   var afresh =
     Set.of(long_loops.with_short_rounds(service, leads_to_loop).flat_map(each => each.fresh))
   for id, reference in service.references {
@@ -107,7 +94,7 @@ fn started_loops(service: Service, aliases: Aliases) -> List<Reason> {
   }
 
   readers = constant_readers(service, except: afresh)
-  calls.spread(started_routines(service, aliases)).filter_map((id, _) => {
+  graph.run_by(started_routines(service, aliases)).filter_map(id => {
     if not leads_to_loop.has(id) { return none }
     why = if service.patched_around(id) == id {
       "has changed"
