@@ -3,25 +3,24 @@
 The order of statements is ignored, so a variable holds all that it's ever given, apart from a
 default argument that's sure to have been replaced. After a branch or a loop, a variable or a container
 that was changed there is also computed from its test. So is anything else that's assigned in several places.
-
-An expression's value is a set of origins. An origin is a use's position, the node that made a
-container, or a spot that only steps.py follows, along with how close the value is to it.
 """
 import ast
 from collections import defaultdict
 from itertools import groupby
 
-from stet import Action, Closeness, Condition, Flow, ObjectKind, RoutineKind, Sink, Target
+from stet import Action, Condition, Flow, ObjectKind, RoutineKind, Sink, Target
 
 from . import assignments, branches, choices, library, operators, syntax
 from .definitions import is_alias
 from .library import Behavior
 from .names import bound_name, variable
+from .origins import (
+    ATTRIBUTE, CLOSENESS, COMPUTED, ITEM, WHOLE, Container, FromSpot, FromUse, at, computed, only, part, positions,
+    uncomputed, uses_in,
+)
 from .outline import Defined, parameters
 from .uses import takes_class
 
-CLOSENESS = [Closeness.whole, Closeness.item, Closeness.attribute, Closeness.computed]
-WHOLE, ITEM, ATTRIBUTE, COMPUTED = range(4)
 STORED, MUTATED, RAISED = ("stored",), ("mutated",), ("raised",)
 RAISERS = (ast.Raise, ast.Assert)
 BLOCKS = {"body", "orelse", "finalbody", "handlers", "cases"}
@@ -40,7 +39,8 @@ class Statement:
     def __init__(self, nodes, names, uses, routines):
         self.nodes, self.names, self.uses, self.routines = nodes, names, uses, routines
         self.code_uses, self.changed_defaults = {}, set()
-        self.values, self.variables, self.contents, self.sent = (defaultdict(set) for _ in range(4))
+        self.values, self.variables, self.sent = (defaultdict(set) for _ in range(3))
+        self.containers = {}  # by node
         self.objects, self.parameters = {}, {}  # for a node, its use
         self.changes = defaultdict(list)  # for a node, the uses that steps.py adds for what it changes
         self.pieces = defaultdict(dict)  # for a call, the use of each node that takes a piece of its result
@@ -55,16 +55,16 @@ class Statement:
         self.rivalries = choices.find_choosers(nodes, names, routines)  # likewise, for an assignment to anything else
         for function in filter(syntax.is_function, self.nodes):
             self.enter(function)
-        self.sent[STORED] |= {(uses.cached_calls[node], WHOLE) for node in nodes if node in uses.cached_calls}
+        self.sent[STORED] |= {FromUse(uses.cached_calls[node]) for node in nodes if node in uses.cached_calls}
         known = -1
         while known < self.size():
             known = self.size()
             for node in self.nodes:
                 self.values[node] = self.evaluate(node) or set()
                 if node in uses.implied:
-                    self.values[node] = self.values[node] | {(uses.implied[node], COMPUTED)}
+                    self.values[node] = self.values[node] | {FromUse(uses.implied[node], COMPUTED)}
                 if node in uses.methods:
-                    self.values[node] = self.values[node] | {(("use", uses.methods[node][1]), WHOLE)}
+                    self.values[node] = self.values[node] | at("use", uses.methods[node][1])
         self.keep_carried_variables()
         self.keep_suspended_variables()
         for node in nodes:
@@ -75,7 +75,7 @@ class Statement:
     def flows(self):
         for (kind, *details), origins in sorted(self.sent.items(), key=lambda entry: entry[0]):
             sink = getattr(Sink, kind)(*details) if details else getattr(Sink, kind)
-            for use, closeness in sorted(self.uses_in(origins)):
+            for use, closeness in sorted(uses_in(origins)):
                 yield Flow(use, sink, CLOSENESS[closeness])
 
     def conditions(self):
@@ -84,13 +84,14 @@ class Statement:
                 inside = syntax.walk_outside([node], lambda each: isinstance(each, (ast.expr, *syntax.FUNCTIONS)))
                 has_exit = any(isinstance(each, (ast.Return, ast.Break, ast.Continue)) for each in inside)
                 routine = node.context.routine
-                inputs = sorted({use for use, _ in self.uses_in(self.of(node.test))})
+                inputs = sorted(positions(self.of(node.test)))
                 last = routine.node if has_exit else node
                 yield Condition(routine.index, node.lineno, last.end_lineno, syntax.digest([node.test]), inputs)
 
     def size(self):
-        tables = self.variables, self.defaults, self.contents, self.tests
-        return sum(len(origins) for table in tables for origins in table.values())
+        tables = self.variables, self.defaults, self.tests
+        held = sum(len(container.contents) for container in self.containers.values())
+        return held + sum(len(origins) for table in tables for origins in table.values())
 
     def enter(self, function):
         for parameter in parameters(function):
@@ -99,15 +100,15 @@ class Statement:
             self.replaced_at[key] = first_replacement(function, parameter.arg)
             target = Target.receiver if key in self.uses.receivers else Target.parameter
             self.parameters[parameter] = self.uses.add(parameter, target, Action.read, context=function.inner)
-            self.variables[key].add((self.parameters[parameter], WHOLE))
+            self.variables[key].add(FromUse(self.parameters[parameter]))
             if key in self.uses.receivers and takes_class(function.routine):
-                self.variables[key].add((("receiver", function.routine.index), WHOLE))
+                self.variables[key] |= at("receiver", function.routine.index)
             if key not in self.uses.receivers:
                 self.variables[key] |= self.handled(function)
 
     def handled(self, node):
         """An origin for what a node gets to know about the exception that's being handled."""
-        return {(self.uses.caught[node], COMPUTED)} if node in self.uses.caught else set()
+        return {FromUse(self.uses.caught[node], COMPUTED)} if node in self.uses.caught else set()
 
     def note_tried(self, node):
         """Notes the code that a caught exception comes from, unless it may come from anywhere."""
@@ -116,12 +117,12 @@ class Statement:
             tried = list(syntax.walk_outside(handler.parent.body, syntax.is_function))
             if not any(isinstance(each, ast.Yield) for each in tried):  # A context manager catches its caller's.
                 origins = self.of(*tried).union(*map(self.own_use, tried))
-                self.sent["tried", self.uses.caught[node]] |= self.part(origins, COMPUTED) | self.raised_by(tried)
+                self.sent["tried", self.uses.caught[node]] |= computed(origins) | self.raised_by(tried)
 
     def raised_by(self, nodes):
         """The origins of what these nodes say, if they raise or assert."""
         said = [node.exc if isinstance(node, ast.Raise) else node.msg for node in nodes if isinstance(node, RAISERS)]
-        return self.part(self.of(*said), COMPUTED).union(*(self.code(each, each.context) for each in said if each))
+        return computed(self.of(*said)).union(*(self.code(each, each.context) for each in said if each))
 
     def keep_carried_variables(self):
         """A variable that an endless loop shares with the code around it, or between rounds, lasts as long as it."""
@@ -162,30 +163,20 @@ class Statement:
     def call_operators(self, node):
         for special, receiver, argument in operators.calls_in(node):
             for name in sorted(self.uses.method_names.get(special, [])):
-                if objects := {origin for origin in self.flatten(self.of(receiver)) if origin[1] < COMPUTED}:
+                if objects := uncomputed(self.of(receiver)):
                     use = self.uses.add(node, Target.operator(name), Action.plain_method)
                     arguments = [self.of(argument), self.assigned.get(node, set())]
                     self.operations[use] = self.of(receiver), arguments
                     self.sent["receiver", use] |= objects
                     self.sent["argument", use] |= self.own_code(node).union(*arguments)
 
-    def flatten(self, origins):
-        """Replaces each container with all that's in it."""
-        found, pending = set(origins), list(origins)
-        while pending:
-            inner = self.contents.get(pending.pop()[0], set()) - found
-            found |= inner
-            pending += inner
-        return {origin for origin in found if not isinstance(origin[0], ast.AST)}
-
-    def uses_in(self, origins):
-        return [origin for origin in self.flatten(origins) if isinstance(origin[0], int)]
-
     def container(self, node, origins):
-        self.contents[node] |= origins
+        if node not in self.containers:
+            self.containers[node] = Container(node)
+        self.containers[node].contents |= origins
         is_merged_dict = isinstance(node, ast.BinOp) and isinstance(node.op, ast.BitOr)
         is_object = is_merged_dict or self.names.is_container(node) or self.is_local_copy(node)
-        return {(node, WHOLE)} | (self.new_object(node) if is_object else set())
+        return {self.containers[node]} | (self.new_object(node) if is_object else set())
 
     def is_local_copy(self, node):
         """As in `rows = ROWS[:]` or `rows = ROWS + [row]`, which a helper may go on to sort."""
@@ -199,7 +190,7 @@ class Statement:
     def new_object(self, node):
         if node not in self.objects:
             self.objects[node] = self.uses.add(node, Target.object(self.kind_of(node)), Action.read)
-        return {(("use", self.objects[node]), WHOLE)}
+        return at("use", self.objects[node])
 
     def piece(self, node, value):
         """If the value is a call's result, an origin that tells this piece of it from the others."""
@@ -208,7 +199,7 @@ class Statement:
             return set()
         if node not in self.pieces[call]:
             self.pieces[call][node] = self.uses.add(node, Target.piece, Action.read)
-        return {(("use", self.pieces[call][node]), WHOLE)}
+        return at("use", self.pieces[call][node])
 
     def kind_of(self, node):
         maker = isinstance(node, ast.Call) and self.names.library_name(node.func)
@@ -229,19 +220,11 @@ class Statement:
             return any(isinstance(node, ast.Call) for node in ast.walk(factory))
         return not self.uses.is_harmless(factory)
 
-    def part(self, origins, closeness=ITEM):
-        if closeness == COMPUTED:
-            return {(use, COMPUTED) for use, _ in self.uses_in(origins)}
-        return set().union(*(
-            self.contents[source] if isinstance(source, ast.AST) else {(source, max(was, closeness))}
-            for source, was in origins
-        ))
-
     def of(self, *nodes):
         return set().union(*(self.values[node] for node in nodes if node is not None))
 
     def own_use(self, node, closeness=WHOLE):
-        return {(self.uses.values[node], closeness)} if node in self.uses.values else set()
+        return {FromUse(self.uses.values[node], closeness)} if node in self.uses.values else set()
 
     def own_code(self, node):
         """An origin for the code of a function's statement, which has a hand in all that it passes on."""
@@ -254,7 +237,7 @@ class Statement:
             digest = statement_digest(node) if isinstance(node, ast.stmt) else syntax.digest([node])
             use = self.uses.add(node, Target.code(digest), Action.read, context=context)
             self.code_uses[node, context.routine] = use
-        return {(self.code_uses[node, context.routine], COMPUTED)}
+        return {FromUse(self.code_uses[node, context.routine], COMPUTED)}
 
     def decided_by(self, deciders):
         return set().union(*(self.tests[branch] for branch in deciders))
@@ -273,40 +256,40 @@ class Statement:
             case ast.Name(name):
                 return self.read_variable(node, variable(node, name))
             case ast.Attribute(value, "__class__") if self.uses.own_class(node):
-                return self.part(self.of(value), ATTRIBUTE) | self.own_use(node) | self.of(value)
+                return part(self.of(value), ATTRIBUTE) | self.own_use(node) | self.of(value)
             case ast.Attribute(value, name):
                 method = self.own_use(node)  # A bound method holds its object.
                 if method:
-                    self.sent["called", self.uses.values[node]] |= self.part(self.of(value), COMPUTED)
+                    self.sent["called", self.uses.values[node]] |= computed(self.of(value))
                 whole = self.of(value) if method or name == "__call__" else set()
-                field = self.new_object(node) if is_view(node) else {(("field", name), WHOLE)}
-                return field | self.part(self.of(value), ATTRIBUTE) | method | whole
+                field = self.new_object(node) if is_view(node) else at("field", name)
+                return field | part(self.of(value), ATTRIBUTE) | method | whole
             case ast.Subscript(value, ast.Slice() as bounds):
-                return self.container(node, self.part(self.of(value)) | self.part(self.of(bounds), COMPUTED))
+                return self.container(node, part(self.of(value)) | computed(self.of(bounds)))
             case ast.Subscript(value, index):
                 if not node.context.is_hint:
                     self.compared |= self.of(index)
-                return self.part(self.of(value)) | self.part(self.of(index), COMPUTED) | self.piece(node, value)
+                return part(self.of(value)) | computed(self.of(index)) | self.piece(node, value)
             case ast.Starred(value) | ast.keyword(None, value):
-                return self.part(self.of(value))
+                return part(self.of(value))
             case ast.List(items) | ast.Tuple(items) | ast.Set(items):
                 return self.container(node, self.of(*items))
             case ast.Dict(keys, values):
-                items = [self.of(key, value) if key else self.part(self.of(value)) for key, value in zip(keys, values)]
+                items = [self.of(key, value) if key else part(self.of(value)) for key, value in zip(keys, values)]
                 return self.container(node, set().union(*items))
             case ast.ListComp(item, loops) | ast.SetComp(item, loops) | ast.GeneratorExp(item, loops):
                 return self.container(node, self.of(item, *loops))
             case ast.DictComp(key, value, loops):
                 return self.container(node, self.of(key, value, *loops))
             case ast.comprehension(target, items, tests):
-                self.assign(target, self.part(self.of(items)))
-                return self.part(self.of(items, *tests), COMPUTED)
+                self.assign(target, part(self.of(items)))
+                return computed(self.of(items, *tests))
             case ast.BinOp(left, _, right) if not isinstance(left, ast.JoinedStr) and not is_text(left):
-                return self.container(node, self.part(self.of(left, right)))
+                return self.container(node, part(self.of(left, right)))
             case ast.BoolOp(_, options):
                 return self.of(*options)
             case ast.IfExp(test, first, second):
-                return self.of(first, second) | self.part(self.of(test), COMPUTED)
+                return self.of(first, second) | computed(self.of(test))
             case ast.Await(value) | ast.keyword(_, value):
                 return self.of(value)
             case ast.NamedExpr(target, value):
@@ -321,23 +304,23 @@ class Statement:
                 self.sent["returned", node.routine.index] |= self.of(body)
                 return self.function_value(node, node)
             case Defined(definition=ast.ClassDef(body=body)):
-                local = {(self.uses.local_classes[node], WHOLE)} if node in self.uses.local_classes else set()
+                local = {FromUse(self.uses.local_classes[node])} if node in self.uses.local_classes else set()
                 return self.own_use(node) or self.container(node, self.of(*body)) | local
             case Defined(definition=function):
                 return self.function_value(node, function)
             case ast.Compare(left, _, others):
                 if not all(isinstance(other, ast.Constant) for other in others):
                     self.compared |= self.of(left, *others)
-                return self.part(self.of(left, *others), COMPUTED)
+                return computed(self.of(left, *others))
             case ast.expr():
-                return self.part(self.of(*ast.iter_child_nodes(node)), COMPUTED)
+                return computed(self.of(*ast.iter_child_nodes(node)))
             case _:
                 return self.execute(node)
 
     def execute(self, node):
         if isinstance(node, (*branches.BRANCHES, ast.Assert)) or choices.may_skip(node):
             for test in branches.tests_of(node):
-                self.tests[node] |= self.part(self.of(test), COMPUTED) | self.code(test, test.context)
+                self.tests[node] |= computed(self.of(test)) | self.code(test, test.context)
         match node:
             case ast.Assign(targets, value) if not is_alias(node, self.names):
                 for target in targets:
@@ -346,22 +329,22 @@ class Statement:
                 self.assign(target, self.of(value))
             case ast.AugAssign(target, _, value):
                 if self.names.is_container(value) and not self.is_being_defined(target):
-                    self.mutate(node, self.of(target), self.part(self.of(value)))
+                    self.mutate(node, self.of(target), part(self.of(value)))
                 if node in self.uses.updates and not self.is_new(target):
-                    self.sent["into", self.uses.updates[node]] |= self.part(self.of(value)) | self.own_code(node)
-                self.assign(target, self.container(node, self.part(self.of(target, value))))
+                    self.sent["into", self.uses.updates[node]] |= part(self.of(value)) | self.own_code(node)
+                self.assign(target, self.container(node, part(self.of(target, value))))
             case ast.Delete(targets):
                 for target in targets:
                     self.assign(target, set())
             case ast.For(target, items) | ast.AsyncFor(target, items):
-                self.assign(target, self.part(self.of(items)))
+                self.assign(target, part(self.of(items)))
             case ast.withitem(value, ast.expr() as target):
                 self.assign(target, self.of(value))
             case ast.FunctionDef(name) | ast.AsyncFunctionDef(name) | ast.ClassDef(name):
                 self.bind(node, name, self.of(node.value))
                 return self.of(node.value)
             case ast.ExceptHandler(kind, str(name)):
-                self.bind(node, name, self.part(self.of(kind), ATTRIBUTE) | self.own_use(node) | {(RAISED, WHOLE)})
+                self.bind(node, name, part(self.of(kind), ATTRIBUTE) | self.own_use(node) | at("raised"))
             case ast.ImportFrom() if (key := variable(node, bound_name(node)))[0]:
                 self.variables[key] |= self.own_use(node)
             case ast.Raise(error, cause):
@@ -373,11 +356,11 @@ class Statement:
                 match = node
                 while not isinstance(match, ast.Match):
                     match = match.parent
-                self.bind(node, name, self.of(match.subject) | self.part(self.of(match.subject)))
+                self.bind(node, name, self.of(match.subject) | part(self.of(match.subject)))
 
     def is_new(self, node):
         """Whether its value is sure to have been made by this statement."""
-        return all(closeness == COMPUTED for source, closeness in self.of(node) if isinstance(source, int))
+        return all(origin.closeness == COMPUTED for origin in only(FromUse, self.of(node)))
 
     def is_being_defined(self, target):
         """Whether this is a name that its module is giving a value as it loads, and hasn't imported."""
@@ -406,7 +389,7 @@ class Statement:
             routine = routine.parent
 
     def captures(self, node, key):
-        return {(("captured", self.uses.closures[routine]), WHOLE) for routine in self.closures_sharing(node, key)}
+        return {FromSpot(("captured", self.uses.closures[routine])) for routine in self.closures_sharing(node, key)}
 
     def enclose(self, routine, origins):
         self.sent["into", self.uses.closures[routine]] |= origins
@@ -442,7 +425,7 @@ class Statement:
                 self.bind(target, name, origins)
             case ast.Tuple(items) | ast.List(items):
                 # A container's items aren't told from those of the tuples that zip and items() make.
-                unpacked = self.part(origins) | {origin for origin in origins if isinstance(origin[0], ast.AST)}
+                unpacked = part(origins).union(only(Container, origins))
                 for item in items:
                     self.assign(item, unpacked | self.piece(item, getattr(target.parent, "value", None)))
             case ast.Starred(value):
@@ -460,18 +443,19 @@ class Statement:
         if self.names.is_building(root := syntax.root_of(node)):
             self.sent["bound", root.id] |= added
             return
-        for source, closeness in holders:
-            if isinstance(source, ast.AST):
-                self.contents[source] |= added | self.decided_by(branches.around(node) - branches.around(source))
-                if source.context.routine is not node.context.routine:
-                    self.sent[STORED] |= added
-                    self.note_changed_default(node, source)
-            elif isinstance(source, int) and closeness < COMPUTED:
-                self.sent["into", source] |= added
-                if is_change:
-                    self.sent[MUTATED].add((source, closeness))
-            elif isinstance(source, tuple) and source[0] == "field":
-                self.sent[STORED if closeness == ITEM else ("into_field", source[1])] |= added
+        for holder in holders:
+            match holder:
+                case Container(node=maker):
+                    holder.contents |= added | self.decided_by(branches.around(node) - branches.around(maker))
+                    if maker.context.routine is not node.context.routine:
+                        self.sent[STORED] |= added
+                        self.note_changed_default(node, maker)
+                case FromUse(use, closeness) if closeness < COMPUTED:
+                    self.sent["into", use] |= added
+                    if is_change:
+                        self.sent[MUTATED].add(holder)
+                case FromSpot(("field", name), closeness):
+                    self.sent[STORED if closeness == ITEM else ("into_field", name)] |= added
 
     def note_changed_default(self, node, container):
         """A container that was made as the module loaded is a default argument, and part of its function."""
@@ -509,12 +493,12 @@ class Statement:
             given = self.of(*node.args[1:], *node.keywords) | self.own_code(node)
             self.sent["argument", self.uses.values[node.args[0]]] |= given
         if self.names.library_name(callee) == "functools.partial":
-            result |= self.new_object(node) | {(self.objects[node], WHOLE)}
+            result |= self.new_object(node) | {FromUse(self.objects[node])}
             self.sent["argument", self.objects[node]] |= arguments | self.own_code(node)
         bindings = self.names.bindings_of(callee) if isinstance(callee, ast.Name) else []
         if self.uses.receiver_of(callee) or any(isinstance(each, ast.ClassDef) for each in bindings):
             # An instance holds its class, which here is `cls` or a local one. But it isn't the same object.
-            result |= {origin for origin in self.of(callee) if not isinstance(origin[0], tuple)}
+            result |= self.of(callee).difference(only(FromSpot, self.of(callee)))
         is_local_class = any(isinstance(each, ast.ClassDef) and each.context.routine.parent for each in bindings)
         is_instance = is_local_class or syntax.last_word(callee) == "__new__"
         if is_instance or is_view(node) or self.names.library_name(callee) in library.RECORDS:
@@ -522,11 +506,11 @@ class Statement:
         if self.names.library_name(callee) == "collections.namedtuple":
             result |= self.of(*node.keywords)  # The class holds its defaults.
         if self.names.library_name(callee) in library.HARMLESS_MAKERS:
-            result |= {(("use", use), WHOLE)}
-        answers = {(offer, COMPUTED) for offer in self.uses.offers.get(node, [])}
+            result |= at("use", use)
+        answers = {FromUse(offer, COMPUTED) for offer in self.uses.offers.get(node, [])}
         for call in self.uses.indirect_calls.get(node, []):
-            self.sent["argument", call] |= self.part(self.of(*operands, *node.keywords))
-            answers.add((call, WHOLE))
+            self.sent["argument", call] |= part(self.of(*operands, *node.keywords))
+            answers.add(FromUse(call))
         if node in self.uses.orders:
             self.put_in_order(node, operands, answers)
             return result
@@ -535,7 +519,7 @@ class Statement:
     def put_in_order(self, call, operands, answers):
         """It's left to Stet to say whether a list that isn't made here is long-lived."""
         holder, items = operands[0], self.of(*operands[1:])
-        reasons = self.part(self.of(*call.keywords) | answers, COMPUTED) | self.own_code(call)
+        reasons = computed(self.of(*call.keywords) | answers) | self.own_code(call)
         if syntax.last_word(call.func) == "reverse":  # Whether it's done at all is the direction.
             reasons |= self.decided_by(each for each in branches.around(call) if isinstance(each, ast.If))
         self.mutate(holder, self.of(holder), (items | self.own_code(call)) if operands[1:] else set())
@@ -549,7 +533,7 @@ class Statement:
         latest = assignments.latest(node, self.names.bindings_of(node)) if is_local else []
         is_known = latest and all(each in self.assigned for each in latest)
         origins = set().union(*map(self.assigned.get, latest)) if is_known else self.of(node)
-        is_new = any(isinstance(source, (ast.List, ast.ListComp)) for source, _ in origins)
+        is_new = any(isinstance(each.node, (ast.List, ast.ListComp)) for each in only(Container, origins))
         return origins - self.of(*map(key_in, self.nodes)) if is_new else origins
 
     def may_store(self, call):
@@ -565,37 +549,36 @@ class Statement:
         first, rest = self.of(*operands[:1]), self.of(*operands[1:], *node.keywords)
         match behavior:
             case Behavior.SCALAR if name == "type":
-                return self.part(first | rest, COMPUTED) | {(("field", "__class__"), WHOLE)}
+                return computed(first | rest) | at("field", "__class__")
             case Behavior.SCALAR:
-                return self.part(first | rest | answers, COMPUTED)
+                return computed(first | rest | answers)
             case Behavior.COLLECTION if name == "sorted":
-                return self.container(node, self.part(first) | self.part(rest | answers, COMPUTED))
+                return self.container(node, part(first) | computed(rest | answers))
             case Behavior.COLLECTION:
-                return self.container(node, self.part(self.of(*operands)) | self.of(*node.keywords) | answers)
+                return self.container(node, part(self.of(*operands)) | self.of(*node.keywords) | answers)
             case Behavior.PICK if name == "getattr":
-                fields = {(("field", field), WHOLE) for field in map(syntax.text_of, operands[1:2]) if field}
-                found = fields | self.part(first, ATTRIBUTE) | self.own_use(node)
-                return found | self.part(rest, COMPUTED) | self.of(*operands[2:])
+                fields = {FromSpot(("field", field)) for field in map(syntax.text_of, operands[1:2]) if field}
+                found = fields | part(first, ATTRIBUTE) | self.own_use(node)
+                return found | computed(rest) | self.of(*operands[2:])
             case Behavior.PICK if name == "get":
-                return self.part(first) | self.of(*operands[2:])
+                return part(first) | self.of(*operands[2:])
             case Behavior.PICK:
                 is_one_of_them = name.endswith("replace") or (name in ("max", "min") and len(operands) > 1)
-                return (first if is_one_of_them else self.part(first)) | rest | answers
+                return (first if is_one_of_them else part(first)) | rest | answers
             case Behavior.WRAPPER | Behavior.DECORATOR:
                 return self.container(node, first | rest)
             case Behavior.MUTATOR if operands:
-                added = self.part(rest) | self.of(*node.keywords) if name in ("extend", "update") else rest
+                added = part(rest) | self.of(*node.keywords) if name in ("extend", "update") else rest
                 self.mutate(operands[0], first, set() if name in REMOVERS else added | self.own_code(node))
                 if name in REMOVERS:
-                    self.rearrange(first, self.part(rest | answers, COMPUTED) | self.own_code(node))
-                return self.part(first) | self.of(*operands[1 if name == "next" else 2:])
-        return self.part(answers, COMPUTED) if name in library.RUNNERS else set()
+                    self.rearrange(first, computed(rest | answers) | self.own_code(node))
+                return part(first) | self.of(*operands[1 if name == "next" else 2:])
+        return computed(answers) if name in library.RUNNERS else set()
 
     def rearrange(self, holders, reasons):
         """What's left in a new container, and in what order, is computed from the reasons for that."""
-        for source, _ in holders:
-            if isinstance(source, ast.AST):
-                self.contents[source] |= reasons
+        for container in only(Container, holders):
+            container.contents |= reasons
 
 
 def first_replacement(function, name):

@@ -10,9 +10,10 @@ from stet import Action, Deed, Guard, Making, Stretch
 
 from . import choices, library, syntax
 from .branches import TRIES
-from .flows import WHOLE, is_read, statement_digest
+from .flows import is_read, statement_digest
 from .loops import LOOPS
 from .names import variable
+from .origins import WHOLE, FromSpot, FromUse, flatten, positions, uses_in
 from .reuse import Reuse, finds_missing, subject
 from .steps import may_be_own
 from .syntax import end_of, start_of
@@ -32,7 +33,7 @@ def find_stretches(statement):
             finder = Finder(statement, owner, nodes)
             makings = list(finder.makings(calls))
             deeds = [finder.deed(node) for node in finder.deeds]
-            tests = [finder.uses_in(statement.tests[branch]) for branch in finder.branches]
+            tests = [sorted(positions(statement.tests[branch])) for branch in finder.branches]
             yield Stretch(nodes[0].context.routine.index, makings, deeds, tests)
 
 
@@ -86,18 +87,15 @@ class Finder:
         """The origins of what's returned. One of the service's functions may return what it's given."""
         results = [node.value for node in nodes if isinstance(node, (ast.Return, ast.Yield))]
         calls = [each for each in results if isinstance(each, ast.Call) and not self.names.library_name(each.func)]
-        return self.statement.flatten(self.of(*results, *(argument for call in calls for argument in call.args)))
+        return flatten(self.of(*results, *(argument for call in calls for argument in call.args)))
 
     def uses_of(self, node):
         """The uses by which a node calls or changes something."""
         calls = [self.uses.values[node]] if isinstance(node, ast.Call) and node in self.uses.values else []
         return calls + self.uses.indirect_calls.get(node, []) + self.statement.changes.get(node, [])
 
-    def uses_in(self, origins):
-        return sorted({use for use, _ in self.statement.uses_in(origins)})
-
     def whole_uses(self, *nodes):
-        return sorted(use for use, closeness in self.statement.uses_in(self.of(*nodes)) if closeness == WHOLE)
+        return sorted(use for use, closeness in uses_in(self.of(*nodes)) if closeness == WHOLE)
 
     def targets_in(self, block):
         return set().union(*(self.targets.get(node, []) for node in syntax.walk_outside(block, syntax.is_function)))
@@ -133,11 +131,11 @@ class Finder:
         return self.whole_uses(*call.args, *call.keywords, getattr(call.func, "value", None))
 
     def holders_of(self, call):
-        sources = [source for use in self.objects(call) for source in (use, ("use", use))]
-        return set().union(*(self.holders.get((source, WHOLE), []) for source in sources))
+        origins = [origin for use in self.objects(call) for origin in (FromUse(use), FromSpot(("use", use)))]
+        return set().union(*(self.holders.get(origin, []) for origin in origins))
 
     def is_returned(self, call):
-        return (self.uses.values[call], WHOLE) in self.results
+        return FromUse(self.uses.values[call]) in self.results
 
     def making(self, calls):
         users = {call: list(sure_users(call, calls)) for call in calls}
@@ -192,7 +190,7 @@ class Finder:
         loops = [each for each in syntax.ancestors(node) if isinstance(each, LOOPS)]
         last = max(each.end_lineno for each in (statement, *loops))
         inputs = [
-            use for use in self.uses_in(origins)
+            use for use in sorted(positions(origins))
             if self.uses.at(use).line <= last or self.uses.at(use).routine != node.context.routine.index
         ]
         guards = [Guard(self.test(branch), *rest) for branch, *rest in self.guards_of(statement)]

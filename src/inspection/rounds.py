@@ -6,6 +6,7 @@ from stet import LongLoop
 from . import assignments, loops, syntax
 from .flows import is_read
 from .names import variable
+from .origins import positions
 
 REQUEST_SOURCES = {"accept", "input", "stdin"}
 
@@ -47,23 +48,20 @@ def carried_uses(statement, inside):
         is_older = is_read(node) and not assignments.is_assigned_before(node, bindings, inside.__contains__)
         return is_older or node not in inside
 
-    def uses_in(origins):
-        return {use for use, _ in statement.uses_in(origins)}
-
-    carried = set().union(*(uses_in(origins) for sink, origins in statement.sent.items() if sink[0] == "bound"))
+    carried = set().union(*(positions(origins) for sink, origins in statement.sent.items() if sink[0] == "bound"))
     for node in statement.nodes:
         if isinstance(node, ast.Name) and is_carried(node):
-            carried |= uses_in(statement.variables.get(variable(node, node.id), set()))
+            carried |= positions(statement.variables.get(variable(node, node.id), set()))
 
     known = -1
     while known < len(carried):
         known = len(carried)
         for (kind, *details), origins in statement.sent.items():
             if kind in ("argument", "receiver", "into") and details[0] in carried:
-                carried |= uses_in(origins)
+                carried |= positions(origins)
         for node in inside:  # One of the service's own methods may keep what it's given in its object.
             match node:
                 case ast.Call(ast.Attribute(holder, name), arguments, keywords) if name in statement.uses.method_names:
-                    if uses_in(statement.of(holder)) & carried:
-                        carried |= uses_in(statement.of(*arguments, *keywords))
+                    if positions(statement.of(holder)) & carried:
+                        carried |= positions(statement.of(*arguments, *keywords))
     return carried

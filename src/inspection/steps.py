@@ -8,9 +8,10 @@ from collections import defaultdict
 from stet import Action, Argument, Label, Slot, Spot, Step, Target
 
 from . import library, syntax
-from .flows import CLOSENESS, COMPUTED, REMOVERS, WHOLE, is_view, statement_digest
+from .flows import REMOVERS, is_view, statement_digest
 from .library import Behavior
 from .names import bound_name, variable
+from .origins import CLOSENESS, at, part, positions, uncomputed
 from .outline import CONSTRUCTORS, parameters
 from .syntax import text_of
 from .uses import is_callee, is_decorated, takes_class
@@ -46,11 +47,10 @@ class Steps:
 
     def __iter__(self):
         for (spot, is_wrapped), origins in self.sent.items():
-            near = [origin for origin in self.statement.flatten(origins) if origin[1] < COMPUTED]
-            for source, closeness in sorted(near, key=repr):
-                start = case(Spot, ("use", source) if isinstance(source, int) else source)
-                is_inside = is_wrapped or (source, closeness) not in origins
-                yield Step(start, case(Spot, spot), CLOSENESS[closeness], is_inside)
+            # This order decides which of several places a reason names, so it mustn't vary between runs.
+            for origin in sorted(uncomputed(origins), key=tuple.__repr__):
+                is_inside = is_wrapped or origin not in origins
+                yield Step(case(Spot, origin.spot), case(Spot, spot), CLOSENESS[origin.closeness], is_inside)
 
     def send(self, origins, spot, is_wrapped=False):
         self.sent[spot, is_wrapped] |= origins
@@ -85,7 +85,7 @@ class Steps:
             case ast.Subscript(value, index, ast.Store() | ast.Del()):
                 self.change(node, self.entry(value, text_of(index)), self.of(value), assigned | self.of(index))
             case ast.AugAssign(target, _, value) if self.names.is_container(value):
-                self.fill(target, target, [value], self.statement.part(self.of(value)))
+                self.fill(target, target, [value], part(self.of(value)))
             case ast.AugAssign(target) if node in self.uses.updates:
                 self.send(self.of(target), ("operand", self.uses.updates[node]))
             case ast.Attribute(owner) | ast.Call(_, [owner]) if is_view(node) and node in self.statement.objects:
@@ -164,7 +164,7 @@ class Steps:
                 self.send(self.of(argument), ("argument", use, label))
         for use in self.uses.indirect_calls.get(node, []):
             given = self.of(*operands, *node.keywords)
-            self.send(self.statement.part(given) | (set() if behavior else given), ("argument", use, ANY))
+            self.send(part(given) | (set() if behavior else given), ("argument", use, ANY))
         if ordered := self.names.ordered_list(node):
             self.send(self.statement.sortable(ordered), ("operand", self.uses.orders[node]))
         if node in self.uses.cached_calls:
@@ -179,7 +179,7 @@ class Steps:
             for keyword in node.keywords:
                 self.send(self.of(keyword), ("field", keyword.arg or ""))
         elif name == "collections.namedtuple":
-            self.send(self.statement.part(self.of(*node.keywords)), ("field", ""))
+            self.send(part(self.of(*node.keywords)), ("field", ""))
 
         if name in library.RECORDS:
             self.first_fields(node, library.RECORDS[name], ((each.arg, each.value) for each in node.keywords))
@@ -193,7 +193,7 @@ class Steps:
     def mutate(self, node, holder, arguments):
         match syntax.last_word(node.func):
             case "extend" | "update":
-                self.fill(node, holder, arguments, self.statement.part(self.of(*arguments)) | self.of(*node.keywords))
+                self.fill(node, holder, arguments, part(self.of(*arguments)) | self.of(*node.keywords))
             case word:
                 key = text_of(arguments[0]) if arguments and word in ("pop", "setdefault") else None
                 added = [] if word in REMOVERS else arguments
@@ -220,7 +220,7 @@ def find_arguments(statement):
         is_written = isinstance(node, ast.Call) and node in statement.uses.values and not hasattr(node, "is_decorator")
         if is_written and may_be_own(node.func, statement):
             for label, value in labeled_arguments(node):
-                inputs = sorted({use for use, _ in statement.uses_in(statement.of(value))})
+                inputs = sorted(positions(statement.of(value)))
                 yield Argument(statement.uses.values[node], case(Label, label), syntax.digest([value]), inputs)
 
 
@@ -232,10 +232,6 @@ def may_be_own(callee, statement):
 
 def is_leaf(node):
     return isinstance(node, ast.Constant) or (isinstance(node, ast.Name) and isinstance(node.ctx, ast.Load))
-
-
-def at(*spot):
-    return {(spot, WHOLE)}
 
 
 def case(variant, written):
