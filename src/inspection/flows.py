@@ -11,8 +11,9 @@ from itertools import groupby
 from stet import Action, Condition, Flow, ObjectKind, RoutineKind, Sink, Target
 
 from . import assignments, branches, choices, library, operators, syntax
+from .call_flows import follow_call
+from .calls import Call, is_view
 from .definitions import is_alias
-from .library import Behavior
 from .names import bound_name, variable
 from .origins import (
     ATTRIBUTE, CLOSENESS, COMPUTED, ITEM, WHOLE, Container, FromSpot, FromUse, at, computed, only, part, positions,
@@ -24,7 +25,6 @@ from .uses import takes_class
 STORED, MUTATED, RAISED = ("stored",), ("mutated",), ("raised",)
 RAISERS = (ast.Raise, ast.Assert)
 BLOCKS = {"body", "orelse", "finalbody", "handlers", "cases"}
-REMOVERS = {"delattr", "discard", "next", "pop", "remove", "sort"}  # mutators that add nothing
 
 
 def find_statements(outline, names, uses):
@@ -38,6 +38,7 @@ class Statement:
 
     def __init__(self, nodes, names, uses, routines):
         self.nodes, self.names, self.uses, self.routines = nodes, names, uses, routines
+        self.calls = {node: Call(node, names, uses) for node in nodes if isinstance(node, ast.Call)}
         self.code_uses, self.changed_defaults = {}, set()
         self.values, self.variables, self.sent = (defaultdict(set) for _ in range(3))
         self.containers = {}  # by node
@@ -299,7 +300,7 @@ class Statement:
                 self.sent["returned", node.context.routine.index] |= self.of(value)
                 return self.of(value) if isinstance(node, ast.YieldFrom) else self.own_use(node)
             case ast.Call():
-                return self.call(node)
+                return follow_call(self, self.calls[node])
             case ast.Lambda(body=body):
                 self.sent["returned", node.routine.index] |= self.of(body)
                 return self.function_value(node, node)
@@ -464,67 +465,11 @@ class Statement:
             self.changed_defaults.add(container)
             self.uses.add(node, self.uses.global_target(owner), Action.write)
 
-    def call(self, node):
-        callee, use = node.func, self.uses.values.get(node)
-        behavior, is_method = self.names.behavior(callee), self.names.is_method(callee)
-        operands = [callee.value, *node.args] if is_method else node.args
-        arguments = self.of(*node.args, *node.keywords)
-        if self.uses.own_class(node):
-            return self.own_use(node)
-        if self.names.library_name(callee) == "super":
-            return set().union(*(
-                self.variables[key] for key, method in self.uses.receivers.items() if method is node.context.routine
-            ))
+    def store(self, origins):
+        self.sent[STORED] |= origins
 
-        if syntax.last_word(callee).startswith(library.SEARCH_PREFIXES):
-            self.compared |= arguments
-        elif syntax.last_word(callee) in library.KEYED_METHODS:
-            self.compared |= self.of(*node.args[:1])
-        result = self.own_use(node, COMPUTED)
-        if behavior is None or (is_method and use is not None):
-            result = self.own_use(node)
-            self.sent["argument", use] |= arguments | (self.own_code(node) if node.args or node.keywords else set())
-            self.sent["receiver" if is_method else "called", use] |= self.of(callee.value if is_method else callee)
-        if self.may_store(node):
-            self.sent[STORED] |= arguments | self.own_code(node)
-        if library.changes_argument(self.names.library_name(callee)) and node.args:
-            self.mutate(node.args[0], self.of(node.args[0]), set())
-        if behavior is Behavior.WRAPPER and node.args and node.args[0] in self.uses.values:
-            given = self.of(*node.args[1:], *node.keywords) | self.own_code(node)
-            self.sent["argument", self.uses.values[node.args[0]]] |= given
-        if self.names.library_name(callee) == "functools.partial":
-            result |= self.new_object(node) | {FromUse(self.objects[node])}
-            self.sent["argument", self.objects[node]] |= arguments | self.own_code(node)
-        bindings = self.names.bindings_of(callee) if isinstance(callee, ast.Name) else []
-        if self.uses.receiver_of(callee) or any(isinstance(each, ast.ClassDef) for each in bindings):
-            # An instance holds its class, which here is `cls` or a local one. But it isn't the same object.
-            result |= self.of(callee).difference(only(FromSpot, self.of(callee)))
-        is_local_class = any(isinstance(each, ast.ClassDef) and each.context.routine.parent for each in bindings)
-        is_instance = is_local_class or syntax.last_word(callee) == "__new__"
-        if is_instance or is_view(node) or self.names.library_name(callee) in library.RECORDS:
-            result |= self.new_object(node)
-        if self.names.library_name(callee) == "collections.namedtuple":
-            result |= self.of(*node.keywords)  # The class holds its defaults.
-        if self.names.library_name(callee) in library.HARMLESS_MAKERS:
-            result |= at("use", use)
-        answers = {FromUse(offer, COMPUTED) for offer in self.uses.offers.get(node, [])}
-        for call in self.uses.indirect_calls.get(node, []):
-            self.sent["argument", call] |= part(self.of(*operands, *node.keywords))
-            answers.add(FromUse(call))
-        if node in self.uses.orders:
-            self.put_in_order(node, operands, answers)
-            return result
-        return result | self.handled(node) | self.library_result(node, behavior, operands, answers)
-
-    def put_in_order(self, call, operands, answers):
-        """It's left to Stet to say whether a list that isn't made here is long-lived."""
-        holder, items = operands[0], self.of(*operands[1:])
-        reasons = computed(self.of(*call.keywords) | answers) | self.own_code(call)
-        if syntax.last_word(call.func) == "reverse":  # Whether it's done at all is the direction.
-            reasons |= self.decided_by(each for each in branches.around(call) if isinstance(each, ast.If))
-        self.mutate(holder, self.of(holder), (items | self.own_code(call)) if operands[1:] else set())
-        self.rearrange(self.of(holder), reasons)
-        self.sent["into", self.uses.orders[call]] |= reasons
+    def receivers_of(self, method):
+        return set().union(*(self.variables[key] for key, each in self.uses.receivers.items() if each is method))
 
     def sortable(self, node):
         """The origins of a list that's put in order. This leaves out what its variable had before it was given a
@@ -535,50 +480,6 @@ class Statement:
         origins = set().union(*map(self.assigned.get, latest)) if is_known else self.of(node)
         is_new = any(isinstance(each.node, (ast.List, ast.ListComp)) for each in only(Container, origins))
         return origins - self.of(*map(key_in, self.nodes)) if is_new else origins
-
-    def may_store(self, call):
-        """Whether it's like `cache.set(key, value)` or `map(rows.append, values)`."""
-        callee, name = call.func, self.names.library_name(call.func)
-        if name in library.CALLS_FIRST_ARGUMENT:
-            return any(syntax.last_word(first) in library.STORERS for first in call.args[:1])
-        is_unknown = (name or self.names.is_method(callee)) and not self.names.behavior(callee)
-        return is_unknown and syntax.last_word(callee) in library.STORERS
-
-    def library_result(self, node, behavior, operands, answers):
-        name = syntax.last_word(node.func)
-        first, rest = self.of(*operands[:1]), self.of(*operands[1:], *node.keywords)
-        match behavior:
-            case Behavior.SCALAR if name == "type":
-                return computed(first | rest) | at("field", "__class__")
-            case Behavior.SCALAR:
-                return computed(first | rest | answers)
-            case Behavior.COLLECTION if name == "sorted":
-                return self.container(node, part(first) | computed(rest | answers))
-            case Behavior.COLLECTION:
-                return self.container(node, part(self.of(*operands)) | self.of(*node.keywords) | answers)
-            case Behavior.PICK if name == "getattr":
-                fields = {FromSpot(("field", field)) for field in map(syntax.text_of, operands[1:2]) if field}
-                found = fields | part(first, ATTRIBUTE) | self.own_use(node)
-                return found | computed(rest) | self.of(*operands[2:])
-            case Behavior.PICK if name == "get":
-                return part(first) | self.of(*operands[2:])
-            case Behavior.PICK:
-                is_one_of_them = name.endswith("replace") or (name in ("max", "min") and len(operands) > 1)
-                return (first if is_one_of_them else part(first)) | rest | answers
-            case Behavior.WRAPPER | Behavior.DECORATOR:
-                return self.container(node, first | rest)
-            case Behavior.MUTATOR if operands:
-                added = part(rest) | self.of(*node.keywords) if name in ("extend", "update") else rest
-                self.mutate(operands[0], first, set() if name in REMOVERS else added | self.own_code(node))
-                if name in REMOVERS:
-                    self.rearrange(first, computed(rest | answers) | self.own_code(node))
-                return part(first) | self.of(*operands[1 if name == "next" else 2:])
-        return computed(answers) if name in library.RUNNERS else set()
-
-    def rearrange(self, holders, reasons):
-        """What's left in a new container, and in what order, is computed from the reasons for that."""
-        for container in only(Container, holders):
-            container.contents |= reasons
 
 
 def first_replacement(function, name):
@@ -609,14 +510,6 @@ def statement_digest(node):
 
 def is_read(node):
     return isinstance(node, ast.Name) and (isinstance(node.ctx, ast.Load) or isinstance(node.parent, ast.AugAssign))
-
-
-def is_view(node):
-    """Whether this is the dict of an object's attributes."""
-    match node:
-        case ast.Attribute(_, "__dict__") | ast.Call(ast.Name("vars"), [_]):
-            return True
-    return False
 
 
 def is_text(node):

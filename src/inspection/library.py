@@ -96,6 +96,10 @@ DATA_GIVERS = set("""
 # The mutators that may be passed on as callbacks, and are unlikely to be the name of a field.
 ADDERS = {"add", "append", "appendleft", "extend", "put", "put_nowait", "setdefault", "update"}
 
+# The mutators that add nothing, and those that add their arguments' items.
+REMOVERS = {"delattr", "discard", "next", "pop", "remove", "sort"}
+FILLERS = {"extend", "update"}
+
 # These leave their first argument in an order, and those methods do so to their list.
 ORDERERS = {"bisect.insort", "bisect.insort_left", "bisect.insort_right", "list.reverse", "list.sort"}
 ORDERING_METHODS = {"reverse", "sort"}

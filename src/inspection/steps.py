@@ -8,7 +8,8 @@ from collections import defaultdict
 from stet import Action, Argument, Label, Slot, Spot, Step, Target
 
 from . import library, syntax
-from .flows import REMOVERS, is_view, statement_digest
+from .calls import Kind, is_view
+from .flows import statement_digest
 from .library import Behavior
 from .names import bound_name, variable
 from .origins import CLOSENESS, at, part, positions, uncomputed
@@ -98,7 +99,10 @@ class Steps:
                     of_global = at("operand", self.uses.values[node]) if node in self.uses.values else set()
                     self.change(node, ITEM, self.of(value) | of_global, set())
             case ast.Call():
-                self.call(node)
+                call = self.statement.calls[node]
+                self.pass_arguments(call)
+                self.fill_fields(call)
+                self.change_by(call)
             case ast.Raise(ast.Call(args=arguments)):
                 self.send(self.of(*arguments), ("field", "args"), is_wrapped=True)
             case ast.Yield(value):
@@ -153,51 +157,51 @@ class Steps:
         if is_wrapped:
             self.send(at("any_result"), ("returned", routine))
 
-    def call(self, node):
-        name, behavior = self.names.library_name(node.func), self.names.behavior(node.func)
-        is_method = self.names.is_method(node.func)
-        operands = [node.func.value, *node.args] if is_method else node.args
-        if node in self.uses.values and (behavior is None or is_method):
-            use = self.uses.values[node]
-            self.send(self.of(node.func.value if is_method else node.func), ("operand", use))
+    def pass_arguments(self, call):
+        node = call.node
+        if call.is_followed:
+            self.send(self.of(call.subject), ("operand", call.use))
             for label, argument in labeled_arguments(node):
-                self.send(self.of(argument), ("argument", use, label))
-        for use in self.uses.indirect_calls.get(node, []):
-            given = self.of(*operands, *node.keywords)
-            self.send(part(given) | (set() if behavior else given), ("argument", use, ANY))
-        if ordered := self.names.ordered_list(node):
-            self.send(self.statement.sortable(ordered), ("operand", self.uses.orders[node]))
+                self.send(self.of(argument), ("argument", call.use, label))
+        for use in call.called:
+            given = self.of(*call.operands, *node.keywords)
+            self.send(part(given) | (set() if call.behavior else given), ("argument", use, ANY))
+        if call.ordered_list:
+            self.send(self.statement.sortable(call.ordered_list), ("operand", self.uses.orders[node]))
         if node in self.uses.cached_calls:
             self.send(self.of(node.args[0]), ("operand", self.uses.cached_calls[node]))
-        if behavior is Behavior.WRAPPER and node.args and node.args[0] in self.uses.values:
-            given = self.of(*node.args[1:], *node.keywords) | at("every_argument")
-            self.send(given, ("argument", self.uses.values[node.args[0]], ANY))
-        elif name == "functools.partial":
+        if call.wrapped is not None:
+            self.send(self.of(*node.args[1:], *node.keywords) | at("every_argument"), ("argument", call.wrapped, ANY))
+        elif call.kind is Kind.PARTIAL:
             self.send(self.of(*node.args[1:], *node.keywords), ("argument", self.statement.objects[node], ANY))
 
-        if library.RECORDS.get(name) == "attribute" or syntax.last_word(node.func) in library.FIELD_SETTERS:
-            for keyword in node.keywords:
+    def fill_fields(self, call):
+        """Sends keyword arguments to the fields that they're put in."""
+        if library.RECORDS.get(call.name) == "attribute" or call.word in library.FIELD_SETTERS:
+            for keyword in call.node.keywords:
                 self.send(self.of(keyword), ("field", keyword.arg or ""))
-        elif name == "collections.namedtuple":
-            self.send(part(self.of(*node.keywords)), ("field", ""))
+        elif call.kind is Kind.NAMED_TUPLE:
+            self.send(part(self.of(*call.node.keywords)), ("field", ""))
 
-        if name in library.RECORDS:
-            self.first_fields(node, library.RECORDS[name], ((each.arg, each.value) for each in node.keywords))
-        elif syntax.last_word(node.func) in library.ATTRIBUTE_SETTERS and len(operands) > 1:
+    def change_by(self, call):
+        """Notes what a call does to its first operand, or to a record that it makes."""
+        node, operands = call.node, call.operands
+        if call.kind is Kind.RECORD:
+            self.first_fields(node, library.RECORDS[call.name], ((each.arg, each.value) for each in node.keywords))
+        elif call.word in library.ATTRIBUTE_SETTERS and len(operands) > 1:
             self.change(node, ("attribute", text_of(operands[1]) or ""), self.of(operands[0]), self.of(*operands[2:]))
-        elif behavior is Behavior.MUTATOR and operands:
-            self.mutate(node, operands[0], operands[1:] + ([] if ordered else node.keywords))
-        elif library.changes_argument(name):
+        elif call.behavior is Behavior.MUTATOR and operands:
+            self.mutate(call, operands[0], operands[1:] + ([] if call.ordered_list else node.keywords))
+        elif call.changes_argument:
             self.change(node, ITEM, self.of(*operands[:1]), self.of(*operands[1:]))
 
-    def mutate(self, node, holder, arguments):
-        match syntax.last_word(node.func):
-            case "extend" | "update":
-                self.fill(node, holder, arguments, part(self.of(*arguments)) | self.of(*node.keywords))
-            case word:
-                key = text_of(arguments[0]) if arguments and word in ("pop", "setdefault") else None
-                added = [] if word in REMOVERS else arguments
-                self.change(node, self.entry(holder, key), self.of(holder), self.of(*added))
+    def mutate(self, call, holder, arguments):
+        if call.word in library.FILLERS:
+            self.fill(call.node, holder, arguments, part(self.of(*arguments)) | self.of(*call.node.keywords))
+        else:
+            key = text_of(arguments[0]) if arguments and call.word in ("pop", "setdefault") else None
+            added = [] if call.word in library.REMOVERS else arguments
+            self.change(call.node, self.entry(holder, key), self.of(holder), self.of(*added))
 
     def fill(self, node, holder, sources, added):
         for key in [key for source in sources for key in keys_in(source)] or [None]:
