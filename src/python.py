@@ -8,7 +8,7 @@ from stet import Facts, Module, Routine, TooComplex
 from inspection import branches, differences, implied, modules, syntax
 from inspection.definitions import find_definitions
 from inspection.doubts import find_doubts
-from inspection.flows import find_statements
+from inspection.flows import find_conditions, find_flows, trace_statements
 from inspection.makings import find_stretches
 from inspection.names import Names
 from inspection.outline import Outline
@@ -76,14 +76,14 @@ def add_module(facts, outline, packages, method_names, attributes):
     module, names = outline.module, Names(outline, packages)
     facts.definitions.extend(find_definitions(outline, names, attributes))
     uses = Uses(outline, names, method_names, len(facts.uses))
-    for statement in find_statements(outline, names, uses):  # These add to the uses.
-        facts.flows.extend(statement.flows())
-        facts.steps.extend(Steps(statement))
-        facts.conditions.extend(statement.conditions())
+    for statement, variables in trace_statements(outline, names, uses):  # These add to the uses.
+        facts.flows.extend(find_flows(statement))
+        facts.steps.extend(Steps(statement, variables))
+        facts.conditions.extend(find_conditions(statement))
         facts.stretches.extend(find_stretches(statement))
         facts.arguments.extend(find_arguments(statement))
         if module.for_patching:
-            facts.long_loops.extend(find_long_loops(statement))
+            facts.long_loops.extend(find_long_loops(statement, variables))
     facts.uses.extend(uses.found)
     facts.passages.extend(Passages(outline, names, uses, len(facts.passages)).found)
     facts.doubts.extend(find_doubts(outline, names))

@@ -8,13 +8,13 @@ from .origins import ATTRIBUTE, COMPUTED, WHOLE, Container, FromSpot, FromUse, a
 from .syntax import text_of
 
 
-def follow_call(statement, call):
+def follow_call(statement, variables, call):
     """Returns the origins of its result."""
     node = call.node
     if call.kind is Kind.OWN_CLASS:
         return statement.own_use(node)
     if call.kind is Kind.SUPER:
-        return statement.receivers_of(node.context.routine)
+        return variables.receivers_of(node.context.routine)
 
     pass_arguments(statement, call)
     result = statement.own_use(node, WHOLE if call.is_followed else COMPUTED) | made_by(statement, call)

@@ -10,13 +10,12 @@ from stet import Action, Deed, Guard, Making, Stretch
 
 from . import choices, library, syntax
 from .branches import TRIES
-from .flows import is_read, statement_digest
 from .loops import LOOPS
 from .names import variable
 from .origins import WHOLE, FromSpot, FromUse, flatten, positions, uses_in
 from .reuse import Reuse, finds_missing, subject
 from .steps import may_be_own
-from .syntax import end_of, start_of
+from .syntax import end_of, is_read, start_of, statement_digest
 
 RESULT = ()  # stands for the place that a function returns to
 

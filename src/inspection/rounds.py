@@ -4,19 +4,19 @@ import ast
 from stet import LongLoop
 
 from . import assignments, loops, syntax
-from .flows import is_read
 from .names import variable
 from .origins import positions
 
 REQUEST_SOURCES = {"accept", "input", "stdin"}
 
 
-def find_long_loops(statement):
+def find_long_loops(statement, variables):
     for loop in filter(is_simple_loop, statement.nodes):
         repeated = [loop.test if isinstance(loop, ast.While) else loop.target, *loop.body]
         inside = set(syntax.walk_outside(repeated, syntax.is_function))
         tables = statement.uses.values, statement.uses.implied
-        fresh = {table[node] for table in tables for node in inside if node in table} - carried_uses(statement, inside)
+        fresh = {table[node] for table in tables for node in inside if node in table}
+        fresh -= carried_uses(statement, variables, inside)
         yield LongLoop(loop.context.routine.index, loop.lineno, reads_requests(loop), sorted(fresh))
 
 
@@ -41,17 +41,17 @@ def is_simple_loop(node):
     return not any(is_long(each) or loops.keeps_running(each) for each in inner)
 
 
-def carried_uses(statement, inside):
+def carried_uses(statement, variables, inside):
     """What goes into a global, or into a variable that the loop shares with other code or between its rounds."""
     def is_carried(node):
         bindings = statement.names.bindings_of(node)
-        is_older = is_read(node) and not assignments.is_assigned_before(node, bindings, inside.__contains__)
+        is_older = syntax.is_read(node) and not assignments.is_assigned_before(node, bindings, inside.__contains__)
         return is_older or node not in inside
 
     carried = set().union(*(positions(origins) for sink, origins in statement.sent.items() if sink[0] == "bound"))
     for node in statement.nodes:
         if isinstance(node, ast.Name) and is_carried(node):
-            carried |= positions(statement.variables.get(variable(node, node.id), set()))
+            carried |= positions(variables.given.get(variable(node, node.id), set()))
 
     known = -1
     while known < len(carried):

@@ -7,14 +7,13 @@ from collections import defaultdict
 
 from stet import Action, Argument, Label, Slot, Spot, Step, Target
 
-from . import library, syntax
+from . import assignments, library, syntax
 from .calls import Kind, is_view
-from .flows import statement_digest
 from .library import Behavior
 from .names import bound_name, variable
-from .origins import CLOSENESS, at, part, positions, uncomputed
+from .origins import CLOSENESS, Container, at, only, part, positions, uncomputed
 from .outline import CONSTRUCTORS, parameters
-from .syntax import text_of
+from .syntax import statement_digest, text_of
 from .uses import is_callee, is_decorated, takes_class
 
 ANY, REST, ITEM = ("any",), ("rest",), ("item",)
@@ -23,8 +22,9 @@ ANY, REST, ITEM = ("any",), ("rest",), ("item",)
 class Steps:
     """A spot, a label or a slot is written here as a tuple of its case and its values."""
 
-    def __init__(self, statement):
+    def __init__(self, statement, variables):
         self.statement, self.names, self.uses, self.of = statement, statement.names, statement.uses, statement.of
+        self.variables = variables
         self.sent = defaultdict(set)  # by the spot, and whether the origins go inside its value
         self.views = set()  # the origins that are the dict of an object's attributes
         for node in statement.nodes:
@@ -43,7 +43,7 @@ class Steps:
             for position, origins in enumerate(arguments):
                 self.send(origins, ("argument", use, ("position", position)))
         self.send(statement.compared, ("compared",))
-        for routine, origins in statement.enclosed.items():
+        for routine, origins in variables.enclosed.items():
             self.send(origins, ("use", self.uses.closures[routine]), is_wrapped=True)
 
     def __iter__(self):
@@ -122,7 +122,7 @@ class Steps:
             self.build_in(node, origins)
             if isinstance(node, ast.Name):
                 self.change(node, ("attribute", name), set(), origins)
-        elif captured := self.statement.captures(node, key):
+        elif captured := self.variables.captures(node, key):
             self.change(node, ITEM, captured, origins)
 
     def build_in(self, node, origins):
@@ -138,7 +138,7 @@ class Steps:
         is_wrapped = is_def and None in self.names.decorator_names(function)
         first = int(is_def and function.context.scope.is_class and not is_decorated(function, "staticmethod"))
         for position, parameter in enumerate(parameters(function), -first):
-            spot = "use", self.statement.parameters[parameter]
+            spot = "use", self.variables.parameters[parameter]
             is_rest = parameter in (arguments.vararg, arguments.kwarg)
             if position < 0 and takes_class(function.routine):
                 continue  # Its origin is the receiver itself.
@@ -167,13 +167,23 @@ class Steps:
             given = self.of(*call.operands, *node.keywords)
             self.send(part(given) | (set() if call.behavior else given), ("argument", use, ANY))
         if call.ordered_list:
-            self.send(self.statement.sortable(call.ordered_list), ("operand", self.uses.orders[node]))
+            self.send(self.sortable(call.ordered_list), ("operand", self.uses.orders[node]))
         if node in self.uses.cached_calls:
             self.send(self.of(node.args[0]), ("operand", self.uses.cached_calls[node]))
         if call.wrapped is not None:
             self.send(self.of(*node.args[1:], *node.keywords) | at("every_argument"), ("argument", call.wrapped, ANY))
         elif call.kind is Kind.PARTIAL:
             self.send(self.of(*node.args[1:], *node.keywords), ("argument", self.statement.objects[node], ANY))
+
+    def sortable(self, node):
+        """The origins of a list that's put in order. This leaves out what its variable had before it was given a
+        copy, and the keys of a new table of lists."""
+        is_local = isinstance(node, ast.Name) and not self.names.dotted(node)
+        latest = assignments.latest(node, self.names.bindings_of(node)) if is_local else []
+        is_known = latest and all(each in self.statement.assigned for each in latest)
+        origins = set().union(*map(self.statement.assigned.get, latest)) if is_known else self.of(node)
+        is_new = any(isinstance(each.node, (ast.List, ast.ListComp)) for each in only(Container, origins))
+        return origins - self.of(*map(key_in, self.statement.nodes)) if is_new else origins
 
     def fill_fields(self, call):
         """Sends keyword arguments to the fields that they're put in."""
@@ -242,6 +252,15 @@ def case(variant, written):
     name, *values = written
     values = [case(Label, value) if isinstance(value, tuple) else value for value in values]
     return getattr(variant, name)(*values) if values else getattr(variant, name)
+
+
+def key_in(node):
+    """The key under which this node puts something in a table, if it does."""
+    match node:
+        case ast.Subscript(_, key, ast.Store()) | ast.DictComp(key):
+            return key
+        case ast.Call(ast.Attribute(_, "setdefault"), [key, *_]):
+            return key
 
 
 def keys_in(node):

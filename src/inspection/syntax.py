@@ -37,6 +37,7 @@ def digest(nodes):
 
 FUNCTIONS = (ast.FunctionDef, ast.AsyncFunctionDef)
 COMPREHENSIONS = (ast.ListComp, ast.SetComp, ast.DictComp, ast.GeneratorExp)
+BLOCKS = {"body", "orelse", "finalbody", "handlers", "cases"}
 
 
 def split_dotted(node):
@@ -93,6 +94,18 @@ def statement_of(node):
     while not isinstance(node, ast.stmt):
         node = node.parent
     return node
+
+
+def statement_digest(node):
+    """A digest of the statement that has this node, without the blocks below it."""
+    statement = statement_of(node)
+    if not hasattr(statement, "digest"):
+        statement.digest = digest(value for field, value in ast.iter_fields(statement) if field not in BLOCKS)
+    return statement.digest
+
+
+def is_read(node):
+    return isinstance(node, ast.Name) and (isinstance(node.ctx, ast.Load) or isinstance(node.parent, ast.AugAssign))
 
 
 def start_of(node):
