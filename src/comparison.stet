@@ -3,6 +3,7 @@ import ./aliases { Aliases }
 import ./callees { is_call }
 import ./exports { Exports }
 import ./facts { Dotted, Role }
+import ./field_writes
 import ./fields { Instance, layout }
 import ./hazards
 import ./leftovers
@@ -13,7 +14,6 @@ import ./old_bodies
 import ./python { Edit }
 import ./service { Loader, Patched, Service }
 import ./set_up
-import ./settings
 import ./staleness { Staleness, edited_names, is_edited, is_old_constant }
 import ./state { State }
 import ./suppliers { takes_changed_name }
@@ -298,7 +298,7 @@ pub fn Comparison.verdict(self) -> Verdict {
   claim if result is :restart(_) {
     not @changed_fields().is_empty()
       or not @obstacles().is_empty()
-      or not @changed_settings().is_empty()
+      or not @changed_field_writes().is_empty()
       or not @changed_set_ups().is_empty()
       or has_no_order(@reloads())
   }
@@ -310,7 +310,7 @@ pub fn Comparison.verdict(self) -> Verdict {
 
   // It's a restart if a long-lived object would be made from other values, or given other fields.
   claim if result is not :restart(_) {
-    @changed_fields().is_empty() and @changed_settings().is_empty()
+    @changed_fields().is_empty() and @changed_field_writes().is_empty()
   }
 
   // So it is if a library's object would keep an old set-up, and then a stored value is a reason.
@@ -328,7 +328,7 @@ pub fn Comparison.verdict(self) -> Verdict {
 
   // These follow each object separately, which isn't worth the time if a restart is certain. But
   // set-up always has a stored value among its reasons.
-  if reasons.is_empty() { reasons = @changed_settings() }
+  if reasons.is_empty() { reasons = @changed_field_writes() }
   if not has_stored_value(reasons) { reasons = @changed_set_ups() + reasons }
   prove if not @changed_set_ups().is_empty() { has_stored_value(reasons) }
 
@@ -351,11 +351,11 @@ fn has_stored_value(reasons: [Reason]) -> Bool {
 fn Comparison.changed_fields(self) -> List<Reason> {
   reasons = fields.changed_classes(@running, @proposed, @long_lived)
   if not reasons.is_empty() { return reasons }
-  fields.changed_objects(@running, @proposed, @lifetimes, @edited)
+  fields.changed_globals(@running, @proposed, @lifetimes, @edited)
 }
 
-fn Comparison.changed_settings(self) -> List<Reason> {
-  settings.changed_objects(@running, @aliases, @proposed, @new_aliases, @changed_paths, @edited)
+fn Comparison.changed_field_writes(self) -> List<Reason> {
+  field_writes.changed_objects(@running, @aliases, @proposed, @new_aliases, @changed_paths, @edited)
 }
 
 fn Comparison.changed_set_ups(self) -> List<Reason> {

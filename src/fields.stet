@@ -61,7 +61,7 @@ fn class_reason(running: Service, proposed: Service, instance: Instance) -> Reas
 }
 
 // The global objects that would be made from other values, as in `PLAN = Plan(rates.BASIC)`.
-pub fn changed_objects(
+pub fn changed_globals(
   running: Service,
   proposed: Service,
   lifetimes: Lifetimes,

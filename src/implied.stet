@@ -70,7 +70,7 @@ fn run_by_libraries(service: Service, aliases: Aliases) -> Runs {
   edges = ways(service, aliases)
   ends = library_inputs(service, aliases)
   lent_methods(service, aliases, edges, ends)
-    + lent_functions(service, aliases, edges, ends + field_calls(service))
+    + lent_functions(service, aliases, edges, ends + calls_by_field_name(service))
 }
 
 // Each library call whose result may come from what's at a spot, after that spot.
@@ -109,7 +109,7 @@ fn is_result_used(service: Service, call: Size) -> Bool {
 
 // The calls that seem to be of a library's method, though a function may be in a field of that
 // name.
-fn field_calls(service: Service) -> List<(Spot, Size)> {
+fn calls_by_field_name(service: Service) -> List<(Spot, Size)> {
   var calls = List<(Spot, Size)>()
   for id, call in service.references {
     if is_call(call.use.action) and not call.callees.is_indirect and call.member() is some(name) {

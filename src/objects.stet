@@ -222,17 +222,17 @@ fn call_graph(service: Service) -> Links<Int?> {
   calls
 }
 
-// A reference that may change an object.
-pub data Setting { reference: Size, slot: Slot, digest: Text }
+// A reference that may set, add or remove one of an object's fields or items.
+pub data FieldWrite { reference: Size, slot: Slot, digest: Text }
 
 // The sites all have the same class.
-pub fn Objects.settings(self, sites: [Site]) -> List<Setting> {
+pub fn Objects.writes(self, sites: [Site]) -> List<FieldWrite> {
   @paths.spread(@aliases.nodes.numbers(sites.map(site => site.start))).filter_map((number, _) => {
     Node { spot: :operand(id), depth: :itself } = @aliases.nodes.at(number) else return none
     :change(slot, digest) = @service.references[id].use.target else return none
     is_possible =
       sites.any(site => @can_have(site, slot)) and not @is_for_another_class(sites[0], id)
-    if is_possible { Setting { reference: id, slot, digest } } else { none }
+    if is_possible { FieldWrite { reference: id, slot, digest } } else { none }
   })
 }
 
@@ -274,39 +274,43 @@ fn Objects.can_have(self, site: Site, slot: Slot) -> Bool {
   is_record or slot is :attribute(_)
 }
 
-// Those of the settings that may be made while the objects are new. Whatever comes from a library
+// Those of the writes that may be made while the objects are new. Whatever comes from a library
 // may be a request, which is never old, so there it's those made before the object is put away.
-pub fn Objects.first_settings(self, sites: [Site], settings: [Setting]) -> List<Setting> {
+pub fn Objects.first_writes(self, sites: [Site], writes: [FieldWrite]) -> List<FieldWrite> {
   made_here = sites.filter(site => {
     site.class is not none or @service.references[site.reference].use.target is :object(_)
   })
 
-  setup = @setup(made_here)
+  early = @routines_while_new(made_here)
   handed = @aliases.nodes.spread(
     @handovers,
     sites.filter(site => not made_here.has(site)).map(site => site.start),
   )
-  settings.filter(setting => {
-    setup.has(@service.references[setting.reference].use.routine)
-      or handed.has(Node { spot: :operand(setting.reference) })
+  writes.filter(write => {
+    early.has(@service.references[write.reference].use.routine)
+      or handed.has(Node { spot: :operand(write.reference) })
   })
 }
 
-// The conditions that decide whether a new object gets a field at all, each with the setting of it.
-pub fn Objects.conditions(self, sites: [Site], settings: [Setting]) -> List<(Setting, Condition)> {
-  always = @declared(sites[0]) + settings.filter_map(setting => {
-    routine = @service.routines[@service.references[setting.reference].use.routine]
-    if routine.kind is :constructor { setting.slot } else { none }
+// The conditions that decide whether a new object gets a field at all, each with the write to it.
+pub fn Objects.conditions(
+  self,
+  sites: [Site],
+  writes: [FieldWrite],
+) -> List<(FieldWrite, Condition)> {
+  always = @declared(sites[0]) + writes.filter_map(write => {
+    routine = @service.routines[@service.references[write.reference].use.routine]
+    if routine.kind is :constructor { write.slot } else { none }
   })
 
-  optional = settings.filter(setting => setting.slot is not :item and not always.has(setting.slot))
+  optional = writes.filter(write => write.slot is not :item and not always.has(write.slot))
   if optional.is_empty() { return [] }
 
   previous = @aliases.nodes.spread(@handovers, sites.map(site => site.start))
-  optional.flat_map(setting => {
+  optional.flat_map(write => {
     // A condition on the object's arrival isn't one on its field.
     var on_field = Set<Condition>(), on_arrival = Set<Condition>()
-    for node in path_to(previous, Node { spot: :operand(setting.reference) }) {
+    for node in path_to(previous, Node { spot: :operand(write.reference) }) {
       if node.spot is :operand(id) | :argument(id, _) {
         on_field.extend(@service.conditions_on(id))
       }
@@ -314,13 +318,13 @@ pub fn Objects.conditions(self, sites: [Site], settings: [Setting]) -> List<(Set
       if node.spot is :use(id) | :made(id) { on_arrival.extend(@service.conditions_on(id)) }
     }
 
-    on_field.difference(on_arrival).map(condition => (setting, condition))
+    on_field.difference(on_arrival).map(condition => (write, condition))
   })
 }
 
 // The routines that may run while an object is new: the one that makes it, those that it's returned
 // to, and all that they call. One that a constructor makes is new for as long as its owner is.
-fn Objects.setup(self, sites: [Site]) -> Set<Int> {
+fn Objects.routines_while_new(self, sites: [Site]) -> Set<Int> {
   makers = sites.map(site => Int(@service.references[site.reference].use.routine))
   owners = @long_lived.filter(site => {
     @service.references[site.reference].callees.routines.any(id => makers.has(id))

@@ -305,18 +305,25 @@ fn run_by(service: Service, reference: Reference) -> List<Int> {
     and reference.use.role is not :base
     and not reference.flows.any(flow => flow.sink is :raised and flow.closeness is :whole)
   reference.callees.routines.filter(id => {
-    not (is_followed and service.routines[id].is_traced) or is_lost(service, reference, id)
+    not (is_followed and service.routines[id].is_traced)
+      or (is_untraced(service, reference, id) and allows_for_untraced(service))
   })
 }
 
-// A subclass's special method isn't traced from an object that its base's `cls()` makes. This is
-// only allowed for along with constants. README.md gives the limit for functions alone.
-fn is_lost(service: Service, making: Reference, method: Int) -> Bool {
+// Whether it's a subclass's special method, which isn't traced from an object that its base's
+// `cls()` makes. Such a method has to count where the object is made.
+fn is_untraced(service: Service, making: Reference, method: Int) -> Bool {
   making.use.target is :any_subclass
     and not service.routines[method].is_getter
     and not service.names.ancestors(service.owners(making.use.routine)[0])
       .has(service.owners(method)[0])
-    and service.patched.any((_, each) => not each.constants.is_empty())
+}
+
+// The gap that `is_untraced` closes is there for functions too. But it was found when patching was
+// extended to constants, which wasn't to change any answer that patches only functions. So it stays
+// open for those, and README.md gives it as a limit.
+fn allows_for_untraced(service: Service) -> Bool {
+  service.patched.any((_, each) => not each.constants.is_empty())
 }
 
 spec fn is_routine_linked(

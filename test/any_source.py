@@ -43,7 +43,7 @@ IMPORTS = "import bisect, collections, edited, functools, lib, sys, types\n"
 FUTURES = ["", "", "from __future__ import annotations\n"]
 
 # These are the blocks that other code is treated differently in.
-SETTINGS = ["$", "while True:\n$", "async def g(self):\n$", "def f():\n while True:\n$", "class A:\n def h(self):\n$"]
+SURROUNDINGS = ["$", "while True:\n$", "async def g(self):\n$", "def f():\n while True:\n$", "class A:\n def h(self):\n$"]
 
 
 def fill(template, block=lambda: "pass", expression=lambda: "a"):
@@ -57,8 +57,8 @@ def pairs():
     nested = [fill(outer, lambda: fill(inner)) for outer, inner in product(BLOCKS, BLOCKS + STATEMENTS)]
     places = BLOCKS + STATEMENTS
     nested += [fill(place, expression=lambda: fill(inner)) for place, inner in product(places, EXPRESSIONS)]
-    return [fill(SETTINGS[at % len(SETTINGS)], lambda: code) for at, code in enumerate(nested)] + [
-        fill(setting, lambda: fill(code)) for setting, code in product(SETTINGS, places + EXPRESSIONS)
+    return [fill(SURROUNDINGS[at % len(SURROUNDINGS)], lambda: code) for at, code in enumerate(nested)] + [
+        fill(outer, lambda: fill(code)) for outer, code in product(SURROUNDINGS, places + EXPRESSIONS)
     ]
 
 

@@ -2,7 +2,7 @@
 import ./aliases { Aliases }
 import ./facts { Condition, Slot }
 import ./names { Name }
-import ./objects { Objects, Setting, Site }
+import ./objects { Objects, FieldWrite, Site }
 import ./service { Service }
 import ./staleness { Staleness }
 import ./verdict { Reason }
@@ -29,7 +29,7 @@ fn by_origin(service: Service, sites: [Site]) -> Map<Origin, List<Site>> {
 }
 
 // What one version does to the objects of one origin, and the other doesn't.
-data Surplus { origin: Origin, settings: List<Setting>, other_fields: Set<Slot> }
+data Surplus { origin: Origin, writes: List<FieldWrite>, other_fields: Set<Slot> }
 
 data Version { service: read Service, objects: Objects, sites: Map<Origin, List<Site>> }
 
@@ -39,6 +39,7 @@ fn Version.new(service: Service, aliases: Aliases) -> Version {
   Version { service, objects, sites }
 }
 
+// The long-lived objects that would get other fields, or other first values for them.
 pub fn changed_objects(
   running: Service,
   old_aliases: Aliases,
@@ -57,7 +58,7 @@ pub fn changed_objects(
     if not affected.has(origin) { continue }
 
     new_sites = after.sites.get(origin) else continue
-    (was, now) = (before.objects.settings(sites), after.objects.settings(new_sites))
+    (was, now) = (before.objects.writes(sites), after.objects.writes(new_sites))
     if before.lacks(origin, was, now) is some(surplus) { added.push(surplus) }
     if after.lacks(origin, now, was) is some(surplus) { removed.push(surplus) }
 
@@ -115,46 +116,46 @@ fn is_stale(running: Service, staleness: Staleness, condition: Condition) -> Boo
 fn retested_field(
   running: Service,
   staleness: Staleness,
-  before: [(Setting, Condition)],
-  after: [(Setting, Condition)],
+  before: [(FieldWrite, Condition)],
+  after: [(FieldWrite, Condition)],
 ) -> Slot? {
-  for (setting, condition) in before {
-    if is_stale(running, staleness, condition) { return setting.slot }
+  for (write, condition) in before {
+    if is_stale(running, staleness, condition) { return write.slot }
   }
 
-  was = Set.of(before.map(((setting, condition)) => (setting.slot, condition.digest)))
-  now = Set.of(after.map(((setting, condition)) => (setting.slot, condition.digest)))
+  was = Set.of(before.map(((write, condition)) => (write.slot, condition.digest)))
+  now = Set.of(after.map(((write, condition)) => (write.slot, condition.digest)))
   (slot, _) = try was.difference(now).union(now.difference(was)).keys().first()
   slot
 }
 
-fn Version.lacks(self, origin: Origin, own: [Setting], others: [Setting]) -> Surplus? {
+fn Version.lacks(self, origin: Origin, own: [FieldWrite], others: [FieldWrite]) -> Surplus? {
   known = Set.of(own.map(each => (each.slot, each.digest)))
-  settings = others.filter(each => not known.has((each.slot, each.digest)))
-  if settings.is_empty() { return none }
+  writes = others.filter(each => not known.has((each.slot, each.digest)))
+  if writes.is_empty() { return none }
 
   fields = own.map(each => each.slot) + @objects.declared(@sites[origin][0])
-  Surplus { origin, settings, other_fields: Set.of(fields) }
+  Surplus { origin, writes, other_fields: Set.of(fields) }
 }
 
 // Says how each object's fields or their first values differ, if they do. Changing a field later on
 // is just the service's work.
 fn Version.field_changes(self, surpluses: [Surplus], verb: Str, lead: Str) -> Map<Origin, Text> {
-  // A value of no known class may only be a neighbor of the object that a setting is meant for.
+  // A value of no known class may only be a neighbor of the object that a write is meant for.
   explained = Set.of(surpluses.flat_map(surplus => {
-    surplus.settings.filter(each => surplus.other_fields.has(each.slot))
+    surplus.writes.filter(each => surplus.other_fields.has(each.slot))
   }))
 
   var changes = Map<Origin, Text>()
-  for Surplus { origin, settings, other_fields } in surpluses {
-    first = Set.of(@objects.first_settings(@sites[origin], settings))
-    for setting in settings {
-      reference = @service.references[setting.reference]
-      is_extra = setting.slot is not :item and not other_fields.has(setting.slot)
-      is_meant = origin.class is not none or not explained.has(setting)
-      if not first.has(setting) and not (is_extra and is_meant) { continue }
+  for Surplus { origin, writes, other_fields } in surpluses {
+    first = Set.of(@objects.first_writes(@sites[origin], writes))
+    for write in writes {
+      reference = @service.references[write.reference]
+      is_extra = write.slot is not :item and not other_fields.has(write.slot)
+      is_meant = origin.class is not none or not explained.has(write)
+      if not first.has(write) and not (is_extra and is_meant) { continue }
 
-      field = field_name(setting.slot)
+      field = field_name(write.slot)
       change = if is_extra { "{verb} {field}" } else { "starts with other values for {field}" }
       place = "{@service.paths[reference.module]}:{reference.use.line}"
       changes[origin] = "{change}, {lead} {@service.title(reference.use.routine)} ({place})"
