@@ -14,9 +14,6 @@ pub data Counters {
   holders: Map<Name, Size> = Map(),  // the globals that keep one whose object has no other home
 }
 
-// These use up an iterator or a container. library.py has the same list.
-const drainers: List<Text> = ["__anext__", "__next__", "asend", "pop", "popitem", "popleft", "send"]
-
 // `changed` has the nodes that lead to a change of an object, or of one of its parts.
 pub fn find(service: Service, aliases: Aliases, changed: Map<Node, Node>) -> Counters {
   var names = Map<Size, Text>()
@@ -56,7 +53,7 @@ pub fn find(service: Service, aliases: Aliases, changed: Map<Node, Node>) -> Cou
 data Kind { makers: List<Node> = [], methods: Set<Text> = Set() }
 
 fn drainable(service: Service) -> Kind {
-  var kind = Kind { methods: Set.of(drainers) }
+  var kind = Kind { methods: Set.of(service.drainers) }
   for id, reference in service.references {
     is_container = reference.use.target is :object(:container | :deep_copy)
     if is_container or makes_iterator(service, reference) {

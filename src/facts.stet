@@ -14,6 +14,7 @@ pub data Facts {
   arguments: List<Argument>,
   doubts: List<Doubt>,
   long_loops: List<LongLoop>,  // These are only found for patching.
+  drainers: List<Text>,        // the names of the methods that use up an iterator or a container
 }
 
 pub data Module {

@@ -5,7 +5,7 @@ from contextlib import contextmanager
 
 from stet import Facts, Module, Routine, TooComplex
 
-from inspection import branches, differences, implied, modules, syntax
+from inspection import branches, differences, implied, library, modules, syntax
 from inspection.definitions import find_definitions
 from inspection.doubts import find_doubts
 from inspection.flows import find_conditions, find_flows, trace_statements
@@ -47,7 +47,7 @@ def describe(sources, main, for_patching=False):
 
     facts = Facts(
         modules=[], routines=[], definitions=[], uses=[], flows=[], steps=[], conditions=[], passages=[],
-        stretches=[], arguments=[], doubts=[], long_loops=[],
+        stretches=[], arguments=[], doubts=[], long_loops=[], drainers=sorted(library.DRAINERS),
     )
     method_names = {}
     for module in service.values():

@@ -49,6 +49,7 @@ pub data Service {
   arguments: List<Argument>,
   doubts: List<Doubt>,
   long_loops: List<LongLoop>,
+  drainers: List<Text>,
   fresh: Set<Size> = Set(),  // the references in those that get a patch in the next round
   patchers: List<Text> = [],  // the paths of its copies of the patcher
   patched: Map<Text, Patched> = Map(),  // for each module that's to be patched and not reloaded
@@ -102,6 +103,7 @@ pub fn Service.new(facts: Facts, main_path: Str, added: [Text] = []) -> Service 
     arguments: facts.arguments,
     doubts: facts.doubts,
     long_loops: facts.long_loops,
+    drainers: facts.drainers,
   }
 }
 

@@ -104,7 +104,7 @@ FILLERS = {"extend", "update"}
 ORDERERS = {"bisect.insort", "bisect.insort_left", "bisect.insort_right", "list.reverse", "list.sort"}
 ORDERING_METHODS = {"reverse", "sort"}
 
-# These use up an iterator or a container. counters.stet has the same list.
+# These use up an iterator or a container.
 DRAINERS = {"__anext__", "__next__", "asend", "pop", "popitem", "popleft", "send"}
 
 # A library's call that has one of these names stores its arguments, whatever else it does.
