@@ -1,10 +1,11 @@
 // Finds the edits to the set-up of a library's object that's kept. That's whatever the function
 // which makes it does with it only on the calls that make it, so no reload or patch does it again.
 import ./aliases { Aliases }
-import ./arguments
+import ./arguments { Passing }
 import ./facts { Deed, Making, Stretch }
 import ./handling { Handling, Work, all_work }
-import ./lifetimes
+import ./links { Links }
+import ./moves { Place, is_local, moves_in }
 import ./names { Name }
 import ./objects { Objects }
 import ./service { FunctionKey, Service }
@@ -50,13 +51,38 @@ fn Version.new(service: Service, other: Service, staleness: Staleness?) -> Versi
   if staleness is none { arguments.ignore_new_calls(edit passings, service, other) }
   for id in arguments.given_otherwise(passings, service, other) { sources[id] = :rewritten }
 
-  computed = lifetimes.computed_from(service, passings, sources.keys())
+  computed = computed_from(service, passings, sources.keys())
   Version {
     service,
     stretches: service.stretches.group_by(stretch => service.function_key(stretch.routine)),
     edits: Map.of_pairs(computed.map((id, source) => (id, sources[source]))),
     outdated,
   }
+}
+
+// These references and all those that are computed from them, each with one that it comes from.
+// Unlike the lifetimes, this tells apart the parameters of the calls that `passings` has.
+fn computed_from(service: Service, passings: [Passing], sources: [Int]) -> Map<Int, Int> {
+  var links = Links<Place>(), origins = Map<Place, Int>(), found = Map<Int, Int>()
+  spelled_out = Set.of(passings.map(each => Place.arguments(each.argument.call)))
+  for move in moves_in(service) {
+    is_merged = move.to is :parameters(_) and spelled_out.has(move.from)
+    if is_local(move) and not is_merged { links.add(move.from, move.to) }
+  }
+
+  for each in passings {
+    for input in each.argument.inputs {
+      for parameter in each.parameters { links.add(:reference(input), :reference(parameter)) }
+    }
+  }
+
+  for id in sources { origins[:reference(id)] = id }
+  for place, previous in links.spread(origins.keys()) {
+    origins[place] = origins[previous]
+    if place is :reference(id) { found[id] = origins[place] }
+  }
+
+  found
 }
 
 fn statements(service: Service) -> Map<Int, (FunctionKey, Text)> {
