@@ -12,7 +12,7 @@ pub data Instance { class: Name, reference: Size }
 pub fn long_lived_instances(service: Service, lifetimes: Lifetimes) -> List<Instance> {
   var instances = List<Instance>(), seen = Set<Name>()
   for id, reference in service.references {
-    if not lifetimes.is_lasting(id) { continue }
+    if not lifetimes.is_long_lived(id) { continue }
 
     for class in service.classes_made_by(reference)
         .flat_map(class => service.names.ancestors(class)) {

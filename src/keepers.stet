@@ -60,7 +60,7 @@ pub fn find(service: Service, lifetimes: Lifetimes, aliases: Aliases) -> Map<Nam
 fn touched_names(service: Service, lifetimes: Lifetimes) -> Set<Name> {
   var names = Set<Name>()
   for id, reference in service.references {
-    is_touched = lifetimes.is_mutated_inside(id) or lifetimes.is_lasting(id)
+    is_touched = lifetimes.is_mutated_inside(id) or lifetimes.is_long_lived(id)
     if not is_touched or (reference.use.role is :own and not reference.is_taken_as_value()) {
       continue
     }

@@ -10,100 +10,163 @@ import ./orders
 import ./relays
 import ./service { Reference, Service }
 
-// Each of these has all the places that something is true of.
+// How a reference's value, or something that was computed from it, outlasts its call. If several
+// are true, it's the first.
+pub type Keeping =
+  | object    // It's an instance of one of the service's classes, and is stored or given away.
+  | callback  // So is this function or class.
+  | data      // It goes into a value that's stored.
+  | choice    // It goes into what's called for a stored result, or into a long-lived list's order.
+  | message   // It goes into the message of an exception that's stored.
+
+// Each set has all the places whose values something is true of.
 pub type Lifetimes {
-  instances: Set<Place>,  // It has an instance of one of the service's classes.
-  code: Set<Place>,  // It has a function or a class.
-  lasting: Set<Place>,  // Its value is held, or is bound to a global as a module loads.
-  held: Set<Place>,  // Its value is stored, or is given to a library.
-  kept: Set<Place>,  // Something that's computed from its value is stored.
-  steering: Set<Place>,  // Likewise, or it's a `choice`.
-  only_keeping: Set<Place>,  // It's a library's call that keeps its arguments, but not its result.
-  quoted: Set<Place>,  // Its value goes into the message of an exception, and that's stored.
-  shared: Set<Place>,  // Its whole value is held or mutated.
-  mutated: Set<Place>,  // Its whole value is mutated.
-  mutated_inside: Set<Place>,  // Its value, or a part of it, is mutated.
+  keepings: Map<Int, Keeping>,       // by reference
+  stored_or_given_away: Set<Place>,  // A library is what it's given to.
+  long_lived: Set<Place>,            // those, and what's bound to a global as its module loads
+  instances: Set<Place>,             // of the service's own classes
+  bare_registrations: Set<Place>,    // the registrations whose own results aren't stored
+  mutations: Mutations,
   // The functions whose results may be stored by way of a library, each with the call that gets it.
   pub readonly relayed: Map<Size, Size>,
 }
 
+data Mutations {
+  of_whole: Set<Place>,
+  of_any_part: Set<Place>,
+  by_anyone: Set<Place>,  // The whole is mutated, or is stored or given away, and so may be.
+}
+
 pub fn Lifetimes.new(service: Service, aliases: Aliases) -> Lifetimes {
-  var moves = moves_in(service)
-  moves.append(lent_places(service, aliases, moves).map(from => Move { from, to: :stored }))
-  caught = exceptions.caught_in(service)
-  if exceptions.are_stored(caught, moves) { moves.push(Move { from: :raised, to: :stored }) }
-
-  var made = List<Place>(), taken = List<Place>(), deferred = List<Place>()
-  for id, reference in service.references {
-    if reference.makes_instance() { made.push(:reference(id)) }
-    if defers_call(service, reference) { deferred.push(:reference(id)) }
-    if reference.is_taken_as_value() and reference.use.target is not :any_method {
-      taken.push(:reference(id))
-    }
-  }
-
-  given_away = library_arguments(aliases)
-  for from in made + taken + deferred {
-    if from is :reference(id) and given_away.has(Node { spot: :use(id) }) {
-      moves.push(Move { from, to: :library })
-    }
-  }
-
+  (holders, caught) = (Holders(service), exceptions.caught_in(service))
+  moves = all_moves(service, aliases, holders, caught)
   globals = service.names.definitions.keys().map(name => Place.global(name))
-  lasting = upstream(moves, :item, globals + [:stored, :library])
-  stores = lasting.keys().filter(place => place is :later_fields(_) | :frame(_)) + [:stored]
-  held = upstream(moves, :item, stores + [:library])
+  long_lived = upstream(moves, :item, globals + [:stored, :library])
+  stores = long_lived.keys().filter(place => place is :later_fields(_) | :frame(_)) + [:stored]
+  stored_or_given_away = upstream(moves, :item, stores + [:library])
 
-  // A callback or an object keeps what it was made with, and a library keeps the options that came
-  // with one, such as a timer's interval.
-  var keepers = (made + taken + deferred).filter(place => held.has(place))
+  // Whatever goes into one of these is as good as stored.
+  kept_holders = holders.all().filter(place => stored_or_given_away.has(place))
   kept_orders = orders.of_kept_lists(service, aliases).map(id => Place.order(id))
-  relayed = relays.find(service, aliases, moves, stores + globals + keepers + kept_orders)
-  var only_keeping = Set<Place>()
-  for place in taken {
-    :reference(id) = place else panic("these are references")
-    for flow in service.references[id].flows {
-      if flow.closeness is :computed { continue }
-      if flow.sink is :argument(call) and service.references[call].callees.is_library {
-        keepers.push(:reference(call))
-        if not defers_call(service, service.references[call]) { only_keeping.add(:reference(call)) }
-      }
-    }
-  }
+  registrations = registrations_of(service, holders.code)
+  data_ends = stores + kept_holders + registrations.map(id => Place.reference(id))
+  choice_ends = data_ends + kept_orders + chosen_classes(service, stored_or_given_away)
+  relayed = relays.find(service, aliases, moves, stores + globals + kept_holders + kept_orders)
 
   local_moves = moves.filter(move => is_local(move))
-  kept =
-    upstream(local_moves.filter(move => move.from is not :callee(_)), :computed, stores + keepers)
-  steering =
-    upstream(local_moves, :computed, stores + keepers + kept_orders + chosen_classes(service, held))
-  for move in local_moves {
-    if only_keeping.has(move.from) and kept.has(move.to) { only_keeping.swap_remove(move.from) }
+  in_data = upstream(local_moves.filter(move => move.from is not :callee(_)), :computed, data_ends)
+  in_choices = upstream(local_moves, :computed, choice_ends)
+  in_messages =
+    exceptions.message_inputs(service, local_moves, caught.filter(place => in_data.has(place)))
+  (instances, code) = (downstream(moves, holders.instances), downstream(moves, holders.code))
+
+  var keepings = Map<Int, Keeping>()
+  for id, _ in service.references {
+    here = Place.reference(id)
+    keepings[id] = if stored_or_given_away.has(here) and instances.has(here) {
+      :object
+    } else if stored_or_given_away.has(here) and code.has(here) {
+      :callback
+    } else if in_data.has(here) {
+      :data
+    } else if in_choices.has(here) {
+      :choice
+    } else if in_messages.has(here) {
+      :message
+    } else {
+      continue
+    }
   }
 
-  catches = caught.map(to => Move { from: :raised, to })
   Lifetimes {
-    instances: downstream(moves, made),
-    code: downstream(moves, taken),
-    lasting,
-    held,
-    quoted: exceptions.message_inputs(
-      service,
-      local_moves,
-      caught.filter(place => kept.has(place)),
-    ),
-    kept,
-    steering,
-    only_keeping,
-    shared: upstream(moves, :whole, stores + [:library, :mutated]),
-    mutated: upstream(moves, :whole, [:mutated]),
-    mutated_inside: upstream(moves + catches, :attribute, [:mutated]),
+    keepings,
+    stored_or_given_away,
+    long_lived,
+    instances,
+    bare_registrations: with_unstored_results(service, registrations, local_moves, in_data),
+    mutations: Mutations(moves, stores, caught),
     relayed,
   }
 }
 
-// The callees that may be classes whose objects are held.
-fn chosen_classes(service: Service, held: Set<Place>) -> List<Place> {
-  held.filter_map(place => {
+fn Mutations.new(moves: [Move], stores: [Place], caught: [Place]) -> Mutations {
+  catches = caught.map(to => Move { from: :raised, to })
+  Mutations {
+    of_whole: upstream(moves, :whole, [:mutated]),
+    of_any_part: upstream(moves + catches, :attribute, [:mutated]),
+    by_anyone: upstream(moves, :whole, stores + [:library, :mutated]),
+  }
+}
+
+// The references that give something which holds on to what it was made with.
+data Holders {
+  instances: List<Place> = [],
+  code: List<Place> = [],  // the functions and classes that are taken as values
+  deferred_calls: List<Place> = [],
+}
+
+fn Holders.new(service: Service) -> Holders {
+  var holders = Holders {}
+  for id, reference in service.references {
+    if reference.makes_instance() { holders.instances.push(:reference(id)) }
+    if defers_call(service, reference) { holders.deferred_calls.push(:reference(id)) }
+    if reference.is_taken_as_value() and reference.use.target is not :any_method {
+      holders.code.push(:reference(id))
+    }
+  }
+
+  holders
+}
+
+fn Holders.all(self) -> List<Place> { @instances + @code + @deferred_calls }
+
+// The moves that the source spells out, and those that depend on where an object gets to.
+fn all_moves(service: Service, aliases: Aliases, holders: Holders, caught: [Place]) -> List<Move> {
+  var all = moves_in(service)
+  all.append(lent_places(service, aliases, all).map(from => Move { from, to: :stored }))
+  if exceptions.are_stored(caught, all) { all.push(Move { from: :raised, to: :stored }) }
+
+  given_away = library_arguments(aliases)
+  for from in holders.all() {
+    if from is :reference(id) and given_away.has(Node { spot: :use(id) }) {
+      all.push(Move { from, to: :library })
+    }
+  }
+
+  all
+}
+
+// A registration is a library's call that's given some of this code. The library keeps the options
+// that came with it too, such as a timer's interval.
+fn registrations_of(service: Service, code: [Place]) -> List<Size> {
+  code.flat_map(place => {
+    :reference(id) = place else panic("these are references")
+    service.references[id].flows.filter_map(flow => {
+      :argument(call) = flow.sink else return none
+      is_given = flow.closeness is not :computed and service.references[call].callees.is_library
+      if is_given { call } else { none }
+    })
+  })
+}
+
+fn with_unstored_results(
+  service: Service,
+  registrations: [Size],
+  local_moves: [Move],
+  in_data: Set<Place>,
+) -> Set<Place> {
+  calls = registrations.filter(id => not defers_call(service, service.references[id]))
+  var found = Set.of(calls.map(id => Place.reference(id)))
+  for move in local_moves {
+    if found.has(move.from) and in_data.has(move.to) { found.swap_remove(move.from) }
+  }
+
+  found
+}
+
+// The callees that may be classes whose objects are at these places.
+fn chosen_classes(service: Service, places: Set<Place>) -> List<Place> {
+  places.filter_map(place => {
     :reference(id) = place else return none
     classes =
       service.references[id].choices.flat_map(each => service.references[each].callees.classes)
@@ -128,29 +191,25 @@ fn defers_call(service: Service, reference: Reference) -> Bool {
     }))
 }
 
-// How a reference's value, or something that was computed from it, outlasts its call. A `choice`
-// only does so by going into what's called for a stored result, or into a long-lived list's order.
-pub type Keeping = object | callback | data | choice | message
+pub fn Lifetimes.keeping(self, id: Int) -> Keeping? { @keepings.get(id) }
 
-pub fn Lifetimes.keeping(self, id: Int) -> Keeping? {
-  here = Place.reference(id)
-  if @held.has(here) and @instances.has(here) { return :object }
-  if @held.has(here) and @code.has(here) { return :callback }
-  if @kept.has(here) { return :data }
-  if @steering.has(here) { return :choice }
-  if @quoted.has(here) { :message } else { none }
+pub fn Lifetimes.is_long_lived(self, id: Int) -> Bool { @long_lived.has(:reference(id)) }
+
+pub fn Lifetimes.is_stored_or_given_away(self, id: Int) -> Bool {
+  @stored_or_given_away.has(:reference(id))
 }
 
-pub fn Lifetimes.is_lasting(self, id: Int) -> Bool { @lasting.has(:reference(id)) }
-
-pub fn Lifetimes.only_keeps_arguments(self, id: Int) -> Bool { @only_keeping.has(:reference(id)) }
-
-pub fn Lifetimes.is_held(self, id: Int) -> Bool { @held.has(:reference(id)) }
+// Whether it's a library's call that keeps its arguments, though its own result isn't stored.
+pub fn Lifetimes.only_keeps_arguments(self, id: Int) -> Bool {
+  @bare_registrations.has(:reference(id))
+}
 
 pub fn Lifetimes.has_instance(self, global: Name) -> Bool { @instances.has(:global(global)) }
 
-pub fn Lifetimes.is_shared(self, id: Int) -> Bool { @shared.has(:reference(id)) }
+pub fn Lifetimes.is_shared(self, id: Int) -> Bool { @mutations.by_anyone.has(:reference(id)) }
 
-pub fn Lifetimes.is_mutated(self, id: Int) -> Bool { @mutated.has(:reference(id)) }
+pub fn Lifetimes.is_mutated(self, id: Int) -> Bool { @mutations.of_whole.has(:reference(id)) }
 
-pub fn Lifetimes.is_mutated_inside(self, id: Int) -> Bool { @mutated_inside.has(:reference(id)) }
+pub fn Lifetimes.is_mutated_inside(self, id: Int) -> Bool {
+  @mutations.of_any_part.has(:reference(id))
+}

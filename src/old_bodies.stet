@@ -21,7 +21,8 @@ fn kept_code(service: Service, lifetimes: Lifetimes, aliases: Aliases) -> List<R
   for id, reference in service.references {
     (function, old_part) = left_over(service, readers, reference.use.routine) else continue
     is_put_away = put_away.has(Node { spot: :use(id) })
-    is_kept = lifetimes.is_held(id) or (is_put_away and lifetimes.keeping(id) is not none)
+    is_kept =
+      lifetimes.is_stored_or_given_away(id) or (is_put_away and lifetimes.keeping(id) is not none)
     is_edited = service.patched_around(function) is not none  // A closure reads globals afresh.
     what = match reference.use.target {
       :closure(_) if is_kept and reference.use.action is :read and is_edited => "closure"
