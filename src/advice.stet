@@ -7,6 +7,7 @@ import ./python { Invalid, Python, Source }
 import ./service { Service }
 import ./snapshot { File, Snapshot, changed_paths, has_same_code, has_same_file }
 import ./verdict { Reason, Verdict, decide }
+import ./version { Version }
 
 // Neither a reload nor a restart would help with these.
 pub type Refusal = broken(path: Text, problem: Invalid) | no_main
@@ -60,7 +61,7 @@ pub fn advise(running: Snapshot, proposed: Snapshot, main: Str) -> Verdict {
 
   // This advice never relies on a patch.
   claim if succeeds { result is not :patch(_, _) }
-  claim before Comparison.new(service, _, _) { service.patched.is_empty() }
+  claim before Comparison.new(version, _, _) { version.service.patched.is_empty() }
 
   claim before Comparison.new(_, _, paths) {
     every path, _ in proposed.files { paths.has(path) != has_same_file(running, proposed, path) }
@@ -83,7 +84,7 @@ pub fn advise(running: Snapshot, proposed: Snapshot, main: Str) -> Verdict {
     return decide([], [Reason { path: e.path, cause: :uncertain, detail }])
   }
 
-  Comparison(before, after, changed).verdict()
+  Comparison(Version(before), Version(after), changed).verdict()
 }
 
 fn is_python_file(snapshot: Snapshot, path: Str) -> Bool {

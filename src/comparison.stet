@@ -1,5 +1,4 @@
 // Finds the modules that an edit would have to reload, and what stands in the way.
-import ./aliases { Aliases }
 import ./callees { is_call }
 import ./exports { Exports }
 import ./facts { Dotted, Role }
@@ -7,7 +6,6 @@ import ./field_writes
 import ./fields { Instance, layout }
 import ./hazards
 import ./leftovers
-import ./lifetimes { Lifetimes }
 import ./load_order
 import ./names { Name }
 import ./old_bodies
@@ -18,30 +16,29 @@ import ./staleness { Staleness, edited_names, is_edited, is_old_constant }
 import ./state { State }
 import ./suppliers { takes_changed_name }
 import ./verdict { Cause, Patch, Reason, Reload, Verdict, decide, follows_suppliers, has_no_order }
+import ./version { Version }
 
 pub type Comparison {
-  running: Service,
-  proposed: Service,
+  running: Version,
+  proposed: Version,
   changed_paths: Set<Text>,
   edited: List<Name>,
   exports: Exports,
   reloadable: Set<Text>,
   staleness: Staleness,
-  lifetimes: Lifetimes,
-  aliases: Aliases,
-  new_aliases: Aliases,
   long_lived: List<Instance>,
 }
-  claim not @reloadable.has(@running.main)
-  claim @staleness.covers(@running)
-  claim @staleness.covers_constants(@running)
-  claim every module, path in @running.paths {
-    if @changed_paths.has(path) and not @running.patched.has(module) {
+  claim not @reloadable.has(@running.service.main)
+  claim @staleness.covers(@running.service)
+  claim @staleness.covers_constants(@running.service)
+  claim every module, path in @running.service.paths {
+    if @changed_paths.has(path) and not @running.service.patched.has(module) {
       @staleness.needs_reload(module)
     }
   }
   claim every name: Name {
-    if is_edited(@running, @proposed, name) and not @running.patched.has(name.module) {
+    if is_edited(@running.service, @proposed.service, name)
+        and not @running.service.patched.has(name.module) {
       @staleness.is_stale(name)
         and @staleness.is_replaced(name)
         and @staleness.needs_reload(name.module)
@@ -49,33 +46,31 @@ pub type Comparison {
   }
 
 pub fn Comparison.new(
-  take running: Service,
-  take proposed: Service,
+  take running: Version,
+  take proposed: Version,
   changed_paths: [Text],
 ) -> Comparison {
   claim identical(result.running, old running) and identical(result.proposed, old proposed)
   claim every path in changed_paths { result.changed_paths.has(path) }
 
-  var reloadable = running.imported()
-  reloadable.swap_remove(running.main)
+  (before, after) = (running.service, proposed.service)
+  var reloadable = before.imported()
+  reloadable.swap_remove(before.main)
   changed = Set.of(changed_paths)
-  edited_modules = running.paths
-    .filter((module, path) => changed.has(path) and not running.patched.has(module))
+  edited_modules = before.paths
+    .filter((module, path) => changed.has(path) and not before.patched.has(module))
     .keys()
-  var edited = edited_names(running, proposed)
-  patched =
-    edited.filter(name => is_patched(running, proposed, name) and reloadable.has(name.module))
-  edited.retain(name => not is_patched(running, proposed, name))
-  exports = Exports(running, proposed, edited)
-  edited.append(exports.with_fallbacks(running))
-  (aliases, new_aliases) = (Aliases(running), Aliases(proposed))
-  compared = aliases.compared_globals(running) + new_aliases.compared_globals(proposed)
+  var edited = edited_names(before, after)
+  patched = edited.filter(name => is_patched(before, after, name) and reloadable.has(name.module))
+  edited.retain(name => not is_patched(before, after, name))
+  exports = Exports(before, after, edited)
+  edited.append(exports.with_fallbacks(before))
+  compared = running.aliases.compared_globals(before) + proposed.aliases.compared_globals(after)
 
   // Like a compared function, a patched one only goes stale if its module is reloaded after all.
-  staleness = Staleness(running, edited, edited_modules, reloadable, compared + patched)
-  lifetimes = Lifetimes(running, aliases)
-  long_lived = fields.long_lived_instances(running, lifetimes)
-    .filter(each => not fields.is_patched_harmlessly(running, proposed, each.class))
+  staleness = Staleness(before, edited, edited_modules, reloadable, compared + patched)
+  long_lived = fields.long_lived_instances(running)
+    .filter(each => not fields.is_patched_harmlessly(before, after, each.class))
   Comparison {
     running,
     proposed,
@@ -84,11 +79,14 @@ pub fn Comparison.new(
     exports,
     reloadable,
     staleness,
-    lifetimes,
-    aliases,
-    new_aliases,
     long_lived,
   }
+}
+
+// Gives the versions back, so that they can be compared again without being analyzed again.
+pub fn Comparison.into_versions(take self) -> (Version, Version) {
+  Comparison { running, proposed, .. } = take self
+  (running, proposed)
 }
 
 // Whether patches take care of an edited name. They don't if a star import binds it differently.
@@ -102,24 +100,25 @@ fn alias_targets(service: Service, name: Name) -> List<Dotted> {
 
 // Patches each module that needn't be reloaded anyway. `patchable` has their edits, by path.
 pub fn Comparison.with_patches(
-  take running: Service,
-  take proposed: Service,
+  take running: Version,
+  take proposed: Version,
   changed_paths: [Text],
   patchable: Map<Text, List<Edit>>,
 ) -> Comparison {
   claim result.is_settled()
   claim every path in changed_paths { result.changed_paths.has(path) }
 
-  running.patched = patched_modules(running, patchable)
+  running.service.patched = patched_modules(running.service, patchable)
   var comparison = Comparison(running, proposed, changed_paths)
   loop {
     reloaded = comparison.modules_to_reload()
-    if not reloaded.any(module => comparison.running.patched.has(module)) { return comparison }
+    if not reloaded.any(module => comparison.running.service.patched.has(module)) {
+      return comparison
+    }
 
-    Comparison { running: before, proposed: after, .. } = take comparison
-    var narrowed = before
-    narrowed.patched.retain((module, _) => not reloaded.has(module))
-    comparison = Comparison(narrowed, after, changed_paths)
+    var (before, after) = comparison.into_versions()
+    before.service.patched.retain((module, _) => not reloaded.has(module))
+    comparison = Comparison(before, after, changed_paths)
   }
 }
 
@@ -145,8 +144,10 @@ fn patched_modules(service: Service, patchable: Map<Text, List<Edit>>) -> Map<Te
 
 // No module that's to be patched has to be reloaded.
 pub spec fn Comparison.is_settled(self) -> Bool {
-  every module, _ in @running.patched {
-    not (@running.paths.has(module) and @reloadable.has(module) and @staleness.needs_reload(module))
+  every module, _ in @running.service.patched {
+    not (@running.service.paths.has(module)
+      and @reloadable.has(module)
+      and @staleness.needs_reload(module))
   }
 }
 
@@ -155,8 +156,8 @@ spec fn Comparison.has_all_patches(
   patches: [Patch],
   patchable: Map<Text, List<Edit>>,
 ) -> Bool {
-  every module, path in @running.paths {
-    if @running.patched.has(module) {
+  every module, path in @running.service.paths {
+    if @running.service.patched.has(module) {
       patchable.get(path) is some(edits) and every each in edits {
         any patch in patches {
           patch.path == path and patch.name == each.name and patch.line == each.line
@@ -168,7 +169,9 @@ spec fn Comparison.has_all_patches(
 
 spec fn Comparison.has_no_other_patches(self, patches: [Patch]) -> Bool {
   every patch in patches {
-    any module, path in @running.paths { path == patch.path and @running.patched.has(module) }
+    any module, path in @running.service.paths {
+      path == patch.path and @running.service.patched.has(module)
+    }
   }
 }
 
@@ -182,10 +185,10 @@ pub fn Comparison.patching_verdict(self, patchable: Map<Text, List<Edit>>) -> Ve
   claim if result is some(:patch(patches, order)) {
     @has_all_patches(patches, patchable)
       and @has_no_other_patches(patches)
-      and (every step in order { not @running.patched.has(step.module) })
-      and every module, path in @running.paths {
+      and (every step in order { not @running.service.patched.has(step.module) })
+      and every module, path in @running.service.paths {
         if @changed_paths.has(path) and @is_in_both(module) {
-          @running.patched.has(module) or any step in order { step.module == module }
+          @running.service.patched.has(module) or any step in order { step.module == module }
         }
       }
   }
@@ -211,10 +214,10 @@ fn Comparison.patches(self, patchable: Map<Text, List<Edit>>) -> List<Patch> {
   claim @has_all_patches(result, patchable) and @has_no_other_patches(result)
 
   var patches = List<Patch>()
-  for module, path in @running.paths {
-    if not @running.patched.has(module) { continue }
+  for module, path in @running.service.paths {
+    if not @running.service.patched.has(module) { continue }
 
-    name = if module == @running.main { "__main__" } else { module }
+    name = if module == @running.service.main { "__main__" } else { module }
     patches.append(patchable[path].map(each => Patch {
       module: name,
       name: each.name,
@@ -228,29 +231,29 @@ fn Comparison.patches(self, patchable: Map<Text, List<Edit>>) -> List<Patch> {
 
 // A module that's only in one version is either new, or removed, which `advise` restarts for.
 spec fn Comparison.is_in_both(self, module: Str) -> Bool {
-  @running.paths.has(module) and @proposed.paths.has(module)
+  @running.service.paths.has(module) and @proposed.service.paths.has(module)
 }
 
 spec fn Comparison.supplies(self, source: Str, module: Str) -> Bool {
   source != module
-    and (takes_changed_name(@running, @running, @staleness, module, source)
-      or takes_changed_name(@proposed, @running, @staleness, module, source))
+    and (takes_changed_name(@running.service, @running.service, @staleness, module, source)
+      or takes_changed_name(@proposed.service, @running.service, @staleness, module, source))
 }
 
 pub fn Comparison.verdict(self) -> Verdict {
   // Unless it's a restart, each edited module is listed or patched, and each stale copy's is
   // listed.
   claim if result is not :restart(_) {
-    every module, path in @running.paths {
+    every module, path in @running.service.paths {
       if @changed_paths.has(path) and @is_in_both(module) {
-        result.lists(module) or @running.patched.has(module)
+        result.lists(module) or @running.service.patched.has(module)
       }
     }
   }
 
   claim if result is not :restart(_) {
-    every reference in @running.references {
-      if @staleness.is_stale_copy(@running, reference) and @is_in_both(reference.module) {
+    every reference in @running.service.references {
+      if @staleness.is_stale_copy(@running.service, reference) and @is_in_both(reference.module) {
         result.lists(reference.module)
       }
     }
@@ -258,8 +261,8 @@ pub fn Comparison.verdict(self) -> Verdict {
 
   // So is each that used a patched constant as it loaded.
   claim if result is not :restart(_) {
-    every at, reference in @running.references {
-      if is_old_constant(@running, at) and @is_in_both(reference.module) {
+    every at, reference in @running.service.references {
+      if is_old_constant(@running.service, at) and @is_in_both(reference.module) {
         result.lists(reference.module)
       }
     }
@@ -267,7 +270,7 @@ pub fn Comparison.verdict(self) -> Verdict {
 
   // So is each that supplies a changed name.
   claim if result is not :restart(_) {
-    every name, _ in @running.names.definitions {
+    every name, _ in @running.service.names.definitions {
       if @staleness.is_replaced(name) and @is_in_both(name.module) { result.lists(name.module) }
     }
   }
@@ -285,7 +288,9 @@ pub fn Comparison.verdict(self) -> Verdict {
 
   // A change to the fields of a long-lived object always requires a restart.
   claim every each in @long_lived {
-    if layout(@running, each.class) != layout(@proposed, each.class) { result is :restart(_) }
+    if layout(@running.service, each.class) != layout(@proposed.service, each.class) {
+      result is :restart(_)
+    }
   }
 
   // There's only nothing to do if nothing is in the way, and no module has to be reloaded.
@@ -320,7 +325,7 @@ pub fn Comparison.verdict(self) -> Verdict {
 
   // Following the list never starts the service a second time.
   claim if result is :reload(order) {
-    every step in order { step.module != @running.main }
+    every step in order { step.module != @running.service.main }
   }
 
   var reasons = @changed_fields()
@@ -349,30 +354,30 @@ fn has_stored_value(reasons: [Reason]) -> Bool {
 }
 
 fn Comparison.changed_fields(self) -> List<Reason> {
-  reasons = fields.changed_classes(@running, @proposed, @long_lived)
+  reasons = fields.changed_classes(@running.service, @proposed.service, @long_lived)
   if not reasons.is_empty() { return reasons }
-  fields.changed_globals(@running, @proposed, @lifetimes, @edited)
+  fields.changed_globals(@running, @proposed.service, @edited)
 }
 
 fn Comparison.changed_field_writes(self) -> List<Reason> {
-  field_writes.changed_objects(@running, @aliases, @proposed, @new_aliases, @changed_paths, @edited)
+  field_writes.changed_objects(@running, @proposed, @changed_paths, @edited)
 }
 
 fn Comparison.changed_set_ups(self) -> List<Reason> {
   claim every reason in result { reason.cause is :stored_value }
 
-  set_up.changes(@running, @aliases, @proposed, @new_aliases, @edited)
+  set_up.changes(@running, @proposed, @edited)
 }
 
 fn Comparison.modules_to_reload(self) -> List<Text> {
   claim every module: Text {
     result.has(module)
-      == (@running.paths.has(module)
+      == (@running.service.paths.has(module)
         and @reloadable.has(module)
         and @staleness.needs_reload(module))
   }
 
-  @running.paths.keys()
+  @running.service.paths.keys()
     .filter(module => @reloadable.has(module) and @staleness.needs_reload(module))
 }
 
@@ -391,16 +396,17 @@ fn Comparison.stale_copies(self) -> Map<Text, List<Reason>> {
   claim every _, reasons in result { not reasons.is_empty() }
 
   var found = List<(Bool, Text, Reason)>()
-  for reference in @running.references {
-    subject = @staleness.about_copy(@running, reference) else continue
+  for reference in @running.service.references {
+    subject = @staleness.about_copy(@running.service, reference) else continue
     has_run = (is_call(reference.use.action) and reference.use.role is :task | :other)
       or reference.use.target is :implied(_, _)
     cause = if has_run { Cause.start_up } else { cause_of(reference.use.role) }
-    is_missing = reference.ends.any(end => end is :module(name) and @running.missing.has(name))
+    is_missing =
+      reference.ends.any(end => end is :module(name) and @running.service.missing.has(name))
     verb = if has_run { "has already run" } else if is_missing { "didn't find" } else { "keeps" }
     detail = "it {verb} {subject}"
-    is_twin = @staleness.about_result(@running, reference) is none
-    found.push((is_twin, reference.module, @running.reason(reference, cause, detail)))
+    is_twin = @staleness.about_result(@running.service, reference) is none
+    found.push((is_twin, reference.module, @running.service.reason(reference, cause, detail)))
   }
 
   var copies = Map<Text, List<Reason>>()
@@ -419,7 +425,7 @@ fn Comparison.reloads(self) -> List<Reload> {
     }
   }
 
-  claim every module, _ in @running.paths {
+  claim every module, _ in @running.service.paths {
     if @reloadable.has(module) and @staleness.needs_reload(module) {
       any step in result { step.module == module }
     }
@@ -427,9 +433,9 @@ fn Comparison.reloads(self) -> List<Reload> {
 
   copies = @stale_copies()
   modules = @modules_to_reload()
-  found = suppliers.find(@running, @proposed, @staleness, @exports, modules)
+  found = suppliers.find(@running.service, @proposed.service, @staleness, @exports, modules)
   modules.map(module => {
-    path = @running.paths[module]
+    path = @running.service.paths[module]
     why = if @changed_paths.has(path) {
       "edited"
     } else if (copies.get(module) else []).first() is some(first) {
@@ -443,8 +449,10 @@ fn Comparison.reloads(self) -> List<Reload> {
 }
 
 spec fn Comparison.can_reload_all(self) -> Bool {
-  every module, _ in @proposed.paths {
-    if @running.paths.has(module) and @staleness.needs_reload(module) { @reloadable.has(module) }
+  every module, _ in @proposed.service.paths {
+    if @running.service.paths.has(module) and @staleness.needs_reload(module) {
+      @reloadable.has(module)
+    }
   }
 }
 
@@ -453,38 +461,35 @@ fn Comparison.obstacles(self) -> List<Reason> {
 
   // Nothing old that's held or running is overlooked, nor any lost state or doubt.
   claim if result.is_empty() {
-    leftovers.stale_holdings(@running, @lifetimes, @staleness).is_empty()
-      and leftovers.stale_choices(@running, @lifetimes, @edited).is_empty()
-      and leftovers.stale_messages(@running, @lifetimes, @proposed, @edited).is_empty()
-      and leftovers.stale_frames(@running, @staleness).is_empty()
-      and old_bodies.still_in_use(@running, @lifetimes, @aliases).is_empty()
-      and State(@running, @lifetimes, @aliases)
-        .losses(@running, Set.of(@modules_to_reload()))
-        .is_empty()
-      and @running.doubts.is_empty()
-      and @proposed.doubts.is_empty()
+    leftovers.stale_holdings(@running, @staleness).is_empty()
+      and leftovers.stale_choices(@running, @edited).is_empty()
+      and leftovers.stale_messages(@running, @proposed.service, @edited).is_empty()
+      and leftovers.stale_frames(@running.service, @staleness).is_empty()
+      and old_bodies.still_in_use(@running).is_empty()
+      and State(@running).losses(@running.service, Set.of(@modules_to_reload())).is_empty()
+      and @running.service.doubts.is_empty()
+      and @proposed.service.doubts.is_empty()
   }
 
-  state = State(@running, @lifetimes, @aliases)
-  new_lifetimes = Lifetimes(@proposed, @new_aliases)
+  state = State(@running)
   var reasons = @unreloadable_modules()
-  reasons.append(leftovers.changed_stores(@running, @lifetimes, @proposed, new_lifetimes))
-  reasons.append(leftovers.stale_holdings(@running, @lifetimes, @staleness))
-  reasons.append(leftovers.stale_choices(@running, @lifetimes, @edited))
-  reasons.append(leftovers.stale_messages(@running, @lifetimes, @proposed, @edited))
-  reasons.append(leftovers.stale_frames(@running, @staleness))
-  reasons.append(old_bodies.still_in_use(@running, @lifetimes, @aliases))
-  reasons.append(state.losses(@running, Set.of(@modules_to_reload())))
-  new_state = State(@proposed, new_lifetimes, @new_aliases)
+  reasons.append(leftovers.changed_stores(@running, @proposed))
+  reasons.append(leftovers.stale_holdings(@running, @staleness))
+  reasons.append(leftovers.stale_choices(@running, @edited))
+  reasons.append(leftovers.stale_messages(@running, @proposed.service, @edited))
+  reasons.append(leftovers.stale_frames(@running.service, @staleness))
+  reasons.append(old_bodies.still_in_use(@running))
+  reasons.append(state.losses(@running.service, Set.of(@modules_to_reload())))
+  new_state = State(@proposed)
   reasons.append(@effects(state, new_state))
-  reasons.append(load_order.swaps(@running, state, @proposed, new_state))
-  reasons.append(hazards.hidden_builtins(@running, @proposed, @modules_to_reload()))
-  reasons.append(hazards.lingering_names(@running, @proposed, @edited, @exports))
-  reasons.append(hazards.hidden_libraries(@running, @proposed))
+  reasons.append(load_order.swaps(@running.service, state, @proposed.service, new_state))
+  reasons.append(hazards.hidden_builtins(@running.service, @proposed.service, @modules_to_reload()))
+  reasons.append(hazards.lingering_names(@running.service, @proposed.service, @edited, @exports))
+  reasons.append(hazards.hidden_libraries(@running.service, @proposed.service))
 
   // Most doubts are in both versions, on different lines.
-  doubts = hazards.doubts(@running)
-  reasons.append(if doubts.is_empty() { hazards.doubts(@proposed) } else { doubts })
+  doubts = hazards.doubts(@running.service)
+  reasons.append(if doubts.is_empty() { hazards.doubts(@proposed.service) } else { doubts })
   Set.of(reasons).keys()
 }
 
@@ -494,20 +499,20 @@ fn Comparison.unreloadable_modules(self) -> List<Reason> {
   claim if result.is_empty() { @can_reload_all() }
 
   copies = @stale_copies()
-  imported = @proposed.imported()
+  imported = @proposed.service.imported()
   var reasons = List<Reason>()
-  for module, path in @proposed.paths {
-    is_new = not @running.paths.has(module)
+  for module, path in @proposed.service.paths {
+    is_new = not @running.service.paths.has(module)
     can_load = if is_new {
-      imported.has(module) or @proposed.patchers.has(path)
+      imported.has(module) or @proposed.service.patchers.has(path)
     } else {
       @reloadable.has(module)
     }
 
     if can_load or not (is_new or @staleness.needs_reload(module)) { continue }
 
-    has_other_code = @changed_paths.has(path) and not @running.patched.has(module)
-    if module != @running.main {
+    has_other_code = @changed_paths.has(path) and not @running.service.patched.has(module)
+    if module != @running.service.main {
       detail = "the edit affects it, and no import leads to it from the main program"
       hint = "if it isn't part of the service, use --ignore"
       reasons.push(Reason { path, cause: :uncertain, detail: "{detail} ({hint})" })
@@ -527,34 +532,34 @@ fn Comparison.unreloadable_modules(self) -> List<Reason> {
 
 // The modules that may have been loaded, and that a fresh start may not load.
 fn Comparison.dropped_modules(self) -> List<Text> {
-  staleness = Staleness.without_reloads(@running, @edited)
-  still_loaded = @proposed.imported_by(reference => {
+  staleness = Staleness.without_reloads(@running.service, @edited)
+  still_loaded = @proposed.service.imported_by(reference => {
     statement = reference.use.routine
-    may_skip = @proposed.routines[statement].is_branch
-      and @proposed.bound_by[statement].any(name => staleness.is_stale(name))
-    @proposed.is_loading(reference) and not may_skip
+    may_skip = @proposed.service.routines[statement].is_branch
+      and @proposed.service.bound_by[statement].any(name => staleness.is_stale(name))
+    @proposed.service.is_loading(reference) and not may_skip
   })
 
-  unreached = @running.imported().difference(@proposed.imported())
-  unreached.union(@running.imported(at_start: true).difference(still_loaded)).keys()
+  unreached = @running.service.imported().difference(@proposed.service.imported())
+  unreached.union(@running.service.imported(at_start: true).difference(still_loaded)).keys()
 }
 
 fn Comparison.effects(self, state: State, new_state: State) -> List<Reason> {
-  loaded = @running.imported(at_start: true)
+  loaded = @running.service.imported(at_start: true)
   reloaded = @modules_to_reload()
   old_effects = hazards.effects(
-    @running,
-    Loader(@running, loaded),
+    @running.service,
+    Loader(@running.service, loaded),
     state,
     reloaded + @dropped_modules(),
     "which a reload can't undo or safely repeat",
   )
   if not old_effects.is_empty() { return old_effects }
 
-  added = @proposed.imported(at_start: true).intersection(@running.missing).keys()
+  added = @proposed.service.imported(at_start: true).intersection(@running.service.missing).keys()
   hazards.effects(
-    @proposed,
-    Loader(@proposed, loaded),
+    @proposed.service,
+    Loader(@proposed.service, loaded),
     new_state,
     reloaded + added,
     "in the proposed code, which may only be safe at start-up",

@@ -1,11 +1,11 @@
 // Compares what the two versions do to each long-lived object, in any code that gets hold of it.
-import ./aliases { Aliases }
 import ./facts { Condition, Slot }
 import ./names { Name }
 import ./objects { Objects, FieldWrite, Site }
 import ./service { Service }
 import ./staleness { Staleness }
 import ./verdict { Reason }
+import ./version { Version }
 
 // Identifies objects in both versions, by the code that makes them and by their class.
 data Origin { module: Text, owners: List<Name>, routine: Text, class: Name? }
@@ -31,25 +31,26 @@ fn by_origin(service: Service, sites: [Site]) -> Map<Origin, List<Site>> {
 // What one version does to the objects of one origin, and the other doesn't.
 data Surplus { origin: Origin, writes: List<FieldWrite>, other_fields: Set<Slot> }
 
-data Version { service: read Service, objects: Objects, sites: Map<Origin, List<Site>> }
+// One version's long-lived objects.
+data Census { service: read Service, objects: Objects, sites: Map<Origin, List<Site>> }
 
-fn Version.new(service: Service, aliases: Aliases) -> Version {
-  objects = Objects(service, aliases)
+fn Census.new(version: Version) -> Census {
+  service = version.service
+  objects = Objects(service, version.aliases)
   sites = by_origin(service, objects.long_lived)
-  Version { service, objects, sites }
+  Census { service, objects, sites }
 }
 
 // The long-lived objects that would get other fields, or other first values for them.
 pub fn changed_objects(
-  running: Service,
-  old_aliases: Aliases,
-  proposed: Service,
-  new_aliases: Aliases,
+  running: Version,
+  proposed: Version,
   changed_paths: Set<Text>,
   edited: [Name],
 ) -> List<Reason> {
-  staleness = Staleness.without_reloads(running, edited)
-  (before, after) = (Version(running, old_aliases), Version(proposed, new_aliases))
+  service = running.service
+  staleness = Staleness.without_reloads(service, edited)
+  (before, after) = (Census(running), Census(proposed))
   var added = List<Surplus>(), removed = List<Surplus>(), changes = Map<Origin, Text>()
   affected = before.affected(changed_paths, staleness)
     .union(after.affected(changed_paths, staleness))
@@ -63,7 +64,7 @@ pub fn changed_objects(
     if after.lacks(origin, now, was) is some(surplus) { removed.push(surplus) }
 
     tests = (before.objects.conditions(sites, was), after.objects.conditions(new_sites, now))
-    if retested_field(running, staleness, tests.0, tests.1) is some(slot) {
+    if retested_field(service, staleness, tests.0, tests.1) is some(slot) {
       changes[origin] = "gets {field_name(slot)} under other conditions"
     }
   }
@@ -75,12 +76,12 @@ pub fn changed_objects(
 
   changes.map((origin, change) => {
     detail = "a long-lived object is made here, and {origin.subject()} {change}"
-    running.reason(running.references[before.sites[origin][0].reference], :changed_fields, detail)
+    service.reason(service.references[before.sites[origin][0].reference], :changed_fields, detail)
   })
 }
 
 // Following an object takes time, so it's only done for those that get to code that may differ.
-fn Version.affected(self, changed_paths: Set<Text>, staleness: Staleness) -> Set<Origin> {
+fn Census.affected(self, changed_paths: Set<Text>, staleness: Staleness) -> Set<Origin> {
   var references = Set<Size>()
   for id, reference in @service.references {
     if changed_paths.has(@service.paths[reference.module])
@@ -93,7 +94,7 @@ fn Version.affected(self, changed_paths: Set<Text>, staleness: Staleness) -> Set
 }
 
 // Likewise, those that get to code of the running version whose condition may now go the other way.
-fn Version.retested(self, staleness: Staleness) -> Set<Origin> {
+fn Census.retested(self, staleness: Staleness) -> Set<Origin> {
   var references = Set<Size>()
   for id, _ in @service.references {
     if @service.conditions_on(id).any(condition => is_stale(@service, staleness, condition)) {
@@ -104,7 +105,7 @@ fn Version.retested(self, staleness: Staleness) -> Set<Origin> {
   @origins_passing(references)
 }
 
-fn Version.origins_passing(self, references: Set<Size>) -> Set<Origin> {
+fn Census.origins_passing(self, references: Set<Size>) -> Set<Origin> {
   Set.of(by_origin(@service, @objects.passing(references)).keys())
 }
 
@@ -129,7 +130,7 @@ fn retested_field(
   slot
 }
 
-fn Version.lacks(self, origin: Origin, own: [FieldWrite], others: [FieldWrite]) -> Surplus? {
+fn Census.lacks(self, origin: Origin, own: [FieldWrite], others: [FieldWrite]) -> Surplus? {
   known = Set.of(own.map(each => (each.slot, each.digest)))
   writes = others.filter(each => not known.has((each.slot, each.digest)))
   if writes.is_empty() { return none }
@@ -140,7 +141,7 @@ fn Version.lacks(self, origin: Origin, own: [FieldWrite], others: [FieldWrite]) 
 
 // Says how each object's fields or their first values differ, if they do. Changing a field later on
 // is just the service's work.
-fn Version.field_changes(self, surpluses: [Surplus], verb: Str, lead: Str) -> Map<Origin, Text> {
+fn Census.field_changes(self, surpluses: [Surplus], verb: Str, lead: Str) -> Map<Origin, Text> {
   // A value of no known class may only be a neighbor of the object that a write is meant for.
   explained = Set.of(surpluses.flat_map(surplus => {
     surplus.writes.filter(each => surplus.other_fields.has(each.slot))

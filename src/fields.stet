@@ -1,18 +1,19 @@
 // Finds the changes to the fields of long-lived objects. Each needs a restart, even where a reload
 // could make the object again.
-import ./lifetimes { Lifetimes }
 import ./names { Name }
 import ./service { Service }
 import ./staleness { Staleness }
 import ./verdict { Reason }
+import ./version { Version }
 
 // A class, or a base of one, that has a long-lived instance. `reference` is where that's made.
 pub data Instance { class: Name, reference: Size }
 
-pub fn long_lived_instances(service: Service, lifetimes: Lifetimes) -> List<Instance> {
+pub fn long_lived_instances(version: Version) -> List<Instance> {
+  service = version.service
   var instances = List<Instance>(), seen = Set<Name>()
   for id, reference in service.references {
-    if not lifetimes.is_long_lived(id) { continue }
+    if not version.lifetimes.is_long_lived(id) { continue }
 
     for class in service.classes_made_by(reference)
         .flat_map(class => service.names.ancestors(class)) {
@@ -61,19 +62,15 @@ fn class_reason(running: Service, proposed: Service, instance: Instance) -> Reas
 }
 
 // The global objects that would be made from other values, as in `PLAN = Plan(rates.BASIC)`.
-pub fn changed_globals(
-  running: Service,
-  proposed: Service,
-  lifetimes: Lifetimes,
-  edited: [Name],
-) -> List<Reason> {
+pub fn changed_globals(version: Version, proposed: Service, edited: [Name]) -> List<Reason> {
+  running = version.service
   inputs = edited.filter(name => {
     not running.names.is_a(name, :class) or layout(running, name) != layout(proposed, name)
   })
 
   staleness = Staleness.without_reloads(running, inputs)
   running.names.definitions.filter_map((name, definitions) => {
-    is_object = running.names.is_a(name, :value) and lifetimes.has_instance(name)
+    is_object = running.names.is_a(name, :value) and version.lifetimes.has_instance(name)
     if not is_object or not proposed.names.definitions.has(name) { return none }
 
     detail =

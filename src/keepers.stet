@@ -10,6 +10,7 @@ import ./names { Name }
 import ./namesakes { Namesakes }
 import ./nodes { Node, backward, forward }
 import ./service { Service }
+import ./version { Version }
 
 // Each map has the nodes that lead to a change, with the next node on the way.
 type Search {
@@ -22,7 +23,8 @@ type Search {
 }
 
 // Returns each such global, with a reference that changes it.
-pub fn find(service: Service, lifetimes: Lifetimes, aliases: Aliases) -> Map<Name, Size> {
+pub fn find(version: Version) -> Map<Name, Size> {
+  Version { service, aliases, lifetimes } = version
   var assignments = List<Node>(), changes = List<Node>()
   for id, reference in service.references {
     :change(slot, _) = reference.use.target else continue

@@ -1,11 +1,12 @@
 // Reasons to restart that come from what the service has made or started since it loaded.
 import ./call_graph { CallGraph }
 import ./callees { is_call }
-import ./lifetimes { Keeping, Lifetimes }
+import ./lifetimes { Keeping }
 import ./names { Name }
 import ./service { FunctionKey, Service }
 import ./staleness { Staleness }
 import ./verdict { Cause, Reason }
+import ./version { Version }
 
 table wording(keeping: Keeping) -> (Cause, Str) {
   :object   => (:long_lived_object, "an object that outlasts this line comes from")
@@ -16,11 +17,8 @@ table wording(keeping: Keeping) -> (Cause, Str) {
 }
 
 // Callbacks, objects and values that no reload would refresh.
-pub fn stale_holdings(
-  service: Service,
-  lifetimes: Lifetimes,
-  staleness: Staleness,
-) -> List<Reason> {
+pub fn stale_holdings(running: Version, staleness: Staleness) -> List<Reason> {
+  Version { service, lifetimes, .. } = running
   var reasons = List<Reason>(), reported = Set<Size>()
   for id, reference in service.references {
     keeping = lifetimes.keeping(id) else continue
@@ -63,7 +61,8 @@ fn is_refreshed(service: Service, id: Size) -> Bool {
 
 // The stored results for which something else would now be called, and the kept lists that would be
 // in another order. A table's or a key's twin makes the same choice.
-pub fn stale_choices(service: Service, lifetimes: Lifetimes, edited: [Name]) -> List<Reason> {
+pub fn stale_choices(running: Version, edited: [Name]) -> List<Reason> {
+  Version { service, lifetimes, .. } = running
   staleness = Staleness.without_reloads(service, edited)
   (cause, lead) = wording(:choice)
   var reasons = List<Reason>()
@@ -77,12 +76,8 @@ pub fn stale_choices(service: Service, lifetimes: Lifetimes, edited: [Name]) -> 
 }
 
 // The stored messages that would now be worded differently. A class's twin words them the same.
-pub fn stale_messages(
-  running: Service,
-  lifetimes: Lifetimes,
-  proposed: Service,
-  edited: [Name],
-) -> List<Reason> {
+pub fn stale_messages(version: Version, proposed: Service, edited: [Name]) -> List<Reason> {
+  Version { service: running, lifetimes, .. } = version
   reworded = edited.filter(name => {
     (before, after) = (running.names.bindings(name), proposed.names.bindings(name))
     not running.names.is_a(name, :class) or before.first()?.wording != after.first()?.wording
@@ -101,7 +96,8 @@ pub fn stale_messages(
 }
 
 // Each function's statements that go into making a stored value, as digests and references.
-fn storing_code(service: Service, lifetimes: Lifetimes) -> Map<FunctionKey, List<(Text, Int)>> {
+fn storing_code(version: Version) -> Map<FunctionKey, List<(Text, Int)>> {
+  Version { service, lifetimes, .. } = version
   var found = Map<FunctionKey, List<(Text, Int)>>()
   for id, reference in service.references {
     if reference.use.target is :code(digest) and lifetimes.keeping(id) is not none {
@@ -113,21 +109,17 @@ fn storing_code(service: Service, lifetimes: Lifetimes) -> Map<FunctionKey, List
 }
 
 // The functions that would now store something else, beside what they've stored already.
-pub fn changed_stores(
-  running: Service,
-  before: Lifetimes,
-  proposed: Service,
-  after: Lifetimes,
-) -> List<Reason> {
-  new_code = storing_code(proposed, after)
-  storing_code(running, before).filter_map((function, statements) => {
+pub fn changed_stores(running: Version, proposed: Version) -> List<Reason> {
+  service = running.service
+  new_code = storing_code(proposed)
+  storing_code(running).filter_map((function, statements) => {
     digests = (new_code.get(function) else []).map(statement => statement.0)
     if digests == statements.map(statement => statement.0) { return none }
 
     (_, id) = statements.first_where(statement => not digests.has(statement.0)) else statements[0]
-    reference = running.references[id]
-    detail = "the edit changes what {running.title(reference.use.routine)} stores, and its old values would stay"
-    running.reason(reference, :stored_value, detail)
+    reference = service.references[id]
+    detail = "the edit changes what {service.title(reference.use.routine)} stores, and its old values would stay"
+    service.reason(reference, :stored_value, detail)
   })
 }
 

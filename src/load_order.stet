@@ -38,15 +38,16 @@ fn Walk.enter(edit self, routine: Int) {
   }
 }
 
-type Version { service: read Service, state: read State, loader: Loader }
+// What one version runs as it starts.
+type StartUp { service: read Service, state: read State, loader: Loader }
 
-fn Version.turns(self, is_sure: Bool) -> List<Turn> {
+fn StartUp.turns(self, is_sure: Bool) -> List<Turn> {
   var walk = Walk { service: @service, loader: @loader, is_sure }
   for module in with_packages(@service.main) { walk.load(module, none) }
   walk.turns
 }
 
-fn Version.with_effects(self, turns: [Turn]) -> List<Turn> {
+fn StartUp.with_effects(self, turns: [Turn]) -> List<Turn> {
   turns.filter(turn => {
     @loader.evaluated_by([turn.statement])
       .any(id => effect_of(@service, @service.references[id], turn.module, @state) is not none)
@@ -56,8 +57,8 @@ fn Version.with_effects(self, turns: [Turn]) -> List<Turn> {
 pub fn swaps(running: Service, state: State, proposed: Service, new_state: State) -> List<Reason> {
   // Each statement's effects are its own, and not those of the modules that it imports.
   modules = Set.of(running.modules.keys() + proposed.modules.keys())
-  before = Version { service: running, state, loader: Loader(running, modules) }
-  after = Version { service: proposed, state: new_state, loader: Loader(proposed, modules) }
+  before = StartUp { service: running, state, loader: Loader(running, modules) }
+  after = StartUp { service: proposed, state: new_state, loader: Loader(proposed, modules) }
   for is_sure in [false, true] {
     // Looking for effects takes time, so it waits until some modules have been found to move.
     (was, now) = (before.turns(is_sure), after.turns(is_sure))

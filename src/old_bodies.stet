@@ -2,19 +2,20 @@
 // made, and a call of it that's still running. Those may hold a patched constant's old value too.
 import ./aliases { Aliases }
 import ./call_graph { CallGraph }
-import ./lifetimes { Lifetimes }
 import ./long_loops
 import ./names { Name }
 import ./nodes { Node, at_any_depth }
 import ./service { Service }
 import ./verdict { Reason }
+import ./version { Version }
 
-pub fn still_in_use(service: Service, lifetimes: Lifetimes, aliases: Aliases) -> List<Reason> {
-  if service.patched.is_empty() { return [] }
-  kept_code(service, lifetimes, aliases) + started_loops(service, aliases)
+pub fn still_in_use(running: Version) -> List<Reason> {
+  if running.service.patched.is_empty() { return [] }
+  kept_code(running) + started_loops(running.service, running.aliases)
 }
 
-fn kept_code(service: Service, lifetimes: Lifetimes, aliases: Aliases) -> List<Reason> {
+fn kept_code(running: Version) -> List<Reason> {
+  Version { service, aliases, lifetimes } = running
   put_away = aliases.leading_to(hiding_places(service, aliases))
   readers = constant_readers(service, except: Set())
   var reasons = List<Reason>()

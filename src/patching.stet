@@ -9,6 +9,7 @@ import ./patcher
 import ./python { Difference, Edit, Python, TooComplex }
 import ./snapshot { Snapshot, changed_paths, has_same_file }
 import ./verdict { Reason, Verdict }
+import ./version { Version }
 
 // The edits to each module that's patchable, by path, and why each other one isn't.
 data Differences { patchable: Map<Text, List<Edit>> = Map(), unpatchable: List<Reason> = [] }
@@ -68,16 +69,28 @@ pub fn reconsider(
     unpatchable.push(reason)
   }
 
+  // Analyzing the versions takes time, so it waits until there's a module that could be patched.
+  if not before.imported()
+      .any(module => before.paths.get(module) is some(path) and patchable.has(path)) {
+    return explain(plain, unpatchable)
+  }
+
+  var versions = (Version(before), Version(after))
+
   // Constants are only patched if patching functions isn't enough.
   if not of_functions.patchable.is_empty() and of_functions.patchable != patchable {
-    attempt = Comparison.with_patches(before, after, changed, of_functions.patchable)
+    (old_version, new_version) = take versions
+    attempt = Comparison.with_patches(old_version, new_version, changed, of_functions.patchable)
     if attempt.patching_verdict(of_functions.patchable) is some(verdict)
         and verdict is :patch(_, _) {
       return verdict
     }
+
+    versions = attempt.into_versions()
   }
 
-  comparison = Comparison.with_patches(before, after, changed, patchable)
+  (old_version, new_version) = take versions
+  comparison = Comparison.with_patches(old_version, new_version, changed, patchable)
   explain(comparison.patching_verdict(patchable) else plain, unpatchable)
 }
 

@@ -1,6 +1,5 @@
 // Finds the edits to the set-up of a library's object that's kept. That's whatever the function
 // which makes it does with it only on the calls that make it, so no reload or patch does it again.
-import ./aliases { Aliases }
 import ./arguments { Passing }
 import ./facts { Deed, Making, Stretch }
 import ./handling { Handling, Work, all_work }
@@ -11,6 +10,7 @@ import ./objects { Objects }
 import ./service { FunctionKey, Service }
 import ./staleness { Staleness }
 import ./verdict { Reason }
+import ./version { Version }
 
 // One deed of a set-up. `inputs` are all the references that go into it, or decide whether it's
 // done, and `routines` are the functions that it has other code run.
@@ -22,7 +22,8 @@ data Wording { digests: List<Text>, arms: List<(Int, Bool)> }
 // Why a value may differ in the other version. A stale one says what it comes from.
 type Edit = stale(subject: Text) | rewritten
 
-data Version {
+// The values and the routines of one version that the edit goes into.
+data EditTrace {
   service: read Service,
   stretches: Map<FunctionKey, List<Stretch>>,
   edits: Map<Int, Edit>,     // by reference
@@ -30,7 +31,7 @@ data Version {
 }
 
 // Only the running version has anything stale.
-fn Version.new(service: Service, other: Service, staleness: Staleness?) -> Version {
+fn EditTrace.new(service: Service, other: Service, staleness: Staleness?) -> EditTrace {
   var sources = Map<Int, Edit>(), outdated = Map<Int, Edit>()
   if staleness is some(found) {
     for id, reference in service.references {
@@ -52,7 +53,7 @@ fn Version.new(service: Service, other: Service, staleness: Staleness?) -> Versi
   for id in arguments.given_otherwise(passings, service, other) { sources[id] = :rewritten }
 
   computed = computed_from(service, passings, sources.keys())
-  Version {
+  EditTrace {
     service,
     stretches: service.stretches.group_by(stretch => service.function_key(stretch.routine)),
     edits: Map.of_pairs(computed.map((id, source) => (id, sources[source]))),
@@ -95,19 +96,14 @@ fn statements(service: Service) -> Map<Int, (FunctionKey, Text)> {
   found
 }
 
-pub fn changes(
-  running: Service,
-  old_aliases: Aliases,
-  proposed: Service,
-  new_aliases: Aliases,
-  edited: [Name],
-) -> List<Reason> {
+pub fn changes(old_version: Version, new_version: Version, edited: [Name]) -> List<Reason> {
   claim every reason in result { reason.cause is :stored_value }
 
+  (running, proposed) = (old_version.service, new_version.service)
   if running.stretches.is_empty() { return [] }
 
-  before = Version(running, proposed, Staleness.without_reloads(running, edited))
-  after = Version(proposed, running, none)
+  before = EditTrace(running, proposed, Staleness.without_reloads(running, edited))
+  after = EditTrace(proposed, running, none)
 
   // Following the objects takes time, so it's only done where some deed may differ.
   suspects = before.stretches.keys().filter(function => {
@@ -118,6 +114,7 @@ pub fn changes(
 
   if suspects.is_empty() { return [] }
 
+  (old_aliases, new_aliases) = (old_version.aliases, new_version.aliases)
   (old_objects, new_objects) = (Objects(running, old_aliases), Objects(proposed, new_aliases))
   old_handling = Handling(running, old_aliases, old_objects)
   new_handling = Handling(proposed, new_aliases, new_objects)
@@ -154,7 +151,7 @@ fn reason(running: Service, at: Size, why: Edit) -> Reason {
 fn wordings(acts: [Act]) -> List<Wording> { acts.map(act => act.wording) }
 
 // The first act that an edit goes into, as its reference.
-fn Version.first_edit(self, acts: [Act]) -> (Size, Edit)? {
+fn EditTrace.first_edit(self, acts: [Act]) -> (Size, Edit)? {
   for act in acts {
     edits =
       act.inputs.filter_map(id => @edits.get(id)) + act.routines.filter_map(id => @outdated.get(id))
@@ -165,7 +162,7 @@ fn Version.first_edit(self, acts: [Act]) -> (Size, Edit)? {
 }
 
 // All that a function only does on the calls that make something, whatever it's done with.
-fn Version.all_acts(self, function: FunctionKey) -> List<Act> {
+fn EditTrace.all_acts(self, function: FunctionKey) -> List<Act> {
   (@stretches.get(function) else []).flat_map(stretch => stretch.makings.flat_map(making => {
     making.deeds.map(
       id => @act(stretch, making, stretch.deeds[id], all_work(@service, stretch.deeds[id]))
@@ -174,7 +171,7 @@ fn Version.all_acts(self, function: FunctionKey) -> List<Act> {
 }
 
 // The calls by which a function makes a library's object that's kept, and the set-up of those.
-fn Version.set_up(self, handling: Handling, function: FunctionKey) -> (List<Size>, List<Act>) {
+fn EditTrace.set_up(self, handling: Handling, function: FunctionKey) -> (List<Size>, List<Act>) {
   var made = List<Size>(), acts = List<Act>()
   for stretch in @stretches.get(function) else [] {
     for (making, touches) in handling.kept_objects(stretch) {
@@ -190,7 +187,7 @@ fn Version.set_up(self, handling: Handling, function: FunctionKey) -> (List<Size
 }
 
 // A test that decides whether the object is made is no part of its set-up.
-fn Version.act(self, stretch: Stretch, making: Making, deed: Deed, work: Work) -> Act {
+fn EditTrace.act(self, stretch: Stretch, making: Making, deed: Deed, work: Work) -> Act {
   guards = deed.guards.filter(guard => not making.tests.has(guard.test))
   inputs = work.calls + deed.inputs + guards.flat_map(guard => stretch.tests[guard.test])
   digests: List<Text> = inputs.filter_map(id => {

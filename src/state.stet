@@ -1,5 +1,4 @@
 // Finds the globals that change while the service runs. A reload would set them back.
-import ./aliases { Aliases }
 import ./callees { is_call }
 import ./facts { Dotted }
 import ./iterators
@@ -8,6 +7,7 @@ import ./lifetimes { Lifetimes }
 import ./names { Name }
 import ./service { Reference, Service }
 import ./verdict { Reason }
+import ./version { Version }
 
 // `reference` is one place that changes the global, or that lets something else change it.
 pub data Change { reference: Int, how: How }
@@ -17,7 +17,8 @@ pub type How = assigned | mutated | indirectly
 
 pub type State { pub readonly changes: Map<Name, Change> }
 
-pub fn State.new(service: Service, lifetimes: Lifetimes, aliases: Aliases) -> State {
+pub fn State.new(version: Version) -> State {
+  Version { service, aliases, lifetimes } = version
   var changes = Map<Name, Change>()
   for id, reference in service.references {
     if reference.use.action is :write {
@@ -31,7 +32,7 @@ pub fn State.new(service: Service, lifetimes: Lifetimes, aliases: Aliases) -> St
     }
   }
 
-  for name, reference in keepers.find(service, lifetimes, aliases) {
+  for name, reference in keepers.find(version) {
     if not changes.has(name) { changes[name] = Change { reference, how: :indirectly } }
   }
 
