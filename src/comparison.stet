@@ -26,6 +26,8 @@ pub type Comparison {
   exports: Exports,
   reloadable: Set<Text>,
   staleness: Staleness,
+  // what the edit itself changes, leaving out the twins that reloads make
+  without_reloads: Staleness,
   long_lived: List<Instance>,
 }
   claim not @reloadable.has(@running.service.main)
@@ -69,6 +71,7 @@ pub fn Comparison.new(
 
   // Like a compared function, a patched one only goes stale if its module is reloaded after all.
   staleness = Staleness(before, edited, edited_modules, reloadable, compared + patched)
+  without_reloads = Staleness.without_reloads(before, edited)
   long_lived = fields.long_lived_instances(running)
     .filter(each => not fields.is_patched_harmlessly(before, after, each.class))
   Comparison {
@@ -79,6 +82,7 @@ pub fn Comparison.new(
     exports,
     reloadable,
     staleness,
+    without_reloads,
     long_lived,
   }
 }
@@ -360,13 +364,13 @@ fn Comparison.changed_fields(self) -> List<Reason> {
 }
 
 fn Comparison.changed_field_writes(self) -> List<Reason> {
-  field_writes.changed_objects(@running, @proposed, @changed_paths, @edited)
+  field_writes.changed_objects(@running, @proposed, @changed_paths, @without_reloads)
 }
 
 fn Comparison.changed_set_ups(self) -> List<Reason> {
   claim every reason in result { reason.cause is :stored_value }
 
-  set_up.changes(@running, @proposed, @edited)
+  set_up.changes(@running, @proposed, @without_reloads)
 }
 
 fn Comparison.modules_to_reload(self) -> List<Text> {
@@ -462,7 +466,7 @@ fn Comparison.obstacles(self) -> List<Reason> {
   // Nothing old that's held or running is overlooked, nor any lost state or doubt.
   claim if result.is_empty() {
     leftovers.stale_holdings(@running, @staleness).is_empty()
-      and leftovers.stale_choices(@running, @edited).is_empty()
+      and leftovers.stale_choices(@running, @without_reloads).is_empty()
       and leftovers.stale_messages(@running, @proposed.service, @edited).is_empty()
       and leftovers.stale_frames(@running.service, @staleness).is_empty()
       and old_bodies.still_in_use(@running).is_empty()
@@ -475,7 +479,7 @@ fn Comparison.obstacles(self) -> List<Reason> {
   var reasons = @unreloadable_modules()
   reasons.append(leftovers.changed_stores(@running, @proposed))
   reasons.append(leftovers.stale_holdings(@running, @staleness))
-  reasons.append(leftovers.stale_choices(@running, @edited))
+  reasons.append(leftovers.stale_choices(@running, @without_reloads))
   reasons.append(leftovers.stale_messages(@running, @proposed.service, @edited))
   reasons.append(leftovers.stale_frames(@running.service, @staleness))
   reasons.append(old_bodies.still_in_use(@running))
@@ -532,11 +536,10 @@ fn Comparison.unreloadable_modules(self) -> List<Reason> {
 
 // The modules that may have been loaded, and that a fresh start may not load.
 fn Comparison.dropped_modules(self) -> List<Text> {
-  staleness = Staleness.without_reloads(@running.service, @edited)
   still_loaded = @proposed.service.imported_by(reference => {
     statement = reference.use.routine
     may_skip = @proposed.service.routines[statement].is_branch
-      and @proposed.service.bound_by[statement].any(name => staleness.is_stale(name))
+      and @proposed.service.bound_by[statement].any(name => @without_reloads.is_stale(name))
     @proposed.service.is_loading(reference) and not may_skip
   })
 

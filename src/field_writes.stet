@@ -46,10 +46,9 @@ pub fn changed_objects(
   running: Version,
   proposed: Version,
   changed_paths: Set<Text>,
-  edited: [Name],
+  staleness: Staleness,  // without reloads
 ) -> List<Reason> {
   service = running.service
-  staleness = Staleness.without_reloads(service, edited)
   (before, after) = (Census(running), Census(proposed))
   var added = List<Surplus>(), removed = List<Surplus>(), changes = Map<Origin, Text>()
   affected = before.affected(changed_paths, staleness)

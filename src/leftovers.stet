@@ -61,9 +61,8 @@ fn is_refreshed(service: Service, id: Size) -> Bool {
 
 // The stored results for which something else would now be called, and the kept lists that would be
 // in another order. A table's or a key's twin makes the same choice.
-pub fn stale_choices(running: Version, edited: [Name]) -> List<Reason> {
+pub fn stale_choices(running: Version, staleness: Staleness) -> List<Reason> {
   Version { service, lifetimes, .. } = running
-  staleness = Staleness.without_reloads(service, edited)
   (cause, lead) = wording(:choice)
   var reasons = List<Reason>()
   for id, reference in service.references {

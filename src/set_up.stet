@@ -5,7 +5,6 @@ import ./facts { Deed, Making, Stretch }
 import ./handling { Handling, Work, all_work }
 import ./links { Links }
 import ./moves { Place, is_local, moves_in }
-import ./names { Name }
 import ./objects { Objects }
 import ./service { FunctionKey, Service }
 import ./staleness { Staleness }
@@ -31,7 +30,7 @@ data EditTrace {
 }
 
 // Only the running version has anything stale.
-fn EditTrace.new(service: Service, other: Service, staleness: Staleness?) -> EditTrace {
+fn EditTrace.new(service: Service, other: Service, staleness: read Staleness?) -> EditTrace {
   var sources = Map<Int, Edit>(), outdated = Map<Int, Edit>()
   if staleness is some(found) {
     for id, reference in service.references {
@@ -96,13 +95,17 @@ fn statements(service: Service) -> Map<Int, (FunctionKey, Text)> {
   found
 }
 
-pub fn changes(old_version: Version, new_version: Version, edited: [Name]) -> List<Reason> {
+pub fn changes(
+  old_version: Version,
+  new_version: Version,
+  without_reloads: Staleness,
+) -> List<Reason> {
   claim every reason in result { reason.cause is :stored_value }
 
   (running, proposed) = (old_version.service, new_version.service)
   if running.stretches.is_empty() { return [] }
 
-  before = EditTrace(running, proposed, Staleness.without_reloads(running, edited))
+  before = EditTrace(running, proposed, without_reloads)
   after = EditTrace(proposed, running, none)
 
   // Following the objects takes time, so it's only done where some deed may differ.
