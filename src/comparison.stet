@@ -465,9 +465,7 @@ fn Comparison.obstacles(self) -> List<Reason> {
 
   // Nothing old that's held or running is overlooked, nor any lost state or doubt.
   claim if result.is_empty() {
-    leftovers.stale_holdings(@running, @staleness).is_empty()
-      and leftovers.stale_choices(@running, @without_reloads).is_empty()
-      and leftovers.stale_messages(@running, @proposed.service, @edited).is_empty()
+    leftovers.stale_holdings(@running, @staleness, @without_reloads, @reworded()).is_empty()
       and leftovers.stale_frames(@running.service, @staleness).is_empty()
       and old_bodies.still_in_use(@running).is_empty()
       and State(@running).losses(@running.service, Set.of(@modules_to_reload())).is_empty()
@@ -478,9 +476,7 @@ fn Comparison.obstacles(self) -> List<Reason> {
   state = State(@running)
   var reasons = @unreloadable_modules()
   reasons.append(leftovers.changed_stores(@running, @proposed))
-  reasons.append(leftovers.stale_holdings(@running, @staleness))
-  reasons.append(leftovers.stale_choices(@running, @without_reloads))
-  reasons.append(leftovers.stale_messages(@running, @proposed.service, @edited))
+  reasons.append(leftovers.stale_holdings(@running, @staleness, @without_reloads, @reworded()))
   reasons.append(leftovers.stale_frames(@running.service, @staleness))
   reasons.append(old_bodies.still_in_use(@running))
   reasons.append(state.losses(@running.service, Set.of(@modules_to_reload())))
@@ -495,6 +491,10 @@ fn Comparison.obstacles(self) -> List<Reason> {
   doubts = hazards.doubts(@running.service)
   reasons.append(if doubts.is_empty() { hazards.doubts(@proposed.service) } else { doubts })
   Set.of(reasons).keys()
+}
+
+fn Comparison.reworded(self) -> List<Name> {
+  leftovers.reworded(@running.service, @proposed.service, @edited)
 }
 
 // The main program can't be reloaded. Nor can a module that only something unseen could have

@@ -16,38 +16,76 @@ table wording(keeping: Keeping) -> (Cause, Str) {
   :message  => (:stored_value, "the message of an exception that's stored comes from")
 }
 
-// Callbacks, objects and values that no reload would refresh.
-pub fn stale_holdings(running: Version, staleness: Staleness) -> List<Reason> {
+// Callbacks, objects and values that no reload would refresh. A twin that a reload makes is no
+// substitute for most of them, but it makes the same choices, and words its messages the same.
+pub fn stale_holdings(
+  running: Version,
+  staleness: Staleness,
+  without_reloads: Staleness,
+  reworded: [Name],
+) -> List<Reason> {
+  values = stale_references(running, [:object, :callback, :data], staleness)
+  choices = stale_references(running, [:choice], without_reloads)
+  messages =
+    stale_references(running, [:message], Staleness.without_reloads(running.service, reworded))
+  values.values() + stale_relays(running, staleness, values) + choices.values() + messages.values()
+}
+
+// The edited names that may change an exception's message. Only some of a class's fields can.
+pub fn reworded(running: Service, proposed: Service, edited: [Name]) -> List<Name> {
+  edited.filter(name => {
+    (before, after) = (running.names.bindings(name), proposed.names.bindings(name))
+    not running.names.is_a(name, :class) or before.first()?.wording != after.first()?.wording
+  })
+}
+
+// A reason for each stale reference that's kept in one of these ways.
+fn stale_references(
+  running: Version,
+  keepings: [Keeping],
+  staleness: Staleness,
+) -> Map<Size, Reason> {
   Version { service, lifetimes, .. } = running
-  var reasons = List<Reason>(), reported = Set<Size>()
+  var reasons = Map<Size, Reason>()
   for id, reference in service.references {
     keeping = lifetimes.keeping(id) else continue
-    if keeping is :choice | :message { continue }
-    if keeping is :data and is_refreshed(service, id) { continue }
+    if not keepings.has(keeping) { continue }
 
-    owner = if keeping is :data { none } else { staleness.about_held_code(service, reference) }
-    value = if keeping is :data and lifetimes.only_keeps_arguments(id) {
-      staleness.about_unpatched_result(service, reference)
-    } else {
-      staleness.about_result(service, reference)
+    about = match keeping {
+      :object | :callback => staleness.about_result(service, reference)
+        else staleness.about_held_code(service, reference)
+      :data | :choice if is_refreshed(service, id) => none
+      :data if lifetimes.only_keeps_arguments(id) =>
+        staleness.about_unpatched_result(service, reference)
+      :data | :choice | :message => staleness.about_result(service, reference)
     }
 
-    subject = value else owner else continue
+    subject = about else continue
     (cause, lead) = wording(keeping)
-    reasons.push(service.reason(reference, cause, "{lead} {subject}"))
-    reported.add(id)
-  }
-
-  for function, call in lifetimes.relayed {
-    if reported.has(call) and not service.references[call].implied.routines.is_empty() { continue }
-
-    routines = service.references[function].callees.routines
-    subject = routines.filter_map(id => staleness.about_routine(service, id)).first() else continue
-    detail = "what a library returns here is kept, and may come from {subject}"
-    reasons.push(service.reason(service.references[call], :stored_value, detail))
+    reasons[id] = service.reason(reference, cause, "{lead} {subject}")
   }
 
   reasons
+}
+
+// The stale functions whose results a library returns to be kept. A call that's already `reported`
+// for the routines that it may run needs no second reason.
+fn stale_relays(
+  running: Version,
+  staleness: Staleness,
+  reported: Map<Size, Reason>,
+) -> List<Reason> {
+  service = running.service
+  running.lifetimes.relayed.filter_map((function, call) => {
+    if reported.has(call) and not service.references[call].implied.routines.is_empty() {
+      return none
+    }
+
+    routines = service.references[function].callees.routines
+    subject = try routines.filter_map(id => staleness.about_routine(service, id)).first()
+    detail = "what a library returns here is kept, and may come from {subject}"
+    service.reason(service.references[call], :stored_value, detail)
+  })
 }
 
 // Data that a module got as it loaded is refreshed by its reload, or reported with it. But a
@@ -57,41 +95,6 @@ fn is_refreshed(service: Service, id: Size) -> Bool {
   service.is_loading(reference)
     and reference.use.role is not :default | :hint
     and not service.fresh.has(id)
-}
-
-// The stored results for which something else would now be called, and the kept lists that would be
-// in another order. A table's or a key's twin makes the same choice.
-pub fn stale_choices(running: Version, staleness: Staleness) -> List<Reason> {
-  Version { service, lifetimes, .. } = running
-  (cause, lead) = wording(:choice)
-  var reasons = List<Reason>()
-  for id, reference in service.references {
-    if lifetimes.keeping(id) is not some(:choice) or is_refreshed(service, id) { continue }
-    subject = staleness.about_result(service, reference) else continue
-    reasons.push(service.reason(reference, cause, "{lead} {subject}"))
-  }
-
-  reasons
-}
-
-// The stored messages that would now be worded differently. A class's twin words them the same.
-pub fn stale_messages(version: Version, proposed: Service, edited: [Name]) -> List<Reason> {
-  Version { service: running, lifetimes, .. } = version
-  reworded = edited.filter(name => {
-    (before, after) = (running.names.bindings(name), proposed.names.bindings(name))
-    not running.names.is_a(name, :class) or before.first()?.wording != after.first()?.wording
-  })
-
-  staleness = Staleness.without_reloads(running, reworded)
-  (cause, lead) = wording(:message)
-  var reasons = List<Reason>()
-  for id, reference in running.references {
-    if lifetimes.keeping(id) is not some(:message) { continue }
-    subject = staleness.about_result(running, reference) else continue
-    reasons.push(running.reason(reference, cause, "{lead} {subject}"))
-  }
-
-  reasons
 }
 
 // Each function's statements that go into making a stored value, as digests and references.
