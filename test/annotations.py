@@ -5,7 +5,7 @@ A real Python then says which advice is right: reloads that succeed, and a resta
 """
 from itertools import permutations, product
 
-from live import check_all
+from live import check_advice, check_all
 
 FUTURE = "from __future__ import annotations\n"
 
@@ -83,11 +83,7 @@ def mentions():
 
 
 def check(trial):
-    if trial.is_restart:
-        assert not any(map(trial.is_like_fresh, permutations(trial.edited))), "a reload is enough"
-        return "restart"
-    assert trial.is_like_fresh(trial.reloads), "the reloads fail, or the service then differs from a fresh start"
-    return "reload"
+    return check_advice(trial, *permutations(trial.edited))
 
 
 check_all([sample for kind in (orders, cycles, hidden_builtins, calls, mentions) for sample in kind()], check)

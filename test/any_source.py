@@ -7,14 +7,11 @@ one. Then it draws modules that nest them at random. The command line may give o
 import random
 import re
 import sys
-import tempfile
 import textwrap
 import warnings
-from concurrent.futures import ThreadPoolExecutor
 from itertools import product
-from pathlib import Path
 
-from live import ask
+from live import advice_for, in_parallel
 
 # $ stands for a block, and @ for an expression.
 BLOCKS = [
@@ -95,16 +92,11 @@ def trouble(codes):
     """Why a service with these modules gets no advice, if it doesn't. Its edit is compared for a patch too."""
     files = {f"m{n}.py": source_of(code) for n, code in enumerate(codes)}
     files["app.py"] = "".join(f"import m{n}\n" for n in range(len(codes)))
-    with tempfile.TemporaryDirectory(dir=".") as root:
-        for version, number in ("old", 1), ("new", 2):
-            edited = f"N = {number}\ndef fee(a): return {number}\nopen('log')\n"
-            Path(root, version).mkdir()
-            for path, source in (files | {"edited.py": edited}).items():
-                Path(root, version, path).write_text(source)
-        try:
-            ask(Path(root), "--patch")
-        except AssertionError as error:
-            return str(error)
+    edited = "N = {0}\ndef fee(a): return {0}\nopen('log')\n"
+    try:
+        advice_for(files | {"edited.py": edited.format(1)}, files | {"edited.py": edited.format(2)}, "--patch")
+    except AssertionError as error:
+        return str(error)
 
 
 def check(codes):
@@ -119,7 +111,6 @@ def check(codes):
 warnings.simplefilter("ignore")
 seeds = range(*map(int, sys.argv[1:] or [400]))
 codes = ([] if sys.argv[1:] else list(filter(compiles, pairs()))) + list(map(drawn, seeds))
-with ThreadPoolExecutor(4) as pool:
-    results = list(pool.map(check, (codes[at:at + 50] for at in range(0, len(codes), 50))))
+results = in_parallel(check, (codes[at:at + 50] for at in range(0, len(codes), 50)))
 print(f"{results.count(True)} of {len(results)} services, with {len(codes)} modules in all, got advice")
 sys.exit(not all(results))

@@ -98,10 +98,10 @@ def beside_state():
         yield service(definitions, f"{code.replace('@', 'rates.N')}\n{use}", "N = «1|2»\nSEEN = []\ndef see(): SEEN.append(1)")
 
 
-def check_patch(trial):
+def check_constant(trial):
     assert trial.is_patched == trial.is_like_fresh(["rates:N"]), "a patch is enough"
     return "patch" if trial.is_patched else "restart"
 
 
 check_all(samples(), check_advice)
-check_all(beside_state(), check_patch)
+check_all(beside_state(), check_constant)

@@ -5,14 +5,13 @@ It puts comments wherever they can go, in each kind of syntax and in some real m
 drops, replaces and moves each token. If Python compiles that to other code, the edit has to be seen.
 """
 import io
-import os
-import subprocess
-import tempfile
 import textwrap
 import tokenize
 import types
 import warnings
 from pathlib import Path
+
+from live import advice_for
 
 # Each is one statement that binds x.
 STATEMENTS = [
@@ -46,15 +45,7 @@ REPLACEMENTS = "q 0 1 1.0 True None 'a' b'a' 'None' + * ** < = -= , . and or".sp
 
 
 def advice(running, proposed):
-    with tempfile.TemporaryDirectory(dir=".") as root:
-        for version, files in ("old", running), ("new", proposed):
-            for path, source in {"app.py": "", **files}.items():
-                Path(root, version, path).parent.mkdir(parents=True, exist_ok=True)
-                Path(root, version, path).write_bytes(source.encode())
-        command = [os.environ["PROGRAM"], f"{root}/old", f"{root}/new", "--main", "app.py"]
-        run = subprocess.run(command, capture_output=True, text=True)
-    assert run.returncode in (0, 1) and not run.stderr, run.stderr
-    return run.stdout
+    return advice_for({"app.py": "", **running}, {"app.py": "", **proposed})
 
 
 def tokens(source):

@@ -10,7 +10,7 @@ import random
 import sys
 from itertools import product
 
-from live import ABSENT, check_advice, check_all, check_restarts
+from live import ABSENT, check_advice, check_all, check_reloads, check_restarts
 
 NAMES = ["A", "B", "_C"]
 RESTARTING_SEEDS = {
@@ -112,20 +112,13 @@ def own_leftovers():
 
 def check_exactly(trial):
     assert trial.is_restart != trial.is_like_fresh(["b", "api"]), "it's a restart just if the old name would stay"
-    return check(trial)
-
-
-def check(trial):
-    if trial.is_restart:
-        return "restart"
-    assert trial.is_like_fresh(trial.reloads), "the service then differs from a fresh start"
-    return "reload" if trial.reloads else "nothing"
+    return check_reloads(trial)
 
 
 first, count = map(int, sys.argv[1:] or [0, 200])
-outcomes = check_all(map(draw, range(first, first + count)), check)
+outcomes = check_all(map(draw, range(first, first + count)), check_reloads)
 check_restarts(outcomes, "restart", RESTARTING_SEEDS)
 assert outcomes.count("reload") >= count / 2, "too few of the edits try a reload"
-assert set(check_all(added_modules(), check)) == {"reload"}
+assert set(check_all(added_modules(), check_reloads)) == {"reload"}
 check_all(own_leftovers(), check_advice)
 check_all(conditional_names(), check_exactly)

@@ -100,11 +100,4 @@ def samples():
     yield {"rates.py": RANK, "api.py": f"{built}\ndef probe(): return str(JOBS)"}
 
 
-def check(trial):
-    if not trial.is_restart:
-        return check_advice(trial)
-    assert not trial.is_like_fresh(["rates", "api"]), "a reload is enough"
-    return "restart"
-
-
-check_all(samples(), check)
+check_all(samples(), check_advice, ["rates", "api"])

@@ -12,6 +12,7 @@ import sys
 import tempfile
 from collections import Counter
 from concurrent.futures import ThreadPoolExecutor
+from contextlib import contextmanager
 from pathlib import Path
 
 ABSENT = "absent"
@@ -83,28 +84,58 @@ runpy.run_path(f"{live}/app.py", run_name="__main__")
 """
 
 
+def in_parallel(function, items):
+    with ThreadPoolExecutor(4) as pool:
+        return list(pool.map(function, items))
+
+
+@contextmanager
+def written(running, proposed):
+    """A temporary folder whose old/ and new/ have these dicts of paths and sources."""
+    with tempfile.TemporaryDirectory(dir=".") as name:
+        root = Path(name).resolve()
+        for version, files in ("old", running), ("new", proposed):
+            for path, source in files.items():
+                (root / version / path).parent.mkdir(parents=True, exist_ok=True)
+                (root / version / path).write_bytes(source.encode())
+        yield root
+
+
+def versions_of(sample):
+    files = {"app.py": MAIN, **sample}
+    for side in r"\1", r"\2":
+        sources = {path: re.sub(r"«(.*?)\|(.*?)»", side, text, flags=re.DOTALL) for path, text in files.items()}
+        yield {path: source + "\n" for path, source in sources.items() if source != ABSENT}
+
+
 def ask(root, *options):
     """The advice for root's old/ and new/, whether it's a restart, and the functions and modules that it lists."""
     command = [os.environ["PROGRAM"], root / "old", root / "new", "--main", "app.py", *options]
     advice = subprocess.run(command, capture_output=True, text=True)
     assert advice.returncode in (0, 1) and not advice.stderr, advice.stderr
     names = [line.split()[0] for line in advice.stdout.splitlines() if line.startswith(" ")]
+    assert names or not advice.returncode, "a restart has no reason"
     return advice.stdout, advice.returncode == 1, [] if advice.returncode else names
 
 
+def advice_for(running, proposed, *options):
+    with written(running, proposed) as root:
+        return ask(root, *options)[0]
+
+
 class Trial:
+    """The advice for a sample that's been written in root. If that's a restart, it has what `--patch` says too."""
+
     def __init__(self, root, sample):
         self.root = root
         self.edited = [path.removesuffix(".py").replace("/", ".") for path, text in sample.items() if "«" in text]
         (root / "lib.py").write_text(LIBRARY)
         shutil.copy(PATCHER, root)
-        for path, text in {"app.py": MAIN, **sample}.items():
-            for version, side in ("old", r"\1"), ("new", r"\2"):
-                source = re.sub(r"«(.*?)\|(.*?)»", side, text, flags=re.DOTALL)
-                if source != ABSENT:
-                    (root / version / path).parent.mkdir(parents=True, exist_ok=True)
-                    (root / version / path).write_text(source + "\n")
         self.advice, self.is_restart, self.reloads = ask(root)
+        self.is_patched, self.patches_and_reloads = False, []
+        if self.is_restart:
+            advice, is_restart, self.patches_and_reloads = ask(root, "--patch")
+            self.advice, self.is_patched = self.advice + advice, not is_restart
 
     def answers(self, version, reloads=()):
         """What a service that started from this version answers in the end, or None if it fails."""
@@ -120,39 +151,46 @@ class Trial:
         return self.answers("old", reloads) == fresh
 
 
-def check_advice(trial):
-    """The advised reloads have to work, and a restart is only right if reloading the edited modules doesn't."""
+def check_reloads(trial):
+    """The advised reloads have to work. Any restart will do."""
     if trial.is_restart:
-        assert not trial.is_like_fresh(trial.edited), "a reload is enough"
         return "restart"
-    assert trial.is_like_fresh(trial.reloads), "the service then differs from a fresh start"
-    return "reload"
+    assert trial.is_like_fresh(trial.reloads), "the reloads fail, or the service then differs from a fresh start"
+    return "reload" if trial.reloads else "nothing"
 
 
-def check_patches(trial):
-    """If `--patch` avoids a restart, following its advice has to work. Returns whether it does avoid one."""
-    advice, is_restart, names = ask(trial.root, "--patch")
-    trial.advice += advice
-    assert is_restart or trial.is_like_fresh(names), "the patched service differs from a fresh start"
-    return not is_restart
+def check_advice(trial, *alternatives):
+    """Likewise, but a restart is only right if none of these lists of reloads works. With no lists, it tries
+    the edited modules."""
+    if trial.is_restart:
+        assert not any(map(trial.is_like_fresh, alternatives or [trial.edited])), "a reload is enough"
+    return check_reloads(trial)
 
 
-def check_all(samples, check):
-    """Calls `check` with each sample's Trial, and lists what it returns. Each restart is also tried with
-    `--patch`. Exits if any assertion fails."""
+def check_patch(trial, *steps):
+    """It has to be a restart without `--patch`. With it, that's only right if these patches and reloads don't work."""
+    assert trial.is_restart, "a reload would lose the state"
+    allowed = [step for step in steps if f"loading {step} calls lib." not in trial.advice]  # That's never repeated.
+    assert trial.is_patched or not trial.is_like_fresh(allowed), "a patch is enough"
+    return "patch" if trial.is_patched else "restart"
+
+
+def check_all(samples, check, *arguments):
+    """Calls `check` with each sample's Trial and the arguments, and lists what it returns. Where `--patch`
+    avoids a restart, following its advice has to work too. Exits if any assertion fails."""
     def attempt(sample):
-        with tempfile.TemporaryDirectory(dir=".") as root:
-            trial = Trial(Path(root).resolve(), sample)
+        with written(*versions_of(sample)) as root:
+            trial = Trial(root, sample)
             try:
-                trial.is_patched = trial.is_restart and check_patches(trial)
-                return check(trial)
+                if trial.is_patched:
+                    assert trial.is_like_fresh(trial.patches_and_reloads), "the patched service isn't like a fresh one"
+                return check(trial, *arguments)
             except AssertionError as error:
                 sources = "".join(f"# {path}\n{text}\n" for path, text in sample.items())
                 print(f"{sources}{trial.advice}WRONG: {error}\n", file=sys.stderr)
                 return "wrong"
 
-    with ThreadPoolExecutor(4) as pool:
-        outcomes = list(pool.map(attempt, samples))
+    outcomes = in_parallel(attempt, samples)
     print(dict(Counter(outcomes)))
     if "wrong" in outcomes:
         sys.exit(1)

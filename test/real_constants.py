@@ -6,7 +6,7 @@ the constant would leave something old, or lose something.
 """
 from itertools import product
 
-from live import check_all
+from live import check_all, check_patch
 
 STATE = "import functools\nSEEN = []\ndef count(): SEEN.append(0); return len(SEEN)\n"
 
@@ -66,21 +66,11 @@ def samples():
         yield service("", "import relay", "return rates.N", edit)
 
 
-def check_each(samples, *steps):
-    def check(trial):
-        assert trial.is_restart, "a reload would lose the state"
-        allowed = [step for step in steps if f"loading {step} calls lib." not in trial.advice]  # That's never repeated.
-        assert trial.is_patched or not trial.is_like_fresh(allowed), "a patch is enough"
-        return "patch" if trial.is_patched else "restart"
-
-    check_all(samples, check)
-
-
 def check_refused(trial):
     assert "N is edited, and" in trial.advice, "something else binds it"
     return "restart"
 
 
-check_each(samples(), "rates:N", "relay", "api")
-check_each([{"app.py": f"import sys\nN = «1|2»\n{code}"} for code in MAIN_PROGRAMS], "__main__:N")
+check_all(samples(), check_patch, "rates:N", "relay", "api")
+check_all([{"app.py": f"import sys\nN = «1|2»\n{code}"} for code in MAIN_PROGRAMS], check_patch, "__main__:N")
 check_all([service(code, "", f"{each}\n  return rates.N") for code, each in REBINDINGS], check_refused)

@@ -7,7 +7,7 @@ patching the function would leave something old.
 import re
 from itertools import product
 
-from live import check_all
+from live import check_all, check_patch
 
 STATE = """\
 import contextlib, dataclasses, functools, json, lib
@@ -78,19 +78,10 @@ def service(code, top, body):
     }
 
 
-def check_each(samples, function):
-    def check(trial):
-        assert trial.is_restart, "a reload would lose the state"
-        assert trial.is_patched or not trial.is_like_fresh([f"rates:{function}"]), "a patch is enough"
-        return "patch" if trial.is_patched else "restart"
-
-    check_all(samples, check)
-
-
 for name, code, calls in FUNCTIONS:
     uses = [[part.replace("@", call) for part in use] for call, use in product(calls, USES)]
-    check_each([service(code, *use) for use in uses], name)
-check_each([
+    check_all([service(code, *use) for use in uses], check_patch, f"rates:{name}")
+check_all([
     service(f"def f():\n  {body}", "", f"lib.keep(f()); return {use.replace('@', 'lib.oldest()')}")
     for body, use in LEFTOVERS
-], "f")
+], check_patch, "rates:f")
