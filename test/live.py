@@ -26,7 +26,8 @@ kept = []
 def keep(item): kept.append(item)
 def keep_named(name): keep(pkgutil.resolve_name(name))
 def oldest(): return kept[0]
-put = keep
+def fire(): return [each() for each in list(kept)]
+put = subscribe = keep
 def retry(action): return action()
 def first(actions): return actions[0]()
 def wrap(function): return function

@@ -8,15 +8,9 @@ So it must after the patches and reloads that `--patch` advises in place of a re
 Usage: real_reloads.py [FIRST_SEED COUNT]
 """
 import random
-import shutil
-import subprocess
 import sys
-import tempfile
-from collections import Counter
-from concurrent.futures import ThreadPoolExecutor
-from pathlib import Path
 
-from live import PATCHER, ask, check_restarts
+from live import PATCHER, check_all, check_reloads, check_restarts
 
 # Each kind of global has a weight, its code, and an expression that gets a number from it. In them,
 # @ is its name, # is a number that an edit may change, and $ is a number from an earlier global.
@@ -55,10 +49,10 @@ KINDS = {
                "        self.items.append(item)\n@ = Box_@()", "sum(f() for f in @.items[:1])"),
     "keeper": (1, "def @():\n    <box>.keep(<leaf>)\n    return #", "@()"),
     "leaf": (2, "def @():\n    return #", "@()"),
-    "subscriber": (1, "def @():\n    bus.subscribe(<leaf>)\n    return #", "@()"),
-    "object_subscriber": (0.5, "def @():\n    bus.subscribe(<class>().get)\n    return #", "@()"),
-    "lambda_subscriber": (0.5, "def @():\n    n = $\n    bus.subscribe(lambda: n + #)\n    return 0", "@()"),
-    "at_load": (0.3, "bus.subscribe(<leaf>)\n@ = #", "@"),
+    "subscriber": (1, "def @():\n    lib.subscribe(<leaf>)\n    return #", "@()"),
+    "object_subscriber": (0.5, "def @():\n    lib.subscribe(<class>().get)\n    return #", "@()"),
+    "lambda_subscriber": (0.5, "def @():\n    n = $\n    lib.subscribe(lambda: n + #)\n    return 0", "@()"),
+    "at_load": (0.3, "lib.subscribe(<leaf>)\n@ = #", "@"),
 }
 MODULES = ["a", "p.b", "p", "c", "d"]  # Each only imports those before it.
 RESTARTING_SEEDS = {
@@ -67,23 +61,20 @@ RESTARTING_SEEDS = {
     107, 109, 110, 111, 112, 114, 115, 116, 119,
 }
 
-# This stands for a library, so it's outside the service's folder.
-BUS = "handlers = []\nsubscribe = handlers.append\ndef fire():\n    return [f() for f in list(handlers)]\n"
-
+# It has its own commands for patches and reloads, as a real service would. They mustn't cause a restart.
 MAIN = """\
-import importlib, sys, bus, patcher
+import importlib, sys, lib, patcher
 import a, p.b, c, d
 {imports}
 def main():
     held = {held}
-    print("ready", flush=True)
     for line in sys.stdin:
         if ":" in line:
             patcher.patch(line.strip())
-        elif line.strip():
-            importlib.reload(sys.modules[line.strip()])
-        else:
-            print(held, a.probe(), p.b.probe(), p.probe(), c.probe(), d.probe(), bus.fire(), flush=True)
+        elif line.startswith("reload "):
+            importlib.reload(sys.modules[line.split()[1]])
+        elif line in {answered!r}:
+            print(held, a.probe(), p.b.probe(), p.probe(), c.probe(), d.probe(), lib.fire())
 main()
 """
 
@@ -132,90 +123,50 @@ def some_number(rng, earlier, module, imports):
     return other.number(spell(rng, other, module, imports))
 
 
-def write_service(folder, globals_, seed):
-    (folder / "p").mkdir(parents=True)
-    shutil.copy(PATCHER, folder)
+def modules_of(globals_):
+    files = {}
     for module in MODULES:
         own, imports = [each for each in globals_ if each.module == module], set()
         code = [each.code(imports) for each in own]
         probe = f"def probe():\n    return [{', '.join(each.number(each.name) for each in own)}]"
         path = "p/__init__" if module == "p" else module.replace(".", "/")
-        (folder / f"{path}.py").write_text("\n".join(["import bus, functools", *sorted(imports), *code, probe, ""]))
-    imports = set()
-    held = some_number(random.Random(seed), globals_[:12] if seed % 3 == 0 else [], "app", imports)
-    (folder / "app.py").write_text(MAIN.format(imports="\n".join(imports), held=held))
+        files[f"{path}.py"] = "\n".join(["import functools, lib", *sorted(imports), *code, probe])
+    return files
 
 
-def last_answers(root, version, history, reloads=()):
-    """Asks `history` times, makes any reloads from new/, and returns two more answers."""
-    live = root / "live"
-    shutil.copytree(root / version, live, dirs_exist_ok=True)
-    command = [sys.executable, "-B", "-S", live / "app.py"]
-    pipes = dict(stdin=subprocess.PIPE, stdout=subprocess.PIPE, stderr=subprocess.PIPE, text=True)
-    with subprocess.Popen(command, env={"PYTHONPATH": str(root)}, **pipes) as service:
-        service.stdin.write("\n" * history)
-        service.stdin.flush()
-        for _ in range(1 + history):
-            service.stdout.readline()
-        shutil.copytree(root / "new", live, dirs_exist_ok=True)
-        answers, errors = service.communicate("".join(f"{name}\n" for name in reloads) + "\n\n", timeout=60)
-    assert not errors or version == "old", f"the generated service fails:\n{errors}"
-    return answers + errors
-
-
-def check(seed, root):
+def draw(seed):
     rng, globals_ = random.Random(seed), []
     for module in MODULES:
         for _ in range(rng.randint(1, 4)):
             globals_.append(Global(rng, module, globals_))
-    write_service(root / "old", globals_, seed)
-    history = 2
+    running, answered = modules_of(globals_), "abcd"
     for edited in rng.sample(globals_, rng.choice([1, 1, 2])):
         if rng.random() < 0.25:
             # It now uses other globals. A reload doesn't undo the calls that earlier requests made, so
             # it can only be compared with a fresh start if there were none.
-            edited.seed, history = rng.random(), 0
+            edited.seed, answered = rng.random(), "cd"
         else:
             edited.numbers[rng.randrange(max(KINDS[edited.kind][1].count("#"), 1))] += 1
-    write_service(root / "new", globals_, seed)
-    (root / "bus.py").write_text(BUS)
 
-    def follow(*options):
-        advice, is_restart, names = ask(root, *options)
-        if is_restart:
-            assert advice.splitlines()[1:], "a restart has no reason"
-            return None
-        reloaded, fresh = last_answers(root, "old", history, names), last_answers(root, "new", history)
-        assert reloaded == fresh, f"{advice}After that:\n{reloaded}Afresh:\n{fresh}"
-        return names
+    imports = set()
+    held = some_number(random.Random(seed), globals_[:12] if seed % 3 == 0 else [], "app", imports)
+    return {
+        "app.py": MAIN.format(imports="\n".join(imports), held=held, answered=answered),
+        "patcher.py": PATCHER.read_text(),
+        **{path: f"«{running[path]}|{proposed}»" for path, proposed in modules_of(globals_).items()},
+    }
 
-    if (reloads := follow()) is None:
-        follow("--patch")
+
+def check(trial):
+    if trial.is_restart:
         return "restart"
-    return ["nothing", "one reload", "several reloads"][min(len(reloads), 2)]
+    check_reloads(trial)
+    return ["nothing", "one reload", "several reloads"][min(len(trial.reloads), 2)]
 
 
-def attempt(seed):
-    root = Path(tempfile.mkdtemp(dir=".")).resolve()
-    try:
-        outcome = check(seed, root)
-    except AssertionError as error:
-        sys.exit(f"seed {seed}, in {root.name}: {error}")
-    shutil.rmtree(root)
-    return outcome
+first, count = map(int, sys.argv[1:] or [0, 120])
+outcomes = check_all(map(draw, range(first, first + count)), check)
+check_restarts(outcomes, "restart", RESTARTING_SEEDS)
 
-
-def main():
-    first, count = map(int, sys.argv[1:] or [0, 120])
-    with ThreadPoolExecutor(4) as pool:
-        outcomes = list(pool.map(attempt, range(first, first + count)))
-    counts = Counter(outcomes)
-    print(dict(counts))
-    check_restarts(outcomes, "restart", RESTARTING_SEEDS)
-
-    # Enough of the edits have to try a reload. The shares vary with the seeds, so these floors are for
-    # the usual ones.
-    assert sys.argv[1:] or counts["one reload"] >= count / 5 and counts["several reloads"] >= count / 10, counts
-
-
-main()
+# Enough of the edits have to try a reload. The shares vary with the seeds, so these floors are for the usual ones.
+assert sys.argv[1:] or outcomes.count("one reload") >= count / 5 and outcomes.count("several reloads") >= count / 10
