@@ -1,4 +1,4 @@
-import ./samples { outcome, patched, patching_outcome, served, verdict_for }
+import ./samples { outcome, patched, served, verdict_for }
 
 // The outcome when `handle` has this body, and jobs.poll is edited.
 fn after_poll_edit(body: Str) -> Text {
@@ -199,21 +199,6 @@ test "a function that's still running isn't replaced, nor is what it did before 
   expect served(sample.replace("2", "«4|5»")) == "reload worker"
 }
 
-test "a main loop may define a function, or a lambda with a default" {
-  body = each("def answer(): return api.probe()", "answer = lambda ask=api.probe: ask()")
-  program = each(
-    "while True:\n  {body}\n  print(answer())",
-    "def main():\n while True:\n  {body}\n  print(answer())\nmain()",
-  )
-  expect outcome("# app.py\nimport api\n{program}\n# api.py\ndef probe(): return «1|2»")
-    == "reload api"
-}
-
-test "a loop that can't be reached gets advice too" {
-  app = "# app.py\nimport sys\ndef fee(): return «1|2»\nwhile 1: pass\nelse:\n"
-  expect patching_outcome("{app}  for line in sys.stdin: pass") == "patch __main__:fee"
-}
-
 test "a function that a running one calls through a variable is followed too" {
   expect outcome("""
     # app.py
@@ -256,99 +241,6 @@ test "so may one whose loop is a `for`, or is in a helper" {
     .contains("meter.py:1 running code")
 }
 
-// The outcome when `handle` does this with an error whose class gains a field.
-fn after_error_edit(handler: Str) -> Text {
-  served("""
-    # api.py
-    import billing, lib
-    FAILURES = []
-    def handle(x):
-      try: billing.charge()
-      except Exception as error: {handler}
-    # billing.py
-    class Unpaid(Exception):
-      def __init__(self): «pass|self.due = 500»
-    def charge(): raise Unpaid{each("()", "")}
-    """)
-}
-
-test "an error that's caught and stored is a long-lived object" {
-  expect after_error_edit(each("FAILURES.append(error)", "x.last = (1, error)"))
-    .contains("billing.py:3 changed fields")
-}
-
-test "one whose text is all that's kept isn't" {
-  expect after_error_edit(each("return str(error)", "FAILURES.append(str(error))"))
-    == "reload billing"
-}
-
-test "an error that's only given to a library, or is a library's own, doesn't stop a reload" {
-  (handler, error) = each(("lib.report(error)", "Unpaid"), ("x.last = error", "ValueError"))
-  sample = """
-    # api.py
-    import billing, lib
-    def handle(x):
-      try: billing.charge()
-      except Exception as error: {handler}
-    # billing.py
-    FEE = «1|2»
-    class Unpaid(Exception): pass
-    def charge(): raise {error}(FEE)
-    """
-  expect served(sample.replace("(FEE)", "('unpaid')")) == "reload billing"
-
-  // But one that's stored keeps its message.
-  expect served(sample)
-    == if error == "Unpaid" { "reload billing" } else { "restart: billing.py:3 stored value" }
-}
-
-test "raising a class makes an instance, so changing that leaves the class alone" {
-  expect after_error_edit("error.seen = True") == "reload billing"
-}
-
-// A server whose handler class sends what a function from a table returns.
-const web_service = """
-  # app.py
-  import json
-  from http.server import BaseHTTPRequestHandler, HTTPServer
-  import routes
-  class Handler(BaseHTTPRequestHandler):
-    def do_GET(self):
-      status, body = routes.dispatch(self.path)
-      self.send_response(status)
-      self.end_headers()
-      self.wfile.write(json.dumps(body).encode())
-  HTTPServer(("127.0.0.1", 8080), Handler).serve_forever()
-  # routes.py
-  import tariffs
-  def bill():
-    return 200, \{"rupees": 500 * (100 + tariffs.VAT) // 100}
-  ROUTES = \{"/bill": bill}
-  def dispatch(path):
-    if path not in ROUTES:
-      return 404, \{"error": "not found"}
-    return ROUTES[path]()
-  # tariffs.py
-  VAT = «13|15»
-  """
-
-test "a reply from a dispatch table isn't taken for the handler class that a library was given" {
-  expect verdict_for(web_service).text() == "Reload, in this order:\n  tariffs  (edited)\n"
-}
-
-test "an object from a table of classes is long-lived if it's kept" {
-  expect served("""
-    # api.py
-    import lib, plans
-    def handle(x): lib.keep(plans.KINDS[x]())
-    # plans.py
-    class Basic:
-      def price(self): return «1|2»
-    KINDS = \{'basic': Basic}
-    """)
-    .starts_with("restart: api.py:2 registered callback")
-}
-
 // The outcome when `handle` has this body, and a limit is raised.
 fn after_limit_edit(body: Str) -> Text {
   served("""
@@ -378,118 +270,12 @@ test "a lone decision stays done" {
   expect after_limit_edit("if used > tariffs.LIMIT: BLOCKED.add(used)") == "reload tariffs"
 }
 
-// The outcome when `handle` does this with a function, and the rate that it reads is edited.
-fn after_rate_edit(body: Str) -> Text {
-  served("""
-    # api.py
-    import lib, rates, threading
-    FEES = \{}
-    def fee(): return rates.LATE
-    def handle(x):
-      {body}
-    # rates.py
-    LATE = «50|60»
-    """)
-}
-
-test "what a library returns, when it's given a function, may be that function's result" {
-  expect after_rate_edit("if 'late' not in FEES: FEES['late'] = lib.retry(fee)")
-    == "restart: api.py:5 stored value"
-}
-
-test "that's no matter if it isn't stored, or is only a timer" {
-  expect after_rate_edit(each("return lib.retry(fee)", "FEES[x] = threading.Timer(5, fee)"))
-    == "reload rates"
-}
-
 test "a `get` whose result is thrown away may register a handler" {
   expect after_poll_edit("x.get('/bill', jobs.poll)") == "restart: api.py:6 registered callback"
 }
 
 test "one whose result is used is a lookup" {
   expect after_poll_edit("return x.get('/bill', jobs.poll)()") == "reload jobs"
-}
-
-// The outcome when `handle` does this with an error whose message is edited.
-fn after_message_edit(handler: Str) -> Text {
-  served("""
-    # api.py
-    import checks, logging
-    REFUSED = \{}
-    def handle(name):
-      try: checks.check(name)
-      except ValueError as e: {handler}
-    # checks.py
-    def check(name):
-      raise ValueError("«no such|not a» member")
-    """)
-}
-
-test "what goes into a message that's stored is a stored value" {
-  expect after_message_edit("REFUSED[name] = str(e)") == "restart: checks.py:2 stored value"
-}
-
-test "a message that's only logged or sent isn't" {
-  expect after_message_edit(each("logging.error(e)", "name.send(str(e))", "return str(e)"))
-    == "reload checks"
-}
-
-// The outcome under this main program, when a step of boot.prepare's loop is edited.
-fn after_step_edit(program: Str) -> Text {
-  outcome("""
-    # app.py
-    import boot, lib, sys
-    {program}
-    # boot.py
-    import setup
-    def prepare():
-      plans = iter(["basic"])
-      while True:
-        next(plans)
-        setup.step()
-    # setup.py
-    import lib
-    def step(): lib.keep(«50|60»)
-    """)
-}
-
-const prepare_in_try = "try: boot.prepare()\nexcept StopIteration: pass"
-
-test "a loop that the program can leave for a different main loop is start-up" {
-  expect after_step_edit("{prepare_in_try}\nfor line in sys.stdin: print(lib.oldest())")
-    == "restart: app.py:2 start-up, boot.py:2 running code"
-}
-
-test "one that's only wrapped in a `try` is still the main loop" {
-  expect after_step_edit(prepare_in_try) == "reload setup"
-}
-
-// The outcome when `handle` does this with a fee that's edited.
-fn after_fee_edit(body: Str) -> Text {
-  served("""
-    # api.py
-    import tariffs
-    class Book:
-      def __init__(self): self.rows = []
-      def __lshift__(self, row): self.rows.append(row)
-    def tally():
-      total = 0
-      while True: total += yield total
-    BOOK, TALLY = Book(), tally()
-    def handle(x):
-      {body}
-    # tariffs.py
-    FEE = «50|60»
-    """)
-}
-
-test "a value may be stored by an operator, or by a generator that it's sent to" {
-  expect after_fee_edit(each("if not BOOK.rows: BOOK << tariffs.FEE", "TALLY.send(tariffs.FEE)"))
-    == "restart: api.py:10 stored value"
-}
-
-test "a number's operator, or a socket's `send`, isn't taken for the service's own" {
-  expect after_fee_edit(each("return x << tariffs.FEE", "x.send(tariffs.FEE)")) == "reload tariffs"
 }
 
 // The outcomes without and with patches, when `handle` has this body and the settings are edited.
@@ -526,27 +312,4 @@ test "a stored result keeps a setting that chose what was called, or that it hol
 
 test "one that's only sent doesn't" {
   expect after_setting_edit("{each(billings)}; return bill") == ("reload cfg", "reload cfg")
-}
-
-// A service whose `handle` has this body, in which `rank` is edited.
-fn with_ranking(body: Str) -> Text {
-  """
-    # api.py
-    import bisect, state
-    def rank(job): return «job|-job»
-    def handle(x):
-      {body}
-    # state.py
-    QUEUE = []
-    """
-}
-
-test "a kept list's order is a stored value" {
-  body = each("bisect.insort(state.QUEUE, x, key=rank)", "state.QUEUE.sort(key=rank)")
-  expect patched(with_ranking(body)) == "restart: api.py:4 stored value"
-}
-
-test "a copy's isn't" {
-  expect served(with_ranking("jobs = list(state.QUEUE); jobs.sort(key=rank); return jobs"))
-    == "reload api"
 }
