@@ -2,7 +2,7 @@
 import ./samples { patched, patching_outcome, served }
 
 // The outcome when `handle` has this body, and the limit that `watch` may be given is edited.
-fn after_limit_edit(body: Str) -> Text {
+fn with_watcher(body: Str) -> Text {
   served("""
     # api.py
     import lib, rates, threading
@@ -20,18 +20,18 @@ fn after_limit_edit(body: Str) -> Text {
 }
 
 test "a stale frame is found by a call's name, and not through a table" {
-  expect after_limit_edit("threading.Thread(target=by_name).start()")
+  expect with_watcher("threading.Thread(target=by_name).start()")
     == "restart: api.py:7 running code"
-  expect after_limit_edit("threading.Thread(target=by_table).start()") == "reload rates"
+  expect with_watcher("threading.Thread(target=by_table).start()") == "reload rates"
 }
 
 test "a function that starts an endless task counts as a stale frame" {
-  expect after_limit_edit("print(rates.LIMIT); threading.Thread(target=serve).start()")
+  expect with_watcher("print(rates.LIMIT); threading.Thread(target=serve).start()")
     == "restart: api.py:9 running code, app.py:3 running code"
 }
 
 // The outcome when `work` has this body, is started by this call, and the constant N is edited.
-fn after_constant_edit(body: Str, start: Str) -> Text {
+fn with_started_work(body: Str, start: Str) -> Text {
   patched("""
     # api.py
     import lib, threading
@@ -48,8 +48,7 @@ fn after_constant_edit(body: Str, start: Str) -> Text {
 
 test "a loop that a library started is followed through a table and into a task" {
   call = each("JOBS['drain']()", "lib.executor.submit(drain)")
-  expect after_constant_edit("print(N); {call}", "lib.spawn(work)")
-    .contains("api.py:7 running code")
+  expect with_started_work("print(N); {call}", "lib.spawn(work)").contains("api.py:7 running code")
 }
 
 // The outcome when each round of a thread's loop uses the edited `fee`, and runs this code.

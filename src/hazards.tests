@@ -1,12 +1,12 @@
 import ./samples { patched, served, verdict_for }
 
 // The outcome when api.py has these lines, and an edit below them.
-fn after_edit(api: Str) -> Text {
+fn with_top_level(api: Str) -> Text {
   served("# api.py\n{api}\ndef handle(x): return «1|2»\n# b.py")
 }
 
 test "a module whose loading has effects isn't reloaded" {
-  expect after_edit(
+  expect with_top_level(
     each(
       "import sqlite3; db = sqlite3.connect('x')",
       "import time; STARTED = time.time()",
@@ -19,7 +19,7 @@ test "a module whose loading has effects isn't reloaded" {
 }
 
 test "harmless work at load is done again" {
-  expect after_edit(
+  expect with_top_level(
     each(
       "import logging, re, os\nlog = logging.getLogger(__name__)\nlog.info('up')\nP = re.compile(os.getenv('P'))",
       "from decimal import Decimal\nT = \{}\nfor n in range(3): T[n] = Decimal(n)",
@@ -40,7 +40,7 @@ test "an effect that's added, removed or no longer imported needs a restart" {
   expect served("# api.py\n«import b|»\n# b.py\nX = 1") == "reload api"
 }
 
-expect after_edit("try: X\nexcept NameError: X = 1")
+expect with_top_level("try: X\nexcept NameError: X = 1")
   == "restart: api.py:1 side effect, api.py:2 side effect"
 
 test "a function that hides a builtin which its annotation needs is patched, and not reloaded" {
@@ -50,7 +50,7 @@ test "a function that hides a builtin which its annotation needs is patched, and
 }
 
 test "code that can't be followed is uncertain" {
-  expect after_edit(
+  expect with_top_level(
     each(
       "def f(x): return eval(x)",
       "def f(x): return globals()[x]",
@@ -77,7 +77,7 @@ test "the service's own reloader isn't uncertain" {
     "module = sys.modules.get(name)\n  if module is not None: importlib.reload(module)",
   )
 
-  expect after_edit("import b, importlib, sys\ndef reload(name):\n  {body}") == "reload api"
+  expect with_top_level("import b, importlib, sys\ndef reload(name):\n  {body}") == "reload api"
 }
 
 expect served("# api.py\nexec('')  «# one|# two»") == "nothing"
@@ -95,12 +95,12 @@ test "a flag that stops hiding a builtin needs a restart" {
 }
 
 test "a module that wraps a builtin isn't reloaded, since it would then wrap its own wrapper" {
-  expect after_edit("plain = round\ndef round(x): return plain(x, 2)")
+  expect with_top_level("plain = round\ndef round(x): return plain(x, 2)")
     == "restart: api.py:1 side effect"
 }
 
 test "a text that happens to spell a module isn't a use of it as a value" {
-  expect after_edit("import b, logging\nlog = logging.getLogger('api.b')") == "reload api"
+  expect with_top_level("import b, logging\nlog = logging.getLogger('api.b')") == "reload api"
 }
 
 // The outcome when api.py has these imports. Two of the modules register a pricing step.
@@ -133,6 +133,6 @@ test "sorting other imports doesn't" {
 }
 
 test "an odd class gets advice too" {
-  expect after_edit("class A: x = super().h()") == "restart: api.py:1 side effect"
-  expect after_edit("class A:\n  if A:\n    def f(self): x: str(1)") == "reload api"
+  expect with_top_level("class A: x = super().h()") == "restart: api.py:1 side effect"
+  expect with_top_level("class A:\n  if A:\n    def f(self): x: str(1)") == "reload api"
 }

@@ -1,7 +1,7 @@
 import ./samples { served, served_text }
 
 // The outcome when store.py has these lines and is edited below them, and `handle` has this body.
-fn after_edit(store: Str, body: Str) -> Text {
+fn with_hidden_state(store: Str, body: Str) -> Text {
   served("# api.py\nimport lib, store\ndef handle(x): {body}\n# store.py\n{store}\nVERSION = «1|2»")
 }
 
@@ -25,7 +25,7 @@ test "state that isn't changed by its name would be lost too" {
     ("T = []", "lib.subscribe(store.T.append)"),
   )
 
-  expect after_edit(store, body).contains("lost state")
+  expect with_hidden_state(store, body).contains("lost state")
 }
 
 test "a class isn't state just because its instances change" {
@@ -49,7 +49,7 @@ test "a class isn't state just because its instances change" {
     ),
   )
 
-  expect after_edit(store, body) == "reload store"
+  expect with_hidden_state(store, body) == "reload store"
 }
 
 test "a property's setter or deleter only changes its object when it's used" {
@@ -64,16 +64,16 @@ test "a property's setter or deleter only changes its object when it's used" {
       def n(self): del self._n
     c = C()
     """
-  expect after_edit(store, "return store.c.n") == "reload store"
+  expect with_hidden_state(store, "return store.c.n") == "reload store"
   for body in ["del store.c.n", "c = store.c; del c.n", "delattr(store.c, 'n')", "store.c.n = x"] {
-    expect after_edit(store, body) == "restart: store.py:9 lost state"
+    expect with_hidden_state(store, body) == "restart: store.py:9 lost state"
   }
 }
 
 test "a default isn't state if it's always copied before it's changed" {
   store = "def f(xs=[]):\n  xs = list(xs)\n  xs.append(1)\n  return xs"
-  expect after_edit(store, "store.f().append(2)") == "reload store"
-  expect after_edit(store.replace("xs = ", "if xs: xs = "), "store.f()")
+  expect with_hidden_state(store, "store.f().append(2)") == "reload store"
+  expect with_hidden_state(store.replace("xs = ", "if xs: xs = "), "store.f()")
     == "restart: store.py:1 lost state"
 }
 
@@ -86,15 +86,16 @@ test "a class's list isn't state just because another class changes a field of i
       def __init__(self): self.items = []
       def fill(self): self.items.append(1)
     """
-  expect after_edit(store, "store.Cart().fill(); return len(store.MENU.items)") == "reload store"
+  expect with_hidden_state(store, "store.Cart().fill(); return len(store.MENU.items)")
+    == "reload store"
   for body in ["store.Cart.fill(store.MENU)", "lib.keep(store.Menu()); x.items.append(1)"] {
-    expect after_edit(store, body).contains("store.py:1 lost state")
+    expect with_hidden_state(store, body).contains("store.py:1 lost state")
   }
 }
 
 test "an operator changes a container in place, whatever it's given" {
   store = each("T = set()", "T = [0] * 2", "T = [[]]")
-  expect after_edit(store, "t = store.T; t {each("+=", "|=", "-=")} x")
+  expect with_hidden_state(store, "t = store.T; t {each("+=", "|=", "-=")} x")
     == "restart: store.py:1 lost state"
 }
 
@@ -106,7 +107,7 @@ test "but not a number or a tuple" {
     ("def f(): return 1\nT = f()", "T"),
   )
 
-  expect after_edit(store, "t = store.{value}; t += x") == "reload store"
+  expect with_hidden_state(store, "t = store.{value}; t += x") == "reload store"
 }
 
 // A class with only one instance, in a module that isn't edited, and then an edited api.py.

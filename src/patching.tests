@@ -1,6 +1,6 @@
 import ./samples { patched, patching_outcome, patching_verdict_for, served }
 
-// What's printed for these modules, under the ticket's main program.
+// What's printed for these modules, under a main program that calls `api.probe` for each line.
 fn advice_for(sample: Str) -> Text {
   app = "# app.py\nimport sys\nimport api\nfor line in sys.stdin:\n  print(api.probe())\n"
   patching_verdict_for("{app}{sample}").text()
@@ -144,7 +144,7 @@ test "changed fields still need a restart, but no state would be lost" {
 }
 
 // The outcome when rates.fee is edited beside some state, and api.py has these lines 2 and 4.
-fn after_fee_edit(top: Str = "pass", body: Str = "pass") -> Text {
+fn after_fee_patch(top: Str = "pass", body: Str = "pass") -> Text {
   patched("""
     # api.py
     import functools, lib, rates
@@ -159,7 +159,7 @@ fn after_fee_edit(top: Str = "pass", body: Str = "pass") -> Text {
 }
 
 test "no copy of a patched function is stale" {
-  expect after_fee_edit(
+  expect after_fee_patch(
     top: each(
       "from rates import *",
       "charge = rates.fee",
@@ -173,20 +173,20 @@ test "no copy of a patched function is stale" {
 }
 
 test "a stored or cached result still needs a restart" {
-  expect after_fee_edit(
+  expect after_fee_patch(
     body: each(
       "rates.note(rates.fee())",
       "rates.note(lib.retry(rates.fee))",
       "x.a = [rates.fee][0]()",
     )
   ) == "restart: api.py:4 stored value"
-  expect after_fee_edit(top: "@functools.cache\ndef f(): return rates.fee()")
+  expect after_fee_patch(top: "@functools.cache\ndef f(): return rates.fee()")
     == "restart: api.py:3 stored value"
 }
 
 test "so do start-up work that no reload repeats, and a doubt" {
-  expect after_fee_edit(top: "lib.configure(rates.fee())") == "restart: api.py:2 side effect"
-  expect after_fee_edit(body: "eval(x)") == "restart: api.py:4 uncertain"
+  expect after_fee_patch(top: "lib.configure(rates.fee())") == "restart: api.py:2 side effect"
+  expect after_fee_patch(body: "eval(x)") == "restart: api.py:4 uncertain"
   expect patching_outcome("# app.py\ndef port(): return «1|2»\nPORT = port()\nwhile True: input()")
     == "restart: app.py:2 start-up"
   expect patching_outcome("# app.py\nwhile True: input()\n# unseen.py\ndef f(): «1|2»")
@@ -322,7 +322,7 @@ test "affected start-up leaves no other reason in the main program" {
       """
 }
 
-// The ticket's sessions module below these lines, and an api.py that uses it.
+// A sessions.py that begins with `top` and keeps who's logged in, and an api.py that uses it.
 fn sessions_with(top: Str, imports: Str = "", answers: Str = "") -> Text {
   """
     # api.py

@@ -120,7 +120,7 @@ test "a query further down the same function can be patched" {
 }
 
 // The outcome when `handle` has this body, and may use these helpers. Only `config.N` is edited.
-fn handling(body: Str) -> Text {
+fn with_handler(body: Str) -> Text {
   served("""
     # api.py
     import config, functools, lib
@@ -151,7 +151,7 @@ test "a helper may make the object for the function that sets it up" {
     "if C is None or x: reconnect(); C.tune(config.N)",
     "if x not in TABLE: TABLE[x] = Db(); TABLE[x].c.tune(config.N)",
   )
-  expect handling(body).ends_with("stored value")
+  expect with_handler(body).ends_with("stored value")
 }
 
 test "but a helper's object that's only fetched, or isn't kept, is just used" {
@@ -165,7 +165,7 @@ test "but a helper's object that's only fetched, or isn't kept, is just used" {
     "TABLE[x] = Db()\nif x is None: Db().c.tune(config.N)",
     "client, address = lib.accept(); TABLE[x] = address; client.tune(config.N)",
   )
-  expect handling(body) == "reload config"
+  expect with_handler(body) == "reload config"
 }
 
 test "an object that goes into a kept one is kept too" {
@@ -175,7 +175,7 @@ test "an object that goes into a kept one is kept too" {
     "C = lib.logger(); handler = lib.Handler(); handler.tune(config.N); C.attach(handler)",
     "if x not in TABLE: c = TABLE.setdefault(x, connect()); c.tune(config.N)",
   )
-  expect handling(body).ends_with("stored value")
+  expect with_handler(body).ends_with("stored value")
 }
 
 test "one that only gives plain data to keep isn't" {
@@ -183,7 +183,7 @@ test "one that only gives plain data to keep isn't" {
     "c = connect(); TABLE[x] = c.status(); c.tune(config.N)",
     "c = connect(); TABLE[x] = row = c.execute(x).fetchone(); c.execute(config.N, row)",
   )
-  expect handling(body) == "reload config"
+  expect with_handler(body) == "reload config"
 }
 
 test "a function that a library is given to run may do the set-up" {
@@ -192,17 +192,17 @@ test "a function that a library is given to run may do the set-up" {
     "C = connect(); lib.retry(lambda c: c.tune(config.N), C)",
     "C = connect(); functools.partial(lib.tune, C)(config.N)",
   )
-  expect handling(body).ends_with("stored value")
+  expect with_handler(body).ends_with("stored value")
 }
 
 test "a callback that the object is only given looks things up afresh" {
-  expect handling("C = connect(); C.set_trace_callback(lambda text: print(config.N))")
+  expect with_handler("C = connect(); C.set_trace_callback(lambda text: print(config.N))")
     == "reload config"
 }
 
 test "a method that's named like a text's is set-up, unless it's called for its result" {
-  expect handling("C = connect(); C.join(config.N)").ends_with("stored value")
-  expect handling("TABLE[x] = name = lib.ask(); return name.ljust(config.N)") == "reload config"
+  expect with_handler("C = connect(); C.join(config.N)").ends_with("stored value")
+  expect with_handler("TABLE[x] = name = lib.ask(); return name.ljust(config.N)") == "reload config"
 }
 
 // The outcome when `handle` makes this call of a function that may open the connection.

@@ -1,12 +1,12 @@
 import ./samples { outcome, served, served_text, verdict_for }
 
 // The outcome when api.py has these lines, and rates.fee is edited.
-fn after_fee_edit(api: Str) -> Text {
+fn with_fee_user(api: Str) -> Text {
   served("# api.py\n{api}\n# rates.py\ndef fee(): return «1|2»\ndef other(): return 0")
 }
 
 test "a lookup at the time of the call needs only the edited module" {
-  expect after_fee_edit(
+  expect with_fee_user(
     each(
       "import rates\ndef handle(x): return rates.fee()",
       "def handle(x):\n  from rates import fee\n  return fee()",
@@ -19,7 +19,7 @@ test "a lookup at the time of the call needs only the edited module" {
 }
 
 test "a module that copied a changed name is reloaded after its supplier" {
-  expect after_fee_edit(
+  expect with_fee_user(
     each(
       "from rates import fee",
       "from rates import fee as charge",
@@ -75,7 +75,7 @@ test "a reload replaces even unchanged classes and tables" {
 }
 
 test "an unchanged function's twin won't do as a key" {
-  expect after_fee_edit("import rates\nCOST = \{rates.other: 5}\ndef handle(x): COST[rates.other]")
+  expect with_fee_user("import rates\nCOST = \{rates.other: 5}\ndef handle(x): COST[rates.other]")
     == "reload rates api"
 }
 

@@ -1,7 +1,7 @@
 import ./samples { patched, served, served_text, verdict_for }
 
 // The outcome when store.py has these lines and is edited below them, and `handle` has this body.
-fn after_edit(store: Str, body: Str) -> Text {
+fn with_store(store: Str, body: Str) -> Text {
   served("""
     # api.py
     import heapq, lib, store
@@ -17,7 +17,7 @@ fn after_edit(store: Str, body: Str) -> Text {
 const lost = "store.py:1 lost state"
 
 test "a table that's changed or shared at run time would be lost" {
-  expect after_edit(
+  expect with_store(
     "T = \{}",
     each(
       "store.T[x] = 1",
@@ -34,7 +34,7 @@ test "a table that's changed or shared at run time would be lost" {
 }
 
 test "one that's only read wouldn't" {
-  expect after_edit(
+  expect with_store(
     "T = \{'a': 1}",
     each(
       "return store.T[x]",
@@ -61,21 +61,21 @@ test "state can hide in many places" {
     ("T = []", "try: raise ValueError(store.T)\n  except ValueError as e: e.args[0].append(1)"),
   )
 
-  expect after_edit(store, body).contains(lost)
+  expect with_store(store, body).contains(lost)
 }
 
-expect after_edit("A = [1]\nB = A + A", "put(store.B, 1)").contains("store.py:2 lost state")
+expect with_store("A = [1]\nB = A + A", "put(store.B, 1)").contains("store.py:2 lost state")
 
 test "an object is lost if its methods change it" {
   store = "class C:\n  def read(self): return self.n\n  def count(self): self.n = 1\nc = C()"
-  expect after_edit(store, "store.c.count()") == "restart: store.py:4 lost state"
-  expect after_edit(store, "store.c.read()") == "reload store"
+  expect with_store(store, "store.c.count()") == "restart: store.py:4 lost state"
+  expect with_store(store, "store.c.read()") == "reload store"
 }
 
 test "an iterator changes by being read, unless that's only as its module loads" {
   store = "T = zip('ab', 'cd')"
-  expect after_edit(store, "return list(store.T)") == "restart: {lost}"
-  expect after_edit("{store}\nU = dict(T)", "return store.U[x]") == "reload store"
+  expect with_store(store, "return list(store.T)") == "restart: {lost}"
+  expect with_store("{store}\nU = dict(T)", "return store.U[x]") == "reload store"
   expect served("# api.py\nimport store\nU = dict(store.T)\nX = «1|2»\n# store.py\n{store}")
     == "restart: api.py:2 side effect"
 }
