@@ -21,7 +21,8 @@ MAIN = "import sys\nimport api\nfor line in sys.stdin:\n    print(api.probe())\n
 
 # A sample may import this as `lib`. It's outside the service's folder.
 LIBRARY = """
-import pkgutil
+import pkgutil, sys
+def loaded(): return list(sys.modules)
 kept = []
 def keep(item): kept.append(item)
 def keep_named(name): keep(pkgutil.resolve_name(name))
@@ -39,6 +40,7 @@ class App:
     def find(self, path): return oldest()
 class AsyncApp:
     async def get(self, path, handler): keep(handler)
+def fill(rows): rows.append(1)
 def send(reply): return reply
 class Socket:
     send = staticmethod(send)
