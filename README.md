@@ -1,18 +1,22 @@
 # Reload or Restart
 
-Decides whether an edit can be loaded into a running Python service, by finding the old functions,
-objects and values that would linger. It prints the modules to reload, in order, or the reasons that
-a restart is needed. With `--patch`, it may list functions and constants to patch in place of a restart. It reads
-the source with Python's `ast` and `symtable`, in a sandbox, and never runs it.
+This command tells you whether an edit can be loaded into a running Python service, or whether the service has to
+restart. It was written for a broadband cooperative, where every restart interrupts villages on slow links.
 
-## Running it
-Building needs Python 3.11 or later, and `cc`. Use the version of Python that the service does, since
-its parser is the one that's built in. Ship all of out/.
+Python can reload a module, but whatever was copied, registered or stored from the old one stays in use. The command
+compares the running source with the proposed source, and looks for such leftovers. It then prints the modules to
+reload, in order, or the reasons that a restart is needed. When it isn't sure, it says to restart. It never runs or
+changes your code.
 
-    stet release -o out/reload-or-restart
+## Trying it
+You need Stet, `cc`, and Python 3.11 or later. Build with the version of Python that your service uses, since that
+version's parser is built in. To install the command elsewhere, copy the whole of out/.
 
-Give it a folder with the source that's running, a folder with the proposed source, and the file that
-starts the service. Each folder is the one that the service's imports start from.
+    $ stet release -o out/reload-or-restart
+
+Give the command a folder with the running source, a folder with the proposed source, and the file that starts the
+service. Each folder has to be the one that the service's imports start from. This raises the VAT in the small billing
+service in example/:
 
     $ cp -R example /tmp/proposed
     $ sed -i 's/VAT_PERCENT = 13/VAT_PERCENT = 15/' /tmp/proposed/tariffs.py
@@ -22,6 +26,12 @@ starts the service. Each folder is the one that the service's imports start from
       billing  (billing.py:1: direct import: it keeps tariffs.VAT_PERCENT, which has changed)
       commands  (commands.py:2: direct import: it keeps billing.monthly_bill, which depends on the changed tariffs.VAT_PERCENT)
 
+To follow that advice, put all the new files in place. Then, between requests, have the service call
+`importlib.invalidate_caches()`, and then `importlib.reload` on each listed module in turn, skipping any that isn't in
+`sys.modules`. example/app.py shows how.
+
+Giving each session a new field needs a restart, because the sessions in memory wouldn't have it:
+
     $ sed -i 's/self.plan = plan/self.plan, self.quota = plan, 50/' /tmp/proposed/sessions.py
     $ out/reload-or-restart example /tmp/proposed --main app.py
     Restart, because:
@@ -30,256 +40,189 @@ starts the service. Each folder is the one that the service's imports start from
       sessions.py:10: changed fields: a long-lived object is made here, and sessions.Session gains quota
       sessions.py:10: long-lived object: an object that outlasts this line comes from sessions.Session, which has changed
 
-To follow a list, put all the new files in place. Then, between requests, call `importlib.invalidate_caches()`,
-and `importlib.reload` on each module in turn, skipping any that isn't in `sys.modules`. example/app.py does that.
-
-A connection or any other library's object that the service keeps isn't made again by a reload or a patch. So an
-edit to its set-up, such as a timeout that it's only given as it's opened, needs a restart. Fixing a query doesn't,
-unless it's in a function that makes and keeps a cursor on every call, or in a retry loop that both opens and drops its
-connection.
-
-Everything in the folders counts as part of the service. Leave out tests, logs and the like with
-`--ignore PATTERN`, written as in a .gitignore file. You can give it more than once.
-
-| Exit code | Meaning |
-|-|-|
-| 0 | There's nothing to do, or patching and reloading are enough |
-| 1 | Restart |
-| 2 | No advice: a wrong option, a file that can't be read, or proposed source that doesn't compile |
-
-## Patching
-A patch gives a running function its new body, without loading its module again. It stays the same function,
-so its copies, its registrations and its class's objects all get the fix. It also gives a constant its new value.
-`--patch` only changes an answer that would have been a restart, and only lists constants if patching functions
-isn't enough.
-
-A module, or the main program, is patchable if it differs only in comments, in the bodies of functions and in the
-values of constants. If a restart has a reason in an edited module that isn't patchable, a `not patchable` reason
-says why.
-
-A function has to be defined once, unconditionally, at the top level or directly in a top-level class. It has to
-keep its parameters, defaults, annotations, decorators and docstring, and can't start or stop being a generator,
-being async, or using `super()` or `__class__`.
-
-A constant is a name that the top level binds just once, unconditionally, as in `TIMEOUT = 3600` or
-`TIMEOUT: int = 3600`. Any annotation has to stay the same. In both versions its value is one literal: a number with
-or without a sign, a text, `True`, `False` or `None`. It may go from one of those kinds to another. These can't be
-patched:
-- an added or removed name, a list, or arithmetic such as `60 * 60`
-- a name that the service changes as it runs, such as a counter, since that would lose what's in it
-- one that a star import may bind too, or that's only assigned below the main loop
-
-Only the constant's own module gets the new value. So a module that copied it, as by `from sessions import TIMEOUT`,
-or used it as it loaded, as in a default argument, is listed to be reloaded. If that can't be done, or if a value
-was stored from the constant, the answer is still a restart.
-
-Copy example/patcher.py into your service. To follow an answer, put all the new files in place. Then, between
-requests, call `patcher.patch` with all of the listed names, and after that make any reloads. It patches them
-all, or raises `patcher.PatchError` and patches none. It runs no top-level code, and skips a module that isn't
-loaded. The command knows the file by its code, so change only its name or its comments.
-
-A service that still has the first patcher, which only takes functions, is never told to patch a constant. Replacing
-that file with this one needs a restart, so do it along with your next.
-
-The sample service has it as the command `patch NAME...`. Start that in one terminal, and log in:
-
-    $ cp -R example /tmp/live
-    $ python3 /tmp/live/app.py
-    login sita basic
-    Namaste
-
-In another, make a fix so that `Sita` finds the same session. Reloading sessions.py would log everyone out.
+## Patching in place of a restart
+Reloading sessions.py would log everyone out, so even a small fix there gets a restart. With `--patch`, the command
+looks for a way around that. A patch gives a running function its new body, or a constant its new value, without
+loading its module again.
 
     $ cp -R example /tmp/fixed
     $ sed -i 's/return ACTIVE\[member\]/return ACTIVE[member.lower()]/' /tmp/fixed/sessions.py
-    $ out/reload-or-restart /tmp/live /tmp/fixed --main app.py --patch
+    $ out/reload-or-restart example /tmp/fixed --main app.py --patch
     Patch:
       sessions:plan_of  (sessions.py:13)
-    $ cp /tmp/fixed/sessions.py /tmp/live/
 
-Back in the first, make the patch. She's still logged in.
-
-    patch sessions:plan_of
-    bill Sita 50
-    Rs 1130
-
-## What it takes on trust
-Python can hide a reference from anything that only reads it, so the advice rests on these:
-- The proposed source works when it's started afresh.
-- A library may keep any function, class or object that it's given, and calls a function again for
-  each event. But plain data that a request gives it, such as a reply or a database row, isn't read
-  back as if it were current. Calls named `set`, `put` or `add`, and decorators named like a cache,
-  are the exceptions: those count as storing it. So does the set-up of a library's object that's kept.
-- A library doesn't change a list that it's given from inside a table, and a method that's named like a
-  dict's or a text's keeps nothing, unless it's a `get` whose result is thrown away. In set-up, that only goes for
-  a call that's made for its result, and isn't a `get`.
-- A class that's only handed to a library, such as a request handler, doesn't come out of the service's own tables.
-- Requests that are under way may finish on the old code, and what the service has already decided or
-  sent stays done. That includes whether it stored something, but not how it set up a library's object that it keeps.
-- If the running source catches the failure of an import, and the edit adds that module, then no installed
-  library has its name.
-- A library that's given a caught exception only reports it.
-- An entry that a `defaultdict` gained just by being looked up needn't be kept, if it's a constant or empty.
-
-Some of the rules in NOTES.md are guesses, and it takes their limits on trust too:
-
-| Guess | It still says to reload for | It needlessly says to restart for |
-|-|-|-|
-| What a dispatch table gives | | a reply from a table that's in a field, or that a library has, if any callback returns an object or a function, and a reply that a handler puts in `self` |
-| A test chooses between a function's assignments | an `append` or a helper's call in each arm, one assignment in a loop, or a call that raises between two assignments | two computed keys that never meet |
-| Set-up is what a function does with a kept library's object, only on the calls that make it | anything that other code does to the object later, even just once, which counts as use, and an object that only a library keeps | a query in a function that makes and keeps a connection or a cursor on every call, and a stored result of an unknown call that's then passed to a library |
-| A library returns its function's result | a result that a later call fetches, or that comes by a decorator | a stored timer, server or wrapper that isn't the standard library's |
-| A `get` that's thrown away keeps its arguments | `route = app.get(path, handler)`, or one that's returned | a lookup that's only made for its effect |
-| What's raised goes into a stored message | a message that Python or a library worded, such as a KeyError's | an exception that the handler wouldn't catch, or that's caught first |
-| The order of modules with effects matters | the order of libraries, or of modules that only a callback imports | two effects that have nothing to do with each other |
-| A loop that leads on to a main loop is start-up | one that a library or a registered hook's helper runs, or that's only followed by the likes of `app.run()` | a real main loop, if another follows it at shutdown |
-| An operator or a `send` is a call | an object that a library hands back, or an operator that a library applies, as `sum` does | an operator of a list that holds such an object |
-| A sorted list is long-lived if it's seen to be kept | a kept list that a library hands back or that a helper adds to a new table, a sum of two lists that a helper sorts before it's stored, or a lone `if` around a `sort` | a copy in a field with a kept one's name, or in a table that a helper builds from long-lived data |
-| A call of a field runs the functions that get to it | a partial's `func`, or a function that comes by a method or another field, if its field's name is computed or is a method's too | a method with the name of a field that holds an edited function |
-
-Patching takes all of that on trust, and these too:
-- The running source is what's running, including earlier patches, and the files in place are the proposed ones.
-  The patcher checks a function's parameters and kind, but not its defaults or decorators. It checks that a
-  constant has been assigned, and still holds a number, a text, `True`, `False` or `None`.
-- No library assigns one of the service's constants.
-- Nothing calls the functions or reads the constants between one patch or reload and the next. A thread that does
-  may see a mix.
-- No library has read, copied or compiled a function's code, as a JIT does, or sent it to another process.
-  Each process has to be patched for itself.
-- A library that's given a callback or a handler didn't just run it once at start-up, and keeps none of its
-  results for a later call to fetch. Nor does a library's decorator, unless it's named like a cache. In set-up, a
-  call's first argument is taken to be run there.
-- A callback with a loop that can end does return, unless NOTES.md says that it may not.
-- No result is stored from a special method of an object that a library handed back, or from a method that a
-  library's decorator makes an attribute, unless that's named like a property.
-- A class or a generator that only a library keeps holds no result of a patched function, or of a helper that
-  reads a patched constant.
-- If only functions are patched, no result is kept from a subclass's special method, on an object that its base
-  made by `cls()`.
-
-After a patch, tracebacks may show the wrong lines for the file's other functions. Patching also undoes `gc.freeze()`.
-
-## Known limits
-These get a reload or a patch today, though they need a restart. Until that's mended, the advice takes it on trust that
-the service has none of them. REVIEWS.md has examples.
-
-A reload loses or makes again:
-- what an enum's members, a class made by `type(…)`, a function's `__dict__` or a named tuple's defaults have built up
-- a list or a dict that `re` or `urllib.parse` made, or that's bound by `*rest`, if it's only changed indirectly
-- changes made by `*=`, or by a method such as `insert` or `discard` that's taken as a value
-- a global that a function binds by importing a library
-- a default from a library's function, as in `default_factory=secrets.token_hex`
-- a table that was filled from another module's csv reader or cursor
-
-Something old stays in use:
-- a value or an order from a container's method that's called by way of a variable, a partial or `getattr`, from
-  `insort` with its list as a keyword, or from the likes of `difference_update`, `rotate` and `move_to_end`
-- the fields of a stored `parse_qs` dict, or of an object whose nested class or partial is called through a variable
-- the code or a setting of an open connection, as in a `handle` with `for line in self.rfile`
-- a name that an earlier reload left behind, a removed docstring, or a module's own `__annotations__`
-- a name that a top-level main loop imports in just one round, or that the main program sets when it's imported
-- a function that's a key of a cache or is put in a set by `|=`, or one that a patched `TYPE_CHECKING` chose
-- the order of two modules' effects, where a setting decides it
-- the code or the settings of a package that an `--ignore` pattern hides
-
-A reload may fail, or find a name that wasn't there at start-up:
-- in a package whose `__init__.py` binds or deletes a submodule's name, or in a cycle of imports
-- where a helper uses a builtin as its module loads, outside an annotation, and the module defines that name further down
+To make patches, your service needs a copy of example/patcher.py. The command knows that file by its code, so change
+only its name or its comments. Put the new files in place, call `patcher.patch("sessions:plan_of")` with all the listed
+names between requests, and then make any listed reloads. The patcher changes all of the names, or raises
+`patcher.PatchError` and changes none. It runs no top-level code, and skips a module that isn't loaded.
 
 ## What's proved, and what's only tested
-The command first reads the source to find things: each module's globals, the places that use them, the long-lived
-objects, and any obstacle to a reload, such as state that it would reset. Then it decides. The deciding is proved, but
-the finding is only tested, so **it isn't proved that following the advice is safe**. Nor is it proved that the command
-never crashes before it answers.
+The command works in two stages. First it reads the source to find things, such as who uses each global, which objects
+are long-lived, and what state a reload would reset. Then it decides what to advise. The deciding is proved, but the
+finding is only tested, so **it isn't proved that following the advice is safe**. The [known limits](#known-limits)
+below are the cases where it's known not to be. Nor is it proved that the command never crashes before it answers.
 
-Files and names are compared by digests, which leave out comments and layout. Given those, and what was found, it's
-proved that without `--patch`:
-- If the two folders have the same files with the same digests, and `--main` names a Python file there,
-  the answer is "Nothing to do".
-- Once the files are read, advice is refused just if `--main` is wrong, or if a new or edited file doesn't
-  compile.
-- Otherwise a link, a removed file or a changed file that isn't Python gives a restart that names it. So does
-  running source that doesn't compile, if anything has changed.
-- Unless the answer is a restart, it lists each existing module that's edited, that has a changed
-  global, or that copied a changed name or computed something from one as it loaded. A name has changed if
-  it's added or removed, if its digest differs, or if it's such a copy itself. This leaves out an annotation
-  that nothing reads.
-- A listed module comes after each listed one whose changed name its top-level code uses, in either version.
-  That includes such an annotation, unless it only names what's already a class. The main program is never listed.
-- It's a restart if a long-lived object's class has other fields, or if other code was found to give the object
-  other fields.
-- It's a restart if something stale was found to be held or still running, if state would be lost, or if the service
-  uses `exec` or the like.
-- If an edit was found to change the set-up of a library's object that's kept, the answer is a restart, and a
-  stored value is among its reasons.
-- Every restart has at least one reason. Comparing the code only gives a restart if some obstacle was
-  found, or if no order puts each module after those that it copies from.
+Given what was found, these are proved:
+- If the two folders hold the same files with the same code, the answer is "Nothing to do". That comments and layout
+  don't count as code is only tested.
+- Once the files are read, advice is refused only if `--main` is wrong, or a new or edited file doesn't compile.
+- Otherwise a link, a removed file, or a changed file that isn't Python gives a restart. So does running source that
+  doesn't compile, if anything has changed.
+- Unless the answer is a restart, each existing module that's edited is either reloaded or has all its edited functions
+  and constants patched, and never both.
+- A module is reloaded too if its top level copied a changed name or a patched constant, or computed something from one.
+  That leaves out an annotation that nothing reads, and a loop that reads the name again in each round.
+- A module is reloaded after each listed module whose changed name its top level uses, in either version, unless that's
+  just an annotation which names an existing class. The main program is never reloaded.
+- The answer is a restart if a long-lived object's fields change, if something old is still held or running, if state
+  would be lost, if the set-up of a kept connection or the like changes, or if the service uses `exec` or the like.
+- Every restart has a reason. Comparing the code gives a restart only if an obstacle was found, or if the reloads can't
+  be put in order.
+- `--patch` only changes an answer that would have been a restart.
+- Only the answer is printed as advice, and the exit code matches it.
 
-With `--patch`, and given which functions and constants were found to be edited and patchable, it's proved that:
-- It only changes an answer that would have been a restart.
-- In an answer with patches, each edited module that isn't new is either reloaded or has all its edited
-  functions and constants patched, never both.
-- Such an answer's reloads meet the rules above, with a patched module's own edits left out. It's only given if
-  no obstacle was found, so none of its reloads resets any state that was found, and no set-up was found to change.
-- An existing module is reloaded, and not patched, if its top-level code itself reads a patched constant, outside a
-  loop that reads it again or an annotation that nothing reads. The same goes for reading it through a function, but
-  that's only tested.
-- A link, or any other file that rules out a reload, still gives a restart, and every restart still has a reason.
+Everything else is only tested. That includes reading the folders and the options, all of the finding, the wording of
+the answer, what can be patched, and the patcher itself. It includes the restarts for side effects and removed names,
+and what a module gets through a function that it calls as it loads. It also isn't proved that every listed reload and
+every obstacle is really needed, or that a patch is offered wherever one would do. A sandbox stops the command from
+writing any file, and a test checks that it runs none of your code.
 
-Either way, it's proved that nothing but the answer is printed as advice, and that the exit code is 1 for a restart,
-0 for any other answer, and 2 if a file can't be read or advice is refused.
+The tests in src/ are examples. Most scripts in test/ generate services and edits, follow the advice in a real Python
+process, and compare the result with a fresh start. Each script begins by saying what it varies. To check everything,
+run `stet prove --thorough` and `stet test --thorough --scripts`.
 
-Only tested:
-- The digests, the reading of the folders, and that a wrong option gives exit code 2.
-- Turning the answer into text: that every name is printed, in order, and each patch with the right module.
-- All of the finding. That's the Python in src/inspection, resolving names and calls, and working out the
-  long-lived objects, their base classes, fields and set-up, the state and the other obstacles.
-- That the other obstacles, such as side effects and removed names, give a restart once they're found.
-- Staleness that comes by a function that's chosen at run time, a method that's only known by its name, an
-  added module, or the second copy that a reload makes of an unchanged class or table.
-- The order for unchanged names, export lists, new modules, a class that an annotation only names, and the functions
-  that a module calls as it loads.
-- Which modules are patchable, all that a patched function has computed, stored or left running, the order of
-  the patches, the `not patchable` reasons, and the patcher itself, including the value that it gives a constant.
-- Which constants count as patched, and what else was computed or stored from one. So is the rule that they're only
-  patched if functions aren't enough, and never with the first patcher.
-- That no module is listed, and no obstacle is found, without need, and that `--patch` offers a patch where one would do.
+## The fine print
 
-The limits in package.stet and Python's sandbox stop the command from writing any file, as it runs.
-test/run.sh tests that it neither runs nor changes the service's code.
+### Exit codes and ignored files
+The exit code is 0 if there's nothing to do, or if reloads and patches are enough, and 1 for a restart. It's 2 if there's
+no advice, because of a wrong option, a file that can't be read, or proposed source that doesn't compile.
 
-Besides the examples in src/*.tests, test/comments.py puts comments wherever they can go, and makes about 2,000
-small edits that Python's compiler says are changes. test/any_source.py checks that about 4,000 modules, with each
-kind of statement and expression nested in each other, all get advice. The other Python scripts generate
-services and edits, make the reloads in a real Python process, and compare its answers with a fresh start's.
-Each also fails if one of its edits that gets a reload today becomes a restart. Where `--patch` avoids a restart,
-they follow that advice too. test/making_patches.py tries the patcher.
+Everything in the two folders counts as part of the service, apart from `__pycache__`, `.git`, `.hg` and `.svn`. Leave
+out tests, logs and the like with `--ignore PATTERN`, which is written as in a .gitignore file and can be repeated. Take
+care with a bare name. `--ignore logs` hides a package of that name at any depth, such as billing/logs/, so an edit there
+gets "Nothing to do", and the package's copies of other modules' settings aren't reloaded. `--ignore /logs` hides only
+the one at the top.
 
-| Script in test/ | What it varies |
-|-|-|
-| real_reloads.py | functions, classes, values and callbacks that use each other |
-| real_patches.py | the kind of function that's patched, how it's reached, and what's done with its result |
-| real_constants.py | how a patched constant is reached, what's done with its value, and what else binds its name |
-| copied_names.py | export lists, star imports, and optional or conditional names and modules |
-| stored_fields.py | who makes an object, what keeps it, and how a helper changes its fields |
-| kept_state.py | where a module hides a list or an iterator, and whether that's changed, copied or only read |
-| kept_methods.py | which method of a counter or a pool is kept, where, and which module has its object |
-| kept_orders.py | how a list is put in order, and whether it's kept or is a copy |
-| called_values.py | how a setting chooses what's called, is bound into it, or is read by a function in a field |
-| annotations.py | where an annotation is, what it names or calls, and whether it's evaluated |
-| stored_values.py | how an edited number goes into a value, and how that's stored or cached |
-| chosen_values.py | how a test chooses between two assignments, and where they're made |
-| set_up.py | how a library's object is made, kept and set up, and whether the edit is to that or to a query |
-| library_results.py | how a library is given a function, and what's done with what it returns |
-| stored_messages.py | how a text gets into an exception, and how that's caught and its message stored |
-| operators.py | which operator or generator is given a value, and whether it keeps that |
-| callbacks.py | what a library is given, by which route, and how a plug-in is turned off |
-| dispatch_tables.py | how a function or a class is chosen at run time, and how a library gets a handler class |
-| import_order.py | the order of imports, and which of the modules have effects |
-| running_code.py | what main loops and threads hold on to, and how start-up gets to the main loop |
-| hidden_copies.py | code that runs with no call, odd spellings of a name, and functions that are compared |
+### What can be patched
+A module, or the main program, can be patched if the edit only changes comments, the bodies of functions and the values
+of constants. If a restart has a reason in any other edited module, a `not patchable` reason says why.
 
-A service of 45,000 lines takes 40 to 70 seconds, and 550 to 700 MB. If that gives a restart and some module
-is patchable, `--patch` analyzes it again, and takes nearly three times as long in all, with 60% more memory.
-If both functions and constants may be patched, it compares the versions once more, with up to 40% more memory again.
-One function of many hundreds of lines can take minutes.
+A function has to be defined once, unconditionally, at the top level or directly in a top-level class. It has to keep its
+parameters, defaults, annotations, decorators and docstring. It can't start or stop being a generator, being async, or
+using `super()` or `__class__`. It stays the same function, so its copies and its registrations all get the fix.
+
+A constant is a name that the top level binds once, unconditionally, as in `TIMEOUT = 3600`, and any annotation has to
+stay the same. In both versions its value has to be a plain number, a text, `True`, `False` or `None`, though it may go
+from one of those to another. So a list, arithmetic such as `60 * 60`, and an added or removed name can't be patched. Nor
+can a name that the service changes as it runs, that a star import may bind too, or that's assigned below the main loop.
+
+Only the constant's own module gets the new value. A module that copied it or used it while loading, as in a default
+argument, is listed to be reloaded. If that can't be done, or if a value was stored from the constant, the answer is
+still a restart. Constants are patched only if patching functions isn't enough.
+
+The first edition of the patcher only takes functions, so a service that has it is never told to patch a constant.
+Replacing it with example/patcher.py needs a restart. After a patch, tracebacks may show the wrong lines for the file's
+other functions. Patching also undoes `gc.freeze()`.
+
+### Known limits
+In these cases the command advises a reload or a patch, but the service then differs from a fresh start. Restart
+instead. The likeliest come first, and test/known_limits.py has examples.
+
+1. **A setting that's applied just once never takes effect.** If a request calls `logging.basicConfig(level=LEVEL)` behind
+   a flag, an edit to `LEVEL` leaves the old log level. The same goes for an option on a connection that was opened
+   elsewhere or that only a library keeps, and for new entries in a `seed()` that has already run.
+2. **A cached report stays old if it was built in a `StringIO`,** or in another library's object, such as a
+   `ConfigParser`. The command doesn't see that a setting which was written into it comes out again.
+3. **Stored rows from a row factory lack a new field.** If a `row_factory` makes each row a `Member`, and the service keeps
+   what `fetchone()` returns, adding a field to `Member` gets a reload. Any result that a library computes with your
+   function, and hands over in a later call or through a decorator, is missed in the same way.
+4. **An open connection keeps the old code or setting.** This happens to a handler or a thread that's in a loop such as
+   `for line in self.rfile`, and to one that copied a setting to a variable before its loop.
+5. **The environment isn't followed.** A reloaded module reads `os.environ` again, and finds nothing if start-up has since
+   deleted the variable. Swapping two imports gets a reload even if one module sets a variable that the other reads as it
+   loads, so the reader keeps its old value.
+6. **A module that only a request imports isn't checked for effects.** If it's new, its top level runs on the next
+   request, and may overwrite live data. If it's a plug-in that was imported under `if ENABLED:`, it stays on after that
+   constant is patched to `False`.
+7. **A module that's imported under two names is reloaded under only one,** as when a change to `sys.path` lets the service
+   import both `rates` and `plans.rates`.
+8. **A stored value stays old if a test chose it indirectly.** The command misses an `if` whose arms each call `append` or
+   a helper, an `if` around a single assignment in a loop, and a call that may raise between two assignments.
+9. **An old handler stays registered** after `route = app.get(path, handler)`. A `get` whose result is used is taken for a
+   lookup.
+10. **A reload makes a new secret** if a global object gets it from a default such as `default_factory=secrets.token_hex`.
+11. **A reload resets state that's kept in an unusual place.** That includes an enum's members, a class made by `type(…)`, a
+    function's `__dict__`, a named tuple's defaults, and a global that a function binds by importing a library. It includes
+    a table that was filled from another module's csv reader or cursor. A list or a dict is also missed if only a library
+    changes it from inside a table, if it's changed by `*=` or by a method held in a variable, as after
+    `put = FREE.insert`, or if it came from `re`, `urllib.parse` or `*rest` and is only changed indirectly.
+12. **A stored value stays old if it got there by a roundabout way.** The command misses a container's method that's called
+    through a variable, a partial or `getattr`, and rarer methods such as `difference_update`, `rotate` and `move_to_end`.
+    It misses a message that Python or a library worded, such as a KeyError's, and your own operator if `sum` applies it or
+    a library hands back its object. It can also miss a function that's called from a field, such as a partial's `func`.
+13. **A kept list can stay in its old order.** This happens if the edit decides whether a lone `sort` runs, if `sort` is
+    called through a variable, or if `insort` gets the list as a keyword. It also happens if a library hands the list back,
+    or a helper sorts it after putting it in a new table or adding it to another list.
+14. **A stored dict from `parse_qs` lacks a key** that the edit adds to it.
+15. **A loop of start-up can be taken for the main loop,** so an edit to its work is never applied. This happens to a
+    `while True` that ends by an exception, if a library runs it or runs the real main loop, as `app.run()` does.
+16. **A thread's loop keeps an old argument** if the thread got to that loop's function through a table or a variable.
+17. **Effects stay in their old order** if a setting decides the order of two imports, if the imports are of libraries, or
+    if only a callback makes them.
+18. **A reload can fail, or bind the wrong thing,** in a package whose `__init__.py` binds or deletes a submodule's name, and
+    in a cycle of imports that relies on a name not being defined yet.
+19. **A reload can find names that a fresh start wouldn't.** A function that an earlier reload left behind still hides a
+    builtin of its name. So does one that's defined further down, for a helper that runs as the module loads. A removed
+    docstring or annotation stays in `__doc__` or `__annotations__`.
+20. **The main program keeps an old copy** of a name that its top-level loop imports in just one round, or that it only sets
+    when another module imports it.
+21. **An unchanged function counts twice after a reload** if it's a key of a `functools.cache`, or was put in a set by `|=`.
+22. **A patch leaves a few old results.** They can be in a class or a generator that only a library keeps, in a module's
+    `__annotations__`, or in what an `if TYPE_CHECKING` chose. If no constant is patched, they can also come from a
+    subclass's special method, on an object that its base class made by `cls()`.
+
+One more mistake is harmless. If a library runs your main loop, the command may advise patching a constant that's assigned
+below that call, and the patcher refuses.
+
+### What it takes on trust
+Python can hide a reference from anything that only reads the source, so the advice also rests on these assumptions.
+- The running source is what's really running, including earlier patches, and the proposed source works when it's started
+  afresh.
+- Requests that are under way may finish on the old code, and what the service has already decided or sent stays done.
+- A library may keep any function, class or object that it's given, and calls such a function again for each event. But
+  plain data that it's given, such as a reply or a database row, isn't read back as if it were current. The exceptions are
+  calls named `set`, `put` or `add`, decorators named like a cache, and the set-up of a library's object that's kept.
+- A method that's named like a dict's or a text's keeps nothing, unless it's a `get` whose result is thrown away.
+- A library only reports an exception that it's given, and a class that's only handed to a library doesn't come out of the
+  service's own tables.
+- If the edit adds a module whose import used to fail, no installed library has its name.
+- An empty or constant entry that a `defaultdict` gained just by being looked up needn't be kept.
+
+A patch rests on these too.
+- No thread uses the functions or the constants between one patch or reload and the next, and no library assigns one of
+  the constants.
+- No library has copied or compiled a function's code, as a JIT does. Each process has to be patched for itself.
+- A library that's given a callback didn't just run it once at start-up, and a callback whose loop can end does return,
+  unless it runs as a thread, a task or a connection's handler.
+- No result is stored from a special method of an object that a library handed back, or from a method that a library's
+  decorator turns into an attribute, unless that decorator is named like a property.
+
+### Restarts that may not be needed
+Because the command can't always tell, it sometimes says to restart where a reload would do. Neither a reload nor a patch
+opens a kept connection again, so an edit to its set-up, such as its timeout, does need a restart. Fixing a query doesn't,
+but it gets one if it's in a function that makes and keeps a cursor on every call, or in a retry loop that both opens and
+drops its connection. Reordering two imports gets one if both modules have effects, even unrelated ones. A field or a
+method may also be mistaken for another of the same name. NOTES.md has the exact rules.
+
+### Time and memory
+These were measured on a machine with four cores and Python 3.11, one run each. The two larger services were made of
+packages from Python's standard library. The memory includes the command's Python process.
+
+| Service | Without `--patch` | With `--patch`, for an edit to a function and a constant |
+|-|-|-|
+| 9,900 lines | 11 seconds, 280 MB | 23 seconds, 400 MB |
+| 49,000 lines | 46 seconds, 970 MB | 148 seconds, 1.6 GB |
+
+The example takes a quarter of a second. `--patch` only adds time if the answer would have been a restart. A very long
+function is slow by itself, and one with 400 `if` statements took 19 seconds. The first build took about seven minutes,
+most of it for the proofs.
